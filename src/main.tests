@@ -59,7 +59,9 @@ test "a bad call gets an error, and the connection stays open" {
       == [failed(2, -32602, `"params.definition": is needed`)]
     expect send("ann", define(3, "flag", "bool bool"))
       == [failed(3, 1, "expected the end, on line 1, column 6")]
-    expect send("ann", define(4, "flag", "bool")) == [done(4)]
+    expect send("ann", define(4, "int", "bool"))
+      == [failed(4, -32602, `"params.name": must be a name such as acme/order@2`)]
+    expect send("ann", define(5, "flag", "bool")) == [done(5)]
   })
 }
 

@@ -1,5 +1,6 @@
 // JSON-RPC 2.0, with one message on each line: what a client's line means, and the server's lines.
 import json
+import ./shape { Name }
 
 // A call's id, as the JSON text of a string or a number.
 pub type Id = Text
@@ -17,7 +18,7 @@ pub table ErrorKind  | code: Int {
 
 pub data Error { kind: ErrorKind, message: Text }
 
-pub type Command = define(name: Text, source: Text) | invalid(Error)
+pub type Command = define(name: Name, source: Text) | invalid(Error)
 
 // A call without an id is a notification, which gets no reply.
 pub type Input = call(id: Id?, command: Command)
@@ -50,7 +51,7 @@ fn read_id(id: json.Node) -> Id {
 
 fn read_command(method: Str, params: json.Node) -> Command {
   match method {
-    "define" => :define(params.at("name").text(), params.at("definition").text())
+    "define" => :define(params.at("name").decode<Name>(), params.at("definition").text())
     else => :invalid(Error { kind: :unknown_method, message: "there's no such method" })
   }
 }

@@ -1,14 +1,136 @@
 // The language of message definitions, and its parser.
 import scan
+import ./range { Lengths, Range }
+
+const max_name_size = 128
+const max_label_size = 64
+const name_characters = ascii_set_where(c => c.is_letter() or c.is_digit() or "_-./@".has(c))
+const label_characters = ascii_set_where(c => c.is_letter() or c.is_digit() or "_-".has(c))
+const number_characters = ascii_set("-0123456789")
+
+// The name of a definition, such as acme/order@2.
+pub type Name = Text where is_name(it), "must be a name such as acme/order@2"
 
 // Which messages a definition, or a part of one, describes.
-pub type Shape = bool | int | text
+pub type Shape =
+  | bool
+  | int(Range)
+  | text(Lengths)
+  | list(item: Shape, lengths: Lengths)
+  | record(Record)
+  // A case that has a shape is sent as {"label": value}, and one that has none as "label".
+  | choice(Map<Text, Shape?>)
+  | named(Name)
 
-const name_characters = ascii_set_where(c => c.is_letter() or c.is_digit() or "_-./@".has(c))
+// No label is both required and optional.
+pub data Record {
+  required: Map<Text, Shape> = Map(),
+  optional: Map<Text, Shape> = Map(),
+  ignores_unknown: Bool = false,
+}
 
-pub fn parse(source: Str) -> Shape {
-  var input = scan.new(source)
-  shape = Shape.from_name(input.eat_word(name_characters)) else fail input.error("expected a type")
+fn is_name(text: Str) -> Bool {
+  first = text.get(0) else return false
+  first.is_letter()
+    and text.size <= max_name_size
+    and text.bytes.all(byte => name_characters.has(byte))
+    and text is not ("bool" | "int" | "text")
+}
+
+pub fn parse(source: Str) -> Shape fails scan.ParseError {
+  var input = scan.new(source, scan.Comments { line: "#" })
+  shape = parse_shape(edit input) catch TooDeep(_) {
+    fail input.error("types are nested too deeply")
+  }
+
   input.expect_end()
   shape
+}
+
+fn parse_shape(edit input: scan.Scanner) -> Shape {
+  max_depth 100
+
+  if input.eat_token("\{") { return :record(parse_record(edit input)) }
+  if input.eat_token("<") { return :choice(parse_cases(edit input)) }
+  if input.eat_token("[") {
+    item = parse_shape(edit input)
+    input.expect_token("]")
+    return :list(item, parse_lengths(edit input))
+  }
+
+  start = input.offset()
+  match input.eat_word(name_characters) {
+    "bool" => :bool
+    "int" => :int(parse_range(edit input, range.all_numbers))
+    "text" => :text(parse_lengths(edit input))
+    word => :named(Name.of(word) else fail input.error_at(start, "expected a type"))
+  }
+}
+
+fn parse_record(edit input: scan.Scanner) -> Record {
+  var record = Record {}
+  while not input.eat_token("}") {
+    if input.eat_token("...") {
+      record.ignores_unknown = true
+      input.expect_token("}")
+      break
+    }
+
+    label = parse_label(edit input, it => record.required.has(it) or record.optional.has(it))
+    edit fields = if input.eat_token("?") { record.optional } else { record.required }
+    input.expect_token(":")
+    fields[label] = parse_shape(edit input)
+    if input.skip_to_token() != '}' { input.expect_token(",") }
+  }
+
+  record
+}
+
+fn parse_cases(edit input: scan.Scanner) -> Map<Text, Shape?> {
+  var cases = Map<Text, Shape?>()
+  loop {
+    label = parse_label(edit input, it => cases.has(it))
+    cases[label] = if input.eat_token(":") { parse_shape(edit input) } else { none }
+    if input.eat_token(">") { return cases }
+    input.expect_token("|")
+  }
+}
+
+fn parse_label(edit input: scan.Scanner, is_taken: fn(Str) -> Bool) -> Text {
+  _ = input.skip_to_token()
+  start = input.offset()
+  label = input.eat_word(label_characters)
+  if not 1 <= label.size <= max_label_size {
+    fail input.error_at(start, "expected a label of 1 to {max_label_size} characters")
+  }
+
+  if is_taken(label) { fail input.error_at(start, "{label} appears twice") }
+  label
+}
+
+fn parse_lengths(edit input: scan.Scanner) -> Lengths {
+  start = input.offset()
+  lengths = parse_range(edit input, range.all_lengths)
+  Lengths.of(lengths) else fail input.error_at(start, "a length can't be negative")
+}
+
+// Reads a range such as (1..9). An end that's left out is that of `widest`, as is a whole range.
+fn parse_range(edit input: scan.Scanner, widest: Range) -> Range {
+  start = input.offset()
+  if not input.eat_token("(") { return widest }
+  low = parse_bound(edit input) else widest.low
+  input.expect_token("..")
+  high = parse_bound(edit input) else widest.high
+  input.expect_token(")")
+  if low > high { fail input.error_at(start, "the range is empty") }
+  Range { low, high }
+}
+
+fn parse_bound(edit input: scan.Scanner) -> Int? {
+  start = input.offset()
+  digits = input.eat_word(number_characters)
+  if digits.is_empty() { return none }
+  some(
+    digits.to_int() else fail input.error_at(start, "expected a whole number that fits in 64 bits")
+  )
 }

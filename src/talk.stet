@@ -5,7 +5,7 @@ import shared_state
 import tasks
 import server/listener
 import ./rpc
-import ./shape
+import ./shape { Name }
 import ./state { Shared }
 
 const max_line_size = 1 << 20
@@ -40,7 +40,7 @@ fn reply_to(id: rpc.Id?, command: rpc.Command) -> Text? {
   rpc.result_line(try id, json.object())
 }
 
-fn define(name: Str, source: Str) fails rpc.Error {
+fn define(name: Name, source: Str) fails rpc.Error {
   definition = shape.parse(source) catch e {
     fail rpc.Error { kind: :invalid_definition, message: "{e}" }
   }

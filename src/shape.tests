@@ -1,0 +1,56 @@
+fn complaint(source: Str) -> Text {
+  _ = parse(source) catch e { return e.message }
+  "none"
+}
+
+test "a range may leave out either end" {
+  expect parse("int(-5..5)") == :int(Range { low: -5, high: 5 })
+  expect parse("int(..5)") == :int(Range { low: Int.min_value(), high: 5 })
+  expect parse("text(2..)") == :text(Range { low: 2, high: Int.max_value() })
+  expect parse("[bool](..3)") == :list(:bool, Range { low: 0, high: 3 })
+  expect parse("int(-9223372036854775808..9223372036854775807)") == parse("int")
+}
+
+test "a definition has fields, choices, lists, names and comments" {
+  source = """
+    \{
+      paid: bool,  # so far
+      via?: <cash | card: bank/card@1.2>,
+      parts: [order@2](1..9),
+      ...
+    }
+    """
+
+  cases = Map<Text, Shape?>.of_pairs([("cash", none), ("card", Shape.named("bank/card@1.2"))])
+  parts = Shape.list(:named("order@2"), Range { low: 1, high: 9 })
+  expect parse(source) == :record(Record {
+    required: Map.of_pairs([("paid", Shape.bool), ("parts", parts)]),
+    optional: Map.of_pairs([("via", Shape.choice(cases))]),
+    ignores_unknown: true,
+  })
+}
+
+test "the order of fields and cases doesn't matter" {
+  expect parse(`{a: int, b: <x | y>,}`) == parse(`{b: <y | x>, a: int}`)
+}
+
+test complaint {
+  ""                                      => "expected a type"
+  "9lives"                                => "expected a type"
+  "a".repeat(129)                         => "expected a type"
+  "int(2..1)"                             => "the range is empty"
+  "int(0..9223372036854775808)"           => "expected a whole number that fits in 64 bits"
+  "text(-1..)"                            => "a length can't be negative"
+  `{a: int, a?: int}`                     => "a appears twice"
+  `{a?: int, a: int}`                     => "a appears twice"
+  "<a | a: int>"                          => "a appears twice"
+  "<>"                                    => "expected a label of 1 to 64 characters"
+  "<{"a".repeat(65)}>"                    => "expected a label of 1 to 64 characters"
+  "[".repeat(99) + "int" + "]".repeat(99) => "none"
+  "[".repeat(100_000)                     => "types are nested too deeply"
+}
+
+test "broken punctuation is refused" {
+  source = each(`{a: int`, `{a int}`, `{a: int b: int}`, `{..., a: int}`, "<a b>", "[int", "int(1)")
+  expect parse(source) fails scan.ParseError { .. }
+}
