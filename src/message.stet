@@ -1,0 +1,54 @@
+// Messages, which are the JSON values that definitions describe.
+import json
+
+pub type Message =
+  | bool(Bool)
+  | number(Int)
+  | text(Text)
+  | list(List<Message>)
+  | object(List<Member>)
+
+pub data Member { label: Text, value: Message }
+
+// Returns the message as JSON, with no spaces.
+pub fn Message.json(self) -> Text {
+  var output = ""
+  @write_json(edit output)
+  output
+}
+
+fn Message.write_json(self, edit output: Text) {
+  match self {
+    :bool(value) => output.add("{value}")
+    :number(number) => output.add_int(number)
+    :text(text) => output.add(json.quote(text))
+    :list(items) => {
+      output.push('[')
+      for index, item in items {
+        if index > 0 { output.push(',') }
+        item.write_json(edit output)
+      }
+
+      output.push(']')
+    }
+    :object(members) => {
+      output.push('{')
+      for index, member in members {
+        if index > 0 { output.push(',') }
+        output.add("{json.quote(member.label)}:")
+        member.value.write_json(edit output)
+      }
+
+      output.push('}')
+    }
+  }
+}
+
+test "a message is written as JSON" {
+  items = Message.list([:number(-1), :text("a\"b"), :object([])])
+  message = Message.object([
+    Member { label: "ok", value: :bool(true) },
+    Member { label: "items", value: items },
+  ])
+  expect message.json() == `{"ok":true,"items":[-1,"a\"b",{}]}`
+}

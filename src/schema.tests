@@ -1,0 +1,49 @@
+import ./helpers { message_of, schema_of }
+
+// Says who allows the message, under the definition called `a`.
+fn allowed_by(definitions: Str, message: Str) -> Text {
+  schema = schema_of(definitions)
+  roles = Role.all.filter(role => schema.allows(role, "a", message_of(message)))
+  roles.map(role => role.name).join(" ")
+}
+
+test allowed_by {
+  "a = bool", "false"                       => "sender reader"
+  "a = bool", "0"                           => ""
+  "a = int(1..3)", "0"                      => ""
+  "a = int(1..3)", "1"                      => "sender reader"
+  "a = int(1..3)", "3"                      => "sender reader"
+  "a = int(1..3)", "4"                      => ""
+  "a = text(1..2)", `""`                    => ""
+  "a = text(1..2)", `"éé"`                  => "sender reader"
+  "a = text(1..2)", `"abc"`                 => ""
+  "a = [int](1..2)", "[]"                   => ""
+  "a = [int](1..2)", "[1,2]"                => "sender reader"
+  "a = [int](1..2)", "[1,true]"             => ""
+  "a = [int](1..2)", "[1,2,3]"              => ""
+  `a = {x: int, y?: int}`, `{"x":1}`        => "sender reader"
+  `a = {x: int, y?: int}`, `{"y":1,"x":1}`  => "sender reader"
+  `a = {x: int, y?: int}`, `{"y":1}`        => ""
+  `a = {x: int, y?: int}`, `{"x":1,"y":""}` => ""
+  `a = {x: int}`, `{"x":1,"z":1}`           => ""
+  `a = {x: int, ...}`, `{"x":1,"z":1}`      => "reader"
+  `a = {x?: int, ...}`, `{"x":""}`          => ""
+  "a = <x | y: int>", `"x"`                 => "sender reader"
+  "a = <x | y: int>", `{"y":1}`             => "sender reader"
+  "a = <x | y: int>", `"y"`                 => ""
+  "a = <x | y: int>", `"z"`                 => ""
+  "a = <x | y: int>", `{"x":1}`             => ""
+  "a = <x | y: int>", `{"y":""}`            => ""
+  "a = <x: int | y: int>", `{"x":1,"y":1}`  => ""
+  "a = [a]", "[[],[[]]]"                    => "sender reader"
+  "a = [a]", "[[],[[1]]]"                   => ""
+  "a = b; b = c; c = d; d = [b]", "[[]]"    => "sender reader"
+  "a = a", `{}`                             => ""
+  "a = b; b = c; c = b", `{}`               => ""
+  "a = [b]; b = c; c = b", "[]"             => "sender reader"
+}
+
+test "an object can't have a field twice" {
+  member = Member { label: "x", value: :number(1) }
+  expect not schema_of(`a = {x: int}`).allows(:sender, "a", :object([member, member]))
+}
