@@ -1,0 +1,123 @@
+// The shortest message that each node of a graph can send. Sizes are bytes of JSON.
+import ./graph { Graph, Id, Node }
+import ./message { Member, Message }
+import ./range { Range }
+
+// A few short definitions can describe a message of 2^1000 bytes. All sizes from here up count as
+// this one, which is far more than any example may have.
+const huge = 1 << 40
+
+pub type Bytes = Int where 0 <= it <= huge
+
+// No label has this character, so a text that's made of it is never one of a choice's words.
+const filler = "*"
+
+pub fn bytes(size: i128) -> Bytes { Bytes(min(size, huge)) }
+
+pub fn number_size(number: Int) -> Bytes { "{number}".size }
+
+pub fn text_size(length: Int) -> Bytes { bytes(i128(length) + 2) }
+
+// Each item and member is counted with the comma or the bracket after it.
+pub fn list_size(length: Int, item_size: Bytes) -> Bytes {
+  bytes(max(2, 1 + i128(length) * (i128(item_size) + 1)))
+}
+
+pub fn member_size(label: Str, value_size: Bytes) -> Bytes { bytes(label.size + value_size + 4) }
+
+pub fn shortest_number(range: Range) -> Int { 0.clamp(range.low, range.high) }
+
+pub fn text_of(length: Size) -> Message { :text(filler.repeat(length)) }
+
+// The size of a node's shortest message. For a choice, `case` is the case that has it.
+data Found { size: Bytes, node: Id, case: Id }
+
+fn is_shorter(a: Found, b: Found) -> Bool { (a.size, a.case) < (b.size, b.case) }
+
+pub type Shortest { found: SideTable<Id, Found?> }
+
+// This is Knuth's extension of Dijkstra's algorithm. Nodes are settled in order of size, each once
+// the parts that it needs have been. One that's never settled has only endless messages.
+pub fn Shortest.new(graph: Graph) -> Shortest {
+  var shortest = Shortest { found: SideTable<Id, Found?>.filled(graph.nodes, none) }
+  var users = SideTable<Id, List<Id>>.filled(graph.nodes, [])
+  var unsettled_parts = SideTable<Id, Int>.filled(graph.nodes, 0)
+  var candidates = Heap<Found>()
+  for id: Id, node in graph.nodes {
+    parts = needed_parts(node)
+    for part in parts { users[part].push(id) }
+    unsettled_parts[id] = parts.size
+    if shortest.size_from_parts(node) is some(size) and parts.is_empty() {
+      candidates.push(Found { size, node: id, case: id }, is_shorter)
+    }
+  }
+
+  while candidates.pop(is_shorter) is some(found) {
+    if shortest.found[found.node] is not none { continue }
+    shortest.found[found.node] = found
+    for user in users[found.node] {
+      unsettled_parts[user] -= 1
+      if graph.nodes[user] is :choice(_) {
+        candidates.push(Found { size: found.size, node: user, case: found.node }, is_shorter)
+      } else if unsettled_parts[user] == 0 {
+        size = shortest.size_from_parts(graph.nodes[user]) else panic("its parts are settled")
+        candidates.push(Found { size, node: user, case: user }, is_shorter)
+      }
+    }
+  }
+
+  shortest
+}
+
+// A choice needs any one of these, and another node needs them all.
+fn needed_parts(node: Node) -> List<Id> {
+  match node {
+    :bool | :int(_) | :text(_) | :word(_) => []
+    :list(item, lengths) => if lengths.low > 0 { [item] } else { [] }
+    :record(fields) => fields.required.values()
+    :choice(cases) => cases.values()
+  }
+}
+
+// Returns none for a choice, or if a part that the node needs isn't settled.
+fn Shortest.size_from_parts(self, node: Node) -> Bytes? {
+  match node {
+    :bool => "true".size
+    :int(range) => number_size(shortest_number(range))
+    :text(lengths) => text_size(lengths.low)
+    :word(word) => text_size(word.size)
+    :list(item, lengths) => if lengths.low == 0 {
+      2
+    } else {
+      list_size(lengths.low, try @size(item))
+    }
+    :record(fields) => {
+      var total: i128 = 1
+      for label, field in fields.required { total += member_size(label, try @size(field)) }
+      bytes(max(2, total))
+    }
+    :choice(_) => none
+  }
+}
+
+// Returns none if the node has no message at all.
+pub fn Shortest.size(self, id: Id) -> Bytes? { @found[id]?.size }
+
+// Builds the node's shortest message. Look at its size first.
+pub fn Shortest.message(self, graph: Graph, id: Id) -> Message {
+  max_depth 1000
+
+  found = @found[id] else panic("the node has no message")
+  match graph.nodes[id] {
+    :bool => :bool(true)
+    :int(range) => :number(shortest_number(range))
+    :text(lengths) => text_of(lengths.low)
+    :word(word) => :text(word)
+    :list(item, lengths) => :list(List.filled_by(lengths.low, _ => @message(graph, item)))
+    :record(fields) => :object(fields.required.map((label, field) => Member {
+      label,
+      value: @message(graph, field),
+    }))
+    :choice(_) => @message(graph, found.case)
+  }
+}
