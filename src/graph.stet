@@ -24,6 +24,15 @@ pub data Fields {
 
 pub fn Fields.get(self, label: Str) -> Id? { @required.get(label) else @optional.get(label) }
 
+// The number of a record's fields or a choice's cases.
+pub fn Node.width(self) -> Int {
+  match self {
+    :record(fields) => fields.required.size + fields.optional.size
+    :choice(cases) => cases.size
+    :bool | :int(_) | :text(_) | :word(_) | :list(_, _) => 0
+  }
+}
+
 pub type Graph { pub readonly nodes: List<Node> = [], roots: Map<Name, Id> = Map() }
 
 pub fn Graph.new(schema: Schema) -> Graph {

@@ -103,6 +103,11 @@ fn Shortest.size_from_parts(self, node: Node) -> Bytes? {
 // Returns none if the node has no message at all.
 pub fn Shortest.size(self, id: Id) -> Bytes? { @found[id]?.size }
 
+// The size of the shortest message of a node that's known to have one.
+pub fn Shortest.known_size(self, id: Id) -> Bytes {
+  @size(id) else panic("the node has no message")
+}
+
 // Builds the node's shortest message. Look at its size first.
 pub fn Shortest.message(self, graph: Graph, id: Id) -> Message {
   max_depth 1000

@@ -1,0 +1,117 @@
+// Compares one node of the sender's with one of the reader's, without going into their parts.
+import ./graph { Fields, Graph, Id }
+import ./range { Lengths, Range }
+import ./shortest { Bytes, Shortest }
+
+pub data Pair { sender: Id, reader: Id }
+
+// A way to have the reader's node reject a value of the sender's. The first four happen to the
+// sender's shortest value, and each of the others says what to send instead.
+pub type Fault =
+  | wrong_type
+  | unknown_case
+  | word_length
+  | missing_field(Text)
+  | unknown_field(Text)
+  | number(Int)
+  | text_length(Int)
+  | list_length(Int)
+
+// From a value to one that's inside it.
+pub type Step = field(Text) | item
+
+pub type Target =
+  | fault(Fault)
+  | part(Step, Pair)  // a part of the value, which that pair has to agree on
+  | case(Pair)        // the same value, as one case of a choice
+
+// Something that makes the reader reject a value, or that may. `size` is that of the sender's
+// shortest value that goes this way.
+pub data Lead { size: Bytes, target: Target }
+
+// Returns every way in which the reader might reject what the sender sends. The sender's node has
+// to have a message, and so does the sender's node in each lead.
+pub fn find(graph: Graph, sizes: Shortest, pair: Pair) -> List<Lead> {
+  size = sizes.known_size(pair.sender)
+  match (graph.nodes[pair.sender], graph.nodes[pair.reader]) {
+    (:bool, :bool) => []
+    (:int(sent), :int(read)) => sent.outside(read).map(part => {
+      number = shortest.shortest_number(part)
+      fault(shortest.number_size(number), :number(number))
+    })
+    (:text(sent), :text(read)) =>
+      sent.outside(read).map(part => fault(shortest.text_size(part.low), :text_length(part.low)))
+    (:word(word), :text(read)) => if read.has(word.size) { [] } else { [fault(size, :word_length)] }
+    (:word(sent), :word(read)) => if sent == read { [] } else { [fault(size, :unknown_case)] }
+    (:list(item, sent), :list(read_item, read)) =>
+      list_leads(sizes, Pair { sender: item, reader: read_item }, sent, read)
+    (:record(sent), :record(read)) => record_leads(sizes, size, sent, read)
+    (:choice(cases), :choice(_) | :record(_) | :text(_) | :word(_)) => cases.filter_map(
+      (_, case) => {
+        Lead { size: try sizes.size(case), target: :case(Pair { ..pair, sender: case }) }
+      }
+    )
+    (:word(word), :choice(cases)) => [case_lead(size, pair, cases.get(word))]
+    (:record(sent), :choice(cases)) => {
+      // With any other number of required fields, the shortest value isn't a case at all.
+      case = if sent.required.size == 1 { cases.get(sent.required.key_at(0)) } else { none }
+      [case_lead(size, pair, case)]
+    }
+    (:text(_), :choice(_)) => [fault(size, :unknown_case)]
+    else => [fault(size, :wrong_type)]
+  }
+}
+
+fn fault(size: Bytes, take why: Fault) -> Lead { Lead { size, target: :fault(why) } }
+
+fn case_lead(size: Bytes, pair: Pair, reader_case: Id?) -> Lead {
+  reader = reader_case else return fault(size, :unknown_case)
+  Lead { size, target: :case(Pair { ..pair, reader }) }
+}
+
+fn list_leads(sizes: Shortest, items: Pair, sent: Lengths, read: Lengths) -> List<Lead> {
+  item_size = sizes.size(items.sender) else {
+    // There's no item to send, so the list is always empty.
+    return if read.has(0) { [] } else { [fault("[]".size, :list_length(0))] }
+  }
+
+  var leads = sent.outside(read).map(part => {
+    fault(shortest.list_size(part.low, item_size), :list_length(part.low))
+  })
+
+  if sent.high > 0 {
+    size = shortest.list_size(max(sent.low, 1), item_size)
+    leads.push(Lead { size, target: :part(:item, items) })
+  }
+
+  leads
+}
+
+// `size` is that of the sender's shortest record, which has only its required fields.
+fn record_leads(sizes: Shortest, size: Bytes, sent: Fields, read: Fields) -> List<Lead> {
+  var leads = List<Lead>()
+  for label, _ in read.required {
+    if not sent.required.has(label) { leads.push(fault(size, :missing_field(label))) }
+  }
+
+  for label, field in sent.required {
+    if field_target(label, field, read) is some(target) { leads.push(Lead { size, target }) }
+  }
+
+  size_before_field = if sent.required.is_empty() { "\{".size } else { size }
+  for label, field in sent.optional {
+    added = shortest.member_size(label, sizes.size(field) else continue)
+    target = field_target(label, field, read) else continue
+    leads.push(Lead { size: shortest.bytes(size_before_field + added), target })
+  }
+
+  leads
+}
+
+// Returns none if the reader ignores the field.
+fn field_target(label: Str, field: Id, read: Fields) -> Target? {
+  match read.get(label) {
+    some(reader) => :part(:field(label), Pair { sender: field, reader })
+    none => if read.ignores_unknown { none } else { :fault(:unknown_field(label)) }
+  }
+}

@@ -1,0 +1,73 @@
+// Follows leads from a pair of nodes to the faults that they end in, shortest message first. This
+// is Dijkstra's algorithm. It visits each pair once, so a cycle in the definitions is no trouble.
+import ./graph { Graph, Id }
+import ./leads { Fault, Lead, Pair, Step }
+import ./shortest { Bytes, Shortest }
+
+pub data Limits {
+  max_faults: Size = 100,
+  // Two cycles of m and n nodes can have m * n pairs. A step is a pair, a field, a case or a lead.
+  max_steps: Size = 2_000_000,
+}
+
+// A position inside a message. It's reached by `step` from a value of the sender's `container`,
+// which is at `outer`, or else is the whole message.
+pub type PlaceId = index of Findings.places
+pub data Place { outer: PlaceId?, container: Id, step: Step, depth: Int }
+
+// `size` is that of the shortest whole message that has this fault.
+pub data Finding { size: Bytes, place: PlaceId?, pair: Pair, fault: Fault }
+
+// `is_complete` is false if the search stopped at one of its limits.
+pub data Findings {
+  places: List<Place> = [],
+  faults: List<Finding> = [],
+  is_complete: Bool = false,
+}
+
+pub fn Findings.depth(self, place: PlaceId?) -> Int { @places[place else return 0].depth }
+
+// A lead of the pair at `place`, whose size is now that of the whole message.
+data Waiting { lead: Lead, order: Int, place: PlaceId?, pair: Pair }
+
+fn comes_first(a: Waiting, b: Waiting) -> Bool { (a.lead.size, a.order) < (b.lead.size, b.order) }
+
+// The sender's node in `start` has to have a message.
+pub fn find_faults(graph: Graph, sizes: Shortest, start: Pair, limits: Limits) -> Findings {
+  var findings = Findings {}, visited = Set<Pair>(), queue = Heap<Waiting>(), steps = 0
+  first = Lead { size: sizes.known_size(start.sender), target: :case(start) }
+  queue.push(Waiting { lead: first, order: 0, place: none, pair: start }, comes_first)
+
+  while queue.pop(comes_first) is some(next) {
+    var place = next.place
+    pair = match next.lead.target {
+      :part(_, inner) | :case(inner) => inner
+      :fault(fault) => {
+        if findings.faults.size == limits.max_faults { return findings }
+        findings.faults.push(Finding { size: next.lead.size, place, pair: next.pair, fault })
+        continue
+      }
+    }
+
+    // A node can always read itself.
+    if pair.sender == pair.reader or not visited.add(pair) { continue }
+    if next.lead.target is :part(step, _) {
+      depth = findings.depth(place) + 1
+      findings.places.push(Place { outer: place, container: next.pair.sender, step, depth })
+      place = PlaceId.at(findings.places, findings.places.size - 1)
+    }
+
+    size_around = next.lead.size - sizes.known_size(pair.sender)
+    steps += 1 + graph.nodes[pair.sender].width()
+    for lead in leads.find(graph, sizes, pair) {
+      steps += 1
+      whole = Lead { ..lead, size: shortest.bytes(size_around + lead.size) }
+      queue.push(Waiting { lead: whole, order: steps, place, pair }, comes_first)
+    }
+
+    if steps > limits.max_steps { return findings }
+  }
+
+  findings.is_complete = true
+  findings
+}

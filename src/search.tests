@@ -1,0 +1,51 @@
+import ./helpers { schema_of }
+
+fn search(definitions: Str, limits: Limits = Limits {}) -> Findings {
+  graph = Graph(schema_of(definitions))
+  start = Pair { sender: graph.root("s"), reader: graph.root("r") }
+  find_faults(graph, Shortest(graph), start, limits)
+}
+
+// Lists what goes wrong when `s` sends to `r`, each with the size of its shortest message.
+fn faults_of(definitions: Str) -> Text {
+  findings = search(definitions)
+  expect findings.is_complete
+  findings.faults.map(found => "{found.size} {found.fault}").join(", ")
+}
+
+test faults_of {
+  "s = int(1..5); r = int(1..9)"                  => ""
+  "s = int; r = int(-9..9)"                       => "2 number(10), 3 number(-10)"
+  "s = text; r = text(1..3)"                      => "2 text_length(0), 6 text_length(4)"
+  "s = [int]; r = [bool](..1)"                    => "3 wrong_type, 5 list_length(2)"
+  "s = [int](..0); r = [bool]"                    => ""
+  "s = [never]; r = [bool](..0); never = never"   => ""
+  "s = [never]; r = [bool](1..); never = never"   => "2 list_length(0)"
+  `s = {a?: int}; r = {a: int}`                   => `2 missing_field("a")`
+  `s = {a?: int}; r = {}`                         => `7 unknown_field("a")`
+  `s = {a?: int}; r = {...}`                      => ""
+  `s = {...}; r = {a?: int}`                      => ""
+  `s = {a?: never}; r = {}; never = [never](1..)` => ""
+  "s = <a | b | c: int>; r = <a | c: bool>"       => "3 unknown_case, 7 wrong_type"
+  "s = <a | b>; r = int"                          => "3 wrong_type"
+  "s = <a | bb>; r = text(..1)"                   => "4 word_length"
+  "s = text(1..1); r = <a>"                       => "3 unknown_case"
+  `s = <a: int | b: int>; r = {a?: int, b?: int}` => ""
+  `s = {a: int}; r = <a: int | b>`                => ""
+  `s = {a: int, b?: int}; r = <a: int | b: int>`  => `13 unknown_field("b")`
+  `s = {a?: int}; r = <a: int>`                   => "2 unknown_case"
+  "s = [s]; r = [[r]]"                            => ""
+  "s = [s]; r = [[r](..1)]"                       => "9 list_length(2)"
+}
+
+test "the search says when it stopped at a limit" {
+  three = search("s = <a | b | c>; r = <d>", Limits { max_faults: 3 })
+  expect three.faults.size == 3 and three.is_complete
+  two = search("s = <a | b | c>; r = <d>", Limits { max_faults: 2 })
+  expect two.faults.size == 2 and not two.is_complete
+
+  // These cycles have 5 * 7 pairs, with a lead each.
+  cycles = "s = [[[[[s]]]]]; r = [[[[[[[r]]]]]]]"
+  expect search(cycles, Limits { max_steps: 70 }).is_complete
+  expect not search(cycles, Limits { max_steps: 69 }).is_complete
+}
