@@ -1,6 +1,9 @@
 // Messages, which are the JSON values that definitions describe.
 import json
 
+// How deeply an example's lists and objects may be nested.
+pub const max_levels = 500
+
 pub type Message =
   | bool(Bool)
   | number(Int)
@@ -9,6 +12,14 @@ pub type Message =
   | object(List<Member>)
 
 pub data Member { label: Text, value: Message }
+
+pub fn Message.levels(self) -> Int {
+  match self {
+    :bool(_) | :number(_) | :text(_) => 0
+    :list(items) => 1 + (items.map(item => item.levels()).max() else 0)
+    :object(members) => 1 + (members.map(member => member.value.levels()).max() else 0)
+  }
+}
 
 // Returns the message as JSON, with no spaces.
 pub fn Message.json(self) -> Text {

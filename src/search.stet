@@ -27,6 +27,17 @@ pub data Findings {
 
 pub fn Findings.depth(self, place: PlaceId?) -> Int { @places[place else return 0].depth }
 
+// Returns a place, and each one that it's inside.
+pub fn Findings.way_out(self, innermost: PlaceId?) -> List<Place> {
+  var way = List<Place>(), next = innermost
+  while next is some(id) {
+    way.push(@places[id])
+    next = @places[id].outer
+  }
+
+  way
+}
+
 // A lead of the pair at `place`, whose size is now that of the whole message.
 data Waiting { lead: Lead, order: Int, place: PlaceId?, pair: Pair }
 

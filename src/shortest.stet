@@ -110,7 +110,7 @@ pub fn Shortest.known_size(self, id: Id) -> Bytes {
 
 // Builds the node's shortest message. Look at its size first.
 pub fn Shortest.message(self, graph: Graph, id: Id) -> Message {
-  max_depth 1000
+  max_depth 2 * message.max_levels + 2  // A choice and its case take a call each, for one level.
 
   found = @found[id] else panic("the node has no message")
   match graph.nodes[id] {

@@ -1,0 +1,72 @@
+// Decides whether a reader accepts all that a sender may send, and shows what it doesn't.
+import ./explain
+import ./graph { Graph }
+import ./leads { Pair }
+import ./message { Message }
+import ./schema { Schema }
+import ./search
+import ./shape { Name }
+import ./shortest { Shortest }
+
+// The most JSON that one verdict's examples may have in all.
+const max_example_bytes = 1 << 20
+
+// `at` and `example` are none if they're too large to show.
+pub data Incompatibility { at: Text?, reason: Text, example: Message? }
+
+// The reader can read the sender if there are no incompatibilities. They're in order of their
+// examples' sizes, and `is_complete` is false if there may be more.
+pub data Verdict {
+  incompatibilities: List<Incompatibility> = [],
+  is_complete: Bool = true,
+  sends_nothing: Bool = false,
+}
+
+// The search reached its limit before it had found anything.
+pub data TooComplex {}
+
+pub fn compare(schema: Schema, sender: Name, reader: Name) -> Verdict fails TooComplex {
+  claim if succeeds {
+    every each in result.incompatibilities {
+      if each.example is some(example) {
+        schema.allows(:sender, sender, example) and not schema.allows(:reader, reader, example)
+      }
+    }
+  }
+
+  // The check uses the definitions as they were written, and nothing of the graph or the search.
+  verdict = propose(schema, sender, reader)
+  for each in verdict.incompatibilities {
+    example = each.example else continue
+    if not schema.allows(:sender, sender, example) { panic("the sender can't send an example") }
+    if schema.allows(:reader, reader, example) { panic("the reader accepts an example") }
+  }
+
+  verdict
+}
+
+fn propose(schema: Schema, sender: Name, reader: Name) -> Verdict fails TooComplex {
+  graph = Graph(schema)
+  sizes = Shortest(graph)
+  start = Pair { sender: graph.root(sender), reader: graph.root(reader) }
+  if sizes.size(start.sender) is none { return Verdict { sends_nothing: true } }
+
+  findings = search.find_faults(graph, sizes, start, search.Limits {})
+  if findings.faults.is_empty() and not findings.is_complete { fail TooComplex {} }
+
+  var verdict = Verdict { is_complete: findings.is_complete }, total_bytes = 0
+  for found in findings.faults {
+    total_bytes += found.size
+    verdict.incompatibilities.push(Incompatibility {
+      at: explain.path(findings, found),
+      reason: explain.reason(graph, found),
+      example: if total_bytes <= max_example_bytes {
+        explain.example(graph, sizes, findings, found)
+      } else {
+        none
+      },
+    })
+  }
+
+  verdict
+}

@@ -1,0 +1,86 @@
+import ./helpers { schema_of }
+
+fn verdict_on(definitions: Str) -> Verdict { compare(schema_of(definitions), "s", "r") }
+
+// Describes what goes wrong when `s` sends to `r`.
+fn report(definitions: Str) -> List<Text> {
+  verdict_on(definitions).incompatibilities.map(each => {
+    "{each.example.map(it => it.json()) else "no example"} at {each.at else "?"}: {each.reason}"
+  })
+}
+
+test "each incompatibility has an example of its own, shortest first" {
+  definitions = `s = {id: int(1..), pay: <cash | coin>, lines: [line](1..), note?: text};`
+    + `line = {count: int(1..999)};`
+    + `r = {id: int, pay: <cash>, lines: [{count: int(1..99)}](..2)}`
+  expect report(definitions) == [
+    `{"id":1,"pay":"coin","lines":[{"count":1}]} at $.pay: the reader has no such case`,
+    `{"id":1,"pay":"cash","lines":[{"count":100}]} at $.lines[0].count: `
+      + `the reader expects a whole number that's from 1 to 99`,
+    `{"id":1,"pay":"cash","lines":[{"count":1}],"note":""} at $: `
+      + `the reader doesn't know the field "note"`,
+    `{"id":1,"pay":"cash","lines":[{"count":1},{"count":1},{"count":1}]} at $.lines: `
+      + `the reader expects a list whose length is at most 2`,
+  ]
+}
+
+test report {
+  `s = {}; r = {a: int}`           => [`{} at $: the reader requires the field "a"`]
+  "s = int; r = bool"              => ["0 at $: the reader expects true or false"]
+  "s = int; r = <a>"               => ["0 at $: the reader expects one of its cases"]
+  "s = int; r = int(0..)"          => ["-1 at $: the reader expects a whole number that's at least 0"]
+  "s = <a>; r = <a: int>"          => [`"a" at $: the reader expects an object`]
+  "s = <a: int>; r = <a>"          => [`{"a":0} at $: the reader expects the text "a"`]
+  "s = text(2..3); r = text(2..2)" => [`"***" at $: the reader expects a text whose length is 2`]
+  "s = [bool](2..); r = [int]"     => ["[true,true] at $[0]: the reader expects a whole number"]
+}
+
+test "a difference is found however far down a recursive list it is" {
+  sender = `s = {n: int(0..9), next?: s};`
+  expect report(sender + `r = {n: int, next?: {n: int, next?: r}}`).is_empty()
+  expect report(sender + `r = {n: int, next?: {n: int, next?: {n: int(..8), next?: r}}}`) == [
+    `{"n":0,"next":{"n":0,"next":{"n":9}}} at $.next.next.n: `
+      + `the reader expects a whole number that's at most 8`,
+  ]
+}
+
+test "a sender whose messages would all be endless is pointed out" {
+  sender = each(`s = {next: s}`, "s = s", "s = [s](1..)")
+  expect verdict_on(sender + "; r = int") == Verdict { sends_nothing: true }
+  expect not verdict_on("{sender.replace("s", "r")}; s = int").incompatibilities.is_empty()
+}
+
+test "the ends of the 64-bit range are compared exactly" {
+  expect verdict_on("s = int; r = int(-9223372036854775807..9223372036854775806)").incompatibilities
+      .map(each => each.example)
+    == [some(Message.number(Int.max_value())), some(Message.number(Int.min_value()))]
+}
+
+test "an example that's too long is left out, and the incompatibility isn't" {
+  fits = verdict_on("s = text; r = text(..{max_example_bytes - 3})").incompatibilities
+  expect fits[0].example is some(example) and example.json().size == max_example_bytes
+  expect report("s = [int]; r = [int](..9223372036854775806)")
+    == ["no example at $: the reader expects a list whose length is at most 9223372036854775806"]
+
+  long = verdict_on(`s = {a: text, b: text}; r = {a: text(..600000), b: text(..600000)}`)
+  expect long.incompatibilities.map(each => each.example is not none) == [true, false]
+}
+
+// Definitions in which `name` is `levels` objects around `innermost`.
+fn nested(name: Str, levels: Size, innermost: Str) -> Text {
+  links = List.filled_by(levels, i => "{name}{i} = <x: {name}{i + 1}>; ")
+  "{links.join("")}{name}{levels} = {innermost}; {name} = {name}0"
+}
+
+test "an example may be nested 500 levels deep" {
+  levels = each(500, 501, 600)
+  [inside] = verdict_on(
+    "{nested("s", levels, "int")}; {nested("r", levels, "bool")}"
+  ).incompatibilities else panic("one incompatibility")
+  expect (inside.example is not none) == (levels == 500)
+    and (inside.at is not none) == (levels == 500)
+
+  [outside] = verdict_on("{nested("s", levels, "<a>")}; r = bool").incompatibilities
+    else panic("one incompatibility")
+  expect (outside.example is not none) == (levels == 500) and outside.at == "$"
+}

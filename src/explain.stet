@@ -1,0 +1,115 @@
+// Turns a finding of the search into what a person needs: where, why, and an example.
+import ./graph { Graph, Id, Node }
+import ./leads { Step }
+import ./message { Member, Message, max_levels }
+import ./range { Range }
+import ./search { Finding, Findings }
+import ./shortest { Shortest }
+
+// Returns the position of the rejected value, as in $.items[0].count, or none if it's too deep.
+pub fn path(findings: Findings, found: Finding) -> Text? {
+  if findings.depth(found.place) > max_levels { return none }
+  steps = findings.way_out(found.place).map(place => match place.step {
+    :field(label) => ".{label}"
+    :item => "[0]"
+  })
+
+  "$" + steps.reversed().join("")
+}
+
+pub fn reason(graph: Graph, found: Finding) -> Text {
+  match found.fault {
+    :missing_field(label) => `the reader requires the field "` + label + `"`
+    :unknown_field(label) => `the reader doesn't know the field "` + label + `"`
+    :unknown_case => "the reader has no such case"
+    :number(_) | :text_length(_) | :word_length | :list_length(_) | :wrong_type =>
+      "the reader expects {describe(graph.nodes[found.pair.reader])}"
+  }
+}
+
+fn describe(node: Node) -> Text {
+  match node {
+    :bool => "true or false"
+    :int(numbers) => "a whole number{bounds(numbers, range.all_numbers, "that's")}"
+    :text(lengths) => "a text{bounds(lengths, range.all_lengths, "whose length is")}"
+    :word(word) => `the text "` + word + `"`
+    :list(_, lengths) => "a list{bounds(lengths, range.all_lengths, "whose length is")}"
+    :record(_) => "an object"
+    :choice(_) => "one of its cases"
+  }
+}
+
+fn bounds(allowed: Range, widest: Range, opening: Str) -> Text {
+  if allowed == widest { return "" }
+  if allowed.low == allowed.high { return " {opening} {allowed.low}" }
+  if allowed.low == widest.low { return " {opening} at most {allowed.high}" }
+  if allowed.high == widest.high { return " {opening} at least {allowed.low}" }
+  " {opening} from {allowed.low} to {allowed.high}"
+}
+
+// Builds the shortest message that has the fault, or returns none if it's nested too deeply. Look
+// at `found.size` first.
+pub fn example(graph: Graph, sizes: Shortest, findings: Findings, found: Finding) -> Message? {
+  if findings.depth(found.place) > max_levels { return none }
+  whole = {
+    var value = rejected_value(graph, sizes, found)
+    for place in findings.way_out(found.place) {
+      value = shortest_around(graph, sizes, place.container, place.step, value)
+    }
+
+    value
+  } catch TooDeep(_) {
+    return none
+  }
+
+  if whole.levels() <= max_levels { whole } else { none }
+}
+
+fn rejected_value(graph: Graph, sizes: Shortest, found: Finding) -> Message {
+  sender = found.pair.sender
+  match found.fault {
+    :wrong_type | :unknown_case | :word_length | :missing_field(_) => sizes.message(graph, sender)
+    :number(number) => :number(number)
+    :text_length(length) => shortest.text_of(length)
+    :list_length(length) => {
+      :list(item, _) = graph.nodes[sender] else panic("only a list has this fault")
+      :list(List.filled_by(length, _ => sizes.message(graph, item)))
+    }
+    :unknown_field(label) => {
+      :record(fields) = graph.nodes[sender] else panic("only a record has this fault")
+      field = fields.get(label) else panic("the sender has the field")
+      shortest_around(graph, sizes, sender, :field(label), sizes.message(graph, field))
+    }
+  }
+}
+
+// Builds the shortest value of `container` that has `inner` at `step`.
+fn shortest_around(
+  graph: Graph,
+  sizes: Shortest,
+  container: Id,
+  step: Step,
+  take inner: Message,
+) -> Message {
+  match (graph.nodes[container], step) {
+    (:list(item, lengths), :item) => {
+      var items: List<Message> = [inner]
+      for _ in 1..lengths.low { items.push(sizes.message(graph, item)) }
+      :list(items)
+    }
+    (:record(fields), :field(label)) => {
+      var members = List<Member>()
+      for other, field in fields.required {
+        if other != label {
+          members.push(Member { label: other, value: sizes.message(graph, field) })
+        }
+      }
+
+      // The fields are in the order that they were declared, with an optional one last.
+      position = fields.required.keys().find(label) else members.size
+      members.insert(position, Member { label, value: inner })
+      :object(members)
+    }
+    else => panic("a step goes into a list or a record")
+  }
+}
