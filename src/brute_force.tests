@@ -1,0 +1,183 @@
+// Tests verdicts against a slow model, which tries every short message that the sender may send.
+// Definitions here have bounds from -1 to 2, so the model needs few numbers, texts and lengths.
+import random { Rng }
+import ./compare
+import ./message { Member, Message }
+import ./range { Lengths, Range }
+import ./schema { Definitions, Schema }
+import ./shape { Name, Record, Shape }
+
+const max_bytes = 22
+const labels: List<Text> = ["a", "b"]
+const texts: List<Text> = ["", "a", "b", "z", "zz", "zzz"]
+const definitions_per_side = 2
+
+fn name_of(side: Str, index: Int) -> Name { Name.of("{side}{index}") else panic("bad name") }
+
+fn any_lengths(edit rng: Rng) -> Lengths {
+  low = max(0, rng.below(5) - 2)
+  Range { low, high: if rng.below(2) == 0 { Int.max_value() } else { low + rng.below(3 - low) } }
+}
+
+// Makes a shape from `rng`, and now and then a part of it from `noise`. So two calls with the same
+// `rng` give shapes that are alike, as two versions are.
+fn any_shape(edit rng: Rng, edit noise: Rng, side: Str, depth: Int) -> Shape {
+  var own = random.new(rng.below(1 << 30))
+  if noise.below(8) == 0 { own = random.new(noise.below(1 << 30)) }
+  match own.below(if depth == 0 { 5 } else { 14 }) {
+    0 => :bool
+    1 => {
+      low = own.below(3) - 1
+      :int(Range {
+        low: if noise.below(6) == 0 { Int.min_value() } else { low },
+        high: low + own.below(2),
+      })
+    }
+    2 => :text(any_lengths(edit own))
+    3 | 4 => :named(name_of(side, own.below(definitions_per_side)))
+    5 | 6 => {
+      item = any_shape(edit own, edit noise, side, depth - 1)
+      :list(item, if noise.below(4) == 0 { any_lengths(edit noise) } else { any_lengths(edit own) })
+    }
+    kind => {
+      parts = labels.map(label => {
+        presence = own.below(3)
+        (
+          label,
+          if noise.below(8) == 0 { noise.below(3) } else { presence },
+          any_shape(edit own, edit noise, side, depth - 1),
+        )
+      })
+
+      is_choice = (kind < 10) != (noise.below(8) == 0)
+      var record = Record { ignores_unknown: noise.below(3) == 0 }, cases = Map<Text, Shape?>()
+      for (label, presence, part) in parts {
+        if presence == 0 {
+          record.required[label] = part
+          cases[label] = part
+        }
+
+        if presence == 1 {
+          record.optional[label] = part
+          cases[label] = none
+        }
+      }
+
+      if is_choice { :choice(cases) } else { :record(record) }
+    }
+  }
+}
+
+fn any_definitions(seed: Int) -> Definitions {
+  var definitions: Definitions = Map(), noise = random.new(seed + 1)
+  for side in ["s", "r"] {
+    var rng = random.new(seed)
+    for index in 0..definitions_per_side {
+      definitions[name_of(side, index)] = Frozen.of(any_shape(edit rng, edit noise, side, 2))
+    }
+  }
+
+  definitions
+}
+
+// Lists the messages of at most `room` bytes that a sender may send. `aliases` counts the names
+// that led straight here, and more of them than there are definitions make a circle.
+fn sendable(definitions: Definitions, shape: Shape, room: Int, aliases: Int = 0) -> List<Message> {
+  if room <= 0 or aliases > definitions.size { return [] }
+  var found = List<Message>()
+  match shape {
+    :bool => found = [:bool(true), :bool(false)]
+    :int(range) => for n in -2..=3 {
+      if range.low <= n <= range.high { found.push(:number(n)) }
+    }
+    :text(lengths) => for text in texts {
+      if lengths.low <= text.size <= lengths.high { found.push(:text(text)) }
+    }
+    :named(name) => return sendable(definitions, definitions[name].value, room, aliases + 1)
+    :list(item, lengths) => {
+      var lists: List<List<Message>> = [[]]
+      for length in 0..=min(3, lengths.high) {
+        if length >= lengths.low { found.append(lists.map(items => Message.list(items))) }
+        if length == min(3, lengths.high) { break }
+
+        // One item is as good as another to make up a length, so only the first one varies.
+        lists = lists.flat_map(items => {
+          options = sendable(definitions, item, room - Message.list(items).json().size)
+          shortest = options.sorted_by(option => option.json().size).first_items(1)
+          (if length == 0 { options[..] } else { shortest }).map(option => items + [option])
+        })
+      }
+    }
+    :choice(cases) => for label, payload in cases {
+      found.append(match payload {
+        some(field) =>
+          with_field(definitions, [[]], label, field, room).map(it => Message.object(it))
+        none => [:text(label)]
+      })
+    }
+    :record(record) => {
+      var objects: List<List<Member>> = [[]]
+      for label, field in record.required {
+        objects = with_field(definitions, objects, label, field, room)
+      }
+
+      for label, field in record.optional {
+        objects.append(with_field(definitions, objects, label, field, room))
+      }
+
+      found = objects.map(members => Message.object(members))
+    }
+  }
+
+  found.filter(message => message.json().size <= room)
+}
+
+fn with_field(
+  definitions: Definitions,
+  objects: [List<Member>],
+  label: Str,
+  field: Shape,
+  room: Int,
+) -> List<List<Member>> {
+  objects.flat_map(members => {
+    values =
+      sendable(definitions, field, room - Message.object(members).json().size - label.size - 3)
+    values.map(value => members + [Member { label, value }])
+  })
+}
+
+type Outcome = readable | unreadable | sends_nothing
+
+fn check_against_model(seed: Int) -> Outcome {
+  definitions = any_definitions(seed)
+  schema = Schema(definitions)
+  verdict = compare.compare(schema, "s0", "r0")
+  sizes = verdict.incompatibilities.map(each => (each.example else panic("no example")).json().size)
+  expect verdict.is_complete and sizes.is_sorted()
+
+  sent = sendable(definitions, :named("s0"), max_bytes)
+  expect sent.all(message => schema.allows(:sender, "s0", message))
+  expect sent.is_empty() or not verdict.sends_nothing
+
+  // If any short message is rejected, then the first example is as short as the shortest of them.
+  rejected = sent.filter(message => not schema.allows(:reader, "r0", message))
+  expect rejected.map(message => message.json().size).min()
+    == sizes.first_where(it => it <= max_bytes)
+  if verdict.sends_nothing {
+    :sends_nothing
+  } else if sizes.is_empty() {
+    :readable
+  } else {
+    :unreadable
+  }
+}
+
+test "verdicts agree with trying every short message" (seed: u32) {
+  for offset in 0..10 { _ = check_against_model(Int(seed) * 20 + offset * 2) }
+}
+
+test "they agree on thousands of fixed seeds, which reach every kind of verdict" {
+  set_time_limit(120s)
+  outcomes = List.filled_by(5000, seed => check_against_model(seed * 2))
+  expect Outcome.all.all(outcome => outcomes.count(each => each == outcome) >= 100)
+}
