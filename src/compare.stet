@@ -14,13 +14,15 @@ const max_example_bytes = 1 << 20
 // `at` and `example` are none if they're too large to show.
 pub data Incompatibility { at: Text?, reason: Text, example: Message? }
 
-// The reader can read the sender if there are no incompatibilities. They're in order of their
-// examples' sizes, and `is_complete` is false if there may be more.
+// The incompatibilities are in order of their examples' sizes, and `is_complete` is false if there
+// may be more.
 pub data Verdict {
   incompatibilities: List<Incompatibility> = [],
   is_complete: Bool = true,
   sends_nothing: Bool = false,
 }
+
+pub fn Verdict.is_readable(self) -> Bool { @incompatibilities.is_empty() }
 
 // The search reached its limit before it had found anything.
 pub data TooComplex {}

@@ -26,7 +26,20 @@ fn define(id: Int, name: Str, source: Str) -> Text {
   call(id, "define", json.object().text("name", name).text("definition", source))
 }
 
-fn done(id: Int) -> Text { line_with(`"id":` + "{id}" + `,"result":{}`) }
+fn compare(id: Int, ours: Str, theirs: Str) -> Text {
+  call(id, "compare", json.object().text("ours", ours).text("theirs", theirs))
+}
+
+fn result(id: Int, value: Str) -> Text { line_with(`"id":` + "{id}" + `,"result":` + value) }
+
+fn compatible(id: Int) -> Text {
+  result(
+    id,
+    `{"compatible":true,"they_read_ours":{"readable":true},"we_read_theirs":{"readable":true}}`,
+  )
+}
+
+fn done(id: Int) -> Text { result(id, `{}`) }
 
 fn failed(id: Int?, code: Int, message: Str) -> Text {
   error = json.object().int("code", code).text("message", message)
@@ -86,6 +99,55 @@ test "a line that isn't JSON-RPC closes the connection" {
     reply = write_bytes("ann", line + "\n" + define(1, "flag", "bool"), 1s)
     expect json.parse(reply.bytes()).at("error").at("code").int() == code
     expect reply.is_closed()
+  })
+}
+
+test "a comparison says whether each side can read the other" {
+  with_server(() => {
+    _ = send("ann", define(1, "order@2", `{counts: [count]}`) + define(2, "count", "int(1..999)"))
+    _ = send("bo", define(1, "acme/order@1", `{counts: [int(1..99)]}`))
+    narrower = `{"readable":false,"incompatibilities":[{"at":"$.counts[0]",`
+      + `"reason":"the reader expects a whole number that's from 1 to 99",`
+      + `"example":{"counts":[100]}}]}`
+
+    expect send("ann", compare(3, "order@2", "acme/order@1")) == [
+      result(
+        3,
+        `{"compatible":false,"they_read_ours":` + narrower + `,"we_read_theirs":{"readable":true}}`,
+      ),
+    ]
+    expect send("ann", compare(3, "acme/order@1", "order@2")) == [
+      result(
+        3,
+        `{"compatible":false,"they_read_ours":{"readable":true},"we_read_theirs":` + narrower + "}",
+      ),
+    ]
+    expect send("ann", compare(3, "order@2", "order@2")) == [compatible(3)]
+  })
+}
+
+test "a result says if a side sends nothing, or if it has too many incompatibilities to list" {
+  with_server(() => {
+    cases = List.filled_by(101, i => "case{i}").join("|")
+    _ = send("ann", define(1, "endless", `{next: endless}`) + define(2, "many", "<{cases}>"))
+    _ = send("ann", define(3, "one", "<other>"))
+
+    endless = json.parse(send("ann", compare(4, "endless", "one"))[0]).at("result").raw().json()
+    expect endless.contains(`"they_read_ours":{"readable":true,"sends_nothing":true}`)
+
+    many = json.parse(send("ann", compare(5, "many", "one"))[0])
+    verdict = many.at("result").at("they_read_ours")
+    expect verdict.at("truncated").bool() and verdict.at("incompatibilities").items().count() == 100
+  })
+}
+
+test "clients that compare at once, with the same ids, each get their own replies" {
+  with_server(() => {
+    _ = send("ann", define(1, "tree", "[tree]") + define(2, "forest", "[[forest]]"))
+    calls = List.filled_by(6, id => compare(id, "tree", "forest")).join("")
+    replies =
+      simulate(only: [], () => tasks.map(["ann", "bo", "cy"], client => send(client, calls)))
+    expect replies.all(lines => lines.sorted() == List.filled_by(6, id => compatible(id)))
   })
 }
 

@@ -1,5 +1,6 @@
 // JSON-RPC 2.0, with one message on each line: what a client's line means, and the server's lines.
 import json
+import ./compare { Verdict }
 import ./shape { Name }
 
 // A call's id, as the JSON text of a string or a number.
@@ -10,15 +11,24 @@ pub table ErrorKind  | code: Int {
   not_a_request      | -32600
   unknown_method     | -32601
   invalid_params     | -32602
+  internal           | -32603
   invalid_definition | 1
   conflict           | 2
   full               | 3
   shutting_down      | 4
+  unavailable        | 5
+  too_complex        | 6
 }
 
 pub data Error { kind: ErrorKind, message: Text }
 
-pub type Command = define(name: Name, source: Text) | invalid(Error)
+// How a call ends. A result is JSON text.
+pub type Outcome = result(Text) | error(Error)
+
+pub type Command =
+  | define(name: Name, source: Text)
+  | compare(ours: Name, theirs: Name)
+  | invalid(Error)
 
 // A call without an id is a notification, which gets no reply.
 pub type Input = call(id: Id?, command: Command)
@@ -52,18 +62,52 @@ fn read_id(id: json.Node) -> Id {
 fn read_command(method: Str, params: json.Node) -> Command {
   match method {
     "define" => :define(params.at("name").decode<Name>(), params.at("definition").text())
+    "compare" => :compare(params.at("ours").decode<Name>(), params.at("theirs").decode<Name>())
     else => :invalid(Error { kind: :unknown_method, message: "there's no such method" })
   }
 }
 
 fn envelope() -> json.Writer { json.object().text("jsonrpc", "2.0") }
 
-pub fn result_line(id: Id, take result: json.Writer) -> Text {
-  envelope().raw("id", id).object("result", result).finish() + "\n"
+pub fn reply_line(id: Id, outcome: Outcome) -> Text {
+  start = envelope().raw("id", id)
+  reply = match outcome {
+    :result(result) => start.raw("result", result)
+    :error(error) => start.object(
+      "error",
+      json.object().int("code", error.kind.code).text("message", error.message),
+    )
+  }
+
+  reply.finish() + "\n"
 }
 
-// The id is none if the error is about the whole connection.
-pub fn error_line(id: Id?, error: Error) -> Text {
-  details = json.object().int("code", error.kind.code).text("message", error.message)
-  envelope().raw("id", id else "null").object("error", details).finish() + "\n"
+// The last line of a connection that the server is closing.
+pub fn goodbye_line(error: Error) -> Text { reply_line("null", :error(error)) }
+
+pub fn comparison_json(they_read_ours: Verdict, we_read_theirs: Verdict) -> Text {
+  json.object()
+    .bool("compatible", they_read_ours.is_readable() and we_read_theirs.is_readable())
+    .object("they_read_ours", verdict_json(they_read_ours))
+    .object("we_read_theirs", verdict_json(we_read_theirs))
+    .finish()
+}
+
+fn verdict_json(verdict: Verdict) -> json.Writer {
+  incompatibilities = verdict.incompatibilities.map(each => {
+    var entry = json.object()
+    if each.at is some(at) { entry = entry.text("at", at) }
+    entry = entry.text("reason", each.reason)
+    if each.example is some(example) { entry = entry.raw("example", example.json()) }
+    entry.finish()
+  })
+
+  var writer = json.object().bool("readable", verdict.is_readable())
+  if not verdict.is_readable() {
+    writer = writer.raw_list("incompatibilities", incompatibilities)
+  }
+
+  if not verdict.is_complete { writer = writer.bool("truncated", true) }
+  if verdict.sends_nothing { writer = writer.bool("sends_nothing", true) }
+  writer
 }

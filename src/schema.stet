@@ -70,10 +70,8 @@ fn Schema.fits_record(self, role: Role, record: Record, members: [Member]) -> Bo
   labels = Set.of(members.map(member => member.label))
   labels.size == members.size
     and record.required.all((label, _) => labels.has(label))
-    and members.all(
-      member => match record.required.get(member.label) else record.optional.get(member.label) {
-        some(field) => @fits(role, field, member.value)
-        none => role == :reader and record.ignores_unknown
-      }
-    )
+    and members.all(member => match record.field(member.label) {
+      some(field) => @fits(role, field, member.value)
+      none => role == :reader and record.ignores_unknown
+    })
 }

@@ -29,6 +29,25 @@ pub data Record {
   ignores_unknown: Bool = false,
 }
 
+pub fn Record.field(self, label: Str) -> read Shape? {
+  if @required.has(label) { @required.get(label) } else { @optional.get(label) }
+}
+
+// Returns the names that the shape mentions.
+pub fn Shape.references(self) -> List<Name> {
+  match self {
+    :bool | :int(_) | :text(_) => []
+    :list(item, _) => item.references()
+    :record(record) => {
+      inner = record.required.map((_, field) => field.references())
+        + record.optional.map((_, field) => field.references())
+      inner.flatten()
+    }
+    :choice(cases) => cases.filter_map((_, payload) => payload.map(it => it.references())).flatten()
+    :named(name) => [name]
+  }
+}
+
 fn is_name(text: Str) -> Bool {
   first = text.get(0) else return false
   first.is_letter()

@@ -1,14 +1,16 @@
 // Handles one connection: it reads each line, acts on it, and sends the reply.
-import json
 import net
 import shared_state
 import tasks
 import server/listener
 import ./rpc
 import ./shape { Name }
-import ./state { Shared }
+import ./state { ClientNumber, Shared }
 
 const max_line_size = 1 << 20
+
+// A client may send this much before it reads its replies.
+const max_read_ahead = 16 << 20
 
 pub const options: listener.Options = listener.Options {
   shutdown_timeout: 4s,
@@ -17,31 +19,66 @@ pub const options: listener.Options = listener.Options {
   limits: tasks.Limits { cpu: :per_slice(10s), memory: 256 * max_line_size },
 }
 
+// However the connection ends, even in a panic, this is dropped, and that runs the cleanup.
+unique type Session { client: ClientNumber } cleanup disconnect(client)
+
+fn disconnect(client: ClientNumber) {
+  shared_state.change(Shared, (state, tx) => state.disconnect(edit tx, client))
+}
+
 pub fn handle_connection(edit connection: listener.Connection) {
+  session = Session { client: shared_state.change(Shared, (state, _) => state.connect()) }
+  client = session.client
   loop {
+    send_output(edit connection, client)
     connection.mark_idle()  // A shutdown doesn't wait for a connection that is between requests.
-    line = connection.read_line(max_line_size)
+    line = connection.read_line_or(
+      max_line_size,
+      state.outbox_changed(client),
+      () => has_output(client),
+    ) else continue
 
     // A bad line closes the connection, since the client may be speaking some other protocol.
-    input = rpc.parse(line) catch e { return connection.send(rpc.error_line(none, e)) }
+    input = rpc.parse(line) catch e { return connection.send(rpc.goodbye_line(e)) }
     match input {
-      :call(id, command) => if reply_to(id, command) is some(reply) { connection.send(reply) }
+      :call(id, command) => {
+        outcome = run_command(client, id, command) catch e { rpc.Outcome.error(e) }
+        if id is some(known) and outcome is some(reply) {
+          connection.send_while_reading(rpc.reply_line(known, reply), max_read_ahead)
+        }
+      }
     }
   }
 }
 
-// Carries out a command, and returns the line to send back, if there is one.
-fn reply_to(id: rpc.Id?, command: rpc.Command) -> Text? {
+fn has_output(client: ClientNumber) -> Bool {
+  shared_state.read(Shared, state => state.has_output(client))
+}
+
+fn send_output(edit connection: listener.Connection, client: ClientNumber) {
+  if not has_output(client) { return }
+  output = shared_state.change(Shared, (state, tx) => state.take_output(edit tx, client))
+  connection.send_while_reading(output, max_read_ahead)
+}
+
+// Returns none for a comparison, whose reply comes later.
+fn run_command(client: ClientNumber, id: rpc.Id?, command: rpc.Command) -> rpc.Outcome?
+    fails rpc.Error {
   match command {
-    :define(name, source) => define(name, source) catch e { return rpc.error_line(try id, e) }
-    :invalid(error) => return rpc.error_line(try id, error)
+    :define(name, source) => define(name, source)
+    :compare(ours, theirs) => {
+      known = try id  // Without an id, nobody could be told the result.
+      shared_state.change(Shared, (state, tx) => state.start(edit tx, client, known, ours, theirs))
+      return none
+    }
+    :invalid(error) => fail error
   }
 
-  rpc.result_line(try id, json.object())
+  :result(`{}`)
 }
 
 fn define(name: Name, source: Str) fails rpc.Error {
-  definition = shape.parse(source) catch e {
+  definition = Frozen.of(shape.parse(source)) catch e {
     fail rpc.Error { kind: :invalid_definition, message: "{e}" }
   }
 
@@ -57,5 +94,5 @@ pub fn send_goodbye(socket: net.Conn, reason: listener.EndReason) {
     :idle | :stopped(_) | :closed | :aborted => return
   }
 
-  _ = Net.write(socket, rpc.error_line(none, error))
+  _ = Net.write(socket, rpc.goodbye_line(error))
 }

@@ -1,0 +1,90 @@
+// Runs each comparison in a task of its own: it gathers the definitions, compares them and replies.
+import cores
+import shared_state
+import tasks
+import server/slots
+import ./compare
+import ./rpc
+import ./schema { Definitions, Schema }
+import ./shape { Name }
+import ./state { Job, Shared }
+
+// The search limits its own steps, so these are only a backstop.
+const limits: tasks.Limits = tasks.Limits { cpu: :total(60s), memory: 1 << 30 }
+
+// How many comparisons compute at a time. Those that wait for a definition don't count.
+const max_computing = 8
+const max_computing_per_client = 4
+
+// Runs until it's canceled.
+pub fn run_jobs() {
+  tasks.workers(
+    max_tasks: tasks.unlimited,
+    () => state.job_added.wait_for_item(
+      () => shared_state.change(Shared, (state, _) => state.next_job())
+    ),
+    job => tasks.isolated(limits, () => run_while_open(job)) catch stop {
+      Log.line("a comparison was stopped: {stop}")
+      finish(job, :error(rpc.Error {
+        kind: :internal,
+        message: "the comparison was stopped: {stop.reason}",
+      }))
+    },
+  )
+}
+
+fn run_while_open(job: Job) {
+  tasks.cancel_when(
+    () => run(job) catch e { finish(job, :error(e)) },
+    () => _ = state.call_changed(job.call).wait_until(forever, () => {
+      shared_state.read(Shared, state => not state.is_open(job.call))
+    }),
+  )
+}
+
+fn finish(job: Job, outcome: rpc.Outcome) {
+  shared_state.change(Shared, (state, tx) => state.finish(edit tx, job.call, outcome))
+}
+
+// A wait here only gives up if the call has been closed or the server is stopping, and then there's
+// nobody to reply to.
+fn run(job: Job) fails rpc.Error {
+  definitions = gather(job)
+  _ = slots.run_when_free("client {job.client}", () => max_computing_per_client, forever, () => {
+    // Results can be large, so make no more for a client that isn't reading them.
+    has_room = state.outbox_changed(job.client).wait_until(forever, () => {
+      shared_state.read(Shared, state => not state.is_behind(job.client))
+    })
+
+    if not has_room { return }
+
+    _ = slots.run_when_free("all", () => max_computing, forever, () => {
+      result = cores.compute(() => compare_both_ways(definitions, job.ours, job.theirs)) else return
+      finish(job, :result(result))
+    })
+  })
+}
+
+// Returns the job's two definitions, and all that they refer to.
+fn gather(job: Job) -> Definitions fails rpc.Error {
+  var definitions: Definitions = Map(), needed: List<Name> = [job.ours, job.theirs]
+  while needed.pop() is some(name) {
+    if definitions.has(name) { continue }
+    definition = shared_state.read(Shared, state => state.definition(name))
+      else fail rpc.Error { kind: :unavailable, message: "{name} isn't defined" }
+    needed.append(definition.value.references())
+    definitions[name] = definition
+  }
+
+  definitions
+}
+
+fn compare_both_ways(definitions: Definitions, ours: Name, theirs: Name) -> Text fails rpc.Error {
+  schema = Schema(definitions)
+  rpc.comparison_json(
+    compare.compare(schema, ours, theirs),
+    compare.compare(schema, theirs, ours),
+  ) catch _ {
+    fail rpc.Error { kind: :too_complex, message: "the comparison would take too many steps" }
+  }
+}
