@@ -2,7 +2,7 @@
 // race can be repeated.
 import json
 import tasks
-import server/scenarios { checkpoint, send_sigterm, write_bytes }
+import server/scenarios { checkpoint, close, send_sigterm, write_bytes }
 
 with scenarios
 
@@ -45,6 +45,25 @@ fn failed(id: Int?, code: Int, message: Str) -> Text {
   error = json.object().int("code", code).text("message", message)
   json.object().text("jsonrpc", "2.0").int("id", id).object("error", error).finish()
 }
+
+// Returns the id of the server's request for that definition, which has to be the only line.
+fn request_for(name: Str, lines: [Text]) -> Int {
+  expect lines.size == 1
+  request = json.parse(lines[0])
+  expect request.at("method").text() == "get_definition"
+  expect request.at("params").at("name").text() == name
+  request.at("id").int()
+}
+
+fn answer(request: Int, source: Str) -> Text {
+  result(request, json.object().text("definition", source).finish()) + "\n"
+}
+
+fn withdrawn(request: Int) -> Text {
+  line_with(`"method":"cancel","params":` + json.object().int("id", request).finish())
+}
+
+fn receive(connection: Str) -> List<Text> { send(connection, "") }
 
 test "a definition can be repeated, but no client can change it" {
   with_server(() => {
@@ -148,6 +167,77 @@ test "clients that compare at once, with the same ids, each get their own replie
     replies =
       simulate(only: [], () => tasks.map(["ann", "bo", "cy"], client => send(client, calls)))
     expect replies.all(lines => lines.sorted() == List.filled_by(6, id => compatible(id)))
+  })
+}
+
+test "a missing definition is asked for once, and so is each that it refers to" {
+  with_server(() => {
+    first =
+      request_for("list", send("ann", compare(1, "list", "list") + compare(2, "list", "list")))
+    expect send("bo", compare(1, "list", "list")).is_empty()
+
+    second = request_for("item", send("ann", answer(first, `{item: item, rest?: list}`)))
+    expect send("ann", answer(second, "[list]")).sorted() == [compatible(1), compatible(2)]
+    expect receive("bo") == [compatible(1)]
+    expect send("cy", compare(1, "item", "item")) == [compatible(1)]
+  })
+}
+
+test "of clients that need a definition at the same moment, one is asked" {
+  with_server(() => {
+    clients = ["ann", "bo", "cy"]
+    heard =
+      simulate(only: [], () => tasks.map(clients, client => send(client, compare(1, "a", "a"))))
+    request = request_for("a", heard.flatten())
+    asked = clients[heard.find_where(lines => not lines.is_empty()) else panic("one was asked")]
+    expect send(asked, answer(request, "int")) == [compatible(1)]
+    for client in clients { expect client == asked or receive(client) == [compatible(1)] }
+  })
+}
+
+test "results arrive as they finish, and an id can't be used twice at a time" {
+  with_server(() => {
+    slow = request_for("slow", send("ann", compare(1, "slow", "slow")))
+    quick = request_for("quick", send("ann", compare(2, "quick", "quick")))
+    expect send("ann", compare(1, "quick", "quick"))
+      == [failed(1, -32600, "a comparison with this id is in progress")]
+    expect send("ann", answer(quick, "int")) == [compatible(2)]
+    expect send("ann", answer(slow, "int")) == [compatible(1)]
+  })
+}
+
+test "a submitted definition ends the wait, and an answer that's late or uninvited is ignored" {
+  with_server(() => {
+    request = request_for("a", send("ann", compare(1, "a", "a")))
+    expect send("bo", answer(request, "bool") + define(1, "a", "int")) == [done(1)]
+    expect receive("ann") == [withdrawn(request), compatible(1)]
+    expect send("ann", answer(request, "bool") + define(2, "a", "int")) == [done(2)]
+  })
+}
+
+test "if the client that was asked has no definition, its comparisons fail and another is asked" {
+  (members, why) = each(
+    (`"error":{"code":404,"message":"no such file"}`, "no such file"),
+    (`"result":{"definition":"int(2..1)"}`, "the range is empty, on line 1, column 4"),
+    (`"result":{}`, `"result.definition": is needed`),
+  )
+
+  with_server(() => {
+    request = request_for("a", send("ann", compare(1, "a", "a") + compare(2, "a", "a")))
+    expect send("bo", compare(1, "a", "a")).is_empty()
+    expect send("ann", line_with(`"id":` + "{request},{members}") + "\n")
+      == [failed(1, 5, "a is unavailable: {why}"), failed(2, 5, "a is unavailable: {why}")]
+    expect send("bo", answer(request_for("a", receive("bo")), "int")) == [compatible(1)]
+  })
+}
+
+test "if the client that was asked disconnects, the one that has waited longest is asked" {
+  with_server(() => {
+    _ = request_for("a", send("ann", compare(1, "a", "a")))
+    for client in ["bo", "cy"] { expect send(client, compare(1, "a", "a")).is_empty() }
+    close("ann")
+    expect send("bo", answer(request_for("a", receive("bo")), "int")) == [compatible(1)]
+    expect receive("cy") == [compatible(1)]
   })
 }
 

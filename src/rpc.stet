@@ -30,8 +30,11 @@ pub type Command =
   | compare(ours: Name, theirs: Name)
   | invalid(Error)
 
+// What a client says when it's asked for a definition.
+pub type Answer = source(Text) | refusal(why: Text)
+
 // A call without an id is a notification, which gets no reply.
-pub type Input = call(id: Id?, command: Command)
+pub type Input = call(id: Id?, command: Command) | answer(request: Int, answer: Answer)
 
 // Fails if the line isn't JSON-RPC at all. A bad call is an `:invalid` command instead.
 pub fn parse(line: [u8]) -> Input fails Error {
@@ -42,6 +45,11 @@ pub fn parse(line: [u8]) -> Input fails Error {
 fn read_input(message: json.Node) -> Input {
   version = message.at("jsonrpc")
   if version.text() != "2.0" { fail version.error(`must be "2.0"`) }
+
+  if message.get("result") is not none or message.get("error") is not none {
+    answer = read_answer(message) catch e { Answer.refusal("{e}") }
+    return :answer(message.at("id").int(), answer)
+  }
 
   method = message.at("method").text()
   id: Id? = if message.at("id").has_value() { read_id(message.at("id")) } else { none }
@@ -67,6 +75,14 @@ fn read_command(method: Str, params: json.Node) -> Command {
   }
 }
 
+fn read_answer(message: json.Node) -> Answer {
+  if message.at("error").has_value() {
+    return :refusal(message.at("error").at("message").text().first_bytes(200))
+  }
+
+  :source(message.at("result").at("definition").text())
+}
+
 fn envelope() -> json.Writer { json.object().text("jsonrpc", "2.0") }
 
 pub fn reply_line(id: Id, outcome: Outcome) -> Text {
@@ -80,6 +96,16 @@ pub fn reply_line(id: Id, outcome: Outcome) -> Text {
   }
 
   reply.finish() + "\n"
+}
+
+pub fn request_line(request: Int, name: Name) -> Text {
+  call = envelope().int("id", request).text("method", "get_definition")
+  call.object("params", json.object().text("name", name)).finish() + "\n"
+}
+
+pub fn cancel_line(request: Int) -> Text {
+  envelope().text("method", "cancel").object("params", json.object().int("id", request)).finish()
+    + "\n"
 }
 
 // The last line of a connection that the server is closing.

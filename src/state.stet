@@ -2,8 +2,9 @@
 // panics, the state stays as it was and the other connections carry on.
 import shared_state { Queue, SharedState, Table, Tx, Visitor }
 import tasks
+import ./definition { Definition }
 import ./rpc
-import ./shape { Name, Shape }
+import ./shape { Name }
 
 // A client's comparisons pause while this much is waiting to be sent to it.
 const max_unsent_bytes = 1 << 20
@@ -15,6 +16,7 @@ const call_changes = tasks.Notify.new()
 // These come from one counter, and are never used again, unlike the ids that clients choose.
 pub type ClientNumber = Int
 pub type CallNumber = Int
+pub type RequestNumber = Int
 
 pub fn outbox_changed(client: ClientNumber) -> tasks.Notify { outbox_changes.derive(client) }
 
@@ -25,19 +27,26 @@ data Client {
   outbox: Queue<Text> = Queue(),
   unsent_bytes: Int = 0,
   calls: Table<rpc.Id, CallNumber> = Table(),
+  asked: Table<RequestNumber, Name> = Table(),
 }
 
-// A comparison that hasn't had its reply yet.
-data Call { client: ClientNumber, id: rpc.Id }
+// A comparison that hasn't had its reply yet. It's a waiter of the request for each name in
+// `wanted`.
+data Call { client: ClientNumber, id: rpc.Id, wanted: Set<Name> = Set() }
+
+// The server's call to a client for a definition. It belongs to no one comparison, and lasts for as
+// long as any is waiting.
+data Request { number: RequestNumber, asked: ClientNumber, waiters: Set<CallNumber> }
 
 pub data Job { call: CallNumber, client: ClientNumber, ours: Name, theirs: Name }
 
 pub shared port Shared = SharedState<State>
 
 pub type State {
-  definitions: Table<Name, Frozen<Shape>> = Table(),
+  definitions: Table<Name, Frozen<Definition>> = Table(),
   clients: Table<ClientNumber, Client> = Table(),
   calls: Table<CallNumber, Call> = Table(),
+  requests: Table<Name, Request> = Table(),
   jobs: Queue<Job> = Queue(),
   last_number: Int = 0,
 }
@@ -45,12 +54,14 @@ pub type State {
 fn Client.visit_tables(edit self, edit visitor: Visitor) {
   @outbox.visit(edit visitor)
   @calls.visit(edit visitor)
+  @asked.visit(edit visitor)
 }
 
 fn State.visit_tables(edit self, edit visitor: Visitor) {
   @definitions.visit(edit visitor)
   @clients.visit_with_rows(edit visitor, Client.visit_tables)
   @calls.visit(edit visitor)
+  @requests.visit(edit visitor)
   @jobs.visit(edit visitor)
 }
 
@@ -71,6 +82,10 @@ pub fn State.connect(edit self) -> ClientNumber {
 
 pub fn State.disconnect(edit self, edit tx: Tx, client: ClientNumber) {
   for id in @clients.at(client).calls.keys() { @close(edit tx, @clients.at(client).calls.at(id)) }
+  for number in @clients.at(client).asked.keys() {
+    @decline(edit tx, client, number, "the client disconnected")
+  }
+
   @clients.remove(client)
 }
 
@@ -99,16 +114,21 @@ pub fn State.take_output(edit self, edit tx: Tx, client: ClientNumber) -> Text {
 // Definitions
 
 // Gives a name its meaning. Repeating a definition is harmless, but changing one is refused.
-pub fn State.define(edit self, name: Name, definition: Frozen<Shape>) fails rpc.Error {
+pub fn State.define(edit self, edit tx: Tx, name: Name, definition: Frozen<Definition>)
+    fails rpc.Error {
   if @definitions.get(name) is some(known) {
-    if known == definition { return }
+    if known.shape == definition.shape { return }
     fail rpc.Error { kind: :conflict, message: "{name} already has another definition" }
   }
 
   @definitions.put(name, definition)
+  if not @requests.has(name) { return }
+  for call in @withdraw(edit tx, name) {
+    edit waiter = @calls.at_to_edit(call)
+    waiter.wanted.swap_remove(name)
+    if waiter.wanted.is_empty() { tx.wake_all(call_changed(call)) }
+  }
 }
-
-pub fn State.definition(self, name: Name) -> Frozen<Shape>? { @definitions.get(name) }
 
 // Calls
 
@@ -137,14 +157,109 @@ pub fn State.is_open(self, call: CallNumber) -> Bool { @calls.has(call) }
 
 // Sends a call its reply, unless it has had one.
 pub fn State.finish(edit self, edit tx: Tx, call: CallNumber, outcome: rpc.Outcome) {
-  Call { client, id } = copy (@calls.get(call) else return)
+  Call { client, id, wanted: _ } = copy (@calls.get(call) else return)
   @close(edit tx, call)
   @tell(edit tx, client, rpc.reply_line(id, outcome))
 }
 
 fn State.close(edit self, edit tx: Tx, call: CallNumber) {
-  closed = @calls.at(call)
+  closed = copy @calls.at(call)
   @clients.at_to_edit(closed.client).calls.remove(closed.id)
   @calls.remove(call)
   tx.wake_all(call_changed(call))
+  for name in closed.wanted {
+    edit request = @requests.at_to_edit(name)
+    request.waiters.swap_remove(call)
+    if request.waiters.is_empty() { _ = @withdraw(edit tx, name) }
+  }
+}
+
+// Requests for definitions
+
+pub type Lookup = found(List<Frozen<Definition>>) | waiting | closed
+
+// Returns the definitions if the server has them all. Otherwise the call waits for those it lacks,
+// and the call's client is asked for any that nobody has been asked for yet.
+pub fn State.look_up(edit self, edit tx: Tx, call: CallNumber, names: [Name]) -> Lookup {
+  client = @calls.get(call)?.client else return :closed
+  missing = names.filter(name => not @definitions.has(name))
+  if missing.is_empty() { return :found(names.map(name => @definitions.at(name))) }
+
+  for name in missing {
+    if not @requests.has(name) { @ask(edit tx, client, name, Set()) }
+    @requests.at_to_edit(name).waiters.add(call)
+    @calls.at_to_edit(call).wanted.add(name)
+  }
+
+  :waiting
+}
+
+pub fn State.is_waiting(self, call: CallNumber) -> Bool {
+  @calls.get(call) is some(found) and not found.wanted.is_empty()
+}
+
+fn State.ask(
+  edit self,
+  edit tx: Tx,
+  client: ClientNumber,
+  name: Name,
+  take waiters: Set<CallNumber>,
+) {
+  number = @next_number()
+  @requests.put(name, Request { number, asked: client, waiters })
+  @clients.at_to_edit(client).asked.put(number, name)
+  @tell(edit tx, client, rpc.request_line(number, name))
+}
+
+// Ends the request for a name, and returns its waiters. A client that has yet to answer is told
+// that it needn't.
+fn State.withdraw(edit self, edit tx: Tx, name: Name) -> Set<CallNumber> {
+  request = copy @requests.at(name)
+  @requests.remove(name)
+  if @mark_answered(request.asked, request.number) is not none {
+    @tell(edit tx, request.asked, rpc.cancel_line(request.number))
+  }
+
+  request.waiters
+}
+
+// Returns the name that was asked for, or none if that client owes no such answer.
+fn State.mark_answered(edit self, client: ClientNumber, number: RequestNumber) -> Name? {
+  edit asked = @clients.at_to_edit(client).asked
+  name = copy try asked.get(number)
+  asked.remove(number)
+  name
+}
+
+// An answer is ignored if it comes too late, or from a client that wasn't asked.
+pub fn State.supply(
+  edit self,
+  edit tx: Tx,
+  client: ClientNumber,
+  number: RequestNumber,
+  definition: Frozen<Definition>,
+) fails rpc.Error {
+  name = @mark_answered(client, number) else return
+  @define(edit tx, name, definition)
+}
+
+// The client that was asked can't supply the definition. Its own comparisons that need it fail, and
+// if another client's are waiting too, that client is asked next.
+pub fn State.decline(
+  edit self,
+  edit tx: Tx,
+  client: ClientNumber,
+  number: RequestNumber,
+  why: Str,
+) {
+  name = @mark_answered(client, number) else return
+  error = rpc.Error { kind: :unavailable, message: "{name} is unavailable: {why}" }
+  for call in @requests.at(name).waiters.keys().sorted() {
+    if @calls.at(call).client == client { @finish(edit tx, call, :error(error)) }
+  }
+
+  if not @requests.has(name) { return }
+  waiters = @withdraw(edit tx, name)
+  oldest = waiters.keys().min() else panic("a request has a waiter")
+  @ask(edit tx, @calls.at(oldest).client, name, waiters)
 }

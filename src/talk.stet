@@ -3,9 +3,9 @@ import net
 import shared_state
 import tasks
 import server/listener
+import ./definition
 import ./rpc
-import ./shape { Name }
-import ./state { ClientNumber, Shared }
+import ./state { ClientNumber, RequestNumber, Shared }
 
 const max_line_size = 1 << 20
 
@@ -41,6 +41,7 @@ pub fn handle_connection(edit connection: listener.Connection) {
     // A bad line closes the connection, since the client may be speaking some other protocol.
     input = rpc.parse(line) catch e { return connection.send(rpc.goodbye_line(e)) }
     match input {
+      :answer(request, answer) => take_answer(client, request, answer)
       :call(id, command) => {
         outcome = run_command(client, id, command) catch e { rpc.Outcome.error(e) }
         if id is some(known) and outcome is some(reply) {
@@ -65,7 +66,10 @@ fn send_output(edit connection: listener.Connection, client: ClientNumber) {
 fn run_command(client: ClientNumber, id: rpc.Id?, command: rpc.Command) -> rpc.Outcome?
     fails rpc.Error {
   match command {
-    :define(name, source) => define(name, source)
+    :define(name, source) => {
+      parsed = definition.parse(source)
+      shared_state.change(Shared, (state, tx) => state.define(edit tx, name, parsed))
+    }
     :compare(ours, theirs) => {
       known = try id  // Without an id, nobody could be told the result.
       shared_state.change(Shared, (state, tx) => state.start(edit tx, client, known, ours, theirs))
@@ -77,12 +81,19 @@ fn run_command(client: ClientNumber, id: rpc.Id?, command: rpc.Command) -> rpc.O
   :result(`{}`)
 }
 
-fn define(name: Name, source: Str) fails rpc.Error {
-  definition = Frozen.of(shape.parse(source)) catch e {
-    fail rpc.Error { kind: :invalid_definition, message: "{e}" }
+fn take_answer(client: ClientNumber, request: RequestNumber, answer: rpc.Answer) {
+  match answer {
+    :source(source) => {
+      {
+        parsed = definition.parse(source)
+        shared_state.change(Shared, (state, tx) => state.supply(edit tx, client, request, parsed))
+      } catch e {
+        take_answer(client, request, :refusal(e.message))
+      }
+    }
+    :refusal(why) =>
+      shared_state.change(Shared, (state, tx) => state.decline(edit tx, client, request, why))
   }
-
-  shared_state.change(Shared, (state, _) => state.define(name, definition))
 }
 
 // The listener calls this whenever a connection ends, unless handle_connection returned normally.

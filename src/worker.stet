@@ -4,6 +4,7 @@ import shared_state
 import tasks
 import server/slots
 import ./compare
+import ./definition { Definition }
 import ./rpc
 import ./schema { Definitions, Schema }
 import ./shape { Name }
@@ -15,6 +16,9 @@ const limits: tasks.Limits = tasks.Limits { cpu: :total(60s), memory: 1 << 30 }
 // How many comparisons compute at a time. Those that wait for a definition don't count.
 const max_computing = 8
 const max_computing_per_client = 4
+
+// How many definitions one comparison waits for at a time.
+const max_batch_size = 64
 
 // Runs until it's canceled.
 pub fn run_jobs() {
@@ -49,7 +53,7 @@ fn finish(job: Job, outcome: rpc.Outcome) {
 // A wait here only gives up if the call has been closed or the server is stopping, and then there's
 // nobody to reply to.
 fn run(job: Job) fails rpc.Error {
-  definitions = gather(job)
+  definitions = gather(job) else return
   _ = slots.run_when_free("client {job.client}", () => max_computing_per_client, forever, () => {
     // Results can be large, so make no more for a client that isn't reading them.
     has_room = state.outbox_changed(job.client).wait_until(forever, () => {
@@ -66,17 +70,35 @@ fn run(job: Job) fails rpc.Error {
 }
 
 // Returns the job's two definitions, and all that they refer to.
-fn gather(job: Job) -> Definitions fails rpc.Error {
-  var definitions: Definitions = Map(), needed: List<Name> = [job.ours, job.theirs]
-  while needed.pop() is some(name) {
-    if definitions.has(name) { continue }
-    definition = shared_state.read(Shared, state => state.definition(name))
-      else fail rpc.Error { kind: :unavailable, message: "{name} isn't defined" }
-    needed.append(definition.value.references())
-    definitions[name] = definition
+fn gather(job: Job) -> Definitions? {
+  var definitions: Definitions = Map(), needed = Set.of([job.ours, job.theirs])
+  while definitions.size < needed.size {
+    // A Set keeps its order, so those that have been gathered are at its start.
+    count = min(max_batch_size, needed.size - definitions.size)
+    batch = List.filled_by(count, index => copy needed.key_at(definitions.size + index))
+    for index, definition in try fetch(job, batch) {
+      definitions[batch[index]] = definition.shape
+      needed.extend(definition.references)
+    }
   }
 
   definitions
+}
+
+fn fetch(job: Job, names: [Name]) -> List<Frozen<Definition>>? {
+  loop {
+    match shared_state.change(Shared, (state, tx) => state.look_up(edit tx, job.call, names)) {
+      :found(definitions) => return definitions
+      :closed => return none
+      :waiting => {
+        has_arrived = state.call_changed(job.call).wait_until(forever, () => {
+          shared_state.read(Shared, state => not state.is_waiting(job.call))
+        })
+
+        if not has_arrived { return none }
+      }
+    }
+  }
 }
 
 fn compare_both_ways(definitions: Definitions, ours: Name, theirs: Name) -> Text fails rpc.Error {
