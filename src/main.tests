@@ -30,6 +30,10 @@ fn compare(id: Int, ours: Str, theirs: Str) -> Text {
   call(id, "compare", json.object().text("ours", ours).text("theirs", theirs))
 }
 
+fn cancel(id: Int) -> Text {
+  line_with(`"method":"cancel","params":` + json.object().int("id", id).finish()) + "\n"
+}
+
 fn result(id: Int, value: Str) -> Text { line_with(`"id":` + "{id}" + `,"result":` + value) }
 
 fn compatible(id: Int) -> Text {
@@ -59,9 +63,9 @@ fn answer(request: Int, source: Str) -> Text {
   result(request, json.object().text("definition", source).finish()) + "\n"
 }
 
-fn withdrawn(request: Int) -> Text {
-  line_with(`"method":"cancel","params":` + json.object().int("id", request).finish())
-}
+fn withdrawn(request: Int) -> Text { cancel(request).trim() }
+
+fn canceled(id: Int) -> Text { failed(id, -32800, "canceled") }
 
 fn receive(connection: Str) -> List<Text> { send(connection, "") }
 
@@ -238,6 +242,52 @@ test "if the client that was asked disconnects, the one that has waited longest 
     close("ann")
     expect send("bo", answer(request_for("a", receive("bo")), "int")) == [compatible(1)]
     expect receive("cy") == [compatible(1)]
+  })
+}
+
+test "canceling the call that caused a request leaves the request for the others" {
+  other = each("ann", "bo")
+  with_server(() => {
+    request = request_for("a", send("ann", compare(1, "a", "a")))
+    expect send(other, compare(2, "a", "a")).is_empty()
+    expect send("ann", cancel(1)) == [canceled(1)]
+    expect receive(other).is_empty()
+    expect send("ann", answer(request, "int")) + receive("bo") == [compatible(2)]
+  })
+}
+
+test "a request is withdrawn when its last waiter is canceled, and can be made again" {
+  with_server(() => {
+    first = request_for("a", send("ann", compare(1, "a", "a") + compare(2, "a", "a")))
+    expect send("ann", cancel(2)) == [canceled(2)]
+    expect send("ann", cancel(1)) == [withdrawn(first), canceled(1)]
+
+    second = request_for("a", send("ann", compare(1, "a", "a")))
+    expect send("ann", answer(first, "int")).is_empty()
+    expect send("ann", answer(second, "int")) == [compatible(1)]
+  })
+}
+
+test "a client can cancel only a call of its own that's in progress" {
+  with_server(() => {
+    request = request_for("a", send("ann", compare(1, "a", "a")))
+    expect send("bo", call(7, "cancel", json.object().int("id", 1))) == [done(7)]
+    expect send("ann", answer(request, "int")) == [compatible(1)]
+    expect send("ann", cancel(1)).is_empty()
+  })
+}
+
+test "a cancel that races with the answer gets one reply, and disturbs nobody else" {
+  with_server(() => {
+    request = request_for("a", send("ann", compare(1, "a", "a")))
+    expect send("bo", compare(1, "a", "a") + compare(2, "a", "a")).is_empty()
+    (to_ann, to_bo) = simulate(only: [], () => {
+      tasks.all(() => send("ann", answer(request, "int")), () => send("bo", cancel(1)))
+    })
+
+    expect to_ann == [compatible(1)]
+    replies = (to_bo + receive("bo")).sorted()
+    expect replies == [canceled(1), compatible(2)] or replies == [compatible(1), compatible(2)]
   })
 }
 

@@ -12,6 +12,7 @@ pub table ErrorKind  | code: Int {
   unknown_method     | -32601
   invalid_params     | -32602
   internal           | -32603
+  canceled           | -32800
   invalid_definition | 1
   conflict           | 2
   full               | 3
@@ -28,6 +29,7 @@ pub type Outcome = result(Text) | error(Error)
 pub type Command =
   | define(name: Name, source: Text)
   | compare(ours: Name, theirs: Name)
+  | cancel(Id)
   | invalid(Error)
 
 // What a client says when it's asked for a definition.
@@ -71,6 +73,7 @@ fn read_command(method: Str, params: json.Node) -> Command {
   match method {
     "define" => :define(params.at("name").decode<Name>(), params.at("definition").text())
     "compare" => :compare(params.at("ours").decode<Name>(), params.at("theirs").decode<Name>())
+    "cancel" => :cancel(read_id(params.at("id")))
     else => :invalid(Error { kind: :unknown_method, message: "there's no such method" })
   }
 }

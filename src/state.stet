@@ -162,6 +162,12 @@ pub fn State.finish(edit self, edit tx: Tx, call: CallNumber, outcome: rpc.Outco
   @tell(edit tx, client, rpc.reply_line(id, outcome))
 }
 
+// Does nothing if the client has no such call, since the reply may be on its way.
+pub fn State.cancel(edit self, edit tx: Tx, client: ClientNumber, id: rpc.Id) {
+  call = @clients.at(client).calls.get(id) else return
+  @finish(edit tx, call, :error(rpc.Error { kind: :canceled, message: "canceled" }))
+}
+
 fn State.close(edit self, edit tx: Tx, call: CallNumber) {
   closed = copy @calls.at(call)
   @clients.at_to_edit(closed.client).calls.remove(closed.id)

@@ -75,6 +75,8 @@ fn run_command(client: ClientNumber, id: rpc.Id?, command: rpc.Command) -> rpc.O
       shared_state.change(Shared, (state, tx) => state.start(edit tx, client, known, ours, theirs))
       return none
     }
+    :cancel(other) =>
+      shared_state.change(Shared, (state, tx) => state.cancel(edit tx, client, other))
     :invalid(error) => fail error
   }
 
