@@ -25,7 +25,7 @@ fn main() {
       port => Console.line("listening on {address.line_with_port(port)}"),
       connection => talk.handle_connection(edit connection),
       talk.send_goodbye,
-      background: worker.run_jobs,
+      background: worker.run_in_background,
     )
     if not has_listened { tasks.quit(1) }
   }

@@ -2,7 +2,7 @@
 // race can be repeated.
 import json
 import tasks
-import server/scenarios { checkpoint, close, send_sigterm, write_bytes }
+import server/scenarios { checkpoint, close, send_sigterm, wait, write_bytes }
 
 with scenarios
 
@@ -291,14 +291,47 @@ test "a cancel that races with the answer gets one reply, and disturbs nobody el
   })
 }
 
-test "a shutdown doesn't wait for an idle client" {
+test "a client has a minute to answer, and then another is asked" {
+  with_server(() => {
+    request = request_for("a", send("ann", compare(1, "a", "a")))
+    expect send("bo", compare(1, "a", "a")).is_empty()
+    wait(55s)
+    expect receive("ann").is_empty()
+    wait(5s)
+    expect receive("ann")
+      == [withdrawn(request), failed(1, 5, "a is unavailable: there was no answer in time")]
+    expect send("bo", answer(request_for("a", receive("bo")), "int")) == [compatible(1)]
+  })
+}
+
+test "a silent client is disconnected, unless it's waiting for a result" {
+  set_time_limit(120s)
+  with_server(() => {
+    _ = send("idle", define(1, "flag", "bool"))
+    var request = request_for("a0", send("ann", compare(1, "a0", "a0")))
+    expect send("bo", compare(1, "a0", "a0")).is_empty()
+    for index in 1..=13 {
+      wait(50s)
+      request = request_for("a{index}", send("ann", answer(request, "[a{index}]")))
+    }
+
+    expect send("ann", answer(request, "int")) == [compatible(1)]
+    expect receive("bo") == [compatible(1)]
+    expect write_bytes("idle", "", 1s).is_closed()
+  })
+}
+
+test "a shutdown waits for neither an idle client nor a definition" {
   with_server(() => {
     expect send("ann", define(1, "flag", "bool")) == [done(1)]
+    _ = request_for("a", send("bo", compare(1, "a", "a")))
     since = checkpoint()
     send_sigterm()
     expect since.exit_codes() == [0]
     elapsed_ms = checkpoint().at - since.at
     expect elapsed_ms < 1000
-    expect send("ann", "") == [failed(none, 4, "the server is shutting down")]
+    for client in ["ann", "bo"] {
+      expect receive(client) == [failed(none, 4, "the server is shutting down")]
+    }
   })
 }

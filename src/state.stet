@@ -9,6 +9,9 @@ import ./shape { Name }
 // A client's comparisons pause while this much is waiting to be sent to it.
 const max_unsent_bytes = 1 << 20
 
+// How long a client has to answer a request for a definition.
+const answer_timeout = 60s
+
 pub const job_added = tasks.Notify.new()
 const outbox_changes = tasks.Notify.new()
 const call_changes = tasks.Notify.new()
@@ -36,7 +39,12 @@ data Call { client: ClientNumber, id: rpc.Id, wanted: Set<Name> = Set() }
 
 // The server's call to a client for a definition. It belongs to no one comparison, and lasts for as
 // long as any is waiting.
-data Request { number: RequestNumber, asked: ClientNumber, waiters: Set<CallNumber> }
+data Request {
+  number: RequestNumber,
+  asked: ClientNumber,
+  deadline: MonotonicTime,
+  waiters: Set<CallNumber>,
+}
 
 pub data Job { call: CallNumber, client: ClientNumber, ours: Name, theirs: Name }
 
@@ -82,10 +90,7 @@ pub fn State.connect(edit self) -> ClientNumber {
 
 pub fn State.disconnect(edit self, edit tx: Tx, client: ClientNumber) {
   for id in @clients.at(client).calls.keys() { @close(edit tx, @clients.at(client).calls.at(id)) }
-  for number in @clients.at(client).asked.keys() {
-    @decline(edit tx, client, number, "the client disconnected")
-  }
-
+  @decline_all(edit tx, client)
   @clients.remove(client)
 }
 
@@ -97,6 +102,10 @@ fn State.tell(edit self, edit tx: Tx, client: ClientNumber, take line: Text) {
 }
 
 pub fn State.has_output(self, client: ClientNumber) -> Bool { @clients.at(client).unsent_bytes > 0 }
+
+pub fn State.has_calls(self, client: ClientNumber) -> Bool {
+  not @clients.at(client).calls.is_empty()
+}
 
 pub fn State.is_behind(self, client: ClientNumber) -> Bool {
   @clients.get(client) is some(found) and found.unsent_bytes > max_unsent_bytes
@@ -212,7 +221,13 @@ fn State.ask(
   take waiters: Set<CallNumber>,
 ) {
   number = @next_number()
-  @requests.put(name, Request { number, asked: client, waiters })
+  @requests.put(name, Request {
+    number,
+    asked: client,
+    deadline: Clock.monotonic() + answer_timeout,
+    waiters,
+  })
+
   @clients.at_to_edit(client).asked.put(number, name)
   @tell(edit tx, client, rpc.request_line(number, name))
 }
@@ -268,4 +283,20 @@ pub fn State.decline(
   waiters = @withdraw(edit tx, name)
   oldest = waiters.keys().min() else panic("a request has a waiter")
   @ask(edit tx, @calls.at(oldest).client, name, waiters)
+}
+
+// For a client that will never answer again.
+pub fn State.decline_all(edit self, edit tx: Tx, client: ClientNumber) {
+  for number in @clients.at(client).asked.keys().sorted() {
+    @decline(edit tx, client, number, "the client has stopped sending")
+  }
+}
+
+pub fn State.decline_overdue(edit self, edit tx: Tx, now: MonotonicTime) {
+  for name in @requests.keys_where((_, request) => request.deadline <= now) {
+    // Declining one request fails calls, and that may have ended this one.
+    Request { number, asked, .. } = copy (@requests.get(name) else continue)
+    @tell(edit tx, asked, rpc.cancel_line(number))
+    @decline(edit tx, asked, number, "there was no answer in time")
+  }
 }

@@ -14,6 +14,8 @@ const max_read_ahead = 16 << 20
 
 pub const options: listener.Options = listener.Options {
   shutdown_timeout: 4s,
+  idle_timeout: 10m,
+  read_timeout: 60s,
   files_per_connection: 0,
   memory_per_connection: 2 * max_line_size,
   limits: tasks.Limits { cpu: :per_slice(10s), memory: 256 * max_line_size },
@@ -28,8 +30,15 @@ fn disconnect(client: ClientNumber) {
 
 pub fn handle_connection(edit connection: listener.Connection) {
   session = Session { client: shared_state.change(Shared, (state, _) => state.connect()) }
-  client = session.client
+  read_lines(edit connection, session.client) catch :closed {
+    send_last_results(edit connection, session.client)
+  }
+}
+
+fn read_lines(edit connection: listener.Connection, client: ClientNumber) {
   loop {
+    // A client that's waiting for results isn't idle.
+    connection.idle_timeout = if has_calls(client) { forever } else { options.idle_timeout }
     send_output(edit connection, client)
     connection.mark_idle()  // A shutdown doesn't wait for a connection that is between requests.
     line = connection.read_line_or(
@@ -50,6 +59,20 @@ pub fn handle_connection(edit connection: listener.Connection) {
       }
     }
   }
+}
+
+// A client that has closed its sending side may still be reading, as in `nc < calls`.
+fn send_last_results(edit connection: listener.Connection, client: ClientNumber) {
+  loop {
+    shared_state.change(Shared, (state, tx) => state.decline_all(edit tx, client))
+    if not has_calls(client) { return send_output(edit connection, client) }
+    send_output(edit connection, client)
+    _ = connection.wait_for(state.outbox_changed(client), forever, () => has_output(client))
+  }
+}
+
+fn has_calls(client: ClientNumber) -> Bool {
+  shared_state.read(Shared, state => state.has_calls(client))
 }
 
 fn has_output(client: ClientNumber) -> Bool {

@@ -21,7 +21,19 @@ const max_computing_per_client = 4
 const max_batch_size = 64
 
 // Runs until it's canceled.
-pub fn run_jobs() {
+pub fn run_in_background() { _ = tasks.all(run_jobs, expire_requests) }
+
+fn expire_requests() {
+  while tasks.sleep(1s) is :woke {
+    tasks.isolated(() => {
+      shared_state.change(Shared, (state, tx) => state.decline_overdue(edit tx, Clock.monotonic()))
+    }) catch stop {
+      Log.line("couldn't expire requests: {stop}")
+    }
+  }
+}
+
+fn run_jobs() {
   tasks.workers(
     max_tasks: tasks.unlimited,
     () => state.job_added.wait_for_item(
