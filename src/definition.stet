@@ -2,7 +2,10 @@
 import ./rpc
 import ./shape { Name, Shape }
 
-pub data Definition { shape: Frozen<Shape>, references: List<Name> }
+// What a definition counts for in a quota, besides the bytes of its source.
+const overhead = 256
+
+pub data Definition { shape: Frozen<Shape>, references: List<Name>, size: Int }
 
 pub fn parse(source: Str) -> Frozen<Definition> fails rpc.Error {
   parsed = shape.parse(source) catch e {
@@ -10,5 +13,5 @@ pub fn parse(source: Str) -> Frozen<Definition> fails rpc.Error {
   }
 
   references = Set.of(parsed.references()).keys()
-  Frozen.of(Definition { shape: Frozen.of(parsed), references })
+  Frozen.of(Definition { shape: Frozen.of(parsed), references, size: source.size + overhead })
 }

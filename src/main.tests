@@ -87,6 +87,17 @@ test "of clients that define a name differently at once, one succeeds" {
   })
 }
 
+test "a forgotten name can be given a new meaning, or is asked for again" {
+  with_server(() => {
+    forget = call(2, "forget", json.object().text("name", "a"))
+    expect send("ann", define(1, "a", "bool") + forget + forget + define(3, "a", "int"))
+      == [done(1), done(2), done(2), done(3)]
+    expect send("ann", define(4, "b", "int") + compare(5, "a", "b")) == [done(4), compatible(5)]
+    expect send("ann", forget) == [done(2)]
+    _ = request_for("a", send("ann", compare(6, "a", "b")))
+  })
+}
+
 test "a bad call gets an error, and the connection stays open" {
   with_server(() => {
     expect send("ann", call(1, "shout", json.object()))

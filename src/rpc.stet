@@ -28,6 +28,7 @@ pub type Outcome = result(Text) | error(Error)
 
 pub type Command =
   | define(name: Name, source: Text)
+  | forget(Name)
   | compare(ours: Name, theirs: Name)
   | cancel(Id)
   | invalid(Error)
@@ -72,6 +73,7 @@ fn read_id(id: json.Node) -> Id {
 fn read_command(method: Str, params: json.Node) -> Command {
   match method {
     "define" => :define(params.at("name").decode<Name>(), params.at("definition").text())
+    "forget" => :forget(params.at("name").decode<Name>())
     "compare" => :compare(params.at("ours").decode<Name>(), params.at("theirs").decode<Name>())
     "cancel" => :cancel(read_id(params.at("id")))
     else => :invalid(Error { kind: :unknown_method, message: "there's no such method" })

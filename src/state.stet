@@ -6,6 +6,10 @@ import ./definition { Definition }
 import ./rpc
 import ./shape { Name }
 
+const max_stored_bytes = 64 << 20
+const max_calls = 10_000
+const max_calls_per_client = 2_000
+
 // A client's comparisons pause while this much is waiting to be sent to it.
 const max_unsent_bytes = 1 << 20
 
@@ -56,6 +60,7 @@ pub type State {
   calls: Table<CallNumber, Call> = Table(),
   requests: Table<Name, Request> = Table(),
   jobs: Queue<Job> = Queue(),
+  stored_bytes: Int = 0,
   last_number: Int = 0,
 }
 
@@ -130,13 +135,24 @@ pub fn State.define(edit self, edit tx: Tx, name: Name, definition: Frozen<Defin
     fail rpc.Error { kind: :conflict, message: "{name} already has another definition" }
   }
 
+  if @stored_bytes + definition.size > max_stored_bytes {
+    fail rpc.Error { kind: :full, message: "there's no room for more definitions" }
+  }
+
   @definitions.put(name, definition)
+  @stored_bytes += definition.size
   if not @requests.has(name) { return }
   for call in @withdraw(edit tx, name) {
     edit waiter = @calls.at_to_edit(call)
     waiter.wanted.swap_remove(name)
     if waiter.wanted.is_empty() { tx.wake_all(call_changed(call)) }
   }
+}
+
+// A comparison that has already gathered the definition goes on using it.
+pub fn State.forget(edit self, name: Name) {
+  @stored_bytes -= @definitions.get(name)?.size else return
+  @definitions.remove(name)
 }
 
 // Calls
@@ -151,6 +167,10 @@ pub fn State.start(
 ) fails rpc.Error {
   if @clients.at(client).calls.has(id) {
     fail rpc.Error { kind: :not_a_request, message: "a comparison with this id is in progress" }
+  }
+
+  if @calls.size() >= max_calls or @clients.at(client).calls.size() >= max_calls_per_client {
+    fail rpc.Error { kind: :full, message: "too many comparisons are in progress" }
   }
 
   call = @next_number()

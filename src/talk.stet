@@ -2,8 +2,9 @@
 import net
 import shared_state
 import tasks
+import server/config
 import server/listener
-import ./definition
+import ./definition { Definition }
 import ./rpc
 import ./state { ClientNumber, RequestNumber, Shared }
 
@@ -90,11 +91,13 @@ fn run_command(client: ClientNumber, id: rpc.Id?, command: rpc.Command) -> rpc.O
     fails rpc.Error {
   match command {
     :define(name, source) => {
-      parsed = definition.parse(source)
+      parsed = parse_definition(source)
       shared_state.change(Shared, (state, tx) => state.define(edit tx, name, parsed))
     }
+    :forget(name) => shared_state.change(Shared, (state, _) => state.forget(name))
     :compare(ours, theirs) => {
       known = try id  // Without an id, nobody could be told the result.
+      check_memory()
       shared_state.change(Shared, (state, tx) => state.start(edit tx, client, known, ours, theirs))
       return none
     }
@@ -106,11 +109,22 @@ fn run_command(client: ClientNumber, id: rpc.Id?, command: rpc.Command) -> rpc.O
   :result(`{}`)
 }
 
+fn parse_definition(source: Str) -> Frozen<Definition> fails rpc.Error {
+  check_memory()
+  definition.parse(source)
+}
+
+fn check_memory() fails rpc.Error {
+  if not config.has_memory_for_growth() {
+    fail rpc.Error { kind: :full, message: "the server is short of memory" }
+  }
+}
+
 fn take_answer(client: ClientNumber, request: RequestNumber, answer: rpc.Answer) {
   match answer {
     :source(source) => {
       {
-        parsed = definition.parse(source)
+        parsed = parse_definition(source)
         shared_state.change(Shared, (state, tx) => state.supply(edit tx, client, request, parsed))
       } catch e {
         take_answer(client, request, :refusal(e.message))

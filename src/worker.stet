@@ -17,6 +17,9 @@ const limits: tasks.Limits = tasks.Limits { cpu: :total(60s), memory: 1 << 30 }
 const max_computing = 8
 const max_computing_per_client = 4
 
+// The most that the definitions of one comparison may count for, as in `Definition.size`.
+const max_gathered_bytes = 4 << 20
+
 // How many definitions one comparison waits for at a time.
 const max_batch_size = 64
 
@@ -82,13 +85,18 @@ fn run(job: Job) fails rpc.Error {
 }
 
 // Returns the job's two definitions, and all that they refer to.
-fn gather(job: Job) -> Definitions? {
-  var definitions: Definitions = Map(), needed = Set.of([job.ours, job.theirs])
+fn gather(job: Job) -> Definitions? fails rpc.Error {
+  var definitions: Definitions = Map(), needed = Set.of([job.ours, job.theirs]), gathered_bytes = 0
   while definitions.size < needed.size {
     // A Set keeps its order, so those that have been gathered are at its start.
     count = min(max_batch_size, needed.size - definitions.size)
     batch = List.filled_by(count, index => copy needed.key_at(definitions.size + index))
     for index, definition in try fetch(job, batch) {
+      gathered_bytes += definition.size
+      if gathered_bytes > max_gathered_bytes {
+        fail rpc.Error { kind: :too_complex, message: "the definitions are too large to compare" }
+      }
+
       definitions[batch[index]] = definition.shape
       needed.extend(definition.references)
     }
