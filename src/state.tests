@@ -1,3 +1,6 @@
+import json
+import random { Rng }
+
 fn name_of(text: Str) -> Name { Name.of(text) else panic("bad name") }
 
 test "definitions have a quota, and forgetting one makes room" {
@@ -22,4 +25,175 @@ test "comparisons have a quota for each client, and one for the server" {
   expect state.start(edit tx, latecomer, "1", "a", "a") fails rpc.Error { kind: :full, .. }
   state.cancel(edit tx, clients[0], "1")
   state.start(edit tx, latecomer, "1", "a", "a")
+}
+
+// The rest takes random steps, and after each one tests the rules about calls and requests as the
+// clients would see them.
+
+// With so few of each, steps often collide.
+type Person = ann | bo | cy
+type Ticket = first | second
+type Topic = a | b | c
+
+type Step =
+  | compare(Person, Ticket, Topic, Topic)
+  | cancel(Person, Ticket)
+  | answer(Person, Topic)
+  | refuse(Person, Topic)
+  | define(Topic)
+  | forget(Topic)
+  | reconnect(Person)
+  | time_out
+
+fn Topic.to_name(self) -> Name { name_of(@name) }
+
+// What the clients know from the lines that they've sent and received.
+data View {
+  open: Map<(Person, Ticket), List<Topic>> = Map(),
+  asked: Map<RequestNumber, (Person, Topic)> = Map(),
+  defined: Set<Topic> = Set(),
+}
+
+fn View.needs(self, topic: Topic) -> Bool {
+  not @defined.has(topic) and @open.any((_, topics) => topics.has(topic))
+}
+
+// Returns the request that the person is about to answer, if there is one.
+fn View.take_request(edit self, person: Person, topic: Topic) -> RequestNumber? {
+  number = try @asked.keys().first_where(it => @asked[it] == (person, topic))
+  @asked.swap_remove(number)
+  number
+}
+
+fn View.hear(edit self, person: Person, line: Str) {
+  message = json.parse(line)
+  match message.at("method").as_text() else "reply" {
+    "get_definition" => {
+      topic = Topic.from_name(message.at("params").at("name").text()) else panic("unknown name")
+      @asked[message.at("id").int()] = (person, topic)
+    }
+    // Only a request that's open is withdrawn, and only a call that's open gets a reply.
+    "cancel" => expect @asked.swap_remove(message.at("params").at("id").int())?.0 == person
+    else => expect @open.swap_remove((person, Ticket.all[message.at("id").int()])) is not none
+  }
+}
+
+// Drives a State as the connections and the workers would.
+data Bench {
+  state: State,
+  clients: List<ClientNumber> = [],
+  jobs: List<Job> = [],
+  view: View = View {},
+}
+
+fn Bench.act(edit self, edit tx: Tx, step: Step) {
+  match step {
+    :compare(person, ticket, ours, theirs) => if not @view.open.has((person, ticket)) {
+      @state.start(
+        edit tx,
+        @clients[Int(person)],
+        "{Int(ticket)}",
+        ours.to_name(),
+        theirs.to_name(),
+      )
+      @view.open[(person, ticket)] = [ours, theirs]
+    }
+    :cancel(person, ticket) => @state.cancel(edit tx, @clients[Int(person)], "{Int(ticket)}")
+    :answer(person, topic) => if @view.take_request(person, topic) is some(number) {
+      @state.supply(edit tx, @clients[Int(person)], number, definition.parse("int"))
+      @view.defined.add(topic)
+    }
+    :refuse(person, topic) => if @view.take_request(person, topic) is some(number) {
+      @state.decline(edit tx, @clients[Int(person)], number, "no")
+    }
+    :define(topic) => {
+      @state.define(edit tx, topic.to_name(), definition.parse("int"))
+      @view.defined.add(topic)
+    }
+    :forget(topic) => {
+      @state.forget(topic.to_name())
+      @view.defined.swap_remove(topic)
+    }
+    :reconnect(person) => {
+      @state.disconnect(edit tx, @clients[Int(person)])
+      @clients[Int(person)] = @state.connect()
+      @view.open.retain((key, _) => key.0 != person)
+      @view.asked.retain((_, request) => request.0 != person)
+    }
+    :time_out => @state.decline_overdue(edit tx, Clock.monotonic() + 1h)
+  }
+}
+
+fn Bench.settle(edit self, edit tx: Tx) {
+  while @state.next_job() is some(job) { @jobs.push(job) }
+  for job in @jobs {
+    if @state.look_up(edit tx, job.call, [job.ours, job.theirs]) is :found(_) {
+      @state.finish(edit tx, job.call, :result("0"))
+    }
+  }
+
+  for person in Person.all {
+    output = @state.take_output(edit tx, @clients[Int(person)])
+    for line in output.lines() { @view.hear(person, line) }
+  }
+}
+
+fn check_rules(steps: [Step]) {
+  var bench = Bench { state: State {} }, tx = Tx.for_test()
+  for _ in Person.all { bench.clients.push(bench.state.connect()) }
+  for step in steps {
+    before = copy bench.view
+    bench.act(edit tx, step)
+    bench.settle(edit tx)
+    after = bench.view
+
+    // There's one request for each definition that's needed, and no other.
+    for topic in Topic.all {
+      expect after.asked.count((_, request) => request.1 == topic) == Int(after.needs(topic))
+    }
+
+    // A call is only open while it lacks something.
+    expect after.open.all((_, topics) => topics.any(topic => not after.defined.has(topic)))
+
+    // A request that's still needed is only replaced if the client that was asked let it down.
+    for number, (asked, topic) in before.asked {
+      was_let_down = [Step.refuse(asked, topic), :reconnect(asked), :time_out].has(step)
+      expect after.asked.has(number) or not after.needs(topic) or was_let_down
+    }
+
+    // Nobody else's call ends because of a cancel, a refusal or a disconnection.
+    for (caller, ticket), _ in before.open {
+      is_bystander = match step {
+        :cancel(person, canceled) => (person, canceled) != (caller, ticket)
+        :refuse(person, _) | :reconnect(person) => person != caller
+        else => false
+      }
+
+      expect after.open.has((caller, ticket)) or not is_bystander
+    }
+  }
+}
+
+test "calls and requests keep their rules" (steps: List<Step>) { check_rules(steps) }
+
+fn any_step(edit rng: Rng) -> Step {
+  person = Person.all[rng.below(3)]
+  ticket = Ticket.all[rng.below(2)]
+  topic = Topic.all[rng.below(3)]
+  match rng.below(20) {
+    0..=6 => :compare(person, ticket, topic, Topic.all[rng.below(3)])
+    7..=9 => :cancel(person, ticket)
+    10 => :answer(person, topic)
+    11..=13 => :refuse(person, topic)
+    14 => :define(topic)
+    15..=17 => :forget(topic)
+    18 => :reconnect(person)
+    else => :time_out
+  }
+}
+
+test "they keep them in a long run, where many calls wait at once" (seed: u32) {
+  var rng = random.new(seed), steps = List<Step>()
+  for _ in 0..300 { steps.push(any_step(edit rng)) }
+  check_rules(steps)
 }
