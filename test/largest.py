@@ -1,0 +1,133 @@
+#!/usr/bin/env python3
+"""Runs the largest and most awkward inputs that the limits allow through the built server."""
+import socket
+import time
+
+from harness import Client, server
+
+FULL, UNAVAILABLE, TOO_COMPLEX, CANCELED = 3, 5, 6, -32800
+
+
+def cycle(name, length):
+    return {f"{name}{i}": "{next?: %s%d}" % (name, (i + 1) % length) for i in range(length)}
+
+
+def longest_chains():
+    library = cycle("chain", 7000) | cycle("other", 7000) | {"other6999": "{}"}
+    client = Client(library)
+    result = client.call("compare", ours="chain0", theirs="other0")["result"]
+    assert result["they_read_ours"]["incompatibilities"] == [{"reason": 'the reader doesn\'t know the field "next"'}]
+    assert result["we_read_theirs"] == {"readable": True} and len(client.asked) == 14000
+
+    client.library = cycle("more", 9000)
+    assert client.call("compare", ours="chain0", theirs="more0")["error"]["code"] == TOO_COMPLEX
+
+
+def widest_records():
+    fields = lambda type: "{%s}" % ",".join(f"f{i}?:{type}" for i in range(70_000))
+    client = Client()
+    client.define(wide=fields("int"), wider=fields("[int]"))
+    verdict = client.call("compare", ours="wide", theirs="wider")["result"]["they_read_ours"]
+    assert verdict["truncated"] and len(verdict["incompatibilities"]) == 100
+
+
+def longest_and_deepest_examples():
+    client = Client({f"deep{i}": f"<x: deep{i + 1}>" for i in range(500)} | {"deep500": "<end>"})
+    client.define(long="[int]", short="[int](..524286)", flag="bool")
+    example = lambda ours, theirs: client.call("compare", ours=ours, theirs=theirs)["result"][
+        "they_read_ours"]["incompatibilities"][0]["example"]
+    assert example("long", "short") == [0] * 524287
+    assert str(example("deep0", "flag")).count("{") == 500
+
+
+def doubling_definitions():
+    client = Client({f"twice{i}": "{a: twice%d, b: twice%d}" % (i + 1, i + 1) for i in range(400)} | {"twice400": "int"})
+    verdict = client.call("compare", ours="twice0", theirs="flag")["result"]["they_read_ours"]
+    assert verdict["incompatibilities"] == [{"at": "$", "reason": "the reader expects true or false"}]
+
+
+def cycles_with_too_many_pairs():
+    client = Client(cycle("p", 3001) | cycle("q", 3011) | cycle("r", 701) | cycle("s", 709))
+    assert client.call("compare", ours="r0", theirs="s0")["result"]["compatible"]
+    assert client.call("compare", ours="p0", theirs="q0")["error"]["code"] == TOO_COMPLEX
+
+    # Another client isn't kept waiting behind a pile of these, and they can be canceled.
+    for id in range(500):
+        client.start(id, "compare", ours="p0", theirs="q0")
+    time.sleep(0.2)
+    assert Client().call("compare", ours="flag", theirs="flag")["result"]["compatible"]
+    for id in range(500):
+        client.send(method="cancel", params={"id": id})
+    codes = [client.next_reply()["error"]["code"] for _ in range(500)]
+    assert set(codes) <= {CANCELED, TOO_COMPLEX} and codes.count(CANCELED) > 250
+
+
+def most_comparisons_waiting():
+    clients = [Client() for _ in range(5)]
+    for client in clients:
+        for id in range(2001):
+            client.start(id, "compare", ours="shared", theirs="flag")
+        if client is clients[0]:
+            first, second = client.receive(), client.receive()
+            request, refusal = (first, second) if "method" in first else (second, first)
+        else:
+            refusal = client.receive()
+        assert refusal["id"] == 2000 and refusal["error"]["code"] == FULL
+
+    clients[0].send(id=request["id"], result={"definition": "bool"})
+    for client in clients:
+        assert sorted(client.receive()["id"] for _ in range(2000)) == list(range(2000))
+
+
+def results_that_are_read_late():
+    client = Client()
+    client.define(any_text="text", long_text="text(..1000000)")
+    for id in range(200):
+        client.start(id, "compare", ours="any_text", theirs="long_text")
+    time.sleep(1)
+    assert Client().call("compare", ours="flag", theirs="flag")["result"]["compatible"]
+    assert sorted(client.receive()["id"] for _ in range(200)) == list(range(200))
+
+
+def a_client_that_has_finished_sending():
+    client = Client()
+    client.start(1, "compare", ours="r0", theirs="s0")
+    client.start(2, "compare", ours="flag", theirs="unheard-of")
+    client.socket.shutdown(socket.SHUT_WR)
+    assert client.receive()["method"] == "get_definition"
+    replies = {reply["id"]: reply for reply in (client.receive(), client.receive())}
+    assert replies[1]["result"]["compatible"] and replies[2]["error"]["code"] == UNAVAILABLE
+    assert client.lines.readline() == b""
+
+
+def a_line_that_is_too_long():
+    client = Client()
+    client.start(1, "define", name="huge", definition=" " * (1 << 20) + "int")
+    assert client.receive()["error"]["code"] == -32600
+
+
+def a_full_store():
+    client = Client()
+    source = "{%s}" % ",".join(f"f{i}:int" for i in range(90_000))
+    replies = [client.call("define", name=f"filler{i}", definition=source) for i in range(70)]
+    assert "result" in replies[50] and replies[-1]["error"]["code"] == FULL
+    client.call("forget", name="filler0")
+    client.define(filler69=source)
+
+
+with server():
+    for check in [
+        longest_chains,
+        widest_records,
+        longest_and_deepest_examples,
+        doubling_definitions,
+        cycles_with_too_many_pairs,
+        most_comparisons_waiting,
+        results_that_are_read_late,
+        a_client_that_has_finished_sending,
+        a_line_that_is_too_long,
+        a_full_store,
+    ]:
+        start = time.monotonic()
+        check()
+        print(f"{check.__name__}: {time.monotonic() - start:.1f} s", flush=True)
