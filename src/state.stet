@@ -10,6 +10,9 @@ const max_stored_bytes = 64 << 20
 const max_calls = 10_000
 const max_calls_per_client = 2_000
 
+// Each comparison keeps a table of the definitions that it has gathered. This limits their total.
+const max_gathered = 4_000_000
+
 // A client's comparisons pause while this much is waiting to be sent to it.
 const max_unsent_bytes = 1 << 20
 
@@ -39,7 +42,7 @@ data Client {
 
 // A comparison that hasn't had its reply yet. It's a waiter of the request for each name in
 // `wanted`.
-data Call { client: ClientNumber, id: rpc.Id, wanted: Set<Name> = Set() }
+data Call { client: ClientNumber, id: rpc.Id, wanted: Set<Name> = Set(), gathered: Int = 0 }
 
 // The server's call to a client for a definition. It belongs to no one comparison, and lasts for as
 // long as any is waiting.
@@ -47,7 +50,7 @@ data Request {
   number: RequestNumber,
   asked: ClientNumber,
   deadline: MonotonicTime,
-  waiters: Set<CallNumber>,
+  waiters: Table<CallNumber, ClientNumber>,
 }
 
 pub data Job { call: CallNumber, client: ClientNumber, ours: Name, theirs: Name }
@@ -61,6 +64,7 @@ pub type State {
   requests: Table<Name, Request> = Table(),
   jobs: Queue<Job> = Queue(),
   stored_bytes: Int = 0,
+  gathered: Int = 0,
   last_number: Int = 0,
 }
 
@@ -70,11 +74,13 @@ fn Client.visit_tables(edit self, edit visitor: Visitor) {
   @asked.visit(edit visitor)
 }
 
+fn Request.visit_tables(edit self, edit visitor: Visitor) { @waiters.visit(edit visitor) }
+
 fn State.visit_tables(edit self, edit visitor: Visitor) {
   @definitions.visit(edit visitor)
   @clients.visit_with_rows(edit visitor, Client.visit_tables)
   @calls.visit(edit visitor)
-  @requests.visit(edit visitor)
+  @requests.visit_with_rows(edit visitor, Request.visit_tables)
   @jobs.visit(edit visitor)
 }
 
@@ -142,7 +148,7 @@ pub fn State.define(edit self, edit tx: Tx, name: Name, definition: Frozen<Defin
   @definitions.put(name, definition)
   @stored_bytes += definition.size
   if not @requests.has(name) { return }
-  for call in @withdraw(edit tx, name) {
+  for call in @withdraw(edit tx, name).keys() {
     edit waiter = @calls.at_to_edit(call)
     waiter.wanted.swap_remove(name)
     if waiter.wanted.is_empty() { tx.wake_all(call_changed(call)) }
@@ -186,7 +192,7 @@ pub fn State.is_open(self, call: CallNumber) -> Bool { @calls.has(call) }
 
 // Sends a call its reply, unless it has had one.
 pub fn State.finish(edit self, edit tx: Tx, call: CallNumber, outcome: rpc.Outcome) {
-  Call { client, id, wanted: _ } = copy (@calls.get(call) else return)
+  Call { client, id, .. } = copy (@calls.get(call) else return)
   @close(edit tx, call)
   @tell(edit tx, client, rpc.reply_line(id, outcome))
 }
@@ -201,10 +207,11 @@ fn State.close(edit self, edit tx: Tx, call: CallNumber) {
   closed = copy @calls.at(call)
   @clients.at_to_edit(closed.client).calls.remove(closed.id)
   @calls.remove(call)
+  @gathered -= closed.gathered
   tx.wake_all(call_changed(call))
   for name in closed.wanted {
     edit request = @requests.at_to_edit(name)
-    request.waiters.swap_remove(call)
+    request.waiters.remove(call)
     if request.waiters.is_empty() { _ = @withdraw(edit tx, name) }
   }
 }
@@ -215,14 +222,23 @@ pub type Lookup = found(List<Frozen<Definition>>) | waiting | closed
 
 // Returns the definitions if the server has them all. Otherwise the call waits for those it lacks,
 // and the call's client is asked for any that nobody has been asked for yet.
-pub fn State.look_up(edit self, edit tx: Tx, call: CallNumber, names: [Name]) -> Lookup {
+pub fn State.look_up(edit self, edit tx: Tx, call: CallNumber, names: [Name]) -> Lookup
+    fails rpc.Error {
   client = @calls.get(call)?.client else return :closed
   missing = names.filter(name => not @definitions.has(name))
-  if missing.is_empty() { return :found(names.map(name => @definitions.at(name))) }
+  if missing.is_empty() {
+    if @gathered + names.size > max_gathered {
+      fail rpc.Error { kind: :full, message: "too many large comparisons are in progress" }
+    }
+
+    @gathered += names.size
+    @calls.at_to_edit(call).gathered += names.size
+    return :found(names.map(name => @definitions.at(name)))
+  }
 
   for name in missing {
-    if not @requests.has(name) { @ask(edit tx, client, name, Set()) }
-    @requests.at_to_edit(name).waiters.add(call)
+    if not @requests.has(name) { @ask(edit tx, client, name, Table()) }
+    @requests.at_to_edit(name).waiters.put(call, client)
     @calls.at_to_edit(call).wanted.add(name)
   }
 
@@ -238,7 +254,7 @@ fn State.ask(
   edit tx: Tx,
   client: ClientNumber,
   name: Name,
-  take waiters: Set<CallNumber>,
+  take waiters: Table<CallNumber, ClientNumber>,
 ) {
   number = @next_number()
   @requests.put(name, Request {
@@ -254,7 +270,7 @@ fn State.ask(
 
 // Ends the request for a name, and returns its waiters. A client that has yet to answer is told
 // that it needn't.
-fn State.withdraw(edit self, edit tx: Tx, name: Name) -> Set<CallNumber> {
+fn State.withdraw(edit self, edit tx: Tx, name: Name) -> Table<CallNumber, ClientNumber> {
   request = copy @requests.at(name)
   @requests.remove(name)
   if @mark_answered(request.asked, request.number) is not none {
@@ -295,14 +311,13 @@ pub fn State.decline(
 ) {
   name = @mark_answered(client, number) else return
   error = rpc.Error { kind: :unavailable, message: "{name} is unavailable: {why}" }
-  for call in @requests.at(name).waiters.keys().sorted() {
-    if @calls.at(call).client == client { @finish(edit tx, call, :error(error)) }
-  }
+  own_calls = @requests.at(name).waiters.keys_where((_, caller) => caller == client)
+  for call in own_calls.sorted() { @finish(edit tx, call, :error(error)) }
 
   if not @requests.has(name) { return }
   waiters = @withdraw(edit tx, name)
   oldest = waiters.keys().min() else panic("a request has a waiter")
-  @ask(edit tx, @calls.at(oldest).client, name, waiters)
+  @ask(edit tx, waiters.at(oldest), name, waiters)
 }
 
 // For a client that will never answer again.

@@ -27,6 +27,18 @@ test "comparisons have a quota for each client, and one for the server" {
   state.start(edit tx, latecomer, "1", "a", "a")
 }
 
+test "gathered definitions count toward a quota until their comparison ends" {
+  var state = State { gathered: max_gathered - 2 }, tx = Tx.for_test()
+  state.define(edit tx, "a", definition.parse("int"))
+  client = state.connect()
+  for id in ["1", "2"] { state.start(edit tx, client, id, "a", "a") }
+  (first, second) = (state.clients.at(client).calls.at("1"), state.clients.at(client).calls.at("2"))
+  for _ in 0..2 { expect state.look_up(edit tx, first, ["a"]) is :found(_) }
+  expect state.look_up(edit tx, second, ["a"]) fails rpc.Error { kind: :full, .. }
+  state.cancel(edit tx, client, "1")
+  expect state.look_up(edit tx, second, ["a"]) is :found(_)
+}
+
 // The rest takes random steps, and after each one tests the rules about calls and requests as the
 // clients would see them.
 

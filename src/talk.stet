@@ -1,4 +1,5 @@
 // Handles one connection: it reads each line, acts on it, and sends the reply.
+import cores
 import net
 import shared_state
 import tasks
@@ -111,7 +112,11 @@ fn run_command(client: ClientNumber, id: rpc.Id?, command: rpc.Command) -> rpc.O
 
 fn parse_definition(source: Str) -> Frozen<Definition> fails rpc.Error {
   check_memory()
-  definition.parse(source)
+  if source.size <= 16 << 10 { return definition.parse(source) }
+
+  // A long one would hold up the other connections.
+  cores.compute(() => definition.parse(source))
+    else fail rpc.Error { kind: :shutting_down, message: "the server is shutting down" }
 }
 
 fn check_memory() fails rpc.Error {

@@ -79,6 +79,21 @@ def most_comparisons_waiting():
         assert sorted(client.receive()["id"] for _ in range(2000)) == list(range(2000))
 
 
+def most_requests_open():
+    client, other = Client(), Client()
+    for id in range(2000):
+        client.start(id, "define", name=f"fan{id}", definition="{%s}" % ",".join(f"f{i}: fan{id}.{i}" for i in range(64)))
+        client.start(id, "compare", ours=f"fan{id}", theirs="flag")
+    names = {message["params"]["name"] for _ in range(2000 * 65) if "method" in (message := client.receive())}
+    assert len(names) == 2000 * 64
+
+    other.start(1, "compare", ours="fan7.7", theirs="flag")
+    client.lines.close()
+    client.socket.close()
+    other.library = {"fan7.7": "bool"}
+    assert other.next_reply()["result"]["compatible"]
+
+
 def results_that_are_read_late():
     client = Client()
     client.define(any_text="text", long_text="text(..1000000)")
@@ -123,6 +138,7 @@ with server():
         doubling_definitions,
         cycles_with_too_many_pairs,
         most_comparisons_waiting,
+        most_requests_open,
         results_that_are_read_late,
         a_client_that_has_finished_sending,
         a_line_that_is_too_long,
