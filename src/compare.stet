@@ -28,6 +28,7 @@ pub fn Verdict.is_readable(self) -> Bool { @incompatibilities.is_empty() }
 pub data TooComplex {}
 
 pub fn compare(schema: Schema, sender: Name, reader: Name) -> Verdict fails TooComplex {
+  claim terminates
   claim if succeeds {
     every each in result.incompatibilities {
       if each.example is some(example) {

@@ -13,6 +13,17 @@ pub type Message =
 
 pub data Member { label: Text, value: Message }
 
+// How many values the message has, counting itself.
+pub spec fn Message.value_count(self) -> Int {
+  claim result >= 1
+
+  match self {
+    :bool(_) | :number(_) | :text(_) => 1
+    :list(items) => 1 + items.sum(item => item.value_count())
+    :object(members) => 1 + members.sum(member => member.value.value_count())
+  }
+}
+
 pub fn Message.levels(self) -> Int {
   match self {
     :bool(_) | :number(_) | :text(_) => 0

@@ -41,13 +41,20 @@ pub fn Schema.original(self, name: Name) -> Name {
   if @definitions[name].value is :named(original) { original } else { name }
 }
 
+fn Schema.resolve(self, shape: Shape) -> read Shape {
+  if shape is :named(name) { @definitions[@original(name)].value } else { shape }
+}
+
 // Returns whether the definition called `name` lets a program in that role send or read `message`.
 pub fn Schema.allows(self, role: Role, name: Name, message: Message) -> Bool {
   @fits(role, :named(name), message)
 }
 
 fn Schema.fits(self, role: Role, shape: Shape, message: Message) -> Bool {
-  match shape {
+  claim terminates
+  decreases (message.value_count(), 0)
+
+  match @resolve(shape) {
     :bool => message is :bool(_)
     :int(range) => message is :number(number) and range.has(number)
     :text(lengths) => message is :text(text) and lengths.has(text.char_count())
@@ -62,11 +69,13 @@ fn Schema.fits(self, role: Role, shape: Shape, message: Message) -> Bool {
         cases.get(member.label) is some(some(payload)) and @fits(role, payload, member.value)
       else => false
     }
-    :named(name) => @fits(role, @definitions[@original(name)].value, message)
+    :named(_) => panic("an alias leads straight to a definition that isn't one")
   }
 }
 
 fn Schema.fits_record(self, role: Role, record: Record, members: [Member]) -> Bool {
+  decreases (members.sum(member => member.value.value_count()), 1)
+
   labels = Set.of(members.map(member => member.label))
   labels.size == members.size
     and record.required.all((label, _) => labels.has(label))

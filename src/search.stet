@@ -30,9 +30,10 @@ pub fn Findings.depth(self, place: PlaceId?) -> Int { @places[place else return 
 // Returns a place, and each one that it's inside.
 pub fn Findings.way_out(self, innermost: PlaceId?) -> List<Place> {
   var way = List<Place>(), next = innermost
-  while next is some(id) {
-    way.push(@places[id])
-    next = @places[id].outer
+  for _ in 0..@depth(innermost) {
+    place = @places[next else panic("a place's depth counts those that it's inside")]
+    way.push(place)
+    next = place.outer
   }
 
   way
@@ -50,6 +51,9 @@ pub fn find_faults(graph: Graph, sizes: Shortest, start: Pair, limits: Limits) -
   queue.push(Waiting { lead: first, order: 0, place: none, pair: start }, comes_first)
 
   while queue.pop(comes_first) is some(next) {
+    invariant steps <= limits.max_steps
+    decreases (limits.max_steps - steps, queue.size)
+
     var place = next.place
     pair = match next.lead.target {
       :part(_, inner) | :case(inner) => inner

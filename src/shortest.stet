@@ -53,6 +53,8 @@ pub fn Shortest.new(graph: Graph) -> Shortest {
   }
 
   while candidates.pop(is_shorter) is some(found) {
+    decreases (shortest.found.items.count(each => each is none), candidates.size)
+
     if shortest.found[found.node] is not none { continue }
     shortest.found[found.node] = found
     for user in users[found.node] {

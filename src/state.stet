@@ -53,6 +53,13 @@ data Request {
   waiters: Table<CallNumber, ClientNumber>,
 }
 
+// Unlike `is_empty`, `any` tells a proof that no key is in the table.
+fn Request.has_waiter(self) -> Bool {
+  claim every call: CallNumber { result or not @waiters.has(call) }
+
+  @waiters.any((_, _) => true)
+}
+
 pub data Job { call: CallNumber, client: ClientNumber, ours: Name, theirs: Name }
 
 pub shared port Shared = SharedState<State>
@@ -136,6 +143,14 @@ pub fn State.take_output(edit self, edit tx: Tx, client: ClientNumber) -> Text {
 // Gives a name its meaning. Repeating a definition is harmless, but changing one is refused.
 pub fn State.define(edit self, edit tx: Tx, name: Name, definition: Frozen<Definition>)
     fails rpc.Error {
+  claim every other: Name {
+    if (old @definitions).has(other) {
+      identical(@definitions.get(other), (old @definitions).get(other))
+    }
+  }
+
+  claim if succeeds { @definitions.has(name) }
+
   if @definitions.get(name) is some(known) {
     if known.shape == definition.shape { return }
     fail rpc.Error { kind: :conflict, message: "{name} already has another definition" }
@@ -197,23 +212,60 @@ pub fn State.finish(edit self, edit tx: Tx, call: CallNumber, outcome: rpc.Outco
   @tell(edit tx, client, rpc.reply_line(id, outcome))
 }
 
+fn State.call_with_id(self, client: ClientNumber, id: rpc.Id) -> CallNumber? {
+  @clients.at(client).calls.get(id)
+}
+
+// The number of the request for that name, if the call is one of its waiters.
+spec fn State.awaited_request(self, call: CallNumber, name: Name) -> RequestNumber? {
+  request = try @requests.get(name)
+  if request.waiters.has(call) { request.number } else { none }
+}
+
+spec fn State.treats_alike(self, before: State, call: CallNumber) -> Bool {
+  @calls.has(call) == before.calls.has(call) and every name: Name {
+    @awaited_request(call, name) == before.awaited_request(call, name)
+  }
+}
+
 // Does nothing if the client has no such call, since the reply may be on its way.
 pub fn State.cancel(edit self, edit tx: Tx, client: ClientNumber, id: rpc.Id) {
-  call = @clients.at(client).calls.get(id) else return
+  // Every other call stays open, and waits for the same requests as before.
+  claim every other: CallNumber {
+    if (old self).call_with_id(client, id) != other { @treats_alike(old self, other) }
+  }
+
+  claim if (old self).call_with_id(client, id) is some(call) { not @is_open(call) }
+
+  call = @call_with_id(client, id) else return
   @finish(edit tx, call, :error(rpc.Error { kind: :canceled, message: "canceled" }))
 }
 
 fn State.close(edit self, edit tx: Tx, call: CallNumber) {
+  claim not @calls.has(call)
+  claim every other: CallNumber { other == call or @treats_alike(old self, other) }
+
   closed = copy @calls.at(call)
   @clients.at_to_edit(closed.client).calls.remove(closed.id)
   @calls.remove(call)
   @gathered -= closed.gathered
   tx.wake_all(call_changed(call))
   for name in closed.wanted {
-    edit request = @requests.at_to_edit(name)
-    request.waiters.remove(call)
-    if request.waiters.is_empty() { _ = @withdraw(edit tx, name) }
+    invariant not @calls.has(call)
+    invariant every other: CallNumber { other == call or @treats_alike(old self, other) }
+
+    @stop_waiting(edit tx, call, name)
   }
+}
+
+// A request ends with its last waiter.
+fn State.stop_waiting(edit self, edit tx: Tx, call: CallNumber, name: Name) {
+  claim identical(@calls, old @calls)
+  claim every other: CallNumber { other == call or @treats_alike(old self, other) }
+
+  @requests.at_to_edit(name).waiters.remove(call)
+  prove every other: CallNumber { other == call or @treats_alike(old self, other) }
+  if not @requests.at(name).has_waiter() { _ = @withdraw(edit tx, name) }
 }
 
 // Requests for definitions
@@ -224,6 +276,15 @@ pub type Lookup = found(List<Frozen<Definition>>) | waiting | closed
 // and the call's client is asked for any that nobody has been asked for yet.
 pub fn State.look_up(edit self, edit tx: Tx, call: CallNumber, names: [Name]) -> Lookup
     fails rpc.Error {
+  // A request that's open is joined, and never replaced by another.
+  claim every name: Name {
+    if (old @requests).get(name) is some(open) { @requests.get(name)?.number == open.number }
+  }
+
+  claim every name: Name {
+    if (old @definitions).has(name) { @requests.has(name) == (old @requests).has(name) }
+  }
+
   client = @calls.get(call)?.client else return :closed
   missing = names.filter(name => not @definitions.has(name))
   if missing.is_empty() {
@@ -256,6 +317,8 @@ fn State.ask(
   name: Name,
   take waiters: Table<CallNumber, ClientNumber>,
 ) {
+  proved require not @requests.has(name)
+
   number = @next_number()
   @requests.put(name, Request {
     number,
@@ -271,6 +334,11 @@ fn State.ask(
 // Ends the request for a name, and returns its waiters. A client that has yet to answer is told
 // that it needn't.
 fn State.withdraw(edit self, edit tx: Tx, name: Name) -> Table<CallNumber, ClientNumber> {
+  claim not @requests.has(name)
+  claim every other: Name {
+    other == name or identical(@requests.get(other), (old @requests).get(other))
+  }
+
   request = copy @requests.at(name)
   @requests.remove(name)
   if @mark_answered(request.asked, request.number) is not none {

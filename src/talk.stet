@@ -127,17 +127,20 @@ fn check_memory() fails rpc.Error {
 
 fn take_answer(client: ClientNumber, request: RequestNumber, answer: rpc.Answer) {
   match answer {
-    :source(source) => {
-      {
-        parsed = parse_definition(source)
-        shared_state.change(Shared, (state, tx) => state.supply(edit tx, client, request, parsed))
-      } catch e {
-        take_answer(client, request, :refusal(e.message))
-      }
+    :source(source) => supply(client, request, source) catch e {
+      decline(client, request, e.message)
     }
-    :refusal(why) =>
-      shared_state.change(Shared, (state, tx) => state.decline(edit tx, client, request, why))
+    :refusal(why) => decline(client, request, why)
   }
+}
+
+fn supply(client: ClientNumber, request: RequestNumber, source: Str) fails rpc.Error {
+  parsed = parse_definition(source)
+  shared_state.change(Shared, (state, tx) => state.supply(edit tx, client, request, parsed))
+}
+
+fn decline(client: ClientNumber, request: RequestNumber, why: Str) {
+  shared_state.change(Shared, (state, tx) => state.decline(edit tx, client, request, why))
 }
 
 // The listener calls this whenever a connection ends, unless handle_connection returned normally.
