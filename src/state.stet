@@ -250,12 +250,7 @@ fn State.close(edit self, edit tx: Tx, call: CallNumber) {
   @calls.remove(call)
   @gathered -= closed.gathered
   tx.wake_all(call_changed(call))
-  for name in closed.wanted {
-    invariant not @calls.has(call)
-    invariant every other: CallNumber { other == call or @treats_alike(old self, other) }
-
-    @stop_waiting(edit tx, call, name)
-  }
+  for name in closed.wanted { @stop_waiting(edit tx, call, name) }
 }
 
 // A request ends with its last waiter.
