@@ -77,7 +77,7 @@ fn parse_shape(edit input: scan.Scanner) -> Shape {
     return :list(item, parse_lengths(edit input))
   }
 
-  start = input.offset()
+  start = next_token(edit input)
   match input.eat_word(name_characters) {
     "bool" => :bool
     "int" => :int(parse_range(edit input, range.all_numbers))
@@ -116,8 +116,7 @@ fn parse_cases(edit input: scan.Scanner) -> Map<Text, Shape?> {
 }
 
 fn parse_label(edit input: scan.Scanner, is_taken: fn(Str) -> Bool) -> Text {
-  _ = input.skip_to_token()
-  start = input.offset()
+  start = next_token(edit input)
   label = input.eat_word(label_characters)
   if not 1 <= label.size <= max_label_size {
     fail input.error_at(start, "expected a label of 1 to {max_label_size} characters")
@@ -128,14 +127,14 @@ fn parse_label(edit input: scan.Scanner, is_taken: fn(Str) -> Bool) -> Text {
 }
 
 fn parse_lengths(edit input: scan.Scanner) -> Lengths {
-  start = input.offset()
+  start = next_token(edit input)
   lengths = parse_range(edit input, range.all_lengths)
   Lengths.of(lengths) else fail input.error_at(start, "a length can't be negative")
 }
 
 // Reads a range such as (1..9). An end that's left out is that of `widest`, as is a whole range.
 fn parse_range(edit input: scan.Scanner, widest: Range) -> Range {
-  start = input.offset()
+  start = next_token(edit input)
   if not input.eat_token("(") { return widest }
   low = parse_bound(edit input) else widest.low
   input.expect_token("..")
@@ -146,10 +145,16 @@ fn parse_range(edit input: scan.Scanner, widest: Range) -> Range {
 }
 
 fn parse_bound(edit input: scan.Scanner) -> Int? {
-  start = input.offset()
+  start = next_token(edit input)
   digits = input.eat_word(number_characters)
   if digits.is_empty() { return none }
   some(
     digits.to_int() else fail input.error_at(start, "expected a whole number that fits in 64 bits")
   )
+}
+
+// Skips spaces and comments, and returns the offset that an error should point to.
+fn next_token(edit input: scan.Scanner) -> Size {
+  _ = input.skip_to_token()
+  input.offset()
 }

@@ -54,3 +54,7 @@ test "broken punctuation is refused" {
   source = each(`{a: int`, `{a int}`, `{a: int b: int}`, `{..., a: int}`, "<a b>", "[int", "int(1)")
   expect parse(source) fails scan.ParseError { .. }
 }
+
+test "an error points at the token, and not at the space before it" {
+  expect parse("[ # a comment\n  9lives]") fails scan.ParseError { line: 2, column: 3, .. }
+}
