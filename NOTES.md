@@ -15,7 +15,22 @@ SPEC.md is a brief, so these were decided here.
 3. Definitions that refer to themselves never hang a comparison.
 4. The server asks for a missing definition once, however many comparisons are waiting for it.
 5. Canceling my comparison never takes away a request for a definition that another is waiting for.
-6. Every comparison gets exactly one reply, as soon as it finishes, whatever the others are waiting for.
+6. While I stay connected and the server is up, each of my comparisons gets exactly one reply, and none is held up by a definition that it doesn't need.
 7. A name never changes its meaning because someone submits something else under it.
 
 ## Other rules
+- When the last comparison that's waiting for a definition ends, the request is withdrawn. A later comparison asks again.
+- A client fails to supply a definition if it answers with an error or an invalid definition, takes over a minute, or stops sending. The client of the oldest comparison that's still waiting is asked next.
+- An answer is ignored if its request was withdrawn, or was sent to another client.
+- A `define` from any client also ends the wait for that name.
+- A comparison needs every definition that its two names lead to, even one that both sides share. It waits for up to 64 at a time.
+- Two definitions are the same if they differ only in spaces, comments, or the order of fields and cases.
+- A comparison in progress keeps a definition that it has already gathered, even if that's forgotten.
+- Names that are only aliases of each other, in a circle, describe no message.
+- If either direction is too large to decide, the whole comparison fails.
+- An id is a number or a string of up to 256 bytes, and can't be used for a second comparison until the first has its reply. A call with no id gets no reply, and a `compare` with none does nothing.
+- A line that's too long or isn't one JSON-RPC message, such as a batch or a blank line, gets an error with a null id and closes the connection.
+- A client that closes only its sending side still gets its results.
+- A client that doesn't read its results has its comparisons paused.
+- A connection with no comparison in progress is closed after ten minutes of silence.
+- A shutdown doesn't wait for comparisons. Each client gets one error with a null id in place of their replies.
