@@ -109,8 +109,9 @@ def a_client_that_has_finished_sending():
     client.start(1, "compare", ours="r0", theirs="s0")
     client.start(2, "compare", ours="flag", theirs="unheard-of")
     client.socket.shutdown(socket.SHUT_WR)
-    assert client.receive()["method"] == "get_definition"
-    replies = {reply["id"]: reply for reply in (client.receive(), client.receive())}
+    messages = [client.receive() for _ in range(3)]
+    assert [message["method"] for message in messages if "method" in message] == ["get_definition"]
+    replies = {message["id"]: message for message in messages if "method" not in message}
     assert replies[1]["result"]["compatible"] and replies[2]["error"]["code"] == UNAVAILABLE
     assert client.lines.readline() == b""
 
