@@ -13,6 +13,10 @@ pub type Message =
 
 pub data Member { label: Text, value: Message }
 
+pub spec fn has_member(members: [Member], label: Str) -> Bool {
+  any member in members { member.label == label }
+}
+
 // How many values the message has, counting itself.
 pub spec fn Message.value_count(self) -> Int {
   claim result >= 1

@@ -1,5 +1,5 @@
 // What definitions mean: which messages a sender may send, and which ones a reader accepts.
-import ./message { Member, Message }
+import ./message { Member, Message, has_member }
 import ./shape { Name, Record, Shape }
 
 pub type Definitions = Map<Name, Frozen<Shape>>
@@ -45,13 +45,50 @@ fn Schema.resolve(self, shape: Shape) -> read Shape {
   if shape is :named(name) { @definitions[@original(name)].value } else { shape }
 }
 
+// What a shape stands for, once any name has been looked up.
+pub spec fn Schema.spelled_out(self, shape: Shape) -> Shape? {
+  :named(name) = shape else return shape
+  definition = try @definitions.get(name)
+  :named(original) = definition.value else return definition.value
+  (try @definitions.get(original)).value
+}
+
+// README.md's table of definitions, for claims to use.
+pub spec fn Schema.permits(self, role: Role, shape: Shape, message: Message) -> Bool {
+  decreases message.value_count()
+
+  expected = @spelled_out(shape) else return false
+  match (expected, message) {
+    (:bool, :bool(_)) => true
+    (:int(range), :number(number)) => range.low <= number <= range.high
+    (:text(lengths), :text(text)) => lengths.low <= text.char_count() <= lengths.high
+    (:list(item_shape, lengths), :list(items)) => lengths.low <= items.size <= lengths.high
+      and every item in items { @permits(role, item_shape, item) }
+    (:record(record), :object(members)) => members.all_distinct(member => member.label)
+      and (every label, _ in record.required { has_member(members, label) })
+      and every member in members {
+        match record.required.get(member.label) else record.optional.get(member.label) {
+          some(field) => @permits(role, field, member.value)
+          none => role == :reader and record.ignores_unknown
+        }
+      }
+    (:choice(cases), :text(label)) => cases.get(label) is some(none)
+    (:choice(cases), :object([member])) =>
+      cases.get(member.label) is some(some(payload)) and @permits(role, payload, member.value)
+    else => false
+  }
+}
+
 // Returns whether the definition called `name` lets a program in that role send or read `message`.
 pub fn Schema.allows(self, role: Role, name: Name, message: Message) -> Bool {
+  claim result == @permits(role, :named(name), message)
+
   @fits(role, :named(name), message)
 }
 
 fn Schema.fits(self, role: Role, shape: Shape, message: Message) -> Bool {
   claim terminates
+  claim result == @permits(role, shape, message)
   decreases (message.value_count(), 0)
 
   match @resolve(shape) {
@@ -60,7 +97,11 @@ fn Schema.fits(self, role: Role, shape: Shape, message: Message) -> Bool {
     :text(lengths) => message is :text(text) and lengths.has(text.char_count())
     :list(item_shape, lengths) => {
       :list(items) = message else return false
-      lengths.has(items.size) and items.all(item => @fits(role, item_shape, item))
+      for item in items {
+        if not @fits(role, item_shape, item) { return false }
+      }
+
+      lengths.has(items.size)
     }
     :record(record) => message is :object(members) and @fits_record(role, record, members)
     :choice(cases) => match message {
@@ -74,13 +115,18 @@ fn Schema.fits(self, role: Role, shape: Shape, message: Message) -> Bool {
 }
 
 fn Schema.fits_record(self, role: Role, record: Record, members: [Member]) -> Bool {
+  claim result == @permits(role, :record(record), :object(members))
   decreases (members.sum(member => member.value.value_count()), 1)
 
-  labels = Set.of(members.map(member => member.label))
-  labels.size == members.size
-    and record.required.all((label, _) => labels.has(label))
-    and members.all(member => match record.field(member.label) {
+  for member in members {
+    fits = match record.field(member.label) {
       some(field) => @fits(role, field, member.value)
       none => role == :reader and record.ignores_unknown
-    })
+    }
+
+    if not fits { return false }
+  }
+
+  labels = Set.of(members.map(member => member.label))
+  labels.size == members.size and record.required.all((label, _) => labels.has(label))
 }
