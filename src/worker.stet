@@ -122,6 +122,8 @@ fn fetch(job: Job, names: [Name]) -> List<Frozen<Definition>>? {
 }
 
 fn compare_both_ways(definitions: Definitions, ours: Name, theirs: Name) -> Text fails rpc.Error {
+  claim terminates
+
   schema = Schema(definitions)
   rpc.comparison_json(
     compare.compare(schema, ours, theirs),
