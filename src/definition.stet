@@ -3,9 +3,10 @@ import ./rpc
 import ./shape { Name, Shape }
 
 // What a definition counts for in a quota, besides the bytes of its source.
-const overhead = 256
+pub const overhead = 256
 
 pub data Definition { shape: Frozen<Shape>, references: List<Name>, size: Int }
+  where size >= overhead
 
 pub fn parse(source: Str) -> Frozen<Definition> fails rpc.Error {
   parsed = shape.parse(source) catch e {

@@ -280,6 +280,8 @@ pub fn State.look_up(edit self, edit tx: Tx, call: CallNumber, names: [Name]) ->
     if (old @definitions).has(name) { @requests.has(name) == (old @requests).has(name) }
   }
 
+  claim if succeeds and result is :found(found) { found.size == names.size }
+
   client = @calls.get(call)?.client else return :closed
   missing = names.filter(name => not @definitions.has(name))
   if missing.is_empty() {

@@ -86,19 +86,47 @@ fn run(job: Job) fails rpc.Error {
 
 // Returns the job's two definitions, and all that they refer to.
 fn gather(job: Job) -> Definitions? fails rpc.Error {
+  // However definitions refer to each other, none is fetched twice, and the fetching stops.
+  claim before fetch(_, names) {
+    every fetch(_, earlier) returned _ {
+      every name in names { not earlier.has(name) }
+    }
+  }
+
+  claim fetch.calls.size <= max_gathered_bytes / definition.overhead + 1
+
   var definitions: Definitions = Map(), needed = Set.of([job.ours, job.theirs]), gathered_bytes = 0
   while definitions.size < needed.size {
+    invariant definitions.size <= needed.size
+    invariant every i in 0..definitions.size { definitions.key_at(i) == needed.key_at(i) }
+    invariant every fetch(_, earlier) returned _ {
+      every name in earlier { definitions.has(name) }
+    }
+
+    invariant fetch.calls.size * definition.overhead <= gathered_bytes <= max_gathered_bytes
+
     // A Set keeps its order, so those that have been gathered are at its start.
     count = min(max_batch_size, needed.size - definitions.size)
     batch = List.filled_by(count, index => copy needed.key_at(definitions.size + index))
-    for index, definition in try fetch(job, batch) {
-      gathered_bytes += definition.size
+    spec done = definitions.size
+    spec bytes_before = gathered_bytes
+    for index, found in try fetch(job, batch) {
+      invariant definitions.size == done + index and done + count <= needed.size
+      invariant every i in 0..count { batch[i] == needed.key_at(done + i) }
+      invariant every i in 0..definitions.size { definitions.key_at(i) == needed.key_at(i) }
+      invariant every fetch(_, earlier) returned _ {
+        every name in earlier { definitions.has(name) or batch[index..].has(name) }
+      }
+
+      invariant bytes_before + index * definition.overhead <= gathered_bytes <= max_gathered_bytes
+
+      gathered_bytes += found.size
       if gathered_bytes > max_gathered_bytes {
         fail rpc.Error { kind: :too_complex, message: "the definitions are too large to compare" }
       }
 
-      definitions[batch[index]] = definition.shape
-      needed.extend(definition.references)
+      definitions[batch[index]] = found.shape
+      needed.extend(found.references)
     }
   }
 
@@ -106,6 +134,8 @@ fn gather(job: Job) -> Definitions? fails rpc.Error {
 }
 
 fn fetch(job: Job, names: [Name]) -> List<Frozen<Definition>>? {
+  claim if succeeds and result is some(definitions) { definitions.size == names.size }
+
   loop {
     match shared_state.change(Shared, (state, tx) => state.look_up(edit tx, job.call, names)) {
       :found(definitions) => return definitions
