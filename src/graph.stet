@@ -1,7 +1,10 @@
 // A schema as a graph, with a node for each part of each definition. Names become edges, so a
 // definition that refers to itself becomes a cycle.
+part proofs/graph
+
+import ./message { Message, has_member }
 import ./range { Lengths, Range }
-import ./schema { Schema }
+import ./schema { Role, Schema }
 import ./shape { Name, Shape }
 
 pub type Id = index of Graph.nodes
@@ -33,20 +36,91 @@ pub fn Node.width(self) -> Int {
   }
 }
 
-pub type Graph { pub readonly nodes: List<Node> = [], roots: Map<Name, Id> = Map() }
+// What a node was made from. A definition's own node is filled in last.
+type Origin = definition(Name) | part(Shape) | case(label: Text, payload: Shape?)
+
+pub type Graph {
+  pub readonly nodes: List<Node> = [],
+  pub readonly roots: Map<Name, Id> = Map(),
+  origins: ProofOnly<List<Origin>> = proof_only([]),
+}
+  claim @origins.size == @nodes.size
+  claim every i, node in @nodes { comes_from(@roots, @origins, node, @origins[i]) }
+  claim every node in @nodes {
+    if node is :choice(cases) {
+      every _, case in cases { @origins.get(Int(case)) is some(:case(_, _)) }
+    }
+  }
+
+pub spec fn Graph.is_choice(self, id: Id) -> Bool { @nodes.get(Int(id)) is some(:choice(_)) }
+
+// Whether a node lets a program in that role send or read the message.
+pub spec fn Graph.permits(self, role: Role, id: Id, message: Message) -> Bool {
+  decreases (message.value_count(), Int(@is_choice(id)))
+
+  node = @nodes.get(Int(id)) else return false
+  match (node, message) {
+    (:bool, :bool(_)) => true
+    (:int(range), :number(number)) => range.low <= number <= range.high
+    (:text(lengths), :text(text)) => lengths.low <= text.char_count() <= lengths.high
+    (:word(word), :text(text)) => text == word
+    (:list(item_id, lengths), :list(items)) => lengths.low <= items.size <= lengths.high
+      and every item in items { @permits(role, item_id, item) }
+    (:record(fields), :object(members)) => members.all_distinct(member => member.label)
+      and (every label, _ in fields.required { has_member(members, label) })
+      and every member in members {
+        match fields.required.get(member.label) else fields.optional.get(member.label) {
+          some(field) => @permits(role, field, member.value)
+          none => role == :reader and fields.ignores_unknown
+        }
+      }
+    (:choice(cases), _) => any _, case in cases { @permits(role, case, message) }
+    else => false
+  }
+}
+
+pub spec fn Graph.is_made_from(self, schema: Schema) -> Bool {
+  (every name, _ in @roots { schema.definitions.has(name) })
+    and (every name, _ in schema.definitions {
+      schema.spelled_out(:named(name)) is some(shape) and @defines(name, shape)
+    })
+}
 
 pub fn Graph.new(schema: Schema) -> Graph {
+  claim result.is_made_from(schema)
+
   // Every name gets a placeholder first, since a definition can refer to any of them.
   var graph = Graph {}
   for name, _ in schema.definitions {
+    invariant every origin in graph.origins { origin is :definition(_) }
+    invariant every other, root in graph.roots {
+      schema.definitions.has(other)
+        and has_origin(graph.origins, root, :definition(schema.original(other)))
+        and graph.roots.get(schema.original(other)) == root
+    }
+
+    invariant every other, _ in schema.definitions { _rest.has(other) or graph.roots.has(other) }
+
     original = schema.original(name)
-    graph.roots[name] = graph.roots.get(original) else graph.add(:bool)
-    graph.roots[original] = graph.roots[name]
+    root = graph.roots.get(original) else graph.add(:bool, proof_only(Origin.definition(original)))
+    graph.roots[name] = root
+    graph.roots[original] = root
   }
 
+  spec start = graph
   for name, definition in schema.definitions {
+    invariant identical(graph.roots, start.roots) and start.origins.is_prefix_of(graph.origins)
+    invariant every other, written in schema.definitions {
+      _rest.has(other) or written.value is :named(_) or graph.defines(other, written.value)
+    }
+
     if definition.value is :named(_) { continue }
+    spec before = graph
     node = graph.node_for(definition.value)
+    prove every other, written in schema.definitions {
+      if before.defines(other, written.value) { graph.defines(other, written.value) }
+    }
+
     graph.nodes[graph.root(name)] = node
   }
 
@@ -55,42 +129,75 @@ pub fn Graph.new(schema: Schema) -> Graph {
 
 pub fn Graph.root(self, name: Name) -> Id { @roots[name] }
 
-fn Graph.add(edit self, take node: Node) -> Id {
+fn Graph.add(edit self, take node: Node, origin: ProofOnly<Origin>) -> Id {
+  proved require comes_from(@roots, @origins, node, origin)
+  proved require origin is not :definition(_) or node is :bool
+  claim @grew_from(old self) and has_origin(@origins, result, origin)
+
   @nodes.push(node)
+  @origins = proof_only(@origins + [origin])
   Id.at(@nodes, @nodes.size - 1)
 }
 
 fn Graph.add_shape(edit self, shape: Shape) -> Id {
+  claim @grew_from(old self) and stands_for(@roots, @origins, result, shape)
+
   if shape is :named(name) { return @root(name) }
   node = @node_for(shape)
-  @add(node)
+  @add(node, proof_only(Origin.part(shape)))
 }
 
 fn Graph.node_for(edit self, shape: Shape) -> Node {
+  claim @grew_from(old self) and spells(@roots, @origins, result, shape)
+
   match shape {
     :bool => :bool
     :int(range) => :int(range)
     :text(lengths) => :text(lengths)
     :list(item, lengths) => :list(@add_shape(item), lengths)
-    :record(record) => {
-      var fields = Fields { required: Map(), ignores_unknown: record.ignores_unknown }
-      for label, field in record.required { fields.required[label] = @add_shape(field) }
-      for label, field in record.optional { fields.optional[label] = @add_shape(field) }
-      :record(fields)
-    }
+    :record(record) => :record(Fields {
+      required: @add_fields(record.required),
+      optional: @add_fields(record.optional),
+      ignores_unknown: record.ignores_unknown,
+    })
     :choice(cases) => {
       var ids = Map<Text, Id>()
       for label, payload in cases {
+        invariant @grew_from(old self)
+        invariant every other: Text {
+          ids.has(other) == (cases.has(other) and not _rest.has(other))
+        }
+
+        invariant every other, id in ids { has_origin(@origins, id, :case(other, cases[other])) }
+
         node: Node = match payload {
           some(field) => :record(Fields { required: Map.of_pairs([(label, @add_shape(field))]) })
           none => :word(label)
         }
 
-        ids[label] = @add(node)
+        ids[label] = @add(node, proof_only(Origin.case(label, payload)))
       }
 
       :choice(ids)
     }
     :named(_) => panic("a name is an edge, and has no node of its own")
   }
+}
+
+fn Graph.add_fields(edit self, fields: Map<Text, Shape>) -> Map<Text, Id> {
+  claim @grew_from(old self) and stand_for(@roots, @origins, result, fields)
+
+  var ids = Map<Text, Id>()
+  for label, field in fields {
+    invariant @grew_from(old self)
+    invariant every other: Text {
+      ids.has(other) == (fields.has(other) and not _rest.has(other))
+    }
+
+    invariant every other, id in ids { stands_for(@roots, @origins, id, fields[other]) }
+
+    ids[label] = @add_shape(field)
+  }
+
+  ids
 }
