@@ -1,4 +1,6 @@
 // The shortest message that each node of a graph can send. Sizes are bytes of JSON.
+part proofs/shortest
+
 import ./graph { Graph, Id, Node }
 import ./message { Member, Message }
 import ./range { Range }
@@ -39,13 +41,48 @@ pub type Shortest { found: SideTable<Id, Found?> }
 // This is Knuth's extension of Dijkstra's algorithm. Nodes are settled in order of size, each once
 // the parts that it needs have been. One that's never settled has only endless messages.
 pub fn Shortest.new(graph: Graph) -> Shortest {
+  claim result.misses_no_message(graph)
+
   var shortest = Shortest { found: SideTable<Id, Found?>.filled(graph.nodes, none) }
   var users = SideTable<Id, List<Id>>.filled(graph.nodes, [])
   var unsettled_parts = SideTable<Id, Int>.filled(graph.nodes, 0)
   var candidates = Heap<Found>()
   for id: Id, node in graph.nodes {
+    invariant users.items.size == graph.nodes.size
+      and unsettled_parts.items.size == graph.nodes.size
+    invariant every user: Id, part: Id {
+      if Int(part) < graph.nodes.size {
+        users[part].count_of(user)
+          == if Int(user) < id { parts_of(graph.nodes[user]).count_of(part) } else { 0 }
+      }
+    }
+
+    invariant every user: Id {
+      if Int(user) < id { unsettled_parts[user] == parts_of(graph.nodes[user]).size }
+    }
+
+    invariant every user: Id {
+      if Int(user) < id and shortest.can_settle(graph.nodes[user]) {
+        is_candidate(candidates, user)
+      }
+    }
+
     parts = needed_parts(node)
-    for part in parts { users[part].push(id) }
+    spec before = users
+    for at, part in parts {
+      invariant users.items.size == graph.nodes.size
+      invariant every done in parts[..at] { Int(done) < graph.nodes.size }
+      invariant every user: Id, other: Id {
+        if Int(other) < graph.nodes.size {
+          users[other].count_of(user)
+            == before[other].count_of(user)
+              + if user == id { parts[..at].count_of(other) } else { 0 }
+        }
+      }
+
+      users[part].push(id)
+    }
+
     unsettled_parts[id] = parts.size
     if shortest.size_from_parts(node) is some(size) and parts.is_empty() {
       candidates.push(Found { size, node: id, case: id }, is_shorter)
@@ -53,11 +90,53 @@ pub fn Shortest.new(graph: Graph) -> Shortest {
   }
 
   while candidates.pop(is_shorter) is some(found) {
+    invariant shortest.found.items.size == graph.nodes.size
+      and unsettled_parts.items.size == graph.nodes.size
+    invariant every id: Id {
+      if Int(id) < graph.nodes.size {
+        unsettled_parts[id] == shortest.unsettled(parts_of(graph.nodes[id]))
+      }
+    }
+
+    invariant every id: Id {
+      if Int(id) < graph.nodes.size and shortest.can_settle(graph.nodes[id]) {
+        shortest.is_settled(id) or is_candidate(candidates, id)
+      }
+    }
+
     decreases (shortest.found.items.count(each => each is none), candidates.size)
 
     if shortest.found[found.node] is not none { continue }
+    spec before = shortest
     shortest.found[found.node] = found
-    for user in users[found.node] {
+    prove every id: Id {
+      if Int(id) < graph.nodes.size {
+        unsettled_parts[id]
+          == shortest.unsettled(parts_of(graph.nodes[id])) + users[found.node].count_of(id)
+      }
+    } by {
+      if Int(id) < graph.nodes.size {
+        one_more_settled(before, shortest, found.node, parts_of(graph.nodes[id]))
+      }
+    }
+
+    for at, user in users[found.node] {
+      invariant unsettled_parts.items.size == graph.nodes.size
+      invariant every id: Id {
+        if Int(id) < graph.nodes.size {
+          unsettled_parts[id]
+            == shortest.unsettled(parts_of(graph.nodes[id])) + users[found.node][at..].count_of(id)
+        }
+      }
+
+      invariant every id: Id {
+        if Int(id) < graph.nodes.size and shortest.can_settle(graph.nodes[id]) {
+          shortest.is_settled(id)
+            or is_candidate(candidates, id)
+            or users[found.node][at..].count_of(id) > 0
+        }
+      }
+
       unsettled_parts[user] -= 1
       if graph.nodes[user] is :choice(_) {
         candidates.push(Found { size: found.size, node: user, case: found.node }, is_shorter)
@@ -68,11 +147,19 @@ pub fn Shortest.new(graph: Graph) -> Shortest {
     }
   }
 
+  prove every id: Id, message: Message {
+    if graph.permits(:sender, id, message) { shortest.is_settled(id) }
+  } by {
+    settles_each_sender(graph, shortest, id, message)
+  }
+
   shortest
 }
 
 // A choice needs any one of these, and another node needs them all.
 fn needed_parts(node: Node) -> List<Id> {
+  claim result == parts_of(node)
+
   match node {
     :bool | :int(_) | :text(_) | :word(_) => []
     :list(item, lengths) => if lengths.low > 0 { [item] } else { [] }
@@ -101,6 +188,15 @@ fn Shortest.size_from_parts(self, node: Node) -> Bytes? {
     :choice(_) => none
   }
 }
+
+// A node that has no size has no message that a sender may send.
+pub spec fn Shortest.misses_no_message(self, graph: Graph) -> Bool {
+  every id: Id, message: Message {
+    if graph.permits(:sender, id, message) { @is_settled(id) }
+  }
+}
+
+spec fn Shortest.is_settled(self, id: Id) -> Bool { @found.items.get(Int(id)) is some(some(_)) }
 
 // Returns none if the node has no message at all.
 pub fn Shortest.size(self, id: Id) -> Bytes? { @found[id]?.size }
