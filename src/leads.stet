@@ -1,5 +1,8 @@
 // Compares one node of the sender's with one of the reader's, without going into their parts.
+part proofs/leads
+
 import ./graph { Fields, Graph, Id }
+import ./message { Message }
 import ./range { Lengths, Range }
 import ./shortest { Bytes, Shortest }
 
@@ -29,9 +32,42 @@ pub type Target =
 // shortest value that goes this way.
 pub data Lead { size: Bytes, target: Target }
 
+pub spec fn Pair.agrees_on(self, graph: Graph, message: Message) -> Bool {
+  not graph.permits(:sender, @sender, message) or graph.permits(:reader, @reader, message)
+}
+
+// This gets smaller along each lead, which goes to a part of the message or to a case of a choice.
+pub spec fn Pair.rank(self, graph: Graph, message: Message) -> Int {
+  3 * message.value_count() + Int(graph.is_choice(@sender)) + Int(graph.is_choice(@reader))
+}
+
+pub spec fn Pair.agrees_below(self, graph: Graph, rank: Int) -> Bool {
+  every message: Message { @rank(graph, message) >= rank or @agrees_on(graph, message) }
+}
+
+pub spec fn Target.is_harmless_below(self, graph: Graph, rank: Int) -> Bool {
+  match self {
+    :fault(_) => false
+    :part(_, pair) | :case(pair) => pair.agrees_below(graph, rank)
+  }
+}
+
+// If the pair disagrees on a message, one of the leads is a fault or goes to a smaller
+// disagreement.
+pub spec fn miss_nothing(graph: Graph, pair: Pair, leads: [Lead]) -> Bool {
+  every message: Message {
+    pair.agrees_on(graph, message) or any lead in leads {
+      not lead.target.is_harmless_below(graph, pair.rank(graph, message))
+    }
+  }
+}
+
 // Returns every way in which the reader might reject what the sender sends. The sender's node has
 // to have a message, and so does the sender's node in each lead.
 pub fn find(graph: Graph, sizes: Shortest, pair: Pair) -> List<Lead> {
+  proved require sizes.misses_no_message(graph)
+  claim miss_nothing(graph, pair, result)
+
   size = sizes.known_size(pair.sender)
   match (graph.nodes[pair.sender], graph.nodes[pair.reader]) {
     (:bool, :bool) => []
@@ -41,11 +77,19 @@ pub fn find(graph: Graph, sizes: Shortest, pair: Pair) -> List<Lead> {
     })
     (:text(sent), :text(read)) =>
       sent.outside(read).map(part => fault(shortest.text_size(part.low), :text_length(part.low)))
-    (:word(word), :text(read)) => if read.has(word.size) { [] } else { [fault(size, :word_length)] }
+    (:word(word), :text(read)) => if read.has(word.char_count()) {
+      []
+    } else {
+      [fault(size, :word_length)]
+    }
     (:word(sent), :word(read)) => if sent == read { [] } else { [fault(size, :unknown_case)] }
     (:list(item, sent), :list(read_item, read)) =>
       list_leads(sizes, Pair { sender: item, reader: read_item }, sent, read)
-    (:record(sent), :record(read)) => record_leads(sizes, size, sent, read)
+    (:record(sent), :record(read)) => {
+      leads = record_leads(sizes, size, sent, read)
+      proof record_misses_nothing(graph, sizes, pair, sent, read, leads)
+      leads
+    }
     (:choice(cases), :choice(_) | :record(_) | :text(_) | :word(_)) => cases.filter_map(
       (_, case) => {
         Lead { size: try sizes.size(case), target: :case(Pair { ..pair, sender: case }) }
@@ -89,17 +133,34 @@ fn list_leads(sizes: Shortest, items: Pair, sent: Lengths, read: Lengths) -> Lis
 
 // `size` is that of the sender's shortest record, which has only its required fields.
 fn record_leads(sizes: Shortest, size: Bytes, sent: Fields, read: Fields) -> List<Lead> {
+  claim cover_record(sizes, sent, read, result)
+
   var leads = List<Lead>()
   for label, _ in read.required {
+    invariant every other, _ in read.required {
+      _rest.has(other) or sent.required.has(other) or has_fault(leads)
+    }
+
     if not sent.required.has(label) { leads.push(fault(size, :missing_field(label))) }
   }
 
   for label, field in sent.required {
+    invariant cover_missing(sent, read, leads)
+    invariant every other, id in sent.required {
+      _rest.has(other) or cover_field(id, read, other, leads)
+    }
+
     if field_target(label, field, read) is some(target) { leads.push(Lead { size, target }) }
   }
 
   size_before_field = if sent.required.is_empty() { "\{".size } else { size }
   for label, field in sent.optional {
+    invariant cover_missing(sent, read, leads)
+    invariant every other, id in sent.required { cover_field(id, read, other, leads) }
+    invariant every other, id in sent.optional {
+      _rest.has(other) or not sizes.is_settled(id) or cover_field(id, read, other, leads)
+    }
+
     added = shortest.member_size(label, sizes.size(field) else continue)
     target = field_target(label, field, read) else continue
     leads.push(Lead { size: shortest.bytes(size_before_field + added), target })

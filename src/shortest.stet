@@ -196,7 +196,7 @@ pub spec fn Shortest.misses_no_message(self, graph: Graph) -> Bool {
   }
 }
 
-spec fn Shortest.is_settled(self, id: Id) -> Bool { @found.items.get(Int(id)) is some(some(_)) }
+pub spec fn Shortest.is_settled(self, id: Id) -> Bool { @found.items.get(Int(id)) is some(some(_)) }
 
 // Returns none if the node has no message at all.
 pub fn Shortest.size(self, id: Id) -> Bytes? { @found[id]?.size }
