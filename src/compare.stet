@@ -27,12 +27,28 @@ pub fn Verdict.is_readable(self) -> Bool { @incompatibilities.is_empty() }
 // The search reached its limit before it had found anything.
 pub data TooComplex {}
 
+spec fn reads_all(schema: Schema, sender: Name, reader: Name) -> Bool {
+  every message: Message {
+    if schema.permits(:sender, :named(sender), message) {
+      schema.permits(:reader, :named(reader), message)
+    }
+  }
+}
+
 pub fn compare(schema: Schema, sender: Name, reader: Name) -> Verdict fails TooComplex {
   claim terminates
+
+  // "Readable" is right about every message, however long.
+  claim if succeeds and result.is_readable() { reads_all(schema, sender, reader) }
+  claim if succeeds and result.sends_nothing {
+    every message: Message { not schema.permits(:sender, :named(sender), message) }
+  }
+
   claim if succeeds {
     every each in result.incompatibilities {
       if each.example is some(example) {
-        schema.allows(:sender, sender, example) and not schema.allows(:reader, reader, example)
+        schema.permits(:sender, :named(sender), example)
+          and not schema.permits(:reader, :named(reader), example)
       }
     }
   }
@@ -49,9 +65,19 @@ pub fn compare(schema: Schema, sender: Name, reader: Name) -> Verdict fails TooC
 }
 
 fn propose(schema: Schema, sender: Name, reader: Name) -> Verdict fails TooComplex {
+  claim if succeeds and result.is_readable() { reads_all(schema, sender, reader) }
+  claim if succeeds and result.sends_nothing {
+    every message: Message { not schema.permits(:sender, :named(sender), message) }
+  }
+
   graph = Graph(schema)
   sizes = Shortest(graph)
   start = Pair { sender: graph.root(sender), reader: graph.root(reader) }
+  proof {
+    graph.means_the_same(schema, :sender, sender)
+    graph.means_the_same(schema, :reader, reader)
+  }
+
   if sizes.size(start.sender) is none { return Verdict { sends_nothing: true } }
 
   findings = search.find_faults(graph, sizes, start, search.Limits {})

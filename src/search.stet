@@ -1,7 +1,10 @@
 // Follows leads from a pair of nodes to the faults that they end in, shortest message first. This
 // is Dijkstra's algorithm. It visits each pair once, so a cycle in the definitions is no trouble.
+part proofs/search
+
 import ./graph { Graph, Id }
-import ./leads { Fault, Lead, Pair, Step }
+import ./leads { Fault, Lead, Pair, Step, Target }
+import ./message { Message }
 import ./shortest { Bytes, Shortest }
 
 pub data Limits {
@@ -46,11 +49,26 @@ fn comes_first(a: Waiting, b: Waiting) -> Bool { (a.lead.size, a.order) < (b.lea
 
 // The sender's node in `start` has to have a message.
 pub fn find_faults(graph: Graph, sizes: Shortest, start: Pair, limits: Limits) -> Findings {
+  proved require sizes.misses_no_message(graph)
+  claim if result.is_complete and result.faults.is_empty() {
+    every message: Message { start.agrees_on(graph, message) }
+  }
+
   var findings = Findings {}, visited = Set<Pair>(), queue = Heap<Waiting>(), steps = 0
   first = Lead { size: sizes.known_size(start.sender), target: :case(start) }
+  spec var met: [Lead] = [first]  // every lead so far
   queue.push(Waiting { lead: first, order: 0, place: none, pair: start }, comes_first)
 
   while queue.pop(comes_first) is some(next) {
+    invariant not findings.is_complete
+      and met.size > 0
+      and met[0].target is :case(root)
+      and root == start
+    invariant every lead in met {
+      is_queued(queue, lead.target) or is_followed(findings, visited, lead.target)
+    }
+
+    invariant every each in visited { leads.miss_nothing(graph, each, met) }
     invariant steps <= limits.max_steps
     decreases (limits.max_steps - steps, queue.size)
 
@@ -74,13 +92,27 @@ pub fn find_faults(graph: Graph, sizes: Shortest, start: Pair, limits: Limits) -
 
     size_around = next.lead.size - sizes.known_size(pair.sender)
     steps += 1 + graph.nodes[pair.sender].width()
-    for lead in leads.find(graph, sizes, pair) {
+    found = leads.find(graph, sizes, pair)
+    spec met = met + found
+    for at, lead in found {
+      invariant every each in met[..met.size - found.size + at] {
+        is_queued(queue, each.target) or is_followed(findings, visited, each.target)
+      }
+
       steps += 1
       whole = Lead { ..lead, size: shortest.bytes(size_around + lead.size) }
       queue.push(Waiting { lead: whole, order: steps, place, pair }, comes_first)
     }
 
     if steps > limits.max_steps { return findings }
+  }
+
+  prove if findings.faults.is_empty() {
+    every message: Message { start.agrees_on(graph, message) }
+  } by {
+    prove every message: Message { start.agrees_on(graph, message) } by {
+      all_agree(graph, visited, met, start, message)
+    }
   }
 
   findings.is_complete = true

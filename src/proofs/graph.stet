@@ -68,18 +68,13 @@ spec fn Graph.defines(self, name: Name, shape: Shape) -> Bool {
     and spells(@roots, @origins, node, shape)
 }
 
-pub proof fn means_the_same(
-  graph: Graph,
-  schema: Schema,
-  role: Role,
-  name: Name,
-  message: Message,
-) {
-  require graph.is_made_from(schema), graph.roots.has(name)
-  claim graph.permits(role, graph.roots[name], message)
-    == schema.permits(role, :named(name), message)
-
-  edge_means_the_same(graph, schema, role, graph.roots[name], :named(name), message)
+pub proof fn Graph.means_the_same(self, schema: Schema, role: Role, name: Name) {
+  require @is_made_from(schema), @roots.has(name)
+  claim every message: Message {
+    @permits(role, @roots[name], message) == schema.permits(role, :named(name), message)
+  } by {
+    edge_means_the_same(self, schema, role, @roots[name], :named(name), message)
+  }
 }
 
 proof fn edge_means_the_same(
