@@ -2,10 +2,14 @@
 // Definitions here have bounds from -1 to 2, so the model needs few numbers, texts and lengths.
 import random { Rng }
 import ./compare
+import ./graph { Graph }
+import ./leads { Pair }
 import ./message { Member, Message }
 import ./range { Lengths, Range }
 import ./schema { Definitions, Schema }
+import ./search
 import ./shape { Name, Record, Shape }
+import ./shortest { Shortest }
 
 const max_bytes = 22
 const labels: List<Text> = ["a", "b"]
@@ -146,6 +150,13 @@ fn with_field(
   })
 }
 
+// The sizes that decide whether examples are left out.
+fn predicted_sizes(schema: Schema) -> List<Int> {
+  graph = Graph(schema)
+  start = Pair { sender: graph.root("s0"), reader: graph.root("r0") }
+  search.find_faults(graph, Shortest(graph), start, search.Limits {}).faults.map(it => Int(it.size))
+}
+
 type Outcome = readable | unreadable | sends_nothing
 
 fn check_against_model(seed: Int) -> Outcome {
@@ -154,6 +165,7 @@ fn check_against_model(seed: Int) -> Outcome {
   verdict = compare.compare(schema, "s0", "r0")
   sizes = verdict.incompatibilities.map(each => (each.example else panic("no example")).json().size)
   expect verdict.is_complete and sizes.is_sorted()
+  expect verdict.sends_nothing or sizes == predicted_sizes(schema)
 
   sent = sendable(definitions, :named("s0"), max_bytes)
   expect sent.all(message => schema.allows(:sender, "s0", message))

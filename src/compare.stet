@@ -4,7 +4,7 @@ import ./graph { Graph }
 import ./leads { Pair }
 import ./message { Message }
 import ./schema { Schema }
-import ./search
+import ./search { Findings }
 import ./shape { Name }
 import ./shortest { Shortest }
 
@@ -35,6 +35,23 @@ spec fn reads_all(schema: Schema, sender: Name, reader: Name) -> Bool {
   }
 }
 
+// The verdict lists each fault that was found, and only leaves out an example that's too large.
+spec fn Verdict.shows(self, graph: Graph, sizes: Shortest, findings: Findings) -> Bool {
+  @is_complete == findings.is_complete
+    and @incompatibilities.size == findings.faults.size
+    and every at, each in @incompatibilities {
+      (each.example is none) == is_too_large(graph, sizes, findings, at)
+    }
+}
+
+// This goes by the sizes that the search works out, which are only tested.
+spec fn is_too_large(graph: Graph, sizes: Shortest, findings: Findings, at: Int) -> Bool {
+  require 0 <= at < findings.faults.size
+
+  findings.faults[..=at].sum(found => found.size) > max_example_bytes
+    or explain.is_too_deep(graph, sizes, findings, findings.faults[at])
+}
+
 pub fn compare(schema: Schema, sender: Name, reader: Name) -> Verdict fails TooComplex {
   claim terminates
 
@@ -50,6 +67,12 @@ pub fn compare(schema: Schema, sender: Name, reader: Name) -> Verdict fails TooC
         schema.permits(:sender, :named(sender), example)
           and not schema.permits(:reader, :named(reader), example)
       }
+    }
+  }
+
+  claim if succeeds and not result.is_readable() {
+    any search.find_faults(graph, sizes, _, _) returned findings {
+      result.shows(graph, sizes, findings)
     }
   }
 
@@ -70,6 +93,12 @@ fn propose(schema: Schema, sender: Name, reader: Name) -> Verdict fails TooCompl
     every message: Message { not schema.permits(:sender, :named(sender), message) }
   }
 
+  claim if succeeds and not result.is_readable() {
+    any search.find_faults(graph, sizes, _, _) returned findings {
+      result.shows(graph, sizes, findings)
+    }
+  }
+
   graph = Graph(schema)
   sizes = Shortest(graph)
   start = Pair { sender: graph.root(sender), reader: graph.root(reader) }
@@ -83,8 +112,20 @@ fn propose(schema: Schema, sender: Name, reader: Name) -> Verdict fails TooCompl
   findings = search.find_faults(graph, sizes, start, search.Limits {})
   if findings.faults.is_empty() and not findings.is_complete { fail TooComplex {} }
 
+  explain_all(graph, sizes, findings)
+}
+
+fn explain_all(graph: Graph, sizes: Shortest, findings: Findings) -> Verdict {
+  claim result.shows(graph, sizes, findings) and not result.sends_nothing
+
   var verdict = Verdict { is_complete: findings.is_complete }, total_bytes = 0
-  for found in findings.faults {
+  for at, found in findings.faults {
+    invariant verdict.incompatibilities.size == at
+      and total_bytes == findings.faults[..at].sum(it => it.size)
+    invariant every i in 0..at {
+      (verdict.incompatibilities[i].example is none) == is_too_large(graph, sizes, findings, i)
+    }
+
     total_bytes += found.size
     verdict.incompatibilities.push(Incompatibility {
       at: explain.path(findings, found),

@@ -47,22 +47,32 @@ fn bounds(allowed: Range, widest: Range, opening: Str) -> Text {
   " {opening} from {allowed.low} to {allowed.high}"
 }
 
+pub spec fn is_too_deep(graph: Graph, sizes: Shortest, findings: Findings, found: Finding) -> Bool {
+  (found.place is some(id)
+      and findings.places.get(Int(id)) is some(place)
+      and place.depth > max_levels)
+    or ((whole_message(graph, sizes, findings, found).levels() > max_levels) catch TooDeep(_) {
+      true
+    })
+}
+
 // Builds the shortest message that has the fault, or returns none if it's nested too deeply. Look
 // at `found.size` first.
 pub fn example(graph: Graph, sizes: Shortest, findings: Findings, found: Finding) -> Message? {
-  if findings.depth(found.place) > max_levels { return none }
-  whole = {
-    var value = rejected_value(graph, sizes, found)
-    for place in findings.way_out(found.place) {
-      value = shortest_around(graph, sizes, place.container, place.step, value)
-    }
+  claim (result is none) == is_too_deep(graph, sizes, findings, found)
 
-    value
-  } catch TooDeep(_) {
-    return none
+  if findings.depth(found.place) > max_levels { return none }
+  whole = whole_message(graph, sizes, findings, found) catch TooDeep(_) { return none }
+  if whole.levels() <= max_levels { whole } else { none }
+}
+
+fn whole_message(graph: Graph, sizes: Shortest, findings: Findings, found: Finding) -> Message {
+  var value = rejected_value(graph, sizes, found)
+  for place in findings.way_out(found.place) {
+    value = shortest_around(graph, sizes, place.container, place.step, value)
   }
 
-  if whole.levels() <= max_levels { whole } else { none }
+  value
 }
 
 fn rejected_value(graph: Graph, sizes: Shortest, found: Finding) -> Message {
