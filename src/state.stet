@@ -74,6 +74,16 @@ pub type State {
   gathered: Int = 0,
   last_number: Int = 0,
 }
+  // Only `forget` changes what a name means.
+  claim every method except [forget, visit_tables] { @keeps_definitions(old self) }
+
+spec fn State.keeps_definitions(self, before: State) -> Bool {
+  every name: Name {
+    if before.definitions.has(name) {
+      identical(@definitions.get(name), before.definitions.get(name))
+    }
+  }
+}
 
 fn Client.visit_tables(edit self, edit visitor: Visitor) {
   @outbox.visit(edit visitor)
@@ -143,13 +153,19 @@ pub fn State.take_output(edit self, edit tx: Tx, client: ClientNumber) -> Text {
 // Gives a name its meaning. Repeating a definition is harmless, but changing one is refused.
 pub fn State.define(edit self, edit tx: Tx, name: Name, definition: Frozen<Definition>)
     fails rpc.Error {
-  claim every other: Name {
-    if (old @definitions).has(other) {
-      identical(@definitions.get(other), (old @definitions).get(other))
-    }
+  claim if succeeds and (old @definitions).get(name) is some(known) {
+    known.shape == definition.shape
   }
 
-  claim if succeeds { @definitions.has(name) }
+  // A new name gets just what was submitted, if there's room.
+  claim if not (old @definitions).has(name) {
+    succeeds == (old @stored_bytes + definition.size <= max_stored_bytes)
+      and (fails or identical(@definitions.get(name), some(definition)))
+  }
+
+  claim every other: Name {
+    other == name or @definitions.has(other) == (old @definitions).has(other)
+  }
 
   if @definitions.get(name) is some(known) {
     if known.shape == definition.shape { return }
@@ -172,6 +188,11 @@ pub fn State.define(edit self, edit tx: Tx, name: Name, definition: Frozen<Defin
 
 // A comparison that has already gathered the definition goes on using it.
 pub fn State.forget(edit self, name: Name) {
+  claim not @definitions.has(name)
+  claim every other: Name {
+    other == name or identical(@definitions.get(other), (old @definitions).get(other))
+  }
+
   @stored_bytes -= @definitions.get(name)?.size else return
   @definitions.remove(name)
 }
@@ -280,7 +301,10 @@ pub fn State.look_up(edit self, edit tx: Tx, call: CallNumber, names: [Name]) ->
     if (old @definitions).has(name) { @requests.has(name) == (old @requests).has(name) }
   }
 
-  claim if succeeds and result is :found(found) { found.size == names.size }
+  claim if succeeds and result is :found(found) {
+    found.size == names.size
+      and every at, name in names { identical(@definitions.get(name), some(found[at])) }
+  }
 
   client = @calls.get(call)?.client else return :closed
   missing = names.filter(name => not @definitions.has(name))
