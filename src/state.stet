@@ -1,5 +1,7 @@
 // The state that all connections share, and its rules. A change runs on a draft, so if it fails or
 // panics, the state stays as it was and the other connections carry on.
+part consistency
+
 import shared_state { Queue, SharedState, Table, Tx, Visitor }
 import tasks
 import ./definition { Definition }
@@ -31,6 +33,20 @@ pub type RequestNumber = Int
 pub fn outbox_changed(client: ClientNumber) -> tasks.Notify { outbox_changes.derive(client) }
 
 pub fn call_changed(call: CallNumber) -> tasks.Notify { call_changes.derive(call) }
+
+// What a client is sent through its outbox.
+type Notice =
+  | reply(call: CallNumber, id: rpc.Id, outcome: rpc.Outcome)
+  | request(number: RequestNumber, name: Name)
+  | withdrawal(RequestNumber)
+
+fn Notice.line(self) -> Text {
+  match self {
+    :reply(_, id, outcome) => rpc.reply_line(id, outcome)
+    :request(number, name) => rpc.request_line(number, name)
+    :withdrawal(number) => rpc.cancel_line(number)
+  }
+}
 
 // A connection. Only its own task writes to its socket, so all else goes through its outbox.
 data Client {
@@ -75,7 +91,10 @@ pub type State {
   last_number: Int = 0,
 }
   // Only `forget` changes what a name means.
-  claim every method except [forget, visit_tables] { @keeps_definitions(old self) }
+  claim every method except [forget] { @keeps_definitions(old self) }
+  claim every pub method {
+    if succeeds and (old self).is_consistent() { @is_consistent() }
+  }
 
 spec fn State.keeps_definitions(self, before: State) -> Bool {
   every name: Name {
@@ -86,22 +105,80 @@ spec fn State.keeps_definitions(self, before: State) -> Bool {
 }
 
 fn Client.visit_tables(edit self, edit visitor: Visitor) {
+  claim @is_like(old self)
+
   @outbox.visit(edit visitor)
   @calls.visit(edit visitor)
   @asked.visit(edit visitor)
 }
 
-fn Request.visit_tables(edit self, edit visitor: Visitor) { @waiters.visit(edit visitor) }
+fn Request.visit_tables(edit self, edit visitor: Visitor) {
+  claim @is_like(old self)
 
-fn State.visit_tables(edit self, edit visitor: Visitor) {
-  @definitions.visit(edit visitor)
-  @clients.visit_with_rows(edit visitor, Client.visit_tables)
-  @calls.visit(edit visitor)
-  @requests.visit_with_rows(edit visitor, Request.visit_tables)
-  @jobs.visit(edit visitor)
+  @waiters.visit(edit visitor)
 }
 
-pub fn new() -> SharedState<State> { shared_state.new(State {}, State.visit_tables) }
+fn visit_clients(edit clients: Table<ClientNumber, Client>, edit visitor: Visitor) {
+  claim every client: ClientNumber { clients.has(client) == (old clients).has(client) }
+  claim every client: ClientNumber {
+    if clients.get(client) is some(now) and (old clients).get(client) is some(was) {
+      now.is_like(was)
+    }
+  }
+
+  clients.visit_with_rows(edit visitor, Client.visit_tables)
+}
+
+fn visit_requests(edit requests: Table<Name, Request>, edit visitor: Visitor) {
+  claim every name: Name { requests.has(name) == (old requests).has(name) }
+  claim every name: Name {
+    if requests.get(name) is some(now) and (old requests).get(name) is some(was) {
+      now.is_like(was)
+    }
+  }
+
+  requests.visit_with_rows(edit visitor, Request.visit_tables)
+}
+
+fn State.visit_tables(edit self, edit visitor: Visitor) {
+  claim if (old self).is_consistent() { @is_consistent() }
+
+  @definitions.visit(edit visitor)
+  visit_clients(edit @clients, edit visitor)
+  @calls.visit(edit visitor)
+  visit_requests(edit @requests, edit visitor)
+  @jobs.visit(edit visitor)
+
+  prove every name: Name {
+    identical(@definitions.get(name), (old @definitions).get(name))
+  }
+
+  prove every call: CallNumber { identical(@calls.get(call), (old @calls).get(call)) }
+  prove every client: ClientNumber, id: rpc.Id {
+    @filed_call(client, id) == (old self).filed_call(client, id)
+  }
+
+  prove every client: ClientNumber, number: RequestNumber {
+    @owed(client, number) == (old self).owed(client, number)
+  }
+
+  prove every call: CallNumber, name: Name { @waiter(call, name) == (old self).waiter(call, name) }
+}
+
+// A longer proof doesn't find this fact about `keys` by itself.
+fn all_keys<K: Key + Copy + Owned, V: Copy + Owned>(table: Table<K, V>) -> List<K> {
+  claim every key: K { result.has(key) or not table.has(key) }
+
+  table.keys()
+}
+
+fn empty() -> State {
+  claim result.is_consistent()
+
+  State {}
+}
+
+pub fn new() -> SharedState<State> { shared_state.new(empty(), State.visit_tables) }
 
 fn State.next_number(edit self) -> Int {
   @last_number += 1
@@ -117,12 +194,28 @@ pub fn State.connect(edit self) -> ClientNumber {
 }
 
 pub fn State.disconnect(edit self, edit tx: Tx, client: ClientNumber) {
-  for id in @clients.at(client).calls.keys() { @close(edit tx, @clients.at(client).calls.at(id)) }
+  ids = all_keys(@clients.at(client).calls)
+  for at, id in ids {
+    invariant @only_closed_calls(old self)
+    invariant if (old self).is_consistent() {
+      @is_consistent() and every other: rpc.Id {
+        if @filed_call(client, other) is not none { ids[at..].has(other) }
+      }
+    }
+
+    @close(edit tx, @clients.at(client).calls.at(id))
+  }
+
+  prove if (old self).is_consistent() { @has_no_calls_of(client) }
   @decline_all(edit tx, client)
   @clients.remove(client)
 }
 
-fn State.tell(edit self, edit tx: Tx, client: ClientNumber, take line: Text) {
+fn State.tell(edit self, edit tx: Tx, client: ClientNumber, notice: Notice) {
+  claim @has_same_tables(old self)
+  claim @stays_consistent(old self) by { same_tables_are_consistent(self, old self) }
+
+  line = notice.line()
   edit receiver = @clients.at_to_edit(client)
   receiver.unsent_bytes += line.size
   receiver.outbox.push_back(line)
@@ -141,10 +234,17 @@ pub fn State.is_behind(self, client: ClientNumber) -> Bool {
 
 pub fn State.take_output(edit self, edit tx: Tx, client: ClientNumber) -> Text {
   if @is_behind(client) { tx.wake_all(outbox_changed(client)) }
-  edit receiver = @clients.at_to_edit(client)
+  output = @clients.at_to_edit(client).empty_outbox()
+  proof same_tables_are_consistent(self, old self)
+  output
+}
+
+fn Client.empty_outbox(edit self) -> Text {
+  claim identical(@calls, old @calls) and identical(@asked, old @asked)
+
   var output = ""
-  while receiver.outbox.pop_front() is some(line) { output.add(line) }
-  receiver.unsent_bytes = 0
+  while @outbox.pop_front() is some(line) { output.add(line) }
+  @unsent_bytes = 0
   output
 }
 
@@ -167,6 +267,10 @@ pub fn State.define(edit self, edit tx: Tx, name: Name, definition: Frozen<Defin
     other == name or @definitions.has(other) == (old @definitions).has(other)
   }
 
+  claim if succeeds and (old self).is_consistent_except(name) and not (old @definitions).has(name) {
+    @is_consistent()
+  }
+
   if @definitions.get(name) is some(known) {
     if known.shape == definition.shape { return }
     fail rpc.Error { kind: :conflict, message: "{name} already has another definition" }
@@ -179,11 +283,34 @@ pub fn State.define(edit self, edit tx: Tx, name: Name, definition: Frozen<Defin
   @definitions.put(name, definition)
   @stored_bytes += definition.size
   if not @requests.has(name) { return }
-  for call in @withdraw(edit tx, name).keys() {
+  spec stored = self
+  waiters = all_keys(@withdraw(edit tx, name))
+  prove every call: CallNumber { waiters.has(call) or stored.waiter(call, name) is none }
+  spec withdrawn = self
+  for at, call in waiters {
+    invariant identical(self, State { ..withdrawn, calls: @calls })
+    invariant every other: CallNumber {
+      @calls.get(other)?.client == withdrawn.calls.get(other)?.client
+        and @calls.get(other)?.id == withdrawn.calls.get(other)?.id
+    }
+
+    invariant every other: CallNumber, wanted: Name {
+      @wants(other, wanted)
+        == (withdrawn.wants(other, wanted) and not (wanted == name and waiters[..at].has(other)))
+    }
+
     edit waiter = @calls.at_to_edit(call)
     waiter.wanted.swap_remove(name)
     if waiter.wanted.is_empty() { tx.wake_all(call_changed(call)) }
   }
+
+  prove if (old self).calls_are_filed() { @calls_are_filed() }
+  prove if (old self).waiters_agree() { @waiters_agree() }
+  prove if (old self).requests_are_filed(name) {
+    stored.requests_are_filed(name) and @requests_are_filed(none)
+  }
+
+  prove if (old self).numbers_are_issued() { @numbers_are_issued() }
 }
 
 // A comparison that has already gathered the definition goes on using it.
@@ -228,9 +355,13 @@ pub fn State.is_open(self, call: CallNumber) -> Bool { @calls.has(call) }
 
 // Sends a call its reply, unless it has had one.
 pub fn State.finish(edit self, edit tx: Tx, call: CallNumber, outcome: rpc.Outcome) {
+  claim @stays_consistent(old self) and @only_closed_calls(old self) and @owes_no_more(old self)
+  claim not @calls.has(call)
+  claim every other: CallNumber { other == call or @treats_alike(old self, other) }
+
   Call { client, id, .. } = copy (@calls.get(call) else return)
   @close(edit tx, call)
-  @tell(edit tx, client, rpc.reply_line(id, outcome))
+  @tell(edit tx, client, :reply(call, id, outcome))
 }
 
 fn State.call_with_id(self, client: ClientNumber, id: rpc.Id) -> CallNumber? {
@@ -266,17 +397,47 @@ fn State.close(edit self, edit tx: Tx, call: CallNumber) {
   claim not @calls.has(call)
   claim every other: CallNumber { other == call or @treats_alike(old self, other) }
 
+  claim @stays_consistent(old self) and @only_closed_calls(old self) and @owes_no_more(old self)
+
   closed = copy @calls.at(call)
   @clients.at_to_edit(closed.client).calls.remove(closed.id)
   @calls.remove(call)
   @gathered -= closed.gathered
   tx.wake_all(call_changed(call))
-  for name in closed.wanted { @stop_waiting(edit tx, call, name) }
+  spec removed = self
+  prove @keeps_requests_filed(old self)
+  prove if (old self).calls_are_filed() { @calls_are_filed() }
+  for name in closed.wanted {
+    invariant @has_same_calls(removed)
+      and @keeps_requests_filed(old self)
+      and @owes_no_more(old self)
+    invariant if (old self).numbers_are_issued() { @numbers_are_issued() }
+    invariant every other: CallNumber { other == call or @treats_alike(old self, other) }
+    invariant every other: CallNumber, wanted: Name {
+      @waiter(other, wanted)
+        == if other == call and closed.wanted.has(wanted) and not _rest.has(wanted) {
+          none
+        } else {
+          (old self).waiter(other, wanted)
+        }
+    }
+
+    @stop_waiting(edit tx, call, name)
+  }
+
+  prove if (old self).calls_are_filed() { @calls_are_filed() }
+  prove if (old self).waiters_agree() { @waiters_agree() }
 }
 
 // A request ends with its last waiter.
 fn State.stop_waiting(edit self, edit tx: Tx, call: CallNumber, name: Name) {
-  claim identical(@calls, old @calls)
+  claim @has_same_calls(old self) and @keeps_requests_filed(old self) and @owes_no_more(old self)
+  claim if (old self).numbers_are_issued() { @numbers_are_issued() }
+  claim every other: CallNumber, wanted: Name {
+    @waiter(other, wanted)
+      == if other == call and wanted == name { none } else { (old self).waiter(other, wanted) }
+  }
+
   claim every other: CallNumber { other == call or @treats_alike(old self, other) }
 
   @requests.at_to_edit(name).waiters.remove(call)
@@ -306,7 +467,7 @@ pub fn State.look_up(edit self, edit tx: Tx, call: CallNumber, names: [Name]) ->
       and every at, name in names { identical(@definitions.get(name), some(found[at])) }
   }
 
-  client = @calls.get(call)?.client else return :closed
+  if not @calls.has(call) { return :closed }
   missing = names.filter(name => not @definitions.has(name))
   if missing.is_empty() {
     if @gathered + names.size > max_gathered {
@@ -319,12 +480,42 @@ pub fn State.look_up(edit self, edit tx: Tx, call: CallNumber, names: [Name]) ->
   }
 
   for name in missing {
-    if not @requests.has(name) { @ask(edit tx, client, name, Table()) }
-    @requests.at_to_edit(name).waiters.put(call, client)
-    @calls.at_to_edit(call).wanted.add(name)
+    invariant if (old self).is_consistent() { @is_consistent() }
+    invariant identical(@definitions, old @definitions)
+    invariant every other: Name {
+      if (old @requests).get(other) is some(open) { @requests.get(other)?.number == open.number }
+    }
+
+    invariant every other: Name {
+      if @definitions.has(other) { @requests.has(other) == (old @requests).has(other) }
+    }
+
+    @wait_for(edit tx, call, name)
   }
 
   :waiting
+}
+
+fn State.wait_for(edit self, edit tx: Tx, call: CallNumber, name: Name) {
+  proved require not @definitions.has(name)
+  claim if (old self).is_consistent() { @is_consistent() }
+  claim identical(@definitions, old @definitions)
+  claim every other: Name {
+    other == name or identical(@requests.get(other), (old @requests).get(other))
+  }
+
+  claim if (old @requests).get(name) is some(open) { @requests.get(name)?.number == open.number }
+
+  client = @calls.at(call).client
+  if not @requests.has(name) { @ask(edit tx, client, name, Table()) }
+  spec asked = self
+  prove if (old self).is_consistent() { @is_consistent() }
+  @requests.at_to_edit(name).waiters.put(call, client)
+  @calls.at_to_edit(call).wanted.add(name)
+  prove if asked.calls_are_filed() { @calls_are_filed() }
+  prove if asked.waiters_agree() { @waiters_agree() }
+  prove @keeps_requests_filed(asked)
+  prove if asked.numbers_are_issued() { @numbers_are_issued() }
 }
 
 pub fn State.is_waiting(self, call: CallNumber) -> Bool {
@@ -339,6 +530,23 @@ fn State.ask(
   take waiters: Table<CallNumber, ClientNumber>,
 ) {
   proved require not @requests.has(name)
+  claim @has_same_calls(old self)
+  claim every other: ClientNumber, number: RequestNumber {
+    other == client or @owed(other, number) == (old self).owed(other, number)
+  }
+
+  claim @requests.get(name) is some(request)
+    and request.asked == client
+    and identical(request.waiters, waiters)
+  claim every other: Name {
+    other == name or identical(@requests.get(other), (old @requests).get(other))
+  }
+
+  claim if (old self).numbers_are_issued()
+      and (old self).requests_are_filed(none)
+      and not @definitions.has(name) {
+    @numbers_are_issued() and @requests_are_filed(none)
+  }
 
   number = @next_number()
   @requests.put(name, Request {
@@ -349,7 +557,23 @@ fn State.ask(
   })
 
   @clients.at_to_edit(client).asked.put(number, name)
-  @tell(edit tx, client, rpc.request_line(number, name))
+  prove every other: ClientNumber, each: RequestNumber {
+    @owed(other, each)
+      == if (other, each) == (client, number) { name } else { (old self).owed(other, each) }
+  }
+
+  prove if (old self).numbers_are_issued() and (old self).requests_are_filed(none) {
+    (old self).owed(client, number) is none
+  }
+
+  prove @has_same_calls(old self)
+  prove if (old self).numbers_are_issued()
+      and (old self).requests_are_filed(none)
+      and not @definitions.has(name) {
+    @numbers_are_issued() and @requests_are_filed(none)
+  }
+
+  @tell(edit tx, client, :request(number, name))
 }
 
 // Ends the request for a name, and returns its waiters. A client that has yet to answer is told
@@ -360,10 +584,19 @@ fn State.withdraw(edit self, edit tx: Tx, name: Name) -> Table<CallNumber, Clien
     other == name or identical(@requests.get(other), (old @requests).get(other))
   }
 
+  claim every call: CallNumber, wanted: Name {
+    @waiter(call, wanted) == if wanted == name { none } else { (old self).waiter(call, wanted) }
+  }
+
+  claim @has_same_calls(old self) and @last_number == old @last_number
+  claim @keeps_requests_filed(old self) and @owes_no_more(old self)
+  claim if (old self).requests_are_filed(name) { @requests_are_filed(none) }
+  claim (old @requests).get(name) is some(request) and identical(result, request.waiters)
+
   request = copy @requests.at(name)
   @requests.remove(name)
   if @mark_answered(request.asked, request.number) is not none {
-    @tell(edit tx, request.asked, rpc.cancel_line(request.number))
+    @tell(edit tx, request.asked, :withdrawal(request.number))
   }
 
   request.waiters
@@ -371,6 +604,15 @@ fn State.withdraw(edit self, edit tx: Tx, name: Name) -> Table<CallNumber, Clien
 
 // Returns the name that was asked for, or none if that client owes no such answer.
 fn State.mark_answered(edit self, client: ClientNumber, number: RequestNumber) -> Name? {
+  claim result == (old self).owed(client, number)
+  claim @has_same_calls(old self)
+    and identical(@requests, old @requests)
+    and @last_number == old @last_number
+  claim every other: ClientNumber, each: RequestNumber {
+    @owed(other, each)
+      == if (other, each) == (client, number) { none } else { (old self).owed(other, each) }
+  }
+
   edit asked = @clients.at_to_edit(client).asked
   name = copy try asked.get(number)
   asked.remove(number)
@@ -398,29 +640,78 @@ pub fn State.decline(
   number: RequestNumber,
   why: Str,
 ) {
+  claim @only_closed_calls(old self)
+  claim if (old self).is_consistent() and (old self).has_no_calls_of(client) {
+    every other: RequestNumber {
+      if @owed(client, other) is not none {
+        other != number and (old self).owed(client, other) is not none
+      }
+    }
+  }
+
   name = @mark_answered(client, number) else return
   error = rpc.Error { kind: :unavailable, message: "{name} is unavailable: {why}" }
   own_calls = @requests.at(name).waiters.keys_where((_, caller) => caller == client)
-  for call in own_calls.sorted() { @finish(edit tx, call, :error(error)) }
+  for call in own_calls.sorted() {
+    invariant @only_closed_calls(old self)
+    invariant if (old self).is_consistent() { @is_consistent_except(name) }
+    invariant every other: RequestNumber {
+      if @owed(client, other) is not none {
+        other != number and (old self).owed(client, other) is not none
+      }
+    }
+
+    @finish(edit tx, call, :error(error))
+  }
 
   if not @requests.has(name) { return }
+  spec unanswered = self
   waiters = @withdraw(edit tx, name)
   oldest = waiters.keys().min() else panic("a request has a waiter")
-  @ask(edit tx, waiters.at(oldest), name, waiters)
+  next = waiters.at(oldest)
+  prove unanswered.waiter(oldest, name) == next
+  prove if (old self).is_consistent() {
+    @calls.get(oldest)?.client == next and not @definitions.has(name)
+  }
+
+  prove if (old self).is_consistent() { @numbers_are_issued() and @requests_are_filed(none) }
+  @ask(edit tx, next, name, waiters)
+  prove every call: CallNumber, wanted: Name {
+    @waiter(call, wanted) == unanswered.waiter(call, wanted)
+  }
+
+  prove if unanswered.calls_are_filed() { @calls_are_filed() }
+  prove if unanswered.waiters_agree() { @waiters_agree() }
 }
 
 // For a client that will never answer again.
 pub fn State.decline_all(edit self, edit tx: Tx, client: ClientNumber) {
-  for number in @clients.at(client).asked.keys().sorted() {
+  claim @only_closed_calls(old self)
+  claim if (old self).is_consistent() and (old self).has_no_calls_of(client) {
+    every number: RequestNumber { @owed(client, number) is none }
+  }
+
+  numbers = all_keys(@clients.at(client).asked).sorted()
+  for at, number in numbers {
+    invariant @only_closed_calls(old self)
+    invariant if (old self).is_consistent() { @is_consistent() }
+    invariant if (old self).is_consistent() and (old self).has_no_calls_of(client) {
+      every other: RequestNumber {
+        if @owed(client, other) is not none { numbers[at..].has(other) }
+      }
+    }
+
     @decline(edit tx, client, number, "the client has stopped sending")
   }
 }
 
 pub fn State.decline_overdue(edit self, edit tx: Tx, now: MonotonicTime) {
   for name in @requests.keys_where((_, request) => request.deadline <= now) {
+    invariant if (old self).is_consistent() { @is_consistent() }
+
     // Declining one request fails calls, and that may have ended this one.
     Request { number, asked, .. } = copy (@requests.get(name) else continue)
-    @tell(edit tx, asked, rpc.cancel_line(number))
+    @tell(edit tx, asked, :withdrawal(number))
     @decline(edit tx, asked, number, "there was no answer in time")
   }
 }
