@@ -142,3 +142,7 @@ spec fn Request.is_like(self, other: Request) -> Bool {
     and @asked == other.asked
     and every call: CallNumber { @waiters.get(call) == other.waiters.get(call) }
 }
+
+spec fn State.has_same_replies(self, before: State) -> Bool {
+  every client: ClientNumber, id: rpc.Id { @replies(client, id) == before.replies(client, id) }
+}

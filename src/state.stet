@@ -36,13 +36,13 @@ pub fn call_changed(call: CallNumber) -> tasks.Notify { call_changes.derive(call
 
 // What a client is sent through its outbox.
 type Notice =
-  | reply(call: CallNumber, id: rpc.Id, outcome: rpc.Outcome)
+  | reply(id: rpc.Id, outcome: rpc.Outcome)
   | request(number: RequestNumber, name: Name)
   | withdrawal(RequestNumber)
 
 fn Notice.line(self) -> Text {
   match self {
-    :reply(_, id, outcome) => rpc.reply_line(id, outcome)
+    :reply(id, outcome) => rpc.reply_line(id, outcome)
     :request(number, name) => rpc.request_line(number, name)
     :withdrawal(number) => rpc.cancel_line(number)
   }
@@ -89,12 +89,35 @@ pub type State {
   stored_bytes: Int = 0,
   gathered: Int = 0,
   last_number: Int = 0,
+  told: ProofOnly<List<(ClientNumber, Notice)>> = proof_only([]),  // all that went into an outbox
 }
   // Only `forget` changes what a name means.
   claim every method except [forget] { @keeps_definitions(old self) }
+  // A connected client gets one reply as its comparison closes, and none at any other time.
+  claim every pub method except [start] {
+    if succeeds and (old self).is_consistent() { @keeps_replies_due(old self) }
+  }
   claim every pub method {
     if succeeds and (old self).is_consistent() { @is_consistent() }
   }
+
+// How many replies to comparisons with that id the client has been sent.
+spec fn State.replies(self, client: ClientNumber, id: rpc.Id) -> Int {
+  @told.count(sent => sent.0 == client and sent.1 is :reply(about, _) and about == id)
+}
+
+// The replies that it has been sent, and one more if such a comparison is still open.
+spec fn State.replies_due(self, client: ClientNumber, id: rpc.Id) -> Int {
+  @replies(client, id) + Int(@filed_call(client, id) is not none)
+}
+
+spec fn State.keeps_replies_due(self, before: State) -> Bool {
+  every client: ClientNumber, id: rpc.Id {
+    if @clients.has(client) and before.clients.has(client) {
+      @replies_due(client, id) == before.replies_due(client, id)
+    }
+  }
+}
 
 spec fn State.keeps_definitions(self, before: State) -> Bool {
   every name: Name {
@@ -203,6 +226,12 @@ pub fn State.disconnect(edit self, edit tx: Tx, client: ClientNumber) {
       }
     }
 
+    invariant if (old self).is_consistent() {
+      every other: ClientNumber, each: rpc.Id {
+        other == client or @replies_due(other, each) == (old self).replies_due(other, each)
+      }
+    }
+
     @close(edit tx, @clients.at(client).calls.at(id))
   }
 
@@ -212,6 +241,10 @@ pub fn State.disconnect(edit self, edit tx: Tx, client: ClientNumber) {
 }
 
 fn State.tell(edit self, edit tx: Tx, client: ClientNumber, notice: Notice) {
+  claim identical(@told, old @told + [(client, notice)])
+  claim @clients.get(client) is some(now)
+    and (old @clients).get(client) is some(was)
+    and now.outbox.get(was.outbox.size()) == notice.line()
   claim @has_same_tables(old self)
   claim @stays_consistent(old self) by { same_tables_are_consistent(self, old self) }
 
@@ -219,6 +252,7 @@ fn State.tell(edit self, edit tx: Tx, client: ClientNumber, notice: Notice) {
   edit receiver = @clients.at_to_edit(client)
   receiver.unsent_bytes += line.size
   receiver.outbox.push_back(line)
+  @told = proof_only(@told + [(client, notice)])
   tx.wake_all(outbox_changed(client))
 }
 
@@ -334,6 +368,21 @@ pub fn State.start(
   ours: Name,
   theirs: Name,
 ) fails rpc.Error {
+  claim if succeeds {
+    every other: ClientNumber, each: rpc.Id {
+      @replies_due(other, each)
+        == (old self).replies_due(other, each) + Int((other, each) == (client, id))
+    }
+  }
+
+  // It's only refused for an id that's in use, or for a quota.
+  claim if fails {
+    (old self).filed_call(client, id) is not none
+      or (old @calls).size() >= max_calls
+      or ((old @clients).get(client) is some(caller)
+        and caller.calls.size() >= max_calls_per_client)
+  }
+
   if @clients.at(client).calls.has(id) {
     fail rpc.Error { kind: :not_a_request, message: "a comparison with this id is in progress" }
   }
@@ -359,9 +408,16 @@ pub fn State.finish(edit self, edit tx: Tx, call: CallNumber, outcome: rpc.Outco
   claim not @calls.has(call)
   claim every other: CallNumber { other == call or @treats_alike(old self, other) }
 
+  claim if (old self).calls_are_filed() { @keeps_replies_due(old self) }
+  claim if (old @calls).get(call) is some(open) {
+    identical(@told.last(), some((open.client, Notice.reply(open.id, outcome))))
+  } else {
+    identical(self, old self)
+  }
+
   Call { client, id, .. } = copy (@calls.get(call) else return)
   @close(edit tx, call)
-  @tell(edit tx, client, :reply(call, id, outcome))
+  @tell(edit tx, client, :reply(id, outcome))
 }
 
 fn State.call_with_id(self, client: ClientNumber, id: rpc.Id) -> CallNumber? {
@@ -399,6 +455,12 @@ fn State.close(edit self, edit tx: Tx, call: CallNumber) {
 
   claim @stays_consistent(old self) and @only_closed_calls(old self) and @owes_no_more(old self)
 
+  claim @has_same_replies(old self)
+  claim every client: ClientNumber, id: rpc.Id {
+    is_its_own = (old @calls).get(call) is some(open) and (open.client, open.id) == (client, id)
+    @filed_call(client, id) == if is_its_own { none } else { (old self).filed_call(client, id) }
+  }
+
   closed = copy @calls.at(call)
   @clients.at_to_edit(closed.client).calls.remove(closed.id)
   @calls.remove(call)
@@ -408,6 +470,7 @@ fn State.close(edit self, edit tx: Tx, call: CallNumber) {
   prove @keeps_requests_filed(old self)
   prove if (old self).calls_are_filed() { @calls_are_filed() }
   for name in closed.wanted {
+    invariant @has_same_replies(old self)
     invariant @has_same_calls(removed)
       and @keeps_requests_filed(old self)
       and @owes_no_more(old self)
@@ -439,6 +502,8 @@ fn State.stop_waiting(edit self, edit tx: Tx, call: CallNumber, name: Name) {
   }
 
   claim every other: CallNumber { other == call or @treats_alike(old self, other) }
+
+  claim @has_same_replies(old self)
 
   @requests.at_to_edit(name).waiters.remove(call)
   prove every other: CallNumber { other == call or @treats_alike(old self, other) }
@@ -482,6 +547,8 @@ pub fn State.look_up(edit self, edit tx: Tx, call: CallNumber, names: [Name]) ->
   for name in missing {
     invariant if (old self).is_consistent() { @is_consistent() }
     invariant identical(@definitions, old @definitions)
+    invariant @keeps_replies_due(old self)
+      and every client: ClientNumber { @clients.has(client) == (old @clients).has(client) }
     invariant every other: Name {
       if (old @requests).get(other) is some(open) { @requests.get(other)?.number == open.number }
     }
@@ -499,6 +566,8 @@ pub fn State.look_up(edit self, edit tx: Tx, call: CallNumber, names: [Name]) ->
 fn State.wait_for(edit self, edit tx: Tx, call: CallNumber, name: Name) {
   proved require not @definitions.has(name)
   claim if (old self).is_consistent() { @is_consistent() }
+  claim @keeps_replies_due(old self)
+    and every client: ClientNumber { @clients.has(client) == (old @clients).has(client) }
   claim identical(@definitions, old @definitions)
   claim every other: Name {
     other == name or identical(@requests.get(other), (old @requests).get(other))
@@ -530,7 +599,7 @@ fn State.ask(
   take waiters: Table<CallNumber, ClientNumber>,
 ) {
   proved require not @requests.has(name)
-  claim @has_same_calls(old self)
+  claim @has_same_calls(old self) and @has_same_replies(old self)
   claim every other: ClientNumber, number: RequestNumber {
     other == client or @owed(other, number) == (old self).owed(other, number)
   }
@@ -588,7 +657,9 @@ fn State.withdraw(edit self, edit tx: Tx, name: Name) -> Table<CallNumber, Clien
     @waiter(call, wanted) == if wanted == name { none } else { (old self).waiter(call, wanted) }
   }
 
-  claim @has_same_calls(old self) and @last_number == old @last_number
+  claim @has_same_calls(old self)
+    and @has_same_replies(old self)
+    and @last_number == old @last_number
   claim @keeps_requests_filed(old self) and @owes_no_more(old self)
   claim if (old self).requests_are_filed(name) { @requests_are_filed(none) }
   claim (old @requests).get(name) is some(request) and identical(result, request.waiters)
@@ -628,6 +699,7 @@ pub fn State.supply(
   definition: Frozen<Definition>,
 ) fails rpc.Error {
   name = @mark_answered(client, number) else return
+  prove if (old self).is_consistent() { @is_consistent_except(name) and not @definitions.has(name) }
   @define(edit tx, name, definition)
 }
 
@@ -654,7 +726,10 @@ pub fn State.decline(
   own_calls = @requests.at(name).waiters.keys_where((_, caller) => caller == client)
   for call in own_calls.sorted() {
     invariant @only_closed_calls(old self)
-    invariant if (old self).is_consistent() { @is_consistent_except(name) }
+    invariant if (old self).is_consistent() {
+      @is_consistent_except(name) and @keeps_replies_due(old self)
+    }
+
     invariant every other: RequestNumber {
       if @owed(client, other) is not none {
         other != number and (old self).owed(client, other) is not none
@@ -694,7 +769,7 @@ pub fn State.decline_all(edit self, edit tx: Tx, client: ClientNumber) {
   numbers = all_keys(@clients.at(client).asked).sorted()
   for at, number in numbers {
     invariant @only_closed_calls(old self)
-    invariant if (old self).is_consistent() { @is_consistent() }
+    invariant if (old self).is_consistent() { @is_consistent() and @keeps_replies_due(old self) }
     invariant if (old self).is_consistent() and (old self).has_no_calls_of(client) {
       every other: RequestNumber {
         if @owed(client, other) is not none { numbers[at..].has(other) }
@@ -707,7 +782,8 @@ pub fn State.decline_all(edit self, edit tx: Tx, client: ClientNumber) {
 
 pub fn State.decline_overdue(edit self, edit tx: Tx, now: MonotonicTime) {
   for name in @requests.keys_where((_, request) => request.deadline <= now) {
-    invariant if (old self).is_consistent() { @is_consistent() }
+    invariant @only_closed_calls(old self)
+    invariant if (old self).is_consistent() { @is_consistent() and @keeps_replies_due(old self) }
 
     // Declining one request fails calls, and that may have ended this one.
     Request { number, asked, .. } = copy (@requests.get(name) else continue)
