@@ -93,6 +93,10 @@ pub type State {
 }
   // Only `forget` changes what a name means.
   claim every method except [forget] { @keeps_definitions(old self) }
+  // A request is only made for a comparison that lacks a name, or in place of a declined one.
+  claim every pub method except [look_up, decline, decline_all, decline_overdue, disconnect] {
+    State.ask never called
+  }
   // A connected client gets one reply as its comparison closes, and none at any other time.
   claim every pub method except [start] {
     if succeeds and (old self).is_consistent() { @keeps_replies_due(old self) }
@@ -117,6 +121,18 @@ spec fn State.keeps_replies_due(self, before: State) -> Bool {
       @replies_due(client, id) == before.replies_due(client, id)
     }
   }
+}
+
+spec fn State.times_asked(self, name: Name) -> Int {
+  @told.count(sent => sent.1 is :request(_, about) and about == name)
+}
+
+// The call is a waiter of a request for that name, and an answer to that request would be taken.
+spec fn State.awaits_answer(self, call: CallNumber, name: Name) -> Bool {
+  @wants(call, name)
+    and @requests.get(name) is some(request)
+    and request.waiters.has(call)
+    and @owed(request.asked, request.number) == name
 }
 
 spec fn State.keeps_definitions(self, before: State) -> Bool {
@@ -527,6 +543,30 @@ pub fn State.look_up(edit self, edit tx: Tx, call: CallNumber, names: [Name]) ->
     if (old @definitions).has(name) { @requests.has(name) == (old @requests).has(name) }
   }
 
+  // A client is asked once for each request that this opens, and for nothing else.
+  claim every name: Name {
+    @times_asked(name)
+      == (old self).times_asked(name) + Int(@requests.has(name) and not (old @requests).has(name))
+  }
+
+  // An open call is told to wait just when it lacks a name. It then waits for each that it lacks,
+  // and for no other.
+  claim if succeeds {
+    (result is :closed) == not @is_open(call)
+      and (result is :waiting)
+        == (@is_open(call) and any name in names { not @definitions.has(name) })
+  }
+
+  claim if succeeds and result is :waiting and (old self).is_consistent() {
+    every name in names { @definitions.has(name) or @awaits_answer(call, name) }
+  }
+
+  claim every other: CallNumber, name: Name {
+    if @wants(other, name) and not (old self).wants(other, name) {
+      other == call and names.has(name)
+    }
+  }
+
   claim if succeeds and result is :found(found) {
     found.size == names.size
       and every at, name in names { identical(@definitions.get(name), some(found[at])) }
@@ -544,7 +584,19 @@ pub fn State.look_up(edit self, edit tx: Tx, call: CallNumber, names: [Name]) ->
     return :found(names.map(name => @definitions.at(name)))
   }
 
-  for name in missing {
+  for at, name in missing {
+    invariant @calls.has(call)
+    invariant every other: CallNumber, wanted: Name {
+      @wants(other, wanted)
+        == ((old self).wants(other, wanted) or (other == call and missing[..at].has(wanted)))
+    }
+
+    invariant every other: Name {
+      @times_asked(other)
+        == (old self).times_asked(other)
+          + Int(@requests.has(other) and not (old @requests).has(other))
+    }
+
     invariant if (old self).is_consistent() { @is_consistent() }
     invariant identical(@definitions, old @definitions)
     invariant @keeps_replies_due(old self)
@@ -575,6 +627,16 @@ fn State.wait_for(edit self, edit tx: Tx, call: CallNumber, name: Name) {
 
   claim if (old @requests).get(name) is some(open) { @requests.get(name)?.number == open.number }
 
+  claim @calls.has(call) and @requests.has(name)
+  claim every other: CallNumber, wanted: Name {
+    @wants(other, wanted) == ((old self).wants(other, wanted) or (other, wanted) == (call, name))
+  }
+
+  claim every other: Name {
+    @times_asked(other)
+      == (old self).times_asked(other) + Int(other == name and not (old @requests).has(name))
+  }
+
   client = @calls.at(call).client
   if not @requests.has(name) { @ask(edit tx, client, name, Table()) }
   spec asked = self
@@ -599,6 +661,8 @@ fn State.ask(
   take waiters: Table<CallNumber, ClientNumber>,
 ) {
   proved require not @requests.has(name)
+  claim @requests.get(name) is some(request)
+    and identical(@told, old @told + [(client, Notice.request(request.number, name))])
   claim @has_same_calls(old self) and @has_same_replies(old self)
   claim every other: ClientNumber, number: RequestNumber {
     other == client or @owed(other, number) == (old self).owed(other, number)
