@@ -107,9 +107,13 @@ spec fn State.only_closed_calls(self, before: State) -> Bool {
     and every client: ClientNumber { @clients.has(client) == before.clients.has(client) }
 }
 
+// Each answer that's owed was owed before, and hasn't been called off since.
 spec fn State.owes_no_more(self, before: State) -> Bool {
   every client: ClientNumber, number: RequestNumber {
-    if @owed(client, number) is not none { before.owed(client, number) is not none }
+    if @owed(client, number) is not none {
+      before.owed(client, number) is not none
+        and @times_withdrawn(client, number) == before.times_withdrawn(client, number)
+    }
   }
 }
 

@@ -127,6 +127,10 @@ spec fn State.times_asked(self, name: Name) -> Int {
   @told.count(sent => sent.1 is :request(_, about) and about == name)
 }
 
+spec fn State.times_withdrawn(self, client: ClientNumber, number: RequestNumber) -> Int {
+  @told.count(sent => sent.0 == client and sent.1 is :withdrawal(about) and about == number)
+}
+
 // The call is a waiter of a request for that name, and an answer to that request would be taken.
 spec fn State.awaits_answer(self, call: CallNumber, name: Name) -> Bool {
   @wants(call, name)
@@ -436,14 +440,14 @@ pub fn State.finish(edit self, edit tx: Tx, call: CallNumber, outcome: rpc.Outco
   @tell(edit tx, client, :reply(id, outcome))
 }
 
-fn State.call_with_id(self, client: ClientNumber, id: rpc.Id) -> CallNumber? {
-  @clients.at(client).calls.get(id)
-}
-
-// The number of the request for that name, if the call is one of its waiters.
-spec fn State.awaited_request(self, call: CallNumber, name: Name) -> RequestNumber? {
+// The request for that name, if the call is one of its waiters.
+spec fn State.awaited_request(
+  self,
+  call: CallNumber,
+  name: Name,
+) -> (RequestNumber, ClientNumber, MonotonicTime)? {
   request = try @requests.get(name)
-  if request.waiters.has(call) { request.number } else { none }
+  if request.waiters.has(call) { (request.number, request.asked, request.deadline) } else { none }
 }
 
 spec fn State.treats_alike(self, before: State, call: CallNumber) -> Bool {
@@ -456,12 +460,25 @@ spec fn State.treats_alike(self, before: State, call: CallNumber) -> Bool {
 pub fn State.cancel(edit self, edit tx: Tx, client: ClientNumber, id: rpc.Id) {
   // Every other call stays open, and waits for the same requests as before.
   claim every other: CallNumber {
-    if (old self).call_with_id(client, id) != other { @treats_alike(old self, other) }
+    if (old self).filed_call(client, id) != other { @treats_alike(old self, other) }
   }
 
-  claim if (old self).call_with_id(client, id) is some(call) { not @is_open(call) }
+  // Those requests can still be answered, and their clients aren't told to stop.
+  claim if (old self).is_consistent() {
+    every other: CallNumber, name: Name {
+      if (old self).wants(other, name) and (old self).filed_call(client, id) != other {
+        @awaits_answer(other, name)
+          and @requests.get(name) is some(request)
+          and @times_withdrawn(request.asked, request.number)
+            == (old self).times_withdrawn(request.asked, request.number)
+      }
+    }
+  }
 
-  call = @call_with_id(client, id) else return
+  // The call itself gets its reply.
+  claim if (old self).filed_call(client, id) is some(call) { not @is_open(call) }
+
+  call = copy (@clients.at(client).calls.get(id) else return)
   @finish(edit tx, call, :error(rpc.Error { kind: :canceled, message: "canceled" }))
 }
 
@@ -522,6 +539,7 @@ fn State.stop_waiting(edit self, edit tx: Tx, call: CallNumber, name: Name) {
   claim @has_same_replies(old self)
 
   @requests.at_to_edit(name).waiters.remove(call)
+  prove @keeps_requests_filed(old self)
   prove every other: CallNumber { other == call or @treats_alike(old self, other) }
   if not @requests.at(name).has_waiter() { _ = @withdraw(edit tx, name) }
 }
@@ -762,6 +780,17 @@ pub fn State.supply(
   number: RequestNumber,
   definition: Frozen<Definition>,
 ) fails rpc.Error {
+  // An answer that's owed is stored if there's room, and ends every wait for that name.
+  claim if (old self).is_consistent() and (old self).owed(client, number) is some(name) {
+    succeeds == (old @stored_bytes + definition.size <= max_stored_bytes)
+      and if succeeds {
+        identical(@definitions.get(name), some(definition))
+          and every call: CallNumber { not @wants(call, name) }
+      }
+  }
+
+  claim if (old self).owed(client, number) is none { identical(@definitions, old @definitions) }
+
   name = @mark_answered(client, number) else return
   prove if (old self).is_consistent() { @is_consistent_except(name) and not @definitions.has(name) }
   @define(edit tx, name, definition)
