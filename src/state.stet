@@ -395,6 +395,13 @@ pub fn State.start(
     }
   }
 
+  // The new call has a job, for a worker to take.
+  claim if succeeds {
+    @jobs.get((old @jobs).size()) is some(job)
+      and @filed_call(client, id) == job.call
+      and (job.client, job.ours, job.theirs) == (client, ours, theirs)
+  }
+
   // It's only refused for an id that's in use, or for a quota.
   claim if fails {
     (old self).filed_call(client, id) is not none
@@ -414,6 +421,8 @@ pub fn State.start(
   call = @next_number()
   @calls.put(call, Call { client, id })
   @clients.at_to_edit(client).calls.put(id, call)
+  prove @keeps_requests_filed(old self)
+  prove if (old self).calls_are_filed() and (old self).numbers_are_issued() { @calls_are_filed() }
   @jobs.push_back(Job { call, client, ours, theirs })
   tx.wake_all(job_added)
 }

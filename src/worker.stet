@@ -8,7 +8,7 @@ import ./definition { Definition }
 import ./rpc
 import ./schema { Definitions, Schema }
 import ./shape { Name }
-import ./state { Job, Shared }
+import ./state { Job, Shared, State }
 
 // The search limits its own steps, so these are only a backstop.
 const limits: tasks.Limits = tasks.Limits { cpu: :total(60s), memory: 1 << 30 }
@@ -53,15 +53,27 @@ fn run_jobs() {
 }
 
 fn run_while_open(job: Job) {
+  // A worker only leaves its call open if the server is stopping.
+  claim finish(job) called or is_open(job) returned false or is_stopping returned true
+
   tasks.cancel_when(
     () => run(job) catch e { finish(job, :error(e)) },
-    () => _ = state.call_changed(job.call).wait_until(forever, () => {
-      shared_state.read(Shared, state => not state.is_open(job.call))
-    }),
+    () => _ = state.call_changed(job.call).wait_until(forever, () => not is_open(job)),
   )
+
+  // No wait in `run` gives up on an open call. If one ever does, the client mustn't wait forever.
+  if not is_stopping() and is_open(job) {
+    finish(job, :error(rpc.Error { kind: :internal, message: "the comparison was dropped" }))
+  }
 }
 
+fn is_open(job: Job) -> Bool { shared_state.read(Shared, state => state.is_open(job.call)) }
+
+fn is_stopping() -> Bool { tasks.is_canceled() }
+
 fn finish(job: Job, outcome: rpc.Outcome) {
+  claim State.finish(call: job.call) called
+
   shared_state.change(Shared, (state, tx) => state.finish(edit tx, job.call, outcome))
 }
 
