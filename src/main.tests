@@ -26,6 +26,8 @@ fn define(id: Int, name: Str, source: Str) -> Text {
   call(id, "define", json.object().text("name", name).text("definition", source))
 }
 
+fn forget(id: Int, name: Str) -> Text { call(id, "forget", json.object().text("name", name)) }
+
 fn compare(id: Int, ours: Str, theirs: Str) -> Text {
   call(id, "compare", json.object().text("ours", ours).text("theirs", theirs))
 }
@@ -63,6 +65,8 @@ fn answer(request: Int, source: Str) -> Text {
   result(request, json.object().text("definition", source).finish()) + "\n"
 }
 
+fn refusal(request: Int) -> Text { failed(request, 404, "no such file") + "\n" }
+
 fn withdrawn(request: Int) -> Text { cancel(request).trim() }
 
 fn canceled(id: Int) -> Text { failed(id, -32800, "canceled") }
@@ -79,6 +83,23 @@ test "a definition can be repeated, but no client can change it" {
   })
 }
 
+test "a definition is the same in any order, and differs in any detail" {
+  with_server(() => {
+    expect send("ann", define(1, "a", `{x: int, y?: <p | q: [a]>}`)) == [done(1)]
+    expect send("ann", define(2, "a", `{y?: <q: [a] | p>, x: int}  # reordered`)) == [done(2)]
+    for other in [
+      `{x: int, y: <p | q: [a]>}`,
+      `{x: int, y?: <p | q: [a]>, ...}`,
+      `{x: int(0..), y?: <p | q: [a]>}`,
+      `{x: int, y?: <p | q: [b]>}`,
+      `{x: int, y?: <q: [a]>}`,
+    ] {
+      expect send("ann", define(3, "a", other))
+        == [failed(3, 2, "a already has another definition")]
+    }
+  })
+}
+
 test "of clients that define a name differently at once, one succeeds" {
   with_server(() => {
     sources = ["bool", "int", "text"]
@@ -89,11 +110,12 @@ test "of clients that define a name differently at once, one succeeds" {
 
 test "a forgotten name can be given a new meaning, or is asked for again" {
   with_server(() => {
-    forget = call(2, "forget", json.object().text("name", "a"))
-    expect send("ann", define(1, "a", "bool") + forget + forget + define(3, "a", "int"))
-      == [done(1), done(2), done(2), done(3)]
+    expect send(
+      "ann",
+      define(1, "a", "bool") + forget(2, "a") + forget(2, "a") + define(3, "a", "int"),
+    ) == [done(1), done(2), done(2), done(3)]
     expect send("ann", define(4, "b", "int") + compare(5, "a", "b")) == [done(4), compatible(5)]
-    expect send("ann", forget) == [done(2)]
+    expect send("ann", forget(2, "a")) == [done(2)]
     _ = request_for("a", send("ann", compare(6, "a", "b")))
   })
 }
@@ -127,6 +149,7 @@ test "a line that isn't JSON-RPC closes the connection" {
     ("[]", -32600),
     (`{"jsonrpc":"1.0","id":1,"method":"define"}`, -32600),
     (`{"jsonrpc":"2.0","id":[],"method":"define"}`, -32600),
+    (`{"jsonrpc":"2.0","id":"` + "x".repeat(257) + `","method":"define"}`, -32600),
   )
 
   with_server(() => {
@@ -227,6 +250,27 @@ test "a submitted definition ends the wait, and an answer that's late or uninvit
     expect send("bo", answer(request, "bool") + define(1, "a", "int")) == [done(1)]
     expect receive("ann") == [withdrawn(request), compatible(1)]
     expect send("ann", answer(request, "bool") + define(2, "a", "int")) == [done(2)]
+  })
+}
+
+test "a refusal that's late or uninvited is ignored" {
+  with_server(() => {
+    first = request_for("a", send("ann", compare(1, "a", "a")))
+    expect send("ann", cancel(1)) == [withdrawn(first), canceled(1)]
+    second = request_for("a", send("ann", compare(2, "a", "a")))
+    expect send("bo", compare(1, "a", "a") + refusal(second)).is_empty()
+    expect send("ann", refusal(first)).is_empty()
+    expect send("ann", answer(second, "int")) == [compatible(2)]
+    expect receive("bo") == [compatible(1)]
+  })
+}
+
+test "a comparison keeps a definition that it has gathered, even if that's forgotten" {
+  with_server(() => {
+    _ = send("ann", define(1, "a", "[item]") + define(2, "b", "[int]"))
+    request = request_for("item", send("ann", compare(3, "a", "b")))
+    expect send("bo", forget(1, "a") + define(2, "a", "bool")) == [done(1), done(2)]
+    expect send("ann", answer(request, "int")) == [compatible(3)]
   })
 }
 
@@ -344,5 +388,106 @@ test "a shutdown waits for neither an idle client nor a definition" {
     for client in ["ann", "bo"] {
       expect receive(client) == [failed(none, 4, "the server is shutting down")]
     }
+  })
+}
+
+// The rest has three clients take random steps at the same time. The proofs don't cover waking a
+// worker or a connection, and a wake that's lost shows up here as a call with no reply.
+
+// Each of these is a list of the next, so they're all compatible and each needs all three.
+table Topic | source: Str {
+  a         | "[b]"
+  b         | "[c]"
+  c         | "[a]"
+}
+
+type Move = compare(Topic, Topic) | cancel_oldest | answer | refuse | define(Topic) | forget(Topic)
+type Moves = List<Move> where it.size <= 8
+
+data Player {
+  name: Text,
+  last_id: Int = 0,
+  open: List<Int> = [],
+  has_canceled: Set<Int> = Set(),
+  has_refused: Bool = false,
+  requests: List<(Int, Topic)> = [],
+}
+
+// Returns the line that makes the move, if it can be made.
+fn Player.line_for(edit self, move: Move) -> Text? {
+  match move {
+    :compare(ours, theirs) => {
+      @last_id += 1
+      @open.push(@last_id)
+      compare(@last_id, ours.name, theirs.name)
+    }
+    :cancel_oldest => {
+      id = try @open.first()
+      @has_canceled.add(id)
+      cancel(id)
+    }
+    :answer => {
+      (request, topic) = try @requests.pop()
+      answer(request, topic.source)
+    }
+    :refuse => {
+      (request, _) = try @requests.pop()
+      @has_refused = true
+      refusal(request)
+    }
+    :define(topic) => define(0, topic.name, topic.source)
+    :forget(topic) => forget(0, topic.name)
+  }
+}
+
+fn Player.play(edit self, move: Move) {
+  sent = @line_for(move) else ""
+  for line in send(@name, sent) { @hear(line) }
+}
+
+fn Player.hear(edit self, line: Str) {
+  message = json.parse(line)
+  match message.at("method").as_text() else "reply" {
+    "get_definition" => {
+      topic = Topic.from_name(message.at("params").at("name").text()) else panic("unknown name")
+      @requests.push((message.at("id").int(), topic))
+    }
+    "cancel" => @requests.retain(request => request.0 != message.at("params").at("id").int())
+    else => if line != done(0) {
+      id = message.at("id").int()
+      _ = @open.remove(@open.find(id) else panic("a reply to a call that isn't open"))
+
+      // A comparison only fails because of what its own client did.
+      expect line == compatible(id)
+        or (@has_canceled.has(id) and line == canceled(id))
+        or (@has_refused and Topic.all.any(topic => {
+          line == failed(id, 5, "{topic.name} is unavailable: no such file")
+        }))
+    }
+  }
+}
+
+test "whatever clients do at once, each comparison gets one reply" (
+  ann: Moves,
+  bo: Moves,
+  cy: Moves,
+) {
+  set_time_limit(120s)
+  with_server(() => {
+    var players = simulate(only: [], () => {
+      tasks.map([("ann", ann), ("bo", bo), ("cy", cy)], ((name, moves)) => {
+        var player = Player { name }
+        player.play(:compare(:a, :b))
+        for move in moves { player.play(move) }
+        player
+      })
+    })
+
+    // A round to hear each of the three requests, one to answer it, and one for the last replies.
+    for _ in 0..7 {
+      for edit player in players { player.play(:answer) }
+    }
+
+    expect players.all(player => player.open.is_empty() and player.requests.is_empty())
   })
 }
