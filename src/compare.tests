@@ -84,3 +84,11 @@ test "an example may be nested 500 levels deep" {
     else panic("one incompatibility")
   expect (outside.example is not none) == (levels == 500) and outside.at == "$"
 }
+
+test "the levels around a rejected value and those inside it add up" {
+  levels = each(500, 501)
+  [middle] = verdict_on(
+    "{nested("s", levels, "int")}; {nested("r", 300, "bool")}"
+  ).incompatibilities else panic("one incompatibility")
+  expect (middle.example is not none) == (levels == 500) and middle.at == "$" + ".x".repeat(300)
+}

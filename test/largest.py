@@ -127,6 +127,10 @@ def a_full_store():
     source = "{%s}" % ",".join(f"f{i}:int" for i in range(90_000))
     replies = [client.call("define", name=f"filler{i}", definition=source) for i in range(70)]
     assert "result" in replies[50] and replies[-1]["error"]["code"] == FULL
+
+    # An answer that doesn't fit fails the comparison, and doesn't leave it waiting.
+    client.library = {"filler69": source}
+    assert client.call("compare", ours="filler69", theirs="flag")["error"]["code"] == UNAVAILABLE
     client.call("forget", name="filler0")
     client.define(filler69=source)
 
