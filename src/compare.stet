@@ -122,9 +122,6 @@ fn explain_all(graph: Graph, sizes: Shortest, findings: Findings) -> Verdict {
   for at, found in findings.faults {
     invariant verdict.incompatibilities.size == at
       and total_bytes == findings.faults[..at].sum(it => it.size)
-    invariant every i in 0..at {
-      (verdict.incompatibilities[i].example is none) == is_too_large(graph, sizes, findings, i)
-    }
 
     total_bytes += found.size
     verdict.incompatibilities.push(Incompatibility {

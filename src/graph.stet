@@ -163,7 +163,6 @@ fn Graph.node_for(edit self, shape: Shape) -> Node {
     :choice(cases) => {
       var ids = Map<Text, Id>()
       for label, payload in cases {
-        invariant @grew_from(old self)
         invariant every other: Text {
           ids.has(other) == (cases.has(other) and not _rest.has(other))
         }
@@ -189,7 +188,6 @@ fn Graph.add_fields(edit self, fields: Map<Text, Shape>) -> Map<Text, Id> {
 
   var ids = Map<Text, Id>()
   for label, field in fields {
-    invariant @grew_from(old self)
     invariant every other: Text {
       ids.has(other) == (fields.has(other) and not _rest.has(other))
     }

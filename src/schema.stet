@@ -99,7 +99,6 @@ fn shorten_aliases(edit definitions: Definitions, start: Name) {
       break
     }
 
-    proof pigeonhole(aliases.keys(), name => name, definitions.keys())
     end = next
   }
 

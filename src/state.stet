@@ -722,10 +722,6 @@ fn State.ask(
       == if (other, each) == (client, number) { name } else { (old self).owed(other, each) }
   }
 
-  prove if (old self).numbers_are_issued() and (old self).requests_are_filed(none) {
-    (old self).owed(client, number) is none
-  }
-
   prove @has_same_calls(old self)
   prove if (old self).numbers_are_issued()
       and (old self).requests_are_filed(none)

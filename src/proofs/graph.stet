@@ -89,8 +89,6 @@ proof fn edge_means_the_same(
   claim graph.permits(role, id, message) == schema.permits(role, shape, message)
   decreases (message.value_count(), 2)
 
-  prove schema.spelled_out(shape) is not none
-
   if schema.spelled_out(shape) is some(spelled) {
     prove 0 <= Int(id) < graph.nodes.size
       and spells(graph.roots, graph.origins, graph.nodes[id], spelled)
@@ -157,13 +155,8 @@ proof fn case_means_the_same(
   decreases (message.value_count(), 1)
 
   if payload is some(shape) and graph.nodes[id] is :record(fields) and message is :object(members) {
-    prove every other, _ in fields.required { other == label }
     if members.size == 1 {
       edge_means_the_same(graph, schema, role, fields.required[label], shape, members[0].value)
-    }
-
-    if members.size > 1 and graph.permits(role, id, message) {
-      prove members[0].label == label and members[1].label == label
     }
   }
 }

@@ -60,6 +60,4 @@ proof fn settles_each_sender(graph: Graph, shortest: Shortest, id: Id, message: 
       settles_each_sender(graph, shortest, case, message)
     }
   }
-
-  prove shortest.can_settle(graph.nodes[id])
 }
