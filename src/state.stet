@@ -97,10 +97,15 @@ pub type State {
   claim every pub method except [look_up, decline, decline_all, decline_overdue, disconnect] {
     State.ask never called
   }
+  // A client stays connected until it disconnects.
+  claim every pub method except [disconnect] {
+    every client: ClientNumber { @clients.has(client) or not (old @clients).has(client) }
+  }
   // A connected client gets one reply as its comparison closes, and none at any other time.
   claim every pub method except [start] {
     if succeeds and (old self).is_consistent() { @keeps_replies_due(old self) }
   }
+  // A change that fails is dropped, so this holds between any two changes.
   claim every pub method {
     if succeeds and (old self).is_consistent() { @is_consistent() }
   }
@@ -237,6 +242,10 @@ pub fn State.connect(edit self) -> ClientNumber {
 }
 
 pub fn State.disconnect(edit self, edit tx: Tx, client: ClientNumber) {
+  claim every other: ClientNumber {
+    @clients.has(other) == (other != client and (old @clients).has(other))
+  }
+
   ids = all_keys(@clients.at(client).calls)
   for at, id in ids {
     invariant @only_closed_calls(old self)
