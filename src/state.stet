@@ -1,6 +1,6 @@
 // The state that all connections share, and its rules. A change runs on a draft, so if it fails or
 // panics, the state stays as it was and the other connections carry on.
-part consistency
+part consistency, proofs/state
 
 import shared_state { Queue, SharedState, Table, Tx, Visitor }
 import tasks
