@@ -274,6 +274,41 @@ test "a comparison keeps a definition that it has gathered, even if that's forgo
   })
 }
 
+test "a comparison is about a draft as it was, even if that's replaced while it waits" {
+  with_server(() => {
+    _ = send("ann", define(1, "draft", "int(0..999)"))
+    request = request_for("acme", send("ann", compare(2, "draft", "acme")))
+    expect send("ann", forget(3, "draft") + define(4, "draft", "int(0..9)")) == [done(3), done(4)]
+    expect send("bo", compare(1, "draft", "acme")).is_empty()
+
+    [reply] = send("ann", answer(request, "int(0..9)")) else panic("one reply")
+    expect reply.contains(`"compatible":false`) and reply.contains(`"example":10`)
+    expect receive("bo") == [compatible(1)]
+  })
+}
+
+test "a comparison doesn't mix the parts of two versions" {
+  with_server(() => {
+    _ = send("ann", define(1, "ours", "[part]") + define(2, "part", "int"))
+    outer = request_for("acme", send("ann", compare(3, "ours", "acme")))
+    inner = request_for("item", send("ann", answer(outer, "[item]")))
+
+    // Only the old `ours` with the new `part` would be compatible.
+    _ = send("bo", forget(1, "ours") + define(2, "ours", "[part](1..)"))
+    _ = send("bo", forget(3, "part") + define(4, "part", "bool"))
+    [reply] = send("ann", answer(inner, "bool")) else panic("one reply")
+    expect reply.contains(`"compatible":false`) and reply.contains(`"example":[0]`)
+  })
+}
+
+test "a comparison doesn't ask again for an answer that's forgotten while it waits" {
+  with_server(() => {
+    requests = send("ann", compare(1, "a", "b"))
+    expect send("ann", answer(request_for("a", requests[..1]), "int") + forget(2, "a")) == [done(2)]
+    expect send("ann", answer(request_for("b", requests[1..]), "int")) == [compatible(1)]
+  })
+}
+
 test "if the client that was asked has no definition, its comparisons fail and another is asked" {
   (members, why) = each(
     (`"error":{"code":404,"message":"no such file"}`, "no such file"),
