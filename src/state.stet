@@ -93,6 +93,8 @@ pub type State {
 }
   // Only `forget` changes what a name means.
   claim every method except [forget] { @keeps_definitions(old self) }
+  // Nothing changes what a name means to a comparison that's in progress.
+  claim every method { @keeps_meanings(old self) }
   // A request is only made for a comparison that lacks a name, or in place of a declined one.
   claim every pub method except [look_up, decline, decline_all, decline_overdue, disconnect] {
     State.ask never called
@@ -148,6 +150,14 @@ spec fn State.keeps_definitions(self, before: State) -> Bool {
   every name: Name {
     if before.definitions.has(name) {
       identical(@definitions.get(name), before.definitions.get(name))
+    }
+  }
+}
+
+spec fn State.keeps_meanings(self, before: State) -> Bool {
+  every call: CallNumber, name: Name {
+    if before.calls.has(call) and before.meaning(call, name) is some(definition) {
+      identical(@meaning(call, name), some(definition)) or not @calls.has(call)
     }
   }
 }
@@ -387,6 +397,11 @@ pub fn State.forget(edit self, name: Name) {
   @definitions.remove(name)
 }
 
+// The definition that a comparison gets for that name.
+fn State.meaning(self, _call: CallNumber, name: Name) -> Frozen<Definition>? {
+  @definitions.get(name)
+}
+
 // Calls
 
 pub fn State.start(
@@ -605,7 +620,7 @@ pub fn State.look_up(edit self, edit tx: Tx, call: CallNumber, names: [Name]) ->
 
   claim if succeeds and result is :found(found) {
     found.size == names.size
-      and every at, name in names { identical(@definitions.get(name), some(found[at])) }
+      and every at, name in names { identical(@meaning(call, name), some(found[at])) }
   }
 
   if not @calls.has(call) { return :closed }
