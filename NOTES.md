@@ -25,7 +25,7 @@ SPEC.md is a brief, so these were decided here.
 - A `define` from any client also ends the wait for that name.
 - A comparison needs every definition that its two names lead to, even one that both sides share. It waits for up to 64 at a time.
 - Two definitions are the same if they differ only in spaces, comments, or the order of fields and cases.
-- A comparison in progress keeps a definition that it has already gathered, even if that's forgotten.
+- A comparison uses each definition as it was when the comparison began, even if that's then forgotten or replaced. For a name that had none, it uses the first that's given.
 - Names that are only aliases of each other, in a circle, describe no message.
 - If either direction is too large to decide, the whole comparison fails.
 - An id is a number or a string of up to 256 bytes, and can't be used for a second comparison until the first has its reply. A call with no id gets no reply, and a `compare` with none does nothing.

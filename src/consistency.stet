@@ -68,9 +68,10 @@ spec fn State.owed(self, client: ClientNumber, number: RequestNumber) -> Name? {
 }
 
 spec fn State.numbers_are_issued(self) -> Bool {
-  (every number: Int {
-    if @clients.has(number) or @calls.has(number) { number <= @last_number }
-  })
+  @forgotten.last_call <= @last_number
+    and (every number: Int {
+      if @clients.has(number) or @calls.has(number) { number <= @last_number }
+    })
     and every name: Name {
       if @requests.get(name) is some(request) { request.number <= @last_number }
     }

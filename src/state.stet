@@ -4,6 +4,7 @@ part consistency, proofs/state
 
 import shared_state { Queue, SharedState, Table, Tx, Visitor }
 import tasks
+import ./archive { Archive }
 import ./definition { Definition }
 import ./rpc
 import ./shape { Name }
@@ -82,6 +83,7 @@ pub shared port Shared = SharedState<State>
 
 pub type State {
   definitions: Table<Name, Frozen<Definition>> = Table(),
+  forgotten: Archive = Archive(),
   clients: Table<ClientNumber, Client> = Table(),
   calls: Table<CallNumber, Call> = Table(),
   requests: Table<Name, Request> = Table(),
@@ -202,6 +204,7 @@ fn State.visit_tables(edit self, edit visitor: Visitor) {
   claim if (old self).is_consistent() { @is_consistent() }
 
   @definitions.visit(edit visitor)
+  @forgotten.visit_tables(edit visitor)
   visit_clients(edit @clients, edit visitor)
   @calls.visit(edit visitor)
   visit_requests(edit @requests, edit visitor)
@@ -225,7 +228,7 @@ fn State.visit_tables(edit self, edit visitor: Visitor) {
 
 // A longer proof doesn't find this fact about `keys` by itself.
 fn all_keys<K: Key + Copy + Owned, V: Copy + Owned>(table: Table<K, V>) -> List<K> {
-  claim every key: K { result.has(key) or not table.has(key) }
+  claim every key: K { result.has(key) == table.has(key) }
 
   table.keys()
 }
@@ -386,20 +389,31 @@ pub fn State.define(edit self, edit tx: Tx, name: Name, definition: Frozen<Defin
   prove if (old self).numbers_are_issued() { @numbers_are_issued() }
 }
 
-// A comparison that has already gathered the definition goes on using it.
-pub fn State.forget(edit self, name: Name) {
-  claim not @definitions.has(name)
+// The comparisons that are in progress go on using the definition.
+pub fn State.forget(edit self, name: Name) fails rpc.Error {
+  claim if succeeds { not @definitions.has(name) }
+  claim if fails {
+    any call: CallNumber { @calls.has(call) }
+  }
+
   claim every other: Name {
     other == name or identical(@definitions.get(other), (old @definitions).get(other))
   }
 
-  @stored_bytes -= @definitions.get(name)?.size else return
+  known = @definitions.get(name) else return
+  if all_keys(@calls).max() is some(newest) { @forgotten.keep(newest, name, known) }
+  @stored_bytes -= known.size
   @definitions.remove(name)
 }
 
-// The definition that a comparison gets for that name.
-fn State.meaning(self, _call: CallNumber, name: Name) -> Frozen<Definition>? {
-  @definitions.get(name)
+// Frees the forgotten definitions whose comparisons have all ended.
+pub fn State.free_forgotten(edit self) {
+  @forgotten.drop_before(all_keys(@calls).min() else @last_number + 1)
+}
+
+// The definition that the name had when the call began, or else the first that it's had since.
+fn State.meaning(self, call: CallNumber, name: Name) -> Frozen<Definition>? {
+  @forgotten.get(call, name) else @definitions.get(name)
 }
 
 // Calls
@@ -424,6 +438,11 @@ pub fn State.start(
     @jobs.get((old @jobs).size()) is some(job)
       and @filed_call(client, id) == job.call
       and (job.client, job.ours, job.theirs) == (client, ours, theirs)
+  }
+
+  // It begins with the definitions that are stored now.
+  claim if succeeds and (old self).is_consistent() and @filed_call(client, id) is some(call) {
+    every name: Name { identical(@meaning(call, name), @definitions.get(name)) }
   }
 
   // It's only refused for an id that's in use, or for a quota.
@@ -605,11 +624,13 @@ pub fn State.look_up(edit self, edit tx: Tx, call: CallNumber, names: [Name]) ->
   claim if succeeds {
     (result is :closed) == not @is_open(call)
       and (result is :waiting)
-        == (@is_open(call) and any name in names { not @definitions.has(name) })
+        == (@is_open(call) and any name in names { @meaning(call, name) is none })
   }
 
   claim if succeeds and result is :waiting and (old self).is_consistent() {
-    every name in names { @definitions.has(name) or @awaits_answer(call, name) }
+    every name in names {
+      @meaning(call, name) is not none or @awaits_answer(call, name)
+    }
   }
 
   claim every other: CallNumber, name: Name {
@@ -624,7 +645,7 @@ pub fn State.look_up(edit self, edit tx: Tx, call: CallNumber, names: [Name]) ->
   }
 
   if not @calls.has(call) { return :closed }
-  missing = names.filter(name => not @definitions.has(name))
+  missing = names.filter(name => @meaning(call, name) is none)
   if missing.is_empty() {
     if @gathered + names.size > max_gathered {
       fail rpc.Error { kind: :full, message: "too many large comparisons are in progress" }
@@ -632,7 +653,7 @@ pub fn State.look_up(edit self, edit tx: Tx, call: CallNumber, names: [Name]) ->
 
     @gathered += names.size
     @calls.at_to_edit(call).gathered += names.size
-    return :found(names.map(name => @definitions.at(name)))
+    return :found(names.map(name => @meaning(call, name) else panic("none is missing")))
   }
 
   for at, name in missing {

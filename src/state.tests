@@ -13,6 +13,27 @@ test "definitions have a quota, and forgetting one makes room" {
   state.define(edit tx, "c", half)
 }
 
+test "forgotten definitions have a quota too, until the comparisons that may use them end" {
+  var state = State {}, tx = Tx.for_test()
+  half = Frozen.of(Definition { ..definition.parse("int").value, size: max_stored_bytes / 2 })
+  client = state.connect()
+  state.start(edit tx, client, "1", "a", "b")
+
+  // The comparison has no use for a second "a", so that takes no room.
+  for name in ["a", "a", "b"] {
+    state.define(edit tx, name_of(name), half)
+    state.forget(name_of(name))
+  }
+
+  state.start(edit tx, client, "2", "a", "b")
+  for name in ["a", "b"] { state.define(edit tx, name_of(name), half) }
+  state.free_forgotten()
+  expect state.forget("a") fails rpc.Error { kind: :full, .. }
+  state.cancel(edit tx, client, "1")
+  state.free_forgotten()
+  for name in ["a", "b"] { state.forget(name_of(name)) }
+}
+
 test "comparisons have a quota for each client, and one for the server" {
   var state = State {}, tx = Tx.for_test()
   clients = List.filled_by(max_calls / max_calls_per_client, _ => state.connect())
@@ -61,13 +82,16 @@ fn Topic.to_name(self) -> Name { name_of(@name) }
 
 // What the clients know from the lines that they've sent and received.
 data View {
-  open: Map<(Person, Ticket), List<Topic>> = Map(),
+  open: Map<(Person, Ticket), List<Topic>> = Map(),  // with what each call still lacks
   asked: Map<RequestNumber, (Person, Topic)> = Map(),
   defined: Set<Topic> = Set(),
 }
 
-fn View.needs(self, topic: Topic) -> Bool {
-  not @defined.has(topic) and @open.any((_, topics) => topics.has(topic))
+fn View.needs(self, topic: Topic) -> Bool { @open.any((_, lacking) => lacking.has(topic)) }
+
+fn View.define(edit self, topic: Topic) {
+  @defined.add(topic)
+  for _, edit lacking in @open { lacking.retain(it => it != topic) }
 }
 
 // Returns the request that the person is about to answer, if there is one.
@@ -108,19 +132,19 @@ fn Bench.act(edit self, edit tx: Tx, step: Step) {
         ours.to_name(),
         theirs.to_name(),
       )
-      @view.open[(person, ticket)] = [ours, theirs]
+      @view.open[(person, ticket)] = [ours, theirs].filter(it => not @view.defined.has(it))
     }
     :cancel(person, ticket) => @state.cancel(edit tx, @clients[Int(person)], "{Int(ticket)}")
     :answer(person, topic) => if @view.take_request(person, topic) is some(number) {
       @state.supply(edit tx, @clients[Int(person)], number, definition.parse("int"))
-      @view.defined.add(topic)
+      @view.define(topic)
     }
     :refuse(person, topic) => if @view.take_request(person, topic) is some(number) {
       @state.decline(edit tx, @clients[Int(person)], number, "no")
     }
     :define(topic) => {
       @state.define(edit tx, topic.to_name(), definition.parse("int"))
-      @view.defined.add(topic)
+      @view.define(topic)
     }
     :forget(topic) => {
       @state.forget(topic.to_name())
@@ -137,6 +161,7 @@ fn Bench.act(edit self, edit tx: Tx, step: Step) {
 }
 
 fn Bench.settle(edit self, edit tx: Tx) {
+  @state.free_forgotten()
   while @state.next_job() is some(job) { @jobs.push(job) }
   for job in @jobs {
     if @state.look_up(edit tx, job.call, [job.ours, job.theirs]) is :found(_) {
@@ -165,7 +190,7 @@ fn check_rules(steps: [Step]) {
     }
 
     // A call is only open while it lacks something.
-    expect after.open.all((_, topics) => topics.any(topic => not after.defined.has(topic)))
+    expect after.open.all((_, lacking) => not lacking.is_empty())
 
     // A request that's still needed is only replaced if the client that was asked let it down.
     for number, (asked, topic) in before.asked {

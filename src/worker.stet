@@ -24,14 +24,15 @@ const max_gathered_bytes = 4 << 20
 const max_batch_size = 64
 
 // Runs until it's canceled.
-pub fn run_in_background() { _ = tasks.all(run_jobs, expire_requests) }
+pub fn run_in_background() { _ = tasks.all(run_jobs, tidy_up) }
 
-fn expire_requests() {
+fn tidy_up() {
   while tasks.sleep(1s) is :woke {
     tasks.isolated(() => {
       shared_state.change(Shared, (state, tx) => state.decline_overdue(edit tx, Clock.monotonic()))
+      shared_state.change(Shared, (state, _) => state.free_forgotten())
     }) catch stop {
-      Log.line("couldn't expire requests: {stop}")
+      Log.line("couldn't tidy up: {stop}")
     }
   }
 }

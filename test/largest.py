@@ -135,6 +135,28 @@ def a_full_store():
     client.define(filler69=source)
 
 
+def a_store_that_is_forgotten_during_a_comparison():
+    client, waiter = Client(), Client()
+    padded = "int" + " " * 1_000_000
+    waiter.start(1, "compare", ours="awaited", theirs="awaited")
+    request = waiter.receive()
+    for i in range(1, 70):
+        assert "result" in client.call("forget", name=f"filler{i}")
+    for i in range(20):
+        client.define(**{f"padded{i}": padded})
+    replies = [client.call("forget", name=f"padded{i}") for i in range(20)]
+    assert replies[-1]["error"]["code"] == FULL
+
+    waiter.send(id=request["id"], result={"definition": "int"})
+    assert waiter.receive()["result"]["compatible"]
+    waiter.start(2, "compare", ours="still-awaited", theirs="still-awaited")
+    waiter.receive()
+    deadline = time.monotonic() + 30
+    while "error" in client.call("forget", name="padded19"):
+        assert time.monotonic() < deadline
+        time.sleep(0.1)
+
+
 with server():
     for check in [
         longest_chains,
@@ -148,6 +170,7 @@ with server():
         a_client_that_has_finished_sending,
         a_line_that_is_too_long,
         a_full_store,
+        a_store_that_is_forgotten_during_a_comparison,
     ]:
         start = time.monotonic()
         check()

@@ -5,6 +5,7 @@ part of state
 spec fn State.has_same_calls(self, before: State) -> Bool {
   identical(@calls, before.calls)
     and identical(@definitions, before.definitions)
+    and identical(@forgotten, before.forgotten)
     and (every client: ClientNumber { @clients.has(client) == before.clients.has(client) })
     and every client: ClientNumber, id: rpc.Id {
       @filed_call(client, id) == before.filed_call(client, id)
@@ -29,6 +30,7 @@ spec fn State.only_closed_calls(self, before: State) -> Bool {
     if @calls.has(call) { identical(@calls.get(call), before.calls.get(call)) }
   })
     and identical(@definitions, before.definitions)
+    and identical(@forgotten, before.forgotten)
     and every client: ClientNumber { @clients.has(client) == before.clients.has(client) }
 }
 
