@@ -35,6 +35,17 @@ test report {
   "s = [bool](2..); r = [int]"     => ["[true,true] at $[0]: the reader expects a whole number"]
 }
 
+test "optional fields that became a choice are compared with its cases" {
+  expect report(
+    `s = {cash?: bool, card?: int(0..999), gift?: text}; r = <cash: bool | card: int(0..9)>`
+  )
+    == [
+      `{} at $: the reader has no such case`,
+      `{"card":10} at $.card: the reader expects a whole number that's from 0 to 9`,
+      `{"gift":""} at $: the reader doesn't know the field "gift"`,
+    ]
+}
+
 test "a difference is found however far down a recursive list it is" {
   sender = `s = {n: int(0..9), next?: s};`
   expect report(sender + `r = {n: int, next?: {n: int, next?: r}}`).is_empty()
