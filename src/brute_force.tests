@@ -193,3 +193,91 @@ test "they agree on thousands of fixed seeds, which reach every kind of verdict"
   outcomes = List.filled_by(5000, seed => check_against_model(seed * 2))
   expect Outcome.all.all(outcome => outcomes.count(each => each == outcome) >= 100)
 }
+
+// The rest tests that no incompatibility is missing from a verdict.
+
+// Spells out `levels` of names, since a difference in a shared definition is only listed once.
+fn unrolled(definitions: Definitions, shape: Shape, levels: Int) -> Shape {
+  match shape {
+    :bool | :int(_) | :text(_) => shape
+    :named(name) => if levels == 0 {
+      :bool
+    } else {
+      unrolled(definitions, definitions[name].value, levels - 1)
+    }
+    :list(item, lengths) => :list(unrolled(definitions, item, levels), lengths)
+    :record(record) => {
+      var fields = copy record
+      for _, edit field in fields.required { field = unrolled(definitions, field, levels) }
+      for _, edit field in fields.optional { field = unrolled(definitions, field, levels) }
+      :record(fields)
+    }
+    :choice(cases) => :choice(Map.of_pairs(cases.map((label, payload) => {
+      (label, payload.map(it => unrolled(definitions, it, levels)))
+    })))
+  }
+}
+
+fn outside(range: Range, amount: Int, at: Str) -> List<Text> {
+  if amount < range.low {
+    ["{at} is too small"]
+  } else if amount > range.high {
+    ["{at} is too large"]
+  } else {
+    []
+  }
+}
+
+// Lists all that a reader has against a message. Its shape has no names.
+fn objections(reader: Shape, message: Message, at: Str = "$") -> List<Text> {
+  match (reader, message) {
+    (:bool, :bool(_)) => []
+    (:int(range), :number(number)) => outside(range, number, at)
+    (:text(lengths), :text(text)) => outside(lengths, text.size, at)
+    (:list(item, lengths), :list(items)) =>
+      outside(lengths, items.size, at) + items.flat_map(each => objections(item, each, "{at}[]"))
+    (:record(record), :object(members)) => {
+      missing = record.required.keys().filter(label => members.all(it => it.label != label))
+      missing.map(label => "{at} lacks {label}")
+        + members.flat_map(member => match record.field(member.label) {
+          some(field) => objections(field, member.value, "{at}.{member.label}")
+          none => if record.ignores_unknown { [] } else { ["{at} has {member.label}"] }
+        })
+    }
+    (:choice(cases), :text(label)) => if cases.get(label) is some(none) {
+      []
+    } else {
+      ["{at} is no case"]
+    }
+    (:choice(cases), :object([member])) => match cases.get(member.label) {
+      some(some(payload)) => objections(payload, member.value, "{at}.{member.label}")
+      else => ["{at} has {member.label}", "{at} doesn't fit"]
+    }
+    else => ["{at} doesn't fit"]
+  }
+}
+
+fn check_nothing_is_missing(seed: Int) {
+  written = any_definitions(seed)
+  definitions: Definitions = Map.of([name_of("s", 0), name_of("r", 0)], name => {
+    (name, Frozen.of(unrolled(written, written[name].value, 1)))
+  })
+
+  reader = definitions["r0"].value
+  verdict = compare.compare(Schema(definitions), "s0", "r0")
+  shown = verdict.incompatibilities.flat_map(
+    each => objections(reader, each.example else panic("no example"))
+  )
+  for message in sendable(definitions, :named("s0"), max_bytes) {
+    for objection in objections(reader, message) { expect shown.has(objection) }
+  }
+}
+
+test "whatever a reader has against a short message, an example shows it" (seed: u32) {
+  for offset in 0..10 { check_nothing_is_missing(Int(seed) * 20 + offset * 2) }
+}
+
+test "an example shows it on thousands of fixed seeds too" {
+  set_time_limit(120s)
+  for seed in 0..3000 { check_nothing_is_missing(seed * 2) }
+}
