@@ -41,8 +41,8 @@ test "optional fields that became a choice are compared with its cases" {
   )
     == [
       `{} at $: the reader has no such case`,
-      `{"card":10} at $.card: the reader expects a whole number that's from 0 to 9`,
       `{"gift":""} at $: the reader doesn't know the field "gift"`,
+      `{"card":10} at $.card: the reader expects a whole number that's from 0 to 9`,
     ]
 }
 

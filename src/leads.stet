@@ -96,8 +96,10 @@ pub fn find(graph: Graph, sizes: Shortest, pair: Pair) -> List<Lead> {
       }
     )
     (:word(word), :choice(cases)) => [case_lead(size, pair, cases.get(word))]
+    (:record(sent), :choice(cases)) if sent.required.is_empty() =>
+      [fault(size, :unknown_case)] + lone_field_leads(graph, sizes, sent, cases)
     (:record(sent), :choice(cases)) => {
-      // With any other number of required fields, the shortest value isn't a case at all.
+      // With several required fields, no value is a case at all.
       case = if sent.required.size == 1 { cases.get(sent.required.key_at(0)) } else { none }
       [case_lead(size, pair, case)]
     }
@@ -111,6 +113,23 @@ fn fault(size: Bytes, take why: Fault) -> Lead { Lead { size, target: :fault(why
 fn case_lead(size: Bytes, pair: Pair, reader_case: Id?) -> Lead {
   reader = reader_case else return fault(size, :unknown_case)
   Lead { size, target: :case(Pair { ..pair, reader }) }
+}
+
+// A record with no required field can send any one of its fields alone, as a case is sent.
+fn lone_field_leads(
+  graph: Graph,
+  sizes: Shortest,
+  sent: Fields,
+  cases: Map<Text, Id>,
+) -> List<Lead> {
+  sent.optional.filter_map((label, field) => {
+    size = shortest.bytes("\{".size + shortest.member_size(label, try sizes.size(field)))
+    if cases.get(label) is some(case) and graph.nodes[case] is :record(read) {
+      Lead { size, target: try field_target(label, field, read) }
+    } else {
+      fault(size, :unknown_field(label))
+    }
+  })
 }
 
 fn list_leads(sizes: Shortest, items: Pair, sent: Lengths, read: Lengths) -> List<Lead> {
