@@ -94,6 +94,29 @@ def most_requests_open():
     assert other.next_reply()["result"]["compatible"]
 
 
+def comparisons_that_wait_for_many_names():
+    def codes(client, count):
+        replies = (message for message in iter(client.receive, None) if "method" not in message)
+        return [next(replies)["error"]["code"] for _ in range(count)]
+
+    def start(count, names):
+        client = Client()
+        client.define(**{f"hub{names}": "{%s}" % ",".join(f"{i}:m{i}" for i in range(names))})
+        for id in range(count):
+            client.start(id, "compare", ours=f"hub{names}", theirs="flag")
+        return client
+
+    # The quota of 4 million has room for 250 of these, whose names are never supplied.
+    client = start(300, names=15_990)
+    assert codes(client, 50) == [FULL] * 50
+    for id in range(300):
+        client.send(method="cancel", params={"id": id})
+    assert codes(client, 250) == [CANCELED] * 250
+
+    # So many definitions could never fit in one comparison.
+    assert codes(start(10, names=70_000), 10) == [TOO_COMPLEX] * 10
+
+
 def results_that_are_read_late():
     client = Client()
     client.define(any_text="text", long_text="text(..1000000)")
@@ -166,6 +189,7 @@ with server():
         cycles_with_too_many_pairs,
         most_comparisons_waiting,
         most_requests_open,
+        comparisons_that_wait_for_many_names,
         results_that_are_read_late,
         a_client_that_has_finished_sending,
         a_line_that_is_too_long,
