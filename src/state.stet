@@ -602,8 +602,15 @@ pub type Lookup = found(List<Frozen<Definition>>) | waiting | closed
 
 // Returns the definitions if the server has them all. Otherwise the call waits for those it lacks,
 // and the call's client is asked for any that nobody has been asked for yet.
-pub fn State.look_up(edit self, edit tx: Tx, call: CallNumber, names: [Name]) -> Lookup
+pub fn State.look_up(edit self, edit tx: Tx, call: CallNumber, names: [Name], held: Size) -> Lookup
     fails rpc.Error {
+  // Whether or not it has to wait, all the names that the call holds count toward the quota.
+  claim if (old @calls).get(call) is some(was) {
+    total = old @gathered - was.gathered + held
+    succeeds == (total <= max_gathered)
+      and (fails or (@gathered == total and @calls.get(call)?.gathered == held))
+  }
+
   // A request that's open is joined, and never replaced by another.
   claim every name: Name {
     if (old @requests).get(name) is some(open) { @requests.get(name)?.number == open.number }

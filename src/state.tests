@@ -54,10 +54,13 @@ test "gathered definitions count toward a quota until their comparison ends" {
   client = state.connect()
   for id in ["1", "2"] { state.start(edit tx, client, id, "a", "a") }
   (first, second) = (state.clients.at(client).calls.at("1"), state.clients.at(client).calls.at("2"))
-  for _ in 0..2 { expect state.look_up(edit tx, first, ["a"]) is :found(_) }
-  expect state.look_up(edit tx, second, ["a"]) fails rpc.Error { kind: :full, .. }
+  for held in 1..=2 {
+    expect state.look_up(edit tx, first, ["a"], held) is :found(_)
+  }
+
+  expect state.look_up(edit tx, second, ["a"], 1) fails rpc.Error { kind: :full, .. }
   state.cancel(edit tx, client, "1")
-  expect state.look_up(edit tx, second, ["a"]) is :found(_)
+  expect state.look_up(edit tx, second, ["a"], 1) is :found(_)
 }
 
 // The rest takes random steps, and after each one tests the rules about calls and requests as the
@@ -164,7 +167,7 @@ fn Bench.settle(edit self, edit tx: Tx) {
   @state.free_forgotten()
   while @state.next_job() is some(job) { @jobs.push(job) }
   for job in @jobs {
-    if @state.look_up(edit tx, job.call, [job.ours, job.theirs]) is :found(_) {
+    if @state.look_up(edit tx, job.call, [job.ours, job.theirs], 2) is :found(_) {
       @state.finish(edit tx, job.call, :result("0"))
     }
   }

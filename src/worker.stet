@@ -100,8 +100,8 @@ fn run(job: Job) fails rpc.Error {
 // Returns the job's two definitions, and all that they refer to.
 fn gather(job: Job) -> Definitions? fails rpc.Error {
   // However definitions refer to each other, none is fetched twice, and the fetching stops.
-  claim before fetch(_, names) {
-    every fetch(_, earlier) returned _ {
+  claim before fetch(_, names, _) {
+    every fetch(_, earlier, _) returned _ {
       every name in names { not earlier.has(name) }
     }
   }
@@ -112,7 +112,7 @@ fn gather(job: Job) -> Definitions? fails rpc.Error {
   while definitions.size < needed.size {
     invariant definitions.size <= needed.size
     invariant every i in 0..definitions.size { definitions.key_at(i) == needed.key_at(i) }
-    invariant every fetch(_, earlier) returned _ {
+    invariant every fetch(_, earlier, _) returned _ {
       every name in earlier { definitions.has(name) }
     }
 
@@ -123,11 +123,11 @@ fn gather(job: Job) -> Definitions? fails rpc.Error {
     batch = List.filled_by(count, index => copy needed.key_at(definitions.size + index))
     spec done = definitions.size
     spec bytes_before = gathered_bytes
-    for index, found in try fetch(job, batch) {
+    for index, found in try fetch(job, batch, needed.size) {
       invariant definitions.size == done + index and done + count <= needed.size
       invariant every i in 0..count { batch[i] == needed.key_at(done + i) }
       invariant every i in 0..definitions.size { definitions.key_at(i) == needed.key_at(i) }
-      invariant every fetch(_, earlier) returned _ {
+      invariant every fetch(_, earlier, _) returned _ {
         every name in earlier { definitions.has(name) or batch[index..].has(name) }
       }
 
@@ -146,11 +146,16 @@ fn gather(job: Job) -> Definitions? fails rpc.Error {
   definitions
 }
 
-fn fetch(job: Job, names: [Name]) -> List<Frozen<Definition>>? {
+// `held` is how many names the comparison keeps in memory meanwhile, which may be for minutes.
+fn fetch(job: Job, names: [Name], held: Size) -> List<Frozen<Definition>>? {
+  proved require held * definition.overhead <= max_gathered_bytes
   claim if succeeds and result is some(definitions) { definitions.size == names.size }
 
   loop {
-    match shared_state.change(Shared, (state, tx) => state.look_up(edit tx, job.call, names)) {
+    match shared_state.change(
+      Shared,
+      (state, tx) => state.look_up(edit tx, job.call, names, held),
+    ) {
       :found(definitions) => return definitions
       :closed => return none
       :waiting => {
