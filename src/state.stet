@@ -13,8 +13,9 @@ const max_stored_bytes = 64 << 20
 const max_calls = 10_000
 const max_calls_per_client = 2_000
 
-// Each comparison keeps a table of the definitions that it has gathered. This limits their total.
-const max_gathered = 4_000_000
+// Each comparison holds the names that it has gathered or has still to fetch. This limits their
+// total.
+const max_held = 4_000_000
 
 // A client's comparisons pause while this much is waiting to be sent to it.
 const max_unsent_bytes = 1 << 20
@@ -59,7 +60,7 @@ data Client {
 
 // A comparison that hasn't had its reply yet. It's a waiter of the request for each name in
 // `wanted`.
-data Call { client: ClientNumber, id: rpc.Id, wanted: Set<Name> = Set(), gathered: Int = 0 }
+data Call { client: ClientNumber, id: rpc.Id, wanted: Set<Name> = Set(), held: Int = 0 }
 
 // The server's call to a client for a definition. It belongs to no one comparison, and lasts for as
 // long as any is waiting.
@@ -89,7 +90,7 @@ pub type State {
   requests: Table<Name, Request> = Table(),
   jobs: Queue<Job> = Queue(),
   stored_bytes: Int = 0,
-  gathered: Int = 0,
+  held: Int = 0,
   last_number: Int = 0,
   told: ProofOnly<List<(ClientNumber, Notice)>> = proof_only([]),  // all that went into an outbox
 }
@@ -549,7 +550,7 @@ fn State.close(edit self, edit tx: Tx, call: CallNumber) {
   closed = copy @calls.at(call)
   @clients.at_to_edit(closed.client).calls.remove(closed.id)
   @calls.remove(call)
-  @gathered -= closed.gathered
+  @held -= closed.held
   tx.wake_all(call_changed(call))
   spec removed = self
   prove @keeps_requests_filed(old self)
@@ -606,9 +607,9 @@ pub fn State.look_up(edit self, edit tx: Tx, call: CallNumber, names: [Name], he
     fails rpc.Error {
   // Whether or not it has to wait, all the names that the call holds count toward the quota.
   claim if (old @calls).get(call) is some(was) {
-    total = old @gathered - was.gathered + held
-    succeeds == (total <= max_gathered)
-      and (fails or (@gathered == total and @calls.get(call)?.gathered == held))
+    total = old @held - was.held + held
+    succeeds == (total <= max_held)
+      and (fails or (@held == total and @calls.get(call)?.held == held))
   }
 
   // A request that's open is joined, and never replaced by another.
@@ -652,19 +653,21 @@ pub fn State.look_up(edit self, edit tx: Tx, call: CallNumber, names: [Name], he
   }
 
   if not @calls.has(call) { return :closed }
+  added = held - @calls.at(call).held
+  if @held + added > max_held {
+    fail rpc.Error { kind: :full, message: "too many large comparisons are in progress" }
+  }
+
+  @held += added
+  @calls.at_to_edit(call).held = held
+
   missing = names.filter(name => @meaning(call, name) is none)
   if missing.is_empty() {
-    if @gathered + names.size > max_gathered {
-      fail rpc.Error { kind: :full, message: "too many large comparisons are in progress" }
-    }
-
-    @gathered += names.size
-    @calls.at_to_edit(call).gathered += names.size
     return :found(names.map(name => @meaning(call, name) else panic("none is missing")))
   }
 
   for at, name in missing {
-    invariant @calls.has(call)
+    invariant @calls.get(call)?.held == held
     invariant every other: CallNumber, wanted: Name {
       @wants(other, wanted)
         == ((old self).wants(other, wanted) or (other == call and missing[..at].has(wanted)))
@@ -707,6 +710,7 @@ fn State.wait_for(edit self, edit tx: Tx, call: CallNumber, name: Name) {
   claim if (old @requests).get(name) is some(open) { @requests.get(name)?.number == open.number }
 
   claim @calls.has(call) and @requests.has(name)
+  claim @calls.get(call)?.held == (old @calls).get(call)?.held
   claim every other: CallNumber, wanted: Name {
     @wants(other, wanted) == ((old self).wants(other, wanted) or (other, wanted) == (call, name))
   }

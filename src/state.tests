@@ -48,8 +48,8 @@ test "comparisons have a quota for each client, and one for the server" {
   state.start(edit tx, latecomer, "1", "a", "a")
 }
 
-test "gathered definitions count toward a quota until their comparison ends" {
-  var state = State { gathered: max_gathered - 2 }, tx = Tx.for_test()
+test "the names that a comparison holds count toward a quota until it ends" {
+  var state = State { held: max_held - 2 }, tx = Tx.for_test()
   state.define(edit tx, "a", definition.parse("int"))
   client = state.connect()
   for id in ["1", "2"] { state.start(edit tx, client, id, "a", "a") }

@@ -118,6 +118,8 @@ fn gather(job: Job) -> Definitions? fails rpc.Error {
 
     invariant fetch.calls.size * definition.overhead <= gathered_bytes <= max_gathered_bytes
 
+    if needed.size * definition.overhead > max_gathered_bytes { fail too_large() }
+
     // A Set keeps its order, so those that have been gathered are at its start.
     count = min(max_batch_size, needed.size - definitions.size)
     batch = List.filled_by(count, index => copy needed.key_at(definitions.size + index))
@@ -134,16 +136,17 @@ fn gather(job: Job) -> Definitions? fails rpc.Error {
       invariant bytes_before + index * definition.overhead <= gathered_bytes <= max_gathered_bytes
 
       gathered_bytes += found.size
-      if gathered_bytes > max_gathered_bytes {
-        fail rpc.Error { kind: :too_complex, message: "the definitions are too large to compare" }
-      }
-
+      if gathered_bytes > max_gathered_bytes { fail too_large() }
       definitions[batch[index]] = found.shape
       needed.extend(found.references)
     }
   }
 
   definitions
+}
+
+fn too_large() -> rpc.Error {
+  rpc.Error { kind: :too_complex, message: "the definitions are too large to compare" }
 }
 
 // `held` is how many names the comparison keeps in memory meanwhile, which may be for minutes.
