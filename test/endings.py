@@ -5,6 +5,8 @@ import socket
 
 from harness import Client, server
 
+NOT_JSON = -32700
+
 
 def line(id, method, **params):
     return json.dumps({"jsonrpc": "2.0", "id": id, "method": method, "params": params}).encode()
@@ -22,5 +24,26 @@ def a_last_line_with_no_newline():
     assert [reply["id"] for reply in replies_to(calls) if "result" in reply] == [1, 2]
 
 
+def input_that_ends_anywhere():
+    """Each whole call gets its result, and a part of one gets an error."""
+    lines = [
+        line(0, "compare", ours="flag", theirs="flag"),
+        line(1, "define", name="count", definition="int"),
+        line(2, "compare", ours="flag", theirs="count"),
+    ]
+    for ending in [b"\n", b"\r\n"]:
+        calls = ending.join(lines) + ending
+        for size in range(len(calls) + 1):
+            sent = calls[:size].split(b"\n")
+            whole = [id for id, text in enumerate(sent) if text.strip() in lines]
+            is_cut = sent[-1] != b"" and sent[-1].strip() not in lines
+            replies = replies_to(calls[:size])
+            assert sorted(reply["id"] for reply in replies if "result" in reply) == whole, (sent, replies)
+            errors = [(reply["id"], reply["error"]["code"]) for reply in replies if "error" in reply]
+            assert errors == [(None, NOT_JSON)] * is_cut, (sent, replies)
+
+
 with server():
+    Client().define(flag="bool")
+    input_that_ends_anywhere()
     a_last_line_with_no_newline()
