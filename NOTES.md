@@ -30,7 +30,7 @@ SPEC.md is a brief, so these were decided here.
 - If either direction is too large to decide, the whole comparison fails.
 - An id is a number or a string of up to 256 bytes, and can't be used for a second comparison until the first has its reply. A call with no id gets no reply, and a `compare` with none does nothing.
 - A line that's too long or isn't one JSON-RPC message, such as a batch or a blank line, gets an error with a null id and closes the connection.
-- A client that closes only its sending side still gets its results.
+- A client that closes only its sending side still gets its results. Its last line needs no newline, and if that line is cut short, the error comes after the results.
 - A client that doesn't read its results has its comparisons paused.
 - A connection with no comparison in progress is closed after ten minutes of silence.
 - A shutdown doesn't wait for comparisons. Each client gets one error with a null id in place of their replies.

@@ -33,7 +33,16 @@ fn disconnect(client: ClientNumber) {
 pub fn handle_connection(edit connection: listener.Connection) {
   session = Session { client: shared_state.change(Shared, (state, _) => state.connect()) }
   read_lines(edit connection, session.client) catch :closed {
+    // The last line needn't end in a newline. If it's cut short, the error follows the results.
+    var goodbye = ""
+    if connection.buffered_size() > 0 {
+      act_on(edit connection, session.client, rpc.parse(connection.buffered())) catch rpc.Error(e) {
+        goodbye = rpc.goodbye_line(e)
+      }
+    }
+
     send_last_results(edit connection, session.client)
+    connection.send(goodbye)
   }
 }
 
@@ -51,13 +60,17 @@ fn read_lines(edit connection: listener.Connection, client: ClientNumber) {
 
     // A bad line closes the connection, since the client may be speaking some other protocol.
     input = rpc.parse(line) catch e { return connection.send(rpc.goodbye_line(e)) }
-    match input {
-      :answer(request, answer) => take_answer(client, request, answer)
-      :call(id, command) => {
-        outcome = run_command(client, id, command) catch e { rpc.Outcome.error(e) }
-        if id is some(known) and outcome is some(reply) {
-          connection.send_while_reading(rpc.reply_line(known, reply), max_read_ahead)
-        }
+    act_on(edit connection, client, input)
+  }
+}
+
+fn act_on(edit connection: listener.Connection, client: ClientNumber, input: rpc.Input) {
+  match input {
+    :answer(request, answer) => take_answer(client, request, answer)
+    :call(id, command) => {
+      outcome = run_command(client, id, command) catch e { rpc.Outcome.error(e) }
+      if id is some(known) and outcome is some(reply) {
+        connection.send_while_reading(rpc.reply_line(known, reply), max_read_ahead)
       }
     }
   }
