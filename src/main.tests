@@ -426,6 +426,20 @@ test "a shutdown waits for neither an idle client nor a definition" {
   })
 }
 
+test "a shutdown doesn't wait for the comparison of a client that has stopped sending" {
+  with_server(() => {
+    _ = request_for("a", send("ann", compare(1, "a", "a")))
+    expect send("bo", compare(1, "a", "a")).is_empty()
+    close("bo")
+    wait(1s)
+    since = checkpoint()
+    send_sigterm()
+    expect since.exit_codes() == [0]
+    elapsed_ms = checkpoint().at - since.at
+    expect elapsed_ms < 1000
+  })
+}
+
 // The rest has three clients take random steps at the same time. The proofs don't cover waking a
 // worker or a connection, and a wake that's lost shows up here as a call with no reply.
 

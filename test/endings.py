@@ -2,10 +2,11 @@
 """Tests clients that close their sending side, as in `nc < calls`."""
 import json
 import socket
+import time
 
 from harness import Client, server
 
-NOT_JSON = -32700
+NOT_JSON, SHUTTING_DOWN = -32700, 4
 
 
 def line(id, method, **params):
@@ -43,7 +44,20 @@ def input_that_ends_anywhere():
             assert errors == [(None, NOT_JSON)] * is_cut, (sent, replies)
 
 
-with server():
+def a_shutdown_before_the_last_result(process):
+    asked, finished = Client(), Client()
+    asked.start(1, "compare", ours="missing", theirs="flag")
+    asked.receive()
+    finished.start(1, "compare", ours="missing", theirs="flag")
+    finished.socket.shutdown(socket.SHUT_WR)
+    time.sleep(0.5)
+    process.terminate()
+    assert [json.loads(reply)["error"]["code"] for reply in finished.lines] == [SHUTTING_DOWN]
+    process.wait(20)
+
+
+with server() as process:
     Client().define(flag="bool")
     input_that_ends_anywhere()
     a_last_line_with_no_newline()
+    a_shutdown_before_the_last_result(process)
