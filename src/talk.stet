@@ -82,7 +82,10 @@ fn send_last_results(edit connection: listener.Connection, client: ClientNumber)
     shared_state.change(Shared, (state, tx) => state.decline_all(edit tx, client))
     if not has_calls(client) { return send_output(edit connection, client) }
     send_output(edit connection, client)
-    _ = connection.wait_for(state.outbox_changed(client), forever, () => has_output(client))
+
+    // A shutdown doesn't end this wait, so it has to be short.
+    _ = connection.wait_for(state.outbox_changed(client), 250ms, () => has_output(client))
+    if listener.is_draining() { fail listener.EndReason.draining }
   }
 }
 
