@@ -8,6 +8,9 @@ SPEC.md is a brief, so these were decided here.
 - **Does a reader reject fields that it doesn't know?** Yes, unless its record ends in `...`. A sender only ever sends the fields that it declares.
 - **What is one incompatibility?** One difference between one part of the sender's definition and one part of the reader's. If both use a named definition in several places, a difference in it is reported once, at the place with the shortest example.
 - **Which numbers?** Whole ones that fit in 64 bits with a sign. There are no fractions and no null.
+- **When does the minute for an answer begin?** When the request is queued. So a client that's asked for 1,000 definitions at once, and answers ten a second, loses about 400 comparisons to error 5. It could begin again at each of that client's answers, but then a slow client would keep the others waiting for longer.
+- **Should an odd line end a client's other comparisons?** It does, with an error, since the client may be speaking some other protocol. That includes a blank line at the end of a file of calls, and an answer whose id is null or isn't a whole number. These could be ignored instead.
+- **What does a comparison give if it's too large to decide?** Error 6 and nothing else, even if the other direction is known to be unreadable, or the search has seen a difference and hadn't yet reached it in order of size. It could give what's known, as `truncated`.
 
 ## Rules that must always hold
 1. Every example is a message that the sender may send and that the reader rejects.
@@ -27,8 +30,7 @@ SPEC.md is a brief, so these were decided here.
 - Two definitions are the same if they differ only in spaces, comments, or the order of fields and cases.
 - A comparison uses each definition as it was when the comparison began, even if that's then forgotten or replaced. For a name that had none, it uses the first that's given.
 - Names that are only aliases of each other, in a circle, describe no message.
-- If either direction is too large to decide, the whole comparison fails.
-- An id is a number or a string of up to 256 bytes, and can't be used for a second comparison until the first has its reply. A call with no id gets no reply, and a `compare` with none does nothing.
+- An id is a number or a string of up to 256 bytes, and can't be used for a second comparison until the first has its reply. A call with no id, or a null one, gets no reply, and a `compare` with none does nothing.
 - A line that's too long or isn't one JSON-RPC message, such as a batch or a blank line, gets an error with a null id and closes the connection.
 - A client that closes only its sending side still gets its results. Its last line needs no newline, and if that line is cut short, the error comes after the results.
 - A client that doesn't read its results has its comparisons paused.
