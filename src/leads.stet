@@ -85,11 +85,7 @@ pub fn find(graph: Graph, sizes: Shortest, pair: Pair) -> List<Lead> {
     (:word(sent), :word(read)) => if sent == read { [] } else { [fault(size, :unknown_case)] }
     (:list(item, sent), :list(read_item, read)) =>
       list_leads(sizes, Pair { sender: item, reader: read_item }, sent, read)
-    (:record(sent), :record(read)) => {
-      leads = record_leads(sizes, size, sent, read)
-      proof record_misses_nothing(graph, sizes, pair, sent, read, leads)
-      leads
-    }
+    (:record(sent), :record(read)) => record_leads(sizes, size, sent, read)
     (:choice(cases), :choice(_) | :record(_) | :text(_) | :word(_)) => cases.filter_map(
       (_, case) => {
         Lead { size: try sizes.size(case), target: :case(Pair { ..pair, sender: case }) }

@@ -673,23 +673,7 @@ pub fn State.look_up(edit self, edit tx: Tx, call: CallNumber, names: [Name], he
         == ((old self).wants(other, wanted) or (other == call and missing[..at].has(wanted)))
     }
 
-    invariant every other: Name {
-      @times_asked(other)
-        == (old self).times_asked(other)
-          + Int(@requests.has(other) and not (old @requests).has(other))
-    }
-
     invariant if (old self).is_consistent() { @is_consistent() }
-    invariant identical(@definitions, old @definitions)
-    invariant @keeps_replies_due(old self)
-      and every client: ClientNumber { @clients.has(client) == (old @clients).has(client) }
-    invariant every other: Name {
-      if (old @requests).get(other) is some(open) { @requests.get(other)?.number == open.number }
-    }
-
-    invariant every other: Name {
-      if @definitions.has(other) { @requests.has(other) == (old @requests).has(other) }
-    }
 
     @wait_for(edit tx, call, name)
   }

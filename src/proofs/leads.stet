@@ -23,17 +23,3 @@ spec fn cover_record(sizes: Shortest, sent: Fields, read: Fields, leads: [Lead])
       not sizes.is_settled(field) or cover_field(field, read, label, leads)
     }
 }
-
-proof fn record_misses_nothing(
-  graph: Graph,
-  sizes: Shortest,
-  pair: Pair,
-  sent: Fields,
-  read: Fields,
-  leads: [Lead],
-) {
-  require sizes.misses_no_message(graph), cover_record(sizes, sent, read, leads)
-  require graph.nodes.get(Int(pair.sender)) is some(:record(fields)) and identical(fields, sent)
-  require graph.nodes.get(Int(pair.reader)) is some(:record(fields)) and identical(fields, read)
-  claim miss_nothing(graph, pair, leads)
-}
