@@ -73,6 +73,19 @@ fn canceled(id: Int) -> Text { failed(id, -32800, "canceled") }
 
 fn receive(connection: Str) -> List<Text> { send(connection, "") }
 
+fn timed_out(id: Int, name: Str) -> Text {
+  failed(id, 5, "{name} is unavailable: there was no answer in time")
+}
+
+fn wait_until(time: MonotonicTime) { wait(time - Clock.monotonic()) }
+
+// Starts a comparison for each name, with ids from 0, and returns the requests for those names.
+fn get_asked_for(connection: Str, names: [Str]) -> List<Int> {
+  List.filled_by(names.size, id => {
+    request_for(names[id], send(connection, compare(id, names[id], names[id])))
+  })
+}
+
 test "a definition can be repeated, but no client can change it" {
   with_server(() => {
     expect send("ann", define(1, "flag", "bool") + define(2, "flag", " bool "))
@@ -388,9 +401,79 @@ test "a client has a minute to answer, and then another is asked" {
     wait(55s)
     expect receive("ann").is_empty()
     wait(5s)
-    expect receive("ann")
-      == [withdrawn(request), failed(1, 5, "a is unavailable: there was no answer in time")]
+    expect receive("ann") == [withdrawn(request), timed_out(1, "a")]
     expect send("bo", answer(request_for("a", receive("bo")), "int")) == [compatible(1)]
+  })
+}
+
+// 1,000 comparisons are slow to simulate, so slow/steady.py gives those to the built server.
+test "a client that answers steadily gets all its results, though that takes over a minute" {
+  with_server(() => {
+    _ = send("ann", define(0, "ours", "int"))
+    requests = send("ann", List.filled_by(100, id => compare(id, "ours", "partner{id}")).join(""))
+    expect requests.size == 100
+    for id, line in requests {
+      wait(1s)
+      expect send("ann", answer(request_for("partner{id}", [line]), "int")) == [compatible(id)]
+    }
+  })
+}
+
+test "each answer begins the minute again for the requests after it" {
+  with_server(() => {
+    start = Clock.monotonic()
+    for id, request in get_asked_for("ann", ["a", "b", "c"]) {
+      wait_until(start + 50s * (id + 1))
+      expect send("ann", answer(request, "int")) == [compatible(id)]
+    }
+  })
+}
+
+test "a request that's skipped runs out a minute after the last answer to an earlier one" {
+  with_server(() => {
+    [a, b, c] = get_asked_for("ann", ["a", "b", "c"]) else panic("three requests")
+    start = Clock.monotonic()
+    wait_until(start + 50s)
+    expect send("ann", refusal(a)) == [failed(0, 5, "a is unavailable: no such file")]
+    wait_until(start + 100s)
+    expect send("ann", answer(c, "int")) == [compatible(2)]
+    wait_until(start + 108s)
+    expect receive("ann").is_empty()
+    wait_until(start + 111s)
+    expect receive("ann") == [withdrawn(b), timed_out(1, "b")]
+  })
+}
+
+test "a client that shares a request waits as long as it lasts, and then has its own minute" {
+  with_server(() => {
+    [a, b] = get_asked_for("ann", ["a", "b"]) else panic("two requests")
+    start = Clock.monotonic()
+    wait_until(start + 5s)
+    expect send("bo", compare(7, "b", "b")).is_empty()
+    wait_until(start + 50s)
+    expect send("ann", answer(a, "int")) == [compatible(0)]
+    wait_until(start + 108s)
+    expect receive("bo").is_empty()
+    wait_until(start + 111s)
+    expect receive("ann") == [withdrawn(b), timed_out(1, "b")]
+    request = request_for("b", receive("bo"))
+    wait_until(start + 160s)
+    expect send("bo", answer(request, "int")) == [compatible(7)]
+  })
+}
+
+test "an answer to a withdrawn request gives the others no more time" {
+  with_server(() => {
+    [a, b] = get_asked_for("ann", ["a", "b"]) else panic("two requests")
+    start = Clock.monotonic()
+    wait_until(start + 10s)
+    expect send("ann", cancel(0)) == [withdrawn(a), canceled(0)]
+    wait_until(start + 50s)
+    expect send("ann", answer(a, "int")).is_empty()
+    wait_until(start + 58s)
+    expect receive("ann").is_empty()
+    wait_until(start + 61s)
+    expect receive("ann") == [withdrawn(b), timed_out(1, "b")]
   })
 }
 
