@@ -8,7 +8,6 @@ SPEC.md is a brief, so these were decided here.
 - **Does a reader reject fields that it doesn't know?** Yes, unless its record ends in `...`. A sender only ever sends the fields that it declares.
 - **What is one incompatibility?** One difference between one part of the sender's definition and one part of the reader's. If both use a named definition in several places, a difference in it is reported once, at the place with the shortest example.
 - **Which numbers?** Whole ones that fit in 64 bits with a sign. There are no fractions and no null.
-- **When does the minute for an answer begin?** When the request is queued. So a client that's asked for 1,000 definitions at once, and answers ten a second, loses about 400 comparisons to error 5. It could begin again at each of that client's answers, but then a slow client would keep the others waiting for longer.
 - **Should an odd line end a client's other comparisons?** It does, with an error, since the client may be speaking some other protocol. That includes a blank line at the end of a file of calls, and an answer whose id is null or isn't a whole number. These could be ignored instead.
 - **What does a comparison give if it's too large to decide?** Error 6 and nothing else, even if the other direction is known to be unreadable, or the search has seen a difference and hadn't yet reached it in order of size. It could give what's known, as `truncated`.
 
@@ -20,10 +19,14 @@ SPEC.md is a brief, so these were decided here.
 5. Canceling my comparison never takes away a request for a definition that another is waiting for.
 6. While I stay connected and the server is up, each of my comparisons gets exactly one reply, and none is held up by a definition that it doesn't need.
 7. A name never changes its meaning because someone submits something else under it.
+8. A request never runs out within a minute of being sent, or of its client's answering an earlier open one.
+9. A request that's never answered always runs out, whatever its client sends about later ones.
 
 ## Other rules
 - When the last comparison that's waiting for a definition ends, the request is withdrawn. A later comparison asks again.
-- A client fails to supply a definition if it answers with an error or an invalid definition, takes over a minute, or stops sending. The client of the oldest comparison that's still waiting is asked next.
+- A client fails to supply a definition if it answers with an error or an invalid definition, lets the request run out, or stops sending. The client of the oldest comparison that's still waiting is asked next.
+- A request counts as sent once it's queued for its client, and an answer counts from when the server reads it.
+- Only an answer to an earlier open request begins a request's minute again. An ignored answer, a `define`, a cancel, another request's running out and anything from another client don't.
 - An answer is ignored if its request was withdrawn, or was sent to another client.
 - A `define` from any client also ends the wait for that name.
 - A comparison needs every definition that its two names lead to, even one that both sides share. It waits for up to 64 at a time.

@@ -20,7 +20,8 @@ const max_held = 4_000_000
 // A client's comparisons pause while this much is waiting to be sent to it.
 const max_unsent_bytes = 1 << 20
 
-// How long a client has to answer a request for a definition.
+// How long a client has to answer a request for a definition. That begins again whenever it answers
+// an earlier one.
 const answer_timeout = 60s
 
 pub const job_added = tasks.Notify.new()
@@ -67,7 +68,7 @@ data Call { client: ClientNumber, id: rpc.Id, wanted: Set<Name> = Set(), held: I
 data Request {
   number: RequestNumber,
   asked: ClientNumber,
-  deadline: MonotonicTime,
+  deadline: MonotonicTime,  // unless it's renewed
   waiters: Table<CallNumber, ClientNumber>,
 }
 
@@ -88,6 +89,9 @@ pub type State {
   clients: Table<ClientNumber, Client> = Table(),
   calls: Table<CallNumber, Call> = Table(),
   requests: Table<Name, Request> = Table(),
+  // For each recent answer, the deadline that it gave its client's later requests. Those may be
+  // very many, so answering doesn't visit them.
+  renewals: Table<(ClientNumber, RequestNumber), MonotonicTime> = Table(),
   jobs: Queue<Job> = Queue(),
   stored_bytes: Int = 0,
   held: Int = 0,
@@ -101,6 +105,10 @@ pub type State {
   // A request is only made for a comparison that lacks a name, or in place of a declined one.
   claim every pub method except [look_up, decline, decline_all, decline_overdue, disconnect] {
     State.ask never called
+  }
+  // Only an answer renews requests, and only the passing of time ends a renewal.
+  claim every pub method except [renew_after, decline_overdue] {
+    identical(@renewals, old @renewals)
   }
   // A client stays connected until it disconnects.
   claim every pub method except [disconnect] {
@@ -209,6 +217,7 @@ fn State.visit_tables(edit self, edit visitor: Visitor) {
   visit_clients(edit @clients, edit visitor)
   @calls.visit(edit visitor)
   visit_requests(edit @requests, edit visitor)
+  @renewals.visit(edit visitor)
   @jobs.visit(edit visitor)
 
   prove every name: Name {
@@ -817,6 +826,25 @@ fn State.mark_answered(edit self, client: ClientNumber, number: RequestNumber) -
   name
 }
 
+// Begins the minute again for the requests that the client was sent after the one that it's
+// answering, if that one is open.
+pub fn State.renew_after(
+  edit self,
+  client: ClientNumber,
+  number: RequestNumber,
+  now: MonotonicTime,
+) {
+  claim every answered: (ClientNumber, RequestNumber) {
+    if answered == (client, number) and @owed(client, number) is not none {
+      @renewals.get(answered) == now + 60s
+    } else {
+      @renewals.get(answered) == (old @renewals).get(answered)
+    }
+  }
+
+  if @clients.at(client).asked.has(number) { @renewals.put((client, number), now + answer_timeout) }
+}
+
 // An answer is ignored if it comes too late, or from a client that wasn't asked.
 pub fn State.supply(
   edit self,
@@ -918,8 +946,36 @@ pub fn State.decline_all(edit self, edit tx: Tx, client: ClientNumber) {
   }
 }
 
+// The request's own minute is up, and so is that from each of its client's answers to earlier ones.
+spec fn State.is_overdue(self, name: Name, now: MonotonicTime) -> Bool {
+  @requests.get(name) is some(request)
+    and request.deadline <= now
+    and every earlier: RequestNumber {
+      if earlier < request.number and @renewals.get((request.asked, earlier)) is some(deadline) {
+        deadline <= now
+      }
+    }
+}
+
+fn State.overdue(self, now: MonotonicTime) -> List<Name> {
+  claim every name: Name { result.has(name) == @is_overdue(name, now) }
+
+  // A client's answer to its earliest request renews all that its other answers do.
+  var earliest = Map<ClientNumber, RequestNumber>()
+  for (client, number) in @renewals.keys_where((_, deadline) => now < deadline) {
+    earliest[client] = min(number, earliest.get(client) else number)
+  }
+
+  @requests.keys_where((_, request) => {
+    request.deadline <= now
+      and not (earliest.get(request.asked) is some(answered) and answered < request.number)
+  })
+}
+
 pub fn State.decline_overdue(edit self, edit tx: Tx, now: MonotonicTime) {
-  for name in @requests.keys_where((_, request) => request.deadline <= now) {
+  overdue = @overdue(now)
+  @renewals.retain((_, deadline) => now < deadline)
+  for name in overdue {
     invariant @only_closed_calls(old self)
     invariant if (old self).is_consistent() { @is_consistent() and @keeps_replies_due(old self) }
 

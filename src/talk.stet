@@ -142,6 +142,8 @@ fn check_memory() fails rpc.Error {
 }
 
 fn take_answer(client: ClientNumber, request: RequestNumber, answer: rpc.Answer) {
+  // Any answer counts, and from when it's read, since a long definition has to wait to be parsed.
+  shared_state.change(Shared, (state, _) => state.renew_after(client, request, Clock.monotonic()))
   match answer {
     :source(source) => supply(client, request, source) catch e {
       decline(client, request, e.message)
