@@ -79,6 +79,13 @@ fn Request.has_waiter(self) -> Bool {
   @waiters.any((_, _) => true)
 }
 
+// A request that has had its answer, and the client that gave it.
+type Answered = (ClientNumber, RequestNumber)
+
+// For each recent answer, the deadline that it gave its client's later requests. Those may be very
+// many, so answering doesn't visit them.
+type Renewals = Table<Answered, MonotonicTime>
+
 pub data Job { call: CallNumber, client: ClientNumber, ours: Name, theirs: Name }
 
 pub shared port Shared = SharedState<State>
@@ -89,9 +96,7 @@ pub type State {
   clients: Table<ClientNumber, Client> = Table(),
   calls: Table<CallNumber, Call> = Table(),
   requests: Table<Name, Request> = Table(),
-  // For each recent answer, the deadline that it gave its client's later requests. Those may be
-  // very many, so answering doesn't visit them.
-  renewals: Table<(ClientNumber, RequestNumber), MonotonicTime> = Table(),
+  renewals: Renewals = Table(),
   jobs: Queue<Job> = Queue(),
   stored_bytes: Int = 0,
   held: Int = 0,
@@ -106,6 +111,8 @@ pub type State {
   claim every pub method except [look_up, decline, decline_all, decline_overdue, disconnect] {
     State.ask never called
   }
+  // A request keeps its own deadline for as long as it's open.
+  claim every method { @keeps_deadlines(old self) }
   // Only an answer renews requests, and only the passing of time ends a renewal.
   claim every pub method except [renew_after, decline_overdue] {
     identical(@renewals, old @renewals)
@@ -173,6 +180,17 @@ spec fn State.keeps_meanings(self, before: State) -> Bool {
   }
 }
 
+// Each request is either new, or has the number, the client and the deadline that it had.
+spec fn State.keeps_deadlines(self, before: State) -> Bool {
+  @last_number >= before.last_number and every name: Name {
+    if @requests.get(name) is some(request) and request.number <= before.last_number {
+      before.requests.get(name) is some(was)
+        and (was.number, was.asked, was.deadline)
+          == (request.number, request.asked, request.deadline)
+    }
+  }
+}
+
 fn Client.visit_tables(edit self, edit visitor: Visitor) {
   claim @is_like(old self)
 
@@ -211,6 +229,7 @@ fn visit_requests(edit requests: Table<Name, Request>, edit visitor: Visitor) {
 
 fn State.visit_tables(edit self, edit visitor: Visitor) {
   claim if (old self).is_consistent() { @is_consistent() }
+  claim every answered: Answered { @renewals.get(answered) == (old @renewals).get(answered) }
 
   @definitions.visit(edit visitor)
   @forgotten.visit_tables(edit visitor)
@@ -737,6 +756,7 @@ fn State.ask(
   take waiters: Table<CallNumber, ClientNumber>,
 ) {
   proved require not @requests.has(name)
+  claim last Clock.monotonic returned now and @requests.get(name)?.deadline == now + 60s
   claim @requests.get(name) is some(request)
     and identical(@told, old @told + [(client, Notice.request(request.number, name))])
   claim @has_same_calls(old self) and @has_same_replies(old self)
@@ -834,7 +854,7 @@ pub fn State.renew_after(
   number: RequestNumber,
   now: MonotonicTime,
 ) {
-  claim every answered: (ClientNumber, RequestNumber) {
+  claim every answered: Answered {
     if answered == (client, number) and @owed(client, number) is not none {
       @renewals.get(answered) == now + 60s
     } else {
@@ -878,6 +898,11 @@ pub fn State.decline(
   number: RequestNumber,
   why: Str,
 ) {
+  // The request ends, no other is replaced, and a call that wasn't waiting for it stays open.
+  claim if (old self).is_consistent() and (old self).owed(client, number) is some(name) {
+    @replaces_only(old self, name) and @closed_only_waiters(old self, name)
+  }
+
   claim @only_closed_calls(old self)
   claim if (old self).is_consistent() and (old self).has_no_calls_of(client) {
     every other: RequestNumber {
@@ -890,7 +915,10 @@ pub fn State.decline(
   name = @mark_answered(client, number) else return
   error = rpc.Error { kind: :unavailable, message: "{name} is unavailable: {why}" }
   own_calls = @requests.at(name).waiters.keys_where((_, caller) => caller == client)
+  prove every call in own_calls { (old self).waiter(call, name) is not none }
   for call in own_calls.sorted() {
+    invariant @last_number == old @last_number and @keeps_deadlines(old self)
+    invariant if (old self).is_consistent() { @closed_only_waiters(old self, name) }
     invariant @only_closed_calls(old self)
     invariant if (old self).is_consistent() {
       @is_consistent_except(name) and @keeps_replies_due(old self)
@@ -905,24 +933,36 @@ pub fn State.decline(
     @finish(edit tx, call, :error(error))
   }
 
-  if not @requests.has(name) { return }
-  spec unanswered = self
+  if @requests.has(name) { @pass_on(edit tx, name) }
+}
+
+// Replaces a declined request with one to the client of its oldest waiter.
+fn State.pass_on(edit self, edit tx: Tx, name: Name) {
+  claim @has_same_calls(old self) and @has_same_replies(old self)
+  claim if (old self).numbers_are_issued() { @replaces_only(old self, name) }
+  claim if (old self).is_consistent_except(name) and not @definitions.has(name) { @is_consistent() }
+  claim every client: ClientNumber, number: RequestNumber {
+    if (old self).waiters_agree() and @has_no_calls_of(client) {
+      @owed(client, number) is none or (old self).owed(client, number) is not none
+    }
+  }
+
   waiters = @withdraw(edit tx, name)
   oldest = waiters.keys().min() else panic("a request has a waiter")
   next = waiters.at(oldest)
-  prove unanswered.waiter(oldest, name) == next
-  prove if (old self).is_consistent() {
-    @calls.get(oldest)?.client == next and not @definitions.has(name)
+  prove (old self).waiter(oldest, name) == next
+  prove if (old self).waiters_agree() { @calls.get(oldest)?.client == next }
+  prove if (old self).is_consistent_except(name) {
+    @numbers_are_issued() and @requests_are_filed(none)
   }
 
-  prove if (old self).is_consistent() { @numbers_are_issued() and @requests_are_filed(none) }
   @ask(edit tx, next, name, waiters)
   prove every call: CallNumber, wanted: Name {
-    @waiter(call, wanted) == unanswered.waiter(call, wanted)
+    @waiter(call, wanted) == (old self).waiter(call, wanted)
   }
 
-  prove if unanswered.calls_are_filed() { @calls_are_filed() }
-  prove if unanswered.waiters_agree() { @waiters_agree() }
+  prove if (old self).calls_are_filed() { @calls_are_filed() }
+  prove if (old self).waiters_agree() { @waiters_agree() }
 }
 
 // For a client that will never answer again.
@@ -957,31 +997,125 @@ spec fn State.is_overdue(self, name: Name, now: MonotonicTime) -> Bool {
     }
 }
 
-fn State.overdue(self, now: MonotonicTime) -> List<Name> {
-  claim every name: Name { result.has(name) == @is_overdue(name, now) }
+spec fn State.spares_calls_in_time(self, before: State, now: MonotonicTime) -> Bool {
+  every call: CallNumber {
+    if before.calls.has(call) and not @calls.has(call) {
+      any name: Name { before.wants(call, name) and before.is_overdue(name, now) }
+    }
+  }
+}
 
-  // A client's answer to its earliest request renews all that its other answers do.
-  var earliest = Map<ClientNumber, RequestNumber>()
-  for (client, number) in @renewals.keys_where((_, deadline) => now < deadline) {
-    earliest[client] = min(number, earliest.get(client) else number)
+fn State.overdue(self, now: MonotonicTime) -> List<Name> {
+  proved require every answered: Answered {
+    if @renewals.get(answered) is some(deadline) { now < deadline }
   }
 
+  claim every name in result { @is_overdue(name, now) }
+  claim every name: Name { result.has(name) or not @is_overdue(name, now) }
+
+  // A client's answer to its earliest request renews all that its other answers do.
+  earliest = earliest_answered(@renewals)
   @requests.keys_where((_, request) => {
     request.deadline <= now
       and not (earliest.get(request.asked) is some(answered) and answered < request.number)
   })
 }
 
+fn earliest_answered(renewals: Renewals) -> Map<ClientNumber, RequestNumber> {
+  claim every client: ClientNumber {
+    if result.get(client) is some(first) { renewals.has((client, first)) }
+  }
+
+  claim every client: ClientNumber, number: RequestNumber {
+    if renewals.has((client, number)) { result.get(client) is some(first) and first <= number }
+  }
+
+  var earliest = Map<ClientNumber, RequestNumber>()
+  recent = all_keys(renewals)
+  for at, (client, number) in recent {
+    invariant every each: ClientNumber {
+      if earliest.get(each) is some(first) { recent.has((each, first)) }
+    }
+
+    invariant every answered in recent[..at] {
+      earliest.get(answered.0) is some(first) and first <= answered.1
+    }
+
+    earliest[client] = min(number, earliest.get(client) else number)
+  }
+
+  earliest
+}
+
+spec fn has_just_unexpired(renewals: Renewals, before: Renewals, now: MonotonicTime) -> Bool {
+  every answered: Answered {
+    is_recent = before.get(answered) is some(deadline) and now < deadline
+    renewals.get(answered) == if is_recent { before.get(answered) } else { none }
+  }
+}
+
+fn drop_expired(edit renewals: Renewals, now: MonotonicTime) {
+  claim has_just_unexpired(renewals, old renewals, now)
+
+  expired = renewals.keys_where((_, deadline) => deadline <= now)
+  prove every each: Answered {
+    expired.has(each) == (renewals.get(each) is some(deadline) and deadline <= now)
+  }
+
+  for at, answered in expired {
+    invariant every each: Answered {
+      renewals.get(each) == if expired[..at].has(each) { none } else { (old renewals).get(each) }
+    }
+
+    renewals.remove(answered)
+  }
+}
+
 pub fn State.decline_overdue(edit self, edit tx: Tx, now: MonotonicTime) {
+  // A comparison only fails if it's waiting for a request that's overdue.
+  claim if (old self).is_consistent() { @spares_calls_in_time(old self, now) }
+
+  // Each overdue request ends, and no other is replaced.
+  claim if (old self).is_consistent() {
+    every name: Name {
+      if @requests.get(name) is some(request) {
+        (request.number > old @last_number) == (old self).is_overdue(name, now)
+      }
+    }
+  }
+
+  claim has_just_unexpired(@renewals, old @renewals, now)
+
+  drop_expired(edit @renewals, now)
   overdue = @overdue(now)
-  @renewals.retain((_, deadline) => now < deadline)
-  for name in overdue {
+  prove every name: Name { overdue.has(name) == (old self).is_overdue(name, now) }
+  for at, name in overdue {
+    invariant @keeps_deadlines(old self)
+    invariant if (old self).is_consistent() { @spares_calls_in_time(old self, now) }
+    invariant if (old self).is_consistent() {
+      every other: Name {
+        if @requests.get(other) is some(request) {
+          (request.number > old @last_number) == overdue[..at].has(other)
+        }
+      }
+    }
+
     invariant @only_closed_calls(old self)
     invariant if (old self).is_consistent() { @is_consistent() and @keeps_replies_due(old self) }
 
     // Declining one request fails calls, and that may have ended this one.
-    Request { number, asked, .. } = copy (@requests.get(name) else continue)
-    @tell(edit tx, asked, :withdrawal(number))
-    @decline(edit tx, asked, number, "there was no answer in time")
+    if @requests.has(name) { @time_out(edit tx, name) }
   }
+}
+
+fn State.time_out(edit self, edit tx: Tx, name: Name) {
+  claim @only_closed_calls(old self)
+  claim if (old self).is_consistent() { @is_consistent() and @keeps_replies_due(old self) }
+  claim if (old self).is_consistent() {
+    @replaces_only(old self, name) and @closed_only_waiters(old self, name)
+  }
+
+  Request { number, asked, .. } = copy @requests.at(name)
+  @tell(edit tx, asked, :withdrawal(number))
+  @decline(edit tx, asked, number, "there was no answer in time")
 }

@@ -34,6 +34,21 @@ spec fn State.only_closed_calls(self, before: State) -> Bool {
     and every client: ClientNumber { @clients.has(client) == before.clients.has(client) }
 }
 
+spec fn State.closed_only_waiters(self, before: State, name: Name) -> Bool {
+  every call: CallNumber {
+    if before.calls.has(call) and not @calls.has(call) { before.wants(call, name) }
+  }
+}
+
+// Any request for that name is new, and no other request is.
+spec fn State.replaces_only(self, before: State, name: Name) -> Bool {
+  every other: Name {
+    if @requests.get(other) is some(request) {
+      (request.number > before.last_number) == (other == name)
+    }
+  }
+}
+
 // Each answer that's owed was owed before, and hasn't been called off since.
 spec fn State.owes_no_more(self, before: State) -> Bool {
   every client: ClientNumber, number: RequestNumber {
@@ -71,6 +86,7 @@ spec fn Client.is_like(self, other: Client) -> Bool {
 spec fn Request.is_like(self, other: Request) -> Bool {
   @number == other.number
     and @asked == other.asked
+    and @deadline == other.deadline
     and every call: CallNumber { @waiters.get(call) == other.waiters.get(call) }
 }
 
