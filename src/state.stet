@@ -1,6 +1,6 @@
 // The state that all connections share, and its rules. A change runs on a draft, so if it fails or
 // panics, the state stays as it was and the other connections carry on.
-part consistency, proofs/state
+part consistency, deadlines, proofs/state
 
 import shared_state { Queue, SharedState, Table, Tx, Visitor }
 import tasks
@@ -19,10 +19,6 @@ const max_held = 4_000_000
 
 // A client's comparisons pause while this much is waiting to be sent to it.
 const max_unsent_bytes = 1 << 20
-
-// How long a client has to answer a request for a definition. That begins again whenever it answers
-// an earlier one.
-const answer_timeout = 60s
 
 pub const job_added = tasks.Notify.new()
 const outbox_changes = tasks.Notify.new()
@@ -78,13 +74,6 @@ fn Request.has_waiter(self) -> Bool {
 
   @waiters.any((_, _) => true)
 }
-
-// A request that has had its answer, and the client that gave it.
-type Answered = (ClientNumber, RequestNumber)
-
-// For each recent answer, the deadline that it gave its client's later requests. Those may be very
-// many, so answering doesn't visit them.
-type Renewals = Table<Answered, MonotonicTime>
 
 pub data Job { call: CallNumber, client: ClientNumber, ours: Name, theirs: Name }
 
@@ -176,17 +165,6 @@ spec fn State.keeps_meanings(self, before: State) -> Bool {
   every call: CallNumber, name: Name {
     if before.calls.has(call) and before.meaning(call, name) is some(definition) {
       identical(@meaning(call, name), some(definition)) or not @calls.has(call)
-    }
-  }
-}
-
-// Each request is either new, or has the number, the client and the deadline that it had.
-spec fn State.keeps_deadlines(self, before: State) -> Bool {
-  @last_number >= before.last_number and every name: Name {
-    if @requests.get(name) is some(request) and request.number <= before.last_number {
-      before.requests.get(name) is some(was)
-        and (was.number, was.asked, was.deadline)
-          == (request.number, request.asked, request.deadline)
     }
   }
 }
@@ -846,25 +824,6 @@ fn State.mark_answered(edit self, client: ClientNumber, number: RequestNumber) -
   name
 }
 
-// Begins the minute again for the requests that the client was sent after the one that it's
-// answering, if that one is open.
-pub fn State.renew_after(
-  edit self,
-  client: ClientNumber,
-  number: RequestNumber,
-  now: MonotonicTime,
-) {
-  claim every answered: Answered {
-    if answered == (client, number) and @owed(client, number) is not none {
-      @renewals.get(answered) == now + 60s
-    } else {
-      @renewals.get(answered) == (old @renewals).get(answered)
-    }
-  }
-
-  if @clients.at(client).asked.has(number) { @renewals.put((client, number), now + answer_timeout) }
-}
-
 // An answer is ignored if it comes too late, or from a client that wasn't asked.
 pub fn State.supply(
   edit self,
@@ -984,138 +943,4 @@ pub fn State.decline_all(edit self, edit tx: Tx, client: ClientNumber) {
 
     @decline(edit tx, client, number, "the client has stopped sending")
   }
-}
-
-// The request's own minute is up, and so is that from each of its client's answers to earlier ones.
-spec fn State.is_overdue(self, name: Name, now: MonotonicTime) -> Bool {
-  @requests.get(name) is some(request)
-    and request.deadline <= now
-    and every earlier: RequestNumber {
-      if earlier < request.number and @renewals.get((request.asked, earlier)) is some(deadline) {
-        deadline <= now
-      }
-    }
-}
-
-spec fn State.spares_calls_in_time(self, before: State, now: MonotonicTime) -> Bool {
-  every call: CallNumber {
-    if before.calls.has(call) and not @calls.has(call) {
-      any name: Name { before.wants(call, name) and before.is_overdue(name, now) }
-    }
-  }
-}
-
-fn State.overdue(self, now: MonotonicTime) -> List<Name> {
-  proved require every answered: Answered {
-    if @renewals.get(answered) is some(deadline) { now < deadline }
-  }
-
-  claim every name in result { @is_overdue(name, now) }
-  claim every name: Name { result.has(name) or not @is_overdue(name, now) }
-
-  // A client's answer to its earliest request renews all that its other answers do.
-  earliest = earliest_answered(@renewals)
-  @requests.keys_where((_, request) => {
-    request.deadline <= now
-      and not (earliest.get(request.asked) is some(answered) and answered < request.number)
-  })
-}
-
-fn earliest_answered(renewals: Renewals) -> Map<ClientNumber, RequestNumber> {
-  claim every client: ClientNumber {
-    if result.get(client) is some(first) { renewals.has((client, first)) }
-  }
-
-  claim every client: ClientNumber, number: RequestNumber {
-    if renewals.has((client, number)) { result.get(client) is some(first) and first <= number }
-  }
-
-  var earliest = Map<ClientNumber, RequestNumber>()
-  recent = all_keys(renewals)
-  for at, (client, number) in recent {
-    invariant every each: ClientNumber {
-      if earliest.get(each) is some(first) { recent.has((each, first)) }
-    }
-
-    invariant every answered in recent[..at] {
-      earliest.get(answered.0) is some(first) and first <= answered.1
-    }
-
-    earliest[client] = min(number, earliest.get(client) else number)
-  }
-
-  earliest
-}
-
-spec fn has_just_unexpired(renewals: Renewals, before: Renewals, now: MonotonicTime) -> Bool {
-  every answered: Answered {
-    is_recent = before.get(answered) is some(deadline) and now < deadline
-    renewals.get(answered) == if is_recent { before.get(answered) } else { none }
-  }
-}
-
-fn drop_expired(edit renewals: Renewals, now: MonotonicTime) {
-  claim has_just_unexpired(renewals, old renewals, now)
-
-  expired = renewals.keys_where((_, deadline) => deadline <= now)
-  prove every each: Answered {
-    expired.has(each) == (renewals.get(each) is some(deadline) and deadline <= now)
-  }
-
-  for at, answered in expired {
-    invariant every each: Answered {
-      renewals.get(each) == if expired[..at].has(each) { none } else { (old renewals).get(each) }
-    }
-
-    renewals.remove(answered)
-  }
-}
-
-pub fn State.decline_overdue(edit self, edit tx: Tx, now: MonotonicTime) {
-  // A comparison only fails if it's waiting for a request that's overdue.
-  claim if (old self).is_consistent() { @spares_calls_in_time(old self, now) }
-
-  // Each overdue request ends, and no other is replaced.
-  claim if (old self).is_consistent() {
-    every name: Name {
-      if @requests.get(name) is some(request) {
-        (request.number > old @last_number) == (old self).is_overdue(name, now)
-      }
-    }
-  }
-
-  claim has_just_unexpired(@renewals, old @renewals, now)
-
-  drop_expired(edit @renewals, now)
-  overdue = @overdue(now)
-  prove every name: Name { overdue.has(name) == (old self).is_overdue(name, now) }
-  for at, name in overdue {
-    invariant @keeps_deadlines(old self)
-    invariant if (old self).is_consistent() { @spares_calls_in_time(old self, now) }
-    invariant if (old self).is_consistent() {
-      every other: Name {
-        if @requests.get(other) is some(request) {
-          (request.number > old @last_number) == overdue[..at].has(other)
-        }
-      }
-    }
-
-    invariant @only_closed_calls(old self)
-    invariant if (old self).is_consistent() { @is_consistent() and @keeps_replies_due(old self) }
-
-    // Declining one request fails calls, and that may have ended this one.
-    if @requests.has(name) { @time_out(edit tx, name) }
-  }
-}
-
-fn State.time_out(edit self, edit tx: Tx, name: Name) {
-  claim @only_closed_calls(old self)
-  claim if (old self).is_consistent() { @is_consistent() and @keeps_replies_due(old self) }
-  claim if (old self).is_consistent() {
-    @replaces_only(old self, name) and @closed_only_waiters(old self, name)
-  }
-
-  Request { number, asked, .. } = copy @requests.at(name)
-  @tell(edit tx, asked, :withdrawal(number))
-  @decline(edit tx, asked, number, "there was no answer in time")
 }
