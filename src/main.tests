@@ -162,6 +162,8 @@ test "a line that isn't JSON-RPC closes the connection" {
     ("hello", -32700),
     ("[]", -32600),
     (`{"jsonrpc":"1.0","id":1,"method":"define"}`, -32600),
+    (`{"jsonrpc":"2.0","id":"3","result":{"definition":"int"}}`, -32600),
+    (`{"jsonrpc":"2.0","id":null,"result":{"definition":"int"}}`, -32600),
     (`{"jsonrpc":"2.0","id":[],"method":"define"}`, -32600),
     (`{"jsonrpc":"2.0","id":"` + "x".repeat(257) + `","method":"define"}`, -32600),
   )
@@ -169,7 +171,16 @@ test "a line that isn't JSON-RPC closes the connection" {
   with_server(() => {
     reply = write_bytes("ann", line + "\n" + define(1, "flag", "bool"), 1s)
     expect json.parse(reply.bytes()).at("error").at("code").int() == code
+    expect json.parse(reply.bytes()).at("id").value() is :null
     expect reply.is_closed()
+  })
+}
+
+test "an error with a null id gets no reply, and answers no request" {
+  with_server(() => {
+    request = request_for("a", send("ann", compare(1, "a", "a")))
+    expect send("ann", failed(none, -32700, "Parse error") + "\n").is_empty()
+    expect send("ann", answer(request, "int")) == [compatible(1)]
   })
 }
 

@@ -25,6 +25,14 @@ def a_last_line_with_no_newline():
     assert [reply["id"] for reply in replies_to(calls) if "result" in reply] == [1, 2]
 
 
+def blank_lines_in_a_file_of_calls():
+    defines = [line(id, "define", name=f"name{id}", definition="int") for id in range(2)]
+    compares = [line(id, "compare", ours="name0", theirs="name1") for id in range(2, 52)]
+    replies = replies_to(b"\n".join([b"", *defines, b"\t\r", *compares, b"", b"  "]))
+    assert all("result" in reply for reply in replies), replies
+    assert sorted(reply["id"] for reply in replies) == list(range(52))
+
+
 def input_that_ends_anywhere():
     """Each whole call gets its result, and a part of one gets an error."""
     lines = [
@@ -60,4 +68,5 @@ with server() as process:
     Client().define(flag="bool")
     input_that_ends_anywhere()
     a_last_line_with_no_newline()
+    blank_lines_in_a_file_of_calls()
     a_shutdown_before_the_last_result(process)
