@@ -160,10 +160,18 @@ test "an id may be a string, and a call without one gets no reply" {
 test "a line that isn't JSON-RPC closes the connection" {
   (line, code) = each(
     ("hello", -32700),
+    (" \u{c}", -32700),
+    ("\u{a0}", -32700),
     ("[]", -32600),
     (`{"jsonrpc":"1.0","id":1,"method":"define"}`, -32600),
     (`{"jsonrpc":"2.0","id":"3","result":{"definition":"int"}}`, -32600),
     (`{"jsonrpc":"2.0","id":null,"result":{"definition":"int"}}`, -32600),
+    (`{"jsonrpc":"2.0","id":null,"result":{},"error":{"code":1,"message":"no"}}`, -32600),
+    (`{"jsonrpc":"2.0","id":null,"error":null}`, -32600),
+    (`{"jsonrpc":"2.0","id":null,"error":"no"}`, -32600),
+    (`{"jsonrpc":"2.0","error":{"code":1,"message":"no"}}`, -32600),
+    (`{"jsonrpc":"2.0","id":"null","error":{"code":1,"message":"no"}}`, -32600),
+    (`{"jsonrpc":"1.0","id":null,"error":{"code":1,"message":"no"}}`, -32600),
     (`{"jsonrpc":"2.0","id":[],"method":"define"}`, -32600),
     (`{"jsonrpc":"2.0","id":"` + "x".repeat(257) + `","method":"define"}`, -32600),
   )
@@ -181,6 +189,33 @@ test "an error with a null id gets no reply, and answers no request" {
     request = request_for("a", send("ann", compare(1, "a", "a")))
     expect send("ann", failed(none, -32700, "Parse error") + "\n").is_empty()
     expect send("ann", answer(request, "int")) == [compatible(1)]
+  })
+}
+
+table Blank       | text: Str {
+  space           | " "
+  tab             | "\t"
+  carriage_return | "\r"
+}
+
+type Harmless = blank(List<Blank>) | null_id_error(code: Int, message: Text)
+
+fn Harmless.line(self) -> Text {
+  match self {
+    :blank(blanks) => blanks.map(blank => blank.text).join("") + "\n"
+    :null_id_error(code, message) => failed(none, code, message) + "\n"
+  }
+}
+
+test "harmless lines change no reply, wherever they are" (noise: [List<Harmless>; 5]) {
+  set_time_limit(120s)
+  gaps = noise.map(lines => lines.map(each => each.line()).join(""))
+  with_server(() => {
+    expect send("ann", gaps[0] + define(1, "a", "int") + gaps[1]) == [done(1)]
+    request = request_for("b", send("ann", compare(2, "a", "b") + gaps[2] + compare(3, "a", "b")))
+    expect send("ann", gaps[3] + cancel(3)) == [canceled(3)]
+    expect send("ann", answer(request, "int") + gaps[4]) == [compatible(2)]
+    expect not write_bytes("ann", "", 1s).is_closed()
   })
 }
 

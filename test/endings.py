@@ -6,7 +6,7 @@ import time
 
 from harness import Client, server
 
-NOT_JSON, SHUTTING_DOWN = -32700, 4
+NOT_JSON, NOT_A_REQUEST, SHUTTING_DOWN = -32700, -32600, 4
 
 
 def line(id, method, **params):
@@ -33,19 +33,27 @@ def blank_lines_in_a_file_of_calls():
     assert sorted(reply["id"] for reply in replies) == list(range(52))
 
 
+def the_longest_blank_line():
+    for ending in [b"", b"\n", b"\r\n"]:
+        longest = b" " * (1 << 20) + ending
+        assert replies_to(longest) == []
+        for extra in [b" ", b"  "]:
+            assert [reply["error"]["code"] for reply in replies_to(extra + longest)] == [NOT_A_REQUEST]
+
+
 def input_that_ends_anywhere():
-    """Each whole call gets its result, and a part of one gets an error."""
+    """Each whole call gets its result, a part of one gets an error, and a blank line gets nothing."""
     lines = [
         line(0, "compare", ours="flag", theirs="flag"),
         line(1, "define", name="count", definition="int"),
         line(2, "compare", ours="flag", theirs="count"),
     ]
-    for ending in [b"\n", b"\r\n"]:
+    for ending in [b"\n", b"\r\n", b"\n\n \t\r \r\n"]:
         calls = ending.join(lines) + ending
         for size in range(len(calls) + 1):
             sent = calls[:size].split(b"\n")
-            whole = [id for id, text in enumerate(sent) if text.strip() in lines]
-            is_cut = sent[-1] != b"" and sent[-1].strip() not in lines
+            whole = [lines.index(text.strip()) for text in sent if text.strip() in lines]
+            is_cut = sent[-1].strip() not in [b"", *lines]
             replies = replies_to(calls[:size])
             assert sorted(reply["id"] for reply in replies if "result" in reply) == whole, (sent, replies)
             errors = [(reply["id"], reply["error"]["code"]) for reply in replies if "error" in reply]
@@ -69,4 +77,5 @@ with server() as process:
     input_that_ends_anywhere()
     a_last_line_with_no_newline()
     blank_lines_in_a_file_of_calls()
+    the_longest_blank_line()
     a_shutdown_before_the_last_result(process)
