@@ -8,7 +8,6 @@ SPEC.md is a brief, so these were decided here.
 - **Does a reader reject fields that it doesn't know?** Yes, unless its record ends in `...`. A sender only ever sends the fields that it declares.
 - **What is one incompatibility?** One difference between one part of the sender's definition and one part of the reader's. If both use a named definition in several places, a difference in it is reported once, at the place with the shortest example.
 - **Which numbers?** Whole ones that fit in 64 bits with a sign. There are no fractions and no null.
-- **Should an odd line end a client's other comparisons?** It does, with an error, since the client may be speaking some other protocol. That includes a blank line at the end of a file of calls, and an answer whose id is null or isn't a whole number. These could be ignored instead.
 - **What does a comparison give if it's too large to decide?** Error 6 and nothing else, even if the other direction is known to be unreadable, or the search has seen a difference and hadn't yet reached it in order of size. It could give what's known, as `truncated`.
 
 ## Rules that must always hold
@@ -21,6 +20,7 @@ SPEC.md is a brief, so these were decided here.
 7. A name never changes its meaning because someone submits something else under it.
 8. A request never runs out within a minute of being sent, or of its client's answering an earlier open one.
 9. A request that's never answered always runs out, whatever its client sends about later ones.
+10. Blank lines, wherever I put them, change none of my replies.
 
 ## Other rules
 - When the last comparison that's waiting for a definition ends, the request is withdrawn. A later comparison asks again.
@@ -34,7 +34,8 @@ SPEC.md is a brief, so these were decided here.
 - A comparison uses each definition as it was when the comparison began, even if that's then forgotten or replaced. For a name that had none, it uses the first that's given.
 - Names that are only aliases of each other, in a circle, describe no message.
 - An id is a number or a string of up to 256 bytes, and can't be used for a second comparison until the first has its reply. A call with no id, or a null one, gets no reply, and a `compare` with none does nothing.
-- A line that's too long or isn't one JSON-RPC message, such as a batch or a blank line, gets an error with a null id and closes the connection.
+- A response with a null id is only ignored if its `error` is an object and its `result` is absent or null.
+- A line that's too long, even a blank one, gets an error with a null id and closes the connection. So does any other that isn't ignored and isn't one call or one answer, such as a batch, or an answer whose id isn't a whole number.
 - A client that closes only its sending side still gets its results. Its last line needs no newline, and if that line is cut short, the error comes after the results.
 - A client that doesn't read its results has its comparisons paused.
 - A connection with no comparison in progress is closed after ten minutes of silence.

@@ -37,10 +37,15 @@ pub type Command =
 pub type Answer = source(Text) | refusal(why: Text)
 
 // A call without an id is a notification, which gets no reply.
-pub type Input = call(id: Id?, command: Command) | answer(request: Int, answer: Answer)
+pub type Input = call(id: Id?, command: Command) | answer(request: Int, answer: Answer) | nothing
+
+const blanks = ascii_set(" \t\r")
+
+fn is_blank(line: [u8]) -> Bool { line.skip(0, blanks) == line.size }
 
 // Fails if the line isn't JSON-RPC at all. A bad call is an `:invalid` command instead.
 pub fn parse(line: [u8]) -> Input fails Error {
+  if is_blank(line) { return :nothing }
   document = json.parse(line) catch e { fail Error { kind: :not_json, message: "{e}" } }
   read_input(document.root()) catch e { fail Error { kind: :not_a_request, message: "{e}" } }
 }
@@ -49,6 +54,7 @@ fn read_input(message: json.Node) -> Input {
   version = message.at("jsonrpc")
   if version.text() != "2.0" { fail version.error(`must be "2.0"`) }
 
+  if is_error_with_null_id(message) { return :nothing }
   if message.get("result") is not none or message.get("error") is not none {
     answer = read_answer(message) catch e { Answer.refusal("{e}") }
     return :answer(message.at("id").int(), answer)
@@ -61,6 +67,13 @@ fn read_input(message: json.Node) -> Input {
   }
 
   :call(id, command)
+}
+
+// A client sends this when it can't read a line, so it answers no request.
+fn is_error_with_null_id(message: json.Node) -> Bool {
+  message.at("id").value() is :null
+    and message.at("error").value() is :object(_)
+    and not message.at("result").has_value()
 }
 
 fn read_id(id: json.Node) -> Id {

@@ -35,10 +35,8 @@ pub fn handle_connection(edit connection: listener.Connection) {
   read_lines(edit connection, session.client) catch :closed {
     // The last line needn't end in a newline. If it's cut short, the error follows the results.
     var goodbye = ""
-    if connection.buffered_size() > 0 {
-      act_on(edit connection, session.client, rpc.parse(connection.buffered())) catch rpc.Error(e) {
-        goodbye = rpc.goodbye_line(e)
-      }
+    act_on_last_line(edit connection, session.client) catch rpc.Error(e) {
+      goodbye = rpc.goodbye_line(e)
     }
 
     send_last_results(edit connection, session.client)
@@ -64,8 +62,19 @@ fn read_lines(edit connection: listener.Connection, client: ClientNumber) {
   }
 }
 
+fn act_on_last_line(edit connection: listener.Connection, client: ClientNumber) {
+  // Until the newline comes, the listener allows one byte more, in case it's a carriage return.
+  if connection.buffered_size() > max_line_size { fail line_too_long() }
+  act_on(edit connection, client, rpc.parse(connection.buffered()))
+}
+
+fn line_too_long() -> rpc.Error {
+  rpc.Error { kind: :not_a_request, message: "a line may have at most 1 MiB" }
+}
+
 fn act_on(edit connection: listener.Connection, client: ClientNumber, input: rpc.Input) {
   match input {
+    :nothing => {}
     :answer(request, answer) => take_answer(client, request, answer)
     :call(id, command) => {
       outcome = run_command(client, id, command) catch e { rpc.Outcome.error(e) }
@@ -166,7 +175,7 @@ pub fn send_goodbye(socket: net.Conn, reason: listener.EndReason) {
   error = match reason {
     :full => rpc.Error { kind: :full, message: "the server is full" }
     :draining => rpc.Error { kind: :shutting_down, message: "the server is shutting down" }
-    :too_long => rpc.Error { kind: :not_a_request, message: "a line may have at most 1 MiB" }
+    :too_long => line_too_long()
     :idle | :stopped(_) | :closed | :aborted => return
   }
 
