@@ -160,6 +160,8 @@ test "an id may be a string, and a call without one gets no reply" {
 test "a line that isn't JSON-RPC closes the connection" {
   (line, code) = each(
     ("hello", -32700),
+    ("GET / HTTP/1.1", -32700),
+    ("\nGET / HTTP/1.1", -32700),
     (" \u{c}", -32700),
     ("\u{a0}", -32700),
     ("[]", -32600),
@@ -181,6 +183,13 @@ test "a line that isn't JSON-RPC closes the connection" {
     expect json.parse(reply.bytes()).at("error").at("code").int() == code
     expect json.parse(reply.bytes()).at("id").value() is :null
     expect reply.is_closed()
+  })
+}
+
+test "a call that a web page posts isn't acted on" {
+  with_server(() => {
+    expect write_bytes("page", "POST / HTTP/1.1\r\n\r\n" + define(1, "a", "bool"), 1s).is_closed()
+    expect send("ann", define(1, "a", "int")) == [done(1)]
   })
 }
 
