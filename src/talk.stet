@@ -18,6 +18,9 @@ pub const options: listener.Options = listener.Options {
   shutdown_timeout: 4s,
   idle_timeout: 10m,
   read_timeout: 60s,
+  // An HTTP request gets its error like any other bad line. That closes the connection, so nothing
+  // that a web page posts is acted on.
+  http: true,
   files_per_connection: 0,
   memory_per_connection: 2 * max_line_size,
   limits: tasks.Limits { cpu: :per_slice(10s), memory: 256 * max_line_size },
