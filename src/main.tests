@@ -537,6 +537,7 @@ test "a silent client is disconnected, unless it's waiting for a result" {
   set_time_limit(120s)
   with_server(() => {
     _ = send("idle", define(1, "flag", "bool"))
+    _ = send("blank", define(1, "flag", "bool") + " ")
     var request = request_for("a0", send("ann", compare(1, "a0", "a0")))
     expect send("bo", compare(1, "a0", "a0")).is_empty()
     for index in 1..=13 {
@@ -546,7 +547,27 @@ test "a silent client is disconnected, unless it's waiting for a result" {
 
     expect send("ann", answer(request, "int")) == [compatible(1)]
     expect receive("bo") == [compatible(1)]
-    expect write_bytes("idle", "", 1s).is_closed()
+    for client in ["idle", "blank"] { expect write_bytes(client, "", 1s).is_closed() }
+  })
+}
+
+test "blanks with no newline don't cost a waiting client its result, but half a call does" {
+  (ending, is_blank) = each(("", true), ("  ", true), ("\t\r", true), (` {"jsonrpc"`, false))
+  with_server(() => {
+    [a, b] = get_asked_for("ann", ["a", "b"]) else panic("two requests")
+    expect send("bo", compare(7, "b", "b") + ending).is_empty()
+    for id, request in [a, b] {
+      wait(50s)
+      expect send("ann", answer(request, "int")) == [compatible(id)]
+    }
+
+    reply = write_bytes("bo", "", 1s)
+    expect reply.bytes().utf8_lossy() == if is_blank { compatible(7) + "\n" } else { "" }
+    expect reply.is_closed() == not is_blank
+
+    expect send("bo", "\n" + `{"jsonrpc"`).is_empty()
+    wait(60s)
+    expect write_bytes("bo", "", 1s).is_closed()
   })
 }
 
