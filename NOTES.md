@@ -38,5 +38,5 @@ SPEC.md is a brief, so these were decided here.
 - A line that's too long, even a blank one, gets an error with a null id and closes the connection. So does any other that isn't ignored and isn't one call or one answer, such as a batch, or an answer whose id isn't a whole number.
 - A client that closes only its sending side still gets its results. Its last line needs no newline, and if that line is cut short, the error comes after the results.
 - A client that doesn't read its results has its comparisons paused.
-- A connection with no comparison in progress is closed after ten minutes of silence.
+- A connection with no comparison in progress is closed after ten minutes of silence. Any connection is closed after a minute of silence partway through a line, unless that line is blank so far.
 - A shutdown doesn't wait for comparisons. Each client gets one error with a null id in place of their replies.

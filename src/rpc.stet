@@ -41,7 +41,7 @@ pub type Input = call(id: Id?, command: Command) | answer(request: Int, answer: 
 
 const blanks = ascii_set(" \t\r")
 
-fn is_blank(line: [u8]) -> Bool { line.skip(0, blanks) == line.size }
+pub fn is_blank(line: [u8]) -> Bool { line.skip(0, blanks) == line.size }
 
 // Fails if the line isn't JSON-RPC at all. A bad call is an `:invalid` command instead.
 pub fn parse(line: [u8]) -> Input fails Error {

@@ -53,16 +53,30 @@ fn read_lines(edit connection: listener.Connection, client: ClientNumber) {
     connection.idle_timeout = if has_calls(client) { forever } else { options.idle_timeout }
     send_output(edit connection, client)
     connection.mark_idle()  // A shutdown doesn't wait for a connection that is between requests.
-    line = connection.read_line_or(
-      max_line_size,
-      state.outbox_changed(client),
-      () => has_output(client),
-    ) else continue
+    line = next_line(edit connection, client) else continue
 
     // A bad line closes the connection, since the client may be speaking some other protocol.
     input = rpc.parse(line) catch e { return connection.send(rpc.goodbye_line(e)) }
     act_on(edit connection, client, input)
   }
+}
+
+// Returns none if the wait ends without a line, as when there's something to send.
+fn next_line(edit connection: listener.Connection, client: ClientNumber) -> List<u8>? {
+  line = connection.read_line_or(
+    max_line_size,
+    state.outbox_changed(client),
+    () => has_output(client),
+  ) catch :idle {
+    // Blanks with no newline aren't a call that has stalled, so only the idle timeout applies.
+    has_only_blanks = connection.buffered_size() > 0 and rpc.is_blank(connection.buffered())
+    if not has_only_blanks or connection.read_timeout is none { fail listener.EndReason.idle }
+    connection.read_timeout = none
+    return none
+  }
+
+  if line is not none { connection.read_timeout = options.read_timeout }
+  line
 }
 
 fn act_on_last_line(edit connection: listener.Connection, client: ClientNumber) {
