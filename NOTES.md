@@ -1,14 +1,7 @@
 # Notes
 
 ## Open questions about the spec
-SPEC.md is a brief, so these were decided here.
-
-- **Whose definitions are they?** The whole server's. All connections share one set of names, so that "asking only once" holds across a team. Nobody signs in, and nothing is saved to disk.
-- **What if the client that was asked doesn't supply the definition?** Only its own comparisons fail. If another client is waiting too, that one is asked next. So a name can be asked for twice, but never twice at a time.
-- **Does a reader reject fields that it doesn't know?** Yes, unless its record ends in `...`. A sender only ever sends the fields that it declares.
-- **What is one incompatibility?** One difference between one part of the sender's definition and one part of the reader's. If both use a named definition in several places, a difference in it is reported once, at the place with the shortest example.
-- **Which numbers?** Whole ones that fit in 64 bits with a sign. There are no fractions and no null.
-- **What does a comparison give if it's too large to decide?** Error 6 and nothing else, even if the other direction is known to be unreadable, or the search has seen a difference and hadn't yet reached it in order of size. It could give what's known, as `truncated`.
+None.
 
 ## Rules that must always hold
 1. Every example is a message that the sender may send and that the reader rejects.
@@ -23,6 +16,17 @@ SPEC.md is a brief, so these were decided here.
 10. Blank lines, wherever I put them, change none of my replies.
 
 ## Other rules
+The owner has decided these:
+
+- Definitions belong to the whole server, in memory, and anyone who can connect may define or forget any name.
+- When a client fails to supply a definition, only its own comparisons fail, and the next waiting client is asked. So a name can be asked for twice, but never twice at a time.
+- A reader rejects unknown fields unless its record ends in `...`. A sender only ever sends the fields that it declares.
+- An incompatibility is one difference between one part of the sender's definition and one part of the reader's. A difference in a named definition is reported once, at the place with the shortest example.
+- A comparison that's too large to decide gets error 6 and nothing else, even if a difference has been seen.
+- Numbers are whole, of 64 bits with a sign, and there's no null, for now.
+
+The rest:
+
 - When the last comparison that's waiting for a definition ends, the request is withdrawn. A later comparison asks again.
 - A client fails to supply a definition if it answers with an error or an invalid definition, lets the request run out, or stops sending. The client of the oldest comparison that's still waiting is asked next.
 - A request counts as sent once it's queued for its client, and an answer counts from when the server reads it.
