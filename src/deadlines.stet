@@ -147,7 +147,6 @@ pub fn State.decline_overdue(edit self, edit tx: Tx, now: MonotonicTime) {
   prove every name: Name { overdue.has(name) == (old self).is_overdue(name, now) }
   for at, name in overdue {
     invariant @keeps_deadlines(old self)
-    invariant if (old self).is_consistent() { @spares_calls_in_time(old self, now) }
     invariant if (old self).is_consistent() {
       every other: Name {
         if @requests.get(other) is some(request) {

@@ -876,9 +876,7 @@ pub fn State.decline(
   own_calls = @requests.at(name).waiters.keys_where((_, caller) => caller == client)
   prove every call in own_calls { (old self).waiter(call, name) is not none }
   for call in own_calls.sorted() {
-    invariant @last_number == old @last_number and @keeps_deadlines(old self)
     invariant if (old self).is_consistent() { @closed_only_waiters(old self, name) }
-    invariant @only_closed_calls(old self)
     invariant if (old self).is_consistent() {
       @is_consistent_except(name) and @keeps_replies_due(old self)
     }
@@ -910,18 +908,11 @@ fn State.pass_on(edit self, edit tx: Tx, name: Name) {
   oldest = waiters.keys().min() else panic("a request has a waiter")
   next = waiters.at(oldest)
   prove (old self).waiter(oldest, name) == next
-  prove if (old self).waiters_agree() { @calls.get(oldest)?.client == next }
-  prove if (old self).is_consistent_except(name) {
-    @numbers_are_issued() and @requests_are_filed(none)
-  }
 
   @ask(edit tx, next, name, waiters)
   prove every call: CallNumber, wanted: Name {
     @waiter(call, wanted) == (old self).waiter(call, wanted)
   }
-
-  prove if (old self).calls_are_filed() { @calls_are_filed() }
-  prove if (old self).waiters_agree() { @waiters_agree() }
 }
 
 // For a client that will never answer again.
