@@ -14,16 +14,21 @@ None.
 8. A request never runs out within a minute of being sent, or of its client's answering an earlier open one.
 9. A request that's never answered always runs out, whatever its client sends about later ones.
 10. Blank lines, wherever I put them, change none of my replies.
+11. Whether one side can read the other depends only on which messages they send and accept, never on which forms they're written in.
+12. No number is ever rounded, in a verdict, a reason or an example.
 
 ## Other rules
 The owner has decided these:
 
 - Definitions belong to the whole server, in memory, and anyone who can connect may define or forget any name.
 - When a client fails to supply a definition, only its own comparisons fail, and the next waiting client is asked. So a name can be asked for twice, but never twice at a time.
-- A reader rejects unknown fields unless its record ends in `...`. A sender only ever sends the fields that it declares.
+- A reader rejects unknown fields unless its record ends in `...`. A sender's record only ever sends the fields that it declares.
 - An incompatibility is one difference between one part of the sender's definition and one part of the reader's. A difference in a named definition is reported once, at the place with the shortest example.
 - A comparison that's too large to decide gets error 6 and nothing else, even if a difference has been seen.
-- Numbers are whole, of 64 bits with a sign, and there's no null, for now.
+- Numbers go by value, so 1.50 is 1.5, 3 is a decimal, and a whole decimal is an `int`.
+- Names that lead round in a circle, through nothing but aliases and at least one `or null`, allow only null.
+- A missing tag is reported as a missing field is, and a tag that names no case is reported at the tag.
+- Two tagged choices of 10,000 cases each get their verdicts, and not error 6.
 
 The rest:
 
@@ -34,7 +39,11 @@ The rest:
 - An answer is ignored if its request was withdrawn, or was sent to another client.
 - A `define` from any client also ends the wait for that name.
 - A comparison needs every definition that its two names lead to, even one that both sides share. It waits for up to 64 at a time.
-- Two definitions are the same if they differ only in spaces, comments, or the order of fields and cases.
+- Two definitions are the same if they differ only in spaces, comments, the order of fields and cases, zeros that end a fraction, a tagged case's `{}`, or a repeated `or null`.
+- `null or null` is invalid, and so is a comma after a map's type. `or null` doesn't count as a level of nesting.
+- A null that the reader rejects is an incompatibility of its own, apart from any in the type before `or null`.
+- Numbers that are too small, too large, or in range with too many places, are three incompatibilities.
+- A record or a map that's read by a tagged choice is compared with each case that its tag may name. If the tag is missing or names no case, nothing else in that object is reported.
 - A comparison uses each definition as it was when the comparison began, even if that's then forgotten or replaced. For a name that had none, it uses the first that's given.
 - Names that are only aliases of each other, in a circle, describe no message.
 - An id is a number or a string of up to 256 bytes, and can't be used for a second comparison until the first has its reply. A call with no id, or a null one, gets no reply, and a `compare` with none does nothing.
