@@ -6,7 +6,8 @@ import ./graph { Graph }
 import ./leads { Pair }
 import ./message { Member, Message }
 import ./range { Lengths, Range }
-import ./schema { Definitions, Schema }
+import ./names { Definitions }
+import ./schema { Schema }
 import ./search
 import ./shape { Name, Record, Shape }
 import ./shortest { Shortest }

@@ -80,9 +80,9 @@ pub spec fn Graph.permits(self, role: Role, id: Id, message: Message) -> Bool {
 }
 
 pub spec fn Graph.is_made_from(self, schema: Schema) -> Bool {
-  (every name, _ in @roots { schema.definitions.has(name) })
-    and (every name, _ in schema.definitions {
-      schema.spelled_out(:named(name)) is some(shape) and @defines(name, shape)
+  (every name, _ in @roots { schema.names.definitions.has(name) })
+    and (every name, _ in schema.names.definitions {
+      schema.names.spelled_out(:named(name)) is some(shape) and @defines(name, shape)
     })
 }
 
@@ -91,33 +91,35 @@ pub fn Graph.new(schema: Schema) -> Graph {
 
   // Every name gets a placeholder first, since a definition can refer to any of them.
   var graph = Graph {}
-  for name, _ in schema.definitions {
+  for name, _ in schema.names.definitions {
     invariant every origin in graph.origins { origin is :definition(_) }
     invariant every other, root in graph.roots {
-      schema.definitions.has(other)
-        and has_origin(graph.origins, root, :definition(schema.original(other)))
-        and graph.roots.get(schema.original(other)) == root
+      schema.names.definitions.has(other)
+        and has_origin(graph.origins, root, :definition(schema.names.original(other)))
+        and graph.roots.get(schema.names.original(other)) == root
     }
 
-    invariant every other, _ in schema.definitions { _rest.has(other) or graph.roots.has(other) }
+    invariant every other, _ in schema.names.definitions {
+      _rest.has(other) or graph.roots.has(other)
+    }
 
-    original = schema.original(name)
+    original = schema.names.original(name)
     root = graph.roots.get(original) else graph.add(:bool, proof_only(Origin.definition(original)))
     graph.roots[name] = root
     graph.roots[original] = root
   }
 
   spec start = graph
-  for name, definition in schema.definitions {
+  for name, definition in schema.names.definitions {
     invariant identical(graph.roots, start.roots) and start.origins.is_prefix_of(graph.origins)
-    invariant every other, written in schema.definitions {
+    invariant every other, written in schema.names.definitions {
       _rest.has(other) or written.value is :named(_) or graph.defines(other, written.value)
     }
 
     if definition.value is :named(_) { continue }
     spec before = graph
     node = graph.node_for(definition.value)
-    prove every other, written in schema.definitions {
+    prove every other, written in schema.names.definitions {
       if before.defines(other, written.value) { graph.defines(other, written.value) }
     }
 

@@ -6,7 +6,8 @@ import server/slots
 import ./compare
 import ./definition { Definition }
 import ./rpc
-import ./schema { Definitions, Schema }
+import ./names { Definitions }
+import ./schema { Schema }
 import ./shape { Name }
 import ./state { Job, Shared, State }
 

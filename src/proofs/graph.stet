@@ -89,7 +89,7 @@ proof fn edge_means_the_same(
   claim graph.permits(role, id, message) == schema.permits(role, shape, message)
   decreases (message.value_count(), 2)
 
-  if schema.spelled_out(shape) is some(spelled) {
+  if schema.names.spelled_out(shape) is some(spelled) {
     prove 0 <= Int(id) < graph.nodes.size
       and spells(graph.roots, graph.origins, graph.nodes[id], spelled)
     if graph.nodes[id] is :list(item_id, _)
