@@ -29,6 +29,13 @@ fn any_lengths(edit rng: Rng) -> Lengths {
 fn any_shape(edit rng: Rng, edit noise: Rng, side: Str, depth: Int) -> Shape {
   var own = random.new(rng.below(1 << 30))
   if noise.below(8) == 0 { own = random.new(noise.below(1 << 30)) }
+  allows_null = (own.below(8) == 0) != (noise.below(16) == 0)
+  if allows_null and own.below(4) == 0 { return shape.nothing().or_null() }
+  inner = any_shape_without_null(edit own, edit noise, side, depth)
+  if allows_null { inner.or_null() } else { inner }
+}
+
+fn any_shape_without_null(edit own: Rng, edit noise: Rng, side: Str, depth: Int) -> Shape {
   match own.below(if depth == 0 { 5 } else { 14 }) {
     0 => :bool
     1 => {
@@ -99,6 +106,7 @@ fn sendable(definitions: Definitions, shape: Shape, room: Int, aliases: Int = 0)
       if lengths.low <= text.size <= lengths.high { found.push(:text(text)) }
     }
     :named(name) => return sendable(definitions, definitions[name].value, room, aliases + 1)
+    :nullable(inner) => found = sendable(definitions, inner, room, aliases) + [Message.null]
     :list(item, lengths) => {
       var lists: List<List<Message>> = [[]]
       for length in 0..=min(3, lengths.high) {
@@ -206,6 +214,7 @@ fn unrolled(definitions: Definitions, shape: Shape, levels: Int) -> Shape {
     } else {
       unrolled(definitions, definitions[name].value, levels - 1)
     }
+    :nullable(inner) => unrolled(definitions, inner, levels).or_null()
     :list(item, lengths) => :list(unrolled(definitions, item, levels), lengths)
     :record(record) => {
       var fields = copy record
@@ -232,6 +241,13 @@ fn outside(range: Range, amount: Int, at: Str) -> List<Text> {
 // Lists all that a reader has against a message. Its shape has no names.
 fn objections(reader: Shape, message: Message, at: Str = "$") -> List<Text> {
   match (reader, message) {
+    (:nullable(_), :null) => []
+    (:nullable(inner), _) => if inner == shape.nothing() {
+      ["{at} isn't null"]
+    } else {
+      objections(inner, message, at)
+    }
+    (_, :null) => ["{at} is null"]
     (:bool, :bool(_)) => []
     (:int(range), :number(number)) => outside(range, number, at)
     (:text(lengths), :text(text)) => outside(lengths, text.size, at)

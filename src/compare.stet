@@ -126,7 +126,7 @@ fn explain_all(graph: Graph, sizes: Shortest, findings: Findings) -> Verdict {
     total_bytes += found.size
     verdict.incompatibilities.push(Incompatibility {
       at: explain.path(findings, found),
-      reason: explain.reason(graph, found),
+      reason: explain.reason(graph, findings, found),
       example: if total_bytes <= max_example_bytes {
         explain.example(graph, sizes, findings, found)
       } else {

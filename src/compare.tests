@@ -103,3 +103,40 @@ test "the levels around a rejected value and those inside it add up" {
   ).incompatibilities else panic("one incompatibility")
   expect (middle.example is not none) == (levels == 500) and middle.at == "$" + ".x".repeat(300)
 }
+
+test "a null field isn't a missing one" {
+  expect report(`s = {note: text or null}; r = {note?: text}`)
+    == [`{"note":null} at $.note: the reader expects a text`]
+  expect report(`r = {note: text or null}; s = {note?: text}`)
+    == [`{} at $: the reader requires the field "note"`]
+}
+
+test report {
+  "s = int; r = text or null"               => ["0 at $: the reader expects a text, or null"]
+  "s = [int]; r = [text] or null"           => ["[0] at $[0]: the reader expects a text"]
+  "s = <a | b>; r = null"                   => [`"a" at $: the reader expects null`]
+  "s = <a | b> or null; r = text or null"   => []
+  "s = a or null; a = int or null; r = int" => ["null at $: the reader expects a whole number"]
+  "s = a or null; a = null; r = int"        => ["null at $: the reader expects a whole number"]
+}
+
+test "a named definition's null is reported once, whichever alias leads to it" {
+  expect report(`s = {x: a, y: b}; a = b; b = int or null; r = {x: c, y: c}; c = int`)
+    == [`{"x":null,"y":0} at $.x: the reader expects a whole number`]
+}
+
+test "a circle of names with an `or null` allows only null" {
+  circle = each("a = a or null", "a = b; b = c or null; c = a", "a = b or null; b = b")
+  expect verdict_on("{circle}; s = a; r = null") == Verdict {}
+  expect verdict_on("{circle}; s = null; r = a") == Verdict {}
+  expect report("{circle}; s = int; r = a") == ["0 at $: the reader expects null"]
+}
+
+test "`or null` isn't a level of an example" {
+  levels = each(500, 501)
+  reader = nested("r", levels, "bool").replace(">;", "> or null;")
+  [inside] = verdict_on("{nested("s", levels, "int")}; {reader}").incompatibilities
+    else panic("one incompatibility")
+  expect (inside.example is not none) == (levels == 500)
+    and (inside.at is not none) == (levels == 500)
+}

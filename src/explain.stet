@@ -12,18 +12,22 @@ pub fn path(findings: Findings, found: Finding) -> Text? {
   steps = findings.way_out(found.place).map(place => match place.step {
     :field(label) => ".{label}"
     :item => "[0]"
+    :not_null => ""
   })
 
   "$" + steps.reversed().join("")
 }
 
-pub fn reason(graph: Graph, found: Finding) -> Text {
+pub fn reason(graph: Graph, findings: Findings, found: Finding) -> Text {
   match found.fault {
     :missing_field(label) => `the reader requires the field "` + label + `"`
     :unknown_field(label) => `the reader doesn't know the field "` + label + `"`
     :unknown_case => "the reader has no such case"
-    :number(_) | :text_length(_) | :word_length | :list_length(_) | :wrong_type =>
+    :null | :number(_) | :text_length(_) | :word_length | :list_length(_) | :wrong_type => {
+      allows_null = found.place is some(id) and findings.places[id].step is :not_null
       "the reader expects {describe(graph.nodes[found.pair.reader])}"
+        + if allows_null { ", or null" } else { "" }
+    }
   }
 }
 
@@ -36,6 +40,7 @@ fn describe(node: Node) -> Text {
     :list(_, lengths) => "a list{bounds(lengths, range.all_lengths, "whose length is")}"
     :record(_) => "an object"
     :choice(_) => "one of its cases"
+    :nullable(_) => "null"  // If it allowed more, the fault would be at the node inside.
   }
 }
 
@@ -79,6 +84,7 @@ fn rejected_value(graph: Graph, sizes: Shortest, found: Finding) -> Message {
   sender = found.pair.sender
   match found.fault {
     :wrong_type | :unknown_case | :word_length | :missing_field(_) => sizes.message(graph, sender)
+    :null => :null
     :number(number) => :number(number)
     :text_length(length) => shortest.text_of(length)
     :list_length(length) => {
@@ -102,6 +108,7 @@ fn shortest_around(
   take inner: Message,
 ) -> Message {
   match (graph.nodes[container], step) {
+    (_, :not_null) => inner
     (:list(item, lengths), :item) => {
       var items: List<Message> = [inner]
       for _ in 1..lengths.low { items.push(sizes.message(graph, item)) }

@@ -3,6 +3,7 @@
 part proofs/graph
 
 import ./message { Message, has_member }
+import ./names { Names }
 import ./range { Lengths, Range }
 import ./schema { Role, Schema }
 import ./shape { Name, Shape }
@@ -18,6 +19,7 @@ pub type Node =
   | record(Fields)
   // Each case is what it's sent as: a word, or a record with one field.
   | choice(Map<Text, Id>)
+  | nullable(Id)  // That node isn't nullable itself.
 
 pub data Fields {
   required: Map<Text, Id>,
@@ -27,21 +29,26 @@ pub data Fields {
 
 pub fn Fields.get(self, label: Str) -> Id? { @required.get(label) else @optional.get(label) }
 
+pub fn Node.is_nothing(self) -> Bool { self is :choice(cases) and cases.is_empty() }
+
 // The number of a record's fields or a choice's cases.
 pub fn Node.width(self) -> Int {
   match self {
     :record(fields) => fields.required.size + fields.optional.size
     :choice(cases) => cases.size
-    :bool | :int(_) | :text(_) | :word(_) | :list(_, _) => 0
+    :bool | :int(_) | :text(_) | :word(_) | :list(_, _) | :nullable(_) => 0
   }
 }
 
 // What a node was made from. A definition's own node is filled in last.
 type Origin = definition(Name) | part(Shape) | case(label: Text, payload: Shape?)
 
+// Each name has a node for its messages other than null, and one that allows null has a second.
+data Roots { non_null: Map<Name, Id> = Map(), nullable: Map<Name, Id> = Map() }
+
 pub type Graph {
   pub readonly nodes: List<Node> = [],
-  pub readonly roots: Map<Name, Id> = Map(),
+  roots: Roots = Roots {},
   origins: ProofOnly<List<Origin>> = proof_only([]),
 }
   claim @origins.size == @nodes.size
@@ -52,11 +59,18 @@ pub type Graph {
     }
   }
 
-pub spec fn Graph.is_choice(self, id: Id) -> Bool { @nodes.get(Int(id)) is some(:choice(_)) }
+// This gets smaller along each edge that stays with the same value.
+pub spec fn Graph.layer(self, id: Id) -> Int {
+  match @nodes.get(Int(id)) {
+    some(:nullable(_)) => 2
+    some(:choice(_)) => 1
+    else => 0
+  }
+}
 
 // Whether a node lets a program in that role send or read the message.
 pub spec fn Graph.permits(self, role: Role, id: Id, message: Message) -> Bool {
-  decreases (message.value_count(), Int(@is_choice(id)))
+  decreases (message.value_count(), @layer(id))
 
   node = @nodes.get(Int(id)) else return false
   match (node, message) {
@@ -75,14 +89,15 @@ pub spec fn Graph.permits(self, role: Role, id: Id, message: Message) -> Bool {
         }
       }
     (:choice(cases), _) => any _, case in cases { @permits(role, case, message) }
+    (:nullable(inner), _) => message is :null or @permits(role, inner, message)
     else => false
   }
 }
 
 pub spec fn Graph.is_made_from(self, schema: Schema) -> Bool {
-  (every name, _ in @roots { schema.names.definitions.has(name) })
-    and (every name, _ in schema.names.definitions {
-      schema.names.spelled_out(:named(name)) is some(shape) and @defines(name, shape)
+  (every name, _ in @roots.non_null { schema.non_null.definitions.has(name) })
+    and (every name, _ in schema.non_null.definitions {
+      schema.non_null.spelled_out(:named(name)) is some(shape) and @defines(name, shape)
     })
 }
 
@@ -91,45 +106,61 @@ pub fn Graph.new(schema: Schema) -> Graph {
 
   // Every name gets a placeholder first, since a definition can refer to any of them.
   var graph = Graph {}
-  for name, _ in schema.names.definitions {
+  for name, _ in schema.non_null.definitions {
     invariant every origin in graph.origins { origin is :definition(_) }
-    invariant every other, root in graph.roots {
-      schema.names.definitions.has(other)
-        and has_origin(graph.origins, root, :definition(schema.names.original(other)))
-        and graph.roots.get(schema.names.original(other)) == root
+    invariant every other, root in graph.roots.non_null {
+      schema.non_null.definitions.has(other)
+        and has_origin(graph.origins, root, :definition(schema.non_null.original(other)))
+        and graph.roots.non_null.get(schema.non_null.original(other)) == root
     }
 
-    invariant every other, _ in schema.names.definitions {
-      _rest.has(other) or graph.roots.has(other)
+    invariant every other, _ in schema.non_null.definitions {
+      _rest.has(other) or graph.roots.non_null.has(other)
     }
 
-    original = schema.names.original(name)
-    root = graph.roots.get(original) else graph.add(:bool, proof_only(Origin.definition(original)))
-    graph.roots[name] = root
-    graph.roots[original] = root
+    original = schema.non_null.original(name)
+    root = graph.roots.non_null.get(original)
+      else graph.add(:bool, proof_only(Origin.definition(original)))
+    graph.roots.non_null[name] = root
+    graph.roots.non_null[original] = root
   }
 
+  graph.add_nullable_roots(schema.written)
   spec start = graph
-  for name, definition in schema.names.definitions {
+  for name, definition in schema.non_null.definitions {
     invariant identical(graph.roots, start.roots) and start.origins.is_prefix_of(graph.origins)
-    invariant every other, written in schema.names.definitions {
+    invariant every other, written in schema.non_null.definitions {
       _rest.has(other) or written.value is :named(_) or graph.defines(other, written.value)
     }
 
     if definition.value is :named(_) { continue }
     spec before = graph
     node = graph.node_for(definition.value)
-    prove every other, written in schema.names.definitions {
+    prove every other, written in schema.non_null.definitions {
       if before.defines(other, written.value) { graph.defines(other, written.value) }
     }
 
-    graph.nodes[graph.root(name)] = node
+    graph.nodes[graph.roots.non_null[name]] = node
   }
 
   graph
 }
 
-pub fn Graph.root(self, name: Name) -> Id { @roots[name] }
+pub fn Graph.root(self, name: Name) -> Id { @roots.nullable.get(name) else @roots.non_null[name] }
+
+// Aliases share their original's node, so that its null is only reported once.
+fn Graph.add_nullable_roots(edit self, written: Names) {
+  var added = Map<(Name, Id), Id>()
+  for name, definition in written.definitions {
+    if written.resolve(definition.value) is not :nullable(_) { continue }
+    inner = @roots.non_null[name]
+    key = (written.original(name), inner)
+    root =
+      added.get(key) else @add(:nullable(inner), proof_only(Origin.part(:nullable(:named(name)))))
+    added[key] = root
+    @roots.nullable[name] = root
+  }
+}
 
 fn Graph.add(edit self, take node: Node, origin: ProofOnly<Origin>) -> Id {
   proved require comes_from(@roots, @origins, node, origin)
@@ -144,7 +175,18 @@ fn Graph.add(edit self, take node: Node, origin: ProofOnly<Origin>) -> Id {
 fn Graph.add_shape(edit self, shape: Shape) -> Id {
   claim @grew_from(old self) and stands_for(@roots, @origins, result, shape)
 
-  if shape is :named(name) { return @root(name) }
+  match shape {
+    :named(name) => @root(name)
+    :nullable(inner) => {
+      node = Node.nullable(@add_non_null(inner))
+      @add(node, proof_only(Origin.part(shape)))
+    }
+    else => @add_non_null(shape)
+  }
+}
+
+fn Graph.add_non_null(edit self, shape: Shape) -> Id {
+  if shape is :named(name) { return @roots.non_null[name] }
   node = @node_for(shape)
   @add(node, proof_only(Origin.part(shape)))
 }
@@ -182,6 +224,7 @@ fn Graph.node_for(edit self, shape: Shape) -> Node {
       :choice(ids)
     }
     :named(_) => panic("a name is an edge, and has no node of its own")
+    :nullable(_) => panic("null has been left out")
   }
 }
 

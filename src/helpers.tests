@@ -16,6 +16,7 @@ pub fn message_of(source: Str) -> Message { read_message(json.parse(source).root
 
 fn read_message(node: json.Node) -> Message {
   match node.value() {
+    :null => :null
     :bool(value) => :bool(value)
     :number(_) => :number(node.int())
     :text(text) => :text(text)
@@ -24,6 +25,6 @@ fn read_message(node: json.Node) -> Message {
       label: member.name,
       value: read_message(member.value),
     }))
-    :missing | :null | :raw => panic("not a message")
+    :missing | :raw => panic("not a message")
   }
 }

@@ -16,17 +16,23 @@ pub type Fault =
   | word_length
   | missing_field(Text)
   | unknown_field(Text)
+  | null
   | number(Int)
   | text_length(Int)
   | list_length(Int)
 
-// From a value to one that's inside it.
-pub type Step = field(Text) | item
+// From a value to one that's inside it, or to the same one with more known about it.
+pub type Step =
+  | field(Text)
+  | item
+  | not_null  // The value isn't null, which the reader would have accepted.
+
+pub fn Step.goes_inside(self) -> Bool { self is (:field(_) | :item) }
 
 pub type Target =
   | fault(Fault)
-  | part(Step, Pair)  // a part of the value, which that pair has to agree on
-  | case(Pair)        // the same value, as one case of a choice
+  | part(Step, Pair)  // what that step leads to, which that pair has to agree on
+  | case(Pair)        // the same value, as one of a node's alternatives
 
 // Something that makes the reader reject a value, or that may. `size` is that of the sender's
 // shortest value that goes this way.
@@ -36,9 +42,9 @@ pub spec fn Pair.agrees_on(self, graph: Graph, message: Message) -> Bool {
   not graph.permits(:sender, @sender, message) or graph.permits(:reader, @reader, message)
 }
 
-// This gets smaller along each lead, which goes to a part of the message or to a case of a choice.
+// This gets smaller along each lead, which goes to a part of the message or to an alternative.
 pub spec fn Pair.rank(self, graph: Graph, message: Message) -> Int {
-  3 * message.value_count() + Int(graph.is_choice(@sender)) + Int(graph.is_choice(@reader))
+  5 * message.value_count() + graph.layer(@sender) + graph.layer(@reader)
 }
 
 pub spec fn Pair.agrees_below(self, graph: Graph, rank: Int) -> Bool {
@@ -70,6 +76,12 @@ pub fn find(graph: Graph, sizes: Shortest, pair: Pair) -> List<Lead> {
 
   size = sizes.known_size(pair.sender)
   match (graph.nodes[pair.sender], graph.nodes[pair.reader]) {
+    (:nullable(inner), :nullable(_)) => alternative_leads(sizes, [inner], pair.reader)
+    (:nullable(inner), _) =>
+      [fault(shortest.null_size, :null)] + alternative_leads(sizes, [inner], pair.reader)
+    (_, :nullable(reader)) if not graph.nodes[reader].is_nothing() => [
+      Lead { size, target: :part(:not_null, Pair { ..pair, reader }) },
+    ]
     (:bool, :bool) => []
     (:int(sent), :int(read)) => sent.outside(read).map(part => {
       number = shortest.shortest_number(part)
@@ -86,11 +98,8 @@ pub fn find(graph: Graph, sizes: Shortest, pair: Pair) -> List<Lead> {
     (:list(item, sent), :list(read_item, read)) =>
       list_leads(sizes, Pair { sender: item, reader: read_item }, sent, read)
     (:record(sent), :record(read)) => record_leads(sizes, size, sent, read)
-    (:choice(cases), :choice(_) | :record(_) | :text(_) | :word(_)) => cases.filter_map(
-      (_, case) => {
-        Lead { size: try sizes.size(case), target: :case(Pair { ..pair, sender: case }) }
-      }
-    )
+    (:choice(cases), :choice(_) | :record(_) | :text(_) | :word(_)) =>
+      alternative_leads(sizes, cases.values(), pair.reader)
     (:word(word), :choice(cases)) => [case_lead(size, pair, cases.get(word))]
     (:record(sent), :choice(cases)) if sent.required.is_empty() =>
       [fault(size, :unknown_case)] + lone_field_leads(graph, sizes, sent, cases)
@@ -105,6 +114,13 @@ pub fn find(graph: Graph, sizes: Shortest, pair: Pair) -> List<Lead> {
 }
 
 fn fault(size: Bytes, take why: Fault) -> Lead { Lead { size, target: :fault(why) } }
+
+// The reader has to accept each of the sender's alternatives.
+fn alternative_leads(sizes: Shortest, alternatives: [Id], reader: Id) -> List<Lead> {
+  alternatives.filter_map(sender => {
+    Lead { size: try sizes.size(sender), target: :case(Pair { sender, reader }) }
+  })
+}
 
 fn case_lead(size: Bytes, pair: Pair, reader_case: Id?) -> Lead {
   reader = reader_case else return fault(size, :unknown_case)

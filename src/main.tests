@@ -791,3 +791,37 @@ test "whatever clients do at once, each comparison gets one reply" (
     expect players.all(player => player.open.is_empty() and player.requests.is_empty())
   })
 }
+
+// The result of a comparison in which we read theirs, and they reject just one example of ours.
+fn they_reject(id: Int, example: Str, at: Str, reason: Str) -> Text {
+  entry = json.object().text("at", at).text("reason", reason).raw("example", example).finish()
+  result(
+    id,
+    `{"compatible":false,"they_read_ours":{"readable":false,"incompatibilities":[`
+      + entry
+      + `]},"we_read_theirs":{"readable":true}}`,
+  )
+}
+
+test "a name before `or null` is asked for once" {
+  with_server(() => {
+    expect send("ann", define(1, "chain", `{next: chain or null}`)) == [done(1)]
+    expect send("ann", define(2, "theirs", `{next: last or null}`)) == [done(2)]
+    request = request_for("last", send("ann", compare(3, "chain", "theirs")))
+    expect send("ann", answer(request, `{next: null}`)) == [
+      they_reject(3, `{"next":{"next":{"next":null}}}`, "$.next.next", "the reader expects null"),
+    ]
+  })
+}
+
+test "a type's own word isn't a name, but `or` and `by` are" {
+  with_server(() => {
+    for word in ["null"] {
+      expect send("ann", define(1, word, "bool"))
+        == [failed(1, -32602, `"params.name": must be a name such as acme/order@2`)]
+    }
+
+    expect send("ann", define(2, "or", "by") + define(3, "by", `{null: or, by: <decimal | null>}`))
+      == [done(2), done(3)]
+  })
+}

@@ -5,6 +5,7 @@ import json
 pub const max_levels = 500
 
 pub type Message =
+  | null
   | bool(Bool)
   | number(Int)
   | text(Text)
@@ -22,7 +23,7 @@ pub spec fn Message.value_count(self) -> Int {
   claim result >= 1
 
   match self {
-    :bool(_) | :number(_) | :text(_) => 1
+    :null | :bool(_) | :number(_) | :text(_) => 1
     :list(items) => 1 + items.sum(item => item.value_count())
     :object(members) => 1 + members.sum(member => member.value.value_count())
   }
@@ -30,7 +31,7 @@ pub spec fn Message.value_count(self) -> Int {
 
 pub fn Message.levels(self) -> Int {
   match self {
-    :bool(_) | :number(_) | :text(_) => 0
+    :null | :bool(_) | :number(_) | :text(_) => 0
     :list(items) => 1 + (items.map(item => item.levels()).max() else 0)
     :object(members) => 1 + (members.map(member => member.value.levels()).max() else 0)
   }
@@ -45,6 +46,7 @@ pub fn Message.json(self) -> Text {
 
 fn Message.write_json(self, edit output: Text) {
   match self {
+    :null => output.add("null")
     :bool(value) => output.add("{value}")
     :number(number) => output.add_int(number)
     :text(text) => output.add(json.quote(text))

@@ -90,8 +90,8 @@ fn shorten_aliases(edit definitions: Definitions, start: Name) {
 
     proof pigeonhole(aliases.keys(), name => name, definitions.keys())
     if not aliases.add(end) {
-      // Aliases that go round in a circle describe no message, like a choice with no cases.
-      definitions[end] = Frozen.of(Shape.choice(Map()))
+      // Aliases that go round in a circle describe no message.
+      definitions[end] = Frozen.of(shape.nothing())
       break
     }
 

@@ -7,16 +7,30 @@ import ./shape { Name, Record, Shape }
 pub type Role = sender | reader
 
 // Some definitions, and all those that they refer to.
-pub type Schema { pub readonly names: Names }
+pub type Schema {
+  // As they were written. A name allows null if its aliases end at a nullable shape.
+  pub readonly written: Names,
+  // With any outermost `or null` left out, for all other messages. That makes `a or null` an alias,
+  // so a circle of those allows nothing but null.
+  pub readonly non_null: Names,
+}
 
 // `definitions` has to have every name that it mentions.
-pub fn Schema.new(take definitions: Definitions) -> Schema { Schema { names: Names(definitions) } }
+pub fn Schema.new(take definitions: Definitions) -> Schema {
+  var non_null = copy definitions
+  for name, definition in definitions {
+    if definition.value is :nullable(inner) { non_null[name] = Frozen.of(inner) }
+  }
+
+  Schema { written: Names(definitions), non_null: Names(non_null) }
+}
 
 // README.md's table of definitions, for claims to use.
 pub spec fn Schema.permits(self, role: Role, shape: Shape, message: Message) -> Bool {
   decreases message.value_count()
 
-  expected = @names.spelled_out(shape) else return false
+  if message is :null { return @written.spelled_out(shape) is some(:nullable(_)) }
+  expected = @non_null.spelled_out(shape.without_null()) else return false
   match (expected, message) {
     (:bool, :bool(_)) => true
     (:int(range), :number(number)) => range.low <= number <= range.high
@@ -50,7 +64,8 @@ fn Schema.fits(self, role: Role, shape: Shape, message: Message) -> Bool {
   claim result == @permits(role, shape, message)
   decreases (message.value_count(), 0)
 
-  match @names.resolve(shape) {
+  if message is :null { return @written.resolve(shape) is :nullable(_) }
+  match @non_null.resolve(shape.without_null()) {
     :bool => message is :bool(_)
     :int(range) => message is :number(number) and range.has(number)
     :text(lengths) => message is :text(text) and lengths.has(text.char_count())
@@ -69,7 +84,7 @@ fn Schema.fits(self, role: Role, shape: Shape, message: Message) -> Bool {
         cases.get(member.label) is some(some(payload)) and @fits(role, payload, member.value)
       else => false
     }
-    :named(_) => panic("an alias leads straight to a definition that isn't one")
+    :named(_) | :nullable(_) => panic("names have been looked up, and null has been left out")
   }
 }
 

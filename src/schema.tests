@@ -43,6 +43,23 @@ test allowed_by {
   "a = [b]; b = c; c = b", "[]"             => "sender reader"
 }
 
+test allowed_by {
+  "a = null", "null"                             => "sender reader"
+  "a = null", "0"                                => ""
+  "a = int", "null"                              => ""
+  "a = int or null", "null"                      => "sender reader"
+  "a = int or null", "0"                         => "sender reader"
+  "a = int or null", "true"                      => ""
+  `a = {note?: text}`, `{"note":null}`           => ""
+  `a = {note: text or null}`, `{}`               => ""
+  "a = b; b = c or null; c = d; d = int", "null" => "sender reader"
+  "a = b; b = c or null; c = d; d = int", "0"    => "sender reader"
+  "b = a or null; a = c; c = int", "null"        => ""
+  "a = b; b = a or null", "null"                 => "sender reader"
+  "a = b; b = a or null", "0"                    => ""
+  "a = b; b = a", "null"                         => ""
+}
+
 test "an object can't have a field twice" {
   member = Member { label: "x", value: :number(1) }
   expect not schema_of(`a = {x: int}`).allows(:sender, "a", :object([member, member]))

@@ -14,7 +14,7 @@ pub data Limits {
 }
 
 // A position inside a message. It's reached by `step` from a value of the sender's `container`,
-// which is at `outer`, or else is the whole message.
+// which is at `outer`, or else is the whole message. `depth` counts the steps that go inside.
 pub type PlaceId = index of Findings.places
 pub data Place { outer: PlaceId?, container: Id, step: Step, depth: Int }
 
@@ -33,8 +33,8 @@ pub fn Findings.depth(self, place: PlaceId?) -> Int { @places[place else return 
 // Returns a place, and each one that it's inside.
 pub fn Findings.way_out(self, innermost: PlaceId?) -> List<Place> {
   var way = List<Place>(), next = innermost
-  for _ in 0..@depth(innermost) {
-    place = @places[next else panic("a place's depth counts those that it's inside")]
+  for _ in @places {  // No place is on the way twice.
+    place = @places[next else break]
     way.push(place)
     next = place.outer
   }
@@ -85,7 +85,7 @@ pub fn find_faults(graph: Graph, sizes: Shortest, start: Pair, limits: Limits) -
     // A node can always read itself.
     if pair.sender == pair.reader or not visited.add(pair) { continue }
     if next.lead.target is :part(step, _) {
-      depth = findings.depth(place) + 1
+      depth = findings.depth(place) + Int(step.goes_inside())
       findings.places.push(Place { outer: place, container: next.pair.sender, step, depth })
       place = PlaceId.at(findings.places, findings.places.size - 1)
     }

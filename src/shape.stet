@@ -21,6 +21,19 @@ pub type Shape =
   // A case that has a shape is sent as {"label": value}, and one that has none as "label".
   | choice(Map<Text, Shape?>)
   | named(Name)
+  // What's inside isn't nullable itself, but it may be the name of something that is.
+  | nullable(Shape)
+
+// A shape that has no message. `null` is this, or null.
+pub fn nothing() -> Shape { :choice(Map()) }
+
+pub fn Shape.or_null(take self) -> Shape {
+  if self is :nullable(_) { self } else { :nullable(self) }
+}
+
+pub fn Shape.without_null(self) -> read Shape {
+  if self is :nullable(inner) { inner } else { self }
+}
 
 // No label is both required and optional.
 pub data Record {
@@ -37,7 +50,7 @@ pub fn Record.field(self, label: Str) -> read Shape? {
 pub fn Shape.references(self) -> List<Name> {
   match self {
     :bool | :int(_) | :text(_) => []
-    :list(item, _) => item.references()
+    :list(inner, _) | :nullable(inner) => inner.references()
     :record(record) => {
       inner = record.required.map((_, field) => field.references())
         + record.optional.map((_, field) => field.references())
@@ -53,7 +66,7 @@ fn is_name(text: Str) -> Bool {
   first.is_letter()
     and text.size <= max_name_size
     and text.bytes.all(byte => name_characters.has(byte))
-    and text is not ("bool" | "int" | "text")
+    and text is not ("null" | "bool" | "int" | "text")
 }
 
 pub fn parse(source: Str) -> Shape fails scan.ParseError {
@@ -69,6 +82,20 @@ pub fn parse(source: Str) -> Shape fails scan.ParseError {
 fn parse_shape(edit input: scan.Scanner) -> Shape {
   max_depth 100
 
+  if input.eat_keyword("null", name_characters) { return nothing().or_null() }
+  var shape = parse_without_null(edit input)
+  while input.eat_keyword("or", name_characters) {
+    if not input.eat_keyword("null", name_characters) {
+      fail input.error("only null may follow or")
+    }
+
+    shape = shape.or_null()
+  }
+
+  shape
+}
+
+fn parse_without_null(edit input: scan.Scanner) -> Shape {
   if input.eat_token("\{") { return :record(parse_record(edit input)) }
   if input.eat_token("<") { return :choice(parse_cases(edit input)) }
   if input.eat_token("[") {

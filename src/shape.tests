@@ -50,6 +50,19 @@ test complaint {
   "[".repeat(100_000)                     => "types are nested too deeply"
 }
 
+test complaint {
+  "int or text"                                   => "only null may follow or"
+  "int or nulls"                                  => "only null may follow or"
+  "int or"                                        => "only null may follow or"
+  "int ornull"                                    => "expected the end"
+  "null or int"                                   => "expected the end"
+  "null or null"                                  => "expected the end"
+  "or or null"                                    => "none"
+  "nullable"                                      => "none"
+  "[".repeat(99) + "int" + " or null]".repeat(99) => "none"
+  "int" + " or null".repeat(100_000)              => "none"
+}
+
 test "broken punctuation is refused" {
   source = each(`{a: int`, `{a int}`, `{a: int b: int}`, `{..., a: int}`, "<a b>", "[int", "int(1)")
   expect parse(source) fails scan.ParseError { .. }

@@ -14,6 +14,8 @@ pub type Bytes = Int where 0 <= it <= huge
 // No label has this character, so a text that's made of it is never one of a choice's words.
 const filler = "*"
 
+pub const null_size: Bytes = "null".size
+
 pub fn bytes(size: i128) -> Bytes { Bytes(min(size, huge)) }
 
 pub fn number_size(number: Int) -> Bytes { "{number}".size }
@@ -31,7 +33,8 @@ pub fn shortest_number(range: Range) -> Int { 0.clamp(range.low, range.high) }
 
 pub fn text_of(length: Size) -> Message { :text(filler.repeat(length)) }
 
-// The size of a node's shortest message. For a choice, `case` is the case that has it.
+// The size of a node's shortest message. For a node that has alternatives, `case` is the one that
+// has it, or is the node itself if the message is null.
 data Found { size: Bytes, node: Id, case: Id }
 
 fn is_shorter(a: Found, b: Found) -> Bool { (a.size, a.case) < (b.size, b.case) }
@@ -84,7 +87,7 @@ pub fn Shortest.new(graph: Graph) -> Shortest {
     }
 
     unsettled_parts[id] = parts.size
-    if shortest.size_from_parts(node) is some(size) and parts.is_empty() {
+    if shortest.size_from_parts(node) is some(size) {
       candidates.push(Found { size, node: id, case: id }, is_shorter)
     }
   }
@@ -138,7 +141,7 @@ pub fn Shortest.new(graph: Graph) -> Shortest {
       }
 
       unsettled_parts[user] -= 1
-      if graph.nodes[user] is :choice(_) {
+      if has_alternatives(graph.nodes[user]) {
         candidates.push(Found { size: found.size, node: user, case: found.node }, is_shorter)
       } else if unsettled_parts[user] == 0 {
         size = shortest.size_from_parts(graph.nodes[user]) else panic("its parts are settled")
@@ -156,7 +159,9 @@ pub fn Shortest.new(graph: Graph) -> Shortest {
   shortest
 }
 
-// A choice needs any one of these, and another node needs them all.
+fn has_alternatives(node: Node) -> Bool { node is (:choice(_) | :nullable(_)) }
+
+// A node that has alternatives can use any one of these, and another node needs them all.
 fn needed_parts(node: Node) -> List<Id> {
   claim result == parts_of(node)
 
@@ -165,6 +170,7 @@ fn needed_parts(node: Node) -> List<Id> {
     :list(item, lengths) => if lengths.low > 0 { [item] } else { [] }
     :record(fields) => fields.required.values()
     :choice(cases) => cases.values()
+    :nullable(inner) => [inner]
   }
 }
 
@@ -186,6 +192,7 @@ fn Shortest.size_from_parts(self, node: Node) -> Bytes? {
       bytes(max(2, total))
     }
     :choice(_) => none
+    :nullable(_) => null_size
   }
 }
 
@@ -208,7 +215,7 @@ pub fn Shortest.known_size(self, id: Id) -> Bytes {
 
 // Builds the node's shortest message. Look at its size first.
 pub fn Shortest.message(self, graph: Graph, id: Id) -> Message {
-  max_depth 2 * message.max_levels + 2  // A choice and its case take a call each, for one level.
+  max_depth 3 * message.max_levels + 3  // One level can be a nullable node, a choice and its case.
 
   found = @found[id] else panic("the node has no message")
   match graph.nodes[id] {
@@ -222,5 +229,6 @@ pub fn Shortest.message(self, graph: Graph, id: Id) -> Message {
       value: @message(graph, field),
     }))
     :choice(_) => @message(graph, found.case)
+    :nullable(inner) => if found.case == id { :null } else { @message(graph, inner) }
   }
 }

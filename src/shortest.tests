@@ -28,6 +28,10 @@ test shortest_of {
   `a = {next: a}`                    => "nothing"
   "a = [a](1..)"                     => "nothing"
   "a = <x: a | y: b>; b = b"         => "nothing"
+  "a = int or null"                  => "0"
+  "a = text(3..) or null"            => "null"
+  "a = a or null"                    => "null"
+  `a = {next: a or null}`            => `{"next":null}`
   "a = [b]; b = b"                   => "[]"
 }
 

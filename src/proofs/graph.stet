@@ -12,12 +12,16 @@ spec fn has_origin(origins: [Origin], id: Id, origin: Origin) -> Bool {
 }
 
 // The edge `id` is the right one for this shape.
-spec fn stands_for(roots: Map<Name, Id>, origins: [Origin], id: Id, shape: Shape) -> Bool {
-  if shape is :named(name) { roots.get(name) == id } else { has_origin(origins, id, :part(shape)) }
+spec fn stands_for(roots: Roots, origins: [Origin], id: Id, shape: Shape) -> Bool {
+  if shape is :named(name) {
+    roots.non_null.get(name) == id
+  } else {
+    has_origin(origins, id, :part(shape))
+  }
 }
 
 spec fn stand_for(
-  roots: Map<Name, Id>,
+  roots: Roots,
   origins: [Origin],
   ids: Map<Text, Id>,
   fields: Map<Text, Shape>,
@@ -28,7 +32,7 @@ spec fn stand_for(
 }
 
 // The node says what the shape does, and its edges stand for the shape's parts.
-spec fn spells(roots: Map<Name, Id>, origins: [Origin], node: Node, shape: Shape) -> Bool {
+spec fn spells(roots: Roots, origins: [Origin], node: Node, shape: Shape) -> Bool {
   match (node, shape) {
     (:bool, :bool) => true
     (:int(range), :int(written)) => range == written
@@ -46,7 +50,7 @@ spec fn spells(roots: Map<Name, Id>, origins: [Origin], node: Node, shape: Shape
   }
 }
 
-spec fn comes_from(roots: Map<Name, Id>, origins: [Origin], node: Node, origin: Origin) -> Bool {
+spec fn comes_from(roots: Roots, origins: [Origin], node: Node, origin: Origin) -> Bool {
   match origin {
     :definition(_) => true
     :part(shape) => spells(roots, origins, node, shape)
@@ -63,17 +67,17 @@ spec fn Fields.has_only(self, label: Text) -> Bool {
 }
 
 spec fn Graph.defines(self, name: Name, shape: Shape) -> Bool {
-  @roots.get(name) is some(root)
+  @roots.non_null.get(name) is some(root)
     and @nodes.get(Int(root)) is some(node)
     and spells(@roots, @origins, node, shape)
 }
 
 pub proof fn Graph.means_the_same(self, schema: Schema, role: Role, name: Name) {
-  require @is_made_from(schema), @roots.has(name)
+  require @is_made_from(schema), @roots.non_null.has(name)
   claim every message: Message {
-    @permits(role, @roots[name], message) == schema.permits(role, :named(name), message)
+    @permits(role, @root(name), message) == schema.permits(role, :named(name), message)
   } by {
-    edge_means_the_same(self, schema, role, @roots[name], :named(name), message)
+    edge_means_the_same(self, schema, role, @root(name), :named(name), message)
   }
 }
 
@@ -89,7 +93,7 @@ proof fn edge_means_the_same(
   claim graph.permits(role, id, message) == schema.permits(role, shape, message)
   decreases (message.value_count(), 2)
 
-  if schema.names.spelled_out(shape) is some(spelled) {
+  if schema.non_null.spelled_out(shape) is some(spelled) {
     prove 0 <= Int(id) < graph.nodes.size
       and spells(graph.roots, graph.origins, graph.nodes[id], spelled)
     if graph.nodes[id] is :list(item_id, _)

@@ -7,6 +7,7 @@ spec fn parts_of(node: Node) -> [Id] {
     :list(item, lengths) => if lengths.low > 0 { [item] } else { [] }
     :record(fields) => fields.required.entry_list().map(entry => entry.value)
     :choice(cases) => cases.entry_list().map(entry => entry.value)
+    :nullable(inner) => [inner]
   }
 }
 
@@ -39,7 +40,7 @@ proof fn settles_each_sender(graph: Graph, shortest: Shortest, id: Id, message: 
 
   require graph.permits(:sender, id, message)
   claim shortest.is_settled(id)
-  decreases (message.value_count(), Int(graph.is_choice(id)))
+  decreases (message.value_count(), graph.layer(id))
 
   if graph.nodes[id] is :list(item, lengths) and lengths.low > 0 and message is :list(items) {
     settles_each_sender(graph, shortest, item, items[0])
