@@ -5,6 +5,7 @@ import ./compare
 import ./graph { Graph }
 import ./leads { Pair }
 import ./message { Member, Message }
+import ./number { Number, Numbers, units_in_one, whole }
 import ./range { Lengths, Range }
 import ./names { Definitions }
 import ./schema { Schema }
@@ -16,6 +17,11 @@ const max_bytes = 22
 const labels: List<Text> = ["a", "b"]
 const texts: List<Text> = ["", "a", "b", "z", "zz", "zzz"]
 const definitions_per_side = 2
+
+// In hundredths: the whole numbers, and between each two, one with one place and one with two.
+const amounts: List<Int> = [-200, -100, 0, 100, 200, 300].flat_map(n => [n, n + 50, n + 25])
+
+fn hundredths(count: Int) -> Number { Number { units: i128(count) * (units_in_one / 100) } }
 
 fn name_of(side: Str, index: Int) -> Name { Name.of("{side}{index}") else panic("bad name") }
 
@@ -40,10 +46,13 @@ fn any_shape_without_null(edit own: Rng, edit noise: Rng, side: Str, depth: Int)
     0 => :bool
     1 => {
       low = own.below(3) - 1
-      :int(Range {
+      range = Range {
         low: if noise.below(6) == 0 { Int.min_value() } else { low },
         high: low + own.below(2),
-      })
+      }
+
+      places = [0, 0, 1, 2][if noise.below(3) == 0 { noise.below(4) } else { own.below(4) }]
+      if places == 0 { :int(range) } else { :decimal(Numbers { ..number.integers(range), places }) }
     }
     2 => :text(any_lengths(edit own))
     3 | 4 => :named(name_of(side, own.below(definitions_per_side)))
@@ -100,7 +109,12 @@ fn sendable(definitions: Definitions, shape: Shape, room: Int, aliases: Int = 0)
   match shape {
     :bool => found = [:bool(true), :bool(false)]
     :int(range) => for n in -2..=3 {
-      if range.low <= n <= range.high { found.push(:number(n)) }
+      if range.low <= n <= range.high { found.push(:number(whole(n))) }
+    }
+    :decimal(numbers) => for amount in amounts {
+      if misfit(numbers, hundredths(amount), "").is_empty() {
+        found.push(:number(hundredths(amount)))
+      }
     }
     :text(lengths) => for text in texts {
       if lengths.low <= text.size <= lengths.high { found.push(:text(text)) }
@@ -208,7 +222,7 @@ test "they agree on thousands of fixed seeds, which reach every kind of verdict"
 // Spells out `levels` of names, since a difference in a shared definition is only listed once.
 fn unrolled(definitions: Definitions, shape: Shape, levels: Int) -> Shape {
   match shape {
-    :bool | :int(_) | :text(_) => shape
+    :bool | :int(_) | :decimal(_) | :text(_) => shape
     :named(name) => if levels == 0 {
       :bool
     } else {
@@ -238,6 +252,13 @@ fn outside(range: Range, amount: Int, at: Str) -> List<Text> {
   }
 }
 
+fn misfit(numbers: Numbers, amount: Number, at: Str) -> List<Text> {
+  if amount.units < numbers.low.units { return ["{at} is too small"] }
+  if amount.units > numbers.high.units { return ["{at} is too large"] }
+  written = "{amount}"
+  if (written.cut('.').1 else "").size > numbers.places { ["{at} has too many places"] } else { [] }
+}
+
 // Lists all that a reader has against a message. Its shape has no names.
 fn objections(reader: Shape, message: Message, at: Str = "$") -> List<Text> {
   match (reader, message) {
@@ -249,7 +270,8 @@ fn objections(reader: Shape, message: Message, at: Str = "$") -> List<Text> {
     }
     (_, :null) => ["{at} is null"]
     (:bool, :bool(_)) => []
-    (:int(range), :number(number)) => outside(range, number, at)
+    (:int(range), :number(amount)) => misfit(number.integers(range), amount, at)
+    (:decimal(numbers), :number(amount)) => misfit(numbers, amount, at)
     (:text(lengths), :text(text)) => outside(lengths, text.size, at)
     (:list(item, lengths), :list(items)) =>
       outside(lengths, items.size, at) + items.flat_map(each => objections(item, each, "{at}[]"))

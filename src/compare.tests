@@ -1,4 +1,5 @@
 import ./helpers { schema_of }
+import ./number { whole }
 
 fn verdict_on(definitions: Str) -> Verdict { compare(schema_of(definitions), "s", "r") }
 
@@ -64,7 +65,7 @@ test "a sender whose messages would all be endless is pointed out" {
 test "the ends of the 64-bit range are compared exactly" {
   expect verdict_on("s = int; r = int(-9223372036854775807..9223372036854775806)").incompatibilities
       .map(each => each.example)
-    == [some(Message.number(Int.max_value())), some(Message.number(Int.min_value()))]
+    == [some(Message.number(whole(Int.max_value()))), some(Message.number(whole(Int.min_value())))]
 }
 
 test "an example that's too long is left out, and the incompatibility isn't" {
@@ -139,4 +140,35 @@ test "`or null` isn't a level of an example" {
     else panic("one incompatibility")
   expect (inside.example is not none) == (levels == 500)
     and (inside.at is not none) == (levels == 500)
+}
+
+test "a decimal may be too small, too large or have too many places" {
+  reason = " at $: the reader expects a whole number that's from 1 to 999"
+  expect report("s = decimal(2, 0.01..999.99); r = int(1..999)")
+    == ["0.1" + reason, "1.1" + reason, "999.1" + reason]
+}
+
+test "numbers go by value, whichever form they're written in" {
+  expect verdict_on(
+    each(
+      "s = int(1..999); r = decimal(2, 0.01..999.99)",
+      "s = int; r = decimal(18)",
+      "s = decimal(2, 5..5); r = int(5..5)",
+      "r = decimal(2, 5..5); s = int(5..5)",
+      "s = decimal(18, -0.50..-0.5); r = decimal(1)",
+    )
+  ) == Verdict {}
+}
+
+test "no number is rounded" {
+  expect report("s = decimal(3, 19.99..19.991); r = decimal(2)")
+    == ["19.991 at $: the reader expects a number with at most 2 decimal places"]
+
+  nearly = "9223372036854775806.999999999999999999"
+  expect report("s = decimal(18, {nearly}..); r = int")
+    == ["{nearly} at $: the reader expects a whole number"]
+  expect report("s = int(-9223372036854775807..); r = decimal(18, -{nearly}..)") == [
+    "-9223372036854775807 at $: "
+      + "the reader expects a number with at most 18 decimal places that's at least -{nearly}",
+  ]
 }

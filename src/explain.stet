@@ -2,7 +2,8 @@
 import ./graph { Graph, Id, Node }
 import ./leads { Step }
 import ./message { Member, Message, max_levels }
-import ./range { Range }
+import ./number { Numbers, widest }
+import ./range { Lengths }
 import ./search { Finding, Findings }
 import ./shortest { Shortest }
 
@@ -34,22 +35,35 @@ pub fn reason(graph: Graph, findings: Findings, found: Finding) -> Text {
 fn describe(node: Node) -> Text {
   match node {
     :bool => "true or false"
-    :int(numbers) => "a whole number{bounds(numbers, range.all_numbers, "that's")}"
-    :text(lengths) => "a text{bounds(lengths, range.all_lengths, "whose length is")}"
+    :number(numbers) => describe_numbers(numbers)
+    :text(lengths) => "a text{length_bounds(lengths)}"
     :word(word) => `the text "` + word + `"`
-    :list(_, lengths) => "a list{bounds(lengths, range.all_lengths, "whose length is")}"
+    :list(_, lengths) => "a list{length_bounds(lengths)}"
     :record(_) => "an object"
     :choice(_) => "one of its cases"
     :nullable(_) => "null"  // If it allowed more, the fault would be at the node inside.
   }
 }
 
-fn bounds(allowed: Range, widest: Range, opening: Str) -> Text {
-  if allowed == widest { return "" }
-  if allowed.low == allowed.high { return " {opening} {allowed.low}" }
-  if allowed.low == widest.low { return " {opening} at most {allowed.high}" }
-  if allowed.high == widest.high { return " {opening} at least {allowed.low}" }
-  " {opening} from {allowed.low} to {allowed.high}"
+fn describe_numbers(numbers: Numbers) -> Text {
+  all = widest(numbers.places)
+  ends = bounds((numbers.low, numbers.high), (all.low, all.high), "that's")
+  if numbers.places == 0 { return "a whole number{ends}" }
+  "a number with at most {numbers.places.with_noun("decimal place", "decimal places")}{ends}"
+}
+
+fn length_bounds(lengths: Lengths) -> Text {
+  all = range.all_lengths
+  bounds((lengths.low, lengths.high), (all.low, all.high), "whose length is")
+}
+
+fn bounds<T: Equal + Shown>(allowed: (T, T), all: (T, T), opening: Str) -> Text {
+  (low, high) = allowed
+  if allowed == all { return "" }
+  if low == high { return " {opening} {low}" }
+  if low == all.0 { return " {opening} at most {high}" }
+  if high == all.1 { return " {opening} at least {low}" }
+  " {opening} from {low} to {high}"
 }
 
 pub spec fn is_too_deep(graph: Graph, sizes: Shortest, findings: Findings, found: Finding) -> Bool {

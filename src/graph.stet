@@ -4,7 +4,8 @@ part proofs/graph
 
 import ./message { Message, has_member }
 import ./names { Names }
-import ./range { Lengths, Range }
+import ./number { Numbers, integers }
+import ./range { Lengths }
 import ./schema { Role, Schema }
 import ./shape { Name, Shape }
 
@@ -12,7 +13,7 @@ pub type Id = index of Graph.nodes
 
 pub type Node =
   | bool
-  | int(Range)
+  | number(Numbers)
   | text(Lengths)
   | word(Text)  // exactly this text
   | list(item: Id, lengths: Lengths)
@@ -36,7 +37,7 @@ pub fn Node.width(self) -> Int {
   match self {
     :record(fields) => fields.required.size + fields.optional.size
     :choice(cases) => cases.size
-    :bool | :int(_) | :text(_) | :word(_) | :list(_, _) | :nullable(_) => 0
+    :bool | :number(_) | :text(_) | :word(_) | :list(_, _) | :nullable(_) => 0
   }
 }
 
@@ -75,7 +76,7 @@ pub spec fn Graph.permits(self, role: Role, id: Id, message: Message) -> Bool {
   node = @nodes.get(Int(id)) else return false
   match (node, message) {
     (:bool, :bool(_)) => true
-    (:int(range), :number(number)) => range.low <= number <= range.high
+    (:number(numbers), :number(number)) => numbers.has(number)
     (:text(lengths), :text(text)) => lengths.low <= text.char_count() <= lengths.high
     (:word(word), :text(text)) => text == word
     (:list(item_id, lengths), :list(items)) => lengths.low <= items.size <= lengths.high
@@ -196,7 +197,8 @@ fn Graph.node_for(edit self, shape: Shape) -> Node {
 
   match shape {
     :bool => :bool
-    :int(range) => :int(range)
+    :int(range) => :number(integers(range))
+    :decimal(numbers) => :number(numbers)
     :text(lengths) => :text(lengths)
     :list(item, lengths) => :list(@add_shape(item), lengths)
     :record(record) => :record(Fields {

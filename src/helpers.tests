@@ -1,6 +1,7 @@
 // Helpers that several modules' tests share.
 import json
 import ./message { Member, Message }
+import ./number
 import ./schema { Schema }
 import ./shape { Name }
 
@@ -18,7 +19,7 @@ fn read_message(node: json.Node) -> Message {
   match node.value() {
     :null => :null
     :bool(value) => :bool(value)
-    :number(_) => :number(node.int())
+    :number(text) => :number(number.parse(text) else panic("not a message"))
     :text(text) => :text(text)
     :list(items) => :list(items.map(item => read_message(item)))
     :object(members) => :object(members.map(member => Member {

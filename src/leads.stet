@@ -3,7 +3,8 @@ part proofs/leads
 
 import ./graph { Fields, Graph, Id }
 import ./message { Message }
-import ./range { Lengths, Range }
+import ./number { Number }
+import ./range { Lengths }
 import ./shortest { Bytes, Shortest }
 
 pub data Pair { sender: Id, reader: Id }
@@ -17,7 +18,7 @@ pub type Fault =
   | missing_field(Text)
   | unknown_field(Text)
   | null
-  | number(Int)
+  | number(Number)
   | text_length(Int)
   | list_length(Int)
 
@@ -83,10 +84,8 @@ pub fn find(graph: Graph, sizes: Shortest, pair: Pair) -> List<Lead> {
       Lead { size, target: :part(:not_null, Pair { ..pair, reader }) },
     ]
     (:bool, :bool) => []
-    (:int(sent), :int(read)) => sent.outside(read).map(part => {
-      number = shortest.shortest_number(part)
-      fault(shortest.number_size(number), :number(number))
-    })
+    (:number(sent), :number(read)) => sent.shortest_outside(read)
+      .map(number => fault(shortest.number_size(number), :number(number)))
     (:text(sent), :text(read)) =>
       sent.outside(read).map(part => fault(shortest.text_size(part.low), :text_length(part.low)))
     (:word(word), :text(read)) => if read.has(word.char_count()) {

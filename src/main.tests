@@ -816,12 +816,21 @@ test "a name before `or null` is asked for once" {
 
 test "a type's own word isn't a name, but `or` and `by` are" {
   with_server(() => {
-    for word in ["null"] {
+    for word in ["null", "decimal"] {
       expect send("ann", define(1, word, "bool"))
         == [failed(1, -32602, `"params.name": must be a name such as acme/order@2`)]
     }
 
     expect send("ann", define(2, "or", "by") + define(3, "by", `{null: or, by: <decimal | null>}`))
       == [done(2), done(3)]
+  })
+}
+
+test "zeros that end a fraction don't change a definition, but its places do" {
+  with_server(() => {
+    expect send("ann", define(1, "a", "decimal(1, 1.5..)")) == [done(1)]
+    expect send("ann", define(2, "a", "decimal(1, 1.50..)")) == [done(2)]
+    expect send("ann", define(3, "a", "decimal(2, 1.5..)"))
+      == [failed(3, 2, "a already has another definition")]
   })
 }

@@ -1,5 +1,6 @@
 // Messages, which are the JSON values that definitions describe.
 import json
+import ./number { Number }
 
 // How deeply an example's lists and objects may be nested.
 pub const max_levels = 500
@@ -7,7 +8,7 @@ pub const max_levels = 500
 pub type Message =
   | null
   | bool(Bool)
-  | number(Int)
+  | number(Number)
   | text(Text)
   | list(List<Message>)
   | object(List<Member>)
@@ -48,7 +49,7 @@ fn Message.write_json(self, edit output: Text) {
   match self {
     :null => output.add("null")
     :bool(value) => output.add("{value}")
-    :number(number) => output.add_int(number)
+    :number(number) => output.add("{number}")
     :text(text) => output.add(json.quote(text))
     :list(items) => {
       output.push('[')
@@ -73,7 +74,7 @@ fn Message.write_json(self, edit output: Text) {
 }
 
 test "a message is written as JSON" {
-  items = Message.list([:number(-1), :text("a\"b"), :object([])])
+  items = Message.list([:number(number.whole(-1)), :text("a\"b"), :object([])])
   message = Message.object([
     Member { label: "ok", value: :bool(true) },
     Member { label: "items", value: items },

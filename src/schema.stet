@@ -1,6 +1,7 @@
 // What definitions mean: which messages a sender may send, and which ones a reader accepts.
 import ./message { Member, Message, has_member }
 import ./names { Definitions, Names }
+import ./number { integers, max_places, units_in_one }
 import ./shape { Name, Record, Shape }
 
 // A sender sends only the fields that it declares, whereas a reader may ignore unknown ones.
@@ -33,7 +34,11 @@ pub spec fn Schema.permits(self, role: Role, shape: Shape, message: Message) -> 
   expected = @non_null.spelled_out(shape.without_null()) else return false
   match (expected, message) {
     (:bool, :bool(_)) => true
-    (:int(range), :number(number)) => range.low <= number <= range.high
+    (:int(range), :number(number)) => range.low * units_in_one
+        <= number.units
+        <= range.high * units_in_one
+      and number.units % units_in_one == 0
+    (:decimal(numbers), :number(number)) => numbers.has(number)
     (:text(lengths), :text(text)) => lengths.low <= text.char_count() <= lengths.high
     (:list(item_shape, lengths), :list(items)) => lengths.low <= items.size <= lengths.high
       and every item in items { @permits(role, item_shape, item) }
@@ -67,7 +72,8 @@ fn Schema.fits(self, role: Role, shape: Shape, message: Message) -> Bool {
   if message is :null { return @written.resolve(shape) is :nullable(_) }
   match @non_null.resolve(shape.without_null()) {
     :bool => message is :bool(_)
-    :int(range) => message is :number(number) and range.has(number)
+    :int(range) => message is :number(number) and integers(range).has(number)
+    :decimal(numbers) => message is :number(number) and numbers.has(number)
     :text(lengths) => message is :text(text) and lengths.has(text.char_count())
     :list(item_shape, lengths) => {
       :list(items) = message else return false

@@ -60,7 +60,19 @@ test allowed_by {
   "a = b; b = a", "null"                         => ""
 }
 
+test allowed_by {
+  "a = decimal(2, 0.01..9.99)", "0"     => ""
+  "a = decimal(2, 0.01..9.99)", "0.01"  => "sender reader"
+  "a = decimal(2, 0.01..9.99)", "0.011" => ""
+  "a = decimal(2, 0.01..9.99)", "3"     => "sender reader"
+  "a = decimal(2, 0.01..9.99)", "9.990" => "sender reader"
+  "a = decimal(2, 0.01..9.99)", "10"    => ""
+  "a = decimal(1)", "-0.25"             => ""
+  "a = int", "3.0"                      => "sender reader"
+  "a = int", "3.5"                      => ""
+}
+
 test "an object can't have a field twice" {
-  member = Member { label: "x", value: :number(1) }
+  member = Member { label: "x", value: message_of("1") }
   expect not schema_of(`a = {x: int}`).allows(:sender, "a", :object([member, member]))
 }

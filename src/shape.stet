@@ -1,5 +1,6 @@
 // The language of message definitions, and its parser.
 import scan
+import ./number { Number, Numbers, Places }
 import ./range { Lengths, Range }
 
 const max_name_size = 128
@@ -15,6 +16,7 @@ pub type Name = Text where is_name(it), "must be a name such as acme/order@2"
 pub type Shape =
   | bool
   | int(Range)
+  | decimal(Numbers)
   | text(Lengths)
   | list(item: Shape, lengths: Lengths)
   | record(Record)
@@ -49,7 +51,7 @@ pub fn Record.field(self, label: Str) -> read Shape? {
 // Returns the names that the shape mentions.
 pub fn Shape.references(self) -> List<Name> {
   match self {
-    :bool | :int(_) | :text(_) => []
+    :bool | :int(_) | :decimal(_) | :text(_) => []
     :list(inner, _) | :nullable(inner) => inner.references()
     :record(record) => {
       inner = record.required.map((_, field) => field.references())
@@ -66,7 +68,7 @@ fn is_name(text: Str) -> Bool {
   first.is_letter()
     and text.size <= max_name_size
     and text.bytes.all(byte => name_characters.has(byte))
-    and text is not ("null" | "bool" | "int" | "text")
+    and text is not ("null" | "bool" | "int" | "decimal" | "text")
 }
 
 pub fn parse(source: Str) -> Shape fails scan.ParseError {
@@ -108,6 +110,7 @@ fn parse_without_null(edit input: scan.Scanner) -> Shape {
   match input.eat_word(name_characters) {
     "bool" => :bool
     "int" => :int(parse_range(edit input, range.all_numbers))
+    "decimal" => :decimal(parse_decimal(edit input))
     "text" => :text(parse_lengths(edit input))
     word => :named(Name.of(word) else fail input.error_at(start, "expected a type"))
   }
@@ -177,6 +180,40 @@ fn parse_bound(edit input: scan.Scanner) -> Int? {
   if digits.is_empty() { return none }
   some(
     digits.to_int() else fail input.error_at(start, "expected a whole number that fits in 64 bits")
+  )
+}
+
+// Reads (2) or (2, 0.01..999.99).
+fn parse_decimal(edit input: scan.Scanner) -> Numbers {
+  input.expect_token("(")
+  start = next_token(edit input)
+  places = match parse_bound(edit input) {
+    some(count) if 1 <= count <= number.max_places => Places(count)
+    else => fail input.error_at(start, "expected from 1 to {number.max_places} decimal places")
+  }
+
+  widest = number.widest(places)
+  if input.eat_token(")") { return widest }
+  input.expect_token(",")
+  range_start = next_token(edit input)
+  low = parse_decimal_bound(edit input, places) else widest.low
+  input.expect_token("..")
+  high = parse_decimal_bound(edit input, places) else widest.high
+  input.expect_token(")")
+  if low.units > high.units { fail input.error_at(range_start, "the range is empty") }
+  Numbers { places, low, high }
+}
+
+fn parse_decimal_bound(edit input: scan.Scanner, places: Places) -> Number? {
+  start = next_token(edit input)
+  if input.eat_word(number_characters).is_empty() { return none }
+  var ahead = copy input
+  if not ahead.eat("..") and input.eat(".") { input.skip_while(number_characters) }
+  bound = number.parse(input.text_since(start))
+  if bound is some(value) and value.fits_in(places) { return value }
+  fail input.error_at(
+    start,
+    "expected a number in int's range, with at most {places.with_noun("place", "places")}",
   )
 }
 

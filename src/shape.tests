@@ -63,6 +63,31 @@ test complaint {
   "int" + " or null".repeat(100_000)              => "none"
 }
 
+test complaint {
+  "decimal(0)"                          => "expected from 1 to 18 decimal places"
+  "decimal(19)"                         => "expected from 1 to 18 decimal places"
+  "decimal(1, 0.25..1)"                 => "expected a number in int's range, with at most 1 place"
+  "decimal(1, ..9223372036854775807.1)" => "expected a number in int's range, with at most 1 place"
+  "decimal(2, 1. ..2)"                  => "expected a number in int's range, with at most 2 places"
+  "decimal(2, -0.1..-0.11)"             => "the range is empty"
+  "decimal(18, 1..2.5)"                 => "none"
+}
+
+test "a decimal's broken punctuation is refused" {
+  rest = each(
+    "",
+    "()",
+    "(2,)",
+    "(2.0)",
+    "(2, 1)",
+    "(2, .5..1)",
+    "(2, 0...5)",
+    "(2, 0..1e2)",
+    "(2, 1 .5..)",
+  )
+  expect parse("decimal" + rest) fails scan.ParseError { .. }
+}
+
 test "broken punctuation is refused" {
   source = each(`{a: int`, `{a int}`, `{a: int b: int}`, `{..., a: int}`, "<a b>", "[int", "int(1)")
   expect parse(source) fails scan.ParseError { .. }

@@ -3,7 +3,7 @@ part proofs/shortest
 
 import ./graph { Graph, Id, Node }
 import ./message { Member, Message }
-import ./range { Range }
+import ./number { Number }
 
 // A few short definitions can describe a message of 2^1000 bytes. All sizes from here up count as
 // this one, which is far more than any example may have.
@@ -18,7 +18,7 @@ pub const null_size: Bytes = "null".size
 
 pub fn bytes(size: i128) -> Bytes { Bytes(min(size, huge)) }
 
-pub fn number_size(number: Int) -> Bytes { "{number}".size }
+pub fn number_size(number: Number) -> Bytes { "{number}".size }
 
 pub fn text_size(length: Int) -> Bytes { bytes(i128(length) + 2) }
 
@@ -28,8 +28,6 @@ pub fn list_size(length: Int, item_size: Bytes) -> Bytes {
 }
 
 pub fn member_size(label: Str, value_size: Bytes) -> Bytes { bytes(label.size + value_size + 4) }
-
-pub fn shortest_number(range: Range) -> Int { 0.clamp(range.low, range.high) }
 
 pub fn text_of(length: Size) -> Message { :text(filler.repeat(length)) }
 
@@ -166,7 +164,7 @@ fn needed_parts(node: Node) -> List<Id> {
   claim result == parts_of(node)
 
   match node {
-    :bool | :int(_) | :text(_) | :word(_) => []
+    :bool | :number(_) | :text(_) | :word(_) => []
     :list(item, lengths) => if lengths.low > 0 { [item] } else { [] }
     :record(fields) => fields.required.values()
     :choice(cases) => cases.values()
@@ -178,7 +176,7 @@ fn needed_parts(node: Node) -> List<Id> {
 fn Shortest.size_from_parts(self, node: Node) -> Bytes? {
   match node {
     :bool => "true".size
-    :int(range) => number_size(shortest_number(range))
+    :number(numbers) => number_size(numbers.shortest())
     :text(lengths) => text_size(lengths.low)
     :word(word) => text_size(word.size)
     :list(item, lengths) => if lengths.low == 0 {
@@ -220,7 +218,7 @@ pub fn Shortest.message(self, graph: Graph, id: Id) -> Message {
   found = @found[id] else panic("the node has no message")
   match graph.nodes[id] {
     :bool => :bool(true)
-    :int(range) => :number(shortest_number(range))
+    :number(numbers) => :number(numbers.shortest())
     :text(lengths) => text_of(lengths.low)
     :word(word) => :text(word)
     :list(item, lengths) => :list(List.filled_by(lengths.low, _ => @message(graph, item)))

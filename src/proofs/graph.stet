@@ -35,7 +35,8 @@ spec fn stand_for(
 spec fn spells(roots: Roots, origins: [Origin], node: Node, shape: Shape) -> Bool {
   match (node, shape) {
     (:bool, :bool) => true
-    (:int(range), :int(written)) => range == written
+    (:number(numbers), :int(range)) => numbers == integers(range)
+    (:number(numbers), :decimal(written)) => numbers == written
     (:text(lengths), :text(written)) => lengths == written
     (:list(id, lengths), :list(item, written)) =>
       lengths == written and stands_for(roots, origins, id, item)

@@ -3,7 +3,7 @@ part of shortest
 
 spec fn parts_of(node: Node) -> [Id] {
   match node {
-    :bool | :int(_) | :text(_) | :word(_) => []
+    :bool | :number(_) | :text(_) | :word(_) => []
     :list(item, lengths) => if lengths.low > 0 { [item] } else { [] }
     :record(fields) => fields.required.entry_list().map(entry => entry.value)
     :choice(cases) => cases.entry_list().map(entry => entry.value)
