@@ -70,6 +70,7 @@ fn any_shape_without_null(edit own: Rng, edit noise: Rng, side: Str, depth: Int)
         )
       })
 
+      if (kind == 13) != (noise.below(16) == 0) { return :map(parts[0].2) }
       is_choice = (kind < 10) != (noise.below(8) == 0)
       var record = Record { ignores_unknown: noise.below(3) == 0 }, cases = Map<Text, Shape?>()
       for (label, presence, part) in parts {
@@ -141,6 +142,14 @@ fn sendable(definitions: Definitions, shape: Shape, room: Int, aliases: Int = 0)
           with_field(definitions, [[]], label, field, room).map(it => Message.object(it))
         none => [:text(label)]
       })
+    }
+    :map(values) => {
+      var objects: List<List<Member>> = [[]]
+      for key in labels + [""] {
+        objects.append(with_field(definitions, objects, key, values, room))
+      }
+
+      found = objects.map(members => Message.object(members))
     }
     :record(record) => {
       var objects: List<List<Member>> = [[]]
@@ -230,6 +239,7 @@ fn unrolled(definitions: Definitions, shape: Shape, levels: Int) -> Shape {
     }
     :nullable(inner) => unrolled(definitions, inner, levels).or_null()
     :list(item, lengths) => :list(unrolled(definitions, item, levels), lengths)
+    :map(values) => :map(unrolled(definitions, values, levels))
     :record(record) => {
       var fields = copy record
       for _, edit field in fields.required { field = unrolled(definitions, field, levels) }
@@ -259,41 +269,73 @@ fn misfit(numbers: Numbers, amount: Number, at: Str) -> List<Text> {
   if (written.cut('.').1 else "").size > numbers.places { ["{at} has too many places"] } else { [] }
 }
 
-// Lists all that a reader has against a message. Its shape has no names.
-fn objections(reader: Shape, message: Message, at: Str = "$") -> List<Text> {
+// Lists all that a reader has against a message of the sender's. Their shapes have no names.
+fn objections(sender: Shape, reader: Shape, message: Message, at: Str = "$") -> List<Text> {
   match (reader, message) {
     (:nullable(_), :null) => []
     (:nullable(inner), _) => if inner == shape.nothing() {
       ["{at} isn't null"]
     } else {
-      objections(inner, message, at)
+      objections(sender, inner, message, at)
     }
     (_, :null) => ["{at} is null"]
     (:bool, :bool(_)) => []
     (:int(range), :number(amount)) => misfit(number.integers(range), amount, at)
     (:decimal(numbers), :number(amount)) => misfit(numbers, amount, at)
     (:text(lengths), :text(text)) => outside(lengths, text.size, at)
-    (:list(item, lengths), :list(items)) =>
-      outside(lengths, items.size, at) + items.flat_map(each => objections(item, each, "{at}[]"))
-    (:record(record), :object(members)) => {
-      missing = record.required.keys().filter(label => members.all(it => it.label != label))
-      missing.map(label => "{at} lacks {label}")
-        + members.flat_map(member => match record.field(member.label) {
-          some(field) => objections(field, member.value, "{at}.{member.label}")
-          none => if record.ignores_unknown { [] } else { ["{at} has {member.label}"] }
-        })
+    (:list(item, lengths), :list(items)) => {
+      :list(sent, _) = sender.without_null() else panic("the sender sent a list")
+      outside(lengths, items.size, at) + items.flat_map(it => objections(sent, item, it, "{at}[]"))
     }
     (:choice(cases), :text(label)) => if cases.get(label) is some(none) {
       []
     } else {
       ["{at} is no case"]
     }
-    (:choice(cases), :object([member])) => match cases.get(member.label) {
-      some(some(payload)) => objections(payload, member.value, "{at}.{member.label}")
-      else => ["{at} has {member.label}", "{at} doesn't fit"]
+    (_, :object(members)) => object_objections(sender.without_null(), reader, members, at)
+    else => ["{at} doesn't fit"]
+  }
+}
+
+fn object_objections(sender: Shape, reader: Shape, members: [Member], at: Str) -> List<Text> {
+  match (reader, members) {
+    (:record(record), _) => {
+      missing = record.required.keys().filter(label => members.all(it => it.label != label))
+      missing.map(label => "{at} lacks {label}")
+        + members.flat_map(member => match record.field(member.label) {
+          some(field) => member_objections(sender, field, member, "{at}.{member.label}")
+          none => if record.ignores_unknown {
+            []
+          } else {
+            ["{at} has {undeclared(sender, member)}"]
+          }
+        })
+    }
+    (:map(values), _) => members.flat_map(member => {
+      member_objections(sender, values, member, "{at}.{undeclared(sender, member)}")
+    })
+    (:choice(cases), [member]) => match cases.get(member.label) {
+      some(some(payload)) => member_objections(sender, payload, member, "{at}.{member.label}")
+      else => ["{at} has {undeclared(sender, member)}", "{at} doesn't fit"]
     }
     else => ["{at} doesn't fit"]
   }
+}
+
+// Names a key that the reader doesn't declare. All those that a map sends are one part of it.
+fn undeclared(sender: Shape, member: Member) -> Text {
+  if sender is :map(_) { "*" } else { member.label }
+}
+
+fn member_objections(sender: Shape, reader: Shape, member: Member, at: Str) -> List<Text> {
+  sent: Shape? = match sender {
+    :map(values) => values
+    :record(record) => record.field(member.label)
+    :choice(cases) => cases[member.label]
+    else => none
+  }
+
+  objections(sent else panic("the sender has the field"), reader, member.value, at)
 }
 
 fn check_nothing_is_missing(seed: Int) {
@@ -302,13 +344,13 @@ fn check_nothing_is_missing(seed: Int) {
     (name, Frozen.of(unrolled(written, written[name].value, 1)))
   })
 
-  reader = definitions["r0"].value
+  (sender, reader) = (definitions["s0"].value, definitions["r0"].value)
   verdict = compare.compare(Schema(definitions), "s0", "r0")
   shown = verdict.incompatibilities.flat_map(
-    each => objections(reader, each.example else panic("no example"))
+    each => objections(sender, reader, each.example else panic("no example"))
   )
   for message in sendable(definitions, :named("s0"), max_bytes) {
-    for objection in objections(reader, message) { expect shown.has(objection) }
+    for objection in objections(sender, reader, message) { expect shown.has(objection) }
   }
 }
 

@@ -172,3 +172,16 @@ test "no number is rounded" {
       + "the reader expects a number with at most 18 decimal places that's at least -{nearly}",
   ]
 }
+
+test "a map may use a key that the reader declares" {
+  expect report(`s = {*: int(7..7)}; r = {note?: text, ...}`)
+    == [`{"note":7} at $.note: the reader expects a text`]
+  expect report(`r = {*: int(7..7)}; s = {note?: text, ...}`)
+    == [`{"note":""} at $.note: the reader expects a whole number that's 7`]
+}
+
+test "a key that couldn't be a label is in brackets" {
+  expect report(`s = {*: int(0..9)}; r = {*: int(0..8)}`)
+    == [`{"":9} at $[""]: the reader expects a whole number that's from 0 to 8`]
+  expect report(`r = {*: int(0..9)}; s = {*: int(0..8)}`).is_empty()
+}

@@ -11,6 +11,7 @@ import ./shortest { Shortest }
 pub fn path(findings: Findings, found: Finding) -> Text? {
   if findings.depth(found.place) > max_levels { return none }
   steps = findings.way_out(found.place).map(place => match place.step {
+    :field("") => `[""]`  // Every other key that the search uses is a label.
     :field(label) => ".{label}"
     :item => "[0]"
     :not_null => ""

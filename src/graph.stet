@@ -17,7 +17,7 @@ pub type Node =
   | text(Lengths)
   | word(Text)  // exactly this text
   | list(item: Id, lengths: Lengths)
-  | record(Fields)
+  | record(Fields)  // or a map
   // Each case is what it's sent as: a word, or a record with one field.
   | choice(Map<Text, Id>)
   | nullable(Id)  // That node isn't nullable itself.
@@ -26,9 +26,12 @@ pub data Fields {
   required: Map<Text, Id>,
   optional: Map<Text, Id> = Map(),
   ignores_unknown: Bool = false,
+  map_values: Id? = none,  // A map is a record in which every key is an optional field like this.
 }
 
-pub fn Fields.get(self, label: Str) -> Id? { @required.get(label) else @optional.get(label) }
+pub fn Fields.get(self, label: Str) -> Id? {
+  @required.get(label) else @optional.get(label) else @map_values
+}
 
 pub fn Node.is_nothing(self) -> Bool { self is :choice(cases) and cases.is_empty() }
 
@@ -84,7 +87,9 @@ pub spec fn Graph.permits(self, role: Role, id: Id, message: Message) -> Bool {
     (:record(fields), :object(members)) => members.all_distinct(member => member.label)
       and (every label, _ in fields.required { has_member(members, label) })
       and every member in members {
-        match fields.required.get(member.label) else fields.optional.get(member.label) {
+        match fields.required.get(member.label)
+            else fields.optional.get(member.label)
+            else fields.map_values {
           some(field) => @permits(role, field, member.value)
           none => role == :reader and fields.ignores_unknown
         }
@@ -206,6 +211,7 @@ fn Graph.node_for(edit self, shape: Shape) -> Node {
       optional: @add_fields(record.optional),
       ignores_unknown: record.ignores_unknown,
     })
+    :map(values) => :record(Fields { required: Map(), map_values: @add_shape(values) })
     :choice(cases) => {
       var ids = Map<Text, Id>()
       for label, payload in cases {

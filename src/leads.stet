@@ -7,6 +7,9 @@ import ./number { Number }
 import ./range { Lengths }
 import ./shortest { Bytes, Shortest }
 
+// The shortest key that a map may send. No reader declares it, since a label can't be empty.
+const spare_key = ""
+
 pub data Pair { sender: Id, reader: Id }
 
 // A way to have the reader's node reject a value of the sender's. The first four happen to the
@@ -112,6 +115,13 @@ pub fn find(graph: Graph, sizes: Shortest, pair: Pair) -> List<Lead> {
   }
 }
 
+// How many fields and cases `find` looks at, besides those that it's sure to make leads of.
+pub fn cost(graph: Graph, pair: Pair) -> Int {
+  sender = graph.nodes[pair.sender]
+  is_map = sender is :record(sent) and sent.map_values is not none
+  if is_map { graph.nodes[pair.reader].width() } else { sender.width() }
+}
+
 fn fault(size: Bytes, take why: Fault) -> Lead { Lead { size, target: :fault(why) } }
 
 // The reader has to accept each of the sender's alternatives.
@@ -133,7 +143,16 @@ fn lone_field_leads(
   sent: Fields,
   cases: Map<Text, Id>,
 ) -> List<Lead> {
-  sent.optional.filter_map((label, field) => {
+  var fields = sent.optional.map((label, field) => (label, field))
+  if sent.map_values is some(values) {
+    for label, case in cases {
+      if graph.nodes[case] is :record(_) { fields.push((label, values)) }
+    }
+
+    fields.push((spare_key, values))
+  }
+
+  fields.filter_map(((label, field)) => {
     size = shortest.bytes("\{".size + shortest.member_size(label, try sizes.size(field)))
     if cases.get(label) is some(case) and graph.nodes[case] is :record(read) {
       Lead { size, target: try field_target(label, field, read) }
@@ -196,12 +215,38 @@ fn record_leads(sizes: Shortest, size: Bytes, sent: Fields, read: Fields) -> Lis
     leads.push(Lead { size: shortest.bytes(size_before_field + added), target })
   }
 
+  if sent.map_values is some(values) {
+    leads.append(map_leads(sizes, size_before_field, values, read))
+  }
+
+  leads
+}
+
+// A map may send each field that the reader declares, and keys that it doesn't.
+fn map_leads(sizes: Shortest, size_before_field: Bytes, values: Id, read: Fields) -> List<Lead> {
+  value_size = sizes.size(values) else return []
+  var leads = List<Lead>()
+  for label in read.required.keys() + read.optional.keys() {
+    size = shortest.bytes(size_before_field + shortest.member_size(label, value_size))
+    leads.push(Lead { size, target: field_target(label, values, read) else continue })
+  }
+
+  if undeclared_target(spare_key, values, read) is some(target) {
+    size = shortest.bytes(size_before_field + shortest.member_size(spare_key, value_size))
+    leads.push(Lead { size, target })
+  }
+
   leads
 }
 
 // Returns none if the reader ignores the field.
 fn field_target(label: Str, field: Id, read: Fields) -> Target? {
-  match read.get(label) {
+  reader = read.get(label) else return undeclared_target(label, field, read)
+  :part(:field(label), Pair { sender: field, reader })
+}
+
+fn undeclared_target(label: Str, field: Id, read: Fields) -> Target? {
+  match read.map_values {
     some(reader) => :part(:field(label), Pair { sender: field, reader })
     none => if read.ignores_unknown { none } else { :fault(:unknown_field(label)) }
   }

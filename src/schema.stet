@@ -50,6 +50,8 @@ pub spec fn Schema.permits(self, role: Role, shape: Shape, message: Message) -> 
           none => role == :reader and record.ignores_unknown
         }
       }
+    (:map(values), :object(members)) => members.all_distinct(member => member.label)
+      and every member in members { @permits(role, values, member.value) }
     (:choice(cases), :text(label)) => cases.get(label) is some(none)
     (:choice(cases), :object([member])) =>
       cases.get(member.label) is some(some(payload)) and @permits(role, payload, member.value)
@@ -84,6 +86,14 @@ fn Schema.fits(self, role: Role, shape: Shape, message: Message) -> Bool {
       lengths.has(items.size)
     }
     :record(record) => message is :object(members) and @fits_record(role, record, members)
+    :map(values) => {
+      :object(members) = message else return false
+      for member in members {
+        if not @fits(role, values, member.value) { return false }
+      }
+
+      Set.of(members.map(member => member.label)).size == members.size
+    }
     :choice(cases) => match message {
       :text(label) => cases.get(label) is some(none)
       :object([member]) =>

@@ -72,7 +72,16 @@ test allowed_by {
   "a = int", "3.5"                      => ""
 }
 
+test allowed_by {
+  `a = {*: int}`, `{}`                 => "sender reader"
+  `a = {*: int}`, `{"":1,"any key":2}` => "sender reader"
+  `a = {*: int}`, `{"x":1,"y":null}`   => ""
+  `a = {*: int}`, "[]"                 => ""
+  `a = {*: a}`, `{"x":{"y":{}}}`       => "sender reader"
+}
+
 test "an object can't have a field twice" {
   member = Member { label: "x", value: message_of("1") }
-  expect not schema_of(`a = {x: int}`).allows(:sender, "a", :object([member, member]))
+  expect not schema_of(each(`a = {x: int}`, `a = {*: int}`))
+    .allows(:sender, "a", :object([member, member]))
 }

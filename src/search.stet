@@ -91,7 +91,7 @@ pub fn find_faults(graph: Graph, sizes: Shortest, start: Pair, limits: Limits) -
     }
 
     size_around = next.lead.size - sizes.known_size(pair.sender)
-    steps += 1 + graph.nodes[pair.sender].width()
+    steps += 1 + leads.cost(graph, pair)
     found = leads.find(graph, sizes, pair)
     spec met = met + found
     for at, lead in found {

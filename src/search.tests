@@ -38,6 +38,16 @@ test faults_of {
   "s = [s]; r = [[r](..1)]"                       => "9 list_length(2)"
 }
 
+test faults_of {
+  `s = {*: int}; r = {}`                         => `6 unknown_field("")`
+  `s = {*: int}; r = {a: int, ...}`              => `2 missing_field("a")`
+  `s = {*: int}; r = <a: bool | b>`              => `2 unknown_case, 6 unknown_field(""), 7 wrong_type`
+  `s = {*: never}; r = {a?: int}; never = never` => ""
+  `s = {a: text, b?: bool}; r = {*: int}`        => "8 wrong_type, 17 wrong_type"
+  `s = <a: int | b: int>; r = {*: int}`          => ""
+  `s = {*: s}; r = {*: {*: r}}`                  => ""
+}
+
 test "the search says when it stopped at a limit" {
   three = search("s = <a | b | c>; r = <d>", Limits { max_faults: 3 })
   expect three.faults.size == 3 and three.is_complete

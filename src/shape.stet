@@ -20,6 +20,7 @@ pub type Shape =
   | text(Lengths)
   | list(item: Shape, lengths: Lengths)
   | record(Record)
+  | map(Shape)
   // A case that has a shape is sent as {"label": value}, and one that has none as "label".
   | choice(Map<Text, Shape?>)
   | named(Name)
@@ -52,7 +53,7 @@ pub fn Record.field(self, label: Str) -> read Shape? {
 pub fn Shape.references(self) -> List<Name> {
   match self {
     :bool | :int(_) | :decimal(_) | :text(_) => []
-    :list(inner, _) | :nullable(inner) => inner.references()
+    :list(inner, _) | :map(inner) | :nullable(inner) => inner.references()
     :record(record) => {
       inner = record.required.map((_, field) => field.references())
         + record.optional.map((_, field) => field.references())
@@ -98,7 +99,7 @@ fn parse_shape(edit input: scan.Scanner) -> Shape {
 }
 
 fn parse_without_null(edit input: scan.Scanner) -> Shape {
-  if input.eat_token("\{") { return :record(parse_record(edit input)) }
+  if input.eat_token("\{") { return parse_object(edit input) }
   if input.eat_token("<") { return :choice(parse_cases(edit input)) }
   if input.eat_token("[") {
     item = parse_shape(edit input)
@@ -114,6 +115,14 @@ fn parse_without_null(edit input: scan.Scanner) -> Shape {
     "text" => :text(parse_lengths(edit input))
     word => :named(Name.of(word) else fail input.error_at(start, "expected a type"))
   }
+}
+
+fn parse_object(edit input: scan.Scanner) -> Shape {
+  if not input.eat_token("*") { return :record(parse_record(edit input)) }
+  input.expect_token(":")
+  values = parse_shape(edit input)
+  input.expect_token("}")
+  :map(values)
 }
 
 fn parse_record(edit input: scan.Scanner) -> Record {

@@ -88,6 +88,18 @@ test "a decimal's broken punctuation is refused" {
   expect parse("decimal" + rest) fails scan.ParseError { .. }
 }
 
+test "a map has nothing else in its braces" {
+  source = each(
+    `{id: int, *: text}`,
+    `{*: text, id: int}`,
+    `{*: int, ...}`,
+    `{*: int,}`,
+    `{*?: int}`,
+    `{*}`,
+  )
+  expect parse(source) fails scan.ParseError { .. }
+}
+
 test "broken punctuation is refused" {
   source = each(`{a: int`, `{a int}`, `{a: int b: int}`, `{..., a: int}`, "<a b>", "[int", "int(1)")
   expect parse(source) fails scan.ParseError { .. }
