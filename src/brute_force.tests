@@ -42,7 +42,7 @@ fn any_shape(edit rng: Rng, edit noise: Rng, side: Str, depth: Int) -> Shape {
 }
 
 fn any_shape_without_null(edit own: Rng, edit noise: Rng, side: Str, depth: Int) -> Shape {
-  match own.below(if depth == 0 { 5 } else { 14 }) {
+  match own.below(if depth == 0 { 5 } else { 18 }) {
     0 => :bool
     1 => {
       low = own.below(3) - 1
@@ -60,6 +60,7 @@ fn any_shape_without_null(edit own: Rng, edit noise: Rng, side: Str, depth: Int)
       item = any_shape(edit own, edit noise, side, depth - 1)
       :list(item, if noise.below(4) == 0 { any_lengths(edit noise) } else { any_lengths(edit own) })
     }
+    14..=17 => any_tagged(edit own, edit noise, side, depth)
     kind => {
       parts = labels.map(label => {
         presence = own.below(3)
@@ -88,6 +89,43 @@ fn any_shape_without_null(edit own: Rng, edit noise: Rng, side: Str, depth: Int)
       if is_choice { :choice(cases) } else { :record(record) }
     }
   }
+}
+
+// Makes a tagged choice, or now and then a record or a map that sends tags too. The other field is
+// often one that a choice with the other tag could read.
+fn any_tagged(edit own: Rng, edit noise: Rng, side: Str, depth: Int) -> Shape {
+  (tag, other) = if noise.below(4) == 0 { ("b", "a") } else { ("a", "b") }
+  var cases = Map<Text, Record>()
+  for label in labels {
+    field = if own.below(2) == 0 {
+      any_tag(edit noise)
+    } else {
+      any_shape(edit own, edit noise, side, depth - 1)
+    }
+
+    var record = Record { ignores_unknown: noise.below(3) == 0 }
+    presence = (own.below(4) + Int(noise.below(8) == 0)) % 4
+    if presence < 2 { record.required[other] = field }
+    if presence == 2 { record.optional[other] = field }
+    if cases.is_empty() or noise.below(6) > 0 { cases[label] = record }
+  }
+
+  var record = cases.values()[noise.below(cases.size)]
+  match noise.below(12) {
+    0 => return :map(any_tag(edit noise))
+    1 => record.optional[tag] = any_tag(edit noise)
+    2..=4 => record.required[tag] = any_tag(edit noise)
+    else => return :tagged(tag, cases)
+  }
+
+  :record(record)
+}
+
+fn any_tag(edit rng: Rng) -> Shape {
+  sources = [
+    "<a>", "<b>", "<a | b>", "<a | b>", "<a | b: int(0..0)>", "<b> or null", "text", "text(2..)",
+  ]
+  shape.parse(sources[rng.below(sources.size)])
 }
 
 fn any_definitions(seed: Int) -> Definitions {
@@ -151,21 +189,33 @@ fn sendable(definitions: Definitions, shape: Shape, room: Int, aliases: Int = 0)
 
       found = objects.map(members => Message.object(members))
     }
-    :record(record) => {
-      var objects: List<List<Member>> = [[]]
-      for label, field in record.required {
-        objects = with_field(definitions, objects, label, field, room)
-      }
-
-      for label, field in record.optional {
-        objects.append(with_field(definitions, objects, label, field, room))
-      }
-
-      found = objects.map(members => Message.object(members))
+    :record(record) => found = with_record(definitions, [], record, room)
+    :tagged(tag, cases) => for label, record in cases {
+      found.append(
+        with_record(definitions, [Member { label: tag, value: :text(label) }], record, room)
+      )
     }
   }
 
   found.filter(message => message.json().size <= room)
+}
+
+fn with_record(
+  definitions: Definitions,
+  start: List<Member>,
+  record: Record,
+  room: Int,
+) -> List<Message> {
+  var objects: List<List<Member>> = [start]
+  for label, field in record.required {
+    objects = with_field(definitions, objects, label, field, room)
+  }
+
+  for label, field in record.optional {
+    objects.append(with_field(definitions, objects, label, field, room))
+  }
+
+  objects.map(members => Message.object(members))
 }
 
 fn with_field(
@@ -222,7 +272,7 @@ test "verdicts agree with trying every short message" (seed: u32) {
 
 test "they agree on thousands of fixed seeds, which reach every kind of verdict" {
   set_time_limit(120s)
-  outcomes = List.filled_by(5000, seed => check_against_model(seed * 2))
+  outcomes = List.filled_by(10_000, seed => check_against_model(seed * 2))
   expect Outcome.all.all(outcome => outcomes.count(each => each == outcome) >= 100)
 }
 
@@ -240,16 +290,20 @@ fn unrolled(definitions: Definitions, shape: Shape, levels: Int) -> Shape {
     :nullable(inner) => unrolled(definitions, inner, levels).or_null()
     :list(item, lengths) => :list(unrolled(definitions, item, levels), lengths)
     :map(values) => :map(unrolled(definitions, values, levels))
-    :record(record) => {
-      var fields = copy record
-      for _, edit field in fields.required { field = unrolled(definitions, field, levels) }
-      for _, edit field in fields.optional { field = unrolled(definitions, field, levels) }
-      :record(fields)
-    }
+    :record(record) => :record(unrolled_record(definitions, record, levels))
+    :tagged(tag, cases) => :tagged(tag, Map.of_pairs(cases.map((label, record) => {
+      (label, unrolled_record(definitions, record, levels))
+    })))
     :choice(cases) => :choice(Map.of_pairs(cases.map((label, payload) => {
       (label, payload.map(it => unrolled(definitions, it, levels)))
     })))
   }
+}
+
+fn unrolled_record(definitions: Definitions, take record: Record, levels: Int) -> Record {
+  for _, edit field in record.required { field = unrolled(definitions, field, levels) }
+  for _, edit field in record.optional { field = unrolled(definitions, field, levels) }
+  record
 }
 
 fn outside(range: Range, amount: Int, at: Str) -> List<Text> {
@@ -292,9 +346,26 @@ fn objections(sender: Shape, reader: Shape, message: Message, at: Str = "$") -> 
     } else {
       ["{at} is no case"]
     }
-    (_, :object(members)) => object_objections(sender.without_null(), reader, members, at)
+    (_, :object(members)) => object_objections(
+      untagged(sender.without_null(), members),
+      untagged(reader, members),
+      members,
+      at,
+    )
     else => ["{at} doesn't fit"]
   }
+}
+
+// To one object, a tagged choice is a record: the case that it names, or else just the tag.
+fn untagged(shape: Shape, members: [Member]) -> Shape {
+  :tagged(tag, cases) = shape else return shape
+  var record = Record { ignores_unknown: true }
+  for label, case in cases {
+    if members.has(Member { label: tag, value: :text(label) }) { record = case }
+  }
+
+  record.required[tag] = :choice(Map<Text, Shape?>.of(cases.keys(), label => (label, none)))
+  :record(record)
 }
 
 fn object_objections(sender: Shape, reader: Shape, members: [Member], at: Str) -> List<Text> {
@@ -360,5 +431,5 @@ test "whatever a reader has against a short message, an example shows it" (seed:
 
 test "an example shows it on thousands of fixed seeds too" {
   set_time_limit(120s)
-  for seed in 0..3000 { check_nothing_is_missing(seed * 2) }
+  for seed in 0..6000 { check_nothing_is_missing(seed * 2) }
 }

@@ -185,3 +185,51 @@ test "a key that couldn't be a label is in brackets" {
     == [`{"":9} at $[""]: the reader expects a whole number that's from 0 to 8`]
   expect report(`r = {*: int(0..9)}; s = {*: int(0..8)}`).is_empty()
 }
+
+test "a tag that names no case is reported at the tag" {
+  cases = `cash | card: {last4: text(4..4)}`
+  (more, fewer) = ("<{cases} | wallet: \{id: int(7..7)}> by type", "<{cases}> by type")
+  expect report("s = {more}; r = {fewer}")
+    == [`{"type":"wallet","id":7} at $.type: the reader has no such case`]
+  expect report("s = {fewer}; r = {more}").is_empty()
+}
+
+test "a record and a tagged choice can read each other" {
+  record = `{type: <a | b>, n: int(0..9)}`
+  same = `<a: {n: int(0..9)} | b: {n: int(0..9)}> by type`
+  narrower = `<a: {n: int(0..9)} | b: {n: int(0..8)}> by type`
+  expect report("s = {record}; r = {same}").is_empty()
+  expect report("s = {record}; r = {narrower}")
+    == [`{"type":"b","n":9} at $.n: the reader expects a whole number that's from 0 to 8`]
+  expect report("s = {each(same, narrower)}; r = {record}").is_empty()
+}
+
+test "a tagged choice can be read by one with another tag, and by a map" {
+  (by_type, by_kind) = (`<a: {kind: <x | y>}> by type`, `<x: {type: <a>} | y: {type: <a>}> by kind`)
+  (one, other) = each((by_type, by_kind), (by_kind, by_type))
+  expect report("s = {one}; r = {other}").is_empty()
+  expect report("s = {one}; r = \{*: text}").is_empty()
+  expect report("r = {one}; s = \{*: text}")[0]
+    .starts_with(`{} at $: the reader requires the field`)
+}
+
+test "a tagged choice and a plain one can read each other" {
+  expect report("s = <a | b> by t; r = <t: <a | b>>").is_empty()
+  expect report("r = <a | b> by t; s = <t: <a | b>>").is_empty()
+}
+
+test "a sender that may leave out the tag is still compared with the cases" {
+  expect report(`s = {*: text}; r = <a: {n: int}> by t`) == [
+    `{} at $: the reader requires the field "t"`,
+    `{"t":""} at $.t: the reader has no such case`,
+    `{"t":"a"} at $: the reader requires the field "n"`,
+    `{"t":"a","":""} at $: the reader doesn't know the field ""`,
+    `{"t":"a","n":""} at $.n: the reader expects a whole number`,
+  ]
+}
+
+test "a tagged choice and a type that has no objects differ just once" {
+  expect report("s = <a | b> by t; r = text") == [`{"t":"a"} at $: the reader expects a text`]
+  expect report("r = <a | b> by t; s = text")
+    == [`"" at $: the reader expects an object whose field "t" names one of its cases`]
+}

@@ -14,7 +14,7 @@ pub fn path(findings: Findings, found: Finding) -> Text? {
     :field("") => `[""]`  // Every other key that the search uses is a label.
     :field(label) => ".{label}"
     :item => "[0]"
-    :not_null => ""
+    :not_null | :tag(_) => ""
   })
 
   "$" + steps.reversed().join("")
@@ -42,6 +42,7 @@ fn describe(node: Node) -> Text {
     :list(_, lengths) => "a list{length_bounds(lengths)}"
     :record(_) => "an object"
     :choice(_) => "one of its cases"
+    :tagged(tagged) => `an object whose field "` + tagged.tag + `" names one of its cases`
     :nullable(_) => "null"  // If it allowed more, the fault would be at the node inside.
   }
 }
@@ -124,6 +125,16 @@ fn shortest_around(
 ) -> Message {
   match (graph.nodes[container], step) {
     (_, :not_null) => inner
+    (_, :tag(tag)) => {
+      var members = match take inner {
+        :object(others) => others
+        else => panic("only an object has a tag")
+      }
+
+      members.retain(member => member.label != tag.field)
+      members.insert(0, Member { label: tag.field, value: :text(tag.label) })
+      :object(members)
+    }
     (:list(item, lengths), :item) => {
       var items: List<Message> = [inner]
       for _ in 1..lengths.low { items.push(sizes.message(graph, item)) }

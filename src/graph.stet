@@ -2,12 +2,12 @@
 // definition that refers to itself becomes a cycle.
 part proofs/graph
 
-import ./message { Message, has_member }
+import ./message { Message, has_member, tag_value }
 import ./names { Names }
 import ./number { Numbers, integers }
 import ./range { Lengths }
 import ./schema { Role, Schema }
-import ./shape { Name, Shape }
+import ./shape { Name, Record, Shape }
 
 pub type Id = index of Graph.nodes
 
@@ -20,6 +20,7 @@ pub type Node =
   | record(Fields)  // or a map
   // Each case is what it's sent as: a word, or a record with one field.
   | choice(Map<Text, Id>)
+  | tagged(Tagged)
   | nullable(Id)  // That node isn't nullable itself.
 
 pub data Fields {
@@ -27,7 +28,12 @@ pub data Fields {
   optional: Map<Text, Id> = Map(),
   ignores_unknown: Bool = false,
   map_values: Id? = none,  // A map is a record in which every key is an optional field like this.
+  // A tagged case sends its tag as a required field. As a reader, it leaves that to its choice.
+  tag: Text? = none,
 }
+
+// Each case is a record, and `labels` is a choice of the words that the tag may be.
+pub data Tagged { tag: Text, labels: Id, cases: Map<Text, Id> }
 
 pub fn Fields.get(self, label: Str) -> Id? {
   @required.get(label) else @optional.get(label) else @map_values
@@ -40,12 +46,18 @@ pub fn Node.width(self) -> Int {
   match self {
     :record(fields) => fields.required.size + fields.optional.size
     :choice(cases) => cases.size
+    :tagged(tagged) => tagged.cases.size
     :bool | :number(_) | :text(_) | :word(_) | :list(_, _) | :nullable(_) => 0
   }
 }
 
 // What a node was made from. A definition's own node is filled in last.
-type Origin = definition(Name) | part(Shape) | case(label: Text, payload: Shape?)
+type Origin =
+  | definition(Name)
+  | part(Shape)
+  | case(label: Text, payload: Shape?)
+  | tagged_case(tag: Text, label: Text, record: Record)
+  | labels(Map<Text, Id>)
 
 // Each name has a node for its messages other than null, and one that allows null has a second.
 data Roots { non_null: Map<Name, Id> = Map(), nullable: Map<Name, Id> = Map() }
@@ -67,9 +79,13 @@ pub type Graph {
 pub spec fn Graph.layer(self, id: Id) -> Int {
   match @nodes.get(Int(id)) {
     some(:nullable(_)) => 2
-    some(:choice(_)) => 1
+    some(:choice(_) | :tagged(_)) => 1
     else => 0
   }
+}
+
+pub spec fn Fields.skips(self, role: Role, label: Text) -> Bool {
+  role == :reader and @tag == label
 }
 
 // Whether a node lets a program in that role send or read the message.
@@ -85,16 +101,22 @@ pub spec fn Graph.permits(self, role: Role, id: Id, message: Message) -> Bool {
     (:list(item_id, lengths), :list(items)) => lengths.low <= items.size <= lengths.high
       and every item in items { @permits(role, item_id, item) }
     (:record(fields), :object(members)) => members.all_distinct(member => member.label)
-      and (every label, _ in fields.required { has_member(members, label) })
+      and (every label, _ in fields.required {
+        fields.skips(role, label) or has_member(members, label)
+      })
       and every member in members {
-        match fields.required.get(member.label)
-            else fields.optional.get(member.label)
-            else fields.map_values {
-          some(field) => @permits(role, field, member.value)
-          none => role == :reader and fields.ignores_unknown
-        }
+        fields.skips(role, member.label)
+          or match fields.required.get(member.label)
+              else fields.optional.get(member.label)
+              else fields.map_values {
+                some(field) => @permits(role, field, member.value)
+                none => role == :reader and fields.ignores_unknown
+              }
       }
     (:choice(cases), _) => any _, case in cases { @permits(role, case, message) }
+    (:tagged(tagged), :object(members)) => tag_value(members, tagged.tag) is some(label)
+      and tagged.cases.get(label) is some(case)
+      and @permits(role, case, message)
     (:nullable(inner), _) => message is :null or @permits(role, inner, message)
     else => false
   }
@@ -154,6 +176,11 @@ pub fn Graph.new(schema: Schema) -> Graph {
 
 pub fn Graph.root(self, name: Name) -> Id { @roots.nullable.get(name) else @roots.non_null[name] }
 
+// Returns the node for the messages of `id` other than null.
+pub fn Graph.without_null(self, id: Id) -> Id {
+  if @nodes[id] is :nullable(inner) { inner } else { id }
+}
+
 // Aliases share their original's node, so that its null is only reported once.
 fn Graph.add_nullable_roots(edit self, written: Names) {
   var added = Map<(Name, Id), Id>()
@@ -206,11 +233,7 @@ fn Graph.node_for(edit self, shape: Shape) -> Node {
     :decimal(numbers) => :number(numbers)
     :text(lengths) => :text(lengths)
     :list(item, lengths) => :list(@add_shape(item), lengths)
-    :record(record) => :record(Fields {
-      required: @add_fields(record.required),
-      optional: @add_fields(record.optional),
-      ignores_unknown: record.ignores_unknown,
-    })
+    :record(record) => :record(@add_record(record))
     :map(values) => :record(Fields { required: Map(), map_values: @add_shape(values) })
     :choice(cases) => {
       var ids = Map<Text, Id>()
@@ -231,8 +254,39 @@ fn Graph.node_for(edit self, shape: Shape) -> Node {
 
       :choice(ids)
     }
+    :tagged(tag, cases) => :tagged(@add_tagged(tag, cases))
     :named(_) => panic("a name is an edge, and has no node of its own")
     :nullable(_) => panic("null has been left out")
+  }
+}
+
+fn Graph.add_tagged(edit self, tag: Text, records: Map<Text, Record>) -> Tagged {
+  var words = Map<Text, Id>(), cases = Map<Text, Id>()
+  for label, _ in records {
+    words[label] = @add(:word(label), proof_only(Origin.case(label, none)))
+  }
+
+  for label, record in records {
+    fields = @add_record(record).with_tag(tag, words[label])
+    cases[label] = @add(:record(fields), proof_only(Origin.tagged_case(tag, label, record)))
+  }
+
+  spec origin = Origin.labels(words)
+  Tagged { tag, labels: @add(:choice(words), proof_only(origin)), cases }
+}
+
+// The tag comes first, as it then does in examples.
+fn Fields.with_tag(take self, tag: Text, value: Id) -> Fields {
+  var required = Map.of_pairs([(tag, value)])
+  for label, field in @required { _ = required.get_or_insert(label, field) }
+  Fields { ..self, required, tag }
+}
+
+fn Graph.add_record(edit self, record: Record) -> Fields {
+  Fields {
+    required: @add_fields(record.required),
+    optional: @add_fields(record.optional),
+    ignores_unknown: record.ignores_unknown,
   }
 }
 

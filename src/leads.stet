@@ -1,7 +1,7 @@
 // Compares one node of the sender's with one of the reader's, without going into their parts.
 part proofs/leads
 
-import ./graph { Fields, Graph, Id }
+import ./graph { Fields, Graph, Id, Tagged }
 import ./message { Message }
 import ./number { Number }
 import ./range { Lengths }
@@ -29,7 +29,10 @@ pub type Fault =
 pub type Step =
   | field(Text)
   | item
-  | not_null  // The value isn't null, which the reader would have accepted.
+  | not_null       // The value isn't null, which the reader would have accepted.
+  | tag(Box<Tag>)  // The object has this tag, which picks one of the reader's cases.
+
+pub data Tag { field: Text, label: Text }
 
 pub fn Step.goes_inside(self) -> Bool { self is (:field(_) | :item) }
 
@@ -100,8 +103,11 @@ pub fn find(graph: Graph, sizes: Shortest, pair: Pair) -> List<Lead> {
     (:list(item, sent), :list(read_item, read)) =>
       list_leads(sizes, Pair { sender: item, reader: read_item }, sent, read)
     (:record(sent), :record(read)) => record_leads(sizes, size, sent, read)
-    (:choice(cases), :choice(_) | :record(_) | :text(_) | :word(_)) =>
+    (:choice(cases), :choice(_) | :tagged(_) | :record(_) | :text(_) | :word(_)) =>
       alternative_leads(sizes, cases.values(), pair.reader)
+    (:tagged(sent), :choice(_) | :tagged(_) | :record(_)) =>
+      alternative_leads(sizes, sent.cases.values(), pair.reader)
+    (:record(sent), :tagged(read)) => tag_leads(graph, sizes, pair.sender, sent, read)
     (:word(word), :choice(cases)) => [case_lead(size, pair, cases.get(word))]
     (:record(sent), :choice(cases)) if sent.required.is_empty() =>
       [fault(size, :unknown_case)] + lone_field_leads(graph, sizes, sent, cases)
@@ -117,9 +123,14 @@ pub fn find(graph: Graph, sizes: Shortest, pair: Pair) -> List<Lead> {
 
 // How many fields and cases `find` looks at, besides those that it's sure to make leads of.
 pub fn cost(graph: Graph, pair: Pair) -> Int {
-  sender = graph.nodes[pair.sender]
-  is_map = sender is :record(sent) and sent.map_values is not none
-  if is_map { graph.nodes[pair.reader].width() } else { sender.width() }
+  match (graph.nodes[pair.sender], graph.nodes[pair.reader]) {
+    (:record(sent), :tagged(read)) => {
+      tag = graph.nodes[graph.without_null(sent.get(read.tag) else return 0)]
+      if tag is :text(_) { read.cases.size } else { tag.width() }
+    }
+    (:record(sent), reader) if sent.map_values is not none => reader.width()
+    (sender, _) => sender.width()
+  }
 }
 
 fn fault(size: Bytes, take why: Fault) -> Lead { Lead { size, target: :fault(why) } }
@@ -162,6 +173,53 @@ fn lone_field_leads(
   })
 }
 
+// A record's fields don't depend on each other, so each case that its tag may name has to accept
+// all that its other fields may be.
+fn tag_leads(graph: Graph, sizes: Shortest, sender: Id, sent: Fields, read: Tagged) -> List<Lead> {
+  size = sizes.known_size(sender)
+  var leads = List<Lead>()
+  if not sent.required.has(read.tag) { leads.push(fault(size, :missing_field(read.tag))) }
+  field = sent.get(read.tag) else return leads
+  shortest_tag = sizes.size(field) else return leads
+  with_tag = if sent.required.has(read.tag) {
+    size
+  } else {
+    size_before_tag = if sent.required.is_empty() { "\{".size } else { size }
+    shortest.bytes(size_before_tag + shortest.member_size(read.tag, shortest_tag))
+  }
+
+  leads.push(Lead {
+    size: with_tag,
+    target: :part(:field(read.tag), Pair { sender: field, reader: read.labels }),
+  })
+
+  for label in named_cases(graph, field, read) {
+    step = Step.tag(Box.of(Tag { field: read.tag, label }))
+    leads.push(Lead {
+      size: shortest.bytes(with_tag - shortest_tag + shortest.text_size(label.size)),
+      target: :part(step, Pair { sender, reader: read.cases[label] }),
+    })
+  }
+
+  leads
+}
+
+// Returns the labels of the reader's cases that the sender's `field` may be.
+fn named_cases(graph: Graph, field: Id, read: Tagged) -> List<Text> {
+  texts: List<Text> = match graph.nodes[graph.without_null(field)] {
+    :word(word) => [word]
+    :text(lengths) => read.cases.keys().filter(label => lengths.has(label.char_count()))
+    :choice(cases) => cases.filter_map((_, case) => if graph.nodes[case] is :word(word) {
+      some(word)
+    } else {
+      none
+    })
+    else => []
+  }
+
+  texts.filter(text => read.cases.has(text))
+}
+
 fn list_leads(sizes: Shortest, items: Pair, sent: Lengths, read: Lengths) -> List<Lead> {
   item_size = sizes.size(items.sender) else {
     // There's no item to send, so the list is always empty.
@@ -190,7 +248,9 @@ fn record_leads(sizes: Shortest, size: Bytes, sent: Fields, read: Fields) -> Lis
       _rest.has(other) or sent.required.has(other) or has_fault(leads)
     }
 
-    if not sent.required.has(label) { leads.push(fault(size, :missing_field(label))) }
+    if not sent.required.has(label) and read.tag != label {
+      leads.push(fault(size, :missing_field(label)))
+    }
   }
 
   for label, field in sent.required {
@@ -202,7 +262,8 @@ fn record_leads(sizes: Shortest, size: Bytes, sent: Fields, read: Fields) -> Lis
     if field_target(label, field, read) is some(target) { leads.push(Lead { size, target }) }
   }
 
-  size_before_field = if sent.required.is_empty() { "\{".size } else { size }
+  // The first member needs no comma. If the reader is a tagged case, that member is the tag.
+  size_before_field = if sent.required.is_empty() and read.tag is none { "\{".size } else { size }
   for label, field in sent.optional {
     invariant cover_missing(sent, read, leads)
     invariant every other, id in sent.required { cover_field(id, read, other, leads) }
@@ -241,6 +302,7 @@ fn map_leads(sizes: Shortest, size_before_field: Bytes, values: Id, read: Fields
 
 // Returns none if the reader ignores the field.
 fn field_target(label: Str, field: Id, read: Fields) -> Target? {
+  if read.tag == label { return none }
   reader = read.get(label) else return undeclared_target(label, field, read)
   :part(:field(label), Pair { sender: field, reader })
 }

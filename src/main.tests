@@ -834,3 +834,31 @@ test "zeros that end a fraction don't change a definition, but its places do" {
       == [failed(3, 2, "a already has another definition")]
   })
 }
+
+test "a name in a map or a tagged case is asked for once" {
+  source = each(`{*: part}`, `<a: {x: part} | b: {y?: part}> by type`)
+  with_server(() => {
+    expect send("ann", define(1, "whole", source)) == [done(1)]
+    request = request_for("part", send("ann", compare(2, "whole", "whole")))
+    expect send("ann", answer(request, "decimal(2)")) == [compatible(2)]
+  })
+}
+
+test "a definition that misuses null, a decimal, a map or a tag is invalid" {
+  with_server(() => {
+    for source in [
+      "int or text",
+      "decimal",
+      "decimal(0)",
+      "decimal(19)",
+      "decimal(1, 0.25..1)",
+      "decimal(1, ..9223372036854775807.1)",
+      `{id: int, *: text}`,
+      "<a: int> by type",
+      "<a: other> by type",
+      `<a: {type: text}> by type`,
+    ] {
+      expect json.parse(send("ann", define(1, "a", source))[0]).at("error").at("code").int() == 1
+    }
+  })
+}

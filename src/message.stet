@@ -19,6 +19,12 @@ pub spec fn has_member(members: [Member], label: Str) -> Bool {
   any member in members { member.label == label }
 }
 
+// Returns the text that an object has in its field `tag`.
+pub fn tag_value(members: [Member], tag: Str) -> Text? {
+  member = try members.first_where(each => each.label == tag)
+  if member.value is :text(text) { text } else { none }
+}
+
 // How many values the message has, counting itself.
 pub spec fn Message.value_count(self) -> Int {
   claim result >= 1

@@ -1,5 +1,5 @@
 // What definitions mean: which messages a sender may send, and which ones a reader accepts.
-import ./message { Member, Message, has_member }
+import ./message { Member, Message, has_member, tag_value }
 import ./names { Definitions, Names }
 import ./number { integers, max_places, units_in_one }
 import ./shape { Name, Record, Shape }
@@ -28,7 +28,7 @@ pub fn Schema.new(take definitions: Definitions) -> Schema {
 
 // README.md's table of definitions, for claims to use.
 pub spec fn Schema.permits(self, role: Role, shape: Shape, message: Message) -> Bool {
-  decreases message.value_count()
+  decreases (message.value_count(), 0)
 
   if message is :null { return @written.spelled_out(shape) is some(:nullable(_)) }
   expected = @non_null.spelled_out(shape.without_null()) else return false
@@ -42,21 +42,38 @@ pub spec fn Schema.permits(self, role: Role, shape: Shape, message: Message) -> 
     (:text(lengths), :text(text)) => lengths.low <= text.char_count() <= lengths.high
     (:list(item_shape, lengths), :list(items)) => lengths.low <= items.size <= lengths.high
       and every item in items { @permits(role, item_shape, item) }
-    (:record(record), :object(members)) => members.all_distinct(member => member.label)
-      and (every label, _ in record.required { has_member(members, label) })
-      and every member in members {
-        match record.required.get(member.label) else record.optional.get(member.label) {
-          some(field) => @permits(role, field, member.value)
-          none => role == :reader and record.ignores_unknown
-        }
-      }
+    (:record(record), :object(members)) => @permits_record(role, record, members, none)
     (:map(values), :object(members)) => members.all_distinct(member => member.label)
       and every member in members { @permits(role, values, member.value) }
     (:choice(cases), :text(label)) => cases.get(label) is some(none)
     (:choice(cases), :object([member])) =>
       cases.get(member.label) is some(some(payload)) and @permits(role, payload, member.value)
+    (:tagged(tag, cases), :object(members)) => tag_value(members, tag) is some(label)
+      and cases.get(label) is some(record)
+      and @permits_record(role, record, members, tag)
     else => false
   }
+}
+
+// The members are the record's, apart from any tag.
+pub spec fn Schema.permits_record(
+  self,
+  role: Role,
+  record: Record,
+  members: [Member],
+  tag: Text?,
+) -> Bool {
+  decreases (members.sum(member => member.value.value_count()), 1)
+
+  members.all_distinct(member => member.label)
+    and (every label, _ in record.required { has_member(members, label) })
+    and every member in members {
+      tag == member.label
+        or match record.required.get(member.label) else record.optional.get(member.label) {
+          some(field) => @permits(role, field, member.value)
+          none => role == :reader and record.ignores_unknown
+        }
+    }
 }
 
 // Returns whether the definition called `name` lets a program in that role send or read `message`.
@@ -85,7 +102,7 @@ fn Schema.fits(self, role: Role, shape: Shape, message: Message) -> Bool {
 
       lengths.has(items.size)
     }
-    :record(record) => message is :object(members) and @fits_record(role, record, members)
+    :record(record) => message is :object(members) and @fits_record(role, record, members, none)
     :map(values) => {
       :object(members) = message else return false
       for member in members {
@@ -100,15 +117,20 @@ fn Schema.fits(self, role: Role, shape: Shape, message: Message) -> Bool {
         cases.get(member.label) is some(some(payload)) and @fits(role, payload, member.value)
       else => false
     }
+    :tagged(tag, cases) => message is :object(members)
+      and tag_value(members, tag) is some(label)
+      and cases.get(label) is some(record)
+      and @fits_record(role, record, members, tag)
     :named(_) | :nullable(_) => panic("names have been looked up, and null has been left out")
   }
 }
 
-fn Schema.fits_record(self, role: Role, record: Record, members: [Member]) -> Bool {
-  claim result == @permits(role, :record(record), :object(members))
+fn Schema.fits_record(self, role: Role, record: Record, members: [Member], tag: Text?) -> Bool {
+  claim result == @permits_record(role, record, members, tag)
   decreases (members.sum(member => member.value.value_count()), 1)
 
   for member in members {
+    if tag == member.label { continue }
     fits = match record.field(member.label) {
       some(field) => @fits(role, field, member.value)
       none => role == :reader and record.ignores_unknown

@@ -80,6 +80,18 @@ test allowed_by {
   `a = {*: a}`, `{"x":{"y":{}}}`       => "sender reader"
 }
 
+test allowed_by {
+  `a = <x | y: {n: int}> by t`, `{"t":"x"}`       => "sender reader"
+  `a = <x | y: {n: int}> by t`, `{"n":1,"t":"y"}` => "sender reader"
+  `a = <x | y: {n: int}> by t`, `{"t":"y"}`       => ""
+  `a = <x | y: {n: int}> by t`, `{"t":"x","n":1}` => ""
+  `a = <x: {...}> by t`, `{"t":"x","n":1}`        => "reader"
+  `a = <x: {...}> by t`, `{"t":"z"}`              => ""
+  `a = <x: {...}> by t`, `{"t":null}`             => ""
+  `a = <x: {...}> by t`, `{}`                     => ""
+  `a = <x> by t`, `"x"`                           => ""
+}
+
 test "an object can't have a field twice" {
   member = Member { label: "x", value: message_of("1") }
   expect not schema_of(each(`a = {x: int}`, `a = {*: int}`))

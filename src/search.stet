@@ -92,6 +92,10 @@ pub fn find_faults(graph: Graph, sizes: Shortest, start: Pair, limits: Limits) -
 
     size_around = next.lead.size - sizes.known_size(pair.sender)
     steps += 1 + leads.cost(graph, pair)
+
+    // Each of a tagged choice's cases may have to be compared with many of the reader's. So in a
+    // tie, what one case leads to comes before the next, and its faults before the steps run out.
+    delay = if graph.nodes[pair.sender] is :tagged(_) { limits.max_steps } else { 0 }
     found = leads.find(graph, sizes, pair)
     spec met = met + found
     for at, lead in found {
@@ -101,7 +105,7 @@ pub fn find_faults(graph: Graph, sizes: Shortest, start: Pair, limits: Limits) -
 
       steps += 1
       whole = Lead { ..lead, size: shortest.bytes(size_around + lead.size) }
-      queue.push(Waiting { lead: whole, order: steps, place, pair }, comes_first)
+      queue.push(Waiting { lead: whole, order: steps + delay, place, pair }, comes_first)
     }
 
     if steps > limits.max_steps { return findings }

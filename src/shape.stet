@@ -23,6 +23,8 @@ pub type Shape =
   | map(Shape)
   // A case that has a shape is sent as {"label": value}, and one that has none as "label".
   | choice(Map<Text, Shape?>)
+  // A case is sent as its record, with its label in one more field, which is the tag.
+  | tagged(tag: Text, cases: Map<Text, Record>)
   | named(Name)
   // What's inside isn't nullable itself, but it may be the name of something that is.
   | nullable(Shape)
@@ -54,14 +56,17 @@ pub fn Shape.references(self) -> List<Name> {
   match self {
     :bool | :int(_) | :decimal(_) | :text(_) => []
     :list(inner, _) | :map(inner) | :nullable(inner) => inner.references()
-    :record(record) => {
-      inner = record.required.map((_, field) => field.references())
-        + record.optional.map((_, field) => field.references())
-      inner.flatten()
-    }
+    :record(record) => record.references()
     :choice(cases) => cases.filter_map((_, payload) => payload.map(it => it.references())).flatten()
+    :tagged(_, cases) => cases.map((_, record) => record.references()).flatten()
     :named(name) => [name]
   }
+}
+
+fn Record.references(self) -> List<Name> {
+  inner = @required.map((_, field) => field.references())
+    + @optional.map((_, field) => field.references())
+  inner.flatten()
 }
 
 fn is_name(text: Str) -> Bool {
@@ -100,7 +105,7 @@ fn parse_shape(edit input: scan.Scanner) -> Shape {
 
 fn parse_without_null(edit input: scan.Scanner) -> Shape {
   if input.eat_token("\{") { return parse_object(edit input) }
-  if input.eat_token("<") { return :choice(parse_cases(edit input)) }
+  if input.eat_token("<") { return parse_choice(edit input) }
   if input.eat_token("[") {
     item = parse_shape(edit input)
     input.expect_token("]")
@@ -142,6 +147,32 @@ fn parse_record(edit input: scan.Scanner) -> Record {
   }
 
   record
+}
+
+fn parse_choice(edit input: scan.Scanner) -> Shape {
+  var cases = parse_cases(edit input)
+  if not input.eat_keyword("by", label_characters) { return :choice(cases) }
+  start = next_token(edit input)
+  tag = parse_label(edit input, _ => false)
+  var records = Map<Text, Record>()
+  for label, edit payload in cases {
+    record = match payload.take() {
+      none => Record {}
+      some(:record(written)) => written
+      else => fail input.error_at(
+        start,
+        "the tagged case {label} can only have a record, written in place",
+      )
+    }
+
+    if record.field(tag) is not none {
+      fail input.error_at(start, "the case {label} declares the tag")
+    }
+
+    records[label] = record
+  }
+
+  :tagged(tag, records)
 }
 
 fn parse_cases(edit input: scan.Scanner) -> Map<Text, Shape?> {

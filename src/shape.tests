@@ -100,6 +100,23 @@ test "a map has nothing else in its braces" {
   expect parse(source) fails scan.ParseError { .. }
 }
 
+test complaint {
+  "<a: int> by type"           => "the tagged case a can only have a record, written in place"
+  "<a: other> by type"         => "the tagged case a can only have a record, written in place"
+  `<a: {*: int}> by type`      => "the tagged case a can only have a record, written in place"
+  `<a: {} or null> by type`    => "the tagged case a can only have a record, written in place"
+  `<a: {type: text}> by type`  => "the case a declares the tag"
+  `<a: {type?: text}> by type` => "the case a declares the tag"
+  "<a> by"                     => "expected a label of 1 to 64 characters"
+  "<a> bytype"                 => "expected the end"
+  "<by | or> by or or null"    => "none"
+}
+
+test "a tagged case with nothing has an empty record" {
+  expect parse(`<a | b: {}> by type`) == parse(`<b | a: {}> by type`)
+  expect parse("<a> by type") != parse(each(`<a: {...}> by type`, "<a> by kind", "<a>"))
+}
+
 test "broken punctuation is refused" {
   source = each(`{a: int`, `{a int}`, `{a: int b: int}`, `{..., a: int}`, "<a b>", "[int", "int(1)")
   expect parse(source) fails scan.ParseError { .. }

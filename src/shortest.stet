@@ -157,7 +157,7 @@ pub fn Shortest.new(graph: Graph) -> Shortest {
   shortest
 }
 
-fn has_alternatives(node: Node) -> Bool { node is (:choice(_) | :nullable(_)) }
+fn has_alternatives(node: Node) -> Bool { node is (:choice(_) | :tagged(_) | :nullable(_)) }
 
 // A node that has alternatives can use any one of these, and another node needs them all.
 fn needed_parts(node: Node) -> List<Id> {
@@ -168,6 +168,7 @@ fn needed_parts(node: Node) -> List<Id> {
     :list(item, lengths) => if lengths.low > 0 { [item] } else { [] }
     :record(fields) => fields.required.values()
     :choice(cases) => cases.values()
+    :tagged(tagged) => tagged.cases.values()
     :nullable(inner) => [inner]
   }
 }
@@ -189,7 +190,7 @@ fn Shortest.size_from_parts(self, node: Node) -> Bytes? {
       for label, field in fields.required { total += member_size(label, try @size(field)) }
       bytes(max(2, total))
     }
-    :choice(_) => none
+    :choice(_) | :tagged(_) => none
     :nullable(_) => null_size
   }
 }
@@ -226,7 +227,7 @@ pub fn Shortest.message(self, graph: Graph, id: Id) -> Message {
       label,
       value: @message(graph, field),
     }))
-    :choice(_) => @message(graph, found.case)
+    :choice(_) | :tagged(_) => @message(graph, found.case)
     :nullable(inner) => if found.case == id { :null } else { @message(graph, inner) }
   }
 }

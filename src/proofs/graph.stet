@@ -53,7 +53,7 @@ spec fn spells(roots: Roots, origins: [Origin], node: Node, shape: Shape) -> Boo
 
 spec fn comes_from(roots: Roots, origins: [Origin], node: Node, origin: Origin) -> Bool {
   match origin {
-    :definition(_) => true
+    :definition(_) | :tagged_case(_, _, _) | :labels(_) => true
     :part(shape) => spells(roots, origins, node, shape)
     :case(label, none) => node is :word(word) and word == label
     :case(label, some(payload)) => node is :record(fields)

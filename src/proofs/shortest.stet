@@ -7,6 +7,7 @@ spec fn parts_of(node: Node) -> [Id] {
     :list(item, lengths) => if lengths.low > 0 { [item] } else { [] }
     :record(fields) => fields.required.entry_list().map(entry => entry.value)
     :choice(cases) => cases.entry_list().map(entry => entry.value)
+    :tagged(tagged) => tagged.cases.entry_list().map(entry => entry.value)
     :nullable(inner) => [inner]
   }
 }
