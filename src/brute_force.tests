@@ -2,6 +2,7 @@
 // Definitions here have bounds from -1 to 2, so the model needs few numbers, texts and lengths.
 import random { Rng }
 import ./compare
+import ./explain
 import ./graph { Graph }
 import ./leads { Pair }
 import ./message { Member, Message }
@@ -12,6 +13,7 @@ import ./schema { Schema }
 import ./search
 import ./shape { Name, Record, Shape }
 import ./shortest { Shortest }
+import ./twins { Twins }
 
 const max_bytes = 22
 const labels: List<Text> = ["a", "b"]
@@ -239,6 +241,15 @@ fn predicted_sizes(schema: Schema) -> List<Int> {
   search.find_faults(graph, Shortest(graph), start, search.Limits {}).faults.map(it => Int(it.size))
 }
 
+// The examples of the second search, which small definitions never need.
+fn examples_with_twins(schema: Schema) -> List<Message> {
+  graph = Graph(schema)
+  sizes = Shortest(graph)
+  start = Pair { sender: graph.root("s0"), reader: graph.root("r0") }
+  findings = search.find_faults(graph, sizes, start, search.Limits {}, Twins(graph))
+  findings.faults.map(it => explain.example(graph, sizes, findings, it) else panic("no example"))
+}
+
 type Outcome = readable | unreadable | sends_nothing
 
 fn check_against_model(seed: Int) -> Outcome {
@@ -248,6 +259,13 @@ fn check_against_model(seed: Int) -> Outcome {
   sizes = verdict.incompatibilities.map(each => (each.example else panic("no example")).json().size)
   expect verdict.is_complete and sizes.is_sorted()
   expect verdict.sends_nothing or sizes == predicted_sizes(schema)
+  if not verdict.sends_nothing {
+    examples = examples_with_twins(schema)
+    expect examples.first().map(it => it.json().size) == sizes.first()
+    expect examples.all(
+      it => schema.allows(:sender, "s0", it) and not schema.allows(:reader, "r0", it)
+    )
+  }
 
   sent = sendable(definitions, :named("s0"), max_bytes)
   expect sent.all(message => schema.allows(:sender, "s0", message))

@@ -7,6 +7,7 @@ import ./schema { Schema }
 import ./search { Findings }
 import ./shape { Name }
 import ./shortest { Shortest }
+import ./twins { Twins }
 
 // The most JSON that one verdict's examples may have in all.
 const max_example_bytes = 1 << 20
@@ -71,7 +72,7 @@ pub fn compare(schema: Schema, sender: Name, reader: Name) -> Verdict fails TooC
   }
 
   claim if succeeds and not result.is_readable() {
-    any search.find_faults(graph, sizes, _, _) returned findings {
+    any search.find_faults(graph, sizes, _, _, _) returned findings {
       result.shows(graph, sizes, findings)
     }
   }
@@ -94,7 +95,7 @@ fn propose(schema: Schema, sender: Name, reader: Name) -> Verdict fails TooCompl
   }
 
   claim if succeeds and not result.is_readable() {
-    any search.find_faults(graph, sizes, _, _) returned findings {
+    any search.find_faults(graph, sizes, _, _, _) returned findings {
       result.shows(graph, sizes, findings)
     }
   }
@@ -109,8 +110,15 @@ fn propose(schema: Schema, sender: Name, reader: Name) -> Verdict fails TooCompl
 
   if sizes.size(start.sender) is none { return Verdict { sends_nothing: true } }
 
-  findings = search.find_faults(graph, sizes, start, search.Limits {})
-  if findings.faults.is_empty() and not findings.is_complete { fail TooComplex {} }
+  var findings = search.find_faults(graph, sizes, start, search.Limits {})
+
+  // Thousands of tagged cases can repeat the same work. Doing it once still gives a verdict, though
+  // not every incompatibility.
+  if findings.is_undecided() and graph.nodes.any(node => node is :tagged(_)) {
+    findings = search.find_faults(graph, sizes, start, search.Limits {}, Twins(graph))
+  }
+
+  if findings.is_undecided() { fail TooComplex {} }
 
   explain_all(graph, sizes, findings)
 }

@@ -6,6 +6,7 @@ import ./message { Message }
 import ./number { Number }
 import ./range { Lengths }
 import ./shortest { Bytes, Shortest }
+import ./twins { Twins }
 
 // The shortest key that a map may send. No reader declares it, since a label can't be empty.
 const spare_key = ""
@@ -45,6 +46,10 @@ pub type Target =
 // shortest value that goes this way.
 pub data Lead { size: Bytes, target: Target }
 
+// For a sender's field and a tagged choice that reads it as its tag, the labels that it may be. Of
+// cases that are twins, only the one with the shortest label is there.
+pub type TagLabels = Map<Pair, List<Text>>
+
 pub spec fn Pair.agrees_on(self, graph: Graph, message: Message) -> Bool {
   not graph.permits(:sender, @sender, message) or graph.permits(:reader, @reader, message)
 }
@@ -77,7 +82,13 @@ pub spec fn miss_nothing(graph: Graph, pair: Pair, leads: [Lead]) -> Bool {
 
 // Returns every way in which the reader might reject what the sender sends. The sender's node has
 // to have a message, and so does the sender's node in each lead.
-pub fn find(graph: Graph, sizes: Shortest, pair: Pair) -> List<Lead> {
+pub fn find(
+  graph: Graph,
+  sizes: Shortest,
+  twins: Twins,
+  edit known: TagLabels,
+  pair: Pair,
+) -> List<Lead> {
   proved require sizes.misses_no_message(graph)
   claim miss_nothing(graph, pair, result)
 
@@ -107,7 +118,7 @@ pub fn find(graph: Graph, sizes: Shortest, pair: Pair) -> List<Lead> {
       alternative_leads(sizes, cases.values(), pair.reader)
     (:tagged(sent), :choice(_) | :tagged(_) | :record(_)) =>
       alternative_leads(sizes, sent.cases.values(), pair.reader)
-    (:record(sent), :tagged(read)) => tag_leads(graph, sizes, pair.sender, sent, read)
+    (:record(sent), :tagged(read)) => tag_leads(graph, sizes, twins, edit known, pair, sent, read)
     (:word(word), :choice(cases)) => [case_lead(size, pair, cases.get(word))]
     (:record(sent), :choice(cases)) if sent.required.is_empty() =>
       [fault(size, :unknown_case)] + lone_field_leads(graph, sizes, sent, cases)
@@ -122,10 +133,12 @@ pub fn find(graph: Graph, sizes: Shortest, pair: Pair) -> List<Lead> {
 }
 
 // How many fields and cases `find` looks at, besides those that it's sure to make leads of.
-pub fn cost(graph: Graph, pair: Pair) -> Int {
+pub fn cost(graph: Graph, known: TagLabels, pair: Pair) -> Int {
   match (graph.nodes[pair.sender], graph.nodes[pair.reader]) {
     (:record(sent), :tagged(read)) => {
-      tag = graph.nodes[graph.without_null(sent.get(read.tag) else return 0)]
+      field = sent.get(read.tag) else return 0
+      if known.has(Pair { ..pair, sender: field }) { return 0 }
+      tag = graph.nodes[graph.without_null(field)]
       if tag is :text(_) { read.cases.size } else { tag.width() }
     }
     (:record(sent), reader) if sent.map_values is not none => reader.width()
@@ -175,8 +188,16 @@ fn lone_field_leads(
 
 // A record's fields don't depend on each other, so each case that its tag may name has to accept
 // all that its other fields may be.
-fn tag_leads(graph: Graph, sizes: Shortest, sender: Id, sent: Fields, read: Tagged) -> List<Lead> {
-  size = sizes.known_size(sender)
+fn tag_leads(
+  graph: Graph,
+  sizes: Shortest,
+  twins: Twins,
+  edit known: TagLabels,
+  pair: Pair,
+  sent: Fields,
+  read: Tagged,
+) -> List<Lead> {
+  size = sizes.known_size(pair.sender)
   var leads = List<Lead>()
   if not sent.required.has(read.tag) { leads.push(fault(size, :missing_field(read.tag))) }
   field = sent.get(read.tag) else return leads
@@ -193,11 +214,16 @@ fn tag_leads(graph: Graph, sizes: Shortest, sender: Id, sent: Fields, read: Tagg
     target: :part(:field(read.tag), Pair { sender: field, reader: read.labels }),
   })
 
-  for label in named_cases(graph, field, read) {
+  key = Pair { ..pair, sender: field }
+  if not known.has(key) {
+    known[key] = without_twins(twins, read, named_cases(graph, field, read))
+  }
+
+  for label in known[key] {
     step = Step.tag(Box.of(Tag { field: read.tag, label }))
     leads.push(Lead {
       size: shortest.bytes(with_tag - shortest_tag + shortest.text_size(label.size)),
-      target: :part(step, Pair { sender, reader: read.cases[label] }),
+      target: :part(step, Pair { ..pair, reader: read.cases[label] }),
     })
   }
 
@@ -218,6 +244,16 @@ fn named_cases(graph: Graph, field: Id, read: Tagged) -> List<Text> {
   }
 
   texts.filter(text => read.cases.has(text))
+}
+
+fn without_twins(twins: Twins, read: Tagged, labels: [Text]) -> List<Text> {
+  var kept = Map<Id, Text>()
+  for label in labels {
+    case = twins.first_like(read.cases[label])
+    if not kept.has(case) or label.size < kept[case].size { kept[case] = label }
+  }
+
+  kept.values()
 }
 
 fn list_leads(sizes: Shortest, items: Pair, sent: Lengths, read: Lengths) -> List<Lead> {

@@ -3,9 +3,10 @@
 part proofs/search
 
 import ./graph { Graph, Id }
-import ./leads { Fault, Lead, Pair, Step, Target }
+import ./leads { Fault, Lead, Pair, Step, TagLabels, Target }
 import ./message { Message }
 import ./shortest { Bytes, Shortest }
+import ./twins { Twins }
 
 pub data Limits {
   max_faults: Size = 100,
@@ -21,12 +22,15 @@ pub data Place { outer: PlaceId?, container: Id, step: Step, depth: Int }
 // `size` is that of the shortest whole message that has this fault.
 pub data Finding { size: Bytes, place: PlaceId?, pair: Pair, fault: Fault }
 
-// `is_complete` is false if the search stopped at one of its limits.
+// `is_complete` is false if the search stopped at one of its limits, or may have passed over a
+// twin's fault.
 pub data Findings {
   places: List<Place> = [],
   faults: List<Finding> = [],
   is_complete: Bool = false,
 }
+
+pub fn Findings.is_undecided(self) -> Bool { @faults.is_empty() and not @is_complete }
 
 pub fn Findings.depth(self, place: PlaceId?) -> Int { @places[place else return 0].depth }
 
@@ -47,14 +51,22 @@ data Waiting { lead: Lead, order: Int, place: PlaceId?, pair: Pair }
 
 fn comes_first(a: Waiting, b: Waiting) -> Bool { (a.lead.size, a.order) < (b.lead.size, b.order) }
 
-// The sender's node in `start` has to have a message.
-pub fn find_faults(graph: Graph, sizes: Shortest, start: Pair, limits: Limits) -> Findings {
+// The sender's node in `start` has to have a message. A fault is only found at the first of the
+// reader's `twins` that has it.
+pub fn find_faults(
+  graph: Graph,
+  sizes: Shortest,
+  start: Pair,
+  limits: Limits,
+  twins: Twins = Twins {},
+) -> Findings {
   proved require sizes.misses_no_message(graph)
   claim if result.is_complete and result.faults.is_empty() {
     every message: Message { start.agrees_on(graph, message) }
   }
 
   var findings = Findings {}, visited = Set<Pair>(), queue = Heap<Waiting>(), steps = 0
+  var known: TagLabels = Map()
   first = Lead { size: sizes.known_size(start.sender), target: :case(start) }
   spec var met: [Lead] = [first]  // every lead so far
   queue.push(Waiting { lead: first, order: 0, place: none, pair: start }, comes_first)
@@ -74,7 +86,7 @@ pub fn find_faults(graph: Graph, sizes: Shortest, start: Pair, limits: Limits) -
 
     var place = next.place
     pair = match next.lead.target {
-      :part(_, inner) | :case(inner) => inner
+      :part(_, inner) | :case(inner) => Pair { ..inner, reader: twins.first_like(inner.reader) }
       :fault(fault) => {
         if findings.faults.size == limits.max_faults { return findings }
         findings.faults.push(Finding { size: next.lead.size, place, pair: next.pair, fault })
@@ -91,12 +103,12 @@ pub fn find_faults(graph: Graph, sizes: Shortest, start: Pair, limits: Limits) -
     }
 
     size_around = next.lead.size - sizes.known_size(pair.sender)
-    steps += 1 + leads.cost(graph, pair)
+    steps += 1 + leads.cost(graph, known, pair)
 
     // Each of a tagged choice's cases may have to be compared with many of the reader's. So in a
     // tie, what one case leads to comes before the next, and its faults before the steps run out.
     delay = if graph.nodes[pair.sender] is :tagged(_) { limits.max_steps } else { 0 }
-    found = leads.find(graph, sizes, pair)
+    found = leads.find(graph, sizes, twins, edit known, pair)
     spec met = met + found
     for at, lead in found {
       invariant every each in met[..met.size - found.size + at] {
@@ -119,6 +131,6 @@ pub fn find_faults(graph: Graph, sizes: Shortest, start: Pair, limits: Limits) -
     }
   }
 
-  findings.is_complete = true
+  findings.is_complete = findings.faults.is_empty() or twins.earlier.is_empty()
   findings
 }

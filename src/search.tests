@@ -59,3 +59,21 @@ test "the search says when it stopped at a limit" {
   expect search(cycles, Limits { max_steps: 70 }).is_complete
   expect not search(cycles, Limits { max_steps: 69 }).is_complete
 }
+
+test "cases that are written alike take the steps of one, but the findings may lack some faults" {
+  (high, faults) = each((9, 0), (8, 26))
+  labels = "abcdefghijklmnopqrstuvwxyz".char_list().map(letter => "{letter}")
+  sent = labels.map(label => "{label}: \{kind: letter, n: int(0..9), {label}1: int}")
+  read = labels.map(label => "{label}: \{type: text, n: int(0..{high}), ...}")
+  graph = Graph(
+    schema_of(
+      "letter = <{labels.join("|")}>; s = <{sent.join("|")}> by type; r = <{read.join("|")}> by kind"
+    )
+  )
+
+  start = Pair { sender: graph.root("s"), reader: graph.root("r") }
+  limits = Limits { max_steps: 26 * 26 }
+  expect not find_faults(graph, Shortest(graph), start, limits).is_complete
+  findings = find_faults(graph, Shortest(graph), start, limits, Twins(graph))
+  expect findings.faults.size == faults and findings.is_complete == (faults == 0)
+}
