@@ -12,7 +12,7 @@ import ./shape { Name }
 import ./state { Job, Shared, State }
 
 // The search limits its own steps, so these are only a backstop.
-const limits: tasks.Limits = tasks.Limits { cpu: :total(60s), memory: 1 << 30 }
+const limits: tasks.Limits = tasks.Limits { cpu: :total(60s), memory: 2 << 30 }
 
 // How many comparisons compute at a time. Those that wait for a definition don't count.
 const max_computing = 8

@@ -1,6 +1,7 @@
 #!/usr/bin/env python3
 """Runs the largest and most awkward inputs that the limits allow through the built server."""
 import socket
+import string
 import time
 
 from harness import Client, server
@@ -60,6 +61,52 @@ def cycles_with_too_many_pairs():
         client.send(method="cancel", params={"id": id})
     codes = [client.next_reply()["error"]["code"] for _ in range(500)]
     assert set(codes) <= {CANCELED, TOO_COMPLEX} and codes.count(CANCELED) > 250
+
+
+def compared(**definitions):
+    """Compares `ours` with `theirs`, and leaves the store as it was."""
+    client = Client()
+    client.define(**definitions)
+    reply = client.call("compare", ours="ours", theirs="theirs")
+    for name in definitions:
+        client.call("forget", name=name)
+    return reply.get("result") or reply["error"]["code"]
+
+
+def large_tagged_choices():
+    labels = [f"c{i:04}" for i in range(10_000)]
+    choice = lambda count: "<%s>" % "|".join(labels[:count])
+    tagged = lambda tag, record: "<%s> by %s" % ("|".join(f"{c}:{record.replace('$', c)}" for c in labels), tag)
+
+    ours = tagged("type", "{n: int(0..9)}")
+    result = compared(ours=ours, theirs=ours.replace("9)}>", "8)}>"))
+    [found] = result["they_read_ours"]["incompatibilities"]
+    assert found["example"] == {"type": "c9999", "n": 9} and "truncated" not in result["they_read_ours"]
+    assert result["we_read_theirs"] == {"readable": True}
+
+    for ours, theirs, expected in [
+        (tagged("type", "{}"), "{type: label}", [True, True]),
+        (tagged("type", "{kind: <$>}"), tagged("kind", "{type: <$>}"), [True, True]),
+        (tagged("type", "{kind: label}"), tagged("kind", "{type: label}"), [True, True]),
+        (tagged("type", "{kind: label, $: int}"), tagged("kind", "{type: text, ...}"), [True, False]),
+        (tagged("type", "{kind: text, $?: int}"), tagged("kind", "{type: text, $?: int, ...}"), [False, False]),
+        (tagged("type", "{$: currency}"), tagged("type", "{$: text}"), [True, False]),
+    ]:
+        result = compared(ours=ours, theirs=theirs, label=choice(10_000), currency=choice(200))
+        assert [result[side]["readable"] for side in ["they_read_ours", "we_read_theirs"]] == expected
+
+
+def most_tagged_cases():
+    cases = "|".join(string.ascii_letters + string.digits + "_-")
+    dense = "{%s}" % ",".join(f"{i}:<{cases}>by t" for i in range(7500))
+    assert compared(ours="{a: a, b: b}", theirs="{a: c, b: d}", **dict.fromkeys("abcd", dense)) == TOO_COMPLEX
+
+
+def longest_chain_of_nulls():
+    chain = {f"n{i}": f"n{i + 1} or null" for i in range(15_000)} | {"n15000": "decimal(18)"}
+    result = compared(ours="{*: [n0]}", theirs="{*: [n7](..500000)}", **chain)
+    assert result["they_read_ours"]["incompatibilities"][0]["example"] == {"": [0] * 500_001}
+    assert result["we_read_theirs"] == {"readable": True}
 
 
 def most_comparisons_waiting():
@@ -187,6 +234,9 @@ with server():
         longest_and_deepest_examples,
         doubling_definitions,
         cycles_with_too_many_pairs,
+        large_tagged_choices,
+        most_tagged_cases,
+        longest_chain_of_nulls,
         most_comparisons_waiting,
         most_requests_open,
         comparisons_that_wait_for_many_names,
