@@ -3,12 +3,14 @@
 
 Each partner has a random version of our definitions. Every example has to be ours to send and
 theirs to reject, or the other way round, and random messages must never contradict "readable".
+Writing both sides in other forms must never change a verdict.
 """
 import random
+from decimal import Decimal
 
 from harness import Client, server
 
-NAMES, PARTNERS = 3, 1000
+NAMES, PARTNERS = 3, 2000
 LABELS = ["a", "b", "c"]
 rng = random.Random(1)
 
@@ -19,17 +21,33 @@ def any_range(lowest):
 
 
 def any_type(depth):
-    kinds = ["bool", "int", "text", "name"] + ["list", "record", "record", "choice"] * depth
+    kinds = ["bool", "int", "text", "name", "null", "decimal"]
+    kinds += ["list", "record", "record", "choice", "or null", "map", "tagged"] * depth
     kind = rng.choice(kinds)
     labels = rng.sample(LABELS, rng.randint(1, 3))
     if kind == "list":
         return kind, any_type(depth - 1), any_range(0)
+    if kind in ("or null", "map"):
+        return kind, any_type(depth - 1), None
     if kind == "record":
-        return kind, {k: (rng.random() < 0.4, any_type(depth - 1)) for k in labels}, rng.random() < 0.3
+        return any_record(labels, depth)
+    if kind == "tagged":
+        tag = rng.choice(LABELS)
+        others = [k for k in LABELS if k != tag]
+        return kind, {k: any_record(rng.sample(others, rng.randint(0, 2)), depth) for k in labels}, tag
+    if kind == "decimal":
+        places = rng.choice([1, 2, 18])
+        return kind, tuple(Decimal(end).scaleb(-places) for end in any_range(-50)), places
     if kind == "choice":
         return kind, {k: rng.choice([None, any_type(depth - 1)]) for k in labels}, None
     detail = {"bool": None, "int": any_range(-50), "text": any_range(0), "name": rng.randrange(NAMES)}
-    return kind, detail[kind], None
+    return kind, detail.get(kind), None
+
+
+def any_record(labels, depth):
+    words = lambda: ("choice", dict.fromkeys(rng.sample(LABELS, rng.randint(1, 3))), None)
+    fields = {k: (rng.random() < 0.4, words() if rng.random() < 0.3 else any_type(depth - 1)) for k in labels}
+    return "record", fields, rng.random() < 0.3
 
 
 def changed(type):
@@ -43,6 +61,36 @@ def changed(type):
         return kind, {k: field for k, field in fields.items() if rng.random() > 0.05}, extra
     if kind == "choice":
         return kind, {k: t and changed(t) for k, t in inner.items()}, None
+    if kind in ("or null", "map"):
+        return kind, changed(inner), None
+    if kind == "tagged":
+        cases = {k: t for k, case in inner.items() if (t := changed(case))[0] == "record" and extra not in t[1]}
+        return kind, cases or inner, extra
+    return type
+
+
+def reworded(type):
+    """Returns a type that sends and accepts the same messages, in other forms where it can."""
+    kind, inner, extra = type
+    if kind in ("list", "or null", "map"):
+        return kind, reworded(inner), extra
+    if kind == "int" and inner[0] == inner[1]:
+        return "decimal", tuple(map(Decimal, inner)), 18
+    if kind == "choice":
+        (label, payload), *others = inner.items()
+        if payload and not others:
+            return reworded(("record", {label: (True, payload)}, False))
+        return kind, {k: t and reworded(t) for k, t in inner.items()}, None
+    if kind == "tagged" and len(inner) == 1:
+        [(label, (_, fields, is_open))] = inner.items()
+        return reworded(("record", fields | {extra: (True, ("choice", {label: None}, None))}, is_open))
+    if kind == "record":
+        fields = {k: (needed, reworded(t)) for k, (needed, t) in inner.items()}
+        for tag, (needed, (form, cases, _)) in fields.items():
+            if needed and form == "choice" and not any(cases.values()) and rng.random() < 0.7:
+                rest = {k: field for k, field in fields.items() if k != tag}
+                return "tagged", dict.fromkeys(cases, (kind, rest, extra)), tag
+        return kind, fields, extra
     return type
 
 
@@ -55,6 +103,14 @@ def source(type, side):
         return "{%s}" % ", ".join(fields + ["..."] * extra)
     if kind == "choice":
         return "<%s>" % " | ".join(f"{k}: {source(t, side)}" if t else k for k, t in inner.items())
+    if kind == "tagged":
+        return source(("choice", inner, None), side) + f" by {extra}"
+    if kind == "map":
+        return "{*: %s}" % source(inner, side)
+    if kind == "or null":
+        return "null" if (written := source(inner, side)) == "null" else f"{written} or null"
+    if kind == "decimal":
+        return f"decimal({extra}, {inner[0]:f}..{inner[1]:f})"
     if kind == "name":
         return f"{side}@{inner}"
     return kind + ("(%d..%d)" % inner if inner else "")
@@ -65,6 +121,10 @@ def allows(types, expected, value, is_reader, aliases=0):
     fits = lambda part, of: allows(types, of, part, is_reader)
     if kind == "name":
         return aliases <= NAMES and allows(types, types[inner], value, is_reader, aliases + 1)
+    if kind in ("null", "or null"):
+        return value is None or kind == "or null" and allows(types, inner, value, is_reader, aliases)
+    if kind == "decimal":
+        return type(value) in (int, Decimal) and inner[0] <= value <= inner[1] and value * 10**extra % 1 == 0
     if kind == "bool":
         return type(value) is bool
     if kind == "int":
@@ -79,6 +139,11 @@ def allows(types, expected, value, is_reader, aliases=0):
         return False
     if kind == "choice":
         return len(value) == 1 and all(inner.get(k) and fits(v, inner[k]) for k, v in value.items())
+    if kind == "map":
+        return all(fits(v, inner) for v in value.values())
+    if kind == "tagged":
+        rest = {k: v for k, v in value.items() if k != extra}
+        return any(value.get(extra) == k and fits(rest, case) for k, case in inner.items())
     has_required = all(k in value for k, (needed, _) in inner.items() if needed)
     return has_required and all(fits(v, inner[k][1]) if k in inner else extra and is_reader for k, v in value.items())
 
@@ -98,6 +163,15 @@ def sample(types, type, depth=8):
     if kind == "choice":
         label, payload = rng.choice(list(inner.items()))
         return {label: part(payload)} if payload else label
+    if kind == "tagged":
+        label, case = rng.choice(list(inner.items()))
+        return {extra: label} | part(case)
+    if kind == "map":
+        return {k: part(inner) for k in LABELS + ["", "a key"] if rng.random() < 0.3}
+    if kind in ("null", "or null"):
+        return part(inner) if inner and rng.random() < 0.7 else None
+    if kind == "decimal":
+        return min(inner[1], rng.choice(inner) + Decimal(rng.randrange(2)).scaleb(-extra))
     return kind == "bool" or (rng.choice(inner) if kind == "int" else "a" * rng.choice(inner))
 
 
@@ -120,6 +194,7 @@ for partner in range(PARTNERS):
     if partner % 10 == 0:
         versions[f"ours{partner // 10}"] = ours = [any_type(3) for _ in range(NAMES)]
     versions[f"partner{partner}"] = [changed(type) for type in ours]
+versions |= {f"reworded/{side}": list(map(reworded, types)) for side, types in versions.items()}
 
 with server():
     client = Client({
@@ -130,6 +205,14 @@ with server():
 
     replies = [client.next_reply() for _ in range(PARTNERS)]
     assert sorted(reply["id"] for reply in replies) == list(range(PARTNERS))
+
+    for reply in replies:
+        ours, theirs = f"ours{reply['id'] // 10}@0", f"partner{reply['id']}@0"
+        assert client.call("compare", ours=theirs, theirs=f"reworded/{theirs}")["result"]["compatible"], theirs
+        again = client.call("compare", ours=f"reworded/{ours}", theirs=f"reworded/{theirs}")["result"]
+        for direction in ["they_read_ours", "we_read_theirs"]:
+            assert again[direction]["readable"] == reply["result"][direction]["readable"], (again, reply)
+
     assert len(client.asked) == len(set(client.asked))
 
 readable = []

@@ -1,11 +1,18 @@
 """What the scripts share: starting the built server, and a client for it."""
 import contextlib
+import decimal
 import json
 import os
+import re
 import socket
 import subprocess
 
 PORT = int(os.environ["PORT"])
+
+
+def exact(number):
+    assert re.fullmatch(r"-?\d+\.\d*[1-9]", number), number
+    return decimal.Decimal(number)
 
 
 @contextlib.contextmanager
@@ -37,7 +44,7 @@ class Client:
         self.send(id=id, method=method, params=params)
 
     def receive(self):
-        return json.loads(self.lines.readline())
+        return json.loads(self.lines.readline(), parse_float=exact)
 
     def next_reply(self):
         while (message := self.receive()).get("method"):
