@@ -2,7 +2,7 @@
 // definition that refers to itself becomes a cycle.
 part proofs/graph
 
-import ./message { Message, has_member, tag_value }
+import ./message { Member, Message, has_member, tag_value }
 import ./names { Names }
 import ./number { Numbers, integers }
 import ./range { Lengths }
@@ -57,7 +57,8 @@ type Origin =
   | part(Shape)
   | case(label: Text, payload: Shape?)
   | tagged_case(tag: Text, label: Text, record: Record)
-  | labels(Map<Text, Id>)
+  | labels(Map<Text, Record>)
+  | or_null(Id)
 
 // Each name has a node for its messages other than null, and one that allows null has a second.
 data Roots { non_null: Map<Name, Id> = Map(), nullable: Map<Name, Id> = Map() }
@@ -69,11 +70,8 @@ pub type Graph {
 }
   claim @origins.size == @nodes.size
   claim every i, node in @nodes { comes_from(@roots, @origins, node, @origins[i]) }
-  claim every node in @nodes {
-    if node is :choice(cases) {
-      every _, case in cases { @origins.get(Int(case)) is some(:case(_, _)) }
-    }
-  }
+  claim every node in @nodes { is_layered(@origins, node) }
+  claim every _, root in @roots.non_null { @origins.get(Int(root)) is some(:definition(_)) }
 
 // This gets smaller along each edge that stays with the same value.
 pub spec fn Graph.layer(self, id: Id) -> Int {
@@ -95,7 +93,7 @@ pub spec fn Graph.permits(self, role: Role, id: Id, message: Message) -> Bool {
   node = @nodes.get(Int(id)) else return false
   match (node, message) {
     (:bool, :bool(_)) => true
-    (:number(numbers), :number(number)) => numbers.has(number)
+    (:number(numbers), :number(number)) => numbers.includes(number)
     (:text(lengths), :text(text)) => lengths.low <= text.char_count() <= lengths.high
     (:word(word), :text(text)) => text == word
     (:list(item_id, lengths), :list(items)) => lengths.low <= items.size <= lengths.high
@@ -105,13 +103,10 @@ pub spec fn Graph.permits(self, role: Role, id: Id, message: Message) -> Bool {
         fields.skips(role, label) or has_member(members, label)
       })
       and every member in members {
-        fields.skips(role, member.label)
-          or match fields.required.get(member.label)
-              else fields.optional.get(member.label)
-              else fields.map_values {
-                some(field) => @permits(role, field, member.value)
-                none => role == :reader and fields.ignores_unknown
-              }
+        fields.skips(role, member.label) or match fields.get(member.label) {
+          some(field) => @permits(role, field, member.value)
+          none => role == :reader and fields.ignores_unknown
+        }
       }
     (:choice(cases), _) => any _, case in cases { @permits(role, case, message) }
     (:tagged(tagged), :object(members)) => tag_value(members, tagged.tag) is some(label)
@@ -127,6 +122,7 @@ pub spec fn Graph.is_made_from(self, schema: Schema) -> Bool {
     and (every name, _ in schema.non_null.definitions {
       schema.non_null.spelled_out(:named(name)) is some(shape) and @defines(name, shape)
     })
+    and are_nullable_roots(@roots.non_null, @origins, @roots.nullable, schema.written)
 }
 
 pub fn Graph.new(schema: Schema) -> Graph {
@@ -153,7 +149,7 @@ pub fn Graph.new(schema: Schema) -> Graph {
     graph.roots.non_null[original] = root
   }
 
-  graph.add_nullable_roots(schema.written)
+  graph.roots.nullable = graph.add_nullable_roots(schema.written)
   spec start = graph
   for name, definition in schema.non_null.definitions {
     invariant identical(graph.roots, start.roots) and start.origins.is_prefix_of(graph.origins)
@@ -182,17 +178,33 @@ pub fn Graph.without_null(self, id: Id) -> Id {
 }
 
 // Aliases share their original's node, so that its null is only reported once.
-fn Graph.add_nullable_roots(edit self, written: Names) {
-  var added = Map<(Name, Id), Id>()
-  for name, definition in written.definitions {
-    if written.resolve(definition.value) is not :nullable(_) { continue }
+fn Graph.add_nullable_roots(edit self, written: Names) -> Map<Name, Id> {
+  proved require are_all_roots(@origins)
+  claim @grew_from(old self) and are_all_roots(@origins)
+  claim are_nullable_roots(@roots.non_null, @origins, result, written)
+
+  var roots = Map<Name, Id>(), added = Map<(Name, Id), Id>()
+  for name, _ in written.definitions {
+    invariant @grew_from(old self) and are_all_roots(@origins)
+    invariant every key, root in added { has_origin(@origins, root, :or_null(key.1)) }
+    invariant every other, root in roots {
+      @roots.non_null.get(other) is some(inner) and has_origin(@origins, root, :or_null(inner))
+    }
+
+    invariant every other: Name {
+      roots.has(other) == (allows_null(written, other) and not _rest.has(other))
+    }
+
+    original = written.original(name)
+    if written.definitions[original].value is not :nullable(_) { continue }
     inner = @roots.non_null[name]
-    key = (written.original(name), inner)
     root =
-      added.get(key) else @add(:nullable(inner), proof_only(Origin.part(:nullable(:named(name)))))
-    added[key] = root
-    @roots.nullable[name] = root
+      added.get((original, inner)) else @add(:nullable(inner), proof_only(Origin.or_null(inner)))
+    added[(original, inner)] = root
+    roots[name] = root
   }
+
+  roots
 }
 
 fn Graph.add(edit self, take node: Node, origin: ProofOnly<Origin>) -> Id {
@@ -219,6 +231,8 @@ fn Graph.add_shape(edit self, shape: Shape) -> Id {
 }
 
 fn Graph.add_non_null(edit self, shape: Shape) -> Id {
+  claim @grew_from(old self) and stands_for_non_null(@roots, @origins, result, shape)
+
   if shape is :named(name) { return @roots.non_null[name] }
   node = @node_for(shape)
   @add(node, proof_only(Origin.part(shape)))
@@ -226,6 +240,7 @@ fn Graph.add_non_null(edit self, shape: Shape) -> Id {
 
 fn Graph.node_for(edit self, shape: Shape) -> Node {
   claim @grew_from(old self) and spells(@roots, @origins, result, shape)
+  claim shape is not :nullable(_) and result is not :nullable(_)
 
   match shape {
     :bool => :bool
@@ -261,28 +276,58 @@ fn Graph.node_for(edit self, shape: Shape) -> Node {
 }
 
 fn Graph.add_tagged(edit self, tag: Text, records: Map<Text, Record>) -> Tagged {
-  var words = Map<Text, Id>(), cases = Map<Text, Id>()
-  for label, _ in records {
-    words[label] = @add(:word(label), proof_only(Origin.case(label, none)))
-  }
+  claim @grew_from(old self) and spells_tagged(@origins, result, tag, records)
 
+  var words = Map<Text, Id>(), cases = Map<Text, Id>()
   for label, record in records {
+    invariant @grew_from(old self)
+    invariant every other: Text {
+      words.has(other) == (records.has(other) and not _rest.has(other))
+    }
+
+    invariant every other: Text { cases.has(other) == words.has(other) }
+    invariant every other, id in words { has_origin(@origins, id, :case(other, none)) }
+    invariant every other, id in cases {
+      has_origin(@origins, id, :tagged_case(tag, other, records[other]))
+    }
+
+    words[label] = @add(:word(label), proof_only(Origin.case(label, none)))
     fields = @add_record(record).with_tag(tag, words[label])
     cases[label] = @add(:record(fields), proof_only(Origin.tagged_case(tag, label, record)))
   }
 
-  spec origin = Origin.labels(words)
-  Tagged { tag, labels: @add(:choice(words), proof_only(origin)), cases }
+  Tagged { tag, labels: @add(:choice(words), proof_only(Origin.labels(records))), cases }
 }
 
 // The tag comes first, as it then does in examples.
 fn Fields.with_tag(take self, tag: Text, value: Id) -> Fields {
+  claim identical(result, Fields { ..self, required: result.required, tag })
+  claim every label: Text {
+    result.required.get(label) == if label == tag { some(value) } else { @required.get(label) }
+  }
+
   var required = Map.of_pairs([(tag, value)])
-  for label, field in @required { _ = required.get_or_insert(label, field) }
+  for label, field in @required {
+    invariant every other: Text {
+      required.get(other)
+        == if other == tag {
+          some(value)
+        } else if _rest.has(other) {
+          none
+        } else {
+          @required.get(other)
+        }
+    }
+
+    _ = required.get_or_insert(label, field)
+  }
+
   Fields { ..self, required, tag }
 }
 
 fn Graph.add_record(edit self, record: Record) -> Fields {
+  claim @grew_from(old self) and spells_record(@roots, @origins, result, record)
+
   Fields {
     required: @add_fields(record.required),
     optional: @add_fields(record.optional),

@@ -1,8 +1,8 @@
 // Compares one node of the sender's with one of the reader's, without going into their parts.
 part proofs/leads
 
-import ./graph { Fields, Graph, Id, Tagged }
-import ./message { Message }
+import ./graph { Fields, Graph, Id, Node, Tagged }
+import ./message { Message, tag_value }
 import ./number { Number }
 import ./range { Lengths }
 import ./shortest { Bytes, Shortest }
@@ -80,6 +80,14 @@ pub spec fn miss_nothing(graph: Graph, pair: Pair, leads: [Lead]) -> Bool {
   }
 }
 
+pub spec fn are_complete(graph: Graph, twins: Twins, known: TagLabels) -> Bool {
+  every pair, labels in known {
+    if graph.nodes.get(Int(pair.reader)) is some(:tagged(read)) {
+      cover_cases(graph, twins, pair.sender, read, labels)
+    }
+  }
+}
+
 // Returns every way in which the reader might reject what the sender sends. The sender's node has
 // to have a message, and so does the sender's node in each lead.
 pub fn find(
@@ -90,7 +98,8 @@ pub fn find(
   pair: Pair,
 ) -> List<Lead> {
   proved require sizes.misses_no_message(graph)
-  claim miss_nothing(graph, pair, result)
+  proved require twins.are_alike(graph) and are_complete(graph, twins, known)
+  claim miss_nothing(graph, pair, result) and are_complete(graph, twins, known)
 
   size = sizes.known_size(pair.sender)
   match (graph.nodes[pair.sender], graph.nodes[pair.reader]) {
@@ -113,12 +122,26 @@ pub fn find(
     (:word(sent), :word(read)) => if sent == read { [] } else { [fault(size, :unknown_case)] }
     (:list(item, sent), :list(read_item, read)) =>
       list_leads(sizes, Pair { sender: item, reader: read_item }, sent, read)
-    (:record(sent), :record(read)) => record_leads(sizes, size, sent, read)
-    (:choice(cases), :choice(_) | :tagged(_) | :record(_) | :text(_) | :word(_)) =>
-      alternative_leads(sizes, cases.values(), pair.reader)
-    (:tagged(sent), :choice(_) | :tagged(_) | :record(_)) =>
-      alternative_leads(sizes, sent.cases.values(), pair.reader)
-    (:record(sent), :tagged(read)) => tag_leads(graph, sizes, twins, edit known, pair, sent, read)
+    (:record(sent), :record(read)) => {
+      leads = record_leads(sizes, size, sent, read)
+      proof records_miss_nothing(graph, sizes, pair, leads)
+      leads
+    }
+    (:choice(cases), :choice(_) | :tagged(_) | :record(_) | :text(_) | :word(_)) => {
+      leads = alternative_leads(sizes, cases.values(), pair.reader)
+      proof cases_miss_nothing(graph, sizes, pair, leads)
+      leads
+    }
+    (:tagged(sent), :choice(_) | :tagged(_) | :record(_)) => {
+      leads = alternative_leads(sizes, sent.cases.values(), pair.reader)
+      proof cases_miss_nothing(graph, sizes, pair, leads)
+      leads
+    }
+    (:record(sent), :tagged(read)) => {
+      leads = tag_leads(graph, sizes, twins, edit known, pair, sent, read)
+      proof tags_miss_nothing(graph, sizes, twins, pair, leads)
+      leads
+    }
     (:word(word), :choice(cases)) => [case_lead(size, pair, cases.get(word))]
     (:record(sent), :choice(cases)) if sent.required.is_empty() =>
       [fault(size, :unknown_case)] + lone_field_leads(graph, sizes, sent, cases)
@@ -150,6 +173,10 @@ fn fault(size: Bytes, take why: Fault) -> Lead { Lead { size, target: :fault(why
 
 // The reader has to accept each of the sender's alternatives.
 fn alternative_leads(sizes: Shortest, alternatives: [Id], reader: Id) -> List<Lead> {
+  claim every sender in alternatives {
+    not sizes.is_settled(sender) or has_pair(result, sender, reader)
+  }
+
   alternatives.filter_map(sender => {
     Lead { size: try sizes.size(sender), target: :case(Pair { sender, reader }) }
   })
@@ -197,6 +224,11 @@ fn tag_leads(
   sent: Fields,
   read: Tagged,
 ) -> List<Lead> {
+  proved require identical(graph.nodes.get(Int(pair.reader)), some(Node.tagged(read)))
+  proved require are_complete(graph, twins, known)
+  claim are_complete(graph, twins, known)
+    and cover_tag(graph, sizes, twins, pair.sender, sent, read, result)
+
   size = sizes.known_size(pair.sender)
   var leads = List<Lead>()
   if not sent.required.has(read.tag) { leads.push(fault(size, :missing_field(read.tag))) }
@@ -219,7 +251,13 @@ fn tag_leads(
     known[key] = without_twins(twins, read, named_cases(graph, field, read))
   }
 
-  for label in known[key] {
+  for at, label in known[key] {
+    invariant (sent.required.has(read.tag) or has_fault(leads))
+      and has_pair(leads, field, read.labels)
+    invariant every done in known[key][..at] {
+      read.cases.get(done) is some(case) and has_pair(leads, pair.sender, case)
+    }
+
     step = Step.tag(Box.of(Tag { field: read.tag, label }))
     leads.push(Lead {
       size: shortest.bytes(with_tag - shortest_tag + shortest.text_size(label.size)),
@@ -232,23 +270,42 @@ fn tag_leads(
 
 // Returns the labels of the reader's cases that the sender's `field` may be.
 fn named_cases(graph: Graph, field: Id, read: Tagged) -> List<Text> {
-  texts: List<Text> = match graph.nodes[graph.without_null(field)] {
-    :word(word) => [word]
-    :text(lengths) => read.cases.keys().filter(label => lengths.has(label.char_count()))
-    :choice(cases) => cases.filter_map((_, case) => if graph.nodes[case] is :word(word) {
-      some(word)
-    } else {
-      none
-    })
-    else => []
+  claim every label, _ in read.cases {
+    result.has(label) or not graph.permits(:sender, field, :text(label))
   }
 
-  texts.filter(text => read.cases.has(text))
+  sent = graph.without_null(field)
+  match graph.nodes[sent] {
+    :word(word) => if read.cases.has(word) { [word] } else { [] }
+    :text(lengths) => read.cases.keys().filter(label => lengths.has(label.char_count()))
+    :choice(cases) => {
+      prove every label, _ in read.cases {
+        if graph.permits(:sender, field, :text(label)) {
+          cases.get(label) is some(case) and graph.nodes.get(Int(case)) is some(:word(_))
+        }
+      } by {
+        graph.sends_a_word(sent, cases, label)
+      }
+
+      cases.keys().filter(label => read.cases.has(label) and graph.nodes[cases[label]] is :word(_))
+    }
+    else => []
+  }
 }
 
 fn without_twins(twins: Twins, read: Tagged, labels: [Text]) -> List<Text> {
+  claim every label in labels { has_twin(twins, read, result, label) }
+
   var kept = Map<Id, Text>()
-  for label in labels {
+  for at, label in labels {
+    invariant every first, other in kept {
+      read.cases.get(other) is some(case) and twins.first_like(case) == first
+    }
+
+    invariant every done in labels[..at] {
+      read.cases.get(done) is some(case) and kept.has(twins.first_like(case))
+    }
+
     case = twins.first_like(read.cases[label])
     if not kept.has(case) or label.size < kept[case].size { kept[case] = label }
   }
@@ -281,7 +338,7 @@ fn record_leads(sizes: Shortest, size: Bytes, sent: Fields, read: Fields) -> Lis
   var leads = List<Lead>()
   for label, _ in read.required {
     invariant every other, _ in read.required {
-      _rest.has(other) or sent.required.has(other) or has_fault(leads)
+      _rest.has(other) or sent.required.has(other) or read.tag == other or has_fault(leads)
     }
 
     if not sent.required.has(label) and read.tag != label {
@@ -321,9 +378,16 @@ fn record_leads(sizes: Shortest, size: Bytes, sent: Fields, read: Fields) -> Lis
 
 // A map may send each field that the reader declares, and keys that it doesn't.
 fn map_leads(sizes: Shortest, size_before_field: Bytes, values: Id, read: Fields) -> List<Lead> {
+  claim if sizes.is_settled(values) {
+    every label: Text { cover_field(values, read, label, result) }
+  }
+
   value_size = sizes.size(values) else return []
   var leads = List<Lead>()
-  for label in read.required.keys() + read.optional.keys() {
+  declared = read.required.keys() + read.optional.keys()
+  for at, label in declared {
+    invariant every done in declared[..at] { cover_field(values, read, done, leads) }
+
     size = shortest.bytes(size_before_field + shortest.member_size(label, value_size))
     leads.push(Lead { size, target: field_target(label, values, read) else continue })
   }

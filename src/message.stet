@@ -21,6 +21,14 @@ pub spec fn has_member(members: [Member], label: Str) -> Bool {
 
 // Returns the text that an object has in its field `tag`.
 pub fn tag_value(members: [Member], tag: Str) -> Text? {
+  claim if members.all_distinct(member => member.label) {
+    every text: Text {
+      (result == text) == any member in members {
+        member.label == tag and member.value is :text(value) and value == text
+      }
+    }
+  }
+
   member = try members.first_where(each => each.label == tag)
   if member.value is :text(text) { text } else { none }
 }

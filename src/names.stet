@@ -33,7 +33,7 @@ spec fn keeps_meaning(written: Definitions, now: Definitions, name: Name) -> Boo
     and is_alias_or_empty(now[name].value)
 }
 
-spec fn is_alias_or_empty(shape: Shape) -> Bool {
+pub spec fn is_alias_or_empty(shape: Shape) -> Bool {
   shape is :named(_) or (shape is :choice(cases) and cases.is_empty())
 }
 

@@ -46,12 +46,25 @@ pub fn Number.fits_in(self, places: Places) -> Bool { @units % spacing(places) =
 pub data Numbers { places: Places, low: Number, high: Number } where low.units <= high.units
 
 pub fn integers(range: Range) -> Numbers {
+  claim every number: Number {
+    result.includes(number)
+      == (range.low * units_in_one <= number.units <= range.high * units_in_one
+        and number.units % units_in_one == 0)
+  }
+
   Numbers { places: 0, low: whole(range.low), high: whole(range.high) }
 }
 
 pub fn widest(places: Places) -> Numbers { Numbers { ..integers(range.all_numbers), places } }
 
+// What the set means, for claims to use.
+pub spec fn Numbers.includes(self, number: Number) -> Bool {
+  @low.units <= number.units <= @high.units and number.units % Int(10).power(18 - @places) == 0
+}
+
 pub fn Numbers.has(self, number: Number) -> Bool {
+  claim result == @includes(number)
+
   @low.units <= number.units <= @high.units and number.fits_in(@places)
 }
 
@@ -62,6 +75,10 @@ pub fn Numbers.shortest(self) -> Number {
 // Returns the shortest of each kind of number that `other` lacks: those below it, those above it,
 // and those in its range that have too many places.
 pub fn Numbers.shortest_outside(self, other: Numbers) -> List<Number> {
+  claim if result.is_empty() {
+    every number: Number { other.includes(number) or not @includes(number) }
+  }
+
   if @is_within(other) { return [] }
   (low, high) = (@low.units, @high.units)
   found = [
@@ -83,8 +100,13 @@ pub fn Numbers.shortest_outside(self, other: Numbers) -> List<Number> {
 }
 
 fn Numbers.is_within(self, other: Numbers) -> Bool {
+  claim if result {
+    every number: Number { other.includes(number) or not @includes(number) }
+  }
+
   // Of any two neighbors, one needs all the places.
   if @places > other.places { return @low == @high and other.has(@low) }
+  proof power_of_sum(10, 18 - other.places, other.places - @places)
   other.low.units <= @low.units and @high.units <= other.high.units
 }
 

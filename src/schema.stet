@@ -1,7 +1,7 @@
 // What definitions mean: which messages a sender may send, and which ones a reader accepts.
 import ./message { Member, Message, has_member, tag_value }
-import ./names { Definitions, Names }
-import ./number { integers, max_places, units_in_one }
+import ./names { Definitions, Names, is_alias_or_empty }
+import ./number { integers, units_in_one }
 import ./shape { Name, Record, Shape }
 
 // A sender sends only the fields that it declares, whereas a reader may ignore unknown ones.
@@ -18,8 +18,36 @@ pub type Schema {
 
 // `definitions` has to have every name that it mentions.
 pub fn Schema.new(take definitions: Definitions) -> Schema {
+  claim terminates
+
+  // Each name allows what its definition does, through any number of aliases and `or null`s.
+  claim every name, definition in definitions {
+    every role: Role, message: Message {
+      result.permits(role, :named(name), message) == result.permits(role, definition.value, message)
+    }
+  }
+
+  // A circle meets that with any meaning, so these say that none is made up.
+  claim every name, definition in result.written.definitions {
+    identical(definitions.get(name), some(definition)) or is_alias_or_empty(definition.value)
+  }
+
+  claim every name, definition in result.non_null.definitions {
+    is_alias_or_empty(definition.value)
+      or (definitions.get(name) is some(whole)
+        and identical(definition.value, whole.value.without_null()))
+  }
+
   var non_null = copy definitions
   for name, definition in definitions {
+    invariant every other: Name { non_null.has(other) == definitions.has(other) }
+    invariant every other, whole in definitions {
+      identical(
+        non_null[other].value,
+        if _rest.has(other) { whole.value } else { whole.value.without_null() },
+      )
+    }
+
     if definition.value is :nullable(inner) { non_null[name] = Frozen.of(inner) }
   }
 
@@ -38,7 +66,7 @@ pub spec fn Schema.permits(self, role: Role, shape: Shape, message: Message) -> 
         <= number.units
         <= range.high * units_in_one
       and number.units % units_in_one == 0
-    (:decimal(numbers), :number(number)) => numbers.has(number)
+    (:decimal(numbers), :number(number)) => numbers.includes(number)
     (:text(lengths), :text(text)) => lengths.low <= text.char_count() <= lengths.high
     (:list(item_shape, lengths), :list(items)) => lengths.low <= items.size <= lengths.high
       and every item in items { @permits(role, item_shape, item) }
@@ -103,14 +131,7 @@ fn Schema.fits(self, role: Role, shape: Shape, message: Message) -> Bool {
       lengths.has(items.size)
     }
     :record(record) => message is :object(members) and @fits_record(role, record, members, none)
-    :map(values) => {
-      :object(members) = message else return false
-      for member in members {
-        if not @fits(role, values, member.value) { return false }
-      }
-
-      Set.of(members.map(member => member.label)).size == members.size
-    }
+    :map(values) => message is :object(members) and @fits_map(role, values, members)
     :choice(cases) => match message {
       :text(label) => cases.get(label) is some(none)
       :object([member]) =>
@@ -139,6 +160,24 @@ fn Schema.fits_record(self, role: Role, record: Record, members: [Member], tag: 
     if not fits { return false }
   }
 
-  labels = Set.of(members.map(member => member.label))
+  labels = labels_of(members)
   labels.size == members.size and record.required.all((label, _) => labels.has(label))
+}
+
+fn Schema.fits_map(self, role: Role, values: Shape, members: [Member]) -> Bool {
+  claim result == @permits(role, :map(values), :object(members))
+  decreases (members.sum(member => member.value.value_count()), 1)
+
+  for member in members {
+    if not @fits(role, values, member.value) { return false }
+  }
+
+  labels_of(members).size == members.size
+}
+
+fn labels_of(members: [Member]) -> Set<Text> {
+  claim (result.size == members.size) == members.all_distinct(member => member.label)
+  claim every label: Text { result.has(label) == has_member(members, label) }
+
+  Set.of(members.map(member => member.label))
 }

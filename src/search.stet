@@ -60,7 +60,7 @@ pub fn find_faults(
   limits: Limits,
   twins: Twins = Twins {},
 ) -> Findings {
-  proved require sizes.misses_no_message(graph)
+  proved require sizes.misses_no_message(graph) and twins.are_alike(graph)
   claim if result.is_complete and result.faults.is_empty() {
     every message: Message { start.agrees_on(graph, message) }
   }
@@ -77,10 +77,11 @@ pub fn find_faults(
       and met[0].target is :case(root)
       and root == start
     invariant every lead in met {
-      is_queued(queue, lead.target) or is_followed(findings, visited, lead.target)
+      is_queued(queue, lead.target) or is_followed(findings, twins, visited, lead.target)
     }
 
     invariant every each in visited { leads.miss_nothing(graph, each, met) }
+    invariant leads.are_complete(graph, twins, known)
     invariant steps <= limits.max_steps
     decreases (limits.max_steps - steps, queue.size)
 
@@ -112,7 +113,7 @@ pub fn find_faults(
     spec met = met + found
     for at, lead in found {
       invariant every each in met[..met.size - found.size + at] {
-        is_queued(queue, each.target) or is_followed(findings, visited, each.target)
+        is_queued(queue, each.target) or is_followed(findings, twins, visited, each.target)
       }
 
       steps += 1
@@ -127,7 +128,7 @@ pub fn find_faults(
     every message: Message { start.agrees_on(graph, message) }
   } by {
     prove every message: Message { start.agrees_on(graph, message) } by {
-      all_agree(graph, visited, met, start, message)
+      all_agree(graph, twins, visited, met, start, message)
     }
   }
 

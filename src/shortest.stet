@@ -2,7 +2,7 @@
 part proofs/shortest
 
 import ./graph { Graph, Id, Node }
-import ./message { Member, Message }
+import ./message { Member, Message, tag_value }
 import ./number { Number }
 
 // A few short definitions can describe a message of 2^1000 bytes. All sizes from here up count as

@@ -1,19 +1,40 @@
 // Finds nodes that are written alike, so that as readers one of them can stand for the rest.
+part proofs/twins
+
 import ./graph { Fields, Graph, Id, Node, Tagged }
+import ./message { Message }
 
 // Has each node that's like an earlier one, with the first that it's like.
 pub data Twins { earlier: Map<Id, Id> = Map() }
 
 pub fn Twins.first_like(self, id: Id) -> Id { @earlier.get(id) else id }
 
+// Each node accepts just what the one which stands for it does.
+pub spec fn Twins.are_alike(self, graph: Graph) -> Bool {
+  every id: Id { can_stand_for(graph, @first_like(id), id) }
+}
+
+pub spec fn can_stand_for(graph: Graph, first: Id, id: Id) -> Bool {
+  graph.layer(first) == graph.layer(id) and every message: Message {
+    graph.permits(:reader, first, message) == graph.permits(:reader, id, message)
+  }
+}
+
 // A node's parts come before it, so one pass finds what's written in place. It may miss that two
 // named definitions are alike.
 pub fn Twins.new(graph: Graph) -> Twins {
+  claim result.are_alike(graph)
+
   var twins = Twins {}, firsts = Map<Text, Id>()
   for id: Id, node in graph.nodes {
+    invariant twins.are_alike(graph)
+
     outline = twins.outline(node)
     first = firsts.get_or_insert("{outline}", id)
-    if first != id and twins.outline(graph.nodes[first]) == outline { twins.earlier[id] = first }
+    if first != id and twins.outline(graph.nodes[first]) == outline {
+      proof same_outline(graph, twins, first, id)
+      twins.earlier[id] = first
+    }
   }
 
   twins
@@ -21,6 +42,8 @@ pub fn Twins.new(graph: Graph) -> Twins {
 
 // Returns the node with each part replaced by the first that's like it.
 fn Twins.outline(self, node: Node) -> Node {
+  claim @is_outline(node, result)
+
   match node {
     :bool | :number(_) | :text(_) | :word(_) => node
     :list(item, lengths) => :list(@first_like(item), lengths)
@@ -46,6 +69,8 @@ fn Twins.outline(self, node: Node) -> Node {
 }
 
 fn Twins.firsts_like(self, take parts: Map<Text, Id>) -> Map<Text, Id> {
+  claim every label: Text { result.get(label) == @part_like(parts.get(label)) }
+
   for _, edit part in parts { part = @first_like(part) }
   parts
 }

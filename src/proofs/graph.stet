@@ -13,11 +13,14 @@ spec fn has_origin(origins: [Origin], id: Id, origin: Origin) -> Bool {
 
 // The edge `id` is the right one for this shape.
 spec fn stands_for(roots: Roots, origins: [Origin], id: Id, shape: Shape) -> Bool {
-  if shape is :named(name) {
-    roots.non_null.get(name) == id
-  } else {
-    has_origin(origins, id, :part(shape))
-  }
+  :named(name) = shape else return has_origin(origins, id, :part(shape))
+  (roots.nullable.get(name) else roots.non_null.get(name)) == id
+}
+
+// It's the right one for the shape's messages other than null.
+spec fn stands_for_non_null(roots: Roots, origins: [Origin], id: Id, shape: Shape) -> Bool {
+  if shape is :named(name) { return roots.non_null.get(name) == id }
+  shape is not :nullable(_) and has_origin(origins, id, :part(shape))
 }
 
 spec fn stand_for(
@@ -40,9 +43,14 @@ spec fn spells(roots: Roots, origins: [Origin], node: Node, shape: Shape) -> Boo
     (:text(lengths), :text(written)) => lengths == written
     (:list(id, lengths), :list(item, written)) =>
       lengths == written and stands_for(roots, origins, id, item)
-    (:record(fields), :record(record)) => fields.ignores_unknown == record.ignores_unknown
-      and stand_for(roots, origins, fields.required, record.required)
-      and stand_for(roots, origins, fields.optional, record.optional)
+    (:record(fields), :record(record)) => spells_record(roots, origins, fields, record)
+    (:record(fields), :map(values)) => fields.required.is_empty()
+      and fields.optional.is_empty()
+      and fields.tag is none
+      and fields.map_values is some(id)
+      and stands_for(roots, origins, id, values)
+    (:tagged(tagged), :tagged(tag, records)) => spells_tagged(origins, tagged, tag, records)
+    (:nullable(id), :nullable(inner)) => stands_for_non_null(roots, origins, id, inner)
     (:choice(ids), :choice(cases)) => (every label, _ in cases { ids.has(label) })
       and every label, id in ids {
         cases.get(label) is some(payload) and has_origin(origins, id, :case(label, payload))
@@ -51,20 +59,119 @@ spec fn spells(roots: Roots, origins: [Origin], node: Node, shape: Shape) -> Boo
   }
 }
 
+spec fn spells_record(roots: Roots, origins: [Origin], fields: Fields, record: Record) -> Bool {
+  fields.ignores_unknown == record.ignores_unknown
+    and fields.map_values is none
+    and fields.tag is none
+    and stand_for(roots, origins, fields.required, record.required)
+    and stand_for(roots, origins, fields.optional, record.optional)
+}
+
+spec fn spells_tagged(
+  origins: [Origin],
+  tagged: Tagged,
+  tag: Text,
+  records: Map<Text, Record>,
+) -> Bool {
+  tagged.tag == tag
+    and has_origin(origins, tagged.labels, :labels(records))
+    and (every label, _ in records { tagged.cases.has(label) })
+    and every label, id in tagged.cases {
+      records.get(label) is some(record)
+        and has_origin(origins, id, :tagged_case(tag, label, record))
+    }
+}
+
+// The fields are the record's, and the tag.
+spec fn spells_case(
+  roots: Roots,
+  origins: [Origin],
+  fields: Fields,
+  tag: Text,
+  record: Record,
+) -> Bool {
+  fields.ignores_unknown == record.ignores_unknown
+    and fields.map_values is none
+    and fields.tag == tag
+    and stand_for(roots, origins, fields.optional, record.optional)
+    and (every label, _ in record.required { fields.required.has(label) })
+    and every label, id in fields.required {
+      label == tag
+        or (record.required.get(label) is some(field) and stands_for(roots, origins, id, field))
+    }
+}
+
 spec fn comes_from(roots: Roots, origins: [Origin], node: Node, origin: Origin) -> Bool {
   match origin {
-    :definition(_) | :tagged_case(_, _, _) | :labels(_) => true
+    :definition(_) => node is not :nullable(_)
     :part(shape) => spells(roots, origins, node, shape)
     :case(label, none) => node is :word(word) and word == label
     :case(label, some(payload)) => node is :record(fields)
       and fields.has_only(label)
       and fields.required.get(label) is some(id)
       and stands_for(roots, origins, id, payload)
+    :tagged_case(tag, label, record) => node is :record(fields)
+      and spells_case(roots, origins, fields, tag, record)
+      and fields.required.get(tag) is some(word)
+      and has_origin(origins, word, :case(label, none))
+    :labels(records) => node is :choice(words) and every label, word in words {
+      records.has(label) and has_origin(origins, word, :case(label, none))
+    }
+    :or_null(id) =>
+      node is :nullable(inner) and inner == id and origins.get(Int(id)) is some(:definition(_))
   }
 }
 
+// The node's alternatives are of kinds that have a lower layer.
+spec fn is_layered(origins: [Origin], node: Node) -> Bool {
+  match node {
+    :choice(cases) => every label, case in cases {
+      origins.get(Int(case)) is some(:case(own, _)) and own == label
+    }
+    :tagged(tagged) => has_its_labels(origins, tagged)
+      and every _, case in tagged.cases { origins.get(Int(case)) is some(:tagged_case(_, _, _)) }
+    :nullable(inner) => match origins.get(Int(inner)) {
+      some(:definition(_)) => true
+      some(:part(shape)) => shape is not :nullable(_)
+      else => false
+    }
+    else => true
+  }
+}
+
+// A tagged choice has a case for each word of its `labels`.
+spec fn has_its_labels(origins: [Origin], tagged: Tagged) -> Bool {
+  origins.get(Int(tagged.labels)) is some(:labels(records))
+    and every label, _ in records { tagged.cases.has(label) }
+}
+
+spec fn are_all_roots(origins: [Origin]) -> Bool {
+  every origin in origins { origin is (:definition(_) | :or_null(_)) }
+}
+
+spec fn allows_null(written: Names, name: Name) -> Bool {
+  written.spelled_out(:named(name)) is some(:nullable(_))
+}
+
+spec fn are_nullable_roots(
+  non_null: Map<Name, Id>,
+  origins: [Origin],
+  nullable: Map<Name, Id>,
+  written: Names,
+) -> Bool {
+  (every name: Name { nullable.has(name) == allows_null(written, name) })
+    and every name, root in nullable {
+      non_null.get(name) is some(inner) and has_origin(origins, root, :or_null(inner))
+    }
+}
+
 spec fn Fields.has_only(self, label: Text) -> Bool {
-  @required.size == 1 and @required.has(label) and @optional.is_empty() and not @ignores_unknown
+  @required.size == 1
+    and @required.has(label)
+    and @optional.is_empty()
+    and not @ignores_unknown
+    and @map_values is none
+    and @tag is none
 }
 
 spec fn Graph.defines(self, name: Name, shape: Shape) -> Bool {
@@ -76,7 +183,8 @@ spec fn Graph.defines(self, name: Name, shape: Shape) -> Bool {
 pub proof fn Graph.means_the_same(self, schema: Schema, role: Role, name: Name) {
   require @is_made_from(schema), @roots.non_null.has(name)
   claim every message: Message {
-    @permits(role, @root(name), message) == schema.permits(role, :named(name), message)
+    @permits(role, @roots.nullable.get(name) else @roots.non_null[name], message)
+      == schema.permits(role, :named(name), message)
   } by {
     edge_means_the_same(self, schema, role, @root(name), :named(name), message)
   }
@@ -92,6 +200,27 @@ proof fn edge_means_the_same(
 ) {
   require graph.is_made_from(schema), stands_for(graph.roots, graph.origins, id, shape)
   claim graph.permits(role, id, message) == schema.permits(role, shape, message)
+  decreases (message.value_count(), 3)
+
+  if graph.nodes.get(Int(id)) is some(:nullable(inner)) {
+    non_null_means_the_same(graph, schema, role, inner, shape.without_null(), message)
+  } else {
+    prove shape is not :nullable(_)
+    non_null_means_the_same(graph, schema, role, id, shape, message)
+  }
+}
+
+proof fn non_null_means_the_same(
+  graph: Graph,
+  schema: Schema,
+  role: Role,
+  id: Id,
+  shape: Shape,
+  message: Message,
+) {
+  require graph.is_made_from(schema), stands_for_non_null(graph.roots, graph.origins, id, shape)
+  claim graph.permits(role, id, message)
+    == (message is not :null and schema.permits(role, shape, message))
   decreases (message.value_count(), 2)
 
   if schema.non_null.spelled_out(shape) is some(spelled) {
@@ -107,19 +236,28 @@ proof fn edge_means_the_same(
       }
     }
 
-    if graph.nodes[id] is :record(fields)
-        and spelled is :record(record)
-        and message is :object(members) {
-      prove every member in members {
-        if fields.get(member.label) is some(field_id)
-            and record.field(member.label) is some(field) {
-          graph.permits(role, field_id, member.value) == schema.permits(role, field, member.value)
+    if graph.nodes[id] is :record(fields) and message is :object(members) {
+      if spelled is :record(record) {
+        record_means_the_same(graph, schema, role, id, fields, record, members, message)
+      }
+
+      if spelled is :map(values) and fields.map_values is some(values_id) {
+        prove every member in members {
+          graph.permits(role, values_id, member.value) == schema.permits(role, values, member.value)
+        } by {
+          edge_means_the_same(graph, schema, role, values_id, values, member.value)
         }
-      } by {
-        if fields.get(member.label) is some(field_id)
-            and record.field(member.label) is some(field) {
-          edge_means_the_same(graph, schema, role, field_id, field, member.value)
-        }
+      }
+    }
+
+    if graph.nodes[id] is :tagged(tagged)
+        and spelled is :tagged(tag, records)
+        and message is :object(members)
+        and tag_value(members, tag) is some(label)
+        and tagged.cases.get(label) is some(case) {
+      prove graph.nodes.get(Int(case)) is some(:record(_))
+      if graph.nodes[case] is :record(fields) {
+        record_means_the_same(graph, schema, role, case, fields, records[label], members, message)
       }
     }
 
@@ -129,6 +267,57 @@ proof fn edge_means_the_same(
       } by {
         case_means_the_same(graph, schema, role, case, label, cases[label], message)
       }
+    }
+  }
+}
+
+// The node is a record, or is the tagged case that the object names.
+proof fn record_means_the_same(
+  graph: Graph,
+  schema: Schema,
+  role: Role,
+  id: Id,
+  fields: Fields,
+  record: Record,
+  members: List<Member>,
+  message: Message,
+) {
+  require graph.is_made_from(schema), identical(message, Message.object(members))
+  require identical(graph.nodes.get(Int(id)), some(Node.record(fields)))
+  require match fields.tag {
+    none => spells_record(graph.roots, graph.origins, fields, record)
+    some(tag) => tag_value(members, tag) is some(label)
+      and has_origin(graph.origins, id, :tagged_case(tag, label, record))
+  }
+
+  claim graph.permits(role, id, message) == schema.permits_record(role, record, members, fields.tag)
+  decreases (message.value_count(), 1)
+
+  if fields.tag is some(tag) {
+    prove spells_case(graph.roots, graph.origins, fields, tag, record) and has_member(members, tag)
+    prove every member in members {
+      if members.all_distinct(each => each.label) and member.label == tag {
+        fields.required.get(tag) is some(word) and graph.permits(role, word, member.value)
+      }
+    }
+  }
+
+  prove every member in members {
+    fields.tag == member.label
+      or match (
+        fields.get(member.label),
+        record.required.get(member.label) else record.optional.get(member.label),
+      ) {
+        (some(field_id), some(field)) =>
+          graph.permits(role, field_id, member.value) == schema.permits(role, field, member.value)
+        (none, none) => true
+        else => false
+      }
+  } by {
+    if fields.tag != member.label
+        and fields.get(member.label) is some(field_id)
+        and record.field(member.label) is some(field) {
+      edge_means_the_same(graph, schema, role, field_id, field, member.value)
     }
   }
 }
@@ -163,5 +352,13 @@ proof fn case_means_the_same(
     if members.size == 1 {
       edge_means_the_same(graph, schema, role, fields.required[label], shape, members[0].value)
     }
+  }
+}
+
+// A choice's texts are its words.
+pub proof fn Graph.sends_a_word(self, id: Id, cases: Map<Text, Id>, text: Text) {
+  require identical(@nodes.get(Int(id)), some(Node.choice(cases)))
+  claim if @permits(:sender, id, :text(text)) {
+    cases.get(text) is some(case) and @nodes.get(Int(case)) is some(:word(word)) and word == text
   }
 }

@@ -5,29 +5,40 @@ spec fn is_queued(queue: Heap<Waiting>, target: Target) -> Bool {
   any waiting in queue.items() { identical(waiting.lead.target, target) }
 }
 
-spec fn is_known(visited: Set<Pair>, pair: Pair) -> Bool {
-  pair.sender == pair.reader or visited.has(pair)
+spec fn is_known(twins: Twins, visited: Set<Pair>, pair: Pair) -> Bool {
+  reader = twins.first_like(pair.reader)
+  pair.sender == reader or visited.has(Pair { ..pair, reader })
 }
 
-spec fn is_followed(findings: Findings, visited: Set<Pair>, target: Target) -> Bool {
+spec fn is_followed(findings: Findings, twins: Twins, visited: Set<Pair>, target: Target) -> Bool {
   match target {
     :fault(_) => not findings.faults.is_empty()
-    :part(_, pair) | :case(pair) => is_known(visited, pair)
+    :part(_, pair) | :case(pair) => is_known(twins, visited, pair)
   }
 }
 
 // A disagreement at one of these pairs would lead to a smaller one at another, without end.
-proof fn all_agree(graph: Graph, visited: Set<Pair>, met: [Lead], pair: Pair, message: Message) {
+proof fn all_agree(
+  graph: Graph,
+  twins: Twins,
+  visited: Set<Pair>,
+  met: [Lead],
+  pair: Pair,
+  message: Message,
+) {
   require every lead in met {
-    lead.target is (:part(_, inner) | :case(inner)) and is_known(visited, inner)
+    lead.target is (:part(_, inner) | :case(inner)) and is_known(twins, visited, inner)
   }
 
   require every each in visited { leads.miss_nothing(graph, each, met) }
-  require is_known(visited, pair)
+  require twins.are_alike(graph), is_known(twins, visited, pair)
   claim pair.agrees_on(graph, message)
   decreases pair.rank(graph, message)
 
-  if pair.sender == pair.reader {
+  first = Pair { ..pair, reader: twins.first_like(pair.reader) }
+  prove first.agrees_on(graph, message) == pair.agrees_on(graph, message)
+    and first.rank(graph, message) == pair.rank(graph, message)
+  if first.sender == first.reader {
     reads_itself(graph, pair.sender, message)
   } else {
     rank = pair.rank(graph, message)
@@ -36,7 +47,7 @@ proof fn all_agree(graph: Graph, visited: Set<Pair>, met: [Lead], pair: Pair, me
         prove every smaller: Message {
           if inner.rank(graph, smaller) < rank { inner.agrees_on(graph, smaller) }
         } by {
-          all_agree(graph, visited, met, inner, smaller)
+          all_agree(graph, twins, visited, met, inner, smaller)
         }
       }
     }

@@ -16,7 +16,11 @@ spec fn Shortest.unsettled(self, parts: [Id]) -> Int { parts.count(part => not @
 
 spec fn Shortest.can_settle(self, node: Node) -> Bool {
   parts = parts_of(node)
-  if node is :choice(_) { @unsettled(parts) < parts.size } else { @unsettled(parts) == 0 }
+  match node {
+    :nullable(_) => true
+    :choice(_) | :tagged(_) => @unsettled(parts) < parts.size
+    else => @unsettled(parts) == 0
+  }
 }
 
 spec fn is_candidate(candidates: Heap<Found>, id: Id) -> Bool {
@@ -53,6 +57,12 @@ proof fn settles_each_sender(graph: Graph, shortest: Shortest, id: Id, message: 
         settles_each_sender(graph, shortest, field, member.value)
       }
     }
+  }
+
+  if graph.nodes[id] is :tagged(tagged)
+      and message is :object(members)
+      and tag_value(members, tagged.tag) is some(label) {
+    settles_each_sender(graph, shortest, tagged.cases[label], message)
   }
 
   if graph.nodes[id] is :choice(cases) {
