@@ -63,7 +63,7 @@ fn Message.write_json(self, edit output: Text) {
   match self {
     :null => output.add("null")
     :bool(value) => output.add("{value}")
-    :number(number) => output.add("{number}")
+    :number(number) => number.write(edit output)
     :text(text) => output.add(json.quote(text))
     :list(items) => {
       output.push('[')

@@ -30,13 +30,21 @@ pub fn parse(text: Str) -> Number? {
 }
 
 // There's no exponent, no zero at the end of a fraction, and no point in a whole number.
+pub fn Number.write(self, edit output: Text) {
+  before = Int(@units / units_in_one)
+  fraction = Int(@units - whole(before).units)
+  if before == 0 and fraction < 0 { output.push('-') }
+  output.add_int(before)
+  if fraction != 0 {
+    output.add(".{fraction.abs().zero_pad(max_places)}".trim_chars("0"))
+  }
+}
+
 pub Number is Shown {
   fn text(self) -> Text {
-    before = Int(@units / units_in_one)
-    fraction = Int(@units - whole(before).units).abs()
-    if fraction == 0 { return "{before}" }
-    sign = if before == 0 and @units < 0 { "-" } else { "" }
-    "{sign}{before}" + ".{fraction.zero_pad(max_places)}".trim_chars("0")
+    var output = ""
+    @write(edit output)
+    output
   }
 }
 
