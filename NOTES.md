@@ -1,7 +1,7 @@
 # Notes
 
 ## Open questions about the spec
-None.
+- Two tagged choices of 10,000 cases are to get their verdicts, but today's limits also apply. Which wins when they clash? For now the limit on steps does. It takes about 200 steps for each case, as when the tags differ, each of our cases may be any of theirs, and their cases' records all differ. That's 100 million pairs of cases, and gets error 6 unless an incompatibility turns up early.
 
 ## Rules that must always hold
 1. Every example is a message that the sender may send and that the reader rejects.
@@ -28,7 +28,7 @@ The owner has decided these:
 - Numbers go by value, so 1.50 is 1.5, 3 is a decimal, and a whole decimal is an `int`.
 - Names that lead round in a circle, through nothing but aliases and at least one `or null`, allow only null.
 - A missing tag is reported as a missing field is, and a tag that names no case is reported at the tag.
-- Two tagged choices of 10,000 cases each get their verdicts, and not error 6.
+- Two tagged choices of 10,000 cases each get their verdicts, and not error 6 (but see the open question).
 
 The rest:
 
