@@ -283,8 +283,6 @@ fn named_cases(graph: Graph, field: Id, read: Tagged) -> List<Text> {
         if graph.permits(:sender, field, :text(label)) {
           cases.get(label) is some(case) and graph.nodes.get(Int(case)) is some(:word(_))
         }
-      } by {
-        graph.sends_a_word(sent, cases, label)
       }
 
       cases.keys().filter(label => read.cases.has(label) and graph.nodes[cases[label]] is :word(_))

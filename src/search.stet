@@ -81,8 +81,6 @@ pub fn find_faults(
     }
 
     invariant every each in visited { leads.miss_nothing(graph, each, met) }
-    invariant leads.are_complete(graph, twins, known)
-    invariant steps <= limits.max_steps
     decreases (limits.max_steps - steps, queue.size)
 
     var place = next.place

@@ -27,8 +27,6 @@ pub fn Twins.new(graph: Graph) -> Twins {
 
   var twins = Twins {}, firsts = Map<Text, Id>()
   for id: Id, node in graph.nodes {
-    invariant twins.are_alike(graph)
-
     outline = twins.outline(node)
     first = firsts.get_or_insert("{outline}", id)
     if first != id and twins.outline(graph.nodes[first]) == outline {

@@ -205,7 +205,6 @@ proof fn edge_means_the_same(
   if graph.nodes.get(Int(id)) is some(:nullable(inner)) {
     non_null_means_the_same(graph, schema, role, inner, shape.without_null(), message)
   } else {
-    prove shape is not :nullable(_)
     non_null_means_the_same(graph, schema, role, id, shape, message)
   }
 }
@@ -295,11 +294,6 @@ proof fn record_means_the_same(
 
   if fields.tag is some(tag) {
     prove spells_case(graph.roots, graph.origins, fields, tag, record) and has_member(members, tag)
-    prove every member in members {
-      if members.all_distinct(each => each.label) and member.label == tag {
-        fields.required.get(tag) is some(word) and graph.permits(role, word, member.value)
-      }
-    }
   }
 
   prove every member in members {

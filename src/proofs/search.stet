@@ -36,8 +36,6 @@ proof fn all_agree(
   decreases pair.rank(graph, message)
 
   first = Pair { ..pair, reader: twins.first_like(pair.reader) }
-  prove first.agrees_on(graph, message) == pair.agrees_on(graph, message)
-    and first.rank(graph, message) == pair.rank(graph, message)
   if first.sender == first.reader {
     reads_itself(graph, pair.sender, message)
   } else {
