@@ -104,8 +104,8 @@ fn propose(schema: Schema, sender: Name, reader: Name) -> Verdict fails TooCompl
   sizes = Shortest(graph)
   start = Pair { sender: graph.root(sender), reader: graph.root(reader) }
   proof {
-    graph.means_the_same(schema, :sender, sender)
-    graph.means_the_same(schema, :reader, reader)
+    graph.means_the_same(schema, :sender, sender, start.sender)
+    graph.means_the_same(schema, :reader, reader, start.reader)
   }
 
   if sizes.size(start.sender) is none { return Verdict { sends_nothing: true } }

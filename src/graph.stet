@@ -170,7 +170,11 @@ pub fn Graph.new(schema: Schema) -> Graph {
   graph
 }
 
-pub fn Graph.root(self, name: Name) -> Id { @roots.nullable.get(name) else @roots.non_null[name] }
+pub fn Graph.root(self, name: Name) -> Id {
+  claim stands_for(@roots, @origins, result, :named(name))
+
+  @roots.nullable.get(name) else @roots.non_null[name]
+}
 
 // Returns the node for the messages of `id` other than null.
 pub fn Graph.without_null(self, id: Id) -> Id {

@@ -180,13 +180,12 @@ spec fn Graph.defines(self, name: Name, shape: Shape) -> Bool {
     and spells(@roots, @origins, node, shape)
 }
 
-pub proof fn Graph.means_the_same(self, schema: Schema, role: Role, name: Name) {
-  require @is_made_from(schema), @roots.non_null.has(name)
+pub proof fn Graph.means_the_same(self, schema: Schema, role: Role, name: Name, root: Id) {
+  require @is_made_from(schema), stands_for(@roots, @origins, root, :named(name))
   claim every message: Message {
-    @permits(role, @roots.nullable.get(name) else @roots.non_null[name], message)
-      == schema.permits(role, :named(name), message)
+    @permits(role, root, message) == schema.permits(role, :named(name), message)
   } by {
-    edge_means_the_same(self, schema, role, @root(name), :named(name), message)
+    edge_means_the_same(self, schema, role, root, :named(name), message)
   }
 }
 
@@ -346,13 +345,5 @@ proof fn case_means_the_same(
     if members.size == 1 {
       edge_means_the_same(graph, schema, role, fields.required[label], shape, members[0].value)
     }
-  }
-}
-
-// A choice's texts are its words.
-pub proof fn Graph.sends_a_word(self, id: Id, cases: Map<Text, Id>, text: Text) {
-  require identical(@nodes.get(Int(id)), some(Node.choice(cases)))
-  claim if @permits(:sender, id, :text(text)) {
-    cases.get(text) is some(case) and @nodes.get(Int(case)) is some(:word(word)) and word == text
   }
 }
