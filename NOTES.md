@@ -1,7 +1,7 @@
 # Notes
 
 ## Open questions about the spec
-- Two tagged choices of 10,000 cases are to get their verdicts, but today's limits also apply. Which wins when they clash? For now the limit on steps does. It takes about 200 steps for each case, as when the tags differ, each of our cases may be any of theirs, and their cases' records all differ. That's 100 million pairs of cases, and gets error 6 unless an incompatibility turns up early.
+None.
 
 ## Rules that must always hold
 1. Every example is a message that the sender may send and that the reader rejects.
@@ -16,6 +16,8 @@
 10. Blank lines, wherever I put them, change none of my replies.
 11. Whether one side can read the other depends only on which messages they send and accept, never on which forms they're written in.
 12. No number is ever rounded, in a verdict, a reason or an example.
+13. How a label is quoted or escaped never changes a comparison's result.
+14. Following `at` through its example always leads to the value that's rejected.
 
 ## Other rules
 The owner has decided these:
@@ -28,7 +30,8 @@ The owner has decided these:
 - Numbers go by value, so 1.50 is 1.5, 3 is a decimal, and a whole decimal is an `int`.
 - Names that lead round in a circle, through nothing but aliases and at least one `or null`, allow only null.
 - A missing tag is reported as a missing field is, and a tag that names no case is reported at the tag.
-- Two tagged choices of 10,000 cases each get their verdicts, and not error 6 (but see the open question).
+- Two tagged choices of 10,000 cases each get their verdicts, unless that takes more than the limit on steps, which is about 200 for each case. Then the limit wins.
+- The label of a field, a case or a tag may be a JSON string of up to 256 code points. Two labels are the same just if their code points are.
 
 The rest:
 
@@ -39,8 +42,13 @@ The rest:
 - An answer is ignored if its request was withdrawn, or was sent to another client.
 - A `define` from any client also ends the wait for that name.
 - A comparison needs every definition that its two names lead to, even one that both sides share. It waits for up to 64 at a time.
-- Two definitions are the same if they differ only in spaces, comments, the order of fields and cases, zeros that end a fraction, a tagged case's `{}`, or a repeated `or null`.
+- Two definitions are the same if they differ only in spaces, comments, the order of fields and cases, how labels are quoted or escaped, zeros that end a fraction, a tagged case's `{}`, or a repeated `or null`.
 - `null or null` is invalid, and so is a comma after a map's type. `or null` doesn't count as a level of nesting.
+- `""` is a label. So `<"">` reads `text(..0)`.
+- An example of a text that's no case, or of a map's key that the reader doesn't know, uses the shortest that the reader doesn't have. In a tie, `*`s come first.
+- Toward the limits on definitions, a label counts as its shortest spelling, so that quotes and escapes can't bring on error 6 (13). The limit on a line counts what's sent.
+- Half a surrogate pair makes a label invalid whether it's the label's own escape or one in the line's JSON. In a comment it does no harm.
+- An invalid definition's error gives a label without quotes if it needs none.
 - A null that the reader rejects is an incompatibility of its own, apart from any in the type before `or null`.
 - Numbers that are too small, too large, or in range with too many places, are three incompatibilities.
 - A record or a map that's read by a tagged choice is compared with each case that its tag may name. If the tag is missing or names no case, nothing else in that object is reported.
