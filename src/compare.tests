@@ -233,3 +233,25 @@ test "a tagged choice and a type that has no objects differ just once" {
   expect report("r = <a | b> by t; s = text")
     == [`"" at $: the reader expects an object whose field "t" names one of its cases`]
 }
+
+test "a key follows a dot just if it needs no quotes" {
+  (longest, longer) = ("a".repeat(64), "a".repeat(65))
+  (key, step) = each(
+    (`\u0030`, ".0"),
+    (longest[..], ".{longest}"),
+    (longer[..], `["` + longer + `"]`),
+    (`\u00e9`, `["é"]`),
+    (`\u0022]\/\u000a`, `["\"]/\n"]`),
+  )
+
+  [found] = verdict_on("s = \{\"{key}\": int}; r = \{*: bool}").incompatibilities
+    else panic("one incompatibility")
+  expect found.at == "$" + step
+}
+
+test report {
+  `s = {}; r = {"\n": int}`               => [`{} at $: the reader requires the field "\n"`]
+  `s = <"\\": int>; r = <"\\">`           => [`{"\\":0} at $: the reader expects the text "\\"`]
+  `s = int; r = <a> by "\""`              => [`0 at $: the reader expects an object whose field "\"" names one of its cases`]
+  `s = <"😀" | "\u0000">; r = text(1..1)` => []
+}

@@ -1,4 +1,5 @@
 // Turns a finding of the search into what a person needs: where, why, and an example.
+import json
 import ./graph { Graph, Id, Node }
 import ./leads { Step }
 import ./message { Member, Message, max_levels }
@@ -6,13 +7,13 @@ import ./number { Numbers, widest }
 import ./range { Lengths }
 import ./search { Finding, Findings }
 import ./shortest { Shortest }
+import ./spelling
 
 // Returns the position of the rejected value, as in $.items[0].count, or none if it's too deep.
 pub fn path(findings: Findings, found: Finding) -> Text? {
   if findings.depth(found.place) > max_levels { return none }
   steps = findings.way_out(found.place).map(place => match place.step {
-    :field("") => `[""]`  // Every other key that the search uses is a label.
-    :field(label) => ".{label}"
+    :field(key) => if spelling.can_be_bare(key) { ".{key}" } else { "[{json.quote(key)}]" }
     :item => "[0]"
     :not_null | :tag(_) => ""
   })
@@ -22,8 +23,8 @@ pub fn path(findings: Findings, found: Finding) -> Text? {
 
 pub fn reason(graph: Graph, findings: Findings, found: Finding) -> Text {
   match found.fault {
-    :missing_field(label) => `the reader requires the field "` + label + `"`
-    :unknown_field(label) => `the reader doesn't know the field "` + label + `"`
+    :missing_field(label) => "the reader requires the field {json.quote(label)}"
+    :unknown_field(label) => "the reader doesn't know the field {json.quote(label)}"
     :unknown_case => "the reader has no such case"
     :null | :number(_) | :text_length(_) | :word_length | :list_length(_) | :wrong_type => {
       allows_null = found.place is some(id) and findings.places[id].step is :not_null
@@ -38,11 +39,11 @@ fn describe(node: Node) -> Text {
     :bool => "true or false"
     :number(numbers) => describe_numbers(numbers)
     :text(lengths) => "a text{length_bounds(lengths)}"
-    :word(word) => `the text "` + word + `"`
+    :word(word) => "the text {json.quote(word)}"
     :list(_, lengths) => "a list{length_bounds(lengths)}"
     :record(_) => "an object"
     :choice(_) => "one of its cases"
-    :tagged(tagged) => `an object whose field "` + tagged.tag + `" names one of its cases`
+    :tagged(tagged) => "an object whose field {json.quote(tagged.tag)} names one of its cases"
     :nullable(_) => "null"  // If it allowed more, the fault would be at the node inside.
   }
 }

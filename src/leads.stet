@@ -260,7 +260,7 @@ fn tag_leads(
 
     step = Step.tag(Box.of(Tag { field: read.tag, label }))
     leads.push(Lead {
-      size: shortest.bytes(with_tag - shortest_tag + shortest.text_size(label.size)),
+      size: shortest.bytes(with_tag - shortest_tag + shortest.word_size(label)),
       target: :part(step, Pair { ..pair, reader: read.cases[label] }),
     })
   }
@@ -305,7 +305,9 @@ fn without_twins(twins: Twins, read: Tagged, labels: [Text]) -> List<Text> {
     }
 
     case = twins.first_like(read.cases[label])
-    if not kept.has(case) or label.size < kept[case].size { kept[case] = label }
+    if not kept.has(case) or shortest.word_size(label) < shortest.word_size(kept[case]) {
+      kept[case] = label
+    }
   }
 
   kept.values()

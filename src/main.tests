@@ -862,3 +862,107 @@ test "a definition that misuses null, a decimal, a map or a tag is invalid" {
     }
   })
 }
+
+// Defines both sides on a server that has neither, and returns the reply to comparison 3.
+fn compared(ours: Str, theirs: Str) -> Text {
+  expect send("ann", define(1, "ours", ours) + define(2, "theirs", theirs)) == [done(1), done(2)]
+  send("ann", compare(3, "ours", "theirs")).join("\n")
+}
+
+test "a field's label may be in quotes" {
+  ours = `{"@type": <order>, "unit price": int(0..100)}`
+  with_server(() => {
+    expect compared(ours, ours.replace("100", "99")) == they_reject(
+      3,
+      `{"@type":"order","unit price":100}`,
+      `$["unit price"]`,
+      "the reader expects a whole number that's from 0 to 99",
+    )
+  })
+}
+
+test "a case's label may be in quotes" {
+  with_server(() => {
+    expect compared(`<"text/csv" | "application/json">`, `<"application/json">`)
+      == they_reject(3, `"text/csv"`, "$", "the reader has no such case")
+  })
+}
+
+test "a tag may be in quotes" {
+  ours = `<"order.created": {id: int(7..7)} | "order.paid"> by "@type"`
+  with_server(() => {
+    expect compared(ours, `<"order.paid"> by "@type"`) == they_reject(
+      3,
+      `{"@type":"order.created","id":7}`,
+      `$["@type"]`,
+      "the reader has no such case",
+    )
+  })
+}
+
+test "a position doesn't depend on how its labels were written" {
+  with_server(() => {
+    expect compared(`{"a.b": {"c": [int(0..9)]}}`, `{"a\u002eb": {c: [int(0..8)]}}`) == they_reject(
+      3,
+      `{"a.b":{"c":[9]}}`,
+      `$["a.b"].c[0]`,
+      "the reader expects a whole number that's from 0 to 8",
+    )
+  })
+}
+
+test "a reason gives a label as a JSON string" {
+  with_server(() => {
+    expect compared(`{"say \"hi\" #1"?: int(7..7)}`, `{}`) == they_reject(
+      3,
+      `{"say \"hi\" #1":7}`,
+      "$",
+      `the reader doesn't know the field "say \"hi\" #1"`,
+    )
+  })
+}
+
+test "labels with the same code points are compatible" {
+  (ours, theirs) = each((`<"é">`, `<"\u00e9">`), (`<"😀">`, `<"\ud83d\ude00">`))
+  with_server(() => { expect compared(ours, theirs) == compatible(3) })
+}
+
+test "labels that only look alike aren't" {
+  with_server(() => {
+    reply = json.parse(compared(`<"é">`, `<"e\u0301">`))
+    for direction in ["they_read_ours", "we_read_theirs"] {
+      expect not reply.at("result").at(direction).at("readable").bool()
+    }
+  })
+}
+
+test "a definition may be repeated with its labels written another way" {
+  with_server(() => {
+    expect send("ann", define(1, "a", `{id: int, "a/b": bool}`)) == [done(1)]
+    expect send("ann", define(2, "a", `{"a\/b": bool, "\u0069d": int}`)) == [done(2)]
+    expect send("ann", define(3, "a", `{"ID": int, "a/b": bool}`))
+      == [failed(3, 2, "a already has another definition")]
+  })
+}
+
+test "a definition with a bad label is invalid" {
+  with_server(() => {
+    for source in [
+      `{id: int, "id": int}`,
+      `<a: {"type": text}> by type`,
+      `{"a: int}`,
+      `{"\x41": int}`,
+      `<"\ud83d">`,
+      `{a: "other"}`,
+      "<\"a\tb\">",
+      "<{"a".repeat(65)}>",
+      "<\"{"a".repeat(257)}\">",
+    ] {
+      expect json.parse(send("ann", define(1, "a", source))[0]).at("error").at("code").int() == 1
+    }
+
+    for letter in ["é", `\u00e9`] {
+      expect send("ann", define(2, "a", "<\"{letter.repeat(256)}\">")) == [done(2)]
+    }
+  })
+}

@@ -1,13 +1,15 @@
 // The language of message definitions, and its parser.
+import json
 import scan
 import ./number { Number, Numbers, Places }
 import ./range { Lengths, Range }
+import ./spelling { bare_characters, max_bare_size }
 
 const max_name_size = 128
-const max_label_size = 64
+const max_label_length = 256  // in code points
 const name_characters = ascii_set_where(c => c.is_letter() or c.is_digit() or "_-./@".has(c))
-const label_characters = ascii_set_where(c => c.is_letter() or c.is_digit() or "_-".has(c))
 const number_characters = ascii_set("-0123456789")
+const quote_or_backslash = ascii_set(`"\`)
 
 // The name of a definition, such as acme/order@2.
 pub type Name = Text where is_name(it), "must be a name such as acme/order@2"
@@ -151,7 +153,7 @@ fn parse_record(edit input: scan.Scanner) -> Record {
 
 fn parse_choice(edit input: scan.Scanner) -> Shape {
   var cases = parse_cases(edit input)
-  if not input.eat_keyword("by", label_characters) { return :choice(cases) }
+  if not input.eat_keyword("by", bare_characters) { return :choice(cases) }
   start = next_token(edit input)
   tag = parse_label(edit input, _ => false)
   var records = Map<Text, Record>()
@@ -161,12 +163,12 @@ fn parse_choice(edit input: scan.Scanner) -> Shape {
       some(:record(written)) => written
       else => fail input.error_at(
         start,
-        "the tagged case {label} can only have a record, written in place",
+        "the tagged case {spelling.shortest(label)} can only have a record, written in place",
       )
     }
 
     if record.field(tag) is not none {
-      fail input.error_at(start, "the case {label} declares the tag")
+      fail input.error_at(start, "the case {spelling.shortest(label)} declares the tag")
     }
 
     records[label] = record
@@ -187,13 +189,49 @@ fn parse_cases(edit input: scan.Scanner) -> Map<Text, Shape?> {
 
 fn parse_label(edit input: scan.Scanner, is_taken: fn(Str) -> Bool) -> Text {
   start = next_token(edit input)
-  label = input.eat_word(label_characters)
-  if not 1 <= label.size <= max_label_size {
-    fail input.error_at(start, "expected a label of 1 to {max_label_size} characters")
+  label = if input.peek_byte() == '"' {
+    parse_quoted_label(edit input)
+  } else {
+    parse_bare_label(edit input)
   }
 
-  if is_taken(label) { fail input.error_at(start, "{label} appears twice") }
+  if is_taken(label) {
+    fail input.error_at(start, "{spelling.shortest(label)} appears twice")
+  }
+
   label
+}
+
+fn parse_bare_label(edit input: scan.Scanner) -> Text {
+  start = input.offset()
+  label = input.eat_while(bare_characters)
+  if not 1 <= label.size <= max_bare_size {
+    fail input.error_at(start, "expected a label of 1 to {max_bare_size} characters")
+  }
+
+  label
+}
+
+fn parse_quoted_label(edit input: scan.Scanner) -> Text {
+  start = input.offset()
+  quoted = eat_quoted(edit input)
+  if json.unquote(quoted) is some(label) and not json.has_lone_surrogate(quoted) {
+    if label.char_count() <= max_label_length { return label }
+    fail input.error_at(start, "a label may have at most {max_label_length} code points")
+  }
+
+  fail input.error_at(start, "expected a JSON string, without half a surrogate pair")
+}
+
+// Reads from a quote to the next one that isn't escaped, or to the end if there's none.
+fn eat_quoted(edit input: scan.Scanner) -> Str {
+  start = input.offset()
+  _ = input.next()
+  loop {
+    _ = input.eat_until_one_of(quote_or_backslash)
+    if input.next() != '\\' { return input.text_since(start) }
+    _ = input.next()
+  }
 }
 
 fn parse_lengths(edit input: scan.Scanner) -> Lengths {

@@ -125,3 +125,35 @@ test "broken punctuation is refused" {
 test "an error points at the token, and not at the space before it" {
   expect parse("[ # a comment\n  9lives]") fails scan.ParseError { line: 2, column: 3, .. }
 }
+
+test "nothing in a quoted label is syntax" {
+  label = each("*", "", "...", "# a", "a?: int}", "a | b>", " a ", `"`, `\`, `\u0041`, "\n")
+  expect parse("\{{json.quote(label)}: bool}")
+    == :record(Record { required: Map.of_pairs([(copy label, Shape.bool)]) })
+}
+
+test "a label is its code points, however it's written" {
+  expect parse(`<"a": {"\u0062"?: int}>by"t"`) == parse(`<a: {b?: int}> by t`)
+  expect parse(`<"\ud83d\uDE00\/\b">`) == parse(`<"😀/\u0008">`)
+  expect parse(`<"a">`) != parse(each(`<"A">`, `<"a ">`, `<"a\u0000">`))
+}
+
+const not_json = "expected a JSON string, without half a surrogate pair"
+
+test complaint {
+  `{id: int, "id": int}`                   => "id appears twice"
+  `<"a\n" | "a\u000a">`                    => `"a\n" appears twice`
+  `<"a b": {"\u0074": int}> by t`          => `the case "a b" declares the tag`
+  `<"": int> by t`                         => `the tagged case "" can only have a record, written in place`
+  `"other"`                                => "expected a type"
+  `<"a\">`                                 => not_json
+  `<"a\`                                   => not_json
+  `<"\é">`                                 => not_json
+  `<"\u12">`                               => not_json
+  "<\"a\nb\">"                             => not_json
+  `<"\ude00\ud83d">`                       => not_json
+  `<"\ud83d\u0041">`                       => not_json
+  `<"\\ud83d" | "\ufffd">`                 => "none"
+  `<"` + `\ud83d\ude00`.repeat(256) + `">` => "none"
+  `<"` + "😀".repeat(257) + `">`           => "a label may have at most 256 code points"
+}

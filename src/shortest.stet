@@ -4,6 +4,7 @@ part proofs/shortest
 import ./graph { Graph, Id, Node }
 import ./message { Member, Message, tag_value }
 import ./number { Number }
+import ./spelling
 
 // A few short definitions can describe a message of 2^1000 bytes. All sizes from here up count as
 // this one, which is far more than any example may have.
@@ -22,12 +23,16 @@ pub fn number_size(number: Number) -> Bytes { "{number}".size }
 
 pub fn text_size(length: Int) -> Bytes { bytes(i128(length) + 2) }
 
+pub fn word_size(word: Str) -> Bytes { bytes(spelling.json_size(word)) }
+
 // Each item and member is counted with the comma or the bracket after it.
 pub fn list_size(length: Int, item_size: Bytes) -> Bytes {
   bytes(max(2, 1 + i128(length) * (i128(item_size) + 1)))
 }
 
-pub fn member_size(label: Str, value_size: Bytes) -> Bytes { bytes(label.size + value_size + 4) }
+pub fn member_size(label: Str, value_size: Bytes) -> Bytes {
+  bytes(word_size(label) + value_size + 2)
+}
 
 pub fn text_of(length: Size) -> Message { :text(filler.repeat(length)) }
 
@@ -179,7 +184,7 @@ fn Shortest.size_from_parts(self, node: Node) -> Bytes? {
     :bool => "true".size
     :number(numbers) => number_size(numbers.shortest())
     :text(lengths) => text_size(lengths.low)
-    :word(word) => text_size(word.size)
+    :word(word) => word_size(word)
     :list(item, lengths) => if lengths.low == 0 {
       2
     } else {

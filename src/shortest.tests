@@ -14,25 +14,27 @@ fn shortest_of(definitions: Str) -> Text {
 }
 
 test shortest_of {
-  "a = bool"                         => "true"
-  "a = int"                          => "0"
-  "a = int(-99..-10)"                => "-10"
-  "a = text(3..)"                    => `"***"`
-  "a = [int(7..9)](2..)"             => "[7,7]"
-  `a = {x?: int}`                    => `{}`
-  `a = {x: b, y: b, z?: a}; b = [a]` => `{"x":[],"y":[]}`
-  "a = <lengthy | x: int | y: a>"    => `{"x":0}`
-  "a = <more: a | end>"              => `"end"`
-  "b = [int](1..); c = b; a = c"     => "[0]"
+  "a = bool"                            => "true"
+  "a = int"                             => "0"
+  "a = int(-99..-10)"                   => "-10"
+  "a = text(3..)"                       => `"***"`
+  "a = [int(7..9)](2..)"                => "[7,7]"
+  `a = {x?: int}`                       => `{}`
+  `a = {x: b, y: b, z?: a}; b = [a]`    => `{"x":[],"y":[]}`
+  "a = <lengthy | x: int | y: a>"       => `{"x":0}`
+  "a = <more: a | end>"                 => `"end"`
+  "b = [int](1..); c = b; a = c"        => "[0]"
   "a = [[int](9223372036854775807..)](9223372036854775807..)" => "huge"
-  `a = {next: a}`                    => "nothing"
-  "a = [a](1..)"                     => "nothing"
-  "a = <x: a | y: b>; b = b"         => "nothing"
-  "a = int or null"                  => "0"
-  "a = text(3..) or null"            => "null"
-  "a = a or null"                    => "null"
-  `a = {next: a or null}`            => `{"next":null}`
-  "a = [b]; b = b"                   => "[]"
+  `a = {next: a}`                       => "nothing"
+  "a = [a](1..)"                        => "nothing"
+  "a = <x: a | y: b>; b = b"            => "nothing"
+  "a = int or null"                     => "0"
+  "a = text(3..) or null"               => "null"
+  "a = a or null"                       => "null"
+  `a = {next: a or null}`               => `{"next":null}`
+  `a = <"\u0001" | "\n\n" | "€">`       => `"€"`
+  `a = <"\"": {"\\": int}> by "\u0000"` => `{"\u0000":"\"","\\":0}`
+  "a = [b]; b = b"                      => "[]"
 }
 
 test "definitions that double at each step don't overflow a size" {
