@@ -255,3 +255,28 @@ test report {
   `s = int; r = <a> by "\""`              => [`0 at $: the reader expects an object whose field "\"" names one of its cases`]
   `s = <"😀" | "\u0000">; r = text(1..1)` => []
 }
+
+const no_case = " at $: the reader has no such case"
+
+// A text that's to be rejected can't be one of the reader's words.
+test report {
+  `s = text(..0); r = <"">`                          => []
+  `s = {t: text(..0)}; r = <""> by t`                => []
+  `s = text(..0); r = <"": int>`                     => [`""` + no_case]
+  `s = text; r = <"">`                               => [`"*"` + no_case]
+  `s = text; r = <"" | "*" | a | b: int>`            => [`"b"` + no_case]
+  `s = text(3..3); r = <"***">`                      => [`"a**"` + no_case]
+  `s = text(256..); r = <"` + "*".repeat(256) + `">` => [`"a` + "*".repeat(255) + `"` + no_case]
+  `s = text(9223372036854775807..); r = <"">`        => ["no example" + no_case]
+}
+
+test "a map's unknown key isn't one that the reader declares" {
+  expect report(`s = {*: int}; r = {""?: int, "*"?: int}`)
+    == [`{"a":0} at $: the reader doesn't know the field "a"`]
+  expect report(`s = {*: int}; r = <"": int | "*">`)
+    == [`{}` + no_case, `{"*":0} at $: the reader doesn't know the field "*"`]
+  expect report(`s = {*: <a>}; r = <a> by ""`) == [
+    `{} at $: the reader requires the field ""`,
+    `{"":"a","*":"a"} at $: the reader doesn't know the field "*"`,
+  ]
+}

@@ -25,7 +25,7 @@ pub fn reason(graph: Graph, findings: Findings, found: Finding) -> Text {
   match found.fault {
     :missing_field(label) => "the reader requires the field {json.quote(label)}"
     :unknown_field(label) => "the reader doesn't know the field {json.quote(label)}"
-    :unknown_case => "the reader has no such case"
+    :unknown_case | :unknown_word(_) => "the reader has no such case"
     :null | :number(_) | :text_length(_) | :word_length | :list_length(_) | :wrong_type => {
       allows_null = found.place is some(id) and findings.places[id].step is :not_null
       "the reader expects {describe(graph.nodes[found.pair.reader])}"
@@ -103,7 +103,8 @@ fn rejected_value(graph: Graph, sizes: Shortest, found: Finding) -> Message {
     :wrong_type | :unknown_case | :word_length | :missing_field(_) => sizes.message(graph, sender)
     :null => :null
     :number(number) => :number(number)
-    :text_length(length) => shortest.text_of(length)
+    :text_length(length) => :text(shortest.text_of(length))
+    :unknown_word(word) => :text(word)
     :list_length(length) => {
       :list(item, _) = graph.nodes[sender] else panic("only a list has this fault")
       :list(List.filled_by(length, _ => sizes.message(graph, item)))

@@ -5,11 +5,10 @@ import ./graph { Fields, Graph, Id, Node, Tagged }
 import ./message { Message, tag_value }
 import ./number { Number }
 import ./range { Lengths }
+import ./shape { max_label_length }
 import ./shortest { Bytes, Shortest }
+import ./spare
 import ./twins { Twins }
-
-// The shortest key that a map may send. No reader declares it, since a label can't be empty.
-const spare_key = ""
 
 pub data Pair { sender: Id, reader: Id }
 
@@ -21,6 +20,7 @@ pub type Fault =
   | word_length
   | missing_field(Text)
   | unknown_field(Text)
+  | unknown_word(Text)
   | null
   | number(Number)
   | text_length(Int)
@@ -49,6 +49,9 @@ pub data Lead { size: Bytes, target: Target }
 // For a sender's field and a tagged choice that reads it as its tag, the labels that it may be. Of
 // cases that are twins, only the one with the shortest label is there.
 pub type TagLabels = Map<Pair, List<Text>>
+
+// For a reader's choice and a length, the shortest such text that isn't one of its words.
+pub type SpareTexts = Map<(Id, Int), Text?>
 
 pub spec fn Pair.agrees_on(self, graph: Graph, message: Message) -> Bool {
   not graph.permits(:sender, @sender, message) or graph.permits(:reader, @reader, message)
@@ -95,6 +98,7 @@ pub fn find(
   sizes: Shortest,
   twins: Twins,
   edit known: TagLabels,
+  edit spares: SpareTexts,
   pair: Pair,
 ) -> List<Lead> {
   proved require sizes.misses_no_message(graph)
@@ -150,7 +154,11 @@ pub fn find(
       case = if sent.required.size == 1 { cases.get(sent.required.key_at(0)) } else { none }
       [case_lead(size, pair, case)]
     }
-    (:text(_), :choice(_)) => [fault(size, :unknown_case)]
+    (:text(sent), :choice(cases)) => if sent.high == 0 and has_word(graph, cases, "") {
+      []
+    } else {
+      [text_fault(graph, edit spares, sent, pair.reader, cases)]
+    }
     else => [fault(size, :wrong_type)]
   }
 }
@@ -187,6 +195,31 @@ fn case_lead(size: Bytes, pair: Pair, reader_case: Id?) -> Lead {
   Lead { size, target: :case(Pair { ..pair, reader }) }
 }
 
+fn has_word(graph: Graph, cases: Map<Text, Id>, label: Str) -> Bool {
+  cases.get(label) is some(case) and graph.nodes[case] is :word(_)
+}
+
+// Sends the shortest text that's none of the reader's cases.
+fn text_fault(
+  graph: Graph,
+  edit spares: SpareTexts,
+  sent: Lengths,
+  reader: Id,
+  cases: Map<Text, Id>,
+) -> Lead {
+  claim result.target is :fault(_)
+
+  if sent.low > max_label_length or not has_word(graph, cases, shortest.text_of(sent.low)) {
+    return fault(shortest.text_size(sent.low), :unknown_case)
+  }
+
+  text = spare.shortest_among(sent, length => spares.get_or_insert_by((reader, length), () => {
+    spare.of_length(length, word => has_word(graph, cases, word))
+  }))
+
+  fault(shortest.word_size(text), :unknown_word(text))
+}
+
 // A record with no required field can send any one of its fields alone, as a case is sent.
 fn lone_field_leads(
   graph: Graph,
@@ -200,6 +233,7 @@ fn lone_field_leads(
       if graph.nodes[case] is :record(_) { fields.push((label, values)) }
     }
 
+    spare_key = spare.key(key => cases.has(key) and not has_word(graph, cases, key))
     fields.push((spare_key, values))
   }
 
@@ -392,6 +426,7 @@ fn map_leads(sizes: Shortest, size_before_field: Bytes, values: Id, read: Fields
     leads.push(Lead { size, target: field_target(label, values, read) else continue })
   }
 
+  spare_key = spare.key(key => read.required.has(key) or read.optional.has(key))
   if undeclared_target(spare_key, values, read) is some(target) {
     size = shortest.bytes(size_before_field + shortest.member_size(spare_key, value_size))
     leads.push(Lead { size, target })

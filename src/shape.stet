@@ -6,7 +6,7 @@ import ./range { Lengths, Range }
 import ./spelling { bare_characters, max_bare_size }
 
 const max_name_size = 128
-const max_label_length = 256  // in code points
+pub const max_label_length = 256  // in code points
 const name_characters = ascii_set_where(c => c.is_letter() or c.is_digit() or "_-./@".has(c))
 const number_characters = ascii_set("-0123456789")
 const quote_or_backslash = ascii_set(`"\`)

@@ -12,7 +12,7 @@ const huge = 1 << 40
 
 pub type Bytes = Int where 0 <= it <= huge
 
-// No label has this character, so a text that's made of it is never one of a choice's words.
+// What a text is made of, where only its length matters.
 const filler = "*"
 
 pub const null_size: Bytes = "null".size
@@ -34,7 +34,7 @@ pub fn member_size(label: Str, value_size: Bytes) -> Bytes {
   bytes(word_size(label) + value_size + 2)
 }
 
-pub fn text_of(length: Size) -> Message { :text(filler.repeat(length)) }
+pub fn text_of(length: Size) -> Text { filler.repeat(length) }
 
 // The size of a node's shortest message. For a node that has alternatives, `case` is the one that
 // has it, or is the node itself if the message is null.
@@ -225,7 +225,7 @@ pub fn Shortest.message(self, graph: Graph, id: Id) -> Message {
   match graph.nodes[id] {
     :bool => :bool(true)
     :number(numbers) => :number(numbers.shortest())
-    :text(lengths) => text_of(lengths.low)
+    :text(lengths) => :text(text_of(lengths.low))
     :word(word) => :text(word)
     :list(item, lengths) => :list(List.filled_by(lengths.low, _ => @message(graph, item)))
     :record(fields) => :object(fields.required.map((label, field) => Member {
