@@ -14,5 +14,8 @@ pub fn parse(source: Str) -> Frozen<Definition> fails rpc.Error {
   }
 
   references = Set.of(parsed.references()).keys()
-  Frozen.of(Definition { shape: Frozen.of(parsed), references, size: source.size + overhead })
+
+  // Quotes and escapes mustn't decide whether a comparison is too large.
+  size = shape.respelled_size(source) + overhead
+  Frozen.of(Definition { shape: Frozen.of(parsed), references, size })
 }

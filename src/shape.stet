@@ -10,6 +10,7 @@ pub const max_label_length = 256  // in code points
 const name_characters = ascii_set_where(c => c.is_letter() or c.is_digit() or "_-./@".has(c))
 const number_characters = ascii_set("-0123456789")
 const quote_or_backslash = ascii_set(`"\`)
+const quote_or_comment = ascii_set(`"#`)
 
 // The name of a definition, such as acme/order@2.
 pub type Name = Text where is_name(it), "must be a name such as acme/order@2"
@@ -87,6 +88,22 @@ pub fn parse(source: Str) -> Shape fails scan.ParseError {
 
   input.expect_end()
   shape
+}
+
+// The size that a valid definition would have with each label in its shortest spelling.
+pub fn respelled_size(source: Str) -> Size {
+  var input = scan.new(source), size = source.size
+  loop {
+    _ = input.eat_until_one_of(quote_or_comment)
+    if input.is_at_end() { return size }
+    if input.eat("#") {
+      _ = input.eat_until('\n')
+    } else {
+      quoted = eat_quoted(edit input)
+      label = json.unquote(quoted) else panic("the definition is valid")
+      size -= quoted.size - spelling.shortest(label).size
+    }
+  }
 }
 
 fn parse_shape(edit input: scan.Scanner) -> Shape {

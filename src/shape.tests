@@ -157,3 +157,10 @@ test complaint {
   `<"` + `\ud83d\ude00`.repeat(256) + `">` => "none"
   `<"` + "😀".repeat(257) + `">`           => "a label may have at most 256 code points"
 }
+
+test "a label counts as its shortest spelling, and a comment as it is" {
+  expect respelled_size(`{ "\u0069d": int }`) == `{ id: int }`.size
+  expect respelled_size(`<"#\u00e9\/" | "\u000a"> by "t"`) == `<"#é/" | "\n"> by t`.size
+  expect respelled_size("<a # \" \r \" \"\n | \"b\"> # \"c\"")
+    == "<a # \" \r \" \"\n | b> # \"c\"".size
+}
