@@ -966,3 +966,18 @@ test "a definition with a bad label is invalid" {
     }
   })
 }
+
+test "half a surrogate pair in the line's own JSON spoils a label, but not a comment" {
+  half = each(`\ud83d`, `\uDE00`, `\\\\\ud83d`, `\ud83d\ud83d\ude00`)
+  complaint = "expected a JSON string, without half a surrogate pair, on line 1, column 2"
+  with_server(() => {
+    expect send("ann", define(1, "a", `<"%">`).replace("%", half)) == [failed(1, 1, complaint)]
+    request = request_for("a", send("ann", compare(2, "a", "a")))
+    expect send("ann", answer(request, `<"%">`).replace("%", half))
+      == [failed(2, 5, "a is unavailable: {complaint}")]
+
+    line = define(3, "a", `<"&\\ud83d"> # %`).replace("&", `\ufffd\ud7ff\ud83d\ude00`)
+    expect send("ann", line.replace("%", half)) == [done(3)]
+    expect send("ann", define(4, "a", `<"\ufffd\ud7ff😀\\ud83d">`)) == [done(4)]
+  })
+}

@@ -85,7 +85,7 @@ fn read_id(id: json.Node) -> Id {
 
 fn read_command(method: Str, params: json.Node) -> Command {
   match method {
-    "define" => :define(params.at("name").decode<Name>(), params.at("definition").text())
+    "define" => :define(params.at("name").decode<Name>(), read_source(params.at("definition")))
     "forget" => :forget(params.at("name").decode<Name>())
     "compare" => :compare(params.at("ours").decode<Name>(), params.at("theirs").decode<Name>())
     "cancel" => :cancel(read_id(params.at("id")))
@@ -98,7 +98,22 @@ fn read_answer(message: json.Node) -> Answer {
     return :refusal(message.at("error").at("message").text().first_bytes(200))
   }
 
-  :source(message.at("result").at("definition").text())
+  :source(read_source(message.at("result").at("definition")))
+}
+
+// `Node.text` reads half a surrogate pair as U+FFFD, which a label may have. This reads it as
+// U+0000, which is just as harmless in a comment, and is invalid anywhere else.
+fn read_source(definition: json.Node) -> Text {
+  source = definition.text()
+  if not source.contains("\u{fffd}") { return source }
+
+  // As `Node.json` writes it, each \ud begins such a half, once escaped backslashes are set aside.
+  pieces = definition.json().split_text(`\\`).map(piece => {
+    parts = piece.split_text(`\ud`).list()
+    parts[0] + parts[1..].map(part => `\u0000` + part["83d".size..]).join("")
+  })
+
+  json.unquote(pieces.join(`\\`)) else panic("it's still a JSON string")
 }
 
 fn envelope() -> json.Writer { json.object().text("jsonrpc", "2.0") }
