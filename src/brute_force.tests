@@ -17,8 +17,17 @@ import ./twins { Twins }
 
 const max_bytes = 22
 const labels: List<Text> = ["a", "b"]
-const texts: List<Text> = ["", "a", "b", "z", "zz", "zzz"]
+const texts: List<Text> = ["", "z", "zz", "zzz"]
 const definitions_per_side = 2
+
+// Words to use in place of `labels`. They're what an example would use, or aren't a byte a letter.
+const awkward_words: List<List<Text>> = [
+  ["", "*"],
+  ["*", ""],
+  ["**", "\""],
+  ["\u{1}", "é"],
+  ["€", "\n"],
+]
 
 // In hundredths: the whole numbers, and between each two, one with one place and one with two.
 const amounts: List<Int> = [-200, -100, 0, 100, 200, 300].flat_map(n => [n, n + 50, n + 25])
@@ -130,12 +139,47 @@ fn any_tag(edit rng: Rng) -> Shape {
   shape.parse(sources[rng.below(sources.size)])
 }
 
-fn any_definitions(seed: Int) -> Definitions {
+fn word_for(label: Str, words: [Text]) -> Text { words[Int(label == labels[1])] }
+
+fn relabeled(shape: Shape, words: [Text]) -> Shape {
+  match shape {
+    :bool | :int(_) | :decimal(_) | :text(_) | :named(_) => shape
+    :nullable(inner) => :nullable(relabeled(inner, words))
+    :list(item, lengths) => :list(relabeled(item, words), lengths)
+    :map(values) => :map(relabeled(values, words))
+    :record(record) => :record(relabeled_record(record, words))
+    :tagged(tag, cases) => :tagged(
+      word_for(tag, words),
+      Map.of_pairs(cases.map((label, record) => {
+        (word_for(label, words), relabeled_record(record, words))
+      })),
+    )
+    :choice(cases) => :choice(Map.of_pairs(cases.map((label, payload) => {
+      (word_for(label, words), payload.map(it => relabeled(it, words)))
+    })))
+  }
+}
+
+fn relabeled_record(record: Record, words: [Text]) -> Record {
+  var changed = Record { ignores_unknown: record.ignores_unknown }
+  for label, field in record.required {
+    changed.required[word_for(label, words)] = relabeled(field, words)
+  }
+
+  for label, field in record.optional {
+    changed.optional[word_for(label, words)] = relabeled(field, words)
+  }
+
+  changed
+}
+
+fn any_definitions(seed: Int, words: [Text]) -> Definitions {
   var definitions: Definitions = Map(), noise = random.new(seed + 1)
   for side in ["s", "r"] {
     var rng = random.new(seed)
     for index in 0..definitions_per_side {
-      definitions[name_of(side, index)] = Frozen.of(any_shape(edit rng, edit noise, side, 2))
+      made = any_shape(edit rng, edit noise, side, 2)
+      definitions[name_of(side, index)] = Frozen.of(relabeled(made, words))
     }
   }
 
@@ -144,7 +188,13 @@ fn any_definitions(seed: Int) -> Definitions {
 
 // Lists the messages of at most `room` bytes that a sender may send. `aliases` counts the names
 // that led straight here, and more of them than there are definitions make a circle.
-fn sendable(definitions: Definitions, shape: Shape, room: Int, aliases: Int = 0) -> List<Message> {
+fn sendable(
+  definitions: Definitions,
+  words: [Text],
+  shape: Shape,
+  room: Int,
+  aliases: Int = 0,
+) -> List<Message> {
   if room <= 0 or aliases > definitions.size { return [] }
   var found = List<Message>()
   match shape {
@@ -157,11 +207,11 @@ fn sendable(definitions: Definitions, shape: Shape, room: Int, aliases: Int = 0)
         found.push(:number(hundredths(amount)))
       }
     }
-    :text(lengths) => for text in texts {
-      if lengths.low <= text.size <= lengths.high { found.push(:text(text)) }
+    :text(lengths) => for text in texts + words {
+      if lengths.low <= text.char_count() <= lengths.high { found.push(:text(text)) }
     }
-    :named(name) => return sendable(definitions, definitions[name].value, room, aliases + 1)
-    :nullable(inner) => found = sendable(definitions, inner, room, aliases) + [Message.null]
+    :named(name) => return sendable(definitions, words, definitions[name].value, room, aliases + 1)
+    :nullable(inner) => found = sendable(definitions, words, inner, room, aliases) + [Message.null]
     :list(item, lengths) => {
       var lists: List<List<Message>> = [[]]
       for length in 0..=min(3, lengths.high) {
@@ -170,7 +220,7 @@ fn sendable(definitions: Definitions, shape: Shape, room: Int, aliases: Int = 0)
 
         // One item is as good as another to make up a length, so only the first one varies.
         lists = lists.flat_map(items => {
-          options = sendable(definitions, item, room - Message.list(items).json().size)
+          options = sendable(definitions, words, item, room - Message.list(items).json().size)
           shortest = options.sorted_by(option => option.json().size).first_items(1)
           (if length == 0 { options[..] } else { shortest }).map(option => items + [option])
         })
@@ -179,22 +229,22 @@ fn sendable(definitions: Definitions, shape: Shape, room: Int, aliases: Int = 0)
     :choice(cases) => for label, payload in cases {
       found.append(match payload {
         some(field) =>
-          with_field(definitions, [[]], label, field, room).map(it => Message.object(it))
+          with_field(definitions, words, [[]], label, field, room).map(it => Message.object(it))
         none => [:text(label)]
       })
     }
     :map(values) => {
       var objects: List<List<Member>> = [[]]
-      for key in labels + [""] {
-        objects.append(with_field(definitions, objects, key, values, room))
+      for key in words + texts.filter(text => not words.has(text))[..1] {
+        objects.append(with_field(definitions, words, objects, key, values, room))
       }
 
       found = objects.map(members => Message.object(members))
     }
-    :record(record) => found = with_record(definitions, [], record, room)
+    :record(record) => found = with_record(definitions, words, [], record, room)
     :tagged(tag, cases) => for label, record in cases {
       found.append(
-        with_record(definitions, [Member { label: tag, value: :text(label) }], record, room)
+        with_record(definitions, words, [Member { label: tag, value: :text(label) }], record, room)
       )
     }
   }
@@ -204,17 +254,18 @@ fn sendable(definitions: Definitions, shape: Shape, room: Int, aliases: Int = 0)
 
 fn with_record(
   definitions: Definitions,
+  words: [Text],
   start: List<Member>,
   record: Record,
   room: Int,
 ) -> List<Message> {
   var objects: List<List<Member>> = [start]
   for label, field in record.required {
-    objects = with_field(definitions, objects, label, field, room)
+    objects = with_field(definitions, words, objects, label, field, room)
   }
 
   for label, field in record.optional {
-    objects.append(with_field(definitions, objects, label, field, room))
+    objects.append(with_field(definitions, words, objects, label, field, room))
   }
 
   objects.map(members => Message.object(members))
@@ -222,14 +273,19 @@ fn with_record(
 
 fn with_field(
   definitions: Definitions,
+  words: [Text],
   objects: [List<Member>],
   label: Str,
   field: Shape,
   room: Int,
 ) -> List<List<Member>> {
   objects.flat_map(members => {
-    values =
-      sendable(definitions, field, room - Message.object(members).json().size - label.size - 3)
+    values = sendable(
+      definitions,
+      words,
+      field,
+      room - Message.object(members).json().size - label.size - 3,
+    )
     values.map(value => members + [Member { label, value }])
   })
 }
@@ -252,8 +308,8 @@ fn examples_with_twins(schema: Schema) -> List<Message> {
 
 type Outcome = readable | unreadable | sends_nothing
 
-fn check_against_model(seed: Int) -> Outcome {
-  definitions = any_definitions(seed)
+fn check_against_model(seed: Int, words: [Text] = labels) -> Outcome {
+  definitions = any_definitions(seed, words)
   schema = Schema(definitions)
   verdict = compare.compare(schema, "s0", "r0")
   sizes = verdict.incompatibilities.map(each => (each.example else panic("no example")).json().size)
@@ -267,7 +323,7 @@ fn check_against_model(seed: Int) -> Outcome {
     )
   }
 
-  sent = sendable(definitions, :named("s0"), max_bytes)
+  sent = sendable(definitions, words, :named("s0"), max_bytes)
   expect sent.all(message => schema.allows(:sender, "s0", message))
   expect sent.is_empty() or not verdict.sends_nothing
 
@@ -292,6 +348,13 @@ test "they agree on thousands of fixed seeds, which reach every kind of verdict"
   set_time_limit(120s)
   outcomes = List.filled_by(10_000, seed => check_against_model(seed * 2))
   expect Outcome.all.all(outcome => outcomes.count(each => each == outcome) >= 100)
+}
+
+test "they agree when the labels need quotes" {
+  set_time_limit(120s)
+  for seed in 0..10_000 {
+    _ = check_against_model(seed * 2, awkward_words[seed % awkward_words.size])
+  }
 }
 
 // The rest tests that no incompatibility is missing from a verdict.
@@ -354,7 +417,7 @@ fn objections(sender: Shape, reader: Shape, message: Message, at: Str = "$") -> 
     (:bool, :bool(_)) => []
     (:int(range), :number(amount)) => misfit(number.integers(range), amount, at)
     (:decimal(numbers), :number(amount)) => misfit(numbers, amount, at)
-    (:text(lengths), :text(text)) => outside(lengths, text.size, at)
+    (:text(lengths), :text(text)) => outside(lengths, text.char_count(), at)
     (:list(item, lengths), :list(items)) => {
       :list(sent, _) = sender.without_null() else panic("the sender sent a list")
       outside(lengths, items.size, at) + items.flat_map(it => objections(sent, item, it, "{at}[]"))
@@ -427,8 +490,8 @@ fn member_objections(sender: Shape, reader: Shape, member: Member, at: Str) -> L
   objections(sent else panic("the sender has the field"), reader, member.value, at)
 }
 
-fn check_nothing_is_missing(seed: Int) {
-  written = any_definitions(seed)
+fn check_nothing_is_missing(seed: Int, words: [Text] = labels) {
+  written = any_definitions(seed, words)
   definitions: Definitions = Map.of([name_of("s", 0), name_of("r", 0)], name => {
     (name, Frozen.of(unrolled(written, written[name].value, 1)))
   })
@@ -438,7 +501,7 @@ fn check_nothing_is_missing(seed: Int) {
   shown = verdict.incompatibilities.flat_map(
     each => objections(sender, reader, each.example else panic("no example"))
   )
-  for message in sendable(definitions, :named("s0"), max_bytes) {
+  for message in sendable(definitions, words, :named("s0"), max_bytes) {
     for objection in objections(sender, reader, message) { expect shown.has(objection) }
   }
 }
@@ -450,4 +513,11 @@ test "whatever a reader has against a short message, an example shows it" (seed:
 test "an example shows it on thousands of fixed seeds too" {
   set_time_limit(120s)
   for seed in 0..6000 { check_nothing_is_missing(seed * 2) }
+}
+
+test "an example shows it when the labels need quotes" {
+  set_time_limit(120s)
+  for seed in 0..6000 {
+    check_nothing_is_missing(seed * 2, awkward_words[seed % awkward_words.size])
+  }
 }

@@ -3,16 +3,19 @@
 
 Each partner has a random version of our definitions. Every example has to be ours to send and
 theirs to reject, or the other way round, and random messages must never contradict "readable".
-Writing both sides in other forms must never change a verdict.
+Writing both sides in other forms must never change a verdict, and spelling their labels in other
+ways must change nothing at all. Each `at` has to lead to a value that the reader rejects there.
 """
+import json
 import random
+import re
 from decimal import Decimal
 
 from harness import Client, server
 
 NAMES, PARTNERS = 3, 2000
-LABELS = ["a", "b", "c"]
-rng = random.Random(1)
+BARE = re.compile(r"[\w-]{1,64}", re.ASCII)
+rng, speller = random.Random(1), random.Random(2)
 
 
 def any_range(lowest):
@@ -94,17 +97,23 @@ def reworded(type):
     return type
 
 
+def spelled(label):
+    escaped = '"%s"' % re.sub("....", r"\\u\g<0>", label.encode("utf-16-be").hex().upper())
+    bare = [label] if BARE.fullmatch(label) else []
+    return speller.choice([json.dumps(label), json.dumps(label, ensure_ascii=False), escaped] + bare * 3)
+
+
 def source(type, side):
     kind, inner, extra = type
     if kind == "list":
         return "[%s](%d..%d)" % (source(inner, side), *extra)
     if kind == "record":
-        fields = [f"{k}{'' if needed else '?'}: {source(t, side)}" for k, (needed, t) in inner.items()]
+        fields = [f"{spelled(k)}{'' if needed else '?'}: {source(t, side)}" for k, (needed, t) in inner.items()]
         return "{%s}" % ", ".join(fields + ["..."] * extra)
     if kind == "choice":
-        return "<%s>" % " | ".join(f"{k}: {source(t, side)}" if t else k for k, t in inner.items())
+        return "<%s>" % " | ".join(spelled(k) + (f": {source(t, side)}" if t else "") for k, t in inner.items())
     if kind == "tagged":
-        return source(("choice", inner, None), side) + f" by {extra}"
+        return source(("choice", inner, None), side) + f" by {spelled(extra)}"
     if kind == "map":
         return "{*: %s}" % source(inner, side)
     if kind == "or null":
@@ -171,8 +180,39 @@ def sample(types, type, depth=8):
     if kind in ("null", "or null"):
         return part(inner) if inner and rng.random() < 0.7 else None
     if kind == "decimal":
-        return min(inner[1], rng.choice(inner) + Decimal(rng.randrange(2)).scaleb(-extra))
+        number = min(inner[1], rng.choice(inner) + Decimal(rng.randrange(2)).scaleb(-extra))
+        return number if number % 1 else int(number)
     return kind == "bool" or (rng.choice(inner) if kind == "int" else "a" * rng.choice(inner))
+
+
+def steps_of(at):
+    """Yields the keys and indexes of a position, each of which has just one right form."""
+    assert at[0] == "$", at
+    rest = at[1:]
+    while rest:
+        if rest[0] == ".":
+            step = BARE.match(rest, 1)[0]
+            rest = rest[1 + len(step):]
+        else:
+            step, end = json.JSONDecoder().raw_decode(rest, 1)
+            assert rest[0] + rest[end] == "[]" and (step == 0 or not BARE.fullmatch(step)), at
+            rest = rest[end + 1:]
+        yield step
+
+
+def followed(types, value, at):
+    """Returns the reader's type at that position of a message, and the value that's there."""
+    expected = types[0]
+    for step in steps_of(at):
+        while expected[0] in ("name", "or null"):
+            expected = types[expected[1]] if expected[0] == "name" else expected[1]
+        kind, inner, extra = expected
+        if kind == "tagged":
+            expected = ("choice", dict.fromkeys(inner), None) if step == extra else inner[value[extra]][1][step][1]
+        else:
+            expected = inner[step][1] if kind == "record" else inner[step] if kind == "choice" else inner
+        value = value[step]
+    return expected, value
 
 
 def judge(verdict, sender, reader):
@@ -180,6 +220,7 @@ def judge(verdict, sender, reader):
     for each in verdict.get("incompatibilities", []):
         assert allows(sender, sender[0], each["example"], False), (each, sender)
         assert not allows(reader, reader[0], each["example"], True), (each, reader)
+        assert not allows(reader, *followed(reader, each["example"], each["at"]), True), (each, reader)
     for _ in range(30 * verdict["readable"]):
         try:
             message = sample(sender, sender[0])
@@ -189,37 +230,45 @@ def judge(verdict, sender, reader):
     return verdict["readable"]
 
 
-versions = {}
-for partner in range(PARTNERS):
-    if partner % 10 == 0:
-        versions[f"ours{partner // 10}"] = ours = [any_type(3) for _ in range(NAMES)]
-    versions[f"partner{partner}"] = [changed(type) for type in ours]
-versions |= {f"reworded/{side}": list(map(reworded, types)) for side, types in versions.items()}
-
-with server():
-    client = Client({
-        f"{side}@{index}": source(type, side) for side, types in versions.items() for index, type in enumerate(types)
-    })
+def run():
+    versions = {}
     for partner in range(PARTNERS):
-        client.start(partner, "compare", ours=f"ours{partner // 10}@0", theirs=f"partner{partner}@0")
+        if partner % 10 == 0:
+            versions[f"ours{partner // 10}"] = ours = [any_type(3) for _ in range(NAMES)]
+        versions[f"partner{partner}"] = [changed(type) for type in ours]
+    versions |= {f"reworded/{side}": list(map(reworded, types)) for side, types in versions.items()}
+    versions |= {f"respelled/{side}": types for side, types in versions.items()}
 
-    replies = [client.next_reply() for _ in range(PARTNERS)]
-    assert sorted(reply["id"] for reply in replies) == list(range(PARTNERS))
+    with server():
+        client = Client({
+            f"{side}@{index}": source(type, side) for side, types in versions.items() for index, type in enumerate(types)
+        })
+        for partner in range(PARTNERS):
+            client.start(partner, "compare", ours=f"ours{partner // 10}@0", theirs=f"partner{partner}@0")
 
+        replies = [client.next_reply() for _ in range(PARTNERS)]
+        assert sorted(reply["id"] for reply in replies) == list(range(PARTNERS))
+
+        for reply in replies:
+            ours, theirs = f"ours{reply['id'] // 10}@0", f"partner{reply['id']}@0"
+            assert client.call("compare", ours=theirs, theirs=f"reworded/{theirs}")["result"]["compatible"], theirs
+            again = client.call("compare", ours=f"reworded/{ours}", theirs=f"reworded/{theirs}")["result"]
+            for direction in ["they_read_ours", "we_read_theirs"]:
+                assert again[direction]["readable"] == reply["result"][direction]["readable"], (again, reply)
+            again = client.call("compare", ours=f"respelled/{ours}", theirs=f"respelled/{theirs}")["result"]
+            assert again == reply["result"], (again, reply)
+
+        assert len(client.asked) == len(set(client.asked))
+
+    readable = []
     for reply in replies:
-        ours, theirs = f"ours{reply['id'] // 10}@0", f"partner{reply['id']}@0"
-        assert client.call("compare", ours=theirs, theirs=f"reworded/{theirs}")["result"]["compatible"], theirs
-        again = client.call("compare", ours=f"reworded/{ours}", theirs=f"reworded/{theirs}")["result"]
-        for direction in ["they_read_ours", "we_read_theirs"]:
-            assert again[direction]["readable"] == reply["result"][direction]["readable"], (again, reply)
+        ours, theirs = versions[f"ours{reply['id'] // 10}"], versions[f"partner{reply['id']}"]
+        result = reply["result"]
+        readable += [judge(result["they_read_ours"], ours, theirs), judge(result["we_read_theirs"], theirs, ours)]
+        assert result["compatible"] == all(readable[-2:])
 
-    assert len(client.asked) == len(set(client.asked))
+    assert min(readable.count(True), readable.count(False)) > PARTNERS // 4, readable.count(True)
 
-readable = []
-for reply in replies:
-    ours, theirs = versions[f"ours{reply['id'] // 10}"], versions[f"partner{reply['id']}"]
-    result = reply["result"]
-    readable += [judge(result["they_read_ours"], ours, theirs), judge(result["we_read_theirs"], theirs, ours)]
-    assert result["compatible"] == all(readable[-2:])
 
-assert min(readable.count(True), readable.count(False)) > PARTNERS // 4, readable.count(True)
+for LABELS in [["a", "b", "c"], ["", "*", "a"], ['"].#\\', "\0/\n", "é😀"]]:
+    run()
