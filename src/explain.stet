@@ -24,7 +24,8 @@ pub fn path(findings: Findings, found: Finding) -> Text? {
 pub fn reason(graph: Graph, findings: Findings, found: Finding) -> Text {
   match found.fault {
     :missing_field(label) => "the reader requires the field {json.quote(label)}"
-    :unknown_field(label) => "the reader doesn't know the field {json.quote(label)}"
+    :unknown_field(label) => unknown_field_reason(label)
+    :unknown_key(key) => unknown_field_reason(key)
     :unknown_case | :unknown_word(_) => "the reader has no such case"
     :null | :number(_) | :text_length(_) | :word_length | :list_length(_) | :wrong_type => {
       allows_null = found.place is some(id) and findings.places[id].step is :not_null
@@ -32,6 +33,10 @@ pub fn reason(graph: Graph, findings: Findings, found: Finding) -> Text {
         + if allows_null { ", or null" } else { "" }
     }
   }
+}
+
+fn unknown_field_reason(label: Str) -> Text {
+  "the reader doesn't know the field {json.quote(label)}"
 }
 
 fn describe(node: Node) -> Text {
@@ -109,12 +114,16 @@ fn rejected_value(graph: Graph, sizes: Shortest, found: Finding) -> Message {
       :list(item, _) = graph.nodes[sender] else panic("only a list has this fault")
       :list(List.filled_by(length, _ => sizes.message(graph, item)))
     }
-    :unknown_field(label) => {
-      :record(fields) = graph.nodes[sender] else panic("only a record has this fault")
-      field = fields.get(label) else panic("the sender has the field")
-      shortest_around(graph, sizes, sender, :field(label), sizes.message(graph, field))
-    }
+    :unknown_field(label) => shortest_with(graph, sizes, sender, label)
+    :unknown_key(key) => shortest_with(graph, sizes, sender, key)
   }
+}
+
+// Builds the shortest value of `sender` that has that field.
+fn shortest_with(graph: Graph, sizes: Shortest, sender: Id, label: Str) -> Message {
+  :record(fields) = graph.nodes[sender] else panic("only a record has this fault")
+  field = fields.get(label) else panic("the sender has the field")
+  shortest_around(graph, sizes, sender, :field(label), sizes.message(graph, field))
 }
 
 // Builds the shortest value of `container` that has `inner` at `step`.

@@ -1,5 +1,6 @@
 // A schema as a graph, with a node for each part of each definition. Names become edges, so a
-// definition that refers to itself becomes a cycle.
+// definition that refers to itself becomes a cycle. Labels are borrowed from the schema, here and
+// in the search, since a long one may be used millions of times.
 part proofs/graph
 
 import ./message { Member, Message, has_member, tag_value }
@@ -15,25 +16,25 @@ pub type Node =
   | bool
   | number(Numbers)
   | text(Lengths)
-  | word(Text)  // exactly this text
+  | word(Str)  // exactly this text
   | list(item: Id, lengths: Lengths)
   | record(Fields)  // or a map
   // Each case is what it's sent as: a word, or a record with one field.
-  | choice(Map<Text, Id>)
+  | choice(Map<Str, Id>)
   | tagged(Tagged)
   | nullable(Id)  // That node isn't nullable itself.
 
 pub data Fields {
-  required: Map<Text, Id>,
-  optional: Map<Text, Id> = Map(),
+  required: Map<Str, Id>,
+  optional: Map<Str, Id> = Map(),
   ignores_unknown: Bool = false,
   map_values: Id? = none,  // A map is a record in which every key is an optional field like this.
   // A tagged case sends its tag as a required field. As a reader, it leaves that to its choice.
-  tag: Text? = none,
+  tag: Str? = none,
 }
 
 // Each case is a record, and `labels` is a choice of the words that the tag may be.
-pub data Tagged { tag: Text, labels: Id, cases: Map<Text, Id> }
+pub data Tagged { tag: Str, labels: Id, cases: Map<Str, Id> }
 
 pub fn Fields.get(self, label: Str) -> Id? {
   @required.get(label) else @optional.get(label) else @map_values
@@ -222,6 +223,7 @@ fn Graph.add(edit self, take node: Node, origin: ProofOnly<Origin>) -> Id {
 }
 
 fn Graph.add_shape(edit self, shape: Shape) -> Id {
+  from shape
   claim @grew_from(old self) and stands_for(@roots, @origins, result, shape)
 
   match shape {
@@ -235,6 +237,7 @@ fn Graph.add_shape(edit self, shape: Shape) -> Id {
 }
 
 fn Graph.add_non_null(edit self, shape: Shape) -> Id {
+  from shape
   claim @grew_from(old self) and stands_for_non_null(@roots, @origins, result, shape)
 
   if shape is :named(name) { return @roots.non_null[name] }
@@ -242,7 +245,7 @@ fn Graph.add_non_null(edit self, shape: Shape) -> Id {
   @add(node, proof_only(Origin.part(shape)))
 }
 
-fn Graph.node_for(edit self, shape: Shape) -> Node {
+fn Graph.node_for(edit self, take shape: read Shape) -> Node {
   claim @grew_from(old self) and spells(@roots, @origins, result, shape)
   claim shape is not :nullable(_) and result is not :nullable(_)
 
@@ -255,7 +258,7 @@ fn Graph.node_for(edit self, shape: Shape) -> Node {
     :record(record) => :record(@add_record(record))
     :map(values) => :record(Fields { required: Map(), map_values: @add_shape(values) })
     :choice(cases) => {
-      var ids = Map<Text, Id>()
+      var ids = Map<Str, Id>()
       for label, payload in cases {
         invariant every other: Text {
           ids.has(other) == (cases.has(other) and not _rest.has(other))
@@ -279,10 +282,10 @@ fn Graph.node_for(edit self, shape: Shape) -> Node {
   }
 }
 
-fn Graph.add_tagged(edit self, tag: Text, records: Map<Text, Record>) -> Tagged {
+fn Graph.add_tagged(edit self, take tag: Str, take records: read Map<Text, Record>) -> Tagged {
   claim @grew_from(old self) and spells_tagged(@origins, result, tag, records)
 
-  var words = Map<Text, Id>(), cases = Map<Text, Id>()
+  var words = Map<Str, Id>(), cases = Map<Str, Id>()
   for label, record in records {
     invariant @grew_from(old self)
     invariant every other: Text {
@@ -304,7 +307,7 @@ fn Graph.add_tagged(edit self, tag: Text, records: Map<Text, Record>) -> Tagged 
 }
 
 // The tag comes first, as it then does in examples.
-fn Fields.with_tag(take self, tag: Text, value: Id) -> Fields {
+fn Fields.with_tag(take self, tag: Str, value: Id) -> Fields {
   claim identical(result, Fields { ..self, required: result.required, tag })
   claim every label: Text {
     result.required.get(label) == if label == tag { some(value) } else { @required.get(label) }
@@ -329,7 +332,7 @@ fn Fields.with_tag(take self, tag: Text, value: Id) -> Fields {
   Fields { ..self, required, tag }
 }
 
-fn Graph.add_record(edit self, record: Record) -> Fields {
+fn Graph.add_record(edit self, take record: read Record) -> Fields {
   claim @grew_from(old self) and spells_record(@roots, @origins, result, record)
 
   Fields {
@@ -339,10 +342,10 @@ fn Graph.add_record(edit self, record: Record) -> Fields {
   }
 }
 
-fn Graph.add_fields(edit self, fields: Map<Text, Shape>) -> Map<Text, Id> {
+fn Graph.add_fields(edit self, take fields: read Map<Text, Shape>) -> Map<Str, Id> {
   claim @grew_from(old self) and stand_for(@roots, @origins, result, fields)
 
-  var ids = Map<Text, Id>()
+  var ids = Map<Str, Id>()
   for label, field in fields {
     invariant every other: Text {
       ids.has(other) == (fields.has(other) and not _rest.has(other))

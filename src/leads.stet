@@ -18,8 +18,9 @@ pub type Fault =
   | wrong_type
   | unknown_case
   | word_length
-  | missing_field(Text)
-  | unknown_field(Text)
+  | missing_field(Str)
+  | unknown_field(Str)
+  | unknown_key(Text)  // of a map
   | unknown_word(Text)
   | null
   | number(Number)
@@ -28,12 +29,12 @@ pub type Fault =
 
 // From a value to one that's inside it, or to the same one with more known about it.
 pub type Step =
-  | field(Text)
+  | field(Str)
   | item
   | not_null       // The value isn't null, which the reader would have accepted.
   | tag(Box<Tag>)  // The object has this tag, which picks one of the reader's cases.
 
-pub data Tag { field: Text, label: Text }
+pub data Tag { field: Str, label: Str }
 
 pub fn Step.goes_inside(self) -> Bool { self is (:field(_) | :item) }
 
@@ -48,7 +49,7 @@ pub data Lead { size: Bytes, target: Target }
 
 // For a sender's field and a tagged choice that reads it as its tag, the labels that it may be. Of
 // cases that are twins, only the one with the shortest label is there.
-pub type TagLabels = Map<Pair, List<Text>>
+pub type TagLabels = Map<Pair, List<Str>>
 
 // For a reader's choice and a length, the shortest such text that isn't one of its words.
 pub type SpareTexts = Map<(Id, Int), Text?>
@@ -94,7 +95,7 @@ pub spec fn are_complete(graph: Graph, twins: Twins, known: TagLabels) -> Bool {
 // Returns every way in which the reader might reject what the sender sends. The sender's node has
 // to have a message, and so does the sender's node in each lead.
 pub fn find(
-  graph: Graph,
+  take graph: read Graph,
   sizes: Shortest,
   twins: Twins,
   edit known: TagLabels,
@@ -195,7 +196,7 @@ fn case_lead(size: Bytes, pair: Pair, reader_case: Id?) -> Lead {
   Lead { size, target: :case(Pair { ..pair, reader }) }
 }
 
-fn has_word(graph: Graph, cases: Map<Text, Id>, label: Str) -> Bool {
+fn has_word(graph: Graph, cases: Map<Str, Id>, label: Str) -> Bool {
   cases.get(label) is some(case) and graph.nodes[case] is :word(_)
 }
 
@@ -205,7 +206,7 @@ fn text_fault(
   edit spares: SpareTexts,
   sent: Lengths,
   reader: Id,
-  cases: Map<Text, Id>,
+  cases: Map<Str, Id>,
 ) -> Lead {
   claim result.target is :fault(_)
 
@@ -225,19 +226,16 @@ fn lone_field_leads(
   graph: Graph,
   sizes: Shortest,
   sent: Fields,
-  cases: Map<Text, Id>,
+  cases: Map<Str, Id>,
 ) -> List<Lead> {
   var fields = sent.optional.map((label, field) => (label, field))
   if sent.map_values is some(values) {
     for label, case in cases {
       if graph.nodes[case] is :record(_) { fields.push((label, values)) }
     }
-
-    spare_key = spare.key(key => cases.has(key) and not has_word(graph, cases, key))
-    fields.push((spare_key, values))
   }
 
-  fields.filter_map(((label, field)) => {
+  var leads = fields.filter_map(((label, field)) => {
     size = shortest.bytes("\{".size + shortest.member_size(label, try sizes.size(field)))
     if cases.get(label) is some(case) and graph.nodes[case] is :record(read) {
       Lead { size, target: try field_target(label, field, read) }
@@ -245,18 +243,30 @@ fn lone_field_leads(
       fault(size, :unknown_field(label))
     }
   })
+
+  if sent.map_values is some(values) and sizes.size(values) is some(value_size) {
+    key = spare.key(it => cases.has(it) and not has_word(graph, cases, it))
+    leads.push(key_fault("\{".size, key, value_size))
+  }
+
+  leads
+}
+
+fn key_fault(size_before_field: Bytes, take key: Text, value_size: Bytes) -> Lead {
+  size = shortest.bytes(size_before_field + shortest.member_size(key, value_size))
+  fault(size, :unknown_key(key))
 }
 
 // A record's fields don't depend on each other, so each case that its tag may name has to accept
 // all that its other fields may be.
 fn tag_leads(
-  graph: Graph,
+  take graph: read Graph,
   sizes: Shortest,
   twins: Twins,
   edit known: TagLabels,
   pair: Pair,
   sent: Fields,
-  read: Tagged,
+  take read: read Tagged,
 ) -> List<Lead> {
   proved require identical(graph.nodes.get(Int(pair.reader)), some(Node.tagged(read)))
   proved require are_complete(graph, twins, known)
@@ -303,7 +313,7 @@ fn tag_leads(
 }
 
 // Returns the labels of the reader's cases that the sender's `field` may be.
-fn named_cases(graph: Graph, field: Id, read: Tagged) -> List<Text> {
+fn named_cases(graph: Graph, field: Id, read: Tagged) -> List<Str> {
   claim every label, _ in read.cases {
     result.has(label) or not graph.permits(:sender, field, :text(label))
   }
@@ -325,10 +335,11 @@ fn named_cases(graph: Graph, field: Id, read: Tagged) -> List<Text> {
   }
 }
 
-fn without_twins(twins: Twins, read: Tagged, labels: [Text]) -> List<Text> {
+fn without_twins(twins: Twins, read: Tagged, labels: [Str]) -> List<Str> {
+  from labels
   claim every label in labels { has_twin(twins, read, result, label) }
 
-  var kept = Map<Id, Text>()
+  var kept = Map<Id, Str>()
   for at, label in labels {
     invariant every first, other in kept {
       read.cases.get(other) is some(case) and twins.first_like(case) == first
@@ -426,10 +437,12 @@ fn map_leads(sizes: Shortest, size_before_field: Bytes, values: Id, read: Fields
     leads.push(Lead { size, target: field_target(label, values, read) else continue })
   }
 
-  spare_key = spare.key(key => read.required.has(key) or read.optional.has(key))
-  if undeclared_target(spare_key, values, read) is some(target) {
-    size = shortest.bytes(size_before_field + shortest.member_size(spare_key, value_size))
-    leads.push(Lead { size, target })
+  if read.map_values is some(reader) {
+    size = shortest.bytes(size_before_field + shortest.member_size("", value_size))
+    leads.push(Lead { size, target: :part(:field(""), Pair { sender: values, reader }) })
+  } else if not read.ignores_unknown {
+    key = spare.key(it => read.get(it) is not none)
+    leads.push(key_fault(size_before_field, key, value_size))
   }
 
   leads

@@ -1,16 +1,23 @@
 import ./helpers { schema_of }
 
-fn search(definitions: Str, limits: Limits = Limits {}) -> Findings {
+// Each fault comes with the size of its shortest message.
+data Summary { faults: List<Text>, is_complete: Bool }
+
+fn search(definitions: Str, limits: Limits = Limits {}) -> Summary {
   graph = Graph(schema_of(definitions))
   start = Pair { sender: graph.root("s"), reader: graph.root("r") }
-  find_faults(graph, Shortest(graph), start, limits)
+  findings = find_faults(graph, Shortest(graph), start, limits)
+  Summary {
+    faults: findings.faults.map(found => "{found.size} {found.fault}"),
+    is_complete: findings.is_complete,
+  }
 }
 
-// Lists what goes wrong when `s` sends to `r`, each with the size of its shortest message.
+// Lists what goes wrong when `s` sends to `r`.
 fn faults_of(definitions: Str) -> Text {
   findings = search(definitions)
   expect findings.is_complete
-  findings.faults.map(found => "{found.size} {found.fault}").join(", ")
+  findings.faults.join(", ")
 }
 
 test faults_of {
@@ -39,9 +46,9 @@ test faults_of {
 }
 
 test faults_of {
-  `s = {*: int}; r = {}`                         => `6 unknown_field("")`
+  `s = {*: int}; r = {}`                         => `6 unknown_key("")`
   `s = {*: int}; r = {a: int, ...}`              => `2 missing_field("a")`
-  `s = {*: int}; r = <a: bool | b>`              => `2 unknown_case, 6 unknown_field(""), 7 wrong_type`
+  `s = {*: int}; r = <a: bool | b>`              => `2 unknown_case, 6 unknown_key(""), 7 wrong_type`
   `s = {*: never}; r = {a?: int}; never = never` => ""
   `s = {a: text, b?: bool}; r = {*: int}`        => "8 wrong_type, 17 wrong_type"
   `s = <a: int | b: int>; r = {*: int}`          => ""

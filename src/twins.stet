@@ -66,7 +66,7 @@ fn Twins.outline(self, node: Node) -> Node {
   }
 }
 
-fn Twins.firsts_like(self, take parts: Map<Text, Id>) -> Map<Text, Id> {
+fn Twins.firsts_like(self, take parts: Map<Str, Id>) -> Map<Str, Id> {
   claim every label: Text { result.get(label) == @part_like(parts.get(label)) }
 
   for _, edit part in parts { part = @first_like(part) }

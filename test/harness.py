@@ -38,7 +38,7 @@ class Client:
         self.asked = []
 
     def send(self, **members):
-        self.socket.sendall(json.dumps({"jsonrpc": "2.0", **members}).encode() + b"\n")
+        self.socket.sendall(json.dumps({"jsonrpc": "2.0", **members}, ensure_ascii=False).encode() + b"\n")
 
     def start(self, id, method, /, **params):
         self.send(id=id, method=method, params=params)
@@ -63,3 +63,13 @@ class Client:
     def define(self, **definitions):
         for name, source in definitions.items():
             assert self.call("define", name=name, definition=source).get("result") == {}
+
+
+def compared(**definitions):
+    """Compares `ours` with `theirs`, and leaves the store as it was."""
+    client = Client()
+    client.define(**definitions)
+    reply = client.call("compare", ours="ours", theirs="theirs")
+    for name in definitions:
+        client.call("forget", name=name)
+    return reply.get("result") or reply["error"]["code"]

@@ -4,7 +4,7 @@ import socket
 import string
 import time
 
-from harness import Client, server
+from harness import Client, compared, server
 
 FULL, UNAVAILABLE, TOO_COMPLEX, CANCELED = 3, 5, 6, -32800
 
@@ -61,16 +61,6 @@ def cycles_with_too_many_pairs():
         client.send(method="cancel", params={"id": id})
     codes = [client.next_reply()["error"]["code"] for _ in range(500)]
     assert set(codes) <= {CANCELED, TOO_COMPLEX} and codes.count(CANCELED) > 250
-
-
-def compared(**definitions):
-    """Compares `ours` with `theirs`, and leaves the store as it was."""
-    client = Client()
-    client.define(**definitions)
-    reply = client.call("compare", ours="ours", theirs="theirs")
-    for name in definitions:
-        client.call("forget", name=name)
-    return reply.get("result") or reply["error"]["code"]
 
 
 def large_tagged_choices():

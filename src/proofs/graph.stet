@@ -26,7 +26,7 @@ spec fn stands_for_non_null(roots: Roots, origins: [Origin], id: Id, shape: Shap
 spec fn stand_for(
   roots: Roots,
   origins: [Origin],
-  ids: Map<Text, Id>,
+  ids: Map<Str, Id>,
   fields: Map<Text, Shape>,
 ) -> Bool {
   (every label, _ in fields { ids.has(label) }) and every label, id in ids {

@@ -38,13 +38,13 @@ spec fn cover_record(sizes: Shortest, sent: Fields, read: Fields, leads: [Lead])
     }
 }
 
-spec fn has_twin(twins: Twins, read: Tagged, labels: [Text], label: Text) -> Bool {
+spec fn has_twin(twins: Twins, read: Tagged, labels: [Str], label: Text) -> Bool {
   read.cases.get(label) is some(case) and any other in labels {
     read.cases.get(other) is some(twin) and twins.first_like(twin) == twins.first_like(case)
   }
 }
 
-spec fn cover_cases(graph: Graph, twins: Twins, field: Id, read: Tagged, labels: [Text]) -> Bool {
+spec fn cover_cases(graph: Graph, twins: Twins, field: Id, read: Tagged, labels: [Str]) -> Bool {
   every label, _ in read.cases {
     has_twin(twins, read, labels, label) or not graph.permits(:sender, field, :text(label))
   }

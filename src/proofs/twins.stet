@@ -3,7 +3,7 @@ part of twins
 
 spec fn Twins.part_like(self, part: Id?) -> Id? { @first_like(try part) }
 
-spec fn Twins.are_outlines(self, parts: Map<Text, Id>, outlines: Map<Text, Id>) -> Bool {
+spec fn Twins.are_outlines(self, parts: Map<Str, Id>, outlines: Map<Str, Id>) -> Bool {
   every label: Text { outlines.get(label) == @part_like(parts.get(label)) }
 }
 
@@ -26,7 +26,7 @@ spec fn Twins.is_outline(self, node: Node, outline: Node) -> Bool {
   }
 }
 
-spec fn Twins.parts_match(self, a: Map<Text, Id>, b: Map<Text, Id>) -> Bool {
+spec fn Twins.parts_match(self, a: Map<Str, Id>, b: Map<Str, Id>) -> Bool {
   every label: Text { @part_like(a.get(label)) == @part_like(b.get(label)) }
 }
 
