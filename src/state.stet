@@ -326,6 +326,7 @@ fn Client.empty_outbox(edit self) -> Text {
   claim identical(@calls, old @calls) and identical(@asked, old @asked)
 
   var output = ""
+  output.reserve(@unsent_bytes)
   while @outbox.pop_front() is some(line) { output.add(line) }
   @unsent_bytes = 0
   output

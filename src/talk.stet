@@ -23,7 +23,8 @@ pub const options: listener.Options = listener.Options {
   http: true,
   files_per_connection: 0,
   memory_per_connection: 2 * max_line_size,
-  limits: tasks.Limits { cpu: :per_slice(10s), memory: 256 * max_line_size },
+  // With the longest labels in each `at`, a reply has 180 MB, and four may be sent together.
+  limits: tasks.Limits { cpu: :per_slice(10s), memory: 2 << 30 },
 }
 
 // However the connection ends, even in a panic, this is dropped, and that runs the cleanup.

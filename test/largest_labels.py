@@ -42,6 +42,17 @@ def long_tags_in_the_most_cases():
     assert compared(ours="{a: a, b: b}", theirs="{a: c, b: d}", **dict.fromkeys("abcd", dense)) == TOO_COMPLEX
 
 
+def longest_positions():
+    label, client = quoted("\1" * 256), Client()
+    for side in "ab":
+        client.define(**{f"{side}{i}": record([f"{label}:{side}{i + 1}"]) for i in range(500)})
+        client.define(**{f"{side}500": choice(f"{side}{i}" for i in range(100))})
+
+    result = client.call("compare", ours="a0", theirs="b0")["result"]
+    for direction in ["they_read_ours", "we_read_theirs"]:
+        assert [each["at"] for each in result[direction]["incompatibilities"]] == ["$" + f"[{label}]" * 500] * 100
+
+
 def every_short_text_taken():
     words = [quoted(chr(code)) for code in range(0x11000) if not 0xD800 <= code < 0xE000]
     texts = record(f"{i}?:text(1..1)" for i in range(50_000))
@@ -60,6 +71,7 @@ with server():
     for check in [
         long_labels_at_every_step,
         long_tags_in_the_most_cases,
+        longest_positions,
         every_short_text_taken,
         escapes_beyond_the_quota,
     ]:
