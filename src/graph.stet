@@ -222,8 +222,7 @@ fn Graph.add(edit self, take node: Node, origin: ProofOnly<Origin>) -> Id {
   Id.at(@nodes, @nodes.size - 1)
 }
 
-fn Graph.add_shape(edit self, shape: Shape) -> Id {
-  from shape
+fn Graph.add_shape(edit self, take shape: read Shape) -> Id {
   claim @grew_from(old self) and stands_for(@roots, @origins, result, shape)
 
   match shape {
@@ -236,8 +235,7 @@ fn Graph.add_shape(edit self, shape: Shape) -> Id {
   }
 }
 
-fn Graph.add_non_null(edit self, shape: Shape) -> Id {
-  from shape
+fn Graph.add_non_null(edit self, take shape: read Shape) -> Id {
   claim @grew_from(old self) and stands_for_non_null(@roots, @origins, result, shape)
 
   if shape is :named(name) { return @roots.non_null[name] }

@@ -156,6 +156,7 @@ pub fn find(
       [case_lead(size, pair, case)]
     }
     (:text(sent), :choice(cases)) => if sent.high == 0 and has_word(graph, cases, "") {
+      proof empty_text_is_read(graph, pair, cases[""])
       []
     } else {
       [text_fault(graph, edit spares, sent, pair.reader, cases)]

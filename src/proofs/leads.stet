@@ -86,6 +86,19 @@ proof fn cases_miss_nothing(graph: Graph, sizes: Shortest, pair: Pair, leads: [L
   claim miss_nothing(graph, pair, leads)
 }
 
+proof fn empty_text_is_read(graph: Graph, pair: Pair, case: Id) {
+  require graph.nodes.get(Int(pair.sender)) is some(:text(sent)) and sent.high == 0
+  require graph.nodes.get(Int(pair.reader)) is some(:choice(cases)) and cases.get("") == case
+  require graph.nodes.get(Int(case)) is some(:word(""))
+  claim every message: Message { pair.agrees_on(graph, message) } by {
+    if message is :text(text) and text.char_count() == 0 {
+      prove text.size == 0
+      prove text == ""
+      prove graph.permits(:reader, case, message)
+    }
+  }
+}
+
 proof fn records_miss_nothing(graph: Graph, sizes: Shortest, pair: Pair, leads: [Lead]) {
   require sizes.misses_no_message(graph)
   require graph.nodes.get(Int(pair.sender)) is some(:record(sent))
