@@ -46,3 +46,37 @@ In 1 and 2, the client is a plain loop on one connection, over loopback. It read
 - **Should a large shared choice bring on error 6?** Ours had 100 fields that name one choice of 8,000 words, and theirs had `text(..20)` for each. That got error 6 in 0.3 s. With `text(..20)` under a name, both verdicts came at once.
 - **Is one report enough for a named definition?** With `x` as `int` and `y` as `int(0..)`, `{a: x, b: x}` against `{a: y, b: y}` lists only `$.a`, and isn't `truncated`. That's as decided, but README.md doesn't say so, and a user could mend `a` alone.
 - **Should a reason name the case?** `<cash | card>` against `<cash | card: int>` gives "the reader expects an object" for `"card"`, though the reader accepts `"cash"`. The other direction gives `the reader expects the text "card"`.
+
+## 2027-01-08, at 9bb32e0
+
+This looks where the review above didn't, and its findings still stand. I tried these on the built server, and found nothing wrong but what's listed below:
+
+- Bulk traffic in both directions: many definitions answered at once, files of 100,000 calls and more, and closing the sending side while 50 MB of results are unread.
+- 2,000 clients that wait for the same two names, half of which disconnect. 50,000 `forget`s during 10,000 comparisons. 18,000 short connections, watching memory.
+- Waiting over ten minutes for a result, and then reading slowly. Canceling, disconnecting and shutting down during heavy comparisons.
+- Examples at the limits of depth and size, the densest definitions that fit in 4 MiB, about 45 nearly valid definitions, and malformed answers.
+
+### Bugs
+
+**1. A client that answers every request at once deadlocks with the server, and loses every result.**
+
+- Input: the client is a plain loop on one connection, over loopback. It reads a line, answers it with no delay, and reads the next. Define `ours` as `{...}`, and start 1,000 comparisons of it with `partner0` to `partner999`. Each partner has 30 fields, as in `{f0?: partner0.part0, f1?: partner0.part1}`. Each part has 60, as in `{field_0?: text(..80), field_1?: text(..80)}`, which is 1,370 bytes. That's 46 MiB of the store's 64.
+- Right answer: 1,000 results, since it's within every limit in README.md, and see rule 6. They take 2.3 s if another thread reads the lines into a queue.
+- What it did: the server stopped taking answers, so the client's write blocked, at 0.6 s in the run that I timed. At about 61 s it reset the connection, in five runs out of five. The client saw no result and no error.
+- The same happened with 10 parts of 200 fields (three runs out of three), and with 30 parts of 30 fields (one out of two). 500 partners had their results.
+- It also happened to a client that wrote 150,000 short `define`s (24 MB) before it read. 100,000 (16 MB) worked. README.md gives no limit on what may be sent before reading.
+- Unlike bugs 1 and 2 above, this needs neither a slow client nor large results, so try it again once those are fixed.
+
+**2. A call that has `"error":null` or `"result":null` is taken for an answer.** This is minor.
+
+- Input: `{"jsonrpc":"2.0","id":5,"method":"compare","params":{"ours":"x","theirs":"x"},"error":null}`, as a client sends if it has one struct for all messages.
+- Right answer: its reply, or else an error with a null id, which NOTES.md gives for a line that "isn't one call or one answer".
+- What it did: it sent nothing, and kept the connection open. A `define` like that defined nothing. When such a call's id was that of an open request, the comparison that was waiting got error 5.
+
+### For the owner to decide
+
+- **Should an answer to a withdrawn request give the others more time?** You decided that it doesn't, but README.md says "if you answer in order, you have a minute for each". One comparison lacked 64 names, and 20 more lacked one each. A plain loop answered one request a second, in order, and refused only the first. That withdrew the next 63, but their `cancel`s were behind all the requests. So all 20 unrelated comparisons got error 5, "no answer in time".
+- **Should README.md warn that partners' names can collide?** `acme` and `beta` were each `{to: address}`, from different clients, whose addresses were `{zip: int}` and `{zip: text}`. The second client was never asked for `address`, and was told that `beta` is compatible with `{to: {zip: int}}`. Sharing names is as decided, but nothing in the result shows whose definition was used.
+- **Should a carriage return end a comment?** Only a newline does, and README.md doesn't say. So `int # the count`, a carriage return and `or null` was accepted, and was compatible with `int`.
+- **Should a full store give a comparison error 3?** A valid answer that doesn't fit gives error 5, as if the client hadn't supplied it, though the message says that there's no room.
+- **May a small comparison wait ten seconds?** `int` against `int` took up to 12 s while four other clients had each just started 2,000 heavy comparisons, on four cores. Behind one such client, with 900, it didn't wait.
