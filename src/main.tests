@@ -1,6 +1,7 @@
 // These tests run the real main on a simulated network and clock, so a wait takes no time and a
 // race can be repeated.
 import json
+import net
 import random { Rng }
 import tasks
 import server/scenarios { checkpoint, close, send_sigterm, wait, write_bytes }
@@ -597,6 +598,65 @@ test "a shutdown doesn't wait for the comparison of a client that has stopped se
     expect since.exit_codes() == [0]
     elapsed_ms = checkpoint().at - since.at
     expect elapsed_ms < 1000
+  })
+}
+
+// `send` reads all that has arrived. The next tests need a client that reads only when it's told
+// to.
+unique type SlowReader { socket: net.Conn, received: List<u8> = [] }
+
+fn SlowReader.new() -> SlowReader { SlowReader { socket: net.connect("127.0.0.1", 8090) } }
+
+fn SlowReader.write(self, text: Str) {
+  expect tasks.limit_waits(1s, () => Net.write(@socket, text)) is :sent
+  wait(100ms)
+}
+
+// Returns false if nothing more has arrived.
+fn SlowReader.read_up_to(edit self, size: Int) -> Bool {
+  tasks.limit_waits(100ms, () => Net.read(@socket, edit @received, size)) is :ok(_)
+}
+
+// Returns the lines that it has read since the last call, and all that are left.
+fn SlowReader.catch_up(edit self) -> List<Text> {
+  while @read_up_to(1 << 20) {}
+  replace(edit @received, []).utf8_lossy().lines().map(line => "{line}")
+}
+
+fn SlowReader.get_asked_for(edit self, names: [Text]) -> List<Int> {
+  List.filled_by(names.size, id => {
+    @write(compare(id, names[id], names[id]))
+    request_for(names[id], @catch_up())
+  })
+}
+
+// Starts comparisons, with ids from 1,000. One of their results is enough to fill the connection.
+fn SlowReader.fall_behind(self, count: Int) {
+  _ = send("bo", define(1, "any", "text") + define(2, "short", "text(..65535)"))
+  @write(List.filled_by(count, index => compare(1000 + index, "any", "short")).join(""))
+}
+
+// Checks that the lines have each of `fall_behind`'s results once, and returns the rest.
+fn without_large_results(lines: [Text], count: Int) -> List<Text> {
+  example = json.quote("*".repeat(65_536))
+  reason = "the reader expects a text whose length is at most 65535"
+  expect lines.filter(line => line.size > 65_536).sorted()
+    == List.filled_by(count, index => they_reject(1000 + index, example, "$", reason))
+  lines.filter(line => line.size <= 65_536)
+}
+
+test "an answer counts while its client is still reading earlier results" {
+  with_server(() => {
+    var ann = SlowReader()
+    [request] = ann.get_asked_for(["a"]) else panic("one request")
+    ann.fall_behind(20)
+    for round in 0..9 {
+      expect ann.read_up_to(64 << 10)
+      wait(10s)
+      if round == 0 { ann.write(answer(request, "int")) }
+    }
+
+    expect without_large_results(ann.catch_up(), 20) == [compatible(0)]
   })
 }
 

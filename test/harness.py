@@ -6,6 +6,7 @@ import os
 import re
 import socket
 import subprocess
+import time
 
 PORT = int(os.environ["PORT"])
 
@@ -53,6 +54,19 @@ class Client:
                 self.asked.append(name)
                 self.send(id=message["id"], result={"definition": self.library[name]})
         return message
+
+    def results(self, count, definition_of, pause=0):
+        """Reads a line, answers it if it's a request, and reads the next, until it has that many results."""
+        results = {}
+        while len(results) < count:
+            message = self.receive()
+            if message.get("method") == "get_definition":
+                time.sleep(pause)
+                self.send(id=message["id"], result={"definition": definition_of(message["params"]["name"])})
+            else:
+                assert "result" in message and message["id"] not in results, message
+                results[message["id"]] = message["result"]
+        return results
 
     def call(self, method, **params):
         self.start("call", method, **params)
