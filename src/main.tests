@@ -660,6 +660,59 @@ test "an answer counts while its client is still reading earlier results" {
   })
 }
 
+type Chore = answer | refuse | define | cancel_and_answer
+type Chores = List<(Chore, u16)> where it.size <= 6  // each with how much to read before it
+type Backlog = Int where 0 <= it <= 20
+
+test "however much a client has yet to read, each of its lines is acted on at once" (
+  backlog: Backlog,
+  chores: Chores,
+) {
+  set_time_limit(120s)
+  with_server(() => {
+    names = List.filled_by(chores.size, id => "name{id}")
+    var ann = SlowReader(), in_order = List<Text>(), in_any_order = List<Text>()
+    requests = ann.get_asked_for(names)
+    for id, name in names { expect send("bo", compare(id, name, name)).is_empty() }
+    ann.fall_behind(backlog)
+
+    // Bo shares each of Ann's requests, and so sees when the server acts.
+    for id, (chore, size) in chores {
+      (name, request) = (names[id], requests[id])
+      _ = ann.read_up_to(Int(size) + 1)
+      match chore {
+        :answer => {
+          ann.write(answer(request, "int"))
+          in_any_order.push(compatible(id))
+        }
+        :refuse => {
+          ann.write(refusal(request))
+          in_order.push(failed(id, 5, "{name} is unavailable: no such file"))
+          expect send("cy", define(1, name, "int")) == [done(1)]
+          lines = receive("bo")
+          expect lines[1..] == [withdrawn(request_for(name, lines[..1])), compatible(id)]
+          continue
+        }
+        :define => {
+          ann.write(define(100 + id, name, "int"))
+          in_order += [done(100 + id), withdrawn(request)]
+          in_any_order.push(compatible(id))
+        }
+        :cancel_and_answer => {
+          ann.write(call(100 + id, "cancel", json.object().int("id", id)) + answer(request, "int"))
+          in_order += [done(100 + id), canceled(id)]
+        }
+      }
+
+      expect receive("bo") == [compatible(id)]
+    }
+
+    lines = without_large_results(ann.catch_up(), backlog)
+    expect lines.filter(line => not in_any_order.has(line)) == in_order
+    expect lines.filter(line => in_any_order.has(line)).sorted() == in_any_order
+  })
+}
+
 // Next, two clients take random steps for several minutes, and a plain model says which requests
 // run out when. They act once in each round, and then listen. A minute ends late in the third
 // round, clear of anyone's steps, even for a request that has run out and been passed on a few
