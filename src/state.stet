@@ -33,15 +33,17 @@ pub fn outbox_changed(client: ClientNumber) -> tasks.Notify { outbox_changes.der
 
 pub fn call_changed(call: CallNumber) -> tasks.Notify { call_changes.derive(call) }
 
-// What a client is sent through its outbox.
+// What a client is sent through its outbox. A reply ends a comparison, and any other call gets a
+// receipt, as does a comparison that's refused.
 type Notice =
   | reply(id: rpc.Id, outcome: rpc.Outcome)
+  | receipt(id: rpc.Id, outcome: rpc.Outcome)
   | request(number: RequestNumber, name: Name)
   | withdrawal(RequestNumber)
 
 fn Notice.line(self) -> Text {
   match self {
-    :reply(id, outcome) => rpc.reply_line(id, outcome)
+    :reply(id, outcome) | :receipt(id, outcome) => rpc.reply_line(id, outcome)
     :request(number, name) => rpc.request_line(number, name)
     :withdrawal(number) => rpc.cancel_line(number)
   }
@@ -303,6 +305,17 @@ fn State.tell(edit self, edit tx: Tx, client: ClientNumber, notice: Notice) {
   receiver.outbox.push_back(line)
   @told = proof_only(@told + [(client, notice)])
   tx.wake_all(outbox_changed(client))
+}
+
+// A call with no id gets no receipt.
+pub fn State.acknowledge(
+  edit self,
+  edit tx: Tx,
+  client: ClientNumber,
+  id: rpc.Id?,
+  outcome: rpc.Outcome,
+) {
+  if id is some(known) { @tell(edit tx, client, :receipt(known, outcome)) }
 }
 
 pub fn State.has_output(self, client: ClientNumber) -> Bool { @clients.at(client).unsent_bytes > 0 }

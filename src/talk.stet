@@ -1,13 +1,13 @@
 // Handles one connection: it reads each line, acts on it, and sends the reply.
 import cores
 import net
-import shared_state
+import shared_state { Tx }
 import tasks
 import server/config
 import server/listener
 import ./definition { Definition }
 import ./rpc
-import ./state { ClientNumber, RequestNumber, Shared }
+import ./state { ClientNumber, RequestNumber, Shared, State }
 
 const max_line_size = 1 << 20
 
@@ -39,7 +39,7 @@ pub fn handle_connection(edit connection: listener.Connection) {
   read_lines(edit connection, session.client) catch :closed {
     // The last line needn't end in a newline. If it's cut short, the error follows the results.
     var goodbye = ""
-    act_on_last_line(edit connection, session.client) catch rpc.Error(e) {
+    act_on_last_line(connection, session.client) catch rpc.Error(e) {
       goodbye = rpc.goodbye_line(e)
     }
 
@@ -58,7 +58,7 @@ fn read_lines(edit connection: listener.Connection, client: ClientNumber) {
 
     // A bad line closes the connection, since the client may be speaking some other protocol.
     input = rpc.parse(line) catch e { return connection.send(rpc.goodbye_line(e)) }
-    act_on(edit connection, client, input)
+    act_on(client, input)
   }
 }
 
@@ -80,25 +80,22 @@ fn next_line(edit connection: listener.Connection, client: ClientNumber) -> List
   line
 }
 
-fn act_on_last_line(edit connection: listener.Connection, client: ClientNumber) {
+fn act_on_last_line(connection: listener.Connection, client: ClientNumber) {
   // Until the newline comes, the listener allows one byte more, in case it's a carriage return.
   if connection.buffered_size() > max_line_size { fail line_too_long() }
-  act_on(edit connection, client, rpc.parse(connection.buffered()))
+  act_on(client, rpc.parse(connection.buffered()))
 }
 
 fn line_too_long() -> rpc.Error {
   rpc.Error { kind: :not_a_request, message: "a line may have at most 1 MiB" }
 }
 
-fn act_on(edit connection: listener.Connection, client: ClientNumber, input: rpc.Input) {
+fn act_on(client: ClientNumber, input: rpc.Input) {
   match input {
     :nothing => {}
     :answer(request, answer) => take_answer(client, request, answer)
-    :call(id, command) => {
-      outcome = run_command(client, id, command) catch e { rpc.Outcome.error(e) }
-      if id is some(known) and outcome is some(reply) {
-        connection.send_while_reading(rpc.reply_line(known, reply), max_read_ahead)
-      }
+    :call(id, command) => run_command(client, id, command) catch e {
+      shared_state.change(Shared, (state, tx) => state.acknowledge(edit tx, client, id, :error(e)))
     }
   }
 }
@@ -130,27 +127,34 @@ fn send_output(edit connection: listener.Connection, client: ClientNumber) {
   connection.send_while_reading(output, max_read_ahead)
 }
 
-// Returns none for a comparison, whose reply comes later.
-fn run_command(client: ClientNumber, id: rpc.Id?, command: rpc.Command) -> rpc.Outcome?
-    fails rpc.Error {
+fn run_command(client: ClientNumber, id: rpc.Id?, command: rpc.Command) fails rpc.Error {
   match command {
     :define(name, source) => {
       parsed = parse_definition(source)
-      shared_state.change(Shared, (state, tx) => state.define(edit tx, name, parsed))
+      change_with_receipt(client, id, (state, tx) => state.define(edit tx, name, parsed))
     }
-    :forget(name) => shared_state.change(Shared, (state, _) => state.forget(name))
+    :forget(name) => change_with_receipt(client, id, (state, _) => state.forget(name))
     :compare(ours, theirs) => {
-      known = try id  // Without an id, nobody could be told the result.
+      known = id else return  // Without an id, nobody could be told the result.
       check_memory()
       shared_state.change(Shared, (state, tx) => state.start(edit tx, client, known, ours, theirs))
-      return none
     }
     :cancel(other) =>
-      shared_state.change(Shared, (state, tx) => state.cancel(edit tx, client, other))
+      change_with_receipt(client, id, (state, tx) => state.cancel(edit tx, client, other))
     :invalid(error) => fail error
   }
+}
 
-  :result(`{}`)
+// The receipt comes before any lines that the change causes, and is dropped with it if it fails.
+fn change_with_receipt(
+  client: ClientNumber,
+  id: rpc.Id?,
+  change: pure fn(edit State, edit Tx) fails rpc.Error,
+) fails rpc.Error {
+  shared_state.change(Shared, (state, tx) => {
+    state.acknowledge(edit tx, client, id, :result(`{}`))
+    change(edit state, edit tx)
+  })
 }
 
 fn parse_definition(source: Str) -> Frozen<Definition> fails rpc.Error {
