@@ -18,6 +18,8 @@ None.
 12. No number is ever rounded, in a verdict, a reason or an example.
 13. How a label is quoted or escaped never changes a comparison's result.
 14. Following `at` through its example always leads to the value that's rejected.
+15. An answer counts however much I have yet to read.
+16. A client that doesn't read can't make the server's memory grow without limit, or hold up comparisons that don't need its answers.
 
 ## Other rules
 The owner has decided these:
@@ -58,6 +60,7 @@ The rest:
 - A response with a null id is only ignored if its `error` is an object and its `result` is absent or null.
 - A line that's too long, even a blank one, gets an error with a null id and closes the connection. So does any other that isn't ignored and isn't one call or one answer, such as a batch, or an answer whose id isn't a whole number.
 - A client that closes only its sending side still gets its results. Its last line needs no newline, and if that line is cut short, the error comes after the results.
-- A client that doesn't read its results has its comparisons paused.
+- A client that doesn't read its results has its comparisons paused. Its calls and answers are still acted on, up to README.md's limit on calls.
+- A connection that ends for a bad line or a shutdown is first sent the output that was waiting.
 - A connection with no comparison in progress is closed after ten minutes of silence. Any connection is closed after a minute of silence partway through a line, unless that line is blank so far.
 - A shutdown doesn't wait for comparisons. Each client gets one error with a null id in place of their replies.

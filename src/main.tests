@@ -713,6 +713,58 @@ test "however much a client has yet to read, each of its lines is acted on at on
   })
 }
 
+type Ending = bad_line | long_line | half_close | shutdown
+
+test "a connection that ends with output waiting sends that first, and then any error" {
+  (ending, backlog, calls) = (each(Ending.all), each(0, 3), each(0, 2))
+  with_server(() => {
+    var ann = SlowReader()
+    ann.fall_behind(backlog)
+    wait(1s)
+    for id in 0..calls { ann.write(define(id, "a", "int")) }
+    errors: List<Text> = match ending {
+      :bad_line => {
+        ann.write(`{"jsonrpc":"1.0"}` + "\n" + define(2, "b", "int"))
+        [failed(none, -32600, `"jsonrpc": must be "2.0"`)]
+      }
+      :long_line => {
+        ann.write("x".repeat((1 << 20) + 2))
+        [failed(none, -32600, "a line may have at most 1 MiB")]
+      }
+      :half_close => {
+        Net.shutdown(ann.socket)
+        []
+      }
+      :shutdown => [failed(none, 4, "the server is shutting down")]
+    }
+
+    (lines, _) = tasks.all(
+      () => {
+        _ = tasks.sleep(1s)
+        ann.catch_up()
+      },
+      () => if ending is :shutdown { send_sigterm() },
+    )
+
+    expect without_large_results(lines, backlog) == List.filled_by(calls, id => done(id)) + errors
+    expect lines[lines.size - errors.size..] == errors
+    expect Net.read(ann.socket, edit ann.received, 1) is :closed
+  })
+}
+
+test "a shutdown doesn't wait for the comparisons of a client that's behind with its reading" {
+  with_server(() => {
+    var ann = SlowReader()
+    ann.fall_behind(100)
+    _ = tasks.all(
+      () => while ann.read_up_to(64 << 10) { _ = tasks.sleep(50ms) },
+      () => send_sigterm(),
+    )
+
+    expect ann.catch_up().last() == failed(none, 4, "the server is shutting down")
+  })
+}
+
 // Next, two clients take random steps for several minutes, and a plain model says which requests
 // run out when. They act once in each round, and then listen. A minute ends late in the third
 // round, clear of anyone's steps, even for a request that has run out and been passed on a few

@@ -20,6 +20,10 @@ const max_held = 4_000_000
 // A client's comparisons pause while this much is waiting to be sent to it.
 const max_unsent_bytes = 1 << 20
 
+// Its calls wait while this much is, apart from results, since one of those may be larger. That's
+// about twice what its comparisons can ask for and withdraw at a time.
+const max_unsent_besides_results = 64 << 20
+
 pub const job_added = tasks.Notify.new()
 const outbox_changes = tasks.Notify.new()
 const call_changes = tasks.Notify.new()
@@ -53,6 +57,7 @@ fn Notice.line(self) -> Text {
 data Client {
   outbox: Queue<Text> = Queue(),
   unsent_bytes: Int = 0,
+  unsent_result_bytes: Int = 0,
   calls: Table<rpc.Id, CallNumber> = Table(),
   asked: Table<RequestNumber, Name> = Table(),
 }
@@ -302,6 +307,7 @@ fn State.tell(edit self, edit tx: Tx, client: ClientNumber, notice: Notice) {
   line = notice.line()
   edit receiver = @clients.at_to_edit(client)
   receiver.unsent_bytes += line.size
+  if notice is :reply(_, :result(_)) { receiver.unsent_result_bytes += line.size }
   receiver.outbox.push_back(line)
   @told = proof_only(@told + [(client, notice)])
   tx.wake_all(outbox_changed(client))
@@ -328,6 +334,11 @@ pub fn State.is_behind(self, client: ClientNumber) -> Bool {
   @clients.get(client) is some(found) and found.unsent_bytes > max_unsent_bytes
 }
 
+pub fn State.is_over_limit(self, client: ClientNumber) -> Bool {
+  found = @clients.at(client)
+  found.unsent_bytes - found.unsent_result_bytes > max_unsent_besides_results
+}
+
 pub fn State.take_output(edit self, edit tx: Tx, client: ClientNumber) -> Text {
   if @is_behind(client) { tx.wake_all(outbox_changed(client)) }
   output = @clients.at_to_edit(client).empty_outbox()
@@ -342,6 +353,7 @@ fn Client.empty_outbox(edit self) -> Text {
   output.reserve(@unsent_bytes)
   while @outbox.pop_front() is some(line) { output.add(line) }
   @unsent_bytes = 0
+  @unsent_result_bytes = 0
   output
 }
 

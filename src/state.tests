@@ -63,6 +63,20 @@ test "the names that a comparison holds count toward a quota until it ends" {
   expect state.look_up(edit tx, second, ["a"], 1) is :found(_)
 }
 
+test "only what's waiting besides results counts toward a client's limit" {
+  var state = State {}, tx = Tx.for_test()
+  client = state.connect()
+  state.start(edit tx, client, "1", "a", "a")
+  large = json.quote("*".repeat(max_unsent_besides_results))
+  state.finish(edit tx, state.clients.at(client).calls.at("1"), :result(large))
+  expect not state.is_over_limit(client)
+  _ = state.take_output(edit tx, client)
+  state.acknowledge(edit tx, client, "2", :result(large))
+  expect state.is_over_limit(client)
+  _ = state.take_output(edit tx, client)
+  expect not state.is_over_limit(client)
+}
+
 // The rest takes random steps, and after each one tests the rules about calls and requests as the
 // clients would see them.
 

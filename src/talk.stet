@@ -7,17 +7,16 @@ import server/config
 import server/listener
 import ./definition { Definition }
 import ./rpc
+import ./sender { Sender }
 import ./state { ClientNumber, RequestNumber, Shared, State }
 
 const max_line_size = 1 << 20
-
-// A client may send this much before it reads its replies.
-const max_read_ahead = 16 << 20
 
 pub const options: listener.Options = listener.Options {
   shutdown_timeout: 4s,
   idle_timeout: 10m,
   read_timeout: 60s,
+  write_timeout: sender.stall_timeout,
   // An HTTP request gets its error like any other bad line. That closes the connection, so nothing
   // that a web page posts is acted on.
   http: true,
@@ -36,52 +35,97 @@ fn disconnect(client: ClientNumber) {
 
 pub fn handle_connection(edit connection: listener.Connection) {
   session = Session { client: shared_state.change(Shared, (state, _) => state.connect()) }
-  read_lines(edit connection, session.client) catch :closed {
-    // The last line needn't end in a newline. If it's cut short, the error follows the results.
-    var goodbye = ""
-    act_on_last_line(connection, session.client) catch rpc.Error(e) {
-      goodbye = rpc.goodbye_line(e)
+  var output = Sender(session.client, connection.socket)
+  read_lines(edit connection, edit output) catch reason {
+    match reason {
+      :closed => finish_input(edit connection, edit output)
+      :too_long | :draining | :full => {
+        // `send_goodbye` comes next, and its error has to follow the output.
+        output.flush(edit connection)
+        connection.mark_idle()
+        fail reason
+      }
+      :idle | :stopped(_) | :aborted => fail reason
     }
-
-    send_last_results(edit connection, session.client)
-    connection.send(goodbye)
   }
 }
 
-fn read_lines(edit connection: listener.Connection, client: ClientNumber) {
+// This never waits for the client to read, since the client may be waiting to write.
+fn read_lines(edit connection: listener.Connection, edit output: Sender) {
   loop {
-    // A client that's waiting for results isn't idle.
-    connection.idle_timeout = if has_calls(client) { forever } else { options.idle_timeout }
-    send_output(edit connection, client)
-    connection.mark_idle()  // A shutdown doesn't wait for a connection that is between requests.
-    line = next_line(edit connection, client) else continue
+    line = next_line(edit connection, edit output) else continue
+    connection.read_timeout = options.read_timeout
 
     // A bad line closes the connection, since the client may be speaking some other protocol.
-    input = rpc.parse(line) catch e { return connection.send(rpc.goodbye_line(e)) }
-    act_on(client, input)
+    input = rpc.parse(line) catch e {
+      output.flush(edit connection)
+      return connection.send(rpc.goodbye_line(e))
+    }
+
+    if input is :call(some(_), _) { wait_until_within_limit(edit output) }
+    act_on(output.client, input)
+  }
+}
+
+// Only a call with an id can add to the output without end, so no other line waits for this.
+fn wait_until_within_limit(edit output: Sender) {
+  while shared_state.read(Shared, state => state.is_over_limit(output.client)) {
+    output.wait_for_room_or([])
+    output.send_some()
   }
 }
 
 // Returns none if the wait ends without a line, as when there's something to send.
-fn next_line(edit connection: listener.Connection, client: ClientNumber) -> List<u8>? {
-  line = connection.read_line_or(
+fn next_line(edit connection: listener.Connection, edit output: Sender) -> List<u8>? {
+  // Lines that arrived together get their replies in one write.
+  if has_line(connection) { return connection.read_line(max_line_size) }
+  output.send_some()
+  if not output.is_blocked() { return line_or_output(edit connection, output) }
+
+  // No read waits while the sender is blocked, so its timeout is the only one that applies.
+  output.wait_for_room_or([connection.socket])
+  if Net.peek(connection.socket) is not :quiet {
+    connection.fill_buffer()
+  } else if listener.is_draining() {
+    fail listener.EndReason.draining
+  }
+
+  none
+}
+
+// Whether `read_line` would return or fail without waiting.
+fn has_line(connection: listener.Connection) -> Bool {
+  // Until the newline comes, the listener allows one byte more, in case it's a carriage return.
+  connection.buffered().has('\n') or connection.buffered_size() > max_line_size + 1
+}
+
+fn line_or_output(edit connection: listener.Connection, output: Sender) -> List<u8>? {
+  // A client that's waiting for results isn't idle.
+  connection.idle_timeout = if has_calls(output.client) { forever } else { options.idle_timeout }
+  connection.mark_idle()  // A shutdown doesn't wait for a connection that is between requests.
+  connection.read_line_or(
     max_line_size,
-    state.outbox_changed(client),
-    () => has_output(client),
+    state.outbox_changed(output.client),
+    () => output.has_output(),
   ) catch :idle {
     // Blanks with no newline aren't a call that has stalled, so only the idle timeout applies.
     has_only_blanks = connection.buffered_size() > 0 and rpc.is_blank(connection.buffered())
     if not has_only_blanks or connection.read_timeout is none { fail listener.EndReason.idle }
     connection.read_timeout = none
-    return none
+    none
   }
+}
 
-  if line is not none { connection.read_timeout = options.read_timeout }
-  line
+// The last line needn't end in a newline. If it's cut short, the error follows the results.
+fn finish_input(edit connection: listener.Connection, edit output: Sender) {
+  var goodbye = ""
+  act_on_last_line(connection, output.client) catch e { goodbye = rpc.goodbye_line(e) }
+  send_last_results(edit connection, edit output)
+  connection.send(goodbye)
 }
 
 fn act_on_last_line(connection: listener.Connection, client: ClientNumber) {
-  // Until the newline comes, the listener allows one byte more, in case it's a carriage return.
+  // The listener may have allowed one byte more.
   if connection.buffered_size() > max_line_size { fail line_too_long() }
   act_on(client, rpc.parse(connection.buffered()))
 }
@@ -101,30 +145,21 @@ fn act_on(client: ClientNumber, input: rpc.Input) {
 }
 
 // A client that has closed its sending side may still be reading, as in `nc < calls`.
-fn send_last_results(edit connection: listener.Connection, client: ClientNumber) {
+fn send_last_results(edit connection: listener.Connection, edit output: Sender) {
+  client = output.client
   loop {
     shared_state.change(Shared, (state, tx) => state.decline_all(edit tx, client))
-    if not has_calls(client) { return send_output(edit connection, client) }
-    send_output(edit connection, client)
+    if not has_calls(client) { return output.flush(edit connection) }
+    output.flush(edit connection)
 
     // A shutdown doesn't end this wait, so it has to be short.
-    _ = connection.wait_for(state.outbox_changed(client), 250ms, () => has_output(client))
+    _ = connection.wait_for(state.outbox_changed(client), 250ms, () => output.has_output())
     if listener.is_draining() { fail listener.EndReason.draining }
   }
 }
 
 fn has_calls(client: ClientNumber) -> Bool {
   shared_state.read(Shared, state => state.has_calls(client))
-}
-
-fn has_output(client: ClientNumber) -> Bool {
-  shared_state.read(Shared, state => state.has_output(client))
-}
-
-fn send_output(edit connection: listener.Connection, client: ClientNumber) {
-  if not has_output(client) { return }
-  output = shared_state.change(Shared, (state, tx) => state.take_output(edit tx, client))
-  connection.send_while_reading(output, max_read_ahead)
 }
 
 fn run_command(client: ClientNumber, id: rpc.Id?, command: rpc.Command) fails rpc.Error {

@@ -1,5 +1,8 @@
 #!/usr/bin/env python3
 """Tests a client that's one loop on one connection, and so never reads while it's writing."""
+import json
+import select
+import threading
 import time
 
 from harness import Client, server
@@ -39,6 +42,40 @@ def many_calls_before_reading():
         assert client.receive() == {"jsonrpc": "2.0", "id": id, "result": {}}
 
 
+def write_until_held_up(client, lines):
+    """Writes the lines again and again. Returns how many times, and what's left of the last."""
+    for count in range(1, (400 << 20) // len(lines)):
+        rest = lines
+        while rest:
+            if not select.select([], [client.socket], [], 5)[1]:
+                return count, rest
+            rest = rest[client.socket.send(rest):]
+    raise AssertionError("the server took it all")
+
+
+def calls_beyond_the_limit():
+    """The server stops reading at the limit, serves others meanwhile, and loses no reply."""
+    client, id = Client(), "x" * 250
+    call = json.dumps({"jsonrpc": "2.0", "id": id, "method": "forget", "params": {"name": "a"}}).encode() + b"\n"
+    reply = b'{"jsonrpc":"2.0","id":"%s","result":{}}\n' % id.encode()
+    count, rest = write_until_held_up(client, call * 100)
+    assert count * 100 * len(reply) > 64 << 20
+    assert Client({"a": "int"}).call("compare", ours="a", theirs="a")["result"]["compatible"]
+
+    threading.Thread(target=client.socket.sendall, args=[rest]).start()
+    for _ in range(count * 100):
+        assert client.lines.readline() == reply
+
+
+def comparisons_that_are_canceled_unread():
+    """The errors for those count toward the limit too."""
+    lines = [
+        {"jsonrpc": "2.0", "id": "x" * 250, "method": "compare", "params": {"ours": "a" * 128, "theirs": "b" * 128}},
+        {"jsonrpc": "2.0", "method": "cancel", "params": {"id": "x" * 250}},
+    ]
+    write_until_held_up(Client(), "".join(json.dumps(line) + "\n" for line in lines * 100).encode())
+
+
 def run(*checks):
     for check in checks:
         with server():
@@ -48,4 +85,4 @@ def run(*checks):
 
 
 if __name__ == "__main__":
-    run(many_parts, large_parts, many_calls_before_reading)
+    run(many_parts, large_parts, many_calls_before_reading, calls_beyond_the_limit, comparisons_that_are_canceled_unread)
