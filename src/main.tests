@@ -765,6 +765,21 @@ test "a shutdown doesn't wait for the comparisons of a client that's behind with
   })
 }
 
+test "a client that answers steadily isn't cut off by the results that it has yet to read" {
+  with_server(() => {
+    var ann = SlowReader()
+    requests = ann.get_asked_for(List.filled_by(10, id => "name{id}"))
+    ann.fall_behind(3)
+    for request in requests {
+      wait(50s)
+      ann.write(answer(request, "int"))
+    }
+
+    expect without_large_results(ann.catch_up(), 3).sorted()
+      == List.filled_by(10, id => compatible(id))
+  })
+}
+
 // Next, two clients take random steps for several minutes, and a plain model says which requests
 // run out when. They act once in each round, and then listen. A minute ends late in the third
 // round, clear of anyone's steps, even for a request that has run out and been passed on a few
