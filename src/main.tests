@@ -780,6 +780,69 @@ test "a client that answers steadily isn't cut off by the results that it has ye
   })
 }
 
+// What a client may do while its output waits, and whether that shows that it's still there.
+table Activity | is_sign_of_life: Bool {
+  read         | true
+  call         | true
+  bad_call     | true
+  notification | true
+  answer       | true
+  refusal      | true
+  blank_line   | false
+  null_id      | false
+  blanks       | false
+  nothing      | false
+}
+
+type Activities = List<Activity> where it.size <= 12
+
+test "a client whose output waits is cut off just after a minute with no sign of life" (
+  activities: Activities,
+) {
+  set_time_limit(120s)
+  with_server(() => {
+    var ann = SlowReader(), quiet_rounds = 0
+    [request] = ann.get_asked_for(["a"]) else panic("one request")
+    ann.fall_behind(3)
+    for activity in activities + [:nothing, :nothing, :nothing] {
+      wait(round_length)
+      quiet_rounds += 1
+      is_cut_off = Net.peek(ann.socket) is :broken
+      expect is_cut_off == (quiet_rounds == rounds_per_minute)
+      if is_cut_off { return }
+
+      if activity.is_sign_of_life { quiet_rounds = 0 }
+      match activity {
+        :read => expect ann.read_up_to(4 << 10)
+        :call => ann.write(define(1, "flag", "bool"))
+        :bad_call => ann.write(call(1, "shout", json.object()))
+        :notification => ann.write(cancel(7))
+        :answer => ann.write(answer(request, "int"))
+        :refusal => ann.write(refusal(request))
+        :blank_line => ann.write("\n")
+        :null_id => ann.write(failed(none, -32700, "Parse error") + "\n")
+        :blanks => ann.write(" ")
+        :nothing => {}
+      }
+    }
+  })
+}
+
+test "no other timeout cuts off a client that's still taking its output" {
+  unfinished = each("", `{"jsonrpc"`)
+  with_server(() => {
+    var ann = SlowReader()
+    ann.fall_behind(3)
+    ann.write(unfinished)
+    for _ in 0..16 {
+      wait(50s)
+      expect ann.read_up_to(4 << 10)
+    }
+
+    expect without_large_results(ann.catch_up(), 3).is_empty()
+  })
+}
+
 // Next, two clients take random steps for several minutes, and a plain model says which requests
 // run out when. They act once in each round, and then listen. A minute ends late in the third
 // round, clear of anyone's steps, even for a request that has run out and been passed on a few
