@@ -18,7 +18,7 @@ None.
 12. No number is ever rounded, in a verdict, a reason or an example.
 13. How a label is quoted or escaped never changes a comparison's result.
 14. Following `at` through its example always leads to the value that's rejected.
-15. An answer counts however much I have yet to read.
+15. While I answer in order, each within a minute of the last, no request that I answer runs out and I'm not disconnected, however much I have yet to read.
 16. A client that doesn't read can't make the server's memory grow without limit, or hold up comparisons that don't need its answers.
 
 ## Other rules
@@ -62,5 +62,6 @@ The rest:
 - A client that closes only its sending side still gets its results. Its last line needs no newline, and if that line is cut short, the error comes after the results.
 - A client that doesn't read its results has its comparisons paused. Its calls and answers are still acted on, up to README.md's limit on calls.
 - A connection that ends for a bad line or a shutdown is first sent the output that was waiting.
-- A connection with no comparison in progress is closed after ten minutes of silence. Any connection is closed after a minute of silence partway through a line, unless that line is blank so far.
+- A blank line or an error with a null id doesn't keep a client connected while its output waits. Any call or answer does, even one that's refused or ignored.
+- A connection with no comparison in progress is closed after ten minutes of silence. Any connection is closed after a minute of silence partway through a line, unless that line is blank so far. Neither happens while its output is waiting.
 - A shutdown doesn't wait for comparisons. Each client gets one error with a null id in place of their replies.

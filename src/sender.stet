@@ -6,7 +6,7 @@ import tasks
 import server/listener { EndReason }
 import ./state { ClientNumber, Shared }
 
-// How long output may wait for a client that shows no sign of life.
+// How long output may wait for a client that takes none of it, and sends no call or answer.
 pub const stall_timeout = 60s
 
 // A socket only reports room once it has a lot, so a slow reader's progress is found by trying.
@@ -33,7 +33,8 @@ pub fn Sender.has_output(self) -> Bool {
   @is_blocked() or shared_state.read(Shared, state => state.has_output(@client))
 }
 
-fn Sender.renew(edit self) { @deadline = Clock.monotonic() + stall_timeout }
+// Begins the minute again.
+pub fn Sender.renew(edit self) { @deadline = Clock.monotonic() + stall_timeout }
 
 // Writes as much as the socket has room for. Fails if the client has stalled.
 pub fn Sender.send_some(edit self) fails EndReason {

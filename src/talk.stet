@@ -62,6 +62,7 @@ fn read_lines(edit connection: listener.Connection, edit output: Sender) {
       return connection.send(rpc.goodbye_line(e))
     }
 
+    if input is not :nothing { output.renew() }
     if input is :call(some(_), _) { wait_until_within_limit(edit output) }
     act_on(output.client, input)
   }
