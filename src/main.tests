@@ -519,18 +519,45 @@ test "a client that shares a request waits as long as it lasts, and then has its
   })
 }
 
-test "an answer to a withdrawn request gives the others no more time" {
+test "an answer to a withdrawn request gives later ones more time once, and supplies nothing" {
   with_server(() => {
     [a, b] = get_asked_for("ann", ["a", "b"]) else panic("two requests")
     start = Clock.monotonic()
     wait_until(start + 10s)
     expect send("ann", cancel(0)) == [withdrawn(a), canceled(0)]
-    wait_until(start + 50s)
-    expect send("ann", answer(a, "int")).is_empty()
-    wait_until(start + 58s)
+    for time in [50s, 100s] {
+      wait_until(start + time)
+      expect send("ann", answer(a, "int")).is_empty()
+    }
+
+    wait_until(start + 108s)
     expect receive("ann").is_empty()
-    wait_until(start + 61s)
+    wait_until(start + 111s)
     expect receive("ann") == [withdrawn(b), timed_out(1, "b")]
+    _ = request_for("a", send("ann", compare(2, "a", "a")))
+  })
+}
+
+test "one refusal doesn't cost a client that answers in order its other comparisons" {
+  with_server(() => {
+    _ = send("ann", define(0, "ours", `{...}`))
+    for id in 0..=20 {
+      fields = List.filled_by(if id == 0 { 64 } else { 1 }, i => "f{i}?: partner{id}.part{i}")
+      expect send("ann", define(0, "partner{id}", `{` + fields.join(", ") + "}")) == [done(0)]
+    }
+
+    requests = send("ann", List.filled_by(21, id => compare(id, "ours", "partner{id}")).join(""))
+    expect requests.size == 84
+    var heard = List<Text>()
+    for index, line in requests {
+      wait(1s)
+      request = json.parse(line).at("id").int()
+      heard += send("ann", if index == 0 { refusal(request) } else { answer(request, "int") })
+    }
+
+    expect heard[63..]
+      == [failed(0, 5, "partner0.part0 is unavailable: no such file")]
+        + List.filled_by(20, index => compatible(index + 1))
   })
 }
 
