@@ -877,7 +877,13 @@ test "no other timeout cuts off a client that's still taking its output" {
 const round_length = 21s
 const rounds_per_minute = 3
 
-data Asked { id: Int, client: Text, last_round: Int, is_open: Bool = true }
+data Asked {
+  id: Int,
+  client: Text,
+  last_round: Int,
+  is_open: Bool = true,
+  answered_by: Set<Text> = Set(),
+}
 
 // Has every request that was sent, with each client's in order.
 data Timetable { requests: List<Asked> = [], round: Int = 0, calls: Int = 0 }
@@ -897,17 +903,20 @@ fn Timetable.any_line(edit self, edit rng: Rng, client: Str) -> Text {
   }
 }
 
-// Answers a recent request, which may have ended, or be the other client's.
+// Answers a recent request, which may have ended. It may be the other client's, and that counts as
+// withdrawn.
 fn Timetable.any_answer(edit self, edit rng: Rng, client: Str) -> Text {
   at = @requests.size - 1 - rng.below(min(6, @requests.size))
   last_round = @end_of_minute()
-  if @requests[at].is_open and @requests[at].client == client {
-    @requests[at].is_open = false
+  is_owed = @requests[at].is_open and @requests[at].client == client
+  if is_owed { @requests[at].is_open = false }
+  if is_owed or not @requests[at..].any(it => it.answered_by.has(client)) {
     for edit later in @requests[at + 1..] {
       if later.client == client { later.last_round = last_round }
     }
   }
 
+  @requests[at].answered_by.add(client)
   id = @requests[at].id
   [answer(id, "int"), answer(id, "int("), refusal(id)][rng.below(3)]
 }
@@ -932,12 +941,13 @@ fn Timetable.exchange(edit self, client: Str, text: Str) -> List<Int> {
   dropped
 }
 
-test "a request runs out a minute after it's sent or its client answers an earlier open one" (
+test "a request runs out a minute after it's sent or its client gets to an earlier one" (
   seed: u32,
 ) {
   set_time_limit(120s)
   with_server(() => {
     var rng = random.new(seed), model = Timetable {}
+    for client in ["ann", "bo"] { expect receive(client).is_empty() }
     start = Clock.monotonic()
     for round in 0..16 {
       wait_until(start + round_length * round)
