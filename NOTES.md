@@ -11,8 +11,8 @@ None.
 5. Canceling my comparison never takes away a request for a definition that another is waiting for.
 6. While I stay connected and the server is up, each of my comparisons gets exactly one reply, and none is held up by a definition that it doesn't need.
 7. A name never changes its meaning because someone submits something else under it.
-8. A request never runs out within a minute of being sent, or of its client's answering an earlier open one.
-9. A request that's never answered always runs out, whatever its client sends about later ones.
+8. A request never runs out within a minute of being sent, or of its client's answering an earlier one that's open, or that's withdrawn and later than any it has answered.
+9. A request that's never answered always runs out, whatever its client sends about later ones, and however often it repeats its other answers.
 10. Blank lines, wherever I put them, change none of my replies.
 11. Whether one side can read the other depends only on which messages they send and accept, never on which forms they're written in.
 12. No number is ever rounded, in a verdict, a reason or an example.
@@ -40,8 +40,8 @@ The rest:
 - When the last comparison that's waiting for a definition ends, the request is withdrawn. A later comparison asks again.
 - A client fails to supply a definition if it answers with an error or an invalid definition, lets the request run out, or stops sending. The client of the oldest comparison that's still waiting is asked next.
 - A request counts as sent once it's queued for its client, and an answer counts from when the server reads it.
-- Only an answer to an earlier open request begins a request's minute again. An ignored answer, a `define`, a cancel, another request's running out and anything from another client don't.
-- An answer is ignored if its request was withdrawn, or was sent to another client.
+- Only an answer to an earlier request begins a request's minute again, as in rule 8. Any other answer, a `define`, a cancel, another request's running out and anything from another client don't.
+- An answer supplies nothing if its request was withdrawn, or was sent to another client. An id that the client was never sent counts as withdrawn, if the server has used that number for anything since the client connected.
 - A `define` from any client also ends the wait for that name.
 - A comparison needs every definition that its two names lead to, even one that both sides share. It waits for up to 64 at a time.
 - Two definitions are the same if they differ only in spaces, comments, the order of fields and cases, how labels are quoted or escaped, zeros that end a fraction, a tagged case's `{}`, or a repeated `or null`.

@@ -23,8 +23,14 @@ spec fn State.keeps_deadlines(self, before: State) -> Bool {
   }
 }
 
+// The latest request that the client has answered. All its requests come after its own number.
+fn State.last_answered(self, client: ClientNumber) -> RequestNumber {
+  @last_answers.get(client) else client
+}
+
 // Begins the minute again for the requests that the client was sent after the one that it's
-// answering, if that one is open.
+// answering, if that one is open or is later than any that it has answered. Withdrawn requests
+// aren't remembered, so any number that has been issued may be one.
 pub fn State.renew_after(
   edit self,
   client: ClientNumber,
@@ -32,14 +38,26 @@ pub fn State.renew_after(
   now: MonotonicTime,
 ) {
   claim every answered: Answered {
-    if answered == (client, number) and @owed(client, number) is not none {
+    is_progress = (old self).last_answered(client) < number <= @last_number
+    if answered == (client, number) and (is_progress or @owed(client, number) is not none) {
       @renewals.get(answered) == now + 60s
     } else {
       @renewals.get(answered) == (old @renewals).get(answered)
     }
   }
 
-  if @clients.at(client).asked.has(number) { @renewals.put((client, number), now + answer_timeout) }
+  // So once a request has ended, repeating an answer to it gains nothing.
+  claim every each: ClientNumber {
+    was = (old self).last_answered(each)
+    @last_answered(each)
+      == if each == client and number <= @last_number { max(was, number) } else { was }
+  }
+
+  is_progress = @last_answered(client) < number <= @last_number
+  if is_progress { @last_answers.put(client, number) }
+  if is_progress or @clients.at(client).asked.has(number) {
+    @renewals.put((client, number), now + answer_timeout)
+  }
 }
 
 // The request's own minute is up, and so is that from each of its client's answers to earlier ones.

@@ -538,6 +538,17 @@ test "an answer to a withdrawn request gives later ones more time once, and supp
   })
 }
 
+test "an answer with an id that nobody has been sent doesn't spoil later answers" {
+  with_server(() => {
+    [a, b] = get_asked_for("ann", ["a", "b"]) else panic("two requests")
+    expect send("ann", answer(Int.max_value(), "int") + cancel(0)) == [withdrawn(a), canceled(0)]
+    wait(50s)
+    expect send("ann", answer(a, "int")).is_empty()
+    wait(50s)
+    expect send("ann", answer(b, "int")) == [compatible(1)]
+  })
+}
+
 test "one refusal doesn't cost a client that answers in order its other comparisons" {
   with_server(() => {
     _ = send("ann", define(0, "ours", `{...}`))

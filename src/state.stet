@@ -93,6 +93,7 @@ pub type State {
   calls: Table<CallNumber, Call> = Table(),
   requests: Table<Name, Request> = Table(),
   renewals: Renewals = Table(),
+  last_answers: Table<ClientNumber, RequestNumber> = Table(),
   jobs: Queue<Job> = Queue(),
   stored_bytes: Int = 0,
   held: Int = 0,
@@ -112,6 +113,12 @@ pub type State {
   // Only an answer renews requests, and only the passing of time ends a renewal.
   claim every pub method except [renew_after, decline_overdue] {
     identical(@renewals, old @renewals)
+  }
+  // How far a client has got with its answers is remembered for as long as it's connected.
+  claim every pub method except [renew_after] {
+    every client: ClientNumber {
+      @last_answered(client) == (old self).last_answered(client) or not @clients.has(client)
+    }
   }
   // A client stays connected until it disconnects.
   claim every pub method except [disconnect] {
@@ -215,6 +222,7 @@ fn visit_requests(edit requests: Table<Name, Request>, edit visitor: Visitor) {
 fn State.visit_tables(edit self, edit visitor: Visitor) {
   claim if (old self).is_consistent() { @is_consistent() }
   claim every answered: Answered { @renewals.get(answered) == (old @renewals).get(answered) }
+  claim every client: ClientNumber { @last_answered(client) == (old self).last_answered(client) }
 
   @definitions.visit(edit visitor)
   @forgotten.visit_tables(edit visitor)
@@ -222,6 +230,7 @@ fn State.visit_tables(edit self, edit visitor: Visitor) {
   @calls.visit(edit visitor)
   visit_requests(edit @requests, edit visitor)
   @renewals.visit(edit visitor)
+  @last_answers.visit(edit visitor)
   @jobs.visit(edit visitor)
 
   prove every name: Name {
@@ -294,6 +303,7 @@ pub fn State.disconnect(edit self, edit tx: Tx, client: ClientNumber) {
   prove if (old self).is_consistent() { @has_no_calls_of(client) }
   @decline_all(edit tx, client)
   @clients.remove(client)
+  @last_answers.remove(client)
 }
 
 fn State.tell(edit self, edit tx: Tx, client: ClientNumber, notice: Notice) {
