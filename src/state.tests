@@ -77,6 +77,19 @@ test "only what's waiting besides results counts toward a client's limit" {
   expect not state.is_over_limit(client)
 }
 
+test "a request doesn't run out while its answer is being parsed" {
+  var state = State {}, tx = Tx.for_test()
+  client = state.connect()
+  state.start(edit tx, client, "1", "a", "a")
+  call = state.clients.at(client).calls.at("1")
+  expect state.look_up(edit tx, call, ["a"], 1) is :waiting
+  Request { number, deadline, .. } = copy state.requests.at("a")
+  state.renew_after(client, number, deadline - 1s)
+  state.decline_overdue(edit tx, deadline + 1s)
+  state.supply(edit tx, client, number, definition.parse("int"))
+  expect state.look_up(edit tx, call, ["a"], 1) is :found(_)
+}
+
 // The rest takes random steps, and after each one tests the rules about calls and requests as the
 // clients would see them.
 
