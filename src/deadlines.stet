@@ -149,6 +149,17 @@ pub fn State.decline_overdue(edit self, edit tx: Tx, now: MonotonicTime) {
   // A comparison only fails if it's waiting for a request that's overdue.
   claim if (old self).is_consistent() { @spares_calls_in_time(old self, now) }
 
+  // No request runs out within a minute of its own answer's being read.
+  claim if (old self).is_consistent() {
+    every name: Name {
+      if (old @requests).get(name) is some(was)
+          and (old @renewals).get((was.asked, was.number)) is some(deadline)
+          and now < deadline {
+        not (old self).is_overdue(name, now)
+      }
+    }
+  }
+
   // Each overdue request ends, and no other is replaced.
   claim if (old self).is_consistent() {
     every name: Name {
