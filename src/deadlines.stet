@@ -9,7 +9,8 @@ const answer_timeout = 60s
 type Answered = (ClientNumber, RequestNumber)
 
 // For each recent answer, the deadline that it gave its client's later requests. Those may be very
-// many, so answering doesn't visit them.
+// many, so answering doesn't visit them. The answered request has it too, until its answer is
+// parsed.
 type Renewals = Table<Answered, MonotonicTime>
 
 // Each request is either new, or has the number, the client and the deadline that it had.
@@ -60,15 +61,22 @@ pub fn State.renew_after(
   }
 }
 
-// The request's own minute is up, and so is that from each of its client's answers to earlier ones.
+// The request's own minute is up, and so is that from each of its client's answers to it or to
+// earlier ones.
 spec fn State.is_overdue(self, name: Name, now: MonotonicTime) -> Bool {
   @requests.get(name) is some(request)
     and request.deadline <= now
     and every earlier: RequestNumber {
-      if earlier < request.number and @renewals.get((request.asked, earlier)) is some(deadline) {
+      if earlier <= request.number and @renewals.get((request.asked, earlier)) is some(deadline) {
         deadline <= now
       }
     }
+}
+
+spec fn State.is_just_answered(self, name: Name, now: MonotonicTime) -> Bool {
+  @requests.get(name) is some(request)
+    and @renewals.get((request.asked, request.number)) is some(deadline)
+    and now < deadline
 }
 
 spec fn State.spares_calls_in_time(self, before: State, now: MonotonicTime) -> Bool {
@@ -91,7 +99,7 @@ fn State.overdue(self, now: MonotonicTime) -> List<Name> {
   earliest = earliest_answered(@renewals)
   @requests.keys_where((_, request) => {
     request.deadline <= now
-      and not (earliest.get(request.asked) is some(answered) and answered < request.number)
+      and not (earliest.get(request.asked) is some(answered) and answered <= request.number)
   })
 }
 
@@ -149,13 +157,13 @@ pub fn State.decline_overdue(edit self, edit tx: Tx, now: MonotonicTime) {
   // A comparison only fails if it's waiting for a request that's overdue.
   claim if (old self).is_consistent() { @spares_calls_in_time(old self, now) }
 
-  // No request runs out within a minute of its own answer's being read.
+  // None fails if all that it's waiting for has just been answered.
   claim if (old self).is_consistent() {
-    every name: Name {
-      if (old @requests).get(name) is some(was)
-          and (old @renewals).get((was.asked, was.number)) is some(deadline)
-          and now < deadline {
-        not (old self).is_overdue(name, now)
+    every call: CallNumber {
+      if (old @calls).has(call) and not @calls.has(call) {
+        any name: Name {
+          (old self).wants(call, name) and not (old self).is_just_answered(name, now)
+        }
       }
     }
   }
