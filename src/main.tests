@@ -20,6 +20,8 @@ fn send(connection: Str, text: Str) -> List<Text> {
 
 fn line_with(members: Str) -> Text { `{"jsonrpc":"2.0",` + members + "}" }
 
+fn with_members(line: Str, members: Str) -> Text { line.trim().trim_suffix("}") + ",{members}}\n" }
+
 fn call(id: Int, method: Str, take params: json.Writer) -> Text {
   line_with(`"id":` + "{id}" + `,"method":"` + method + `","params":` + params.finish()) + "\n"
 }
@@ -199,6 +201,20 @@ test "an error with a null id gets no reply, and answers no request" {
     request = request_for("a", send("ann", compare(1, "a", "a")))
     expect send("ann", failed(none, -32700, "Parse error") + "\n").is_empty()
     expect send("ann", answer(request, "int")) == [compatible(1)]
+  })
+}
+
+test "a call may have a null result or error, and an answer may have a method" {
+  nulls = each(`"error":null`, `"result":null`, `"result":null,"error":null`)
+  with_server(() => {
+    expect send("ann", define(1, "x", "int")) == [done(1)]
+    expect send("ann", with_members(compare(5, "x", "x"), nulls)) == [compatible(5)]
+
+    request = request_for("y", send("ann", compare(6, "x", "y")))
+    expect send("ann", with_members(define(request, "z", "int"), nulls)) == [done(request)]
+    expect send("ann", compare(7, "x", "z")) == [compatible(7)]
+    expect send("ann", with_members(answer(request, "int"), `"method":"","error":null`))
+      == [compatible(6)]
   })
 }
 
