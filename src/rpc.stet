@@ -55,7 +55,7 @@ fn read_input(message: json.Node) -> Input {
   if version.text() != "2.0" { fail version.error(`must be "2.0"`) }
 
   if is_error_with_null_id(message) { return :nothing }
-  if message.get("result") is not none or message.get("error") is not none {
+  if is_answer(message) {
     answer = read_answer(message) catch e { Answer.refusal("{e}") }
     return :answer(message.at("id").int(), answer)
   }
@@ -67,6 +67,15 @@ fn read_input(message: json.Node) -> Input {
   }
 
   :call(id, command)
+}
+
+// A client with one type for all its messages may put a null `result` or `error` in a call, or an
+// empty `method` in an answer.
+fn is_answer(message: json.Node) -> Bool {
+  has_method = message.at("method").value() is :text(_)
+  ["result", "error"].any(name => {
+    message.get(name) is some(member) and (member.has_value() or not has_method)
+  })
 }
 
 // A client sends this when it can't read a line, so it answers no request.
