@@ -56,12 +56,12 @@ The rest:
 - A record or a map that's read by a tagged choice is compared with each case that its tag may name. If the tag is missing or names no case, nothing else in that object is reported.
 - A comparison uses each definition as it was when the comparison began, even if that's then forgotten or replaced. For a name that had none, it uses the first that's given.
 - Names that are only aliases of each other, in a circle, describe no message.
-- An id is a number or a string of up to 256 bytes, and can't be used for a second comparison until the first has its reply. A call with no id, or a null one, gets no reply, and a `compare` with none does nothing.
+- An id is a number or a string whose JSON has up to 256 bytes, quotes included. It can't be used for a second comparison until the first has its reply. A call with no id, or a null one, gets no reply, and a `compare` with none does nothing.
 - A response with a null id is only ignored if its `error` is an object and its `result` is absent or null.
 - A line that's too long, even a blank one, gets an error with a null id and closes the connection. So does any other that isn't ignored and isn't one call or one answer, such as a batch, or an answer whose id isn't a whole number.
 - A client that closes only its sending side still gets its results. Its last line needs no newline, and if that line is cut short, the error comes after the results.
 - A client that doesn't read its results has its comparisons paused. Its calls and answers are still acted on, up to README.md's limit on calls.
 - A connection that ends for a bad line or a shutdown is first sent the output that was waiting.
 - A blank line or an error with a null id doesn't keep a client connected while its output waits. Any call or answer does, even one that's refused or ignored.
-- A connection with no comparison in progress is closed after ten minutes of silence. Any connection is closed after a minute of silence partway through a line, unless that line is blank so far. Neither happens while its output is waiting.
+- A connection with no comparison in progress is closed after ten minutes of silence. Any connection is closed after a minute of silence partway through a line, unless that line is blank so far. A stalled line that began with a minute of blanks has only the idle timeout. None of this applies while its output is waiting.
 - A shutdown doesn't wait for comparisons. Each client gets one error with a null id in place of their replies.
