@@ -6,7 +6,7 @@
 import time
 
 from harness import Client
-from plain_client import compare_partners, partner, run
+from plain_client import compare_partners, large_parts, many_parts, partner, run
 
 
 def many_requests():
@@ -64,4 +64,6 @@ def unread_for_75_seconds():
     raise AssertionError("the silent client wasn't reset")
 
 
+# The gate runs these two beside other scripts, so it doesn't time them.
+assert max(run(many_parts, large_parts)) < 10
 run(many_requests, ten_answers_a_second, one_answer_a_second, unread_for_75_seconds)

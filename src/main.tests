@@ -883,17 +883,18 @@ test "a client whose output waits is cut off just after a minute with no sign of
 }
 
 test "no other timeout cuts off a client that's still taking its output" {
-  unfinished = each("", `{"jsonrpc"`)
+  (line, cut) = (define(1, "flag", "bool"), each(0, 10))
   with_server(() => {
     var ann = SlowReader()
     ann.fall_behind(3)
-    ann.write(unfinished)
+    ann.write(line[..cut])
     for _ in 0..16 {
       wait(50s)
       expect ann.read_up_to(4 << 10)
     }
 
-    expect without_large_results(ann.catch_up(), 3).is_empty()
+    ann.write(line[cut..])
+    expect without_large_results(ann.catch_up(), 3) == [done(1)]
   })
 }
 

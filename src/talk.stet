@@ -50,7 +50,8 @@ pub fn handle_connection(edit connection: listener.Connection) {
   }
 }
 
-// This never waits for the client to read, since the client may be waiting to write.
+// Below the limit on calls, this never waits for the client to read, since the client may be
+// waiting to write.
 fn read_lines(edit connection: listener.Connection, edit output: Sender) {
   loop {
     line = next_line(edit connection, edit output) else continue

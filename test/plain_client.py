@@ -77,11 +77,15 @@ def comparisons_that_are_canceled_unread():
 
 
 def run(*checks):
+    """Runs each on a fresh server, and returns how many seconds they took."""
+    times = []
     for check in checks:
         with server():
             start = time.monotonic()
             check()
-            print(f"{check.__name__}: {time.monotonic() - start:.1f} s", flush=True)
+            times.append(time.monotonic() - start)
+            print(f"{check.__name__}: {times[-1]:.1f} s", flush=True)
+    return times
 
 
 if __name__ == "__main__":
