@@ -5,6 +5,10 @@ import net
 import random { Rng }
 import tasks
 import server/scenarios { checkpoint, close, send_sigterm, wait, write_bytes }
+import ./wire {
+  answer, call, cancel, canceled, compare, compatible, decode, define, done, failed, forget,
+  line_with, refusal, request_for, result, they_reject, timed_out, with_members, withdrawn,
+}
 
 with scenarios
 
@@ -18,68 +22,7 @@ fn send(connection: Str, text: Str) -> List<Text> {
   write_bytes(connection, text, 1s).bytes().utf8_lossy().lines().map(line => "{line}")
 }
 
-fn line_with(members: Str) -> Text { `{"jsonrpc":"2.0",` + members + "}" }
-
-fn with_members(line: Str, members: Str) -> Text { line.trim().trim_suffix("}") + ",{members}}\n" }
-
-fn call(id: Int, method: Str, take params: json.Writer) -> Text {
-  line_with(`"id":` + "{id}" + `,"method":"` + method + `","params":` + params.finish()) + "\n"
-}
-
-fn define(id: Int, name: Str, source: Str) -> Text {
-  call(id, "define", json.object().text("name", name).text("definition", source))
-}
-
-fn forget(id: Int, name: Str) -> Text { call(id, "forget", json.object().text("name", name)) }
-
-fn compare(id: Int, ours: Str, theirs: Str) -> Text {
-  call(id, "compare", json.object().text("ours", ours).text("theirs", theirs))
-}
-
-fn cancel(id: Int) -> Text {
-  line_with(`"method":"cancel","params":` + json.object().int("id", id).finish()) + "\n"
-}
-
-fn result(id: Int, value: Str) -> Text { line_with(`"id":` + "{id}" + `,"result":` + value) }
-
-fn compatible(id: Int) -> Text {
-  result(
-    id,
-    `{"compatible":true,"they_read_ours":{"readable":true},"we_read_theirs":{"readable":true}}`,
-  )
-}
-
-fn done(id: Int) -> Text { result(id, `{}`) }
-
-fn failed(id: Int?, code: Int, message: Str) -> Text {
-  error = json.object().int("code", code).text("message", message)
-  json.object().text("jsonrpc", "2.0").int("id", id).object("error", error).finish()
-}
-
-// Returns the id of the server's request for that definition, which has to be the only line.
-fn request_for(name: Str, lines: [Text]) -> Int {
-  expect lines.size == 1
-  request = json.parse(lines[0])
-  expect request.at("method").text() == "get_definition"
-  expect request.at("params").at("name").text() == name
-  request.at("id").int()
-}
-
-fn answer(request: Int, source: Str) -> Text {
-  result(request, json.object().text("definition", source).finish()) + "\n"
-}
-
-fn refusal(request: Int) -> Text { failed(request, 404, "no such file") + "\n" }
-
-fn withdrawn(request: Int) -> Text { cancel(request).trim() }
-
-fn canceled(id: Int) -> Text { failed(id, -32800, "canceled") }
-
 fn receive(connection: Str) -> List<Text> { send(connection, "") }
-
-fn timed_out(id: Int, name: Str) -> Text {
-  failed(id, 5, "{name} is unavailable: there was no answer in time")
-}
 
 fn wait_until(time: MonotonicTime) { wait(time - Clock.monotonic()) }
 
@@ -578,7 +521,7 @@ test "one refusal doesn't cost a client that answers in order its other comparis
     var heard = List<Text>()
     for index, line in requests {
       wait(1s)
-      request = json.parse(line).at("id").int()
+      :request(request, _) = decode(line) else panic("not a request")
       heard += send("ann", if index == 0 { refusal(request) } else { answer(request, "int") })
     }
 
@@ -953,12 +896,10 @@ fn Timetable.any_answer(edit self, edit rng: Rng, client: Str) -> Text {
 fn Timetable.exchange(edit self, client: Str, text: Str) -> List<Int> {
   var dropped = List<Int>()
   for line in write_bytes(client, text, 100ms).bytes().utf8_lossy().lines() {
-    message = json.parse(line)
-    match message.at("method").as_text() else "reply" {
-      "get_definition" =>
-        @requests.push(Asked { id: message.at("id").int(), client, last_round: @end_of_minute() })
-      "cancel" => dropped.push(message.at("params").at("id").int())
-      else => {}
+    match decode(line) {
+      :request(id, _) => @requests.push(Asked { id, client, last_round: @end_of_minute() })
+      :withdrawal(id) => dropped.push(id)
+      :reply(_) => {}
     }
   }
 
@@ -1054,15 +995,11 @@ fn Player.play(edit self, move: Move) {
 }
 
 fn Player.hear(edit self, line: Str) {
-  message = json.parse(line)
-  match message.at("method").as_text() else "reply" {
-    "get_definition" => {
-      topic = Topic.from_name(message.at("params").at("name").text()) else panic("unknown name")
-      @requests.push((message.at("id").int(), topic))
-    }
-    "cancel" => @requests.retain(request => request.0 != message.at("params").at("id").int())
-    else => if line != done(0) {
-      id = message.at("id").int()
+  match decode(line) {
+    :request(id, name) => @requests.push((id, Topic.from_name(name) else panic("unknown name")))
+    :withdrawal(id) => @requests.retain(request => request.0 != id)
+    :reply(none) => panic("the server closed the connection")
+    :reply(some(id)) => if line != done(0) {
       _ = @open.remove(@open.find(id) else panic("a reply to a call that isn't open"))
 
       // A comparison only fails because of what its own client did.
@@ -1098,17 +1035,6 @@ test "whatever clients do at once, each comparison gets one reply" (
 
     expect players.all(player => player.open.is_empty() and player.requests.is_empty())
   })
-}
-
-// The result of a comparison in which we read theirs, and they reject just one example of ours.
-fn they_reject(id: Int, example: Str, at: Str, reason: Str) -> Text {
-  entry = json.object().text("at", at).text("reason", reason).raw("example", example).finish()
-  result(
-    id,
-    `{"compatible":false,"they_read_ours":{"readable":false,"incompatibilities":[`
-      + entry
-      + `]},"we_read_theirs":{"readable":true}}`,
-  )
 }
 
 test "a name before `or null` is asked for once" {

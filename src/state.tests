@@ -1,5 +1,6 @@
 import json
 import random { Rng }
+import ./wire
 
 fn name_of(text: Str) -> Name { Name.of(text) else panic("bad name") }
 
@@ -132,15 +133,14 @@ fn View.take_request(edit self, person: Person, topic: Topic) -> RequestNumber? 
 }
 
 fn View.hear(edit self, person: Person, line: Str) {
-  message = json.parse(line)
-  match message.at("method").as_text() else "reply" {
-    "get_definition" => {
-      topic = Topic.from_name(message.at("params").at("name").text()) else panic("unknown name")
-      @asked[message.at("id").int()] = (person, topic)
-    }
+  match wire.decode(line) {
+    :request(id, name) => @asked[id] = (person, Topic.from_name(name) else panic("unknown name"))
     // Only a request that's open is withdrawn, and only a call that's open gets a reply.
-    "cancel" => expect @asked.swap_remove(message.at("params").at("id").int())?.0 == person
-    else => expect @open.swap_remove((person, Ticket.all[message.at("id").int()])) is not none
+    :withdrawal(id) => expect @asked.swap_remove(id)?.0 == person
+    :reply(id) => {
+      ticket = Ticket.all[id else panic("a reply has an id")]
+      expect @open.swap_remove((person, ticket)) is not none
+    }
   }
 }
 
