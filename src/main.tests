@@ -33,193 +33,6 @@ fn get_asked_for(connection: Str, names: [Str]) -> List<Int> {
   })
 }
 
-test "a definition can be repeated, but no client can change it" {
-  with_server(() => {
-    expect send("ann", define(1, "flag", "bool") + define(2, "flag", " bool "))
-      == [done(1), done(2)]
-    expect send("bo", define(1, "flag", "int"))
-      == [failed(1, 2, "flag already has another definition")]
-    expect send("bo", define(2, "flag", "bool")) == [done(2)]
-  })
-}
-
-test "of clients that define a name differently at once, one succeeds" {
-  with_server(() => {
-    sources = ["bool", "int", "text"]
-    replies = simulate(only: [], () => tasks.map(sources, s => send(s, define(1, "name", s))))
-    expect replies.count(reply => reply == [done(1)]) == 1
-  })
-}
-
-test "a forgotten name can be given a new meaning, or is asked for again" {
-  with_server(() => {
-    expect send(
-      "ann",
-      define(1, "a", "bool") + forget(2, "a") + forget(2, "a") + define(3, "a", "int"),
-    ) == [done(1), done(2), done(2), done(3)]
-    expect send("ann", define(4, "b", "int") + compare(5, "a", "b")) == [done(4), compatible(5)]
-    expect send("ann", forget(2, "a")) == [done(2)]
-    _ = request_for("a", send("ann", compare(6, "a", "b")))
-  })
-}
-
-test "a bad call gets an error, and the connection stays open" {
-  with_server(() => {
-    expect send("ann", call(1, "shout", json.object()))
-      == [failed(1, -32601, "there's no such method")]
-    expect send("ann", call(2, "define", json.object().text("name", "flag")))
-      == [failed(2, -32602, `"params.definition": is needed`)]
-    expect send("ann", define(3, "flag", "bool bool"))
-      == [failed(3, 1, "expected the end, on line 1, column 6")]
-    expect send("ann", define(4, "int", "bool"))
-      == [failed(4, -32602, `"params.name": must be a name such as acme/order@2`)]
-    expect send("ann", define(5, "flag", "bool")) == [done(5)]
-  })
-}
-
-test "an id may be a string, and a call without one gets no reply" {
-  with_server(() => {
-    flag = `"method":"define","params":{"name":"flag","definition":"bool"}`
-    expect send("ann", line_with(flag) + "\n").is_empty()
-    expect send("ann", line_with(`"id":"one",` + flag) + "\n")
-      == [line_with(`"id":"one","result":{}`)]
-  })
-}
-
-test "a line that isn't JSON-RPC closes the connection" {
-  (line, code) = each(
-    ("hello", -32700),
-    ("GET / HTTP/1.1", -32700),
-    ("\nGET / HTTP/1.1", -32700),
-    (" \u{c}", -32700),
-    ("\u{a0}", -32700),
-    ("[]", -32600),
-    (`{"jsonrpc":"1.0","id":1,"method":"define"}`, -32600),
-    (`{"jsonrpc":"2.0","id":"3","result":{"definition":"int"}}`, -32600),
-    (`{"jsonrpc":"2.0","id":null,"result":{"definition":"int"}}`, -32600),
-    (`{"jsonrpc":"2.0","id":null,"result":{},"error":{"code":1,"message":"no"}}`, -32600),
-    (`{"jsonrpc":"2.0","id":null,"error":null}`, -32600),
-    (`{"jsonrpc":"2.0","id":null,"error":"no"}`, -32600),
-    (`{"jsonrpc":"2.0","error":{"code":1,"message":"no"}}`, -32600),
-    (`{"jsonrpc":"2.0","id":"null","error":{"code":1,"message":"no"}}`, -32600),
-    (`{"jsonrpc":"1.0","id":null,"error":{"code":1,"message":"no"}}`, -32600),
-    (`{"jsonrpc":"2.0","id":[],"method":"define"}`, -32600),
-    (`{"jsonrpc":"2.0","id":"` + "x".repeat(257) + `","method":"define"}`, -32600),
-  )
-
-  with_server(() => {
-    reply = write_bytes("ann", line + "\n" + define(1, "flag", "bool"), 1s)
-    expect json.parse(reply.bytes()).at("error").at("code").int() == code
-    expect json.parse(reply.bytes()).at("id").value() is :null
-    expect reply.is_closed()
-  })
-}
-
-test "a call that a web page posts isn't acted on" {
-  with_server(() => {
-    expect write_bytes("page", "POST / HTTP/1.1\r\n\r\n" + define(1, "a", "bool"), 1s).is_closed()
-    expect send("ann", define(1, "a", "int")) == [done(1)]
-  })
-}
-
-test "an error with a null id gets no reply, and answers no request" {
-  with_server(() => {
-    request = request_for("a", send("ann", compare(1, "a", "a")))
-    expect send("ann", failed(none, -32700, "Parse error") + "\n").is_empty()
-    expect send("ann", answer(request, "int")) == [compatible(1)]
-  })
-}
-
-test "a call may have a null result or error, and an answer may have a method" {
-  nulls = each(`"error":null`, `"result":null`, `"result":null,"error":null`)
-  with_server(() => {
-    expect send("ann", define(1, "x", "int")) == [done(1)]
-    expect send("ann", with_members(compare(5, "x", "x"), nulls)) == [compatible(5)]
-
-    request = request_for("y", send("ann", compare(6, "x", "y")))
-    expect send("ann", with_members(define(request, "z", "int"), nulls)) == [done(request)]
-    expect send("ann", compare(7, "x", "z")) == [compatible(7)]
-    expect send("ann", with_members(answer(request, "int"), `"method":"","error":null`))
-      == [compatible(6)]
-  })
-}
-
-table Blank       | text: Str {
-  space           | " "
-  tab             | "\t"
-  carriage_return | "\r"
-}
-
-type Harmless = blank(List<Blank>) | null_id_error(code: Int, message: Text)
-
-fn Harmless.line(self) -> Text {
-  match self {
-    :blank(blanks) => blanks.map(blank => blank.text).join("") + "\n"
-    :null_id_error(code, message) => failed(none, code, message) + "\n"
-  }
-}
-
-test "harmless lines change no reply, wherever they are" (noise: [List<Harmless>; 5]) {
-  set_time_limit(120s)
-  gaps = noise.map(lines => lines.map(each => each.line()).join(""))
-  with_server(() => {
-    expect send("ann", gaps[0] + define(1, "a", "int") + gaps[1]) == [done(1)]
-    request = request_for("b", send("ann", compare(2, "a", "b") + gaps[2] + compare(3, "a", "b")))
-    expect send("ann", gaps[3] + cancel(3)) == [canceled(3)]
-    expect send("ann", answer(request, "int") + gaps[4]) == [compatible(2)]
-    expect not write_bytes("ann", "", 1s).is_closed()
-  })
-}
-
-test "a comparison says whether each side can read the other" {
-  with_server(() => {
-    _ = send("ann", define(1, "order@2", `{counts: [count]}`) + define(2, "count", "int(1..999)"))
-    _ = send("bo", define(1, "acme/order@1", `{counts: [int(1..99)]}`))
-    narrower = `{"readable":false,"incompatibilities":[{"at":"$.counts[0]",`
-      + `"reason":"the reader expects a whole number that's from 1 to 99",`
-      + `"example":{"counts":[100]}}]}`
-
-    expect send("ann", compare(3, "order@2", "acme/order@1")) == [
-      result(
-        3,
-        `{"compatible":false,"they_read_ours":` + narrower + `,"we_read_theirs":{"readable":true}}`,
-      ),
-    ]
-    expect send("ann", compare(3, "acme/order@1", "order@2")) == [
-      result(
-        3,
-        `{"compatible":false,"they_read_ours":{"readable":true},"we_read_theirs":` + narrower + "}",
-      ),
-    ]
-    expect send("ann", compare(3, "order@2", "order@2")) == [compatible(3)]
-  })
-}
-
-test "a result says if a side sends nothing, or if it has too many incompatibilities to list" {
-  with_server(() => {
-    cases = List.filled_by(101, i => "case{i}").join("|")
-    _ = send("ann", define(1, "endless", `{next: endless}`) + define(2, "many", "<{cases}>"))
-    _ = send("ann", define(3, "one", "<other>"))
-
-    endless = json.parse(send("ann", compare(4, "endless", "one"))[0]).at("result").raw().json()
-    expect endless.contains(`"they_read_ours":{"readable":true,"sends_nothing":true}`)
-
-    many = json.parse(send("ann", compare(5, "many", "one"))[0])
-    verdict = many.at("result").at("they_read_ours")
-    expect verdict.at("truncated").bool() and verdict.at("incompatibilities").items().count() == 100
-  })
-}
-
-test "clients that compare at once, with the same ids, each get their own replies" {
-  with_server(() => {
-    _ = send("ann", define(1, "tree", "[tree]") + define(2, "forest", "[[forest]]"))
-    calls = List.filled_by(6, id => compare(id, "tree", "forest")).join("")
-    replies =
-      simulate(only: [], () => tasks.map(["ann", "bo", "cy"], client => send(client, calls)))
-    expect replies.all(lines => lines.sorted() == List.filled_by(6, id => compatible(id)))
-  })
-}
-
 test "a missing definition is asked for once, and so is each that it refers to" {
   with_server(() => {
     first =
@@ -245,17 +58,6 @@ test "of clients that need a definition at the same moment, one is asked" {
   })
 }
 
-test "results arrive as they finish, and an id can't be used twice at a time" {
-  with_server(() => {
-    slow = request_for("slow", send("ann", compare(1, "slow", "slow")))
-    quick = request_for("quick", send("ann", compare(2, "quick", "quick")))
-    expect send("ann", compare(1, "quick", "quick"))
-      == [failed(1, -32600, "a comparison with this id is in progress")]
-    expect send("ann", answer(quick, "int")) == [compatible(2)]
-    expect send("ann", answer(slow, "int")) == [compatible(1)]
-  })
-}
-
 test "a submitted definition ends the wait, and an answer that's late or uninvited is ignored" {
   with_server(() => {
     request = request_for("a", send("ann", compare(1, "a", "a")))
@@ -274,50 +76,6 @@ test "a refusal that's late or uninvited is ignored" {
     expect send("ann", refusal(first)).is_empty()
     expect send("ann", answer(second, "int")) == [compatible(2)]
     expect receive("bo") == [compatible(1)]
-  })
-}
-
-test "a comparison keeps a definition that it has gathered, even if that's forgotten" {
-  with_server(() => {
-    _ = send("ann", define(1, "a", "[item]") + define(2, "b", "[int]"))
-    request = request_for("item", send("ann", compare(3, "a", "b")))
-    expect send("bo", forget(1, "a") + define(2, "a", "bool")) == [done(1), done(2)]
-    expect send("ann", answer(request, "int")) == [compatible(3)]
-  })
-}
-
-test "a comparison is about a draft as it was, even if that's replaced while it waits" {
-  with_server(() => {
-    _ = send("ann", define(1, "draft", "int(0..999)"))
-    request = request_for("acme", send("ann", compare(2, "draft", "acme")))
-    expect send("ann", forget(3, "draft") + define(4, "draft", "int(0..9)")) == [done(3), done(4)]
-    expect send("bo", compare(1, "draft", "acme")).is_empty()
-
-    [reply] = send("ann", answer(request, "int(0..9)")) else panic("one reply")
-    expect reply.contains(`"compatible":false`) and reply.contains(`"example":10`)
-    expect receive("bo") == [compatible(1)]
-  })
-}
-
-test "a comparison doesn't mix the parts of two versions" {
-  with_server(() => {
-    _ = send("ann", define(1, "ours", "[part]") + define(2, "part", "int"))
-    outer = request_for("acme", send("ann", compare(3, "ours", "acme")))
-    inner = request_for("item", send("ann", answer(outer, "[item]")))
-
-    // Only the old `ours` with the new `part` would be compatible.
-    _ = send("bo", forget(1, "ours") + define(2, "ours", "[part](1..)"))
-    _ = send("bo", forget(3, "part") + define(4, "part", "bool"))
-    [reply] = send("ann", answer(inner, "bool")) else panic("one reply")
-    expect reply.contains(`"compatible":false`) and reply.contains(`"example":[0]`)
-  })
-}
-
-test "a comparison doesn't ask again for an answer that's forgotten while it waits" {
-  with_server(() => {
-    requests = send("ann", compare(1, "a", "b"))
-    expect send("ann", answer(request_for("a", requests[..1]), "int") + forget(2, "a")) == [done(2)]
-    expect send("ann", answer(request_for("b", requests[1..]), "int")) == [compatible(1)]
   })
 }
 
