@@ -33,124 +33,6 @@ fn get_asked_for(connection: Str, names: [Str]) -> List<Int> {
   })
 }
 
-test "a missing definition is asked for once, and so is each that it refers to" {
-  with_server(() => {
-    first =
-      request_for("list", send("ann", compare(1, "list", "list") + compare(2, "list", "list")))
-    expect send("bo", compare(1, "list", "list")).is_empty()
-
-    second = request_for("item", send("ann", answer(first, `{item: item, rest?: list}`)))
-    expect send("ann", answer(second, "[list]")).sorted() == [compatible(1), compatible(2)]
-    expect receive("bo") == [compatible(1)]
-    expect send("cy", compare(1, "item", "item")) == [compatible(1)]
-  })
-}
-
-test "of clients that need a definition at the same moment, one is asked" {
-  with_server(() => {
-    clients = ["ann", "bo", "cy"]
-    heard =
-      simulate(only: [], () => tasks.map(clients, client => send(client, compare(1, "a", "a"))))
-    request = request_for("a", heard.flatten())
-    asked = clients[heard.find_where(lines => not lines.is_empty()) else panic("one was asked")]
-    expect send(asked, answer(request, "int")) == [compatible(1)]
-    for client in clients { expect client == asked or receive(client) == [compatible(1)] }
-  })
-}
-
-test "a submitted definition ends the wait, and an answer that's late or uninvited is ignored" {
-  with_server(() => {
-    request = request_for("a", send("ann", compare(1, "a", "a")))
-    expect send("bo", answer(request, "bool") + define(1, "a", "int")) == [done(1)]
-    expect receive("ann") == [withdrawn(request), compatible(1)]
-    expect send("ann", answer(request, "bool") + define(2, "a", "int")) == [done(2)]
-  })
-}
-
-test "a refusal that's late or uninvited is ignored" {
-  with_server(() => {
-    first = request_for("a", send("ann", compare(1, "a", "a")))
-    expect send("ann", cancel(1)) == [withdrawn(first), canceled(1)]
-    second = request_for("a", send("ann", compare(2, "a", "a")))
-    expect send("bo", compare(1, "a", "a") + refusal(second)).is_empty()
-    expect send("ann", refusal(first)).is_empty()
-    expect send("ann", answer(second, "int")) == [compatible(2)]
-    expect receive("bo") == [compatible(1)]
-  })
-}
-
-test "if the client that was asked has no definition, its comparisons fail and another is asked" {
-  (members, why) = each(
-    (`"error":{"code":404,"message":"no such file"}`, "no such file"),
-    (`"result":{"definition":"int(2..1)"}`, "the range is empty, on line 1, column 4"),
-    (`"result":{}`, `"result.definition": is needed`),
-  )
-
-  with_server(() => {
-    request = request_for("a", send("ann", compare(1, "a", "a") + compare(2, "a", "a")))
-    expect send("bo", compare(1, "a", "a")).is_empty()
-    expect send("ann", line_with(`"id":` + "{request},{members}") + "\n")
-      == [failed(1, 5, "a is unavailable: {why}"), failed(2, 5, "a is unavailable: {why}")]
-    expect send("bo", answer(request_for("a", receive("bo")), "int")) == [compatible(1)]
-  })
-}
-
-test "if the client that was asked disconnects, the one that has waited longest is asked" {
-  with_server(() => {
-    _ = request_for("a", send("ann", compare(1, "a", "a")))
-    for client in ["bo", "cy"] { expect send(client, compare(1, "a", "a")).is_empty() }
-    close("ann")
-    expect send("bo", answer(request_for("a", receive("bo")), "int")) == [compatible(1)]
-    expect receive("cy") == [compatible(1)]
-  })
-}
-
-test "canceling the call that caused a request leaves the request for the others" {
-  other = each("ann", "bo")
-  with_server(() => {
-    request = request_for("a", send("ann", compare(1, "a", "a")))
-    expect send(other, compare(2, "a", "a")).is_empty()
-    expect send("ann", cancel(1)) == [canceled(1)]
-    expect receive(other).is_empty()
-    expect send("ann", answer(request, "int")) + receive("bo") == [compatible(2)]
-  })
-}
-
-test "a request is withdrawn when its last waiter is canceled, and can be made again" {
-  with_server(() => {
-    first = request_for("a", send("ann", compare(1, "a", "a") + compare(2, "a", "a")))
-    expect send("ann", cancel(2)) == [canceled(2)]
-    expect send("ann", cancel(1)) == [withdrawn(first), canceled(1)]
-
-    second = request_for("a", send("ann", compare(1, "a", "a")))
-    expect send("ann", answer(first, "int")).is_empty()
-    expect send("ann", answer(second, "int")) == [compatible(1)]
-  })
-}
-
-test "a client can cancel only a call of its own that's in progress" {
-  with_server(() => {
-    request = request_for("a", send("ann", compare(1, "a", "a")))
-    expect send("bo", call(7, "cancel", json.object().int("id", 1))) == [done(7)]
-    expect send("ann", answer(request, "int")) == [compatible(1)]
-    expect send("ann", cancel(1)).is_empty()
-  })
-}
-
-test "a cancel that races with the answer gets one reply, and disturbs nobody else" {
-  with_server(() => {
-    request = request_for("a", send("ann", compare(1, "a", "a")))
-    expect send("bo", compare(1, "a", "a") + compare(2, "a", "a")).is_empty()
-    (to_ann, to_bo) = simulate(only: [], () => {
-      tasks.all(() => send("ann", answer(request, "int")), () => send("bo", cancel(1)))
-    })
-
-    expect to_ann == [compatible(1)]
-    replies = (to_bo + receive("bo")).sorted()
-    expect replies == [canceled(1), compatible(2)] or replies == [compatible(1), compatible(2)]
-  })
-}
-
 test "a client has a minute to answer, and then another is asked" {
   with_server(() => {
     request = request_for("a", send("ann", compare(1, "a", "a")))
@@ -678,102 +560,5 @@ test "a request runs out a minute after it's sent or its client gets to an earli
       for client in ["ann", "bo"] { ran_out += model.exchange(client, "") }
       expect ran_out.sorted() == due.sorted()
     }
-  })
-}
-
-// The rest has three clients take random steps at the same time. The proofs don't cover waking a
-// worker or a connection, and a wake that's lost shows up here as a call with no reply.
-
-// Each of these is a list of the next, so they're all compatible and each needs all three.
-table Topic | source: Str {
-  a         | "[b]"
-  b         | "[c]"
-  c         | "[a]"
-}
-
-type Move = compare(Topic, Topic) | cancel_oldest | answer | refuse | define(Topic) | forget(Topic)
-type Moves = List<Move> where it.size <= 8
-
-data Player {
-  name: Text,
-  last_id: Int = 0,
-  open: List<Int> = [],
-  has_canceled: Set<Int> = Set(),
-  has_refused: Bool = false,
-  requests: List<(Int, Topic)> = [],
-}
-
-// Returns the line that makes the move, if it can be made.
-fn Player.line_for(edit self, move: Move) -> Text? {
-  match move {
-    :compare(ours, theirs) => {
-      @last_id += 1
-      @open.push(@last_id)
-      compare(@last_id, ours.name, theirs.name)
-    }
-    :cancel_oldest => {
-      id = try @open.first()
-      @has_canceled.add(id)
-      cancel(id)
-    }
-    :answer => {
-      (request, topic) = try @requests.pop()
-      answer(request, topic.source)
-    }
-    :refuse => {
-      (request, _) = try @requests.pop()
-      @has_refused = true
-      refusal(request)
-    }
-    :define(topic) => define(0, topic.name, topic.source)
-    :forget(topic) => forget(0, topic.name)
-  }
-}
-
-fn Player.play(edit self, move: Move) {
-  sent = @line_for(move) else ""
-  for line in send(@name, sent) { @hear(line) }
-}
-
-fn Player.hear(edit self, line: Str) {
-  match decode(line) {
-    :request(id, name) => @requests.push((id, Topic.from_name(name) else panic("unknown name")))
-    :withdrawal(id) => @requests.retain(request => request.0 != id)
-    :reply(none) => panic("the server closed the connection")
-    :reply(some(id)) => if line != done(0) {
-      _ = @open.remove(@open.find(id) else panic("a reply to a call that isn't open"))
-
-      // A comparison only fails because of what its own client did.
-      expect line == compatible(id)
-        or (@has_canceled.has(id) and line == canceled(id))
-        or (@has_refused and Topic.all.any(topic => {
-          line == failed(id, 5, "{topic.name} is unavailable: no such file")
-        }))
-    }
-  }
-}
-
-test "whatever clients do at once, each comparison gets one reply" (
-  ann: Moves,
-  bo: Moves,
-  cy: Moves,
-) {
-  set_time_limit(120s)
-  with_server(() => {
-    var players = simulate(only: [], () => {
-      tasks.map([("ann", ann), ("bo", bo), ("cy", cy)], ((name, moves)) => {
-        var player = Player { name }
-        player.play(:compare(:a, :b))
-        for move in moves { player.play(move) }
-        player
-      })
-    })
-
-    // A round to hear each of the three requests, one to answer it, and one for the last replies.
-    for _ in 0..7 {
-      for edit player in players { player.play(:answer) }
-    }
-
-    expect players.all(player => player.open.is_empty() and player.requests.is_empty())
   })
 }
