@@ -3,6 +3,9 @@ import json
 
 pub fn line_with(members: Str) -> Text { `{"jsonrpc":"2.0",` + members + "}" }
 
+// Gives a call or a reply another id, which is JSON text, in place of 0.
+pub fn with_id(line: Str, id: Str) -> Text { line.replace(`"id":0`, `"id":` + id) }
+
 // What a client sends. Each of these ends in a newline, so that several can be sent together.
 
 pub fn call(id: Int, method: Str, take params: json.Writer) -> Text {
@@ -48,11 +51,19 @@ pub fn compatible(id: Int) -> Text {
 
 // The result of a comparison in which we read theirs, and they reject just one example of ours.
 pub fn they_reject(id: Int, example: Str, at: Str, reason: Str) -> Text {
-  entry = json.object().text("at", at).text("reason", reason).raw("example", example).finish()
+  they_reject_all(id, [(example, at)], reason)
+}
+
+// The same for several examples, each with its position, that are rejected for one reason.
+pub fn they_reject_all(id: Int, examples: [(Str, Str)], reason: Str) -> Text {
+  entries = examples.map(((example, at)) => {
+    json.object().text("at", at).text("reason", reason).raw("example", example).finish()
+  })
+
   result(
     id,
     `{"compatible":false,"they_read_ours":{"readable":false,"incompatibilities":[`
-      + entry
+      + entries.join(",")
       + `]},"we_read_theirs":{"readable":true}}`,
   )
 }

@@ -1,16 +1,10 @@
 // The language of definitions, from a client's line to its result.
 import json
 import server/scenarios
-import ../main { send, with_server }
+import ../main { compared, send, with_server }
 import ../wire { answer, compare, compatible, define, done, failed, request_for, they_reject }
 
 with scenarios
-
-// Defines both sides on a server that has neither, and returns the reply to comparison 3.
-fn compared(ours: Str, theirs: Str) -> Text {
-  expect send("ann", define(1, "ours", ours) + define(2, "theirs", theirs)) == [done(1), done(2)]
-  send("ann", compare(3, "ours", "theirs")).join("\n")
-}
 
 // Which definitions are the same
 
@@ -104,6 +98,21 @@ test "half a surrogate pair in the line's own JSON spoils a label, but not a com
     line = define(3, "a", `<"&\\ud83d"> # %`).replace("&", `\ufffd\ud7ff\ud83d\ude00`)
     expect send("ann", line.replace("%", half)) == [done(3)]
     expect send("ann", define(4, "a", `<"\ufffd\ud7ff😀\\ud83d">`)) == [done(4)]
+  })
+}
+
+// Comments
+
+test "a carriage return doesn't end a comment" {
+  with_server(() => {
+    expect compared("int # the count\ror null", "int") == compatible(3)
+  })
+}
+
+test "a newline after it does" {
+  with_server(() => {
+    expect compared("int # the count\r\nor null", "int")
+      == they_reject(3, "null", "$", "the reader expects a whole number")
   })
 }
 

@@ -1,10 +1,10 @@
 // Which lines are calls, which are ignored, and which close the connection.
 import json
 import server/scenarios { write_bytes }
-import ../main { send, with_server }
+import ../main { receive, send, with_server }
 import ../wire {
   answer, call, cancel, canceled, compare, compatible, define, done, failed, line_with, request_for,
-  with_members,
+  with_id, with_members,
 }
 
 with scenarios
@@ -29,6 +29,29 @@ test "an id may be a string, and a call without one gets no reply" {
     expect send("ann", line_with(flag) + "\n").is_empty()
     expect send("ann", line_with(`"id":"one",` + flag) + "\n")
       == [line_with(`"id":"one","result":{}`)]
+  })
+}
+
+test "an id may have 256 bytes, including its quotes" {
+  (longest, longer) = (json.quote("a".repeat(254)), json.quote("a".repeat(255)))
+  with_server(() => {
+    expect send("ann", with_id(define(0, "flag", "bool"), longest)) == [with_id(done(0), longest)]
+    reply = write_bytes("ann", with_id(define(0, "flag", "bool"), longer), 1s)
+    expect reply.bytes().utf8_lossy()
+      == failed(none, -32600, `"id": must have at most 256 bytes`) + "\n"
+    expect reply.is_closed()
+  })
+}
+
+test "a comparison with no id, or a null one, does nothing" {
+  members = `"method":"compare","params":{"ours":"a","theirs":"a"}`
+  with_server(() => {
+    for id in ["", `"id":null,`] {
+      expect send("ann", line_with(id + members) + "\n").is_empty()
+    }
+
+    _ = request_for("a", send("bo", compare(1, "a", "a")))
+    expect receive("ann").is_empty()
   })
 }
 

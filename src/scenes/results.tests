@@ -2,8 +2,11 @@
 import json
 import tasks
 import server/scenarios
-import ../main { send, with_server }
-import ../wire { answer, compare, compatible, define, failed, request_for, result }
+import ../main { compared, send, with_server }
+import ../wire {
+  answer, compare, compatible, define, done, failed, request_for, result, they_reject,
+  they_reject_all,
+}
 
 with scenarios
 
@@ -43,6 +46,23 @@ test "a result says if a side sends nothing, or if it has too many incompatibili
     many = json.parse(send("ann", compare(5, "many", "one"))[0])
     verdict = many.at("result").at("they_read_ours")
     expect verdict.at("truncated").bool() and verdict.at("incompatibilities").items().count() == 100
+  })
+}
+
+const negative = "the reader expects a whole number that's at least 0"
+
+test "a difference in a named definition is listed once" {
+  with_server(() => {
+    expect send("ann", define(1, "x", "int") + define(2, "y", "int(0..)")) == [done(1), done(2)]
+    expect compared(`{a: x, b: x}`, `{a: y, b: y}`)
+      == they_reject(3, `{"a":-1,"b":0}`, "$.a", negative)
+  })
+}
+
+test "one that's written in two places is listed for each" {
+  with_server(() => {
+    expect compared(`{a: int, b: int}`, `{a: int(0..), b: int(0..)}`)
+      == they_reject_all(3, [(`{"a":-1,"b":0}`, "$.a"), (`{"a":0,"b":-1}`, "$.b")], negative)
   })
 }
 

@@ -5,7 +5,7 @@ import server/scenarios { close }
 import ../main { receive, send, with_server }
 import ../wire {
   answer, call, cancel, canceled, compare, compatible, define, done, failed, line_with, refusal,
-  request_for, withdrawn,
+  request_for, with_id, withdrawn,
 }
 
 with scenarios
@@ -34,6 +34,22 @@ test "of clients that need a definition at the same moment, one is asked" {
     asked = clients[heard.find_where(lines => not lines.is_empty()) else panic("one was asked")]
     expect send(asked, answer(request, "int")) == [compatible(1)]
     for client in clients { expect client == asked or receive(client) == [compatible(1)] }
+  })
+}
+
+test "a comparison waits for 64 definitions at a time" {
+  fields = List.filled_by(100, index => "f{index}: p{index}")
+  with_server(() => {
+    expect send("ann", define(1, "wide", `{` + fields.join(", ") + "}")) == [done(1)]
+    first = send("ann", compare(2, "wide", "wide"))
+    expect first.size == 64
+    answers = List.filled_by(64, at => answer(request_for("p{at}", [first[at]]), "int"))
+    expect send("ann", answers[..63].join("")).is_empty()
+
+    rest = send("ann", answers[63])
+    expect rest.size == 36
+    more = List.filled_by(36, at => answer(request_for("p{64 + at}", [rest[at]]), "int"))
+    expect send("ann", more.join("")) == [compatible(2)]
   })
 }
 
@@ -73,6 +89,15 @@ test "if the client that was asked has no definition, its comparisons fail and a
     expect send("ann", line_with(`"id":` + "{request},{members}") + "\n")
       == [failed(1, 5, "a is unavailable: {why}"), failed(2, 5, "a is unavailable: {why}")]
     expect send("bo", answer(request_for("a", receive("bo")), "int")) == [compatible(1)]
+  })
+}
+
+test "an error quotes up to 200 bytes of a refusal, in whole characters" {
+  (character, sent, quoted) = each(("x", 300, 200), ("€", 100, 66))
+  with_server(() => {
+    request = request_for("a", send("ann", compare(1, "a", "a")))
+    expect send("ann", failed(request, 404, character.repeat(sent)) + "\n")
+      == [failed(1, 5, "a is unavailable: {character.repeat(quoted)}")]
   })
 }
 
@@ -117,6 +142,15 @@ test "a client can cancel only a call of its own that's in progress" {
     expect send("bo", call(7, "cancel", json.object().int("id", 1))) == [done(7)]
     expect send("ann", answer(request, "int")) == [compatible(1)]
     expect send("ann", cancel(1)).is_empty()
+  })
+}
+
+test "canceling an id that's a string leaves the one that's the same number" {
+  with_server(() => {
+    calls = compare(1, "a", "a") + with_id(compare(0, "a", "a"), `"1"`)
+    request = request_for("a", send("ann", calls))
+    expect send("ann", with_id(cancel(0), `"1"`)) == [with_id(canceled(0), `"1"`)]
+    expect send("ann", answer(request, "int")) == [compatible(1)]
   })
 }
 
