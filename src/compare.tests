@@ -25,6 +25,7 @@ test "each incompatibility has an example of its own, shortest first" {
   ]
 }
 
+// How a reason words a missing field, and each type that the reader may expect.
 test report {
   `s = {}; r = {a: int}`           => [`{} at $: the reader requires the field "a"`]
   "s = int; r = bool"              => ["0 at $: the reader expects true or false"]
@@ -112,6 +113,7 @@ test "a null field isn't a missing one" {
     == [`{} at $: the reader requires the field "note"`]
 }
 
+// When a null is rejected, and when a reason mentions that null would do.
 test report {
   "s = int; r = text or null"               => ["0 at $: the reader expects a text, or null"]
   "s = [int]; r = [text] or null"           => ["[0] at $[0]: the reader expects a text"]
@@ -249,6 +251,7 @@ test "a key follows a dot just if it needs no quotes" {
   expect found.at == "$" + step
 }
 
+// Labels that need escapes: how a reason spells them, and how long they are as texts.
 test report {
   `s = {}; r = {"\n": int}`               => [`{} at $: the reader requires the field "\n"`]
   `s = <"\\": int>; r = <"\\">`           => [`{"\\":0} at $: the reader expects the text "\\"`]
@@ -258,7 +261,7 @@ test report {
 
 const no_case = " at $: the reader has no such case"
 
-// A text that's to be rejected can't be one of the reader's words.
+// Texts that are read by a choice. An example can't be one of the reader's words.
 test report {
   `s = text(..0); r = <"">`                          => []
   `s = {t: text(..0)}; r = <""> by t`                => []

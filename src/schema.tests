@@ -7,6 +7,7 @@ fn allowed_by(definitions: Str, message: Str) -> Text {
   roles.map(role => role.name).join(" ")
 }
 
+// Plain values, lists, records, choices and names.
 test allowed_by {
   "a = bool", "false"                       => "sender reader"
   "a = bool", "0"                           => ""
@@ -43,6 +44,7 @@ test allowed_by {
   "a = [b]; b = c; c = b", "[]"             => "sender reader"
 }
 
+// `null` and `or null`, also through aliases and in circles.
 test allowed_by {
   "a = null", "null"                             => "sender reader"
   "a = null", "0"                                => ""
@@ -60,6 +62,7 @@ test allowed_by {
   "a = b; b = a", "null"                         => ""
 }
 
+// Decimals, and that numbers go by value.
 test allowed_by {
   "a = decimal(2, 0.01..9.99)", "0"     => ""
   "a = decimal(2, 0.01..9.99)", "0.01"  => "sender reader"
@@ -72,6 +75,7 @@ test allowed_by {
   "a = int", "3.5"                      => ""
 }
 
+// Maps.
 test allowed_by {
   `a = {*: int}`, `{}`                 => "sender reader"
   `a = {*: int}`, `{"":1,"any key":2}` => "sender reader"
@@ -80,6 +84,7 @@ test allowed_by {
   `a = {*: a}`, `{"x":{"y":{}}}`       => "sender reader"
 }
 
+// Tagged choices.
 test allowed_by {
   `a = <x | y: {n: int}> by t`, `{"t":"x"}`       => "sender reader"
   `a = <x | y: {n: int}> by t`, `{"n":1,"t":"y"}` => "sender reader"

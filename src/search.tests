@@ -20,6 +20,7 @@ fn faults_of(definitions: Str) -> Text {
   findings.faults.join(", ")
 }
 
+// Numbers, texts, lists, records and choices, and definitions that refer to themselves.
 test faults_of {
   "s = int(1..5); r = int(1..9)"                  => ""
   "s = int; r = int(-9..9)"                       => "2 number(10), 3 number(-10)"
@@ -45,6 +46,7 @@ test faults_of {
   "s = [s]; r = [[r](..1)]"                       => "9 list_length(2)"
 }
 
+// Maps, as senders and as readers.
 test faults_of {
   `s = {*: int}; r = {}`                         => `6 unknown_key("")`
   `s = {*: int}; r = {a: int, ...}`              => `2 missing_field("a")`

@@ -1,3 +1,4 @@
+// Returns why the source is invalid, or "none" if it's valid.
 fn complaint(source: Str) -> Text {
   _ = parse(source) catch e { return e.message }
   "none"
@@ -34,6 +35,7 @@ test "the order of fields and cases doesn't matter" {
   expect parse(`{a: int, b: <x | y>,}`) == parse(`{b: <y | x>, a: int}`)
 }
 
+// Names, ranges, labels without quotes, and nesting.
 test complaint {
   ""                                      => "expected a type"
   "9lives"                                => "expected a type"
@@ -50,6 +52,7 @@ test complaint {
   "[".repeat(100_000)                     => "types are nested too deeply"
 }
 
+// `or null`, which isn't a level of nesting.
 test complaint {
   "int or text"                                   => "only null may follow or"
   "int or nulls"                                  => "only null may follow or"
@@ -63,6 +66,7 @@ test complaint {
   "int" + " or null".repeat(100_000)              => "none"
 }
 
+// A decimal's places and the ends of its range.
 test complaint {
   "decimal(0)"                          => "expected from 1 to 18 decimal places"
   "decimal(19)"                         => "expected from 1 to 18 decimal places"
@@ -100,6 +104,7 @@ test "a map has nothing else in its braces" {
   expect parse(source) fails scan.ParseError { .. }
 }
 
+// Tagged choices.
 test complaint {
   "<a: int> by type"           => "the tagged case a can only have a record, written in place"
   "<a: other> by type"         => "the tagged case a can only have a record, written in place"
@@ -140,6 +145,7 @@ test "a label is its code points, however it's written" {
 
 const not_json = "expected a JSON string, without half a surrogate pair"
 
+// Labels in quotes, and how an error spells a label.
 test complaint {
   `{id: int, "id": int}`                   => "id appears twice"
   `<"a\n" | "a\u000a">`                    => `"a\n" appears twice`
