@@ -43,6 +43,19 @@ test "blanks with no newline don't cost a waiting client its result, but half a 
   })
 }
 
+test "a stalled line has a minute, or the idle timeout if it began with a minute of blanks" {
+  (silence, limit) = each((0s, 1m), (50s, 1m), (70s, 10m))
+  with_server(() => {
+    expect send("ann", "  ").is_empty()
+    wait(silence)
+    expect send("ann", `{"jsonrpc"`).is_empty()
+    wait(limit - 5s)
+    expect not write_bytes("ann", "", 1s).is_closed()
+    wait(5s)
+    expect write_bytes("ann", "", 1s).is_closed()
+  })
+}
+
 test "a shutdown waits for neither an idle client nor a definition" {
   with_server(() => {
     expect send("ann", define(1, "flag", "bool")) == [done(1)]
