@@ -5,41 +5,44 @@ spec fn State.is_consistent(self) -> Bool { @is_consistent_except(none) }
 
 // While a change deals with the answer to a request, that answer may not be owed any more.
 spec fn State.is_consistent_except(self, answered: Name?) -> Bool {
-  @calls_are_filed()
+  @comparisons_are_filed()
     and @waiters_agree()
     and @requests_are_filed(answered)
     and @numbers_are_issued()
 }
 
-// A client's id finds its open call, and no other.
-spec fn State.calls_are_filed(self) -> Bool {
-  (every call: CallNumber {
-    if @calls.get(call) is some(open) { @filed_call(open.client, open.id) == call }
+// A client's id finds its open comparison, and no other.
+spec fn State.comparisons_are_filed(self) -> Bool {
+  (every comparison: ComparisonNumber {
+    if @comparisons.get(comparison) is some(open) {
+      @filed_comparison(open.client, open.id) == comparison
+    }
   })
     and every client: ClientNumber, id: rpc.Id {
-      if @filed_call(client, id) is some(call) {
-        @calls.get(call) is some(open) and open.client == client and open.id == id
+      if @filed_comparison(client, id) is some(comparison) {
+        @comparisons.get(comparison) is some(open) and open.client == client and open.id == id
       }
     }
 }
 
-spec fn State.filed_call(self, client: ClientNumber, id: rpc.Id) -> CallNumber? {
-  (try @clients.get(client)).calls.get(id)
+spec fn State.filed_comparison(self, client: ClientNumber, id: rpc.Id) -> ComparisonNumber? {
+  (try @clients.get(client)).comparisons.get(id)
 }
 
-// A call is a waiter of a request for each name that it wants, and of no other.
+// A comparison is a waiter of a request for each name that it wants, and of no other.
 spec fn State.waiters_agree(self) -> Bool {
-  every call: CallNumber, name: Name {
-    @waiter(call, name) == if @wants(call, name) { @calls.get(call)?.client } else { none }
+  every comparison: ComparisonNumber, name: Name {
+    @waiter(comparison, name)
+      == if @wants(comparison, name) { @comparisons.get(comparison)?.client } else { none }
   }
 }
 
-spec fn State.wants(self, call: CallNumber, name: Name) -> Bool {
-  @calls.get(call) is some(open) and open.wanted.has(name)
+spec fn State.wants(self, comparison: ComparisonNumber, name: Name) -> Bool {
+  @comparisons.get(comparison) is some(open) and open.wanted.has(name)
 }
 
-spec fn State.waiter(self, call: CallNumber, name: Name) -> ClientNumber? {
-  (try @requests.get(name)).waiters.get(call)
+spec fn State.waiter(self, comparison: ComparisonNumber, name: Name) -> ClientNumber? {
+  (try @requests.get(name)).waiters.get(comparison)
 }
 
 // A request is for a name that's missing, and its number finds it when its client answers.
@@ -68,9 +71,9 @@ spec fn State.owed(self, client: ClientNumber, number: RequestNumber) -> Name? {
 }
 
 spec fn State.numbers_are_issued(self) -> Bool {
-  @forgotten.last_call <= @last_number
+  @forgotten.last_comparison <= @last_number
     and (every number: Int {
-      if @clients.has(number) or @calls.has(number) { number <= @last_number }
+      if @clients.has(number) or @comparisons.has(number) { number <= @last_number }
     })
     and every name: Name {
       if @requests.get(name) is some(request) { request.number <= @last_number }

@@ -79,10 +79,12 @@ spec fn State.is_just_answered(self, name: Name, now: MonotonicTime) -> Bool {
     and now < deadline
 }
 
-spec fn State.spares_calls_in_time(self, before: State, now: MonotonicTime) -> Bool {
-  every call: CallNumber {
-    if before.calls.has(call) and not @calls.has(call) {
-      any name: Name { before.wants(call, name) and before.is_overdue(name, now) }
+spec fn State.spares_comparisons_in_time(self, before: State, now: MonotonicTime) -> Bool {
+  every comparison: ComparisonNumber {
+    if before.comparisons.has(comparison) and not @comparisons.has(comparison) {
+      any name: Name {
+        before.wants(comparison, name) and before.is_overdue(name, now)
+      }
     }
   }
 }
@@ -155,14 +157,14 @@ fn drop_expired(edit renewals: Renewals, now: MonotonicTime) {
 
 pub fn State.decline_overdue(edit self, edit tx: Tx, now: MonotonicTime) {
   // A comparison only fails if it's waiting for a request that's overdue.
-  claim if (old self).is_consistent() { @spares_calls_in_time(old self, now) }
+  claim if (old self).is_consistent() { @spares_comparisons_in_time(old self, now) }
 
   // None fails if all that it's waiting for has just been answered.
   claim if (old self).is_consistent() {
-    every call: CallNumber {
-      if (old @calls).has(call) and not @calls.has(call) {
+    every comparison: ComparisonNumber {
+      if (old @comparisons).has(comparison) and not @comparisons.has(comparison) {
         any name: Name {
-          (old self).wants(call, name) and not (old self).is_just_answered(name, now)
+          (old self).wants(comparison, name) and not (old self).is_just_answered(name, now)
         }
       }
     }
@@ -192,16 +194,16 @@ pub fn State.decline_overdue(edit self, edit tx: Tx, now: MonotonicTime) {
       }
     }
 
-    invariant @only_closed_calls(old self)
+    invariant @only_closed_comparisons(old self)
     invariant if (old self).is_consistent() { @is_consistent() and @keeps_replies_due(old self) }
 
-    // Declining one request fails calls, and that may have ended this one.
+    // Declining one request fails comparisons, and that may have ended this one.
     if @requests.has(name) { @time_out(edit tx, name) }
   }
 }
 
 fn State.time_out(edit self, edit tx: Tx, name: Name) {
-  claim @only_closed_calls(old self)
+  claim @only_closed_comparisons(old self)
   claim if (old self).is_consistent() { @is_consistent() and @keeps_replies_due(old self) }
   claim if (old self).is_consistent() {
     @replaces_only(old self, name) and @closed_only_waiters(old self, name)

@@ -10,8 +10,8 @@ import ./rpc
 import ./shape { Name }
 
 const max_stored_bytes = 64 << 20
-const max_calls = 10_000
-const max_calls_per_client = 2_000
+const max_comparisons = 10_000
+const max_comparisons_per_client = 2_000
 
 // Each comparison holds the names that it has gathered or has still to fetch. This limits their
 // total.
@@ -26,16 +26,18 @@ const max_unsent_besides_results = 64 << 20
 
 pub const job_added = tasks.Notify.new()
 const outbox_changes = tasks.Notify.new()
-const call_changes = tasks.Notify.new()
+const comparison_changes = tasks.Notify.new()
 
 // These come from one counter, and are never used again, unlike the ids that clients choose.
 pub type ClientNumber = Int
-pub type CallNumber = Int
+pub type ComparisonNumber = Int
 pub type RequestNumber = Int
 
 pub fn outbox_changed(client: ClientNumber) -> tasks.Notify { outbox_changes.derive(client) }
 
-pub fn call_changed(call: CallNumber) -> tasks.Notify { call_changes.derive(call) }
+pub fn comparison_changed(comparison: ComparisonNumber) -> tasks.Notify {
+  comparison_changes.derive(comparison)
+}
 
 // What a client is sent through its outbox. A reply ends a comparison, and any other call gets a
 // receipt, as does a comparison that's refused.
@@ -58,13 +60,13 @@ data Client {
   outbox: Queue<Text> = Queue(),
   unsent_bytes: Int = 0,
   unsent_result_bytes: Int = 0,
-  calls: Table<rpc.Id, CallNumber> = Table(),
+  comparisons: Table<rpc.Id, ComparisonNumber> = Table(),
   asked: Table<RequestNumber, Name> = Table(),
 }
 
 // A comparison that hasn't had its reply yet. It's a waiter of the request for each name in
 // `wanted`.
-data Call { client: ClientNumber, id: rpc.Id, wanted: Set<Name> = Set(), held: Int = 0 }
+data Comparison { client: ClientNumber, id: rpc.Id, wanted: Set<Name> = Set(), held: Int = 0 }
 
 // The server's call to a client for a definition. It belongs to no one comparison, and lasts for as
 // long as any is waiting.
@@ -72,17 +74,17 @@ data Request {
   number: RequestNumber,
   asked: ClientNumber,
   deadline: MonotonicTime,  // unless it's renewed
-  waiters: Table<CallNumber, ClientNumber>,
+  waiters: Table<ComparisonNumber, ClientNumber>,
 }
 
 // Unlike `is_empty`, `any` tells a proof that no key is in the table.
 fn Request.has_waiter(self) -> Bool {
-  claim every call: CallNumber { result or not @waiters.has(call) }
+  claim every comparison: ComparisonNumber { result or not @waiters.has(comparison) }
 
   @waiters.any((_, _) => true)
 }
 
-pub data Job { call: CallNumber, client: ClientNumber, ours: Name, theirs: Name }
+pub data Job { comparison: ComparisonNumber, client: ClientNumber, ours: Name, theirs: Name }
 
 pub shared port Shared = SharedState<State>
 
@@ -90,7 +92,7 @@ pub type State {
   definitions: Table<Name, Frozen<Definition>> = Table(),
   forgotten: Archive = Archive(),
   clients: Table<ClientNumber, Client> = Table(),
-  calls: Table<CallNumber, Call> = Table(),
+  comparisons: Table<ComparisonNumber, Comparison> = Table(),
   requests: Table<Name, Request> = Table(),
   renewals: Renewals = Table(),
   last_answers: Table<ClientNumber, RequestNumber> = Table(),
@@ -140,7 +142,7 @@ spec fn State.replies(self, client: ClientNumber, id: rpc.Id) -> Int {
 
 // The replies that it has been sent, and one more if such a comparison is still open.
 spec fn State.replies_due(self, client: ClientNumber, id: rpc.Id) -> Int {
-  @replies(client, id) + Int(@filed_call(client, id) is not none)
+  @replies(client, id) + Int(@filed_comparison(client, id) is not none)
 }
 
 spec fn State.keeps_replies_due(self, before: State) -> Bool {
@@ -159,11 +161,12 @@ spec fn State.times_withdrawn(self, client: ClientNumber, number: RequestNumber)
   @told.count(sent => sent.0 == client and sent.1 is :withdrawal(about) and about == number)
 }
 
-// The call is a waiter of a request for that name, and an answer to that request would be taken.
-spec fn State.awaits_answer(self, call: CallNumber, name: Name) -> Bool {
-  @wants(call, name)
+// The comparison is a waiter of a request for that name, and an answer to that request would be
+// taken.
+spec fn State.awaits_answer(self, comparison: ComparisonNumber, name: Name) -> Bool {
+  @wants(comparison, name)
     and @requests.get(name) is some(request)
-    and request.waiters.has(call)
+    and request.waiters.has(comparison)
     and @owed(request.asked, request.number) == name
 }
 
@@ -176,9 +179,9 @@ spec fn State.keeps_definitions(self, before: State) -> Bool {
 }
 
 spec fn State.keeps_meanings(self, before: State) -> Bool {
-  every call: CallNumber, name: Name {
-    if before.calls.has(call) and before.meaning(call, name) is some(definition) {
-      identical(@meaning(call, name), some(definition)) or not @calls.has(call)
+  every comparison: ComparisonNumber, name: Name {
+    if before.comparisons.has(comparison) and before.meaning(comparison, name) is some(definition) {
+      identical(@meaning(comparison, name), some(definition)) or not @comparisons.has(comparison)
     }
   }
 }
@@ -187,7 +190,7 @@ fn Client.visit_tables(edit self, edit visitor: Visitor) {
   claim @is_like(old self)
 
   @outbox.visit(edit visitor)
-  @calls.visit(edit visitor)
+  @comparisons.visit(edit visitor)
   @asked.visit(edit visitor)
 }
 
@@ -227,7 +230,7 @@ fn State.visit_tables(edit self, edit visitor: Visitor) {
   @definitions.visit(edit visitor)
   @forgotten.visit_tables(edit visitor)
   visit_clients(edit @clients, edit visitor)
-  @calls.visit(edit visitor)
+  @comparisons.visit(edit visitor)
   visit_requests(edit @requests, edit visitor)
   @renewals.visit(edit visitor)
   @last_answers.visit(edit visitor)
@@ -237,16 +240,21 @@ fn State.visit_tables(edit self, edit visitor: Visitor) {
     identical(@definitions.get(name), (old @definitions).get(name))
   }
 
-  prove every call: CallNumber { identical(@calls.get(call), (old @calls).get(call)) }
+  prove every comparison: ComparisonNumber {
+    identical(@comparisons.get(comparison), (old @comparisons).get(comparison))
+  }
+
   prove every client: ClientNumber, id: rpc.Id {
-    @filed_call(client, id) == (old self).filed_call(client, id)
+    @filed_comparison(client, id) == (old self).filed_comparison(client, id)
   }
 
   prove every client: ClientNumber, number: RequestNumber {
     @owed(client, number) == (old self).owed(client, number)
   }
 
-  prove every call: CallNumber, name: Name { @waiter(call, name) == (old self).waiter(call, name) }
+  prove every comparison: ComparisonNumber, name: Name {
+    @waiter(comparison, name) == (old self).waiter(comparison, name)
+  }
 }
 
 // A longer proof doesn't find this fact about `keys` by itself.
@@ -282,12 +290,12 @@ pub fn State.disconnect(edit self, edit tx: Tx, client: ClientNumber) {
     @clients.has(other) == (other != client and (old @clients).has(other))
   }
 
-  ids = all_keys(@clients.at(client).calls)
+  ids = all_keys(@clients.at(client).comparisons)
   for at, id in ids {
-    invariant @only_closed_calls(old self)
+    invariant @only_closed_comparisons(old self)
     invariant if (old self).is_consistent() {
       @is_consistent() and every other: rpc.Id {
-        if @filed_call(client, other) is not none { ids[at..].has(other) }
+        if @filed_comparison(client, other) is not none { ids[at..].has(other) }
       }
     }
 
@@ -297,10 +305,10 @@ pub fn State.disconnect(edit self, edit tx: Tx, client: ClientNumber) {
       }
     }
 
-    @close(edit tx, @clients.at(client).calls.at(id))
+    @close(edit tx, @clients.at(client).comparisons.at(id))
   }
 
-  prove if (old self).is_consistent() { @has_no_calls_of(client) }
+  prove if (old self).is_consistent() { @has_no_comparisons_of(client) }
   @decline_all(edit tx, client)
   @clients.remove(client)
   @last_answers.remove(client)
@@ -336,8 +344,8 @@ pub fn State.acknowledge(
 
 pub fn State.has_output(self, client: ClientNumber) -> Bool { @clients.at(client).unsent_bytes > 0 }
 
-pub fn State.has_calls(self, client: ClientNumber) -> Bool {
-  not @clients.at(client).calls.is_empty()
+pub fn State.has_comparisons(self, client: ClientNumber) -> Bool {
+  not @clients.at(client).comparisons.is_empty()
 }
 
 pub fn State.is_behind(self, client: ClientNumber) -> Bool {
@@ -357,7 +365,7 @@ pub fn State.take_output(edit self, edit tx: Tx, client: ClientNumber) -> Text {
 }
 
 fn Client.empty_outbox(edit self) -> Text {
-  claim identical(@calls, old @calls) and identical(@asked, old @asked)
+  claim identical(@comparisons, old @comparisons) and identical(@asked, old @asked)
 
   var output = ""
   output.reserve(@unsent_bytes)
@@ -404,26 +412,29 @@ pub fn State.define(edit self, edit tx: Tx, name: Name, definition: Frozen<Defin
   if not @requests.has(name) { return }
   spec stored = self
   waiters = all_keys(@withdraw(edit tx, name))
-  prove every call: CallNumber { waiters.has(call) or stored.waiter(call, name) is none }
+  prove every comparison: ComparisonNumber {
+    waiters.has(comparison) or stored.waiter(comparison, name) is none
+  }
+
   spec withdrawn = self
-  for at, call in waiters {
-    invariant identical(self, State { ..withdrawn, calls: @calls })
-    invariant every other: CallNumber {
-      @calls.get(other)?.client == withdrawn.calls.get(other)?.client
-        and @calls.get(other)?.id == withdrawn.calls.get(other)?.id
+  for at, comparison in waiters {
+    invariant identical(self, State { ..withdrawn, comparisons: @comparisons })
+    invariant every other: ComparisonNumber {
+      @comparisons.get(other)?.client == withdrawn.comparisons.get(other)?.client
+        and @comparisons.get(other)?.id == withdrawn.comparisons.get(other)?.id
     }
 
-    invariant every other: CallNumber, wanted: Name {
+    invariant every other: ComparisonNumber, wanted: Name {
       @wants(other, wanted)
         == (withdrawn.wants(other, wanted) and not (wanted == name and waiters[..at].has(other)))
     }
 
-    edit waiter = @calls.at_to_edit(call)
+    edit waiter = @comparisons.at_to_edit(comparison)
     waiter.wanted.swap_remove(name)
-    if waiter.wanted.is_empty() { tx.wake_all(call_changed(call)) }
+    if waiter.wanted.is_empty() { tx.wake_all(comparison_changed(comparison)) }
   }
 
-  prove if (old self).calls_are_filed() { @calls_are_filed() }
+  prove if (old self).comparisons_are_filed() { @comparisons_are_filed() }
   prove if (old self).waiters_agree() { @waiters_agree() }
   prove if (old self).requests_are_filed(name) {
     stored.requests_are_filed(name) and @requests_are_filed(none)
@@ -436,7 +447,7 @@ pub fn State.define(edit self, edit tx: Tx, name: Name, definition: Frozen<Defin
 pub fn State.forget(edit self, name: Name) fails rpc.Error {
   claim if succeeds { not @definitions.has(name) }
   claim if fails {
-    any call: CallNumber { @calls.has(call) }
+    any comparison: ComparisonNumber { @comparisons.has(comparison) }
   }
 
   claim every other: Name {
@@ -444,22 +455,23 @@ pub fn State.forget(edit self, name: Name) fails rpc.Error {
   }
 
   known = @definitions.get(name) else return
-  if all_keys(@calls).max() is some(newest) { @forgotten.keep(newest, name, known) }
+  if all_keys(@comparisons).max() is some(newest) { @forgotten.keep(newest, name, known) }
   @stored_bytes -= known.size
   @definitions.remove(name)
 }
 
 // Frees the forgotten definitions whose comparisons have all ended.
 pub fn State.free_forgotten(edit self) {
-  @forgotten.drop_before(all_keys(@calls).min() else @last_number + 1)
+  @forgotten.drop_before(all_keys(@comparisons).min() else @last_number + 1)
 }
 
-// The definition that the name had when the call began, or else the first that it's had since.
-fn State.meaning(self, call: CallNumber, name: Name) -> Frozen<Definition>? {
-  @forgotten.get(call, name) else @definitions.get(name)
+// The definition that the name had when the comparison began, or else the first that it's had
+// since.
+fn State.meaning(self, comparison: ComparisonNumber, name: Name) -> Frozen<Definition>? {
+  @forgotten.get(comparison, name) else @definitions.get(name)
 }
 
-// Calls
+// Comparisons
 
 pub fn State.start(
   edit self,
@@ -476,92 +488,106 @@ pub fn State.start(
     }
   }
 
-  // The new call has a job, for a worker to take.
+  // The new comparison has a job, for a worker to take.
   claim if succeeds {
     @jobs.get((old @jobs).size()) is some(job)
-      and @filed_call(client, id) == job.call
+      and @filed_comparison(client, id) == job.comparison
       and (job.client, job.ours, job.theirs) == (client, ours, theirs)
   }
 
   // It begins with the definitions that are stored now.
-  claim if succeeds and (old self).is_consistent() and @filed_call(client, id) is some(call) {
-    every name: Name { identical(@meaning(call, name), @definitions.get(name)) }
+  claim if succeeds
+      and (old self).is_consistent()
+      and @filed_comparison(client, id) is some(comparison) {
+    every name: Name {
+      identical(@meaning(comparison, name), @definitions.get(name))
+    }
   }
 
   // It's only refused for an id that's in use, or for a quota.
   claim if fails {
-    (old self).filed_call(client, id) is not none
-      or (old @calls).size() >= max_calls
-      or ((old @clients).get(client) is some(caller)
-        and caller.calls.size() >= max_calls_per_client)
+    (old self).filed_comparison(client, id) is not none
+      or (old @comparisons).size() >= max_comparisons
+      or ((old @clients).get(client) is some(owner)
+        and owner.comparisons.size() >= max_comparisons_per_client)
   }
 
-  if @clients.at(client).calls.has(id) {
+  if @clients.at(client).comparisons.has(id) {
     fail rpc.Error { kind: :not_a_request, message: "a comparison with this id is in progress" }
   }
 
-  if @calls.size() >= max_calls or @clients.at(client).calls.size() >= max_calls_per_client {
+  if @comparisons.size() >= max_comparisons
+      or @clients.at(client).comparisons.size() >= max_comparisons_per_client {
     fail rpc.Error { kind: :full, message: "too many comparisons are in progress" }
   }
 
-  call = @next_number()
-  @calls.put(call, Call { client, id })
-  @clients.at_to_edit(client).calls.put(id, call)
+  comparison = @next_number()
+  @comparisons.put(comparison, Comparison { client, id })
+  @clients.at_to_edit(client).comparisons.put(id, comparison)
   prove @keeps_requests_filed(old self)
-  prove if (old self).calls_are_filed() and (old self).numbers_are_issued() { @calls_are_filed() }
-  @jobs.push_back(Job { call, client, ours, theirs })
+  prove if (old self).comparisons_are_filed() and (old self).numbers_are_issued() {
+    @comparisons_are_filed()
+  }
+
+  @jobs.push_back(Job { comparison, client, ours, theirs })
   tx.wake_all(job_added)
 }
 
 pub fn State.next_job(edit self) -> Job? { @jobs.pop_front() }
 
-pub fn State.is_open(self, call: CallNumber) -> Bool { @calls.has(call) }
+pub fn State.is_open(self, comparison: ComparisonNumber) -> Bool { @comparisons.has(comparison) }
 
-// Sends a call its reply, unless it has had one.
-pub fn State.finish(edit self, edit tx: Tx, call: CallNumber, outcome: rpc.Outcome) {
-  claim @stays_consistent(old self) and @only_closed_calls(old self) and @owes_no_more(old self)
-  claim not @calls.has(call)
-  claim every other: CallNumber { other == call or @treats_alike(old self, other) }
+// Sends a comparison its reply, unless it has had one.
+pub fn State.finish(edit self, edit tx: Tx, comparison: ComparisonNumber, outcome: rpc.Outcome) {
+  claim @stays_consistent(old self)
+    and @only_closed_comparisons(old self)
+    and @owes_no_more(old self)
+  claim not @comparisons.has(comparison)
+  claim every other: ComparisonNumber { other == comparison or @treats_alike(old self, other) }
 
-  claim if (old self).calls_are_filed() { @keeps_replies_due(old self) }
-  claim if (old @calls).get(call) is some(open) {
+  claim if (old self).comparisons_are_filed() { @keeps_replies_due(old self) }
+  claim if (old @comparisons).get(comparison) is some(open) {
     identical(@told.last(), some((open.client, Notice.reply(open.id, outcome))))
   } else {
     identical(self, old self)
   }
 
-  Call { client, id, .. } = copy (@calls.get(call) else return)
-  @close(edit tx, call)
+  Comparison { client, id, .. } = copy (@comparisons.get(comparison) else return)
+  @close(edit tx, comparison)
   @tell(edit tx, client, :reply(id, outcome))
 }
 
-// The request for that name, if the call is one of its waiters.
+// The request for that name, if the comparison is one of its waiters.
 spec fn State.awaited_request(
   self,
-  call: CallNumber,
+  comparison: ComparisonNumber,
   name: Name,
 ) -> (RequestNumber, ClientNumber, MonotonicTime)? {
   request = try @requests.get(name)
-  if request.waiters.has(call) { (request.number, request.asked, request.deadline) } else { none }
-}
-
-spec fn State.treats_alike(self, before: State, call: CallNumber) -> Bool {
-  @calls.has(call) == before.calls.has(call) and every name: Name {
-    @awaited_request(call, name) == before.awaited_request(call, name)
+  if request.waiters.has(comparison) {
+    (request.number, request.asked, request.deadline)
+  } else {
+    none
   }
 }
 
-// Does nothing if the client has no such call, since the reply may be on its way.
+spec fn State.treats_alike(self, before: State, comparison: ComparisonNumber) -> Bool {
+  @comparisons.has(comparison) == before.comparisons.has(comparison) and every name: Name {
+    @awaited_request(comparison, name) == before.awaited_request(comparison, name)
+  }
+}
+
+// Does nothing if the client has no such comparison, since the reply may be on its way.
 pub fn State.cancel(edit self, edit tx: Tx, client: ClientNumber, id: rpc.Id) {
-  // Every other call stays open, and waits for the same requests as before.
-  claim every other: CallNumber {
-    if (old self).filed_call(client, id) != other { @treats_alike(old self, other) }
+  // Every other comparison stays open, and waits for the same requests as before.
+  claim every other: ComparisonNumber {
+    if (old self).filed_comparison(client, id) != other { @treats_alike(old self, other) }
   }
 
   // Those requests can still be answered, and their clients aren't told to stop.
   claim if (old self).is_consistent() {
-    every other: CallNumber, name: Name {
-      if (old self).wants(other, name) and (old self).filed_call(client, id) != other {
+    every other: ComparisonNumber, name: Name {
+      if (old self).wants(other, name) and (old self).filed_comparison(client, id) != other {
         @awaits_answer(other, name)
           and @requests.get(name) is some(request)
           and @times_withdrawn(request.asked, request.number)
@@ -570,72 +596,85 @@ pub fn State.cancel(edit self, edit tx: Tx, client: ClientNumber, id: rpc.Id) {
     }
   }
 
-  // The call itself gets its reply.
-  claim if (old self).filed_call(client, id) is some(call) { not @is_open(call) }
+  // The comparison itself gets its reply.
+  claim if (old self).filed_comparison(client, id) is some(comparison) { not @is_open(comparison) }
 
-  call = copy (@clients.at(client).calls.get(id) else return)
-  @finish(edit tx, call, :error(rpc.Error { kind: :canceled, message: "canceled" }))
+  comparison = copy (@clients.at(client).comparisons.get(id) else return)
+  @finish(edit tx, comparison, :error(rpc.Error { kind: :canceled, message: "canceled" }))
 }
 
-fn State.close(edit self, edit tx: Tx, call: CallNumber) {
-  claim not @calls.has(call)
-  claim every other: CallNumber { other == call or @treats_alike(old self, other) }
+fn State.close(edit self, edit tx: Tx, comparison: ComparisonNumber) {
+  claim not @comparisons.has(comparison)
+  claim every other: ComparisonNumber { other == comparison or @treats_alike(old self, other) }
 
-  claim @stays_consistent(old self) and @only_closed_calls(old self) and @owes_no_more(old self)
+  claim @stays_consistent(old self)
+    and @only_closed_comparisons(old self)
+    and @owes_no_more(old self)
 
   claim @has_same_replies(old self)
   claim every client: ClientNumber, id: rpc.Id {
-    is_its_own = (old @calls).get(call) is some(open) and (open.client, open.id) == (client, id)
-    @filed_call(client, id) == if is_its_own { none } else { (old self).filed_call(client, id) }
+    is_its_own =
+      (old @comparisons).get(comparison) is some(open) and (open.client, open.id) == (client, id)
+    @filed_comparison(client, id)
+      == if is_its_own { none } else { (old self).filed_comparison(client, id) }
   }
 
-  closed = copy @calls.at(call)
-  @clients.at_to_edit(closed.client).calls.remove(closed.id)
-  @calls.remove(call)
+  closed = copy @comparisons.at(comparison)
+  @clients.at_to_edit(closed.client).comparisons.remove(closed.id)
+  @comparisons.remove(comparison)
   @held -= closed.held
-  tx.wake_all(call_changed(call))
+  tx.wake_all(comparison_changed(comparison))
   spec removed = self
   prove @keeps_requests_filed(old self)
-  prove if (old self).calls_are_filed() { @calls_are_filed() }
+  prove if (old self).comparisons_are_filed() { @comparisons_are_filed() }
   for name in closed.wanted {
     invariant @has_same_replies(old self)
-    invariant @has_same_calls(removed)
+    invariant @has_same_comparisons(removed)
       and @keeps_requests_filed(old self)
       and @owes_no_more(old self)
     invariant if (old self).numbers_are_issued() { @numbers_are_issued() }
-    invariant every other: CallNumber { other == call or @treats_alike(old self, other) }
-    invariant every other: CallNumber, wanted: Name {
+    invariant every other: ComparisonNumber {
+      other == comparison or @treats_alike(old self, other)
+    }
+
+    invariant every other: ComparisonNumber, wanted: Name {
       @waiter(other, wanted)
-        == if other == call and closed.wanted.has(wanted) and not _rest.has(wanted) {
+        == if other == comparison and closed.wanted.has(wanted) and not _rest.has(wanted) {
           none
         } else {
           (old self).waiter(other, wanted)
         }
     }
 
-    @stop_waiting(edit tx, call, name)
+    @stop_waiting(edit tx, comparison, name)
   }
 
-  prove if (old self).calls_are_filed() { @calls_are_filed() }
+  prove if (old self).comparisons_are_filed() { @comparisons_are_filed() }
   prove if (old self).waiters_agree() { @waiters_agree() }
 }
 
 // A request ends with its last waiter.
-fn State.stop_waiting(edit self, edit tx: Tx, call: CallNumber, name: Name) {
-  claim @has_same_calls(old self) and @keeps_requests_filed(old self) and @owes_no_more(old self)
+fn State.stop_waiting(edit self, edit tx: Tx, comparison: ComparisonNumber, name: Name) {
+  claim @has_same_comparisons(old self)
+    and @keeps_requests_filed(old self)
+    and @owes_no_more(old self)
   claim if (old self).numbers_are_issued() { @numbers_are_issued() }
-  claim every other: CallNumber, wanted: Name {
+  claim every other: ComparisonNumber, wanted: Name {
     @waiter(other, wanted)
-      == if other == call and wanted == name { none } else { (old self).waiter(other, wanted) }
+      == if other == comparison and wanted == name {
+        none
+      } else {
+        (old self).waiter(other, wanted)
+      }
   }
 
-  claim every other: CallNumber { other == call or @treats_alike(old self, other) }
+  claim every other: ComparisonNumber { other == comparison or @treats_alike(old self, other) }
 
   claim @has_same_replies(old self)
 
-  @requests.at_to_edit(name).waiters.remove(call)
+  @requests.at_to_edit(name).waiters.remove(comparison)
   prove @keeps_requests_filed(old self)
-  prove every other: CallNumber { other == call or @treats_alike(old self, other) }
+  prove every other: ComparisonNumber { other == comparison or @treats_alike(old self, other) }
   if not @requests.at(name).has_waiter() { _ = @withdraw(edit tx, name) }
 }
 
@@ -643,15 +682,20 @@ fn State.stop_waiting(edit self, edit tx: Tx, call: CallNumber, name: Name) {
 
 pub type Lookup = found(List<Frozen<Definition>>) | waiting | closed
 
-// Returns the definitions if the server has them all. Otherwise the call waits for those it lacks,
-// and the call's client is asked for any that nobody has been asked for yet.
-pub fn State.look_up(edit self, edit tx: Tx, call: CallNumber, names: [Name], held: Size) -> Lookup
-    fails rpc.Error {
-  // Whether or not it has to wait, all the names that the call holds count toward the quota.
-  claim if (old @calls).get(call) is some(was) {
+// Returns the definitions if the server has them all. Otherwise the comparison waits for those it
+// lacks, and the comparison's client is asked for any that nobody has been asked for yet.
+pub fn State.look_up(
+  edit self,
+  edit tx: Tx,
+  comparison: ComparisonNumber,
+  names: [Name],
+  held: Size,
+) -> Lookup fails rpc.Error {
+  // Whether or not it has to wait, all the names that the comparison holds count toward the quota.
+  claim if (old @comparisons).get(comparison) is some(was) {
     total = old @held - was.held + held
     succeeds == (total <= max_held)
-      and (fails or (@held == total and @calls.get(call)?.held == held))
+      and (fails or (@held == total and @comparisons.get(comparison)?.held == held))
   }
 
   // A request that's open is joined, and never replaced by another.
@@ -669,61 +713,61 @@ pub fn State.look_up(edit self, edit tx: Tx, call: CallNumber, names: [Name], he
       == (old self).times_asked(name) + Int(@requests.has(name) and not (old @requests).has(name))
   }
 
-  // An open call is told to wait just when it lacks a name. It then waits for each that it lacks,
-  // and for no other.
+  // An open comparison is told to wait just when it lacks a name. It then waits for each that it
+  // lacks, and for no other.
   claim if succeeds {
-    (result is :closed) == not @is_open(call)
+    (result is :closed) == not @is_open(comparison)
       and (result is :waiting)
-        == (@is_open(call) and any name in names { @meaning(call, name) is none })
+        == (@is_open(comparison) and any name in names { @meaning(comparison, name) is none })
   }
 
   claim if succeeds and result is :waiting and (old self).is_consistent() {
     every name in names {
-      @meaning(call, name) is not none or @awaits_answer(call, name)
+      @meaning(comparison, name) is not none or @awaits_answer(comparison, name)
     }
   }
 
-  claim every other: CallNumber, name: Name {
+  claim every other: ComparisonNumber, name: Name {
     if @wants(other, name) and not (old self).wants(other, name) {
-      other == call and names.has(name)
+      other == comparison and names.has(name)
     }
   }
 
   claim if succeeds and result is :found(found) {
     found.size == names.size
-      and every at, name in names { identical(@meaning(call, name), some(found[at])) }
+      and every at, name in names { identical(@meaning(comparison, name), some(found[at])) }
   }
 
-  if not @calls.has(call) { return :closed }
-  added = held - @calls.at(call).held
+  if not @comparisons.has(comparison) { return :closed }
+  added = held - @comparisons.at(comparison).held
   if @held + added > max_held {
     fail rpc.Error { kind: :full, message: "too many large comparisons are in progress" }
   }
 
   @held += added
-  @calls.at_to_edit(call).held = held
+  @comparisons.at_to_edit(comparison).held = held
 
-  missing = names.filter(name => @meaning(call, name) is none)
+  missing = names.filter(name => @meaning(comparison, name) is none)
   if missing.is_empty() {
-    return :found(names.map(name => @meaning(call, name) else panic("none is missing")))
+    return :found(names.map(name => @meaning(comparison, name) else panic("none is missing")))
   }
 
   for at, name in missing {
-    invariant @calls.get(call)?.held == held
-    invariant every other: CallNumber, wanted: Name {
+    invariant @comparisons.get(comparison)?.held == held
+    invariant every other: ComparisonNumber, wanted: Name {
       @wants(other, wanted)
-        == ((old self).wants(other, wanted) or (other == call and missing[..at].has(wanted)))
+        == ((old self).wants(other, wanted) or (other == comparison and missing[..at].has(wanted)))
     }
 
     invariant if (old self).is_consistent() { @is_consistent() }
 
-    @wait_for(edit tx, call, name)
+    @wait_for(edit tx, comparison, name)
   }
 
   :waiting
 }
 
-fn State.wait_for(edit self, edit tx: Tx, call: CallNumber, name: Name) {
+fn State.wait_for(edit self, edit tx: Tx, comparison: ComparisonNumber, name: Name) {
   proved require not @definitions.has(name)
   claim if (old self).is_consistent() { @is_consistent() }
   claim @keeps_replies_due(old self)
@@ -735,10 +779,11 @@ fn State.wait_for(edit self, edit tx: Tx, call: CallNumber, name: Name) {
 
   claim if (old @requests).get(name) is some(open) { @requests.get(name)?.number == open.number }
 
-  claim @calls.has(call) and @requests.has(name)
-  claim @calls.get(call)?.held == (old @calls).get(call)?.held
-  claim every other: CallNumber, wanted: Name {
-    @wants(other, wanted) == ((old self).wants(other, wanted) or (other, wanted) == (call, name))
+  claim @comparisons.has(comparison) and @requests.has(name)
+  claim @comparisons.get(comparison)?.held == (old @comparisons).get(comparison)?.held
+  claim every other: ComparisonNumber, wanted: Name {
+    @wants(other, wanted)
+      == ((old self).wants(other, wanted) or (other, wanted) == (comparison, name))
   }
 
   claim every other: Name {
@@ -746,20 +791,20 @@ fn State.wait_for(edit self, edit tx: Tx, call: CallNumber, name: Name) {
       == (old self).times_asked(other) + Int(other == name and not (old @requests).has(name))
   }
 
-  client = @calls.at(call).client
+  client = @comparisons.at(comparison).client
   if not @requests.has(name) { @ask(edit tx, client, name, Table()) }
   spec asked = self
   prove if (old self).is_consistent() { @is_consistent() }
-  @requests.at_to_edit(name).waiters.put(call, client)
-  @calls.at_to_edit(call).wanted.add(name)
-  prove if asked.calls_are_filed() { @calls_are_filed() }
+  @requests.at_to_edit(name).waiters.put(comparison, client)
+  @comparisons.at_to_edit(comparison).wanted.add(name)
+  prove if asked.comparisons_are_filed() { @comparisons_are_filed() }
   prove if asked.waiters_agree() { @waiters_agree() }
   prove @keeps_requests_filed(asked)
   prove if asked.numbers_are_issued() { @numbers_are_issued() }
 }
 
-pub fn State.is_waiting(self, call: CallNumber) -> Bool {
-  @calls.get(call) is some(found) and not found.wanted.is_empty()
+pub fn State.is_waiting(self, comparison: ComparisonNumber) -> Bool {
+  @comparisons.get(comparison) is some(found) and not found.wanted.is_empty()
 }
 
 fn State.ask(
@@ -767,13 +812,13 @@ fn State.ask(
   edit tx: Tx,
   client: ClientNumber,
   name: Name,
-  take waiters: Table<CallNumber, ClientNumber>,
+  take waiters: Table<ComparisonNumber, ClientNumber>,
 ) {
   proved require not @requests.has(name)
   claim last Clock.monotonic returned now and @requests.get(name)?.deadline == now + 60s
   claim @requests.get(name) is some(request)
     and identical(@told, old @told + [(client, Notice.request(request.number, name))])
-  claim @has_same_calls(old self) and @has_same_replies(old self)
+  claim @has_same_comparisons(old self) and @has_same_replies(old self)
   claim every other: ClientNumber, number: RequestNumber {
     other == client or @owed(other, number) == (old self).owed(other, number)
   }
@@ -805,7 +850,7 @@ fn State.ask(
       == if (other, each) == (client, number) { name } else { (old self).owed(other, each) }
   }
 
-  prove @has_same_calls(old self)
+  prove @has_same_comparisons(old self)
   prove if (old self).numbers_are_issued()
       and (old self).requests_are_filed(none)
       and not @definitions.has(name) {
@@ -817,17 +862,18 @@ fn State.ask(
 
 // Ends the request for a name, and returns its waiters. A client that has yet to answer is told
 // that it needn't.
-fn State.withdraw(edit self, edit tx: Tx, name: Name) -> Table<CallNumber, ClientNumber> {
+fn State.withdraw(edit self, edit tx: Tx, name: Name) -> Table<ComparisonNumber, ClientNumber> {
   claim not @requests.has(name)
   claim every other: Name {
     other == name or identical(@requests.get(other), (old @requests).get(other))
   }
 
-  claim every call: CallNumber, wanted: Name {
-    @waiter(call, wanted) == if wanted == name { none } else { (old self).waiter(call, wanted) }
+  claim every comparison: ComparisonNumber, wanted: Name {
+    @waiter(comparison, wanted)
+      == if wanted == name { none } else { (old self).waiter(comparison, wanted) }
   }
 
-  claim @has_same_calls(old self)
+  claim @has_same_comparisons(old self)
     and @has_same_replies(old self)
     and @last_number == old @last_number
   claim @keeps_requests_filed(old self) and @owes_no_more(old self)
@@ -846,7 +892,7 @@ fn State.withdraw(edit self, edit tx: Tx, name: Name) -> Table<CallNumber, Clien
 // Returns the name that was asked for, or none if that client owes no such answer.
 fn State.mark_answered(edit self, client: ClientNumber, number: RequestNumber) -> Name? {
   claim result == (old self).owed(client, number)
-  claim @has_same_calls(old self)
+  claim @has_same_comparisons(old self)
     and identical(@requests, old @requests)
     and @last_number == old @last_number
   claim every other: ClientNumber, each: RequestNumber {
@@ -873,7 +919,7 @@ pub fn State.supply(
     succeeds == (old @stored_bytes + definition.size <= max_stored_bytes)
       and if succeeds {
         identical(@definitions.get(name), some(definition))
-          and every call: CallNumber { not @wants(call, name) }
+          and every comparison: ComparisonNumber { not @wants(comparison, name) }
       }
   }
 
@@ -893,13 +939,13 @@ pub fn State.decline(
   number: RequestNumber,
   why: Str,
 ) {
-  // The request ends, no other is replaced, and a call that wasn't waiting for it stays open.
+  // The request ends, no other is replaced, and a comparison that wasn't waiting for it stays open.
   claim if (old self).is_consistent() and (old self).owed(client, number) is some(name) {
     @replaces_only(old self, name) and @closed_only_waiters(old self, name)
   }
 
-  claim @only_closed_calls(old self)
-  claim if (old self).is_consistent() and (old self).has_no_calls_of(client) {
+  claim @only_closed_comparisons(old self)
+  claim if (old self).is_consistent() and (old self).has_no_comparisons_of(client) {
     every other: RequestNumber {
       if @owed(client, other) is not none {
         other != number and (old self).owed(client, other) is not none
@@ -909,9 +955,9 @@ pub fn State.decline(
 
   name = @mark_answered(client, number) else return
   error = rpc.Error { kind: :unavailable, message: "{name} is unavailable: {why}" }
-  own_calls = @requests.at(name).waiters.keys_where((_, caller) => caller == client)
-  prove every call in own_calls { (old self).waiter(call, name) is not none }
-  for call in own_calls.sorted() {
+  own_comparisons = @requests.at(name).waiters.keys_where((_, owner) => owner == client)
+  prove every comparison in own_comparisons { (old self).waiter(comparison, name) is not none }
+  for comparison in own_comparisons.sorted() {
     invariant if (old self).is_consistent() { @closed_only_waiters(old self, name) }
     invariant if (old self).is_consistent() {
       @is_consistent_except(name) and @keeps_replies_due(old self)
@@ -923,7 +969,7 @@ pub fn State.decline(
       }
     }
 
-    @finish(edit tx, call, :error(error))
+    @finish(edit tx, comparison, :error(error))
   }
 
   if @requests.has(name) { @pass_on(edit tx, name) }
@@ -931,11 +977,11 @@ pub fn State.decline(
 
 // Replaces a declined request with one to the client of its oldest waiter.
 fn State.pass_on(edit self, edit tx: Tx, name: Name) {
-  claim @has_same_calls(old self) and @has_same_replies(old self)
+  claim @has_same_comparisons(old self) and @has_same_replies(old self)
   claim if (old self).numbers_are_issued() { @replaces_only(old self, name) }
   claim if (old self).is_consistent_except(name) and not @definitions.has(name) { @is_consistent() }
   claim every client: ClientNumber, number: RequestNumber {
-    if (old self).waiters_agree() and @has_no_calls_of(client) {
+    if (old self).waiters_agree() and @has_no_comparisons_of(client) {
       @owed(client, number) is none or (old self).owed(client, number) is not none
     }
   }
@@ -946,23 +992,23 @@ fn State.pass_on(edit self, edit tx: Tx, name: Name) {
   prove (old self).waiter(oldest, name) == next
 
   @ask(edit tx, next, name, waiters)
-  prove every call: CallNumber, wanted: Name {
-    @waiter(call, wanted) == (old self).waiter(call, wanted)
+  prove every comparison: ComparisonNumber, wanted: Name {
+    @waiter(comparison, wanted) == (old self).waiter(comparison, wanted)
   }
 }
 
 // For a client that will never answer again.
 pub fn State.decline_all(edit self, edit tx: Tx, client: ClientNumber) {
-  claim @only_closed_calls(old self)
-  claim if (old self).is_consistent() and (old self).has_no_calls_of(client) {
+  claim @only_closed_comparisons(old self)
+  claim if (old self).is_consistent() and (old self).has_no_comparisons_of(client) {
     every number: RequestNumber { @owed(client, number) is none }
   }
 
   numbers = all_keys(@clients.at(client).asked).sorted()
   for at, number in numbers {
-    invariant @only_closed_calls(old self)
+    invariant @only_closed_comparisons(old self)
     invariant if (old self).is_consistent() { @is_consistent() and @keeps_replies_due(old self) }
-    invariant if (old self).is_consistent() and (old self).has_no_calls_of(client) {
+    invariant if (old self).is_consistent() and (old self).has_no_comparisons_of(client) {
       every other: RequestNumber {
         if @owed(client, other) is not none { numbers[at..].has(other) }
       }

@@ -37,9 +37,9 @@ test "forgotten definitions have a quota too, until the comparisons that may use
 
 test "comparisons have a quota for each client, and one for the server" {
   var state = State {}, tx = Tx.for_test()
-  clients = List.filled_by(max_calls / max_calls_per_client, _ => state.connect())
+  clients = List.filled_by(max_comparisons / max_comparisons_per_client, _ => state.connect())
   for client in clients {
-    for id in 0..max_calls_per_client { state.start(edit tx, client, "{id}", "a", "a") }
+    for id in 0..max_comparisons_per_client { state.start(edit tx, client, "{id}", "a", "a") }
     expect state.start(edit tx, client, "-1", "a", "a") fails rpc.Error { kind: :full, .. }
   }
 
@@ -54,7 +54,8 @@ test "the names that a comparison holds count toward a quota until it ends" {
   state.define(edit tx, "a", definition.parse("int"))
   client = state.connect()
   for id in ["1", "2"] { state.start(edit tx, client, id, "a", "a") }
-  (first, second) = (state.clients.at(client).calls.at("1"), state.clients.at(client).calls.at("2"))
+  (first, second) =
+    (state.clients.at(client).comparisons.at("1"), state.clients.at(client).comparisons.at("2"))
   for held in 1..=2 {
     expect state.look_up(edit tx, first, ["a"], held) is :found(_)
   }
@@ -69,7 +70,7 @@ test "only what's waiting besides results counts toward a client's limit" {
   client = state.connect()
   state.start(edit tx, client, "1", "a", "a")
   large = json.quote("*".repeat(max_unsent_besides_results))
-  state.finish(edit tx, state.clients.at(client).calls.at("1"), :result(large))
+  state.finish(edit tx, state.clients.at(client).comparisons.at("1"), :result(large))
   expect not state.is_over_limit(client)
   _ = state.take_output(edit tx, client)
   state.acknowledge(edit tx, client, "2", :result(large))
@@ -82,17 +83,17 @@ test "a request doesn't run out while its answer is being parsed" {
   var state = State {}, tx = Tx.for_test()
   client = state.connect()
   state.start(edit tx, client, "1", "a", "a")
-  call = state.clients.at(client).calls.at("1")
-  expect state.look_up(edit tx, call, ["a"], 1) is :waiting
+  comparison = state.clients.at(client).comparisons.at("1")
+  expect state.look_up(edit tx, comparison, ["a"], 1) is :waiting
   Request { number, deadline, .. } = copy state.requests.at("a")
   state.renew_after(client, number, deadline - 1s)
   state.decline_overdue(edit tx, deadline + 1s)
   state.supply(edit tx, client, number, definition.parse("int"))
-  expect state.look_up(edit tx, call, ["a"], 1) is :found(_)
+  expect state.look_up(edit tx, comparison, ["a"], 1) is :found(_)
 }
 
-// The rest takes random steps, and after each one tests the rules about calls and requests as the
-// clients would see them.
+// The rest takes random steps, and after each one tests the rules about comparisons and requests as
+// the clients would see them.
 
 // With so few of each, steps often collide.
 type Person = ann | bo | cy
@@ -113,7 +114,7 @@ fn Topic.to_name(self) -> Name { name_of(@name) }
 
 // What the clients know from the lines that they've sent and received.
 data View {
-  open: Map<(Person, Ticket), List<Topic>> = Map(),  // with what each call still lacks
+  open: Map<(Person, Ticket), List<Topic>> = Map(),  // with what each comparison still lacks
   asked: Map<RequestNumber, (Person, Topic)> = Map(),
   defined: Set<Topic> = Set(),
 }
@@ -135,7 +136,7 @@ fn View.take_request(edit self, person: Person, topic: Topic) -> RequestNumber? 
 fn View.hear(edit self, person: Person, line: Str) {
   match wire.decode(line) {
     :request(id, name) => @asked[id] = (person, Topic.from_name(name) else panic("unknown name"))
-    // Only a request that's open is withdrawn, and only a call that's open gets a reply.
+    // Only a request that's open is withdrawn, and only a comparison that's open gets a reply.
     :withdrawal(id) => expect @asked.swap_remove(id)?.0 == person
     :reply(id) => {
       ticket = Ticket.all[id else panic("a reply has an id")]
@@ -194,8 +195,8 @@ fn Bench.settle(edit self, edit tx: Tx) {
   @state.free_forgotten()
   while @state.next_job() is some(job) { @jobs.push(job) }
   for job in @jobs {
-    if @state.look_up(edit tx, job.call, [job.ours, job.theirs], 2) is :found(_) {
-      @state.finish(edit tx, job.call, :result("0"))
+    if @state.look_up(edit tx, job.comparison, [job.ours, job.theirs], 2) is :found(_) {
+      @state.finish(edit tx, job.comparison, :result("0"))
     }
   }
 
@@ -219,7 +220,7 @@ fn check_rules(steps: [Step]) {
       expect after.asked.count((_, request) => request.1 == topic) == Int(after.needs(topic))
     }
 
-    // A call is only open while it lacks something.
+    // A comparison is only open while it lacks something.
     expect after.open.all((_, lacking) => not lacking.is_empty())
 
     // A request that's still needed is only replaced if the client that was asked let it down.
@@ -228,20 +229,20 @@ fn check_rules(steps: [Step]) {
       expect after.asked.has(number) or not after.needs(topic) or was_let_down
     }
 
-    // Nobody else's call ends because of a cancel, a refusal or a disconnection.
-    for (caller, ticket), _ in before.open {
+    // Nobody else's comparison ends because of a cancel, a refusal or a disconnection.
+    for (owner, ticket), _ in before.open {
       is_bystander = match step {
-        :cancel(person, canceled) => (person, canceled) != (caller, ticket)
-        :refuse(person, _) | :reconnect(person) => person != caller
+        :cancel(person, canceled) => (person, canceled) != (owner, ticket)
+        :refuse(person, _) | :reconnect(person) => person != owner
         else => false
       }
 
-      expect after.open.has((caller, ticket)) or not is_bystander
+      expect after.open.has((owner, ticket)) or not is_bystander
     }
   }
 }
 
-test "calls and requests keep their rules" (steps: List<Step>) { check_rules(steps) }
+test "comparisons and requests keep their rules" (steps: List<Step>) { check_rules(steps) }
 
 fn any_step(edit rng: Rng) -> Step {
   person = Person.all[rng.below(3)]
@@ -259,7 +260,7 @@ fn any_step(edit rng: Rng) -> Step {
   }
 }
 
-test "they keep them in a long run, where many calls wait at once" (seed: u32) {
+test "they keep them in a long run, where many comparisons wait at once" (seed: u32) {
   var rng = random.new(seed), steps = List<Step>()
   for _ in 0..300 { steps.push(any_step(edit rng)) }
   check_rules(steps)

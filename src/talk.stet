@@ -103,7 +103,12 @@ fn has_line(connection: listener.Connection) -> Bool {
 
 fn line_or_output(edit connection: listener.Connection, output: Sender) -> List<u8>? {
   // A client that's waiting for results isn't idle.
-  connection.idle_timeout = if has_calls(output.client) { forever } else { options.idle_timeout }
+  connection.idle_timeout = if has_comparisons(output.client) {
+    forever
+  } else {
+    options.idle_timeout
+  }
+
   connection.mark_idle()  // A shutdown doesn't wait for a connection that is between requests.
   connection.read_line_or(
     max_line_size,
@@ -151,7 +156,7 @@ fn send_last_results(edit connection: listener.Connection, edit output: Sender) 
   client = output.client
   loop {
     shared_state.change(Shared, (state, tx) => state.decline_all(edit tx, client))
-    if not has_calls(client) { return output.flush(edit connection) }
+    if not has_comparisons(client) { return output.flush(edit connection) }
     output.flush(edit connection)
 
     // A shutdown doesn't end this wait, so it has to be short.
@@ -160,8 +165,8 @@ fn send_last_results(edit connection: listener.Connection, edit output: Sender) 
   }
 }
 
-fn has_calls(client: ClientNumber) -> Bool {
-  shared_state.read(Shared, state => state.has_calls(client))
+fn has_comparisons(client: ClientNumber) -> Bool {
+  shared_state.read(Shared, state => state.has_comparisons(client))
 }
 
 fn run_command(client: ClientNumber, id: rpc.Id?, command: rpc.Command) fails rpc.Error {

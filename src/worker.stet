@@ -55,32 +55,35 @@ fn run_jobs() {
 }
 
 fn run_while_open(job: Job) {
-  // A worker only leaves its call open if the server is stopping.
+  // A worker only leaves its comparison open if the server is stopping.
   claim finish(job) called or is_open(job) returned false or is_stopping returned true
 
   tasks.cancel_when(
     () => run(job) catch e { finish(job, :error(e)) },
-    () => _ = state.call_changed(job.call).wait_until(forever, () => not is_open(job)),
+    () => _ = state.comparison_changed(job.comparison).wait_until(forever, () => not is_open(job)),
   )
 
-  // No wait in `run` gives up on an open call. If one ever does, the client mustn't wait forever.
+  // No wait in `run` gives up on an open comparison. If one ever does, the client mustn't wait
+  // forever.
   if not is_stopping() and is_open(job) {
     finish(job, :error(rpc.Error { kind: :internal, message: "the comparison was dropped" }))
   }
 }
 
-fn is_open(job: Job) -> Bool { shared_state.read(Shared, state => state.is_open(job.call)) }
+fn is_open(job: Job) -> Bool {
+  shared_state.read(Shared, state => state.is_open(job.comparison))
+}
 
 fn is_stopping() -> Bool { tasks.is_canceled() }
 
 fn finish(job: Job, outcome: rpc.Outcome) {
-  claim State.finish(call: job.call) called
+  claim State.finish(comparison: job.comparison) called
 
-  shared_state.change(Shared, (state, tx) => state.finish(edit tx, job.call, outcome))
+  shared_state.change(Shared, (state, tx) => state.finish(edit tx, job.comparison, outcome))
 }
 
-// A wait here only gives up if the call has been closed or the server is stopping, and then there's
-// nobody to reply to.
+// A wait here only gives up if the comparison has been closed or the server is stopping, and then
+// there's nobody to reply to.
 fn run(job: Job) fails rpc.Error {
   definitions = gather(job) else return
   _ = slots.run_when_free("client {job.client}", () => max_computing_per_client, forever, () => {
@@ -158,13 +161,13 @@ fn fetch(job: Job, names: [Name], held: Size) -> List<Frozen<Definition>>? {
   loop {
     match shared_state.change(
       Shared,
-      (state, tx) => state.look_up(edit tx, job.call, names, held),
+      (state, tx) => state.look_up(edit tx, job.comparison, names, held),
     ) {
       :found(definitions) => return definitions
       :closed => return none
       :waiting => {
-        has_arrived = state.call_changed(job.call).wait_until(forever, () => {
-          shared_state.read(Shared, state => not state.is_waiting(job.call))
+        has_arrived = state.comparison_changed(job.comparison).wait_until(forever, () => {
+          shared_state.read(Shared, state => not state.is_waiting(job.comparison))
         })
 
         if not has_arrived { return none }

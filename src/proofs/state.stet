@@ -1,14 +1,14 @@
 // What the steps of a change leave alone, for the proofs of the state's claims.
 part of state
 
-// Nothing about clients, calls or definitions has changed.
-spec fn State.has_same_calls(self, before: State) -> Bool {
-  identical(@calls, before.calls)
+// Nothing about clients, comparisons or definitions has changed.
+spec fn State.has_same_comparisons(self, before: State) -> Bool {
+  identical(@comparisons, before.comparisons)
     and identical(@definitions, before.definitions)
     and identical(@forgotten, before.forgotten)
     and (every client: ClientNumber { @clients.has(client) == before.clients.has(client) })
     and every client: ClientNumber, id: rpc.Id {
-      @filed_call(client, id) == before.filed_call(client, id)
+      @filed_comparison(client, id) == before.filed_comparison(client, id)
     }
 }
 
@@ -24,10 +24,12 @@ spec fn State.stays_consistent(self, before: State) -> Bool {
   }
 }
 
-// No call has been opened, and those that are left are as they were.
-spec fn State.only_closed_calls(self, before: State) -> Bool {
-  (every call: CallNumber {
-    if @calls.has(call) { identical(@calls.get(call), before.calls.get(call)) }
+// No comparison has been opened, and those that are left are as they were.
+spec fn State.only_closed_comparisons(self, before: State) -> Bool {
+  (every comparison: ComparisonNumber {
+    if @comparisons.has(comparison) {
+      identical(@comparisons.get(comparison), before.comparisons.get(comparison))
+    }
   })
     and identical(@definitions, before.definitions)
     and identical(@forgotten, before.forgotten)
@@ -35,8 +37,10 @@ spec fn State.only_closed_calls(self, before: State) -> Bool {
 }
 
 spec fn State.closed_only_waiters(self, before: State, name: Name) -> Bool {
-  every call: CallNumber {
-    if before.calls.has(call) and not @calls.has(call) { before.wants(call, name) }
+  every comparison: ComparisonNumber {
+    if before.comparisons.has(comparison) and not @comparisons.has(comparison) {
+      before.wants(comparison, name)
+    }
   }
 }
 
@@ -59,13 +63,13 @@ spec fn State.owes_no_more(self, before: State) -> Bool {
   }
 }
 
-spec fn State.has_no_calls_of(self, client: ClientNumber) -> Bool {
-  every call: CallNumber { @calls.get(call)?.client != client }
+spec fn State.has_no_comparisons_of(self, client: ClientNumber) -> Bool {
+  every comparison: ComparisonNumber { @comparisons.get(comparison)?.client != client }
 }
 
 // Only what's waiting to be sent has changed.
 spec fn State.has_same_tables(self, before: State) -> Bool {
-  @has_same_calls(before)
+  @has_same_comparisons(before)
     and identical(@requests, before.requests)
     and @last_number == before.last_number
     and every client: ClientNumber, number: RequestNumber {
@@ -79,7 +83,7 @@ proof fn same_tables_are_consistent(now: State, before: State) {
 }
 
 spec fn Client.is_like(self, other: Client) -> Bool {
-  (every id: rpc.Id { @calls.get(id) == other.calls.get(id) })
+  (every id: rpc.Id { @comparisons.get(id) == other.comparisons.get(id) })
     and every number: RequestNumber { @asked.get(number) == other.asked.get(number) }
 }
 
@@ -87,7 +91,9 @@ spec fn Request.is_like(self, other: Request) -> Bool {
   @number == other.number
     and @asked == other.asked
     and @deadline == other.deadline
-    and every call: CallNumber { @waiters.get(call) == other.waiters.get(call) }
+    and every comparison: ComparisonNumber {
+      @waiters.get(comparison) == other.waiters.get(comparison)
+    }
 }
 
 spec fn State.has_same_replies(self, before: State) -> Bool {

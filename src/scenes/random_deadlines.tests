@@ -21,7 +21,7 @@ data Asked {
 }
 
 // Has every request that was sent, with each client's in order.
-data Timetable { requests: List<Asked> = [], round: Int = 0, calls: Int = 0 }
+data Timetable { requests: List<Asked> = [], round: Int = 0, last_id: Int = 0 }
 
 fn Timetable.end_of_minute(self) -> Int { @round + rounds_per_minute - 1 }
 
@@ -29,11 +29,11 @@ fn Timetable.any_line(edit self, edit rng: Rng, client: Str) -> Text {
   name = "name{2 * @round + rng.below(6)}"
   match rng.below(10) {
     0 => define(0, name, "int")
-    1 => cancel(@calls - rng.below(6))
+    1 => cancel(@last_id - rng.below(6))
     2..=5 if not @requests.is_empty() => @any_answer(edit rng, client)
     else => {
-      @calls += 1
-      compare(@calls, name, name)
+      @last_id += 1
+      compare(@last_id, name, name)
     }
   }
 }
