@@ -29,10 +29,10 @@ fn State.last_answered(self, client: ClientNumber) -> RequestNumber {
   @last_answers.get(client) else client
 }
 
-// Begins the minute again for the requests that the client was sent after the one that it's
-// answering, if that one is open or is later than any that it has answered. Withdrawn requests
-// aren't remembered, so any number that has been issued may be one.
-pub fn State.renew_after(
+// Records how far the client has got with its answers, and when. If it's answering a request that's
+// open, or that's later than any that it has answered, its later requests get a new minute.
+// Withdrawn requests aren't remembered, so any number that has been issued may be one.
+pub fn State.record_answer(
   edit self,
   client: ClientNumber,
   number: RequestNumber,

@@ -18,11 +18,11 @@ const max_comparisons_per_client = 2_000
 const max_held = 4_000_000
 
 // A client's comparisons pause while this much is waiting to be sent to it.
-const max_unsent_bytes = 1 << 20
+const max_unsent_for_comparisons = 1 << 20
 
-// Its calls wait while this much is, apart from results, since one of those may be larger. That's
+// Its calls pause while this much is, apart from results, since one of those may be larger. That's
 // about twice what its comparisons can ask for and withdraw at a time.
-const max_unsent_besides_results = 64 << 20
+const max_unsent_for_calls = 64 << 20
 
 pub const job_added = tasks.Notify.new()
 const outbox_changes = tasks.Notify.new()
@@ -113,11 +113,11 @@ pub type State {
   // A request keeps its own deadline for as long as it's open.
   claim every method { @keeps_deadlines(old self) }
   // Only an answer renews requests, and only the passing of time ends a renewal.
-  claim every pub method except [renew_after, decline_overdue] {
+  claim every pub method except [record_answer, decline_overdue] {
     identical(@renewals, old @renewals)
   }
   // How far a client has got with its answers is remembered for as long as it's connected.
-  claim every pub method except [renew_after] {
+  claim every pub method except [record_answer] {
     every client: ClientNumber {
       @last_answered(client) == (old self).last_answered(client) or not @clients.has(client)
     }
@@ -348,17 +348,17 @@ pub fn State.has_comparisons(self, client: ClientNumber) -> Bool {
   not @clients.at(client).comparisons.is_empty()
 }
 
-pub fn State.is_behind(self, client: ClientNumber) -> Bool {
-  @clients.get(client) is some(found) and found.unsent_bytes > max_unsent_bytes
+pub fn State.are_comparisons_paused(self, client: ClientNumber) -> Bool {
+  @clients.get(client) is some(found) and found.unsent_bytes > max_unsent_for_comparisons
 }
 
-pub fn State.is_over_limit(self, client: ClientNumber) -> Bool {
+pub fn State.are_calls_paused(self, client: ClientNumber) -> Bool {
   found = @clients.at(client)
-  found.unsent_bytes - found.unsent_result_bytes > max_unsent_besides_results
+  found.unsent_bytes - found.unsent_result_bytes > max_unsent_for_calls
 }
 
 pub fn State.take_output(edit self, edit tx: Tx, client: ClientNumber) -> Text {
-  if @is_behind(client) { tx.wake_all(outbox_changed(client)) }
+  if @are_comparisons_paused(client) { tx.wake_all(outbox_changed(client)) }
   output = @clients.at_to_edit(client).empty_outbox()
   proof same_tables_are_consistent(self, old self)
   output
@@ -882,15 +882,16 @@ fn State.withdraw(edit self, edit tx: Tx, name: Name) -> Table<ComparisonNumber,
 
   request = copy @requests.at(name)
   @requests.remove(name)
-  if @mark_answered(request.asked, request.number) is not none {
+  if @take_owed(request.asked, request.number) is not none {
     @tell(edit tx, request.asked, :withdrawal(request.number))
   }
 
   request.waiters
 }
 
-// Returns the name that was asked for, or none if that client owes no such answer.
-fn State.mark_answered(edit self, client: ClientNumber, number: RequestNumber) -> Name? {
+// Lets the client off its answer to a request. Returns the name that was asked for, or none if the
+// client owed no such answer.
+fn State.take_owed(edit self, client: ClientNumber, number: RequestNumber) -> Name? {
   claim result == (old self).owed(client, number)
   claim @has_same_comparisons(old self)
     and identical(@requests, old @requests)
@@ -925,7 +926,7 @@ pub fn State.supply(
 
   claim if (old self).owed(client, number) is none { identical(@definitions, old @definitions) }
 
-  name = @mark_answered(client, number) else return
+  name = @take_owed(client, number) else return
   prove if (old self).is_consistent() { @is_consistent_except(name) and not @definitions.has(name) }
   @define(edit tx, name, definition)
 }
@@ -953,7 +954,7 @@ pub fn State.decline(
     }
   }
 
-  name = @mark_answered(client, number) else return
+  name = @take_owed(client, number) else return
   error = rpc.Error { kind: :unavailable, message: "{name} is unavailable: {why}" }
   own_comparisons = @requests.at(name).waiters.keys_where((_, owner) => owner == client)
   prove every comparison in own_comparisons { (old self).waiter(comparison, name) is not none }

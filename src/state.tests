@@ -65,18 +65,18 @@ test "the names that a comparison holds count toward a quota until it ends" {
   expect state.look_up(edit tx, second, ["a"], 1) is :found(_)
 }
 
-test "only what's waiting besides results counts toward a client's limit" {
+test "only what's waiting besides results can pause a client's calls" {
   var state = State {}, tx = Tx.for_test()
   client = state.connect()
   state.start(edit tx, client, "1", "a", "a")
-  large = json.quote("*".repeat(max_unsent_besides_results))
+  large = json.quote("*".repeat(max_unsent_for_calls))
   state.finish(edit tx, state.clients.at(client).comparisons.at("1"), :result(large))
-  expect not state.is_over_limit(client)
+  expect not state.are_calls_paused(client)
   _ = state.take_output(edit tx, client)
   state.acknowledge(edit tx, client, "2", :result(large))
-  expect state.is_over_limit(client)
+  expect state.are_calls_paused(client)
   _ = state.take_output(edit tx, client)
-  expect not state.is_over_limit(client)
+  expect not state.are_calls_paused(client)
 }
 
 test "a request doesn't run out while its answer is being parsed" {
@@ -86,7 +86,7 @@ test "a request doesn't run out while its answer is being parsed" {
   comparison = state.clients.at(client).comparisons.at("1")
   expect state.look_up(edit tx, comparison, ["a"], 1) is :waiting
   Request { number, deadline, .. } = copy state.requests.at("a")
-  state.renew_after(client, number, deadline - 1s)
+  state.record_answer(client, number, deadline - 1s)
   state.decline_overdue(edit tx, deadline + 1s)
   state.supply(edit tx, client, number, definition.parse("int"))
   expect state.look_up(edit tx, comparison, ["a"], 1) is :found(_)

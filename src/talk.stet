@@ -7,7 +7,7 @@ import server/config
 import server/listener
 import ./definition { Definition }
 import ./rpc
-import ./sender { Sender }
+import ./socket_writer { SocketWriter }
 import ./state { ClientNumber, RequestNumber, Shared, State }
 
 const max_line_size = 1 << 20
@@ -16,7 +16,7 @@ pub const options: listener.Options = listener.Options {
   shutdown_timeout: 4s,
   idle_timeout: 10m,
   read_timeout: 60s,
-  write_timeout: sender.stall_timeout,
+  write_timeout: socket_writer.stall_timeout,
   // An HTTP request gets its error like any other bad line. That closes the connection, so nothing
   // that a web page posts is acted on.
   http: true,
@@ -35,13 +35,13 @@ fn disconnect(client: ClientNumber) {
 
 pub fn handle_connection(edit connection: listener.Connection) {
   session = Session { client: shared_state.change(Shared, (state, _) => state.connect()) }
-  var output = Sender(session.client, connection.socket)
-  read_lines(edit connection, edit output) catch reason {
+  var writer = SocketWriter(session.client, connection.socket)
+  read_lines(edit connection, edit writer) catch reason {
     match reason {
-      :closed => finish_input(edit connection, edit output)
+      :closed => finish_input(edit connection, edit writer)
       :too_long | :draining | :full => {
         // `send_goodbye` comes next, and its error has to follow the output.
-        output.flush(edit connection)
+        writer.flush(edit connection)
         connection.mark_idle()
         fail reason
       }
@@ -50,42 +50,42 @@ pub fn handle_connection(edit connection: listener.Connection) {
   }
 }
 
-// Below the limit on calls, this never waits for the client to read, since the client may be
+// Unless its calls are paused, this never waits for the client to read, since the client may be
 // waiting to write.
-fn read_lines(edit connection: listener.Connection, edit output: Sender) {
+fn read_lines(edit connection: listener.Connection, edit writer: SocketWriter) {
   loop {
-    line = next_line(edit connection, edit output) else continue
+    line = next_line(edit connection, edit writer) else continue
     connection.read_timeout = options.read_timeout
 
     // A bad line closes the connection, since the client may be speaking some other protocol.
     input = rpc.parse(line) catch e {
-      output.flush(edit connection)
+      writer.flush(edit connection)
       return connection.send(rpc.goodbye_line(e))
     }
 
-    if input is not :nothing { output.renew() }
-    if input is :call(some(_), _) { wait_until_within_limit(edit output) }
-    act_on(output.client, input)
+    if input is not :nothing { writer.restart_timeout() }
+    if input is :call(some(_), _) { wait_while_calls_are_paused(edit writer) }
+    act_on(writer.client, input)
   }
 }
 
 // Only a call with an id can add to the output without end, so no other line waits for this.
-fn wait_until_within_limit(edit output: Sender) {
-  while shared_state.read(Shared, state => state.is_over_limit(output.client)) {
-    output.wait_for_room_or([])
-    output.send_some()
+fn wait_while_calls_are_paused(edit writer: SocketWriter) {
+  while shared_state.read(Shared, state => state.are_calls_paused(writer.client)) {
+    writer.wait_for_room_or([])
+    writer.send_some()
   }
 }
 
 // Returns none if the wait ends without a line, as when there's something to send.
-fn next_line(edit connection: listener.Connection, edit output: Sender) -> List<u8>? {
+fn next_line(edit connection: listener.Connection, edit writer: SocketWriter) -> List<u8>? {
   // Lines that arrived together get their replies in one write.
   if has_line(connection) { return connection.read_line(max_line_size) }
-  output.send_some()
-  if not output.is_blocked() { return line_or_output(edit connection, output) }
+  writer.send_some()
+  if not writer.is_blocked() { return line_or_output(edit connection, writer) }
 
-  // No read waits while the sender is blocked, so its timeout is the only one that applies.
-  output.wait_for_room_or([connection.socket])
+  // No read waits while the writer is blocked, so its timeout is the only one that applies.
+  writer.wait_for_room_or([connection.socket])
   if Net.peek(connection.socket) is not :quiet {
     connection.fill_buffer()
   } else if listener.is_draining() {
@@ -101,9 +101,9 @@ fn has_line(connection: listener.Connection) -> Bool {
   connection.buffered().has('\n') or connection.buffered_size() > max_line_size + 1
 }
 
-fn line_or_output(edit connection: listener.Connection, output: Sender) -> List<u8>? {
+fn line_or_output(edit connection: listener.Connection, writer: SocketWriter) -> List<u8>? {
   // A client that's waiting for results isn't idle.
-  connection.idle_timeout = if has_comparisons(output.client) {
+  connection.idle_timeout = if has_comparisons(writer.client) {
     forever
   } else {
     options.idle_timeout
@@ -112,8 +112,8 @@ fn line_or_output(edit connection: listener.Connection, output: Sender) -> List<
   connection.mark_idle()  // A shutdown doesn't wait for a connection that is between requests.
   connection.read_line_or(
     max_line_size,
-    state.outbox_changed(output.client),
-    () => output.has_output(),
+    state.outbox_changed(writer.client),
+    () => writer.has_output(),
   ) catch :idle {
     // Blanks with no newline aren't a call that has stalled, so only the idle timeout applies.
     has_only_blanks = connection.buffered_size() > 0 and rpc.is_blank(connection.buffered())
@@ -124,10 +124,10 @@ fn line_or_output(edit connection: listener.Connection, output: Sender) -> List<
 }
 
 // The last line needn't end in a newline. If it's cut short, the error follows the results.
-fn finish_input(edit connection: listener.Connection, edit output: Sender) {
+fn finish_input(edit connection: listener.Connection, edit writer: SocketWriter) {
   var goodbye = ""
-  act_on_last_line(connection, output.client) catch e { goodbye = rpc.goodbye_line(e) }
-  send_last_results(edit connection, edit output)
+  act_on_last_line(connection, writer.client) catch e { goodbye = rpc.goodbye_line(e) }
+  send_last_results(edit connection, edit writer)
   connection.send(goodbye)
 }
 
@@ -152,15 +152,15 @@ fn act_on(client: ClientNumber, input: rpc.Input) {
 }
 
 // A client that has closed its sending side may still be reading, as in `nc < calls`.
-fn send_last_results(edit connection: listener.Connection, edit output: Sender) {
-  client = output.client
+fn send_last_results(edit connection: listener.Connection, edit writer: SocketWriter) {
+  client = writer.client
   loop {
     shared_state.change(Shared, (state, tx) => state.decline_all(edit tx, client))
-    if not has_comparisons(client) { return output.flush(edit connection) }
-    output.flush(edit connection)
+    if not has_comparisons(client) { return writer.flush(edit connection) }
+    writer.flush(edit connection)
 
     // A shutdown doesn't end this wait, so it has to be short.
-    _ = connection.wait_for(state.outbox_changed(client), 250ms, () => output.has_output())
+    _ = connection.wait_for(state.outbox_changed(client), 250ms, () => writer.has_output())
     if listener.is_draining() { fail listener.EndReason.draining }
   }
 }
@@ -216,7 +216,7 @@ fn check_memory() fails rpc.Error {
 
 fn take_answer(client: ClientNumber, request: RequestNumber, answer: rpc.Answer) {
   // Any answer counts, and from when it's read, since a long definition has to wait to be parsed.
-  shared_state.change(Shared, (state, _) => state.renew_after(client, request, Clock.monotonic()))
+  shared_state.change(Shared, (state, _) => state.record_answer(client, request, Clock.monotonic()))
   match answer {
     :source(source) => supply(client, request, source) catch e {
       decline(client, request, e.message)

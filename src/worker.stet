@@ -89,7 +89,7 @@ fn run(job: Job) fails rpc.Error {
   _ = slots.run_when_free("client {job.client}", () => max_computing_per_client, forever, () => {
     // Results can be large, so make no more for a client that isn't reading them.
     has_room = state.outbox_changed(job.client).wait_until(forever, () => {
-      shared_state.read(Shared, state => not state.is_behind(job.client))
+      shared_state.read(Shared, state => not state.are_comparisons_paused(job.client))
     })
 
     if not has_room { return }

@@ -15,7 +15,7 @@ const retry_interval = 1s
 // What a client may send while its connection is ending, before it reads the last of its output.
 const max_read_ahead = 16 << 20
 
-pub type Sender {
+pub type SocketWriter {
   pub readonly client: ClientNumber,
   socket: net.ConnId,
   batch: Text = "",  // what was last taken from the outbox, until all of it is written
@@ -23,55 +23,54 @@ pub type Sender {
   deadline: MonotonicTime,
 }
 
-pub fn Sender.new(client: ClientNumber, socket: net.ConnId) -> Sender {
-  Sender { client, socket, deadline: Clock.monotonic() + stall_timeout }
+pub fn SocketWriter.new(client: ClientNumber, socket: net.ConnId) -> SocketWriter {
+  SocketWriter { client, socket, deadline: Clock.monotonic() + stall_timeout }
 }
 
-pub fn Sender.is_blocked(self) -> Bool { not @batch.is_empty() }
+pub fn SocketWriter.is_blocked(self) -> Bool { not @batch.is_empty() }
 
-pub fn Sender.has_output(self) -> Bool {
+pub fn SocketWriter.has_output(self) -> Bool {
   @is_blocked() or shared_state.read(Shared, state => state.has_output(@client))
 }
 
-// Begins the minute again.
-pub fn Sender.renew(edit self) { @deadline = Clock.monotonic() + stall_timeout }
+pub fn SocketWriter.restart_timeout(edit self) { @deadline = Clock.monotonic() + stall_timeout }
 
 // Writes as much as the socket has room for. Fails if the client has stalled.
-pub fn Sender.send_some(edit self) fails EndReason {
+pub fn SocketWriter.send_some(edit self) fails EndReason {
   if @is_blocked() { @write() }
   if not @is_blocked() and @has_output() {
     @batch = @take_outbox()
-    @renew()
+    @restart_timeout()
     @write()
   }
 
   if @is_blocked() and Clock.monotonic() >= @deadline { fail EndReason.aborted }
 }
 
-fn Sender.take_outbox(self) -> Text {
+fn SocketWriter.take_outbox(self) -> Text {
   shared_state.change(Shared, (state, tx) => state.take_output(edit tx, @client))
 }
 
-fn Sender.write(edit self) fails EndReason {
+fn SocketWriter.write(edit self) fails EndReason {
   :sent(count) = Net.write_some(@socket, @batch.bytes[@written..]) else fail EndReason.aborted
-  if count > 0 { @renew() }
+  if count > 0 { @restart_timeout() }
   @written += count
   if @written == @batch.size { _ = @take_batch() }
 }
 
-fn Sender.take_batch(edit self) -> (Text, Size) {
+fn SocketWriter.take_batch(edit self) -> (Text, Size) {
   (replace(edit @batch, ""), replace(edit @written, 0))
 }
 
 // Waits until `send_some` is worth calling again, or one of `inputs` has something to read.
-pub fn Sender.wait_for_room_or(self, inputs: [net.ConnId]) fails EndReason {
+pub fn SocketWriter.wait_for_room_or(self, inputs: [net.ConnId]) fails EndReason {
   _ = tasks.limit_waits(retry_interval, () => Net.wait_for_any(inputs, [@socket]))
   if tasks.is_canceled() { fail EndReason.aborted }
 }
 
 // Waits until all the output so far is written. That's only for when no more lines will be acted
 // on.
-pub fn Sender.flush(edit self, edit connection: listener.Connection) fails EndReason {
+pub fn SocketWriter.flush(edit self, edit connection: listener.Connection) fails EndReason {
   (batch, written) = @take_batch()
   if not batch.is_empty() {
     connection.send_while_reading(batch.bytes[written..], max_read_ahead)
