@@ -1,6 +1,6 @@
 // The state that all connections share, and its rules. A change runs on a draft, so if it fails or
 // panics, the state stays as it was and the other connections carry on.
-part consistency, deadlines, proofs/state
+part state/clients, state/store, state/deadlines, state/consistency, proofs/state
 
 import shared_state { Queue, SharedState, Table, Tx, Visitor }
 import tasks
@@ -9,7 +9,6 @@ import ./definition { Definition }
 import ./rpc
 import ./shape { Name }
 
-const max_stored_bytes = 64 << 20
 const max_comparisons = 10_000
 const max_comparisons_per_client = 2_000
 
@@ -17,15 +16,7 @@ const max_comparisons_per_client = 2_000
 // total.
 const max_held = 4_000_000
 
-// A client's comparisons pause while this much is waiting to be sent to it.
-const max_unsent_for_comparisons = 1 << 20
-
-// Its calls pause while this much is, apart from results, since one of those may be larger. That's
-// about twice what its comparisons can ask for and withdraw at a time.
-const max_unsent_for_calls = 64 << 20
-
 pub const job_added = tasks.Notify.new()
-const outbox_changes = tasks.Notify.new()
 const comparison_changes = tasks.Notify.new()
 
 // These come from one counter, and are never used again, unlike the ids that clients choose.
@@ -33,35 +24,8 @@ pub type ClientNumber = Int
 pub type ComparisonNumber = Int
 pub type RequestNumber = Int
 
-pub fn outbox_changed(client: ClientNumber) -> tasks.Notify { outbox_changes.derive(client) }
-
 pub fn comparison_changed(comparison: ComparisonNumber) -> tasks.Notify {
   comparison_changes.derive(comparison)
-}
-
-// What a client is sent through its outbox. A reply ends a comparison, and any other call gets a
-// receipt, as does a comparison that's refused.
-type Notice =
-  | reply(id: rpc.Id, outcome: rpc.Outcome)
-  | receipt(id: rpc.Id, outcome: rpc.Outcome)
-  | request(number: RequestNumber, name: Name)
-  | withdrawal(RequestNumber)
-
-fn Notice.line(self) -> Text {
-  match self {
-    :reply(id, outcome) | :receipt(id, outcome) => rpc.reply_line(id, outcome)
-    :request(number, name) => rpc.request_line(number, name)
-    :withdrawal(number) => rpc.cancel_line(number)
-  }
-}
-
-// A connection. Only its own task writes to its socket, so all else goes through its outbox.
-data Client {
-  outbox: Queue<Text> = Queue(),
-  unsent_bytes: Int = 0,
-  unsent_result_bytes: Int = 0,
-  comparisons: Table<rpc.Id, ComparisonNumber> = Table(),
-  asked: Table<RequestNumber, Name> = Table(),
 }
 
 // A comparison that hasn't had its reply yet. It's a waiter of the request for each name in
@@ -170,22 +134,6 @@ spec fn State.awaits_answer(self, comparison: ComparisonNumber, name: Name) -> B
     and @owed(request.asked, request.number) == name
 }
 
-spec fn State.keeps_definitions(self, before: State) -> Bool {
-  every name: Name {
-    if before.definitions.has(name) {
-      identical(@definitions.get(name), before.definitions.get(name))
-    }
-  }
-}
-
-spec fn State.keeps_meanings(self, before: State) -> Bool {
-  every comparison: ComparisonNumber, name: Name {
-    if before.comparisons.has(comparison) and before.meaning(comparison, name) is some(definition) {
-      identical(@meaning(comparison, name), some(definition)) or not @comparisons.has(comparison)
-    }
-  }
-}
-
 fn Client.visit_tables(edit self, edit visitor: Visitor) {
   claim @is_like(old self)
 
@@ -277,201 +225,9 @@ fn State.next_number(edit self) -> Int {
   @last_number
 }
 
-// Clients
-
-pub fn State.connect(edit self) -> ClientNumber {
-  client = @next_number()
-  @clients.put(client, Client {})
-  client
-}
-
-pub fn State.disconnect(edit self, edit tx: Tx, client: ClientNumber) {
-  claim every other: ClientNumber {
-    @clients.has(other) == (other != client and (old @clients).has(other))
-  }
-
-  ids = all_keys(@clients.at(client).comparisons)
-  for at, id in ids {
-    invariant @only_closed_comparisons(old self)
-    invariant if (old self).is_consistent() {
-      @is_consistent() and every other: rpc.Id {
-        if @filed_comparison(client, other) is not none { ids[at..].has(other) }
-      }
-    }
-
-    invariant if (old self).is_consistent() {
-      every other: ClientNumber, each: rpc.Id {
-        other == client or @replies_due(other, each) == (old self).replies_due(other, each)
-      }
-    }
-
-    @close(edit tx, @clients.at(client).comparisons.at(id))
-  }
-
-  prove if (old self).is_consistent() { @has_no_comparisons_of(client) }
-  @decline_all(edit tx, client)
-  @clients.remove(client)
-  @last_answers.remove(client)
-}
-
-fn State.tell(edit self, edit tx: Tx, client: ClientNumber, notice: Notice) {
-  claim identical(@told, old @told + [(client, notice)])
-  claim @clients.get(client) is some(now)
-    and (old @clients).get(client) is some(was)
-    and now.outbox.get(was.outbox.size()) == notice.line()
-  claim @has_same_tables(old self)
-  claim @stays_consistent(old self) by { same_tables_are_consistent(self, old self) }
-
-  line = notice.line()
-  edit receiver = @clients.at_to_edit(client)
-  receiver.unsent_bytes += line.size
-  if notice is :reply(_, :result(_)) { receiver.unsent_result_bytes += line.size }
-  receiver.outbox.push_back(line)
-  @told = proof_only(@told + [(client, notice)])
-  tx.wake_all(outbox_changed(client))
-}
-
-// A call with no id gets no receipt.
-pub fn State.acknowledge(
-  edit self,
-  edit tx: Tx,
-  client: ClientNumber,
-  id: rpc.Id?,
-  outcome: rpc.Outcome,
-) {
-  if id is some(known) { @tell(edit tx, client, :receipt(known, outcome)) }
-}
-
-pub fn State.has_output(self, client: ClientNumber) -> Bool { @clients.at(client).unsent_bytes > 0 }
-
 pub fn State.has_comparisons(self, client: ClientNumber) -> Bool {
   not @clients.at(client).comparisons.is_empty()
 }
-
-pub fn State.are_comparisons_paused(self, client: ClientNumber) -> Bool {
-  @clients.get(client) is some(found) and found.unsent_bytes > max_unsent_for_comparisons
-}
-
-pub fn State.are_calls_paused(self, client: ClientNumber) -> Bool {
-  found = @clients.at(client)
-  found.unsent_bytes - found.unsent_result_bytes > max_unsent_for_calls
-}
-
-pub fn State.take_output(edit self, edit tx: Tx, client: ClientNumber) -> Text {
-  if @are_comparisons_paused(client) { tx.wake_all(outbox_changed(client)) }
-  output = @clients.at_to_edit(client).empty_outbox()
-  proof same_tables_are_consistent(self, old self)
-  output
-}
-
-fn Client.empty_outbox(edit self) -> Text {
-  claim identical(@comparisons, old @comparisons) and identical(@asked, old @asked)
-
-  var output = ""
-  output.reserve(@unsent_bytes)
-  while @outbox.pop_front() is some(line) { output.add(line) }
-  @unsent_bytes = 0
-  @unsent_result_bytes = 0
-  output
-}
-
-// Definitions
-
-// Gives a name its meaning. Repeating a definition is harmless, but changing one is refused.
-pub fn State.define(edit self, edit tx: Tx, name: Name, definition: Frozen<Definition>)
-    fails rpc.Error {
-  claim if succeeds and (old @definitions).get(name) is some(known) {
-    known.shape == definition.shape
-  }
-
-  // A new name gets just what was submitted, if there's room.
-  claim if not (old @definitions).has(name) {
-    succeeds == (old @stored_bytes + definition.size <= max_stored_bytes)
-      and (fails or identical(@definitions.get(name), some(definition)))
-  }
-
-  claim every other: Name {
-    other == name or @definitions.has(other) == (old @definitions).has(other)
-  }
-
-  claim if succeeds and (old self).is_consistent_except(name) and not (old @definitions).has(name) {
-    @is_consistent()
-  }
-
-  if @definitions.get(name) is some(known) {
-    if known.shape == definition.shape { return }
-    fail rpc.Error { kind: :conflict, message: "{name} already has another definition" }
-  }
-
-  if @stored_bytes + definition.size > max_stored_bytes {
-    fail rpc.Error { kind: :full, message: "there's no room for more definitions" }
-  }
-
-  @definitions.put(name, definition)
-  @stored_bytes += definition.size
-  if not @requests.has(name) { return }
-  spec stored = self
-  waiters = all_keys(@withdraw(edit tx, name))
-  prove every comparison: ComparisonNumber {
-    waiters.has(comparison) or stored.waiter(comparison, name) is none
-  }
-
-  spec withdrawn = self
-  for at, comparison in waiters {
-    invariant identical(self, State { ..withdrawn, comparisons: @comparisons })
-    invariant every other: ComparisonNumber {
-      @comparisons.get(other)?.client == withdrawn.comparisons.get(other)?.client
-        and @comparisons.get(other)?.id == withdrawn.comparisons.get(other)?.id
-    }
-
-    invariant every other: ComparisonNumber, wanted: Name {
-      @wants(other, wanted)
-        == (withdrawn.wants(other, wanted) and not (wanted == name and waiters[..at].has(other)))
-    }
-
-    edit waiter = @comparisons.at_to_edit(comparison)
-    waiter.wanted.swap_remove(name)
-    if waiter.wanted.is_empty() { tx.wake_all(comparison_changed(comparison)) }
-  }
-
-  prove if (old self).comparisons_are_filed() { @comparisons_are_filed() }
-  prove if (old self).waiters_agree() { @waiters_agree() }
-  prove if (old self).requests_are_filed(name) {
-    stored.requests_are_filed(name) and @requests_are_filed(none)
-  }
-
-  prove if (old self).numbers_are_issued() { @numbers_are_issued() }
-}
-
-// The comparisons that are in progress go on using the definition.
-pub fn State.forget(edit self, name: Name) fails rpc.Error {
-  claim if succeeds { not @definitions.has(name) }
-  claim if fails {
-    any comparison: ComparisonNumber { @comparisons.has(comparison) }
-  }
-
-  claim every other: Name {
-    other == name or identical(@definitions.get(other), (old @definitions).get(other))
-  }
-
-  known = @definitions.get(name) else return
-  if all_keys(@comparisons).max() is some(newest) { @forgotten.keep(newest, name, known) }
-  @stored_bytes -= known.size
-  @definitions.remove(name)
-}
-
-// Frees the forgotten definitions whose comparisons have all ended.
-pub fn State.free_forgotten(edit self) {
-  @forgotten.drop_before(all_keys(@comparisons).min() else @last_number + 1)
-}
-
-// The definition that the name had when the comparison began, or else the first that it's had
-// since.
-fn State.meaning(self, comparison: ComparisonNumber, name: Name) -> Frozen<Definition>? {
-  @forgotten.get(comparison, name) else @definitions.get(name)
-}
-
-// Comparisons
 
 pub fn State.start(
   edit self,
@@ -677,8 +433,6 @@ fn State.stop_waiting(edit self, edit tx: Tx, comparison: ComparisonNumber, name
   prove every other: ComparisonNumber { other == comparison or @treats_alike(old self, other) }
   if not @requests.at(name).has_waiter() { _ = @withdraw(edit tx, name) }
 }
-
-// Requests for definitions
 
 pub type Lookup = found(List<Frozen<Definition>>) | waiting | closed
 
