@@ -23,6 +23,10 @@ pub table ErrorKind  | code: Int {
 
 pub data Error { kind: ErrorKind, message: Text }
 
+pub fn shutting_down() -> Error {
+  Error { kind: :shutting_down, message: "the server is shutting down" }
+}
+
 // How a call ends. A result is JSON text.
 pub type Outcome = result(Text) | error(Error)
 

@@ -1,14 +1,12 @@
 // Handles one connection: it reads each line, acts on it, and sends the reply.
-import cores
 import net
-import shared_state { Tx }
+import shared_state
 import tasks
-import server/config
 import server/listener
-import ./definition { Definition }
+import ./commands
 import ./rpc
 import ./socket_writer { SocketWriter }
-import ./state { ClientNumber, RequestNumber, Shared, State }
+import ./state { ClientNumber, Shared }
 
 const max_line_size = 1 << 20
 
@@ -65,7 +63,7 @@ fn read_lines(edit connection: listener.Connection, edit writer: SocketWriter) {
 
     if input is not :nothing { writer.restart_timeout() }
     if input is :call(some(_), _) { wait_while_calls_are_paused(edit writer) }
-    act_on(writer.client, input)
+    commands.act_on(writer.client, input)
   }
 }
 
@@ -134,21 +132,11 @@ fn finish_input(edit connection: listener.Connection, edit writer: SocketWriter)
 fn act_on_last_line(connection: listener.Connection, client: ClientNumber) {
   // The listener may have allowed one byte more.
   if connection.buffered_size() > max_line_size { fail line_too_long() }
-  act_on(client, rpc.parse(connection.buffered()))
+  commands.act_on(client, rpc.parse(connection.buffered()))
 }
 
 fn line_too_long() -> rpc.Error {
   rpc.Error { kind: :not_a_request, message: "a line may have at most 1 MiB" }
-}
-
-fn act_on(client: ClientNumber, input: rpc.Input) {
-  match input {
-    :nothing => {}
-    :answer(request, answer) => take_answer(client, request, answer)
-    :call(id, command) => run_command(client, id, command) catch e {
-      shared_state.change(Shared, (state, tx) => state.acknowledge(edit tx, client, id, :error(e)))
-    }
-  }
 }
 
 // A client that has closed its sending side may still be reading, as in `nc < calls`.
@@ -169,76 +157,11 @@ fn has_comparisons(client: ClientNumber) -> Bool {
   shared_state.read(Shared, state => state.has_comparisons(client))
 }
 
-fn run_command(client: ClientNumber, id: rpc.Id?, command: rpc.Command) fails rpc.Error {
-  match command {
-    :define(name, source) => {
-      parsed = parse_definition(source)
-      change_with_receipt(client, id, (state, tx) => state.define(edit tx, name, parsed))
-    }
-    :forget(name) => change_with_receipt(client, id, (state, _) => state.forget(name))
-    :compare(ours, theirs) => {
-      known = id else return  // Without an id, nobody could be told the result.
-      check_memory()
-      shared_state.change(Shared, (state, tx) => state.start(edit tx, client, known, ours, theirs))
-    }
-    :cancel(other) =>
-      change_with_receipt(client, id, (state, tx) => state.cancel(edit tx, client, other))
-    :invalid(error) => fail error
-  }
-}
-
-// The receipt comes before any lines that the change causes, and is dropped with it if it fails.
-fn change_with_receipt(
-  client: ClientNumber,
-  id: rpc.Id?,
-  change: pure fn(edit State, edit Tx) fails rpc.Error,
-) fails rpc.Error {
-  shared_state.change(Shared, (state, tx) => {
-    state.acknowledge(edit tx, client, id, :result(`{}`))
-    change(edit state, edit tx)
-  })
-}
-
-fn parse_definition(source: Str) -> Frozen<Definition> fails rpc.Error {
-  check_memory()
-  if source.size <= 16 << 10 { return definition.parse(source) }
-
-  // A long one would hold up the other connections.
-  cores.compute(() => definition.parse(source))
-    else fail rpc.Error { kind: :shutting_down, message: "the server is shutting down" }
-}
-
-fn check_memory() fails rpc.Error {
-  if not config.has_memory_for_growth() {
-    fail rpc.Error { kind: :full, message: "the server is short of memory" }
-  }
-}
-
-fn take_answer(client: ClientNumber, request: RequestNumber, answer: rpc.Answer) {
-  // Any answer counts, and from when it's read, since a long definition has to wait to be parsed.
-  shared_state.change(Shared, (state, _) => state.record_answer(client, request, Clock.monotonic()))
-  match answer {
-    :source(source) => supply(client, request, source) catch e {
-      decline(client, request, e.message)
-    }
-    :refusal(why) => decline(client, request, why)
-  }
-}
-
-fn supply(client: ClientNumber, request: RequestNumber, source: Str) fails rpc.Error {
-  parsed = parse_definition(source)
-  shared_state.change(Shared, (state, tx) => state.supply(edit tx, client, request, parsed))
-}
-
-fn decline(client: ClientNumber, request: RequestNumber, why: Str) {
-  shared_state.change(Shared, (state, tx) => state.decline(edit tx, client, request, why))
-}
-
 // The listener calls this whenever a connection ends, unless handle_connection returned normally.
 pub fn send_goodbye(socket: net.Conn, reason: listener.EndReason) {
   error = match reason {
     :full => rpc.Error { kind: :full, message: "the server is full" }
-    :draining => rpc.Error { kind: :shutting_down, message: "the server is shutting down" }
+    :draining => rpc.shutting_down()
     :too_long => line_too_long()
     :idle | :stopped(_) | :closed | :aborted => return
   }
