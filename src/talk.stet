@@ -4,22 +4,21 @@ import shared_state
 import tasks
 import server/listener
 import ./commands
+import ./lines
 import ./rpc
 import ./socket_writer { SocketWriter }
 import ./state { ClientNumber, Shared }
 
-const max_line_size = 1 << 20
-
 pub const options: listener.Options = listener.Options {
   shutdown_timeout: 4s,
-  idle_timeout: 10m,
-  read_timeout: 60s,
+  idle_timeout: lines.idle_timeout,
+  read_timeout: lines.partial_line_timeout,
   write_timeout: socket_writer.stall_timeout,
   // An HTTP request gets its error like any other bad line. That closes the connection, so nothing
   // that a web page posts is acted on.
   http: true,
   files_per_connection: 0,
-  memory_per_connection: 2 * max_line_size,
+  memory_per_connection: 2 * lines.max_size,
   // With the longest labels in each `at`, a reply has 180 MB, and four may be sent together.
   limits: tasks.Limits { cpu: :per_slice(10s), memory: 2 << 30 },
 }
@@ -52,8 +51,7 @@ pub fn handle_connection(edit connection: listener.Connection) {
 // waiting to write.
 fn read_lines(edit connection: listener.Connection, edit writer: SocketWriter) {
   loop {
-    line = next_line(edit connection, edit writer) else continue
-    connection.read_timeout = options.read_timeout
+    line = lines.next(edit connection, edit writer)
 
     // A bad line closes the connection, since the client may be speaking some other protocol.
     input = rpc.parse(line) catch e {
@@ -75,52 +73,6 @@ fn wait_while_calls_are_paused(edit writer: SocketWriter) {
   }
 }
 
-// Returns none if the wait ends without a line, as when there's something to send.
-fn next_line(edit connection: listener.Connection, edit writer: SocketWriter) -> List<u8>? {
-  // Lines that arrived together get their replies in one write.
-  if has_line(connection) { return connection.read_line(max_line_size) }
-  writer.send_some()
-  if not writer.is_blocked() { return line_or_output(edit connection, writer) }
-
-  // No read waits while the writer is blocked, so its timeout is the only one that applies.
-  writer.wait_for_room_or([connection.socket])
-  if Net.peek(connection.socket) is not :quiet {
-    connection.fill_buffer()
-  } else if listener.is_draining() {
-    fail listener.EndReason.draining
-  }
-
-  none
-}
-
-// Whether `read_line` would return or fail without waiting.
-fn has_line(connection: listener.Connection) -> Bool {
-  // Until the newline comes, the listener allows one byte more, in case it's a carriage return.
-  connection.buffered().has('\n') or connection.buffered_size() > max_line_size + 1
-}
-
-fn line_or_output(edit connection: listener.Connection, writer: SocketWriter) -> List<u8>? {
-  // A client that's waiting for results isn't idle.
-  connection.idle_timeout = if has_comparisons(writer.client) {
-    forever
-  } else {
-    options.idle_timeout
-  }
-
-  connection.mark_idle()  // A shutdown doesn't wait for a connection that is between requests.
-  connection.read_line_or(
-    max_line_size,
-    state.outbox_changed(writer.client),
-    () => writer.has_output(),
-  ) catch :idle {
-    // Blanks with no newline aren't a call that has stalled, so only the idle timeout applies.
-    has_only_blanks = connection.buffered_size() > 0 and rpc.is_blank(connection.buffered())
-    if not has_only_blanks or connection.read_timeout is none { fail listener.EndReason.idle }
-    connection.read_timeout = none
-    none
-  }
-}
-
 // The last line needn't end in a newline. If it's cut short, the error follows the results.
 fn finish_input(edit connection: listener.Connection, edit writer: SocketWriter) {
   var goodbye = ""
@@ -131,12 +83,8 @@ fn finish_input(edit connection: listener.Connection, edit writer: SocketWriter)
 
 fn act_on_last_line(connection: listener.Connection, client: ClientNumber) {
   // The listener may have allowed one byte more.
-  if connection.buffered_size() > max_line_size { fail line_too_long() }
+  if connection.buffered_size() > lines.max_size { fail lines.too_long() }
   commands.act_on(client, rpc.parse(connection.buffered()))
-}
-
-fn line_too_long() -> rpc.Error {
-  rpc.Error { kind: :not_a_request, message: "a line may have at most 1 MiB" }
 }
 
 // A client that has closed its sending side may still be reading, as in `nc < calls`.
@@ -162,7 +110,7 @@ pub fn send_goodbye(socket: net.Conn, reason: listener.EndReason) {
   error = match reason {
     :full => rpc.Error { kind: :full, message: "the server is full" }
     :draining => rpc.shutting_down()
-    :too_long => line_too_long()
+    :too_long => lines.too_long()
     :idle | :stopped(_) | :closed | :aborted => return
   }
 
