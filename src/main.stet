@@ -6,6 +6,7 @@ import cli
 import net
 import tasks
 import server/listener
+import ./closing
 import ./state { Shared }
 import ./talk
 import ./worker
@@ -24,7 +25,7 @@ fn main() {
       talk.options,
       port => Console.line("listening on {address.line_with_port(port)}"),
       connection => talk.handle_connection(edit connection),
-      talk.send_goodbye,
+      closing.send_goodbye,
       background: worker.run_in_background,
     )
     if not has_listened { tasks.quit(1) }

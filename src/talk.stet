@@ -1,8 +1,8 @@
-// Handles one connection: it reads each line, acts on it, and sends the reply.
-import net
+// Runs one connection: it acts on each of the client's lines, and then closes it.
 import shared_state
 import tasks
 import server/listener
+import ./closing { Ending }
 import ./commands
 import ./lines
 import ./rpc
@@ -33,32 +33,25 @@ fn disconnect(client: ClientNumber) {
 pub fn handle_connection(edit connection: listener.Connection) {
   session = Session { client: shared_state.change(Shared, (state, _) => state.connect()) }
   var writer = SocketWriter(session.client, connection.socket)
-  read_lines(edit connection, edit writer) catch reason {
-    match reason {
-      :closed => finish_input(edit connection, edit writer)
-      :too_long | :draining | :full => {
-        // `send_goodbye` comes next, and its error has to follow the output.
-        writer.flush(edit connection)
-        connection.mark_idle()
-        fail reason
-      }
-      :idle | :stopped(_) | :aborted => fail reason
+  ending = act_on_lines(edit connection, edit writer) catch reason {
+    if reason is :closed {
+      closing.finish_input(edit connection, edit writer)
+    } else {
+      :interrupted(reason)
     }
   }
+
+  closing.close(edit connection, edit writer, ending)
 }
 
 // Unless its calls are paused, this never waits for the client to read, since the client may be
 // waiting to write.
-fn read_lines(edit connection: listener.Connection, edit writer: SocketWriter) {
+fn act_on_lines(edit connection: listener.Connection, edit writer: SocketWriter) -> Ending {
   loop {
     line = lines.next(edit connection, edit writer)
 
     // A bad line closes the connection, since the client may be speaking some other protocol.
-    input = rpc.parse(line) catch e {
-      writer.flush(edit connection)
-      return connection.send(rpc.goodbye_line(e))
-    }
-
+    input = rpc.parse(line) catch e { return :bad_line(e) }
     if input is not :nothing { writer.restart_timeout() }
     if input is :call(some(_), _) { wait_while_calls_are_paused(edit writer) }
     commands.act_on(writer.client, input)
@@ -71,48 +64,4 @@ fn wait_while_calls_are_paused(edit writer: SocketWriter) {
     writer.wait_for_room_or([])
     writer.send_some()
   }
-}
-
-// The last line needn't end in a newline. If it's cut short, the error follows the results.
-fn finish_input(edit connection: listener.Connection, edit writer: SocketWriter) {
-  var goodbye = ""
-  act_on_last_line(connection, writer.client) catch e { goodbye = rpc.goodbye_line(e) }
-  send_last_results(edit connection, edit writer)
-  connection.send(goodbye)
-}
-
-fn act_on_last_line(connection: listener.Connection, client: ClientNumber) {
-  // The listener may have allowed one byte more.
-  if connection.buffered_size() > lines.max_size { fail lines.too_long() }
-  commands.act_on(client, rpc.parse(connection.buffered()))
-}
-
-// A client that has closed its sending side may still be reading, as in `nc < calls`.
-fn send_last_results(edit connection: listener.Connection, edit writer: SocketWriter) {
-  client = writer.client
-  loop {
-    shared_state.change(Shared, (state, tx) => state.decline_all(edit tx, client))
-    if not has_comparisons(client) { return writer.flush(edit connection) }
-    writer.flush(edit connection)
-
-    // A shutdown doesn't end this wait, so it has to be short.
-    _ = connection.wait_for(state.outbox_changed(client), 250ms, () => writer.has_output())
-    if listener.is_draining() { fail listener.EndReason.draining }
-  }
-}
-
-fn has_comparisons(client: ClientNumber) -> Bool {
-  shared_state.read(Shared, state => state.has_comparisons(client))
-}
-
-// The listener calls this whenever a connection ends, unless handle_connection returned normally.
-pub fn send_goodbye(socket: net.Conn, reason: listener.EndReason) {
-  error = match reason {
-    :full => rpc.Error { kind: :full, message: "the server is full" }
-    :draining => rpc.shutting_down()
-    :too_long => lines.too_long()
-    :idle | :stopped(_) | :closed | :aborted => return
-  }
-
-  _ = Net.write(socket, rpc.goodbye_line(error))
 }
