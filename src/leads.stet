@@ -179,6 +179,16 @@ pub fn cost(graph: Graph, known: TagLabels, pair: Pair) -> Int {
   }
 }
 
+// The size of one of the sender's objects, to which a lead may add a member.
+data ObjectSize { bytes: Bytes, is_empty: Bool }
+
+const empty_object = ObjectSize { bytes: `{}`.size, is_empty: true }
+
+fn ObjectSize.with_member(self, label: Str, value_size: Bytes) -> Bytes {
+  // A member's size includes a comma, which the first one doesn't need.
+  shortest.bytes(@bytes + shortest.member_size(label, value_size) - Int(@is_empty))
+}
+
 fn fault(size: Bytes, take why: Fault) -> Lead { Lead { size, target: :fault(why) } }
 
 // The reader has to accept each of the sender's alternatives.
@@ -237,7 +247,7 @@ fn lone_field_leads(
   }
 
   var leads = fields.filter_map(((label, field)) => {
-    size = shortest.bytes("\{".size + shortest.member_size(label, try sizes.size(field)))
+    size = empty_object.with_member(label, try sizes.size(field))
     if cases.get(label) is some(case) and graph.nodes[case] is :record(read) {
       Lead { size, target: try field_target(label, field, read) }
     } else {
@@ -247,14 +257,14 @@ fn lone_field_leads(
 
   if sent.map_values is some(values) and sizes.size(values) is some(value_size) {
     key = spare.key(it => cases.has(it) and not has_word(graph, cases, it))
-    leads.push(key_fault("\{".size, key, value_size))
+    leads.push(key_fault(empty_object, key, value_size))
   }
 
   leads
 }
 
-fn key_fault(size_before_field: Bytes, take key: Text, value_size: Bytes) -> Lead {
-  size = shortest.bytes(size_before_field + shortest.member_size(key, value_size))
+fn key_fault(object: ObjectSize, take key: Text, value_size: Bytes) -> Lead {
+  size = object.with_member(key, value_size)
   fault(size, :unknown_key(key))
 }
 
@@ -282,8 +292,9 @@ fn tag_leads(
   with_tag = if sent.required.has(read.tag) {
     size
   } else {
-    size_before_tag = if sent.required.is_empty() { "\{".size } else { size }
-    shortest.bytes(size_before_tag + shortest.member_size(read.tag, shortest_tag))
+    ObjectSize { bytes: size, is_empty: sent.required.is_empty() }.with_member(
+      read.tag, shortest_tag,
+    )
   }
 
   leads.push(Lead {
@@ -401,8 +412,8 @@ fn record_leads(sizes: Shortest, size: Bytes, sent: Fields, read: Fields) -> Lis
     if field_target(label, field, read) is some(target) { leads.push(Lead { size, target }) }
   }
 
-  // The first member needs no comma. If the reader is a tagged case, that member is the tag.
-  size_before_field = if sent.required.is_empty() and read.tag is none { "\{".size } else { size }
+  // If the reader is a tagged case, the object already has its tag, which `tag_leads` has counted.
+  object = ObjectSize { bytes: size, is_empty: sent.required.is_empty() and read.tag is none }
   for label, field in sent.optional {
     invariant cover_missing(sent, read, leads)
     invariant every other, id in sent.required { cover_field(id, read, other, leads) }
@@ -410,20 +421,18 @@ fn record_leads(sizes: Shortest, size: Bytes, sent: Fields, read: Fields) -> Lis
       _rest.has(other) or not sizes.is_settled(id) or cover_field(id, read, other, leads)
     }
 
-    added = shortest.member_size(label, sizes.size(field) else continue)
+    value_size = sizes.size(field) else continue
     target = field_target(label, field, read) else continue
-    leads.push(Lead { size: shortest.bytes(size_before_field + added), target })
+    leads.push(Lead { size: object.with_member(label, value_size), target })
   }
 
-  if sent.map_values is some(values) {
-    leads.append(map_leads(sizes, size_before_field, values, read))
-  }
+  if sent.map_values is some(values) { leads.append(map_leads(sizes, object, values, read)) }
 
   leads
 }
 
 // A map may send each field that the reader declares, and keys that it doesn't.
-fn map_leads(sizes: Shortest, size_before_field: Bytes, values: Id, read: Fields) -> List<Lead> {
+fn map_leads(sizes: Shortest, object: ObjectSize, values: Id, read: Fields) -> List<Lead> {
   claim if sizes.is_settled(values) {
     every label: Text { cover_field(values, read, label, result) }
   }
@@ -434,30 +443,25 @@ fn map_leads(sizes: Shortest, size_before_field: Bytes, values: Id, read: Fields
   for at, label in declared {
     invariant every done in declared[..at] { cover_field(values, read, done, leads) }
 
-    size = shortest.bytes(size_before_field + shortest.member_size(label, value_size))
+    size = object.with_member(label, value_size)
     leads.push(Lead { size, target: field_target(label, values, read) else continue })
   }
 
   if read.map_values is some(reader) {
-    size = shortest.bytes(size_before_field + shortest.member_size("", value_size))
+    size = object.with_member("", value_size)
     leads.push(Lead { size, target: :part(:field(""), Pair { sender: values, reader }) })
   } else if not read.ignores_unknown {
     key = spare.key(it => read.get(it) is not none)
-    leads.push(key_fault(size_before_field, key, value_size))
+    leads.push(key_fault(object, key, value_size))
   }
 
   leads
 }
 
-// Returns none if the reader ignores the field.
+// Returns none if the reader ignores the field, or leaves it to its choice because it's the tag.
 fn field_target(label: Str, field: Id, read: Fields) -> Target? {
   if read.tag == label { return none }
-  reader = read.get(label) else return undeclared_target(label, field, read)
-  :part(:field(label), Pair { sender: field, reader })
-}
-
-fn undeclared_target(label: Str, field: Id, read: Fields) -> Target? {
-  match read.map_values {
+  match read.get(label) {
     some(reader) => :part(:field(label), Pair { sender: field, reader })
     none => if read.ignores_unknown { none } else { :fault(:unknown_field(label)) }
   }
