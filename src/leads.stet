@@ -49,10 +49,13 @@ pub data Lead { size: Bytes, target: Target }
 
 // For a sender's field and a tagged choice that reads it as its tag, the labels that it may be. Of
 // cases that are twins, only the one with the shortest label is there.
-pub type TagLabels = Map<Pair, List<Str>>
+type TagLabels = Map<Pair, List<Str>>
 
 // For a reader's choice and a length, the shortest such text that isn't one of its words.
-pub type SpareTexts = Map<(Id, Int), Text?>
+type SpareTexts = Map<(Id, Int), Text?>
+
+// What `find` remembers during one search, since many pairs would work it out again.
+pub data Cache { tag_labels: TagLabels = Map(), spare_texts: SpareTexts = Map() }
 
 pub spec fn Pair.agrees_on(self, graph: Graph, message: Message) -> Bool {
   not graph.permits(:sender, @sender, message) or graph.permits(:reader, @reader, message)
@@ -84,8 +87,9 @@ pub spec fn miss_nothing(graph: Graph, pair: Pair, leads: [Lead]) -> Bool {
   }
 }
 
-pub spec fn are_complete(graph: Graph, twins: Twins, known: TagLabels) -> Bool {
-  every pair, labels in known {
+// The labels that are remembered for a field leave out no case that it may name, except twins.
+pub spec fn are_complete(graph: Graph, twins: Twins, tag_labels: TagLabels) -> Bool {
+  every pair, labels in tag_labels {
     if graph.nodes.get(Int(pair.reader)) is some(:tagged(read)) {
       cover_cases(graph, twins, pair.sender, read, labels)
     }
@@ -98,13 +102,12 @@ pub fn find(
   take graph: read Graph,
   sizes: Shortest,
   twins: Twins,
-  edit known: TagLabels,
-  edit spares: SpareTexts,
+  edit cache: Cache,
   pair: Pair,
 ) -> List<Lead> {
   proved require sizes.misses_no_message(graph)
-  proved require twins.are_alike(graph) and are_complete(graph, twins, known)
-  claim miss_nothing(graph, pair, result) and are_complete(graph, twins, known)
+  proved require twins.are_alike(graph) and are_complete(graph, twins, cache.tag_labels)
+  claim miss_nothing(graph, pair, result) and are_complete(graph, twins, cache.tag_labels)
 
   size = sizes.known_size(pair.sender)
   match (graph.nodes[pair.sender], graph.nodes[pair.reader]) {
@@ -143,7 +146,7 @@ pub fn find(
       leads
     }
     (:record(sent), :tagged(read)) => {
-      leads = tag_leads(graph, sizes, twins, edit known, pair, sent, read)
+      leads = tag_leads(graph, sizes, twins, edit cache.tag_labels, pair, sent, read)
       proof tags_miss_nothing(graph, sizes, twins, pair, leads)
       leads
     }
@@ -159,18 +162,18 @@ pub fn find(
       proof empty_text_is_read(graph, pair, cases[""])
       []
     } else {
-      [text_fault(graph, edit spares, sent, pair.reader, cases)]
+      [text_fault(graph, edit cache.spare_texts, sent, pair.reader, cases)]
     }
     else => [fault(size, :wrong_type)]
   }
 }
 
 // How many fields and cases `find` looks at, besides those that it's sure to make leads of.
-pub fn cost(graph: Graph, known: TagLabels, pair: Pair) -> Int {
+pub fn cost(graph: Graph, cache: Cache, pair: Pair) -> Int {
   match (graph.nodes[pair.sender], graph.nodes[pair.reader]) {
     (:record(sent), :tagged(read)) => {
       field = sent.get(read.tag) else return 0
-      if known.has(Pair { ..pair, sender: field }) { return 0 }
+      if cache.tag_labels.has(Pair { ..pair, sender: field }) { return 0 }
       tag = graph.nodes[graph.without_null(field)]
       if tag is :text(_) { read.cases.size } else { tag.width() }
     }
@@ -214,7 +217,7 @@ fn has_word(graph: Graph, cases: Map<Str, Id>, label: Str) -> Bool {
 // Sends the shortest text that's none of the reader's cases.
 fn text_fault(
   graph: Graph,
-  edit spares: SpareTexts,
+  edit spare_texts: SpareTexts,
   sent: Lengths,
   reader: Id,
   cases: Map<Str, Id>,
@@ -225,7 +228,7 @@ fn text_fault(
     return fault(shortest.text_size(sent.low), :unknown_case)
   }
 
-  text = spare.shortest_among(sent, length => spares.get_or_insert_by((reader, length), () => {
+  text = spare.shortest_among(sent, length => spare_texts.get_or_insert_by((reader, length), () => {
     spare.of_length(length, word => has_word(graph, cases, word))
   }))
 
@@ -274,14 +277,14 @@ fn tag_leads(
   take graph: read Graph,
   sizes: Shortest,
   twins: Twins,
-  edit known: TagLabels,
+  edit tag_labels: TagLabels,
   pair: Pair,
   sent: Fields,
   take read: read Tagged,
 ) -> List<Lead> {
   proved require identical(graph.nodes.get(Int(pair.reader)), some(Node.tagged(read)))
-  proved require are_complete(graph, twins, known)
-  claim are_complete(graph, twins, known)
+  proved require are_complete(graph, twins, tag_labels)
+  claim are_complete(graph, twins, tag_labels)
     and cover_tag(graph, sizes, twins, pair.sender, sent, read, result)
 
   size = sizes.known_size(pair.sender)
@@ -303,14 +306,14 @@ fn tag_leads(
   })
 
   key = Pair { ..pair, sender: field }
-  if not known.has(key) {
-    known[key] = without_twins(twins, read, named_cases(graph, field, read))
+  if not tag_labels.has(key) {
+    tag_labels[key] = without_twins(twins, read, named_cases(graph, field, read))
   }
 
-  for at, label in known[key] {
+  for at, label in tag_labels[key] {
     invariant (sent.required.has(read.tag) or has_fault(leads))
       and has_pair(leads, field, read.labels)
-    invariant every done in known[key][..at] {
+    invariant every done in tag_labels[key][..at] {
       read.cases.get(done) is some(case) and has_pair(leads, pair.sender, case)
     }
 

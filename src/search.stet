@@ -3,7 +3,7 @@
 part proofs/search
 
 import ./graph { Graph, Id }
-import ./leads { Fault, Lead, Pair, SpareTexts, Step, TagLabels, Target }
+import ./leads { Fault, Lead, Pair, Step, Target }
 import ./message { Message }
 import ./shortest { Bytes, Shortest }
 import ./twins { Twins }
@@ -66,7 +66,7 @@ pub fn find_faults(
   }
 
   var findings = Findings {}, visited = Set<Pair>(), queue = Heap<Waiting>(), steps = 0
-  var known: TagLabels = Map(), spares: SpareTexts = Map()
+  var cache = leads.Cache {}
   first = Lead { size: sizes.known_size(start.sender), target: :case(start) }
   spec var met: [Lead] = [first]  // every lead so far
   queue.push(Waiting { lead: first, order: 0, place: none, pair: start }, comes_first)
@@ -102,12 +102,12 @@ pub fn find_faults(
     }
 
     size_around = next.lead.size - sizes.known_size(pair.sender)
-    steps += 1 + leads.cost(graph, known, pair)
+    steps += 1 + leads.cost(graph, cache, pair)
 
     // Each of a tagged choice's cases may have to be compared with many of the reader's. So in a
     // tie, what one case leads to comes before the next, and its faults before the steps run out.
     delay = if graph.nodes[pair.sender] is :tagged(_) { limits.max_steps } else { 0 }
-    found = leads.find(graph, sizes, twins, edit known, edit spares, pair)
+    found = leads.find(graph, sizes, twins, edit cache, pair)
     spec met = met + found
     for at, lead in found {
       invariant every each in met[..met.size - found.size + at] {
