@@ -74,10 +74,12 @@ pub type Graph {
   claim every node in @nodes { is_layered(@origins, node) }
   claim every _, root in @roots.non_null { @origins.get(Int(root)) is some(:definition(_)) }
 
+pub const top_layer = 2
+
 // This gets smaller along each edge that stays with the same value.
 pub spec fn Graph.layer(self, id: Id) -> Int {
   match @nodes.get(Int(id)) {
-    some(:nullable(_)) => 2
+    some(:nullable(_)) => top_layer
     some(:choice(_) | :tagged(_)) => 1
     else => 0
   }

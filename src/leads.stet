@@ -1,7 +1,7 @@
 // Compares one node of the sender's with one of the reader's, without going into their parts.
 part proofs/leads
 
-import ./graph { Fields, Graph, Id, Node, Tagged }
+import ./graph { Fields, Graph, Id, Node, Tagged, top_layer }
 import ./message { Message, tag_value }
 import ./number { Number }
 import ./range { Lengths }
@@ -19,8 +19,10 @@ pub type Fault =
   | unknown_case
   | word_length
   | missing_field(Str)
+  // These two are reported alike. A field's label is borrowed from a definition, since copying a
+  // long one for every lead would be slow. A map's key is made up, so the fault has to own it.
   | unknown_field(Str)
-  | unknown_key(Text)  // of a map
+  | unknown_key(Text)
   | unknown_word(Text)
   | null
   | number(Number)
@@ -61,9 +63,11 @@ pub spec fn Pair.agrees_on(self, graph: Graph, message: Message) -> Bool {
   not graph.permits(:sender, @sender, message) or graph.permits(:reader, @reader, message)
 }
 
-// This gets smaller along each lead, which goes to a part of the message or to an alternative.
+// This gets smaller along each lead. One that goes to an alternative has the same message and a
+// lower layer. One that goes to a part of the message has fewer values, but both of its layers may
+// be higher, so a value has to count for more than any two layers.
 pub spec fn Pair.rank(self, graph: Graph, message: Message) -> Int {
-  5 * message.value_count() + graph.layer(@sender) + graph.layer(@reader)
+  (2 * top_layer + 1) * message.value_count() + graph.layer(@sender) + graph.layer(@reader)
 }
 
 pub spec fn Pair.agrees_below(self, graph: Graph, rank: Int) -> Bool {
@@ -243,6 +247,8 @@ fn lone_field_leads(
   cases: Map<Str, Id>,
 ) -> List<Lead> {
   var fields = sent.optional.map((label, field) => (label, field))
+
+  // A map can send the label of each case that's an object.
   if sent.map_values is some(values) {
     for label, case in cases {
       if graph.nodes[case] is :record(_) { fields.push((label, values)) }
@@ -258,6 +264,7 @@ fn lone_field_leads(
     }
   })
 
+  // All the other keys of a map are rejected alike, so the shortest stands for them.
   if sent.map_values is some(values) and sizes.size(values) is some(value_size) {
     key = spare.key(it => cases.has(it) and not has_word(graph, cases, it))
     leads.push(key_fault(empty_object, key, value_size))
@@ -271,8 +278,8 @@ fn key_fault(object: ObjectSize, take key: Text, value_size: Bytes) -> Lead {
   fault(size, :unknown_key(key))
 }
 
-// A record's fields don't depend on each other, so each case that its tag may name has to accept
-// all that its other fields may be.
+// For a record or a map that's read by a tagged choice. Its fields don't depend on each other, so
+// whatever its tag is, the others may be anything that the sender allows.
 fn tag_leads(
   take graph: read Graph,
   sizes: Shortest,
@@ -292,19 +299,20 @@ fn tag_leads(
   if not sent.required.has(read.tag) { leads.push(fault(size, :missing_field(read.tag))) }
   field = sent.get(read.tag) else return leads
   shortest_tag = sizes.size(field) else return leads
+  object = ObjectSize { bytes: size, is_empty: sent.required.is_empty() }
   with_tag = if sent.required.has(read.tag) {
     size
   } else {
-    ObjectSize { bytes: size, is_empty: sent.required.is_empty() }.with_member(
-      read.tag, shortest_tag,
-    )
+    object.with_member(read.tag, shortest_tag)
   }
 
+  // The tag has to name a case.
   leads.push(Lead {
     size: with_tag,
     target: :part(:field(read.tag), Pair { sender: field, reader: read.labels }),
   })
 
+  // Each case that it may name has to accept the rest of the object.
   key = Pair { ..pair, sender: field }
   if not tag_labels.has(key) {
     tag_labels[key] = without_twins(twins, read, named_cases(graph, field, read))
@@ -350,6 +358,7 @@ fn named_cases(graph: Graph, field: Id, read: Tagged) -> List<Str> {
   }
 }
 
+// Of the labels whose cases are twins, keeps the shortest.
 fn without_twins(twins: Twins, read: Tagged, labels: [Str]) -> List<Str> {
   from labels
   claim every label in labels { has_twin(twins, read, result, label) }
@@ -450,6 +459,7 @@ fn map_leads(sizes: Shortest, object: ObjectSize, values: Id, read: Fields) -> L
     leads.push(Lead { size, target: field_target(label, values, read) else continue })
   }
 
+  // The shortest key that the reader doesn't declare stands for them all. A map declares none.
   if read.map_values is some(reader) {
     size = object.with_member("", value_size)
     leads.push(Lead { size, target: :part(:field(""), Pair { sender: values, reader }) })
@@ -461,7 +471,8 @@ fn map_leads(sizes: Shortest, object: ObjectSize, values: Id, read: Fields) -> L
   leads
 }
 
-// Returns none if the reader ignores the field, or leaves it to its choice because it's the tag.
+// Returns none if the reader ignores the field, or leaves it to its choice because it's the tag. A
+// map has a node for any label.
 fn field_target(label: Str, field: Id, read: Fields) -> Target? {
   if read.tag == label { return none }
   match read.get(label) {
