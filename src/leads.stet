@@ -1,5 +1,5 @@
 // Compares one node of the sender's with one of the reader's, without going into their parts.
-part proofs/leads
+part leads/records, leads/tags, proofs/leads
 
 import ./graph { Fields, Graph, Id, Node, Tagged, top_layer }
 import ./message { Message, tag_value }
@@ -49,10 +49,6 @@ pub type Target =
 // shortest value that goes this way.
 pub data Lead { size: Bytes, target: Target }
 
-// For a sender's field and a tagged choice that reads it as its tag, the labels that it may be. Of
-// cases that are twins, only the one with the shortest label is there.
-type TagLabels = Map<Pair, List<Str>>
-
 // For a reader's choice and a length, the shortest such text that isn't one of its words.
 type SpareTexts = Map<(Id, Int), Text?>
 
@@ -87,15 +83,6 @@ pub spec fn miss_nothing(graph: Graph, pair: Pair, leads: [Lead]) -> Bool {
   every message: Message {
     pair.agrees_on(graph, message) or any lead in leads {
       not lead.target.is_harmless_below(graph, pair.rank(graph, message))
-    }
-  }
-}
-
-// The labels that are remembered for a field leave out no case that it may name, except twins.
-pub spec fn are_complete(graph: Graph, twins: Twins, tag_labels: TagLabels) -> Bool {
-  every pair, labels in tag_labels {
-    if graph.nodes.get(Int(pair.reader)) is some(:tagged(read)) {
-      cover_cases(graph, twins, pair.sender, read, labels)
     }
   }
 }
@@ -186,16 +173,6 @@ pub fn cost(graph: Graph, cache: Cache, pair: Pair) -> Int {
   }
 }
 
-// The size of one of the sender's objects, to which a lead may add a member.
-data ObjectSize { bytes: Bytes, is_empty: Bool }
-
-const empty_object = ObjectSize { bytes: `{}`.size, is_empty: true }
-
-fn ObjectSize.with_member(self, label: Str, value_size: Bytes) -> Bytes {
-  // A member's size includes a comma, which the first one doesn't need.
-  shortest.bytes(@bytes + shortest.member_size(label, value_size) - Int(@is_empty))
-}
-
 fn fault(size: Bytes, take why: Fault) -> Lead { Lead { size, target: :fault(why) } }
 
 // The reader has to accept each of the sender's alternatives.
@@ -239,149 +216,6 @@ fn text_fault(
   fault(shortest.word_size(text), :unknown_word(text))
 }
 
-// A record with no required field can send any one of its fields alone, as a case is sent.
-fn lone_field_leads(
-  graph: Graph,
-  sizes: Shortest,
-  sent: Fields,
-  cases: Map<Str, Id>,
-) -> List<Lead> {
-  var fields = sent.optional.map((label, field) => (label, field))
-
-  // A map can send the label of each case that's an object.
-  if sent.map_values is some(values) {
-    for label, case in cases {
-      if graph.nodes[case] is :record(_) { fields.push((label, values)) }
-    }
-  }
-
-  var leads = fields.filter_map(((label, field)) => {
-    size = empty_object.with_member(label, try sizes.size(field))
-    if cases.get(label) is some(case) and graph.nodes[case] is :record(read) {
-      Lead { size, target: try field_target(label, field, read) }
-    } else {
-      fault(size, :unknown_field(label))
-    }
-  })
-
-  // All the other keys of a map are rejected alike, so the shortest stands for them.
-  if sent.map_values is some(values) and sizes.size(values) is some(value_size) {
-    key = spare.key(it => cases.has(it) and not has_word(graph, cases, it))
-    leads.push(key_fault(empty_object, key, value_size))
-  }
-
-  leads
-}
-
-fn key_fault(object: ObjectSize, take key: Text, value_size: Bytes) -> Lead {
-  size = object.with_member(key, value_size)
-  fault(size, :unknown_key(key))
-}
-
-// For a record or a map that's read by a tagged choice. Its fields don't depend on each other, so
-// whatever its tag is, the others may be anything that the sender allows.
-fn tag_leads(
-  take graph: read Graph,
-  sizes: Shortest,
-  twins: Twins,
-  edit tag_labels: TagLabels,
-  pair: Pair,
-  sent: Fields,
-  take read: read Tagged,
-) -> List<Lead> {
-  proved require identical(graph.nodes.get(Int(pair.reader)), some(Node.tagged(read)))
-  proved require are_complete(graph, twins, tag_labels)
-  claim are_complete(graph, twins, tag_labels)
-    and cover_tag(graph, sizes, twins, pair.sender, sent, read, result)
-
-  size = sizes.known_size(pair.sender)
-  var leads = List<Lead>()
-  if not sent.required.has(read.tag) { leads.push(fault(size, :missing_field(read.tag))) }
-  field = sent.get(read.tag) else return leads
-  shortest_tag = sizes.size(field) else return leads
-  object = ObjectSize { bytes: size, is_empty: sent.required.is_empty() }
-  with_tag = if sent.required.has(read.tag) {
-    size
-  } else {
-    object.with_member(read.tag, shortest_tag)
-  }
-
-  // The tag has to name a case.
-  leads.push(Lead {
-    size: with_tag,
-    target: :part(:field(read.tag), Pair { sender: field, reader: read.labels }),
-  })
-
-  // Each case that it may name has to accept the rest of the object.
-  key = Pair { ..pair, sender: field }
-  if not tag_labels.has(key) {
-    tag_labels[key] = without_twins(twins, read, named_cases(graph, field, read))
-  }
-
-  for at, label in tag_labels[key] {
-    invariant (sent.required.has(read.tag) or has_fault(leads))
-      and has_pair(leads, field, read.labels)
-    invariant every done in tag_labels[key][..at] {
-      read.cases.get(done) is some(case) and has_pair(leads, pair.sender, case)
-    }
-
-    step = Step.tag(Box.of(Tag { field: read.tag, label }))
-    leads.push(Lead {
-      size: shortest.bytes(with_tag - shortest_tag + shortest.word_size(label)),
-      target: :part(step, Pair { ..pair, reader: read.cases[label] }),
-    })
-  }
-
-  leads
-}
-
-// Returns the labels of the reader's cases that the sender's `field` may be.
-fn named_cases(graph: Graph, field: Id, read: Tagged) -> List<Str> {
-  claim every label, _ in read.cases {
-    result.has(label) or not graph.permits(:sender, field, :text(label))
-  }
-
-  sent = graph.without_null(field)
-  match graph.nodes[sent] {
-    :word(word) => if read.cases.has(word) { [word] } else { [] }
-    :text(lengths) => read.cases.keys().filter(label => lengths.has(label.char_count()))
-    :choice(cases) => {
-      prove every label, _ in read.cases {
-        if graph.permits(:sender, field, :text(label)) {
-          cases.get(label) is some(case) and graph.nodes.get(Int(case)) is some(:word(_))
-        }
-      }
-
-      cases.keys().filter(label => read.cases.has(label) and graph.nodes[cases[label]] is :word(_))
-    }
-    else => []
-  }
-}
-
-// Of the labels whose cases are twins, keeps the shortest.
-fn without_twins(twins: Twins, read: Tagged, labels: [Str]) -> List<Str> {
-  from labels
-  claim every label in labels { has_twin(twins, read, result, label) }
-
-  var kept = Map<Id, Str>()
-  for at, label in labels {
-    invariant every first, other in kept {
-      read.cases.get(other) is some(case) and twins.first_like(case) == first
-    }
-
-    invariant every done in labels[..at] {
-      read.cases.get(done) is some(case) and kept.has(twins.first_like(case))
-    }
-
-    case = twins.first_like(read.cases[label])
-    if not kept.has(case) or shortest.word_size(label) < shortest.word_size(kept[case]) {
-      kept[case] = label
-    }
-  }
-
-  kept.values()
-}
-
 fn list_leads(sizes: Shortest, items: Pair, sent: Lengths, read: Lengths) -> List<Lead> {
   item_size = sizes.size(items.sender) else {
     // There's no item to send, so the list is always empty.
@@ -398,85 +232,4 @@ fn list_leads(sizes: Shortest, items: Pair, sent: Lengths, read: Lengths) -> Lis
   }
 
   leads
-}
-
-// `size` is that of the sender's shortest record, which has only its required fields.
-fn record_leads(sizes: Shortest, size: Bytes, sent: Fields, read: Fields) -> List<Lead> {
-  claim cover_record(sizes, sent, read, result)
-
-  var leads = List<Lead>()
-  for label, _ in read.required {
-    invariant every other, _ in read.required {
-      _rest.has(other) or sent.required.has(other) or read.tag == other or has_fault(leads)
-    }
-
-    if not sent.required.has(label) and read.tag != label {
-      leads.push(fault(size, :missing_field(label)))
-    }
-  }
-
-  for label, field in sent.required {
-    invariant cover_missing(sent, read, leads)
-    invariant every other, id in sent.required {
-      _rest.has(other) or cover_field(id, read, other, leads)
-    }
-
-    if field_target(label, field, read) is some(target) { leads.push(Lead { size, target }) }
-  }
-
-  // If the reader is a tagged case, the object already has its tag, which `tag_leads` has counted.
-  object = ObjectSize { bytes: size, is_empty: sent.required.is_empty() and read.tag is none }
-  for label, field in sent.optional {
-    invariant cover_missing(sent, read, leads)
-    invariant every other, id in sent.required { cover_field(id, read, other, leads) }
-    invariant every other, id in sent.optional {
-      _rest.has(other) or not sizes.is_settled(id) or cover_field(id, read, other, leads)
-    }
-
-    value_size = sizes.size(field) else continue
-    target = field_target(label, field, read) else continue
-    leads.push(Lead { size: object.with_member(label, value_size), target })
-  }
-
-  if sent.map_values is some(values) { leads.append(map_leads(sizes, object, values, read)) }
-
-  leads
-}
-
-// A map may send each field that the reader declares, and keys that it doesn't.
-fn map_leads(sizes: Shortest, object: ObjectSize, values: Id, read: Fields) -> List<Lead> {
-  claim if sizes.is_settled(values) {
-    every label: Text { cover_field(values, read, label, result) }
-  }
-
-  value_size = sizes.size(values) else return []
-  var leads = List<Lead>()
-  declared = read.required.keys() + read.optional.keys()
-  for at, label in declared {
-    invariant every done in declared[..at] { cover_field(values, read, done, leads) }
-
-    size = object.with_member(label, value_size)
-    leads.push(Lead { size, target: field_target(label, values, read) else continue })
-  }
-
-  // The shortest key that the reader doesn't declare stands for them all. A map declares none.
-  if read.map_values is some(reader) {
-    size = object.with_member("", value_size)
-    leads.push(Lead { size, target: :part(:field(""), Pair { sender: values, reader }) })
-  } else if not read.ignores_unknown {
-    key = spare.key(it => read.get(it) is not none)
-    leads.push(key_fault(object, key, value_size))
-  }
-
-  leads
-}
-
-// Returns none if the reader ignores the field, or leaves it to its choice because it's the tag. A
-// map has a node for any label.
-fn field_target(label: Str, field: Id, read: Fields) -> Target? {
-  if read.tag == label { return none }
-  match read.get(label) {
-    some(reader) => :part(:field(label), Pair { sender: field, reader })
-    none => if read.ignores_unknown { none } else { :fault(:unknown_field(label)) }
-  }
 }
