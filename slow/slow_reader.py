@@ -6,22 +6,24 @@
 import time
 
 from harness import Client
-from plain_client import compare_partners, large_parts, many_parts, partner, run
+from partners import compare_partners, large_parts, many_parts, partners_with_parts
+from plain_client import run
 
 
 def many_requests():
-    client = Client()
-    client.define(ours="{...}", **{f"partner{id}": partner(f"partner{id}", 30) for id in range(1000)})
+    partners, their_parts = partners_with_parts(1000, 30, "int")
+    client = Client(their_parts, pause=0.005)
+    client.define(ours="{...}", **partners)
     compare_partners(client, 1000)
-    results = client.results(1000, lambda _: "int", pause=0.005)
+    results = client.results(1000)
     assert all(results[id]["compatible"] for id in range(1000))
 
 
 def large_results(count, pause):
-    client = Client()
+    client = Client({f"partner{id}": "{id: int, note: text(..65535)}" for id in range(count)}, pause)
     client.define(ours="{id: int, note: text}")
     compare_partners(client, count)
-    for result in client.results(count, lambda _: "{id: int, note: text(..65535)}", pause).values():
+    for result in client.results(count).values():
         [found] = result["they_read_ours"]["incompatibilities"]
         assert found["at"] == "$.note" and len(found["example"]["note"]) == 65_536
         assert result["we_read_theirs"] == {"readable": True}

@@ -18,6 +18,6 @@ with server():
 
     for request in requests:
         time.sleep(0.1)
-        client.send(id=request["id"], result={"definition": "int"})
+        client.answer(request, "int")
         reply = client.receive()
         assert reply.get("id") == ids[request["params"]["name"]] and reply["result"]["compatible"], reply

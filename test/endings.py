@@ -4,13 +4,7 @@ import json
 import socket
 import time
 
-from harness import Client, server
-
-NOT_JSON, NOT_A_REQUEST, SHUTTING_DOWN = -32700, -32600, 4
-
-
-def line(id, method, **params):
-    return json.dumps({"jsonrpc": "2.0", "id": id, "method": method, "params": params}).encode()
+from harness import NOT_A_REQUEST, NOT_JSON, SHUTTING_DOWN, Client, call_line, server
 
 
 def replies_to(calls):
@@ -21,13 +15,13 @@ def replies_to(calls):
 
 
 def a_last_line_with_no_newline():
-    calls = line(1, "define", name="flag", definition="bool") + b"\n" + line(2, "compare", ours="flag", theirs="flag")
+    calls = call_line(1, "define", name="flag", definition="bool") + b"\n" + call_line(2, "compare", ours="flag", theirs="flag")
     assert [reply["id"] for reply in replies_to(calls) if "result" in reply] == [1, 2]
 
 
 def blank_lines_in_a_file_of_calls():
-    defines = [line(id, "define", name=f"name{id}", definition="int") for id in range(2)]
-    compares = [line(id, "compare", ours="name0", theirs="name1") for id in range(2, 52)]
+    defines = [call_line(id, "define", name=f"name{id}", definition="int") for id in range(2)]
+    compares = [call_line(id, "compare", ours="name0", theirs="name1") for id in range(2, 52)]
     replies = replies_to(b"\n".join([b"", *defines, b"\t\r", *compares, b"", b"  "]))
     assert all("result" in reply for reply in replies), replies
     assert sorted(reply["id"] for reply in replies) == list(range(52))
@@ -44,9 +38,9 @@ def the_longest_blank_line():
 def input_that_ends_anywhere():
     """Each whole call gets its result, a part of one gets an error, and a blank line gets nothing."""
     lines = [
-        line(0, "compare", ours="flag", theirs="flag"),
-        line(1, "define", name="count", definition="int"),
-        line(2, "compare", ours="flag", theirs="count"),
+        call_line(0, "compare", ours="flag", theirs="flag"),
+        call_line(1, "define", name="count", definition="int"),
+        call_line(2, "compare", ours="flag", theirs="count"),
     ]
     for ending in [b"\n", b"\r\n", b"\n\n \t\r \r\n"]:
         calls = ending.join(lines) + ending

@@ -10,6 +10,18 @@ import time
 
 PORT = int(os.environ["PORT"])
 
+NOT_JSON, NOT_A_REQUEST, CANCELED = -32700, -32600, -32800
+FULL, SHUTTING_DOWN, UNAVAILABLE, TOO_COMPLEX = 3, 4, 5, 6
+
+
+def line(**members):
+    """Returns a message as it's sent, without its newline."""
+    return json.dumps({"jsonrpc": "2.0", **members}, ensure_ascii=False).encode()
+
+
+def call_line(id, method, /, **params):
+    return line(id=id, method=method, params=params)
+
 
 def exact(number):
     assert re.fullmatch(r"-?\d+\.\d*[1-9]", number), number
@@ -30,42 +42,49 @@ def server():
 
 
 class Client:
-    """Answers the server's requests from `library`, and lists the names in `asked`."""
+    """Answers the server's requests from `library`, each after `pause` seconds."""
 
-    def __init__(self, library=None):
+    def __init__(self, library=None, pause=0):
         self.socket = socket.create_connection(("127.0.0.1", PORT), timeout=120)
         self.lines = self.socket.makefile("rb")
         self.library = library or {}
-        self.asked = []
+        self.pause = pause
+        self.asked = []  # the names that it has supplied
+        self.withdrawn = []  # the ids of the requests that it has been told to drop
 
     def send(self, **members):
-        self.socket.sendall(json.dumps({"jsonrpc": "2.0", **members}, ensure_ascii=False).encode() + b"\n")
+        self.socket.sendall(line(**members) + b"\n")
 
     def start(self, id, method, /, **params):
         self.send(id=id, method=method, params=params)
+
+    def answer(self, request, source):
+        self.send(id=request["id"], result={"definition": source})
 
     def receive(self):
         return json.loads(self.lines.readline(), parse_float=exact)
 
     def next_reply(self):
-        while (message := self.receive()).get("method"):
-            if message["method"] == "get_definition":
+        """Reads a line, answers it if it's a request, and reads the next, until one is a reply."""
+        while method := (message := self.receive()).get("method"):
+            if method == "get_definition":
+                if self.pause:
+                    time.sleep(self.pause)
                 name = message["params"]["name"]
                 self.asked.append(name)
-                self.send(id=message["id"], result={"definition": self.library[name]})
+                self.answer(message, self.library[name])
+            else:
+                self.withdrawn.append(message["params"]["id"])
         return message
 
-    def results(self, count, definition_of, pause=0):
-        """Reads a line, answers it if it's a request, and reads the next, until it has that many results."""
+    def results(self, count):
+        """Returns that many results by their ids. There may be no error, and no withdrawal."""
         results = {}
-        while len(results) < count:
-            message = self.receive()
-            if message.get("method") == "get_definition":
-                time.sleep(pause)
-                self.send(id=message["id"], result={"definition": definition_of(message["params"]["name"])})
-            else:
-                assert "result" in message and message["id"] not in results, message
-                results[message["id"]] = message["result"]
+        for _ in range(count):
+            reply = self.next_reply()
+            assert "result" in reply and reply["id"] not in results, reply
+            results[reply["id"]] = reply["result"]
+        assert not self.withdrawn, self.withdrawn
         return results
 
     def call(self, method, **params):

@@ -4,9 +4,7 @@ import socket
 import string
 import time
 
-from harness import Client, compared, server
-
-FULL, UNAVAILABLE, TOO_COMPLEX, CANCELED = 3, 5, 6, -32800
+from harness import CANCELED, FULL, NOT_A_REQUEST, TOO_COMPLEX, UNAVAILABLE, Client, compared, server
 
 
 def cycle(name, length):
@@ -111,7 +109,7 @@ def most_comparisons_waiting():
             refusal = client.receive()
         assert refusal["id"] == 2000 and refusal["error"]["code"] == FULL
 
-    clients[0].send(id=request["id"], result={"definition": "bool"})
+    clients[0].answer(request, "bool")
     for client in clients:
         assert sorted(client.receive()["id"] for _ in range(2000)) == list(range(2000))
 
@@ -179,7 +177,7 @@ def a_client_that_has_finished_sending():
 def a_line_that_is_too_long():
     client = Client()
     client.start(1, "define", name="huge", definition=" " * (1 << 20) + "int")
-    assert client.receive()["error"]["code"] == -32600
+    assert client.receive()["error"]["code"] == NOT_A_REQUEST
 
 
 def a_full_store():
@@ -207,7 +205,7 @@ def a_store_that_is_forgotten_during_a_comparison():
     replies = [client.call("forget", name=f"padded{i}") for i in range(20)]
     assert replies[-1]["error"]["code"] == FULL
 
-    waiter.send(id=request["id"], result={"definition": "int"})
+    waiter.answer(request, "int")
     assert waiter.receive()["result"]["compatible"]
     waiter.start(2, "compare", ours="still-awaited", theirs="still-awaited")
     waiter.receive()

@@ -4,9 +4,8 @@ import json
 import string
 import time
 
-from harness import Client, compared, server
+from harness import TOO_COMPLEX, Client, compared, server
 
-TOO_COMPLEX = 6
 LETTERS = string.ascii_letters + string.digits + "_-"
 
 

@@ -1,37 +1,11 @@
 #!/usr/bin/env python3
 """Tests a client that's one loop on one connection, and so never reads while it's writing."""
-import json
 import select
 import threading
 import time
 
-from harness import Client, server
-
-
-def partner(name, parts):
-    return "{%s}" % ", ".join(f"f{i}?: {name}.part{i}" for i in range(parts))
-
-
-def compare_partners(client, count):
-    for id in range(count):
-        client.start(id, "compare", ours="ours", theirs=f"partner{id}")
-
-
-def much_to_supply(parts, fields):
-    part = "{%s}" % ", ".join(f"field_{i}?: text(..80)" for i in range(fields))
-    client = Client()
-    client.define(ours="{...}")
-    compare_partners(client, 1000)
-    results = client.results(1000, lambda name: part if "." in name else partner(name, parts))
-    assert all(results[id]["compatible"] for id in range(1000))
-
-
-def many_parts():
-    much_to_supply(parts=30, fields=60)
-
-
-def large_parts():
-    much_to_supply(parts=10, fields=200)
+from harness import Client, call_line, line, server
+from partners import large_parts, many_parts
 
 
 def many_calls_before_reading():
@@ -56,7 +30,7 @@ def write_until_held_up(client, lines):
 def calls_beyond_the_limit():
     """The server stops reading at the limit, serves others meanwhile, and loses no reply."""
     client, id = Client(), "x" * 250
-    call = json.dumps({"jsonrpc": "2.0", "id": id, "method": "forget", "params": {"name": "a"}}).encode() + b"\n"
+    call = call_line(id, "forget", name="a") + b"\n"
     reply = b'{"jsonrpc":"2.0","id":"%s","result":{}}\n' % id.encode()
     count, rest = write_until_held_up(client, call * 100)
     assert count * 100 * len(reply) > 64 << 20
@@ -69,11 +43,10 @@ def calls_beyond_the_limit():
 
 def comparisons_that_are_canceled_unread():
     """The errors for those count toward the limit too."""
-    lines = [
-        {"jsonrpc": "2.0", "id": "x" * 250, "method": "compare", "params": {"ours": "a" * 128, "theirs": "b" * 128}},
-        {"jsonrpc": "2.0", "method": "cancel", "params": {"id": "x" * 250}},
-    ]
-    write_until_held_up(Client(), "".join(json.dumps(line) + "\n" for line in lines * 100).encode())
+    id = "x" * 250
+    compare = call_line(id, "compare", ours="a" * 128, theirs="b" * 128)
+    cancel = line(method="cancel", params={"id": id})
+    write_until_held_up(Client(), (compare + b"\n" + cancel + b"\n") * 100)
 
 
 def run(*checks):
