@@ -37,6 +37,7 @@ def the_longest_blank_line():
 
 def input_that_ends_anywhere():
     """Each whole call gets its result, a part of one gets an error, and a blank line gets nothing."""
+    Client().define(flag="bool")
     lines = [
         call_line(0, "compare", ours="flag", theirs="flag"),
         call_line(1, "define", name="count", definition="int"),
@@ -56,6 +57,7 @@ def input_that_ends_anywhere():
 
 def a_shutdown_before_the_last_result(process):
     asked, finished = Client(), Client()
+    asked.define(flag="bool")
     asked.start(1, "compare", ours="missing", theirs="flag")
     asked.receive()
     finished.start(1, "compare", ours="missing", theirs="flag")
@@ -67,7 +69,6 @@ def a_shutdown_before_the_last_result(process):
 
 
 with server() as process:
-    Client().define(flag="bool")
     input_that_ends_anywhere()
     a_last_line_with_no_newline()
     blank_lines_in_a_file_of_calls()

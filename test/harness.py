@@ -97,12 +97,15 @@ class Client:
         for name, source in definitions.items():
             assert self.call("define", name=name, definition=source).get("result") == {}
 
+    def forget(self, *names):
+        for name in names:
+            assert self.call("forget", name=name).get("result") == {}
+
 
 def compared(**definitions):
     """Compares `ours` with `theirs`, and leaves the store as it was."""
     client = Client()
     client.define(**definitions)
     reply = client.call("compare", ours="ours", theirs="theirs")
-    for name in definitions:
-        client.call("forget", name=name)
+    client.forget(*definitions)
     return reply.get("result") or reply["error"]["code"]

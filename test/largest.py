@@ -1,10 +1,17 @@
 #!/usr/bin/env python3
-"""Runs the largest and most awkward inputs that the limits allow through the built server."""
+"""Runs the largest and most awkward inputs that the limits allow through the built server.
+
+Each check defines all that it uses, and one that fills the store empties it again. They share a
+server only so that a quota which isn't given back shows up.
+"""
 import socket
 import string
 import time
 
 from harness import CANCELED, FULL, NOT_A_REQUEST, TOO_COMPLEX, UNAVAILABLE, Client, compared, server
+
+FILLER = "{%s}" % ",".join(f"f{i}:int" for i in range(90_000))
+FILLERS = [f"filler{i}" for i in range(70)]
 
 
 def cycle(name, length):
@@ -41,12 +48,14 @@ def longest_and_deepest_examples():
 
 def doubling_definitions():
     client = Client({f"twice{i}": "{a: twice%d, b: twice%d}" % (i + 1, i + 1) for i in range(400)} | {"twice400": "int"})
+    client.define(flag="bool")
     verdict = client.call("compare", ours="twice0", theirs="flag")["result"]["they_read_ours"]
     assert verdict["incompatibilities"] == [{"at": "$", "reason": "the reader expects true or false"}]
 
 
 def cycles_with_too_many_pairs():
     client = Client(cycle("p", 3001) | cycle("q", 3011) | cycle("r", 701) | cycle("s", 709))
+    client.define(flag="bool")
     assert client.call("compare", ours="r0", theirs="s0")["result"]["compatible"]
     assert client.call("compare", ours="p0", theirs="q0")["error"]["code"] == TOO_COMPLEX
 
@@ -99,6 +108,7 @@ def longest_chain_of_nulls():
 
 def most_comparisons_waiting():
     clients = [Client() for _ in range(5)]
+    clients[0].define(flag="bool")
     for client in clients:
         for id in range(2001):
             client.start(id, "compare", ours="shared", theirs="flag")
@@ -116,6 +126,7 @@ def most_comparisons_waiting():
 
 def most_requests_open():
     client, other = Client(), Client()
+    client.define(flag="bool")
     for id in range(2000):
         client.start(id, "define", name=f"fan{id}", definition="{%s}" % ",".join(f"f{i}: fan{id}.{i}" for i in range(64)))
         client.start(id, "compare", ours=f"fan{id}", theirs="flag")
@@ -136,7 +147,7 @@ def comparisons_that_wait_for_many_names():
 
     def start(count, names):
         client = Client()
-        client.define(**{f"hub{names}": "{%s}" % ",".join(f"{i}:m{i}" for i in range(names))})
+        client.define(flag="bool", **{f"hub{names}": "{%s}" % ",".join(f"{i}:m{i}" for i in range(names))})
         for id in range(count):
             client.start(id, "compare", ours=f"hub{names}", theirs="flag")
         return client
@@ -154,7 +165,7 @@ def comparisons_that_wait_for_many_names():
 
 def results_that_are_read_late():
     client = Client()
-    client.define(any_text="text", long_text="text(..1000000)")
+    client.define(flag="bool", any_text="text", long_text="text(..1000000)")
     for id in range(200):
         client.start(id, "compare", ours="any_text", theirs="long_text")
     time.sleep(1)
@@ -164,6 +175,7 @@ def results_that_are_read_late():
 
 def a_client_that_has_finished_sending():
     client = Client()
+    client.define(flag="bool", **cycle("r", 701), **cycle("s", 709))
     client.start(1, "compare", ours="r0", theirs="s0")
     client.start(2, "compare", ours="flag", theirs="unheard-of")
     client.socket.shutdown(socket.SHUT_WR)
@@ -180,39 +192,48 @@ def a_line_that_is_too_long():
     assert client.receive()["error"]["code"] == NOT_A_REQUEST
 
 
-def a_full_store():
-    client = Client()
-    source = "{%s}" % ",".join(f"f{i}:int" for i in range(90_000))
-    replies = [client.call("define", name=f"filler{i}", definition=source) for i in range(70)]
+def fill_store(client):
+    """Defines FILLERS until there's no room for another. That leaves out the last of them."""
+    replies = [client.call("define", name=name, definition=FILLER) for name in FILLERS]
     assert "result" in replies[50] and replies[-1]["error"]["code"] == FULL
 
+
+def a_full_store():
+    client = Client({FILLERS[-1]: FILLER})
+    client.define(flag="bool")
+    fill_store(client)
+
     # An answer that doesn't fit fails the comparison, and doesn't leave it waiting.
-    client.library = {"filler69": source}
-    assert client.call("compare", ours="filler69", theirs="flag")["error"]["code"] == UNAVAILABLE
-    client.call("forget", name="filler0")
-    client.define(filler69=source)
+    assert client.call("compare", ours=FILLERS[-1], theirs="flag")["error"]["code"] == UNAVAILABLE
+    client.forget(FILLERS[0])
+    client.define(**{FILLERS[-1]: FILLER})
+    client.forget(*FILLERS)
 
 
 def a_store_that_is_forgotten_during_a_comparison():
     client, waiter = Client(), Client()
-    padded = "int" + " " * 1_000_000
+    fill_store(client)
     waiter.start(1, "compare", ours="awaited", theirs="awaited")
     request = waiter.receive()
-    for i in range(1, 70):
-        assert "result" in client.call("forget", name=f"filler{i}")
-    for i in range(20):
-        client.define(**{f"padded{i}": padded})
-    replies = [client.call("forget", name=f"padded{i}") for i in range(20)]
+    client.forget(*FILLERS)
+    padded = {f"padded{i}": "int" + " " * 1_000_000 for i in range(20)}
+    client.define(**padded)
+    replies = [client.call("forget", name=name) for name in padded]
     assert replies[-1]["error"]["code"] == FULL
 
+    # Once that comparison has ended there's room again, even while a later one waits.
     waiter.answer(request, "int")
     assert waiter.receive()["result"]["compatible"]
     waiter.start(2, "compare", ours="still-awaited", theirs="still-awaited")
-    waiter.receive()
+    request = waiter.receive()
     deadline = time.monotonic() + 30
     while "error" in client.call("forget", name="padded19"):
         assert time.monotonic() < deadline
         time.sleep(0.1)
+
+    waiter.answer(request, "int")
+    assert waiter.receive()["result"]["compatible"]
+    client.forget(*padded)
 
 
 with server():
