@@ -5,9 +5,17 @@
 """
 import time
 
-from harness import Client
+from harness import Client, run, seconds_for
 from partners import compare_partners, large_parts, many_parts, partners_with_parts
-from plain_client import run
+
+
+# The gate runs these two beside other scripts, so it doesn't time them.
+def many_parts_in_ten_seconds():
+    assert seconds_for(many_parts) < 10
+
+
+def large_parts_in_ten_seconds():
+    assert seconds_for(large_parts) < 10
 
 
 def many_requests():
@@ -66,6 +74,11 @@ def unread_for_75_seconds():
     raise AssertionError("the silent client wasn't reset")
 
 
-# The gate runs these two beside other scripts, so it doesn't time them.
-assert max(run(many_parts, large_parts)) < 10
-run(many_requests, ten_answers_a_second, one_answer_a_second, unread_for_75_seconds)
+run(
+    many_parts_in_ten_seconds,
+    large_parts_in_ten_seconds,
+    many_requests,
+    ten_answers_a_second,
+    one_answer_a_second,
+    unread_for_75_seconds,
+)

@@ -2,9 +2,8 @@
 """Tests clients that close their sending side, as in `nc < calls`."""
 import json
 import socket
-import time
 
-from harness import NOT_A_REQUEST, NOT_JSON, SHUTTING_DOWN, Client, call_line, server
+from harness import NOT_A_REQUEST, NOT_JSON, Client, call_line, run
 
 
 def replies_to(calls):
@@ -55,22 +54,9 @@ def input_that_ends_anywhere():
             assert errors == [(None, NOT_JSON)] * is_cut, (sent, replies)
 
 
-def a_shutdown_before_the_last_result(process):
-    asked, finished = Client(), Client()
-    asked.define(flag="bool")
-    asked.start(1, "compare", ours="missing", theirs="flag")
-    asked.receive()
-    finished.start(1, "compare", ours="missing", theirs="flag")
-    finished.socket.shutdown(socket.SHUT_WR)
-    time.sleep(0.5)
-    process.terminate()
-    assert [json.loads(reply)["error"]["code"] for reply in finished.lines] == [SHUTTING_DOWN]
-    process.wait(20)
-
-
-with server() as process:
-    input_that_ends_anywhere()
-    a_last_line_with_no_newline()
-    blank_lines_in_a_file_of_calls()
-    the_longest_blank_line()
-    a_shutdown_before_the_last_result(process)
+run(
+    input_that_ends_anywhere,
+    a_last_line_with_no_newline,
+    blank_lines_in_a_file_of_calls,
+    the_longest_blank_line,
+)

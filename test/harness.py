@@ -1,4 +1,9 @@
-"""What the scripts share: starting the built server, and a client for it."""
+"""What the scripts share: starting the built server, running checks, and a client.
+
+After `stet build`, run a script by hand as below. Without a check's name, it runs them all.
+
+    PROGRAM=tmp/main PORT=7070 test/largest.py a_full_store
+"""
 import contextlib
 import decimal
 import json
@@ -6,6 +11,7 @@ import os
 import re
 import socket
 import subprocess
+import sys
 import time
 
 PORT = int(os.environ["PORT"])
@@ -39,6 +45,22 @@ def server():
         assert process.wait(20) == 0
     finally:
         process.kill()
+
+
+def seconds_for(check):
+    start = time.monotonic()
+    check()
+    return time.monotonic() - start
+
+
+def run(*checks, share_server=False):
+    """Runs and times the checks, or those that the command line names. Each gets a fresh server unless they share."""
+    by_name = {check.__name__: check for check in checks}
+    chosen = [by_name[name] for name in sys.argv[1:]] or checks
+    for group in [chosen] if share_server else [[check] for check in chosen]:
+        with server():
+            for check in group:
+                print(f"{check.__name__}: {seconds_for(check):.1f} s", flush=True)
 
 
 class Client:

@@ -8,7 +8,7 @@ import socket
 import string
 import time
 
-from harness import CANCELED, FULL, NOT_A_REQUEST, TOO_COMPLEX, UNAVAILABLE, Client, compared, server
+from harness import CANCELED, FULL, NOT_A_REQUEST, TOO_COMPLEX, UNAVAILABLE, Client, compared, run
 
 FILLER = "{%s}" % ",".join(f"f{i}:int" for i in range(90_000))
 FILLERS = [f"filler{i}" for i in range(70)]
@@ -236,25 +236,22 @@ def a_store_that_is_forgotten_during_a_comparison():
     client.forget(*padded)
 
 
-with server():
-    for check in [
-        longest_chains,
-        widest_records,
-        longest_and_deepest_examples,
-        doubling_definitions,
-        cycles_with_too_many_pairs,
-        large_tagged_choices,
-        most_tagged_cases,
-        longest_chain_of_nulls,
-        most_comparisons_waiting,
-        most_requests_open,
-        comparisons_that_wait_for_many_names,
-        results_that_are_read_late,
-        a_client_that_has_finished_sending,
-        a_line_that_is_too_long,
-        a_full_store,
-        a_store_that_is_forgotten_during_a_comparison,
-    ]:
-        start = time.monotonic()
-        check()
-        print(f"{check.__name__}: {time.monotonic() - start:.1f} s", flush=True)
+run(
+    longest_chains,
+    widest_records,
+    longest_and_deepest_examples,
+    doubling_definitions,
+    cycles_with_too_many_pairs,
+    large_tagged_choices,
+    most_tagged_cases,
+    longest_chain_of_nulls,
+    most_comparisons_waiting,
+    most_requests_open,
+    comparisons_that_wait_for_many_names,
+    results_that_are_read_late,
+    a_client_that_has_finished_sending,
+    a_line_that_is_too_long,
+    a_full_store,
+    a_store_that_is_forgotten_during_a_comparison,
+    share_server=True,
+)

@@ -2,9 +2,8 @@
 """Runs the longest labels, and the most short ones, through the built server."""
 import json
 import string
-import time
 
-from harness import TOO_COMPLEX, Client, compared, server
+from harness import TOO_COMPLEX, Client, compared, run
 
 LETTERS = string.ascii_letters + string.digits + "_-"
 
@@ -66,14 +65,11 @@ def escapes_beyond_the_quota():
     assert compared(ours="{a: a, b: b, c: c}", theirs="{a: d, b: e, c: f}", **parts)["compatible"]
 
 
-with server():
-    for check in [
-        long_labels_at_every_step,
-        long_tags_in_the_most_cases,
-        longest_positions,
-        every_short_text_taken,
-        escapes_beyond_the_quota,
-    ]:
-        start = time.monotonic()
-        check()
-        print(f"{check.__name__}: {time.monotonic() - start:.1f} s", flush=True)
+run(
+    long_labels_at_every_step,
+    long_tags_in_the_most_cases,
+    longest_positions,
+    every_short_text_taken,
+    escapes_beyond_the_quota,
+    share_server=True,
+)

@@ -2,9 +2,8 @@
 """Tests a client that's one loop on one connection, and so never reads while it's writing."""
 import select
 import threading
-import time
 
-from harness import Client, call_line, line, server
+from harness import Client, call_line, line, run
 from partners import large_parts, many_parts
 
 
@@ -49,17 +48,4 @@ def comparisons_that_are_canceled_unread():
     write_until_held_up(Client(), (compare + b"\n" + cancel + b"\n") * 100)
 
 
-def run(*checks):
-    """Runs each on a fresh server, and returns how many seconds they took."""
-    times = []
-    for check in checks:
-        with server():
-            start = time.monotonic()
-            check()
-            times.append(time.monotonic() - start)
-            print(f"{check.__name__}: {times[-1]:.1f} s", flush=True)
-    return times
-
-
-if __name__ == "__main__":
-    run(many_parts, large_parts, many_calls_before_reading, calls_beyond_the_limit, comparisons_that_are_canceled_unread)
+run(many_parts, large_parts, many_calls_before_reading, calls_beyond_the_limit, comparisons_that_are_canceled_unread)
