@@ -11,11 +11,11 @@ import random
 import re
 from decimal import Decimal
 
-from harness import Client, server
+from harness import Client, run
 
 NAMES, PARTNERS = 3, 2000
 BARE = re.compile(r"[\w-]{1,64}", re.ASCII)
-rng, speller = random.Random(1), random.Random(2)
+rng, speller = random.Random(), random.Random()  # Each check seeds them.
 
 
 def any_range(lowest):
@@ -23,51 +23,51 @@ def any_range(lowest):
     return low, low + rng.choice([0, 1, 3, 200])
 
 
-def any_type(depth):
+def any_type(labels, depth):
     kinds = ["bool", "int", "text", "name", "null", "decimal"]
     kinds += ["list", "record", "record", "choice", "or null", "map", "tagged"] * depth
     kind = rng.choice(kinds)
-    labels = rng.sample(LABELS, rng.randint(1, 3))
+    chosen = rng.sample(labels, rng.randint(1, 3))
     if kind == "list":
-        return kind, any_type(depth - 1), any_range(0)
+        return kind, any_type(labels, depth - 1), any_range(0)
     if kind in ("or null", "map"):
-        return kind, any_type(depth - 1), None
+        return kind, any_type(labels, depth - 1), None
     if kind == "record":
-        return any_record(labels, depth)
+        return any_record(labels, chosen, depth)
     if kind == "tagged":
-        tag = rng.choice(LABELS)
-        others = [k for k in LABELS if k != tag]
-        return kind, {k: any_record(rng.sample(others, rng.randint(0, 2)), depth) for k in labels}, tag
+        tag = rng.choice(labels)
+        others = [k for k in labels if k != tag]
+        return kind, {k: any_record(labels, rng.sample(others, rng.randint(0, 2)), depth) for k in chosen}, tag
     if kind == "decimal":
         places = rng.choice([1, 2, 18])
         return kind, tuple(Decimal(end).scaleb(-places) for end in any_range(-50)), places
     if kind == "choice":
-        return kind, {k: rng.choice([None, any_type(depth - 1)]) for k in labels}, None
+        return kind, {k: rng.choice([None, any_type(labels, depth - 1)]) for k in chosen}, None
     detail = {"bool": None, "int": any_range(-50), "text": any_range(0), "name": rng.randrange(NAMES)}
     return kind, detail.get(kind), None
 
 
-def any_record(labels, depth):
-    words = lambda: ("choice", dict.fromkeys(rng.sample(LABELS, rng.randint(1, 3))), None)
-    fields = {k: (rng.random() < 0.4, words() if rng.random() < 0.3 else any_type(depth - 1)) for k in labels}
+def any_record(labels, declared, depth):
+    words = lambda: ("choice", dict.fromkeys(rng.sample(labels, rng.randint(1, 3))), None)
+    fields = {k: (rng.random() < 0.4, words() if rng.random() < 0.3 else any_type(labels, depth - 1)) for k in declared}
     return "record", fields, rng.random() < 0.3
 
 
-def changed(type):
+def changed(labels, type):
     kind, inner, extra = type
     if rng.random() < 0.06:
-        return any_type(1)
+        return any_type(labels, 1)
     if kind == "list":
-        return kind, changed(inner), any_range(0) if rng.random() < 0.1 else extra
+        return kind, changed(labels, inner), any_range(0) if rng.random() < 0.1 else extra
     if kind == "record":
-        fields = {k: (needed != (rng.random() < 0.1), changed(t)) for k, (needed, t) in inner.items()}
+        fields = {k: (needed != (rng.random() < 0.1), changed(labels, t)) for k, (needed, t) in inner.items()}
         return kind, {k: field for k, field in fields.items() if rng.random() > 0.05}, extra
     if kind == "choice":
-        return kind, {k: t and changed(t) for k, t in inner.items()}, None
+        return kind, {k: t and changed(labels, t) for k, t in inner.items()}, None
     if kind in ("or null", "map"):
-        return kind, changed(inner), None
+        return kind, changed(labels, inner), None
     if kind == "tagged":
-        cases = {k: t for k, case in inner.items() if (t := changed(case))[0] == "record" and extra not in t[1]}
+        cases = {k: t for k, case in inner.items() if (t := changed(labels, case))[0] == "record" and extra not in t[1]}
         return kind, cases or inner, extra
     return type
 
@@ -157,12 +157,12 @@ def allows(types, expected, value, is_reader, aliases=0):
     return has_required and all(fits(v, inner[k][1]) if k in inner else extra and is_reader for k, v in value.items())
 
 
-def sample(types, type, depth=8):
+def sample(labels, types, type, depth=8):
     """Returns a message of that type, or raises OverflowError if this try went too deep."""
     kind, inner, extra = type
     if depth == 0:
         raise OverflowError
-    part = lambda of: sample(types, of, depth - 1)
+    part = lambda of: sample(labels, types, of, depth - 1)
     if kind == "name":
         return part(types[inner])
     if kind == "list":
@@ -176,7 +176,7 @@ def sample(types, type, depth=8):
         label, case = rng.choice(list(inner.items()))
         return {extra: label} | part(case)
     if kind == "map":
-        return {k: part(inner) for k in LABELS + ["", "a key"] if rng.random() < 0.3}
+        return {k: part(inner) for k in labels + ["", "a key"] if rng.random() < 0.3}
     if kind in ("null", "or null"):
         return part(inner) if inner and rng.random() < 0.7 else None
     if kind == "decimal":
@@ -215,7 +215,7 @@ def followed(types, value, at):
     return expected, value
 
 
-def judge(verdict, sender, reader):
+def judge(labels, verdict, sender, reader):
     assert verdict["readable"] == ("incompatibilities" not in verdict), verdict
     for each in verdict.get("incompatibilities", []):
         assert allows(sender, sender[0], each["example"], False), (each, sender)
@@ -223,52 +223,64 @@ def judge(verdict, sender, reader):
         assert not allows(reader, *followed(reader, each["example"], each["at"]), True), (each, reader)
     for _ in range(30 * verdict["readable"]):
         try:
-            message = sample(sender, sender[0])
+            message = sample(labels, sender, sender[0])
         except OverflowError:
             continue
         assert "sends_nothing" not in verdict and allows(reader, reader[0], message, True), (message, reader)
     return verdict["readable"]
 
 
-def run():
+def judge_random_versions(labels, seed):
+    rng.seed(seed)
+    speller.seed(seed + 1)
     versions = {}
     for partner in range(PARTNERS):
         if partner % 10 == 0:
-            versions[f"ours{partner // 10}"] = ours = [any_type(3) for _ in range(NAMES)]
-        versions[f"partner{partner}"] = [changed(type) for type in ours]
+            versions[f"ours{partner // 10}"] = ours = [any_type(labels, 3) for _ in range(NAMES)]
+        versions[f"partner{partner}"] = [changed(labels, type) for type in ours]
     versions |= {f"reworded/{side}": list(map(reworded, types)) for side, types in versions.items()}
     versions |= {f"respelled/{side}": types for side, types in versions.items()}
 
-    with server():
-        client = Client({
-            f"{side}@{index}": source(type, side) for side, types in versions.items() for index, type in enumerate(types)
-        })
-        for partner in range(PARTNERS):
-            client.start(partner, "compare", ours=f"ours{partner // 10}@0", theirs=f"partner{partner}@0")
+    client = Client({
+        f"{side}@{index}": source(type, side) for side, types in versions.items() for index, type in enumerate(types)
+    })
+    for partner in range(PARTNERS):
+        client.start(partner, "compare", ours=f"ours{partner // 10}@0", theirs=f"partner{partner}@0")
 
-        replies = [client.next_reply() for _ in range(PARTNERS)]
-        assert sorted(reply["id"] for reply in replies) == list(range(PARTNERS))
+    replies = [client.next_reply() for _ in range(PARTNERS)]
+    assert sorted(reply["id"] for reply in replies) == list(range(PARTNERS))
 
-        for reply in replies:
-            ours, theirs = f"ours{reply['id'] // 10}@0", f"partner{reply['id']}@0"
-            assert client.call("compare", ours=theirs, theirs=f"reworded/{theirs}")["result"]["compatible"], theirs
-            again = client.call("compare", ours=f"reworded/{ours}", theirs=f"reworded/{theirs}")["result"]
-            for direction in ["they_read_ours", "we_read_theirs"]:
-                assert again[direction]["readable"] == reply["result"][direction]["readable"], (again, reply)
-            again = client.call("compare", ours=f"respelled/{ours}", theirs=f"respelled/{theirs}")["result"]
-            assert again == reply["result"], (again, reply)
+    for reply in replies:
+        ours, theirs = f"ours{reply['id'] // 10}@0", f"partner{reply['id']}@0"
+        assert client.call("compare", ours=theirs, theirs=f"reworded/{theirs}")["result"]["compatible"], theirs
+        again = client.call("compare", ours=f"reworded/{ours}", theirs=f"reworded/{theirs}")["result"]
+        for direction in ["they_read_ours", "we_read_theirs"]:
+            assert again[direction]["readable"] == reply["result"][direction]["readable"], (again, reply)
+        again = client.call("compare", ours=f"respelled/{ours}", theirs=f"respelled/{theirs}")["result"]
+        assert again == reply["result"], (again, reply)
 
-        assert len(client.asked) == len(set(client.asked))
+    assert len(client.asked) == len(set(client.asked))
 
     readable = []
     for reply in replies:
         ours, theirs = versions[f"ours{reply['id'] // 10}"], versions[f"partner{reply['id']}"]
         result = reply["result"]
-        readable += [judge(result["they_read_ours"], ours, theirs), judge(result["we_read_theirs"], theirs, ours)]
+        readable += [judge(labels, result["they_read_ours"], ours, theirs), judge(labels, result["we_read_theirs"], theirs, ours)]
         assert result["compatible"] == all(readable[-2:])
 
     assert min(readable.count(True), readable.count(False)) > PARTNERS // 4, readable.count(True)
 
 
-for LABELS in [["a", "b", "c"], ["", "*", "a"], ['"].#\\', "\0/\n", "é😀"]]:
-    run()
+def plain_labels():
+    judge_random_versions(["a", "b", "c"], seed=1)
+
+
+def labels_that_examples_would_use():
+    judge_random_versions(["", "*", "a"], seed=3)
+
+
+def labels_that_need_escapes():
+    judge_random_versions(['"].#\\', "\0/\n", "é😀"], seed=5)
+
+
+run(plain_labels, labels_that_examples_would_use, labels_that_need_escapes)
