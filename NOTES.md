@@ -1,7 +1,7 @@
 # Notes
 
 ## Open questions about the spec
-None.
+- Should this be fixed? A client that has closed its sending side, has been sent a line since, and is still waiting for a result, gets a reset at a shutdown. By the rule on shutdowns below, it should get error 4.
 
 ## Rules that must always hold
 1. Every example is a message that the sender may send and that the reader rejects.
